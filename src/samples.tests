@@ -1,0 +1,36 @@
+// A small site that the tests share. The numbers are minutes of walking.
+//
+//   lobby --2-- hall --1-- oak
+//                | \--3-- elm --2-- bench (in the lab)
+//                1
+//               cafe (a lounge)
+import json
+import ./site { PlaceId, Site }
+import ./site_map { SiteMap }
+
+pub const sample_map = """
+  \{"time_zone": "UTC", "lobby": "lobby",
+   "areas": [\{"name": "front", "is_public": true},
+             \{"name": "offices", "visitors_per_escort": 4},
+             \{"name": "lab", "visitors_per_escort": 2}],
+   "places": [\{"name": "lobby", "area": "front"},
+              \{"name": "hall", "area": "offices"},
+              \{"name": "oak", "area": "offices"},
+              \{"name": "elm", "area": "offices"},
+              \{"name": "bench", "area": "lab"},
+              \{"name": "cafe", "area": "front", "is_lounge": true}],
+   "walkways": [\{"from": "lobby", "to": "hall", "minutes": 2},
+                \{"from": "hall", "to": "oak", "minutes": 1},
+                \{"from": "hall", "to": "elm", "minutes": 3},
+                \{"from": "elm", "to": "bench", "minutes": 2},
+                \{"from": "hall", "to": "cafe", "minutes": 1}]}
+  """
+
+pub const lobby: PlaceId = 0
+pub const hall: PlaceId = 1
+pub const oak: PlaceId = 2
+pub const elm: PlaceId = 3
+pub const bench: PlaceId = 4
+pub const cafe: PlaceId = 5
+
+pub fn sample_site() -> Site { json.decode<SiteMap>(sample_map).to_site(none) }

@@ -1,0 +1,18 @@
+// Helpers for the tests that run the real server on a simulated network, disk and clock. A scene
+// starts on 2027-03-01, just after 09:00 UTC.
+import server/scenarios { TestClient, anonymous, as_user }
+import ./samples { sample_map }
+
+pub const admin_settings: List<Text> = ["ADMIN_NAME=admin", "ADMIN_PASSWORD=admin password"]
+
+pub fn log_in(name: Str) -> TestClient {
+  as_user(name)
+    .with_login(anonymous().post("/login", "name={name}&password={name}+password", :form))
+}
+
+// Sends the sample map, and returns the admin.
+pub fn set_up_site() -> TestClient {
+  admin = log_in("admin")
+  expect admin.put("/site", sample_map).status() == 204
+  admin
+}

@@ -1,0 +1,41 @@
+// The headquarters: its areas, the places in them, and the walkways between those places.
+import ./names { Name }
+
+pub const max_areas = 64
+pub const max_places = 500
+pub const max_walkways = 2_000
+
+pub type AreaId = Int where 0 <= it < max_areas
+
+// A position in `Site.places`. Saved plans hold these, so a place keeps its position for good.
+pub type PlaceId = Int where 0 <= it < max_places
+
+// How many visitors one escort may lead.
+pub type Limit = Int where 1 <= it <= 1_000
+pub type WalkMinutes = Int where 1 <= it <= 60
+
+// An area with no limit is public, so visitors need no escort there.
+pub data Area { name: Name, limit: Limit? }
+pub data Place { name: Name, area: AreaId, is_lounge: Bool }
+
+// It can be walked in either direction.
+pub data Walkway { from: PlaceId, to: PlaceId, minutes: WalkMinutes }
+
+pub data Site {
+  time_zone: Text,
+  areas: List<Area>,
+  places: List<Place>,
+  walkways: List<Walkway>,
+  lobby: PlaceId,
+}
+
+pub fn Site.find_place(self, name: Str) -> PlaceId? {
+  try @places.find_where(place => place.name == name)
+}
+
+pub fn Site.find_area(self, name: Str) -> AreaId? {
+  try @areas.find_where(area => area.name == name)
+}
+
+// Returns none for a public place.
+pub fn Site.limit_at(self, place: PlaceId) -> Limit? { @areas[@places[place].area].limit }
