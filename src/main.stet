@@ -10,12 +10,14 @@ import server/http
 import server/members
 import server/saved_state
 import ./routes/accounts
+import ./routes/employees
 import ./routes/map
 import ./state { admin_role, database }
 
 fn add_routes(edit router: http.Router<Text>) {
   accounts.add_routes(edit router)
   map.add_routes(edit router)
+  employees.add_routes(edit router)
   router.health("/healthz", () => true)
 }
 

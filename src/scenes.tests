@@ -5,6 +5,8 @@ import ./samples { sample_map }
 
 pub const admin_settings: List<Text> = ["ADMIN_NAME=admin", "ADMIN_PASSWORD=admin password"]
 
+pub const plain_profile = `"desk": "hall", "areas": ["offices"]`
+
 pub fn log_in(name: Str) -> TestClient {
   as_user(name)
     .with_login(anonymous().post("/login", "name={name}&password={name}+password", :form))
@@ -15,4 +17,11 @@ pub fn set_up_site() -> TestClient {
   admin = log_in("admin")
   expect admin.put("/site", sample_map).status() == 204
   admin
+}
+
+// Adds an employee, and logs them in. `profile` has the members of a JSON object.
+pub fn hire(admin: TestClient, name: Str, profile: Str = plain_profile) -> TestClient {
+  body = "\{\"name\": \"{name}\", \"password\": \"{name} password\", {profile}}"
+  expect admin.post("/employees", body).status() == 201
+  log_in(name)
 }

@@ -1,14 +1,29 @@
 // The stored data, and the rules that every change to it follows.
+import error
 import server/saved_state { Tx }
 import server/store
+import ./employee { Employee }
 import ./site { Site }
 
 // The role that server/members gives an admin.
 pub const admin_role = 1
 
+const max_employees = 50_000
+const max_volunteers = 500
+
+pub data EmployeeIndexes { member_id: store.Index<Text>, is_volunteer: store.Index<Bool> }
+
+pub EmployeeIndexes is store.Indexes<Text, Employee> {
+  fn add_keys(edit self, _name: Text, employee: Employee) {
+    @member_id.add_unique(employee.member_id)
+    @is_volunteer.add(employee.is_volunteer and not employee.has_left)
+  }
+}
+
 pub type State {
   // It has one row. A plain field would be copied by every change.
   sites: store.Table<Text, Site> = store.Table(),
+  pub employees: store.Table<Text, Employee, store.InMemory, EmployeeIndexes> = store.Table(),
 }
 
 pub State is store.Tables
@@ -20,7 +35,17 @@ const site_key = "headquarters"
 // Returns none until an admin has sent a map.
 pub fn State.site(self) -> Site? { @sites.get(site_key) }
 
+pub fn State.required_site(self) -> Site {
+  @site() else fail error.conflict("an admin has to send the map first", code: "no_map")
+}
+
 pub fn State.set_site(edit self, take site: Site) { @sites.put(site_key, site) }
+
+// Returns none for someone who has left.
+pub fn State.employee(self, name: Str) -> Employee? {
+  employee = try @employees.get(name)
+  if employee.has_left { none } else { employee }
+}
 
 pub State is saved_state.Stored {
   keeps_members = true
@@ -28,12 +53,20 @@ pub State is saved_state.Stored {
   // This runs after every change, whichever route made it. If a rule is broken, nothing is saved.
   fn rules(before: State, after: State, edit tx: Tx) {
     // A new table won't compile until it's listed here.
-    State { sites } = after
+    State { sites, employees } = after
 
     by_admin = tx.role >= admin_role
+    map_by_admin = sites.all_changes(before.sites, (_, _, _) => by_admin)
+    tx.guard_rule("only an admin changes the map", map_by_admin)
+
+    staff_by_admin = employees.all_changes(before.employees, (_, _, _) => by_admin)
+    tx.guard_rule("only an admin changes an employee", staff_by_admin)
+
     tx.guard_rule(
-      "only an admin changes the map",
-      sites.all_changes(before.sites, (_, _, _) => by_admin),
+      "the employees and volunteers are within their quotas",
+      employees.size() <= max_employees
+        and employees.count_by(it => it.is_volunteer, true) <= max_volunteers,
+      message: "There can be at most 50,000 employees, and 500 volunteers.",
     )
   }
 }

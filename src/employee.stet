@@ -1,0 +1,14 @@
+// Someone who works at the site. Their name is the key of their row.
+import ./names { Name }
+import ./site { PlaceId }
+
+pub data Employee {
+  member_id: Text,  // Their account in server/members.
+  desk: PlaceId,
+  areas: List<Name>,   // The areas that they may enter, besides the public ones.
+  is_volunteer: Bool,  // A volunteer may be asked to escort anyone's guests.
+  is_receptionist: Bool,
+
+  // The row is kept, so that nobody else gets their name, and with it their visits.
+  has_left: Bool = false,
+}
