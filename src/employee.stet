@@ -1,4 +1,5 @@
 // Someone who works at the site. Their name is the key of their row.
+import ./clock { Minute }
 import ./names { Name }
 import ./site { PlaceId }
 
@@ -12,3 +13,9 @@ pub data Employee {
   // The row is kept, so that nobody else gets their name, and with it their visits.
   has_left: Bool = false,
 }
+
+// A time when an employee is busy, and can't escort anyone. With no place, they're at their desk.
+pub data Appointment { start: Minute, end: Minute, place: PlaceId? }
+
+// What keeps an employee from escorting on one day.
+pub data Calendar { appointments: List<Appointment> = [] }

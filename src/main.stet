@@ -10,6 +10,7 @@ import server/http
 import server/members
 import server/saved_state
 import ./routes/accounts
+import ./routes/calendars
 import ./routes/employees
 import ./routes/map
 import ./state { admin_role, database }
@@ -18,6 +19,7 @@ fn add_routes(edit router: http.Router<Text>) {
   accounts.add_routes(edit router)
   map.add_routes(edit router)
   employees.add_routes(edit router)
+  calendars.add_routes(edit router)
   router.health("/healthz", () => true)
 }
 

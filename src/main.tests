@@ -1,7 +1,7 @@
 // These tests run the real server on a simulated network, disk and clock.
 import server/scenarios { anonymous, as_user, kill, start }
 import ./samples { sample_map }
-import ./scenes { admin_settings, hire, log_in, set_up_site }
+import ./scenes { admin_settings, hire, log_in, receptionist_profile, set_up_site }
 
 fn with_server(scene: fn()) { scenarios.run(main, settings: admin_settings, scene) }
 
@@ -56,5 +56,24 @@ test "an employee replaces the password that the admin chose" with scenarios {
     expect ann.get("/site").status() == 401
     expect as_user("ann").with_login(changed).get("/site").status() == 200
     expect anonymous().post("/login", "name=ann&password=ann+password", :form).status() == 401
+  })
+}
+
+test "a calendar is for its owner and for reception" with scenarios {
+  with_server(() => {
+    admin = set_up_site()
+    (ann, bo, rex) =
+      (hire(admin, "ann"), hire(admin, "bo"), hire(admin, "rex", receptionist_profile))
+    path = "/days/2027-03-02/employees/ann/calendar"
+    busy =
+      `{"busy":[{"start":"10:00","end":"11:00","place":"oak"},{"start":"09:00","end":"24:00"}]}`
+    expect ann.put(path, busy).status() == 204
+    expect ann.get(path).body == busy and rex.get(path).body == busy
+    expect bo.get(path).status() == 403 and bo.put(path, busy).status() == 403
+
+    expect ann.put(path, busy.replace("11:00", "10:00")).text_at("field") == "busy[0].end"
+    expect ann.put(path, busy.replace("oak", "ash")).text_at("field") == "busy[0].place"
+    expect ann.put(path.replace("03-02", "02-28"), busy).text_at("error") == "day_is_over"
+    expect ann.put(path.replace("2027", "9999"), busy).text_at("error") == "too_far_ahead"
   })
 }

@@ -6,6 +6,7 @@ import ./samples { sample_map }
 pub const admin_settings: List<Text> = ["ADMIN_NAME=admin", "ADMIN_PASSWORD=admin password"]
 
 pub const plain_profile = `"desk": "hall", "areas": ["offices"]`
+pub const receptionist_profile = `"desk": "lobby", "areas": [], "is_receptionist": true`
 
 pub fn log_in(name: Str) -> TestClient {
   as_user(name)

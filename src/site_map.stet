@@ -4,6 +4,7 @@ import graph
 import json { Json }
 import tzdata
 import ./names { Name }
+import ./requests { invalid, named_place }
 import ./site { Area, Limit, Place, PlaceId, Site, WalkMinutes, Walkway }
 
 // An area is only public if it says so, so forgetting its limit can't open it to visitors.
@@ -58,16 +59,6 @@ pub fn SiteMap.of(shown: Site) -> SiteMap {
       MapWalkway { from: shown.places[from].name, to: shown.places[to].name, minutes }
     }),
   }
-}
-
-// Looks up the place that a request names in `field`, or fails with 400.
-pub fn named_place(known: Site, name: Str, field: Str) -> PlaceId {
-  known.find_place(name) else fail invalid(field, "isn't a place on the map")
-}
-
-// A 400 that says which field of the request is wrong.
-pub fn invalid(field: Str, take reason: error.Sentence) -> error.Error {
-  error.with_field(error.bad_request(reason), field)
 }
 
 fn add_area(edit built: Site, area: MapArea, field: Str) {

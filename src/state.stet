@@ -1,8 +1,10 @@
 // The stored data, and the rules that every change to it follows.
 import error
+import time
 import server/saved_state { Tx }
 import server/store
-import ./employee { Employee }
+import ./clock { Now }
+import ./employee { Calendar, Employee }
 import ./site { Site }
 
 // The role that server/members gives an admin.
@@ -24,6 +26,7 @@ pub type State {
   // It has one row. A plain field would be copied by every change.
   sites: store.Table<Text, Site> = store.Table(),
   pub employees: store.Table<Text, Employee, store.InMemory, EmployeeIndexes> = store.Table(),
+  pub calendars: store.Table<(time.Date, Text), Calendar> = store.Table(),
 }
 
 pub State is store.Tables
@@ -41,10 +44,28 @@ pub fn State.required_site(self) -> Site {
 
 pub fn State.set_site(edit self, take site: Site) { @sites.put(site_key, site) }
 
+pub fn State.now(self, moment: Moment) -> Now { Now.at(moment, @required_site().time_zone) }
+
 // Returns none for someone who has left.
 pub fn State.employee(self, name: Str) -> Employee? {
   employee = try @employees.get(name)
   if employee.has_left { none } else { employee }
+}
+
+pub fn State.employee_with_account(self, member_id: Str) -> (Text, Employee)? {
+  (name, _) = try @employees.find(it => it.member_id, member_id)
+  (name, try @employee(name))
+}
+
+pub fn State.calendar(self, date: time.Date, name: Str) -> Calendar {
+  @calendars.get((date, name)) else Calendar {}
+}
+
+// Whether `tx` is made by the employee `owner`, by reception or by an admin.
+fn State.is_change_for(self, tx: Tx, owner: Str) -> Bool {
+  if tx.role >= admin_role { return true }
+  (name, employee) = @employee_with_account(tx.user_id) else return false
+  name == owner or employee.is_receptionist
 }
 
 pub State is saved_state.Stored {
@@ -53,7 +74,7 @@ pub State is saved_state.Stored {
   // This runs after every change, whichever route made it. If a rule is broken, nothing is saved.
   fn rules(before: State, after: State, edit tx: Tx) {
     // A new table won't compile until it's listed here.
-    State { sites, employees } = after
+    State { sites, employees, calendars } = after
 
     by_admin = tx.role >= admin_role
     map_by_admin = sites.all_changes(before.sites, (_, _, _) => by_admin)
@@ -61,6 +82,10 @@ pub State is saved_state.Stored {
 
     staff_by_admin = employees.all_changes(before.employees, (_, _, _) => by_admin)
     tx.guard_rule("only an admin changes an employee", staff_by_admin)
+
+    own_calendars =
+      calendars.all_changes(before.calendars, ((_, name), _, _) => before.is_change_for(tx, name))
+    tx.guard_rule("only its owner or reception changes a calendar", own_calendars)
 
     tx.guard_rule(
       "the employees and volunteers are within their quotas",

@@ -7,8 +7,8 @@ import server/members
 import server/verbs { Verbs }
 import /src/employee { Employee }
 import /src/names { Name }
+import /src/requests { invalid, named_place }
 import /src/site { Site }
-import /src/site_map { invalid, named_place }
 import /src/state { database, State }
 
 pub fn add_routes(edit router: http.Router<Text>) {
