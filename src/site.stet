@@ -1,4 +1,5 @@
 // The headquarters: its areas, the places in them, and the walkways between those places.
+import graph
 import ./names { Name }
 
 pub const max_areas = 64
@@ -39,3 +40,9 @@ pub fn Site.find_area(self, name: Str) -> AreaId? {
 
 // Returns none for a public place.
 pub fn Site.limit_at(self, place: PlaceId) -> Limit? { @areas[@places[place].area].limit }
+
+// Its nodes are the places, and its edges are the walkways.
+pub fn Site.network(self) -> graph.Network {
+  ends = @walkways.map(walkway => (Int(walkway.from), Int(walkway.to)))
+  graph.Network.undirected(@places.size, ends) else panic("walkways join places on the map")
+}

@@ -1,6 +1,5 @@
 // The site as an admin writes it, with names in place of positions.
 import error
-import graph
 import json { Json }
 import tzdata
 import ./names { Name }
@@ -104,7 +103,5 @@ fn in_order_of(before: Site, places: [Place]) -> List<Place> {
 }
 
 fn is_connected(built: Site) -> Bool {
-  ends = built.walkways.map(walkway => (Int(walkway.from), Int(walkway.to)))
-  network = graph.Network.undirected(built.places.size, ends) else panic("walkways join places")
-  network.graph.reached([built.lobby]).all(is_reached => is_reached)
+  built.network().graph.reached([built.lobby]).all(is_reached => is_reached)
 }
