@@ -5,6 +5,8 @@
 //                1
 //               cafe (a lounge)
 import json
+import ./clock { Minute }
+import ./itinerary { Leg }
 import ./site { PlaceId, Site }
 import ./site_map { SiteMap }
 
@@ -34,3 +36,13 @@ pub const bench: PlaceId = 4
 pub const cafe: PlaceId = 5
 
 pub fn sample_site() -> Site { json.decode<SiteMap>(sample_map).to_site(none) }
+
+// A meeting in the offices.
+pub fn stay(place: PlaceId, start: Minute, end: Minute, escort: Text? = none) -> Leg {
+  Leg { start, end, from: place, to: place, activity: :meeting, limit: 4, escort }
+}
+
+// A walk in the offices.
+pub fn walk(from: PlaceId, to: PlaceId, start: Minute, end: Minute, escort: Text? = none) -> Leg {
+  Leg { start, end, from, to, activity: :walking, limit: 4, escort }
+}

@@ -63,6 +63,7 @@ pub fn Walker.path(edit self, areas: Areas, from: PlaceId, to: PlaceId) -> List<
 
 fn Walker.paths_from(edit self, areas: Areas, from: PlaceId) -> edit graph.ShortestPaths {
   @searches.get_or_insert_by((areas, from), () => {
+    // allow(slow-guard): it checks a list of one start.
     @network.shortest_paths(
       [from],
       @costs.get_or_insert_by(areas, () => costs_within(@site, areas)),
