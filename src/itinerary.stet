@@ -24,6 +24,8 @@ pub fn Leg.is_uncovered(self) -> Bool { @limit is not none and @escort is none }
 pub type Itinerary { pub readonly legs: List<Leg> = [] }
   claim every i in 1..@legs.size { joins(@legs[i - 1], @legs[i]) }
 
+pub fn Itinerary.new() -> Itinerary { Itinerary {} }
+
 fn joins(earlier: Leg, later: Leg) -> Bool {
   earlier.end == later.start and earlier.to == later.from
 }

@@ -1,0 +1,18 @@
+// A host's day of meetings, and the plan for its guests.
+import time
+import ./clock { Minute }
+import ./itinerary { Itinerary }
+import ./site { PlaceId }
+
+pub data Meeting { room: PlaceId, start: Minute, end: Minute, attendees: List<Text> = [] }
+
+// Guests who stay together all day.
+pub data Party { guests: List<Text>, itinerary: Itinerary = Itinerary() }
+
+pub data Visit {
+  date: time.Date,
+  host: Text,
+  arrives: Minute,          // When the guests are in the lobby.
+  meetings: List<Meeting>,  // In order of their starts.
+  parties: List<Party>,
+}

@@ -1,0 +1,146 @@
+// Checks that a day's itineraries, taken together, ask nothing impossible of an escort. It shares
+// no code with the planner, and is proved to accept only what rules 2 and 3 allow.
+import ./itinerary { Activity, Leg }
+import ./site { PlaceId }
+import ./visit { Party }
+
+// Where someone is during a leg. Two walks are only together if they keep step all the way.
+data Position { activity: Activity, from: PlaceId, to: PlaceId, walk_times: (Int, Int)? }
+
+fn position(leg: Leg) -> Position {
+  walk_times = if leg.activity == :walking { some((Int(leg.start), Int(leg.end))) } else { none }
+  Position { activity: leg.activity, from: leg.from, to: leg.to, walk_times }
+}
+
+spec fn leads(escort: Text, leg: Leg, minute: Int) -> Bool {
+  leg.escort == escort and leg.start <= minute < leg.end
+}
+
+// Rule 2: all that an escort leads at one minute is in one place, or on one walk.
+pub spec fn nobody_is_in_two_places(parties: [Party]) -> Bool {
+  every one in parties {
+    every other in parties {
+      every a in one.itinerary.legs {
+        every b in other.itinerary.legs {
+          if a.escort is not none and a.escort == b.escort and a.start < b.end and b.start < a.end {
+            a.from == b.from
+              and a.to == b.to
+              and a.activity == b.activity
+              and (a.activity != :walking or (a.start == b.start and a.end == b.end))
+          }
+        }
+      }
+    }
+  }
+}
+
+// Rule 3: at each minute of each leg, its escort's visitors are within its limit.
+pub spec fn nobody_leads_too_many(parties: [Party]) -> Bool {
+  every party in parties {
+    every leg in party.itinerary.legs {
+      if leg.escort is some(escort) and leg.limit is some(limit) {
+        every minute in leg.start..leg.end { visitors_led(parties, escort, minute) <= limit }
+      }
+    }
+  }
+}
+
+spec fn visitors_led(parties: [Party], escort: Text, minute: Int) -> Int {
+  parties.sum(party => led_in(party.itinerary.legs, party.guests.size, escort, minute))
+}
+
+spec fn led_in(legs: [Leg], visitors: Int, escort: Text, minute: Int) -> Int {
+  legs.sum(leg => if leads(escort, leg, minute) { visitors } else { 0 })
+}
+
+pub fn is_possible(parties: [Party]) -> Bool {
+  claim if result { nobody_is_in_two_places(parties) }
+  claim if result { nobody_leads_too_many(parties) }
+
+  tally = Tally.of(parties)
+  parties.all(party => party.itinerary.legs.all(leg => tally.allows(leg)))
+}
+
+// What each escort is doing at each minute. If their legs disagree, it has one of the positions.
+type Tally { minutes: Map<(Text, Int), Load> = Map() }
+data Load { position: Position, visitors: Int }
+
+spec fn Tally.visitors(self, escort: Text, minute: Int) -> Int {
+  @minutes.get((escort, minute))?.visitors else 0
+}
+
+fn Tally.of(parties: [Party]) -> Tally {
+  claim every escort: Text {
+    every minute: Int {
+      result.visitors(escort, minute) == visitors_led(parties, escort, minute)
+    }
+  }
+
+  var tally = Tally {}
+  for at, party in parties {
+    invariant every escort: Text {
+      every minute: Int {
+        tally.visitors(escort, minute) == visitors_led(parties[..at], escort, minute)
+      }
+    }
+
+    tally.add_legs(party.itinerary.legs, party.guests.size)
+  }
+
+  tally
+}
+
+fn Tally.add_legs(edit self, legs: [Leg], visitors: Size) {
+  claim every escort: Text {
+    every minute: Int {
+      @visitors(escort, minute)
+        == (old self).visitors(escort, minute) + led_in(legs, visitors, escort, minute)
+    }
+  }
+
+  for at, leg in legs {
+    invariant every escort: Text {
+      every minute: Int {
+        @visitors(escort, minute)
+          == (old self).visitors(escort, minute) + led_in(legs[..at], visitors, escort, minute)
+      }
+    }
+
+    @add_leg(leg, visitors)
+  }
+}
+
+fn Tally.add_leg(edit self, leg: Leg, visitors: Size) {
+  claim every escort: Text {
+    every minute: Int {
+      @visitors(escort, minute)
+        == (old self).visitors(escort, minute)
+          + if leads(escort, leg, minute) { visitors } else { 0 }
+    }
+  }
+
+  name = leg.escort else return
+  for at in leg.start..leg.end {
+    invariant every escort: Text {
+      every minute: Int {
+        @visitors(escort, minute)
+          == (old self).visitors(escort, minute)
+            + if leads(escort, leg, minute) and minute < at { visitors } else { 0 }
+      }
+    }
+
+    @minutes.get_or_insert((name, at), Load {
+      position: position(leg),
+      visitors: 0,
+    }).visitors += visitors
+  }
+}
+
+fn Tally.allows(self, leg: Leg) -> Bool {
+  escort = leg.escort else return true
+  every minute in leg.start..leg.end {
+    @minutes.get((escort, minute)) is some(load)
+      and load.position == position(leg)
+      and (leg.limit is none or leg.limit is some(limit) and load.visitors <= limit)
+  }
+}
