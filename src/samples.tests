@@ -46,3 +46,14 @@ pub fn stay(place: PlaceId, start: Minute, end: Minute, escort: Text? = none) ->
 pub fn walk(from: PlaceId, to: PlaceId, start: Minute, end: Minute, escort: Text? = none) -> Leg {
   Leg { start, end, from, to, activity: :walking, limit: 4, escort }
 }
+
+// Legs on the sample site, each with its start, as in "5 oak>hall vic, 6 waiting hall, until 9".
+pub fn describe(legs: [Leg]) -> Text {
+  names = ["lobby", "hall", "oak", "elm", "bench", "cafe"]
+  steps = legs.map(leg => {
+    what = if leg.activity == :walking { "{names[leg.from]}>" } else { "{leg.activity.name} " }
+    "{leg.start} {what}{names[leg.to]}" + (leg.escort.map(name => " {name}") else "")
+  })
+
+  "{steps.join(", ")}, until {legs.last()?.end else 0}"
+}

@@ -41,6 +41,27 @@ pub fn Site.find_area(self, name: Str) -> AreaId? {
 // Returns none for a public place.
 pub fn Site.limit_at(self, place: PlaceId) -> Limit? { @areas[@places[place].area].limit }
 
+// A walkway is in the areas at both of its ends, so it's only public if they both are.
+pub fn Site.limit_between(self, from: PlaceId, to: PlaceId) -> Limit? {
+  claim (result is none) == (@limit_at(from) is none and @limit_at(to) is none)
+  claim if result is some(limit) {
+    limit <= (@limit_at(from) else limit) and limit <= (@limit_at(to) else limit)
+  }
+
+  first = @limit_at(from) else return @limit_at(to)
+  min(first, @limit_at(to) else first)
+}
+
+// The places where a party can be parked, which include the lobby.
+pub fn Site.lounges(self) -> List<PlaceId> {
+  var lounges = List<PlaceId>()
+  for id, place in @places {
+    if place.is_lounge or id == @lobby { lounges.push(id) }
+  }
+
+  lounges
+}
+
 // Its nodes are the places, and its edges are the walkways.
 pub fn Site.network(self) -> graph.Network {
   ends = @walkways.map(walkway => (Int(walkway.from), Int(walkway.to)))
