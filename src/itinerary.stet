@@ -44,6 +44,18 @@ fn is_same_stay(a: Leg, b: Leg) -> Bool {
   a.activity != :walking and (a.activity, a.limit) == (b.activity, b.limit) and a.escort == b.escort
 }
 
+// What has happened by `now`. A walk that has begun is in it whole, since nobody can stop, or hand
+// over, halfway along a walkway.
+pub fn Itinerary.before(self, now: Minute) -> Itinerary {
+  var past = Itinerary()
+  for leg in @legs {
+    if leg.start >= now { break }
+    past.add(if leg.activity == :walking { leg } else { Leg { ..leg, end: min(leg.end, now) } })
+  }
+
+  past
+}
+
 // Rule 1: each minute of a visit is in exactly one leg, and so has one escort at most.
 pub proof fn one_leg_each_minute(itinerary: Itinerary, minute: Int) {
   claim itinerary.legs.count(leg => leg.covers(minute))

@@ -37,3 +37,10 @@ test "each change of escort is a handover" {
     Handover { minute: 43, place: lobby, from: "vic", to: none },
   ]
 }
+
+test "the past ends with the whole of a walk, but just the start of a stay" {
+  expect morning().before(0).legs == []
+  expect morning().before(8).legs == morning().legs[..2]
+  expect morning().before(15).legs == morning().legs[..3] + [stay(oak, 10, 15, "ann")]
+  expect morning().before(43) == morning()
+}

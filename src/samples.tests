@@ -5,10 +5,12 @@
 //                1
 //               cafe (a lounge)
 import json
+import time
 import ./clock { Minute }
 import ./itinerary { Leg }
 import ./site { PlaceId, Site }
 import ./site_map { SiteMap }
+import ./visit { Meeting, Party, Visit }
 
 pub const sample_map = """
   \{"time_zone": "UTC", "lobby": "lobby",
@@ -56,4 +58,21 @@ pub fn describe(legs: [Leg]) -> Text {
   })
 
   "{steps.join(", ")}, until {legs.last()?.end else 0}"
+}
+
+pub const sample_date = time.Date { year: 2027, month: 3, day: 1 }
+
+// A visit whose guests are in the lobby from minute 0. Each meeting is a room, a start and an end.
+pub fn visit_to(
+  meetings: [(PlaceId, Minute, Minute)],
+  host: Str = "ann",
+  guests: Size = 1,
+) -> Visit {
+  Visit {
+    date: sample_date,
+    host,
+    arrives: 0,
+    meetings: meetings.map(((room, start, end)) => Meeting { room, start, end }),
+    parties: [Party { guests: List.filled_by(guests, number => "guest {number}") }],
+  }
 }

@@ -43,10 +43,14 @@ pub fn Walker.minutes(edit self, areas: Areas, from: PlaceId, to: PlaceId) -> In
   if cost < closed { cost } else { none }
 }
 
+pub fn Walker.shortest_minutes(edit self, from: PlaceId, to: PlaceId) -> Int {
+  @minutes(every_area, from, to) else panic("a map joins every place to the lobby")
+}
+
 // Someone's desk or appointment may be where they can't go alone. They're then taken to be let
 // through, by the shortest way.
 pub fn Walker.minutes_let_through(edit self, areas: Areas, from: PlaceId, to: PlaceId) -> Int {
-  @minutes(areas, from, to) else @minutes(every_area, from, to) else panic("a site is connected")
+  @minutes(areas, from, to) else @shortest_minutes(from, to)
 }
 
 // The walkways to take, in order, each turned to face the way that it's walked.

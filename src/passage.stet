@@ -1,0 +1,70 @@
+// Divides what's left of a party's visit into passages, which are its meetings and the transfers
+// around them, and gives each a route.
+import ./clock { Minute }
+import ./itinerary { Leg }
+import ./site { PlaceId, Site }
+import ./transfer { Transfer, stay }
+import ./visit { Meeting, Party, Visit }
+import ./walking { Areas, Walker, every_area }
+
+pub type Purpose = meeting(Meeting) | transfer(Transfer)
+
+// Its legs have no escorts yet.
+pub data Passage { purpose: Purpose, legs: List<Leg> }
+
+// The passages from `now` on. A party that can't reach a meeting by its start is late for it, and
+// one that can't reach it by its end misses it.
+pub fn remaining(edit walker: Walker, visit: Visit, party: Party, now: Minute) -> List<Passage> {
+  var place = walker.site.lobby, minute = visit.arrives
+  if party.itinerary.before(now).legs.last() is some(last) { (place, minute) = (last.to, last.end) }
+  if minute < now { return [] }  // The visit is over.
+
+  roomy = areas_that_allow(walker.site, party.guests.size)
+  var passages = List<Passage>()
+  for meeting in visit.meetings {
+    (areas, walk) = way_between(edit walker, roomy, place, meeting.room)
+    start = max(meeting.start, minute + walk)
+    if start >= meeting.end { continue }
+
+    add_transfer(edit passages, edit walker, Transfer {
+      from: place,
+      to: meeting.room,
+      start: minute,
+      end: start,
+      areas,
+    })
+
+    legs: List<Leg> = [stay(walker.site, :meeting, meeting.room, start, meeting.end)]
+    passages.push(Passage { purpose: :meeting(meeting), legs })
+    (place, minute) = (meeting.room, meeting.end)
+  }
+
+  lobby = walker.site.lobby
+  (areas, _) = way_between(edit walker, roomy, place, lobby)
+  add_transfer(edit passages, edit walker, Transfer {
+    from: place,
+    to: lobby,
+    start: minute,
+    end: none,
+    areas,
+  })
+
+  passages
+}
+
+// The areas where one escort may lead this many visitors.
+fn areas_that_allow(known: Site, visitors: Int) -> Areas {
+  Areas.of(known, area => area.limit is none or (area.limit is some(limit) and visitors <= limit))
+}
+
+// The areas to walk through, and the minutes that it takes. If there's no way through the `roomy`
+// ones, the party takes the shortest, and is reported as uncovered where it's too large.
+fn way_between(edit walker: Walker, roomy: Areas, from: PlaceId, to: PlaceId) -> (Areas, Int) {
+  if walker.minutes(roomy, from, to) is some(minutes) { return (roomy, minutes) }
+  (every_area, walker.shortest_minutes(from, to))
+}
+
+fn add_transfer(edit passages: List<Passage>, edit walker: Walker, wanted: Transfer) {
+  legs = wanted.usual_ways(edit walker).first() else panic("a transfer has time for its walk")
+  if not legs.is_empty() { passages.push(Passage { purpose: :transfer(wanted), legs }) }
+}
