@@ -7,7 +7,9 @@
 import json
 import time
 import ./clock { Minute }
+import ./employee { Employee }
 import ./itinerary { Leg }
+import ./names { Name }
 import ./site { PlaceId, Site }
 import ./site_map { SiteMap }
 import ./visit { Meeting, Party, Visit }
@@ -75,4 +77,8 @@ pub fn visit_to(
     meetings: meetings.map(((room, start, end)) => Meeting { room, start, end }),
     parties: [Party { guests: List.filled_by(guests, number => "guest {number}") }],
   }
+}
+
+pub fn sample_employee(areas: List<Name> = ["offices"], is_volunteer: Bool = true) -> Employee {
+  Employee { member_id: "", desk: hall, areas, is_volunteer, is_receptionist: false }
 }
