@@ -49,6 +49,30 @@ pub fn Agenda.add_duty(edit self, leg: Leg, visitors: Size) {
   @commitments.push(Commitment { start, end, from, to, activity, visitors })
 }
 
+// Keeps the employee in `meeting` for as much of it as they're free.
+pub fn Agenda.attend(edit self, edit walker: Walker, meeting: Leg) {
+  var start = meeting.start
+  while start < meeting.end {
+    free = @first_free(edit walker, Leg { ..meeting, start }, 0) else return
+    @add_duty(Leg { ..meeting, start: free.start, end: free.end }, 0)
+    start = free.end
+  }
+}
+
+// The first stint that the employee could take in `legs[0]`, carried on through the legs that
+// follow it for as long as they're free.
+pub fn Agenda.longest_stint(self, edit walker: Walker, legs: [Leg], visitors: Size) -> Span? {
+  var stint = try @first_free(edit walker, legs[0], visitors)
+  for leg in legs[1..] {
+    if stint.end < leg.start { break }
+    more = @first_free(edit walker, leg, visitors) else break
+    if more.start > leg.start { break }
+    stint.end = more.end
+  }
+
+  stint
+}
+
 // The first run of minutes in `leg` for which the employee could lead this many more visitors. For
 // a walk, that's all of it or nothing.
 pub fn Agenda.first_free(self, edit walker: Walker, leg: Leg, visitors: Size) -> Span? {

@@ -19,3 +19,6 @@ pub data Appointment { start: Minute, end: Minute, place: PlaceId? }
 
 // What keeps an employee from escorting on one day.
 pub data Calendar { appointments: List<Appointment> = [] }
+
+// An employee, with their calendar for the day that's being planned.
+pub data Person { name: Text, employee: Employee, calendar: Calendar = Calendar {} }

@@ -16,3 +16,11 @@ pub data Visit {
   meetings: List<Meeting>,  // In order of their starts.
   parties: List<Party>,
 }
+
+// The host and the attendees, who may be asked to escort this visit even if they haven't
+// volunteered.
+pub fn Visit.helpers(self) -> List<Text> {
+  var names = Set.of([@host])
+  for meeting in @meetings { names.extend(meeting.attendees) }
+  names.keys()
+}

@@ -1,0 +1,70 @@
+import ./employee { Appointment, Calendar }
+import ./samples { bench, describe, elm, oak, sample_employee, sample_site, visit_to }
+import ./names
+
+fn volunteer(name: Str, busy: List<Appointment> = []) -> Person {
+  Person { name, employee: sample_employee(), calendar: Calendar { appointments: busy } }
+}
+
+fn colleague(name: Str, areas: List<names.Name> = ["offices"]) -> Person {
+  Person { name, employee: sample_employee(areas, is_volunteer: false) }
+}
+
+fn busy(start: Minute, end: Minute) -> List<Appointment> {
+  [Appointment { start, end, place: none }]
+}
+
+fn attended_by(name: Str, take visit: Visit) -> Visit {
+  for edit meeting in visit.meetings { meeting.attendees.push(name) }
+  visit
+}
+
+fn planned(people: [Person], take visits: List<Visit>, now: Minute = 0) -> List<Visit> {
+  propose(Walker(sample_site()), people, visits, now)
+}
+
+fn story(visit: Visit) -> Text { describe(visit.parties[0].itinerary.legs) }
+
+fn gaps(visit: Visit) -> List<(Int, Int)> {
+  visit.parties.flat_map(party => party.itinerary.gaps().map(gap => (Int(gap.start), Int(gap.end))))
+}
+
+test "a host who is free escorts the whole visit" {
+  visits = planned([volunteer("vic"), colleague("ann")], [visit_to([(oak, 10, 20)])])
+  expect story(visits[0])
+    == "0 waiting lobby, 7 lobby>hall ann, 9 hall>oak ann, 10 meeting oak ann, "
+      + "20 oak>hall ann, 21 hall>lobby ann, until 23"
+}
+
+test "guests are handed over at the door of an area that their escort may not enter" {
+  people = [
+    colleague("ann"),
+    Person {
+      ..colleague("lea", ["offices", "lab"]),
+      calendar: Calendar { appointments: busy(0, 15) },
+    },
+  ]
+  visits = planned(people, [attended_by("lea", visit_to([(bench, 20, 30)]))])
+  expect story(visits[0]).starts_with(
+    "0 waiting lobby, 13 lobby>hall ann, 15 hall>elm ann, 18 elm>bench lea, 20 meeting bench lea, "
+  )
+}
+
+test "what nobody is free for is left uncovered, and only that" {
+  people = [colleague("bo"), volunteer("vic", busy(30, 40)), volunteer("wes", busy(25, 35))]
+  expect gaps(planned(people, [visit_to([(oak, 10, 60)])])[0]) == [(29, 36)]
+}
+
+test "an attendee isn't taken from their meeting, even for a visit that was booked first" {
+  visits = planned(
+    [volunteer("vic")],
+    [visit_to([(elm, 10, 60)]), attended_by("vic", visit_to([(oak, 20, 30)]))],
+  )
+  expect gaps(visits[0]) == [(16, 34)] and story(visits[1]).contains("20 meeting oak vic, 30")
+}
+
+test "one escort leads two groups together, if the area allows that many" {
+  pair = visit_to([(oak, 10, 20)], guests: 2)
+  visits = planned([volunteer("vic")], [pair, pair, pair])
+  expect gaps(visits[0]) == [] and gaps(visits[1]) == [] and gaps(visits[2]) == [(7, 23)]
+}
