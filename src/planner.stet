@@ -1,4 +1,5 @@
-// Chooses who escorts each party. It's a quick search and not an exhaustive one.
+// Chooses who escorts each party. It's a quick search and not an exhaustive one, and what it
+// proposes is checked before it's used (plan.stet).
 import ./agenda { Agenda }
 import ./clock { Minute, Span }
 import ./employee { Person }

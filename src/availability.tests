@@ -1,0 +1,47 @@
+import ./employee { Appointment, Calendar }
+import ./samples { bench, elm, hall, oak, sample_employee, sample_site, stay, visit_to, walk }
+
+// Judges a plan with a visit for each leg. Vic has an appointment in elm from minute 100 to 110.
+fn passes(legs: [Leg], now: Minute = 0) -> Bool {
+  visits = legs.map(leg => {
+    var visit = visit_to([])
+    visit.parties[0].itinerary.add(leg)
+    visit
+  })
+
+  calendar = Calendar { appointments: [Appointment { start: 100, end: 110, place: elm }] }
+  var walker = Walker(sample_site())
+  is_respected(
+    edit walker,
+    [Person { name: "vic", employee: sample_employee(), calendar }],
+    visits,
+    now,
+  )
+}
+
+test "an escort needs time to walk between duties" {
+  expect passes([stay(elm, 24, 30, "vic"), stay(oak, 10, 20, "vic")])
+  expect not passes([stay(elm, 23, 30, "vic"), stay(oak, 10, 20, "vic")])
+}
+
+test "an escort needs time to walk to an appointment, and back" {
+  expect passes([stay(oak, 90, 96, "vic"), stay(oak, 114, 120, "vic")])
+  expect not passes([
+    each(stay(oak, 90, 97, "vic"), stay(elm, 102, 104, "vic"), stay(oak, 113, 120, "vic")),
+  ])
+}
+
+test "an escort has to work here, and keep to their areas" {
+  expect not passes([stay(oak, 10, 20, "zed")])
+  expect not passes([Leg { ..stay(bench, 10, 20, "vic"), limit: 2 }])
+}
+
+test "a leg has the limit that the map gives" {
+  expect passes([walk(hall, elm, 10, 13)])
+  expect not passes([Leg { ..walk(hall, elm, 10, 13), limit: each(none, 5) }])
+}
+
+test "the past isn't judged, and nor is a walk that has begun" {
+  expect passes([stay(oak, 10, 20, "zed"), walk(hall, elm, 19, 22, "yan")], now: 20)
+  expect not passes([stay(oak, 10, 21, "zed")], now: 20)
+}
