@@ -2,6 +2,7 @@
 import error
 import server/http
 import ./state { admin_role, State }
+import ./visit { Visit }
 
 // Who is asking. An admin isn't an employee, so has no name, but may do all that reception may.
 pub check Viewer { name: Text?, is_reception: Bool }
@@ -20,6 +21,18 @@ fn Viewer.may_act_for(self, owner: Str) -> Bool {
 
 pub fn Viewer.permit_for(self, owner: Str) {
   if not @may_act_for(owner) { fail not_allowed() }
+}
+
+// The name to book a visit under.
+pub fn Viewer.as_host(self) -> Text { @name else fail not_allowed() }
+
+// Someone else's visit gets 404, as if it didn't exist.
+pub fn Viewer.visit(self, state: State, id: Str) -> Visit {
+  claim if succeeds { @is_reception or @name == result.host }
+
+  visit = error.found(state.visit(id))
+  if not @may_act_for(visit.host) { fail error.not_found() }
+  visit
 }
 
 fn not_allowed() -> error.Error { error.forbidden(code: "not_allowed") }

@@ -1,4 +1,5 @@
 // Where a party of visitors is at each minute of its visit, and who is responsible for it.
+import server/store
 import ./clock { Minute, Span }
 import ./site { Limit, PlaceId }
 
@@ -23,6 +24,8 @@ pub fn Leg.is_uncovered(self) -> Bool { @limit is not none and @escort is none }
 // Each leg begins when and where the one before it ends.
 pub type Itinerary { pub readonly legs: List<Leg> = [] }
   claim every i in 1..@legs.size { joins(@legs[i - 1], @legs[i]) }
+
+pub Itinerary is store.Row
 
 pub fn Itinerary.new() -> Itinerary { Itinerary {} }
 

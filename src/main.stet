@@ -13,6 +13,7 @@ import ./routes/accounts
 import ./routes/calendars
 import ./routes/employees
 import ./routes/map
+import ./routes/visits
 import ./state { admin_role, database }
 
 fn add_routes(edit router: http.Router<Text>) {
@@ -20,6 +21,7 @@ fn add_routes(edit router: http.Router<Text>) {
   map.add_routes(edit router)
   employees.add_routes(edit router)
   calendars.add_routes(edit router)
+  visits.add_routes(edit router)
   router.health("/healthz", () => true)
 }
 

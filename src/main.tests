@@ -1,7 +1,10 @@
 // These tests run the real server on a simulated network, disk and clock.
 import server/scenarios { anonymous, as_user, kill, start }
 import ./samples { sample_map }
-import ./scenes { admin_settings, hire, log_in, receptionist_profile, set_up_site }
+import ./scenes {
+  admin_settings, hire, log_in, receptionist_profile, sample_booking, set_up_site,
+  volunteer_profile,
+}
 
 fn with_server(scene: fn()) { scenarios.run(main, settings: admin_settings, scene) }
 
@@ -75,5 +78,58 @@ test "a calendar is for its owner and for reception" with scenarios {
     expect ann.put(path, busy.replace("oak", "ash")).text_at("field") == "busy[0].place"
     expect ann.put(path.replace("03-02", "02-28"), busy).text_at("error") == "day_is_over"
     expect ann.put(path.replace("2027", "9999"), busy).text_at("error") == "too_far_ahead"
+  })
+}
+
+test "a visit is escorted around its host's calendar" with scenarios {
+  with_server(() => {
+    admin = set_up_site()
+    (ann, _) = (hire(admin, "ann"), hire(admin, "vic", volunteer_profile))
+    _ = ann.put(
+      "/days/2027-03-01/employees/ann/calendar",
+      `{"busy":[{"start":"09:00","end":"09:59"}]}`,
+    )
+
+    booked = ann.post("/visits", sample_booking)
+    expect booked.status() == 201 and booked.int_at("uncovered.size") == 0
+    expect booked.json_at("parties.0.legs.1")
+      == `{"start":"09:57","end":"09:59","activity":"walking","from":"lobby","to":"hall","is_public":false,"escort":"vic"}`
+    expect booked.text_at("parties.0.legs.3.escort") == "ann"
+    expect booked.json_at("parties.0.legs.6")
+      == `{"start":"11:02","end":"11:26","activity":"waiting","from":"cafe","to":"cafe","is_public":true,"escort":null}`
+  })
+}
+
+test "minutes that nobody can cover are reported, to the host and reception alone" with scenarios {
+  with_server(() => {
+    admin = set_up_site()
+    (ann, bo, rex) =
+      (hire(admin, "ann"), hire(admin, "bo"), hire(admin, "rex", receptionist_profile))
+    booked = ann.post("/visits", sample_booking.replace("elm", "bench"))
+    expect booked.int_at("uncovered.size") == 1
+    expect ["start", "end", "place"].map(field => booked.text_at("uncovered.0.{field}"))
+      == ["11:28", "12:02", "elm"]
+
+    path = "/visits/{booked.text_at("id")}"
+    expect ann.get(path).body == booked.body and rex.get(path).body == booked.body
+    expect bo.get(path).status() == 404
+  })
+}
+
+test "a booking that can't happen is refused, with the field at fault" with scenarios {
+  with_server(() => {
+    ann = hire(set_up_site(), "ann")
+    for (from, to, field) in [
+      ("09:45", "08:59", "arrives"),
+      ("09:45", "09:58", "meetings[0].start"),
+      ("11:30", "11:03", "meetings[1].start"),
+      ("11:00", "10:00", "meetings[0].end"),
+      ("12:00", "23:56", "meetings[1].end"),
+      ("elm", "ash", "meetings[1].room"),
+      (`"ann"`, `"zed"`, "meetings[0].attendees[0]"),
+      (`"Gil", "Hana"`, "", "guests"),
+    ] {
+      expect ann.post("/visits", sample_booking.replace(from, to)).text_at("field") == field
+    }
   })
 }

@@ -7,6 +7,14 @@ pub const admin_settings: List<Text> = ["ADMIN_NAME=admin", "ADMIN_PASSWORD=admi
 
 pub const plain_profile = `"desk": "hall", "areas": ["offices"]`
 pub const receptionist_profile = `"desk": "lobby", "areas": [], "is_receptionist": true`
+pub const volunteer_profile = `"desk": "hall", "areas": ["offices"], "is_volunteer": true`
+
+// Two meetings today, with time for the cafe between them.
+pub const sample_booking = """
+  \{"date": "2027-03-01", "arrives": "09:45", "guests": ["Gil", "Hana"],
+   "meetings": [\{"room": "oak", "start": "10:00", "end": "11:00", "attendees": ["ann"]},
+                \{"room": "elm", "start": "11:30", "end": "12:00"}]}
+  """
 
 pub fn log_in(name: Str) -> TestClient {
   as_user(name)

@@ -4,8 +4,10 @@ import time
 import server/saved_state { Tx }
 import server/store
 import ./clock { Now }
-import ./employee { Calendar, Employee }
+import ./employee { Calendar, Employee, Person }
+import ./plan
 import ./site { Site }
+import ./visit { Visit }
 
 // The role that server/members gives an admin.
 pub const admin_role = 1
@@ -22,11 +24,20 @@ pub EmployeeIndexes is store.Indexes<Text, Employee> {
   }
 }
 
+pub data VisitIndexes { date: store.Index<time.Date> }
+
+pub VisitIndexes is store.Indexes<Text, Visit> {
+  fn add_keys(edit self, _id: Text, visit: Visit) { @date.add(visit.date) }
+}
+
 pub type State {
   // It has one row. A plain field would be copied by every change.
   sites: store.Table<Text, Site> = store.Table(),
   pub employees: store.Table<Text, Employee, store.InMemory, EmployeeIndexes> = store.Table(),
   pub calendars: store.Table<(time.Date, Text), Calendar> = store.Table(),
+
+  // Ids are in order of booking. It's private, so that every write is followed by a repair.
+  visits: store.Table<Text, Visit, store.InMemory, VisitIndexes> = store.Table(),
 }
 
 pub State is store.Tables
@@ -61,6 +72,35 @@ pub fn State.calendar(self, date: time.Date, name: Str) -> Calendar {
   @calendars.get((date, name)) else Calendar {}
 }
 
+pub fn State.visit(self, id: Str) -> Visit? { @visits.get(id) }
+
+// Saves a new or changed visit, and returns it as it's been planned.
+pub fn State.put_visit(edit self, id: Str, take visit: Visit, now: Now) -> Visit {
+  date = visit.date
+  @visits.put(id, visit)
+  @repair(date, now)
+  @visits.get(id) else panic("a repair removes no visit")
+}
+
+// Plans what's left of a day again.
+fn State.repair(edit self, date: time.Date, now: Now) {
+  from = now.first_open_minute(date) else return
+  rows = @visits.all_with_key(it => it.date, date).to_list()
+  visits = rows.map(((_, visit)) => visit)
+  for at, visit in plan.repaired(@required_site(), @people_for(date, visits), visits, from) {
+    if visit != rows[at].1 { @visits.put(rows[at].0, visit) }
+  }
+}
+
+// Everyone who may be asked to escort one of these visits.
+fn State.people_for(self, date: time.Date, visits: [Visit]) -> List<Person> {
+  var names = Set.of(@employees.all_with_key(it => it.is_volunteer, true).keys())
+  for visit in visits { names.extend(visit.helpers()) }
+  names.keys().filter_map(name => {
+    Person { name, employee: try @employee(name), calendar: @calendar(date, name) }
+  })
+}
+
 // Whether `tx` is made by the employee `owner`, by reception or by an admin.
 fn State.is_change_for(self, tx: Tx, owner: Str) -> Bool {
   if tx.role >= admin_role { return true }
@@ -74,7 +114,7 @@ pub State is saved_state.Stored {
   // This runs after every change, whichever route made it. If a rule is broken, nothing is saved.
   fn rules(before: State, after: State, edit tx: Tx) {
     // A new table won't compile until it's listed here.
-    State { sites, employees, calendars } = after
+    State { sites, employees, calendars, visits } = after
 
     by_admin = tx.role >= admin_role
     map_by_admin = sites.all_changes(before.sites, (_, _, _) => by_admin)
@@ -86,6 +126,15 @@ pub State is saved_state.Stored {
     own_calendars =
       calendars.all_changes(before.calendars, ((_, name), _, _) => before.is_change_for(tx, name))
     tx.guard_rule("only its owner or reception changes a calendar", own_calendars)
+
+    own_bookings = visits.all_changes(before.visits, (_, was, now) => {
+      was?.booked() == now?.booked()
+        or [was, now].all(
+          row => row is none or (row is some(visit) and before.is_change_for(tx, visit.host))
+        )
+    })
+
+    tx.guard_rule("only its host or reception changes what was booked", own_bookings)
 
     tx.guard_rule(
       "the employees and volunteers are within their quotas",

@@ -24,3 +24,8 @@ pub fn Visit.helpers(self) -> List<Text> {
   for meeting in @meetings { names.extend(meeting.attendees) }
   names.keys()
 }
+
+pub fn Visit.guests(self) -> List<Text> { @parties.flat_map(party => party.guests) }
+
+// The visit as its host asked for it, without what the planner decides.
+pub fn Visit.booked(self) -> Visit { Visit { ..self, parties: [Party { guests: @guests() }] } }
