@@ -1,8 +1,10 @@
 // Who may do what. Handlers ask these functions, and don't test the caller themselves.
 import error
+import time
 import server/http
+import ./itinerary { Leg }
 import ./state { admin_role, State }
-import ./visit { Visit }
+import ./visit { Party, Visit }
 
 // Who is asking. An admin isn't an employee, so has no name, but may do all that reception may.
 pub check Viewer { name: Text?, is_reception: Bool }
@@ -23,6 +25,10 @@ pub fn Viewer.permit_for(self, owner: Str) {
   if not @may_act_for(owner) { fail not_allowed() }
 }
 
+pub fn Viewer.permit_reception(self) {
+  if not @is_reception { fail not_allowed() }
+}
+
 // The name to book a visit under.
 pub fn Viewer.as_host(self) -> Text { @name else fail not_allowed() }
 
@@ -33,6 +39,33 @@ pub fn Viewer.visit(self, state: State, id: Str) -> Visit {
   visit = error.found(state.visit(id))
   if not @may_act_for(visit.host) { fail error.not_found() }
   visit
+}
+
+pub fn Viewer.visits(self, state: State, date: time.Date) -> List<(Text, Visit)> {
+  claim @is_reception or result.all(row => @name == row.1.host)
+
+  state.day(date).filter(((_, visit)) => @may_act_for(visit.host))
+}
+
+// All that an escort learns of someone else's visit.
+pub data Duty { visit: Text, guests: List<Text>, leg: Leg }
+
+pub fn Viewer.duties(self, state: State, date: time.Date, escort: Text) -> List<Duty> {
+  claim if succeeds {
+    @is_reception or result.all(duty => duty.leg.escort == @name)
+  }
+
+  @permit_for(escort)
+  var duties = List<Duty>()
+  for (id, visit) in state.day(date) {
+    for Party { guests, itinerary } in visit.parties {
+      for leg in itinerary.legs {
+        if leg.escort == escort { duties.push(Duty { visit: id, guests, leg }) }
+      }
+    }
+  }
+
+  duties
 }
 
 fn not_allowed() -> error.Error { error.forbidden(code: "not_allowed") }

@@ -11,6 +11,7 @@ import server/members
 import server/saved_state
 import ./routes/accounts
 import ./routes/calendars
+import ./routes/days
 import ./routes/employees
 import ./routes/map
 import ./routes/visits
@@ -22,6 +23,7 @@ fn add_routes(edit router: http.Router<Text>) {
   employees.add_routes(edit router)
   calendars.add_routes(edit router)
   visits.add_routes(edit router)
+  days.add_routes(edit router)
   router.health("/healthz", () => true)
 }
 

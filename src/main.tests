@@ -2,8 +2,8 @@
 import server/scenarios { anonymous, as_user, kill, start }
 import ./samples { sample_map }
 import ./scenes {
-  admin_settings, hire, log_in, receptionist_profile, sample_booking, set_up_site,
-  volunteer_profile,
+  admin_settings, book, hire, log_in, receptionist_profile, sample_booking, set_up_office,
+  set_up_site, volunteer_profile,
 }
 
 fn with_server(scene: fn()) { scenarios.run(main, settings: admin_settings, scene) }
@@ -131,5 +131,49 @@ test "a booking that can't happen is refused, with the field at fault" with scen
     ] {
       expect ann.post("/visits", sample_booking.replace(from, to)).text_at("field") == field
     }
+  })
+}
+
+test "reception gets the day's handovers and gaps, in order of time" with scenarios {
+  with_server(() => {
+    office = set_up_office()
+    _ = office.ann.put(
+      "/days/2027-03-01/employees/ann/calendar",
+      `{"busy":[{"start":"09:00","end":"09:59"}]}`,
+    )
+    _ = book(office.ann, sample_booking.replace("elm", "bench"))
+    expect office.list() == [
+      "09:57 lobby >vic",
+      "10:00 oak vic>ann",
+      "11:02 cafe ann>",
+      "11:24 cafe >ann",
+      "11:28 elm ann>",
+      "12:02 elm >ann",
+      "12:07 lobby ann>",
+      "uncovered 11:28-12:02",
+    ]
+
+    expect office.ann.get("/days/2027-03-01/handovers").status() == 403
+  })
+}
+
+test "a host lists their own visits, and an escort sees just their own duties" with scenarios {
+  with_server(() => {
+    office = set_up_office()
+    _ = office.ann.put(
+      "/days/2027-03-01/employees/ann/calendar",
+      `{"busy":[{"start":"09:00","end":"09:59"}]}`,
+    )
+    visit = book(office.ann)
+    counts = [office.ann, office.vic, office.rex].map(
+      it => it.get("/days/2027-03-01/visits").int_at("visits.size")
+    )
+    expect counts == [1, 0, 1]
+
+    duties = office.vic.get("/days/2027-03-01/employees/vic/duties")
+    expect duties.int_at("duties.size") == 2 and duties.text_at("duties.1.leg.to") == "oak"
+    expect duties.json_at("duties.0.guests") == `["Gil","Hana"]`
+    expect office.vic.get(visit).status() == 404
+    expect office.vic.get("/days/2027-03-01/employees/ann/duties").status() == 403
   })
 }

@@ -1,5 +1,6 @@
 // Helpers for the tests that run the real server on a simulated network, disk and clock. A scene
 // starts on 2027-03-01, just after 09:00 UTC.
+import json { Json }
 import server/scenarios { TestClient, anonymous, as_user }
 import ./samples { sample_map }
 
@@ -33,4 +34,33 @@ pub fn hire(admin: TestClient, name: Str, profile: Str = plain_profile) -> TestC
   body = "\{\"name\": \"{name}\", \"password\": \"{name} password\", {profile}}"
   expect admin.post("/employees", body).status() == 201
   log_in(name)
+}
+
+// Ann hosts, Vic volunteers and Rex is at reception.
+pub data Office { admin: TestClient, ann: TestClient, vic: TestClient, rex: TestClient }
+
+pub fn set_up_office() -> Office {
+  admin = set_up_site()
+  Office {
+    admin,
+    ann: hire(admin, "ann"),
+    vic: hire(admin, "vic", volunteer_profile),
+    rex: hire(admin, "rex", receptionist_profile),
+  }
+}
+
+// Returns the new visit's path.
+pub fn book(host: TestClient, booking: Str = sample_booking) -> Text {
+  "/visits/{host.post("/visits", booking).text_at("id")}"
+}
+
+data Handover { time: Text, place: Text, from: Text?, to: Text? }
+data Gap { start: Text, end: Text }
+data HandoverList is Json { handovers: List<Handover>, uncovered: List<Gap> }
+
+// Reception's list for a day, as in "10:00 oak vic>ann", and then as in "uncovered 10:30-10:35".
+pub fn Office.list(self, date: Str = "2027-03-01") -> List<Text> {
+  list = json.decode<HandoverList>(@rex.get("/days/{date}/handovers").body)
+  list.handovers.map(it => "{it.time} {it.place} {it.from else ""}>{it.to else ""}")
+    + list.uncovered.map(gap => "uncovered {gap.start}-{gap.end}")
 }

@@ -74,6 +74,11 @@ pub fn State.calendar(self, date: time.Date, name: Str) -> Calendar {
 
 pub fn State.visit(self, id: Str) -> Visit? { @visits.get(id) }
 
+// A day's visits and their ids, in order of booking.
+pub fn State.day(self, date: time.Date) -> List<(Text, Visit)> {
+  @visits.all_with_key(it => it.date, date).to_list()
+}
+
 // Saves a new or changed visit, and returns it as it's been planned.
 pub fn State.put_visit(edit self, id: Str, take visit: Visit, now: Now) -> Visit {
   date = visit.date
@@ -85,7 +90,7 @@ pub fn State.put_visit(edit self, id: Str, take visit: Visit, now: Now) -> Visit
 // Plans what's left of a day again.
 fn State.repair(edit self, date: time.Date, now: Now) {
   from = now.first_open_minute(date) else return
-  rows = @visits.all_with_key(it => it.date, date).to_list()
+  rows = @day(date)
   visits = rows.map(((_, visit)) => visit)
   for at, visit in plan.repaired(@required_site(), @people_for(date, visits), visits, from) {
     if visit != rows[at].1 { @visits.put(rows[at].0, visit) }

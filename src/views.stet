@@ -55,7 +55,7 @@ fn MeetingView.of(known: Site, meeting: Meeting) -> MeetingView {
   MeetingView { room: known.places[room].name, start: show(start), end: show(end), attendees }
 }
 
-fn LegView.of(known: Site, leg: Leg) -> LegView {
+pub fn LegView.of(known: Site, leg: Leg) -> LegView {
   LegView {
     start: show(leg.start),
     end: show(leg.end),

@@ -1,0 +1,96 @@
+// One day's plan, as reception, a host and an escort each need it.
+import error
+import json { Json }
+import time
+import server/http { Request, SignedIn }
+import server/verbs { Verbs }
+import /src/access
+import /src/clock { show }
+import /src/names { Name }
+import /src/state { database }
+import /src/views { GapView, LegView }
+
+pub fn add_routes(edit router: http.Router<Text>) {
+  router.read("GET /days/:date/handovers", list_handovers)
+  router.read("GET /days/:date/visits", list_visits)
+  router.read("GET /days/:date/employees/:name/duties", list_duties)
+}
+
+data HandoverView {
+  time: Text,
+  place: Text,
+  from: Text?,
+  to: Text?,
+  visit: Text,
+  guests: List<Text>,
+}
+
+HandoverView is Json { writes_null = true }
+data HandoverList is Json { handovers: List<HandoverView> = [], uncovered: List<GapView> = [] }
+
+fn list_handovers(caller: SignedIn<Text>, request: Request, date: time.Date) -> HandoverList {
+  database.read(request, state => {
+    viewer = access.viewer_for(state, caller)
+    viewer.permit_reception()
+    known = state.required_site()
+
+    var list = HandoverList {}
+    for (id, visit) in viewer.visits(state, date) {
+      list.uncovered.append(views.gaps_of(known, id, visit))
+      for party in visit.parties {
+        for handover in party.itinerary.handovers() {
+          list.handovers.push(HandoverView {
+            time: show(handover.minute),
+            place: known.places[handover.place].name,
+            from: handover.from,
+            to: handover.to,
+            visit: id,
+            guests: party.guests,
+          })
+        }
+      }
+    }
+
+    list.handovers.sort_by(handover => handover.time[..])
+    list.uncovered.sort_by(gap => gap.start[..])
+    list
+  })
+}
+
+data VisitSummary { id: Text, host: Text, arrives: Text, guests: List<Text>, is_covered: Bool }
+data VisitList is Json { visits: List<VisitSummary> }
+
+fn list_visits(caller: SignedIn<Text>, request: Request, date: time.Date) -> VisitList {
+  database.read(request, state => {
+    visits = access.viewer_for(state, caller).visits(state, date)
+    VisitList {
+      visits: visits.map(((id, visit)) => VisitSummary {
+        id,
+        host: visit.host,
+        arrives: show(visit.arrives),
+        guests: visit.guests(),
+        is_covered: visit.parties.all(party => party.itinerary.gaps().is_empty()),
+      }),
+    }
+  })
+}
+
+data DutyView { visit: Text, guests: List<Text>, leg: LegView }
+data DutyList is Json { duties: List<DutyView> }
+
+fn list_duties(caller: SignedIn<Text>, request: Request, date: time.Date, name: Name) -> DutyList {
+  database.read(request, state => {
+    var duties = access.viewer_for(state, caller).duties(state, date, name)
+    if not state.employees.has(name) { fail error.not_found() }
+    known = state.required_site()
+
+    duties.sort_by_int(duty => duty.leg.start)
+    DutyList {
+      duties: duties.map(duty => DutyView {
+        visit: duty.visit,
+        guests: duty.guests,
+        leg: LegView.of(known, duty.leg),
+      }),
+    }
+  })
+}
