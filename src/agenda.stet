@@ -49,6 +49,15 @@ pub fn Agenda.add_duty(edit self, leg: Leg, visitors: Size) {
   @commitments.push(Commitment { start, end, from, to, activity, visitors })
 }
 
+// Works out where the employee is at `now`, since nobody can set out before they've been asked.
+// Call it once the past is in the agenda. Until then, `origin` is their desk.
+pub fn Agenda.locate(edit self, edit walker: Walker, now: Minute) {
+  @free_from = now
+  last = @commitments.filter(it => it.start < now).max_by(it => it.end) else return
+  is_back_at_desk = last.end + @walk(edit walker, last.to, @origin) <= now
+  if not is_back_at_desk { @origin = last.to }
+}
+
 // Keeps the employee in `meeting` for as much of it as they're free.
 pub fn Agenda.attend(edit self, edit walker: Walker, meeting: Leg) {
   var start = meeting.start

@@ -19,6 +19,12 @@ pub data Leg {
 
 pub fn Leg.covers(self, minute: Int) -> Bool { @start <= minute < @end }
 
+// The part of the leg that's in `span`.
+pub fn Leg.within(self, span: Span) -> Leg? {
+  (start, end) = (max(@start, span.start), min(@end, span.end))
+  if start < end { Leg { ..self, start, end } } else { none }
+}
+
 pub fn Leg.is_uncovered(self) -> Bool { @limit is not none and @escort is none }
 
 // Each leg begins when and where the one before it ends.

@@ -5,7 +5,7 @@ import ./clock { Minute, Span }
 import ./employee { Person }
 import ./itinerary { Itinerary, Leg }
 import ./passage { Purpose }
-import ./visit { Visit }
+import ./visit { Meeting, Visit }
 import ./walking { Walker }
 
 type AgendaId = Size  // A position in `Planner.agendas`.
@@ -34,7 +34,9 @@ pub fn propose(
   var planner = Planner { walker, visits, now }
   for person in people { planner.add_person(person) }
   planner.add_tasks()
+  planner.add_past()
   planner.seat_attendees()
+  for edit agenda in planner.agendas { agenda.locate(edit planner.walker, now) }
 
   for id in 0..planner.tasks.size { planner.cover(id, planner.candidates(id)) }
   planner.finish()
@@ -71,13 +73,40 @@ fn Planner.add_tasks(edit self) {
   }
 }
 
-// Keeps each attendee in their meeting, so that they aren't sent to escort someone else.
-fn Planner.seat_attendees(edit self) {
-  for task in @tasks {
-    :meeting(meeting) = task.purpose else continue
-    if task.party > 0 { continue }
-    for id in @agendas_of(meeting.attendees) { @agendas[id].attend(edit @walker, task.legs[0]) }
+// Puts what people have already done in their agendas.
+fn Planner.add_past(edit self) {
+  for visit in @visits {
+    for party in visit.parties {
+      for leg in party.itinerary.legs {
+        id = @agenda_ids.get(leg.escort else continue) else continue
+        @agendas[id].add_duty(leg, party.guests.size)
+      }
+    }
   }
+}
+
+// Keeps each attendee in their meeting, so that they aren't sent to escort someone else. If two
+// meetings want them, they're in the one that has been going longer, or else was booked first.
+fn Planner.seat_attendees(edit self) {
+  var sittings = @visits.flat_map(visit => sittings_in(visit, visit.parties[0].itinerary.legs))
+  for task in @tasks {
+    if task.party == 0 and task.purpose is :meeting(meeting) {
+      sittings.push((meeting, task.legs[0]))
+    }
+  }
+
+  sittings.sort_by_int(((meeting, _)) => min(meeting.start, @now))
+  for (meeting, leg) in sittings {
+    for id in @agendas_of(meeting.attendees) { @agendas[id].attend(edit @walker, leg) }
+  }
+}
+
+// Each of the visit's meetings, with the part of each leg that's spent in it.
+fn sittings_in(visit: Visit, legs: [Leg]) -> List<(Meeting, Leg)> {
+  visit.meetings.flat_map(meeting => legs.filter_map(leg => {
+    if leg.activity != :meeting or leg.from != meeting.room { return none }
+    (meeting, try leg.within(Span { start: meeting.start, end: meeting.end }))
+  }))
 }
 
 // Who may escort a task, with the most natural choice first.
@@ -134,18 +163,12 @@ fn Planner.best_stint(
 fn Planner.assign(edit self, id: TaskId, escort: AgendaId, stint: Span) {
   edit task = @tasks[id]
   for leg in replace(edit task.legs, []) {
-    if not stint.overlaps(leg.start, leg.end) {
+    part = leg.within(stint) else {
       task.legs.push(leg)
       continue
     }
 
-    duty = Leg {
-      ..leg,
-      start: max(leg.start, stint.start),
-      end: min(leg.end, stint.end),
-      escort: @agendas[escort].name,
-    }
-
+    duty = Leg { ..part, escort: @agendas[escort].name }
     @agendas[escort].add_duty(duty, task.visitors)
     if leg.start < duty.start { task.legs.push(Leg { ..leg, end: duty.start }) }
     task.legs.push(duty)

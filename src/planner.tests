@@ -68,3 +68,26 @@ test "one escort leads two groups together, if the area allows that many" {
   visits = planned([volunteer("vic")], [pair, pair, pair])
   expect gaps(visits[0]) == [] and gaps(visits[1]) == [] and gaps(visits[2]) == [(7, 23)]
 }
+
+test "someone who is called in at short notice still has to walk there" {
+  visits = planned([colleague("ann")], [visit_to([(elm, 10, 60)])])
+  repaired = planned([volunteer("vic")], visits, now: 20)
+  expect gaps(repaired[0]) == [(20, 23)] and story(repaired[0]).contains("10 meeting elm ann, 20")
+}
+
+test "an attendee who is already in the room takes over at once" {
+  visit = attended_by("bo", attended_by("ann", visit_to([(elm, 10, 60)])))
+  visits = planned([colleague("ann"), colleague("bo")], [visit])
+  expect story(planned([colleague("bo")], visits, now: 20)[0])
+    .contains("10 meeting elm ann, 20 meeting elm bo")
+}
+
+test "an escort is called from where they just finished, until they've had time to get back" {
+  // Vic leaves the first party in the lobby at minute 23, two minutes from his desk.
+  visits = planned(
+    [colleague("ann"), volunteer("vic")],
+    [visit_to([(oak, 10, 20)], host: "vic"), visit_to([(oak, 15, 60)])],
+  )
+  expect gaps(planned([volunteer("vic")], visits, now: 24)[1]) == [(24, 27)]
+  expect gaps(planned([volunteer("vic")], visits, now: 25)[1]) == [(25, 26)]
+}
