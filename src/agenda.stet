@@ -26,6 +26,7 @@ fn Commitment.is_joined_by(self, leg: Leg) -> Bool {
 
 pub type Agenda {
   pub readonly name: Text,
+  pub readonly is_volunteer: Bool,
   pub readonly areas: Areas,
   commitments: List<Commitment>,
 
@@ -41,7 +42,7 @@ pub fn Agenda.new(walker: Walker, name: Str, employee: Employee, calendar: Calen
   })
 
   areas = Areas.of(walker.site, area => area.limit is none or employee.areas.has(area.name))
-  Agenda { name, areas, commitments, origin: employee.desk }
+  Agenda { name, is_volunteer: employee.is_volunteer, areas, commitments, origin: employee.desk }
 }
 
 pub fn Agenda.add_duty(edit self, leg: Leg, visitors: Size) {
@@ -49,32 +50,45 @@ pub fn Agenda.add_duty(edit self, leg: Leg, visitors: Size) {
   @commitments.push(Commitment { start, end, from, to, activity, visitors })
 }
 
+// Merged groups count once each.
+pub fn Agenda.minutes_on_duty(self) -> Int {
+  @commitments.sum(it => if it.visitors > 0 { it.end - it.start } else { 0 })
+}
+
 // Works out where the employee is at `now`, since nobody can set out before they've been asked.
-// Call it once the past is in the agenda. Until then, `origin` is their desk.
-pub fn Agenda.locate(edit self, edit walker: Walker, now: Minute) {
+// `next` is the first duty that the last plan still had for them. Call this once the past is in
+// the agenda. Until then, `origin` is their desk.
+pub fn Agenda.locate(edit self, edit walker: Walker, now: Minute, next: Leg?) {
   @free_from = now
-  last = @commitments.filter(it => it.start < now).max_by(it => it.end) else return
-  is_back_at_desk = last.end + @walk(edit walker, last.to, @origin) <= now
-  if not is_back_at_desk { @origin = last.to }
+  last = @commitments.filter(it => it.start < now).max_by(it => it.end)
+  if last is some(done) and done.end + @walk(edit walker, done.to, @origin) > now {
+    @origin = done.to  // They haven't had time to get back to their desk.
+  }
+
+  // If they had to leave by now for their next duty, and could, they're on their way to it.
+  duty = next else return
+  if now + @walk(edit walker, duty.from, @origin) <= duty.start { return }
+  if last is some(done) and done.end + @walk(edit walker, duty.from, done.to) > duty.start {
+    return
+  }
+
+  (@origin, @free_from) = (duty.from, duty.start)
 }
 
 // Keeps the employee in `meeting` for as much of it as they're free.
 pub fn Agenda.attend(edit self, edit walker: Walker, meeting: Leg) {
-  var start = meeting.start
-  while start < meeting.end {
-    free = @first_free(edit walker, Leg { ..meeting, start }, 0) else return
-    @add_duty(Leg { ..meeting, start: free.start, end: free.end }, 0)
-    start = free.end
+  for Span { start, end } in @free_times(edit walker, meeting, 0) {
+    @add_duty(Leg { ..meeting, start, end }, 0)
   }
 }
 
 // The first stint that the employee could take in `legs[0]`, carried on through the legs that
 // follow it for as long as they're free.
 pub fn Agenda.longest_stint(self, edit walker: Walker, legs: [Leg], visitors: Size) -> Span? {
-  var stint = try @first_free(edit walker, legs[0], visitors)
+  var stint = try @free_times(edit walker, legs[0], visitors).first()
   for leg in legs[1..] {
     if stint.end < leg.start { break }
-    more = @first_free(edit walker, leg, visitors) else break
+    more = @free_times(edit walker, leg, visitors).first() else break
     if more.start > leg.start { break }
     stint.end = more.end
   }
@@ -82,10 +96,10 @@ pub fn Agenda.longest_stint(self, edit walker: Walker, legs: [Leg], visitors: Si
   stint
 }
 
-// The first run of minutes in `leg` for which the employee could lead this many more visitors. For
+// The runs of minutes in `leg` for which the employee could lead this many more visitors. For
 // a walk, that's all of it or nothing.
-pub fn Agenda.first_free(self, edit walker: Walker, leg: Leg, visitors: Size) -> Span? {
-  if not @may_lead(edit walker, leg, visitors) { return none }
+pub fn Agenda.free_times(self, edit walker: Walker, leg: Leg, visitors: Size) -> List<Span> {
+  if not @may_lead(edit walker, leg, visitors) { return [] }
 
   var blocked = List<(Int, Int)>(), joined = List<Commitment>()
   blocked.push((0, @free_from + @walk(edit walker, leg.from, @origin)))
@@ -100,9 +114,8 @@ pub fn Agenda.first_free(self, edit walker: Walker, leg: Leg, visitors: Size) ->
   }
 
   if leg.limit is some(limit) { blocked.append(times_over(joined, limit - visitors)) }
-  free = try first_unblocked(blocked, Span { start: leg.start, end: leg.end })
-  is_whole = free.start == leg.start and free.end == leg.end
-  if is_whole or leg.activity != :walking { free } else { none }
+  free = unblocked(blocked, leg.span())
+  if leg.activity != :walking or free == [leg.span()] { free } else { [] }
 }
 
 // Whether the employee could lead the party on `leg` if they had nothing else to do.
@@ -137,14 +150,15 @@ fn times_over(duties: [Commitment], most: Int) -> List<(Int, Int)> {
   times
 }
 
-fn first_unblocked(take blocked: List<(Int, Int)>, wanted: Span) -> Span? {
+fn unblocked(take blocked: List<(Int, Int)>, wanted: Span) -> List<Span> {
   blocked.sort()
-  var start: Int = wanted.start
+  blocked.push((wanted.end, wanted.end))
+  var free = List<Span>(), start: Int = wanted.start
   for (from, until) in blocked {
-    if start >= wanted.end { return none }
-    if from > start { return Span { start, end: min(from, wanted.end) } }
+    end = min(from, wanted.end)
+    if start < end { free.push(Span { start, end }) }
     start = max(start, until)
   }
 
-  if start < wanted.end { Span { start, end: wanted.end } } else { none }
+  free
 }

@@ -8,7 +8,9 @@ fn vic(appointments: List<Appointment> = []) -> Agenda {
 
 fn free(agenda: Agenda, leg: Leg, visitors: Size = 1) -> (Int, Int)? {
   var walker = Walker(sample_site())
-  agenda.first_free(edit walker, leg, visitors).map(span => (Int(span.start), Int(span.end)))
+  agenda.free_times(edit walker, leg, visitors)
+    .first()
+    .map(span => (Int(span.start), Int(span.end)))
 }
 
 test "an escort has to walk from their desk, and keep out of other areas" {

@@ -19,6 +19,8 @@ pub data Leg {
 
 pub fn Leg.covers(self, minute: Int) -> Bool { @start <= minute < @end }
 
+pub fn Leg.span(self) -> Span { Span { start: @start, end: @end } }
+
 // The part of the leg that's in `span`.
 pub fn Leg.within(self, span: Span) -> Leg? {
   (start, end) = (max(@start, span.start), min(@end, span.end))
@@ -63,6 +65,14 @@ pub fn Itinerary.before(self, now: Minute) -> Itinerary {
   }
 
   past
+}
+
+// What `before` leaves out.
+pub fn Itinerary.since(self, now: Minute) -> List<Leg> {
+  @legs.filter_map(leg => {
+    if leg.activity == :walking and leg.start < now { return none }
+    leg.within(Span { start: now, end: leg.end })
+  })
 }
 
 // Rule 1: each minute of a visit is in exactly one leg, and so has one escort at most.

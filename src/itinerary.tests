@@ -43,4 +43,7 @@ test "the past ends with the whole of a walk, but just the start of a stay" {
   expect morning().before(8).legs == morning().legs[..2]
   expect morning().before(15).legs == morning().legs[..3] + [stay(oak, 10, 15, "ann")]
   expect morning().before(43) == morning()
+  for now in 0..50 {
+    expect itinerary_of(morning().before(now).legs + morning().since(now)) == morning()
+  }
 }

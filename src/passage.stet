@@ -20,13 +20,14 @@ pub fn remaining(edit walker: Walker, visit: Visit, party: Party, now: Minute) -
   if minute < now { return [] }  // The visit is over.
 
   roomy = areas_that_allow(walker.site, party.guests.size)
+  earlier = party.itinerary.since(now)
   var passages = List<Passage>()
   for meeting in visit.meetings {
     (areas, walk) = way_between(edit walker, roomy, place, meeting.room)
     start = max(meeting.start, minute + walk)
     if start >= meeting.end { continue }
 
-    add_transfer(edit passages, edit walker, Transfer {
+    add_transfer(edit passages, edit walker, earlier, Transfer {
       from: place,
       to: meeting.room,
       start: minute,
@@ -41,7 +42,7 @@ pub fn remaining(edit walker: Walker, visit: Visit, party: Party, now: Minute) -
 
   lobby = walker.site.lobby
   (areas, _) = way_between(edit walker, roomy, place, lobby)
-  add_transfer(edit passages, edit walker, Transfer {
+  add_transfer(edit passages, edit walker, earlier, Transfer {
     from: place,
     to: lobby,
     start: minute,
@@ -64,7 +65,15 @@ fn way_between(edit walker: Walker, roomy: Areas, from: PlaceId, to: PlaceId) ->
   (every_area, walker.shortest_minutes(from, to))
 }
 
-fn add_transfer(edit passages: List<Passage>, edit walker: Walker, wanted: Transfer) {
-  legs = wanted.usual_ways(edit walker).first() else panic("a transfer has time for its walk")
+// A route that people have been told about is kept for as long as it works.
+fn add_transfer(
+  edit passages: List<Passage>,
+  edit walker: Walker,
+  earlier: [Leg],
+  wanted: Transfer,
+) {
+  legs = wanted.way_in(walker, earlier)
+    else wanted.usual_ways(edit walker).first()
+    else panic("a transfer has time for its walk")
   if not legs.is_empty() { passages.push(Passage { purpose: :transfer(wanted), legs }) }
 }

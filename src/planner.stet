@@ -4,7 +4,7 @@ import ./agenda { Agenda }
 import ./clock { Minute, Span }
 import ./employee { Person }
 import ./itinerary { Itinerary, Leg }
-import ./passage { Purpose }
+import ./passage { Passage, Purpose }
 import ./visit { Meeting, Visit }
 import ./walking { Walker }
 
@@ -12,7 +12,14 @@ type AgendaId = Size  // A position in `Planner.agendas`.
 type TaskId = Size    // A position in `Planner.tasks`.
 
 // A passage that needs escorts. A party's tasks are next to each other, in order of time.
-data Task { visit: Size, party: Size, visitors: Size, purpose: Purpose, legs: List<Leg> }
+data Task {
+  visit: Size,
+  party: Size,
+  visitors: Size,
+  purpose: Purpose,
+  legs: List<Leg>,
+  earlier: List<Leg>,  // The escorted legs that the last plan had at this time.
+}
 
 type Planner {
   walker: Walker,
@@ -21,10 +28,12 @@ type Planner {
   agendas: List<Agenda> = [],
   agenda_ids: Map<Text, AgendaId> = Map(),
   volunteers: List<AgendaId> = [],
+  helpers: List<List<AgendaId>> = [],  // For each visit, its host and attendees.
   tasks: List<Task> = [],
 }
 
-// Plans the visits from `now` on. Earlier visits in the list get the first choice of escorts.
+// Plans the visits from `now` on. Escorts keep the duties that they can still do, and after that
+// earlier visits in the list get the first choice.
 pub fn propose(
   take walker: Walker,
   people: [Person],
@@ -33,11 +42,18 @@ pub fn propose(
 ) -> List<Visit> {
   var planner = Planner { walker, visits, now }
   for person in people { planner.add_person(person) }
+  planner.helpers = planner.visits.map(visit => planner.agendas_of(visit.helpers()))
+
+  next_duties = planner.next_duties()
   planner.add_tasks()
   planner.add_past()
   planner.seat_attendees()
-  for edit agenda in planner.agendas { agenda.locate(edit planner.walker, now) }
+  for edit agenda in planner.agendas {
+    agenda.locate(edit planner.walker, now, next_duties.get(agenda.name))
+  }
 
+  for id in 0..planner.tasks.size { planner.keep_escorts(id) }
+  planner.volunteers.sort_by_int(id => planner.agendas[id].minutes_on_duty())
   for id in 0..planner.tasks.size { planner.cover(id, planner.candidates(id)) }
   planner.finish()
 }
@@ -54,18 +70,33 @@ fn Planner.agendas_of(self, names: [Text]) -> List<AgendaId> {
   names.filter_map(name => @agenda_ids.get(name))
 }
 
+// Each escort's first duty from now on, by the last plan.
+fn Planner.next_duties(self) -> Map<Text, Leg> {
+  var first = Map<Text, Leg>()
+  for visit in @visits {
+    for leg in visit.parties.flat_map(party => party.itinerary.since(@now)) {
+      edit next = first.get_or_insert(leg.escort else continue, leg)
+      if leg.start < next.start { next = leg }
+    }
+  }
+
+  first
+}
+
 fn Planner.add_tasks(edit self) {
   for visit in 0..@visits.size {
     for party in 0..@visits[visit].parties.size {
       planned = @visits[visit].parties[party]
-      for next in passage.remaining(edit @walker, @visits[visit], planned, @now) {
-        @tasks.push(Task {
-          visit,
-          party,
-          visitors: planned.guests.size,
-          purpose: next.purpose,
-          legs: next.legs,
-        })
+      duties = planned.itinerary.since(@now).filter(leg => leg.escort is not none)
+      for Passage { purpose, legs } in passage.remaining(
+        edit @walker,
+        @visits[visit],
+        planned,
+        @now,
+      ) {
+        span = Span { start: legs[0].start, end: legs[legs.size - 1].end }
+        earlier = duties.filter(leg => span.overlaps(leg.start, leg.end))
+        @tasks.push(Task { visit, party, visitors: planned.guests.size, purpose, legs, earlier })
       }
 
       @visits[visit].parties[party].itinerary = planned.itinerary.before(@now)
@@ -109,14 +140,58 @@ fn sittings_in(visit: Visit, legs: [Leg]) -> List<(Meeting, Leg)> {
   }))
 }
 
-// Who may escort a task, with the most natural choice first.
+// Gives escorts back as much of their duties in this task as they can still do.
+fn Planner.keep_escorts(edit self, id: TaskId) {
+  for duty in copy @tasks[id].earlier {
+    escort = @asked(duty.escort, id) else continue
+    for leg in @tasks[id].legs.filter(leg => leg.is_uncovered() and is_same_step(leg, duty)) {
+      part = leg.within(duty.span()) else continue
+      for stint in @agendas[escort].free_times(edit @walker, part, @tasks[id].visitors) {
+        @assign(id, escort, stint)
+      }
+    }
+  }
+}
+
+fn is_same_step(a: Leg, b: Leg) -> Bool {
+  (a.activity, a.from, a.to) == (b.activity, b.from, b.to)
+    and (a.activity != :walking or a.span() == b.span())
+}
+
+// Returns the agenda of `name`, if they may be asked to escort this task.
+fn Planner.asked(self, name: Text?, id: TaskId) -> AgendaId? {
+  escort = try @agenda_ids.get(try name)
+  if @agendas[escort].is_volunteer or @helpers[@tasks[id].visit].has(escort) {
+    escort
+  } else {
+    none
+  }
+}
+
+// Who may escort a task, with the most natural choice first. The least busy volunteers come before
+// the others.
 fn Planner.candidates(self, id: TaskId) -> List<AgendaId> {
   task = @tasks[id]
-  var ids = Set<AgendaId>()
-  if task.purpose is :meeting(meeting) { ids.extend(@agendas_of(meeting.attendees)) }
-  ids.extend(@agendas_of(@visits[task.visit].helpers()))
+  var ids = Set.of(task.earlier.filter_map(leg => @asked(leg.escort, id)))
+  if task.purpose is :meeting(meeting) {
+    ids.extend(@agendas_of(meeting.attendees))
+    ids.extend(@helpers[task.visit])
+  }
+
+  if @asked(@escort_before(id), id) is some(escort) { ids.add(escort) }
+  ids.extend(@helpers[task.visit])
   ids.extend(@volunteers)
   ids.keys()
+}
+
+// Who is with the party as this task begins.
+fn Planner.escort_before(self, id: TaskId) -> Text? {
+  Task { visit, party, .. } = @tasks[id]
+  if id > 0 and (@tasks[id - 1].visit, @tasks[id - 1].party) == (visit, party) {
+    return try @tasks[id - 1].legs.last()?.escort
+  }
+
+  try @visits[visit].parties[party].itinerary.legs.last()?.escort
 }
 
 // Finds escorts for as much as it can of a task's uncovered legs. It always takes whoever can start

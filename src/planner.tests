@@ -91,3 +91,29 @@ test "an escort is called from where they just finished, until they've had time 
   expect gaps(planned([volunteer("vic")], visits, now: 24)[1]) == [(24, 27)]
   expect gaps(planned([volunteer("vic")], visits, now: 25)[1]) == [(25, 26)]
 }
+
+test "a repair changes only the minutes that it has to" {
+  visits = planned([volunteer("vic"), volunteer("wes")], [visit_to([(oak, 10, 60)])])
+  repaired =
+    planned([colleague("ann"), volunteer("vic", busy(30, 40)), volunteer("wes")], visits, now: 20)
+  expect story(repaired[0])
+    .contains("10 meeting oak vic, 29 meeting oak ann, 41 meeting oak vic, 60 oak>hall vic")
+}
+
+test "a plan that still works is left alone, even while an escort is on the way" {
+  people = [volunteer("vic", busy(0, 20)), volunteer("wes", busy(25, 70))]
+  visits = planned(people, [visit_to([(elm, 10, 60), (oak, 90, 100)])])
+  for now in 0..110 { expect planned(people, visits, now) == visits }
+}
+
+test "someone who stops volunteering loses their duties" {
+  visits = planned([volunteer("vic")], [visit_to([(oak, 10, 20)])])
+  expect gaps(planned([colleague("vic")], visits)[0]) == [(7, 23)]
+}
+
+test "a new visit goes to the volunteer who has least to do" {
+  people = [volunteer("vic"), volunteer("wes")]
+  visits =
+    planned(people, planned(people, [visit_to([(oak, 10, 20)])]) + [visit_to([(oak, 50, 60)])])
+  expect story(visits[0]).contains("oak vic") and not story(visits[1]).contains("vic")
+}

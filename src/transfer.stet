@@ -30,6 +30,28 @@ pub fn Transfer.usual_ways(self, edit walker: Walker) -> List<List<Leg>> {
   ways
 }
 
+// The way that an earlier plan makes this transfer, without its escorts, if that still works.
+pub fn Transfer.way_in(self, walker: Walker, earlier: [Leg]) -> List<Leg>? {
+  legs = earlier.filter(leg => leg.start >= @start and leg.end <= (@end else leg.end))
+  (first, last) = (try legs.first(), try legs.last())
+  if (first.from, first.start) != (@from, @start) { return none }
+  if (last.to, last.end) != (@to, @end else last.end) { return none }
+  if not legs.all(leg => @can_use(walker, leg)) { return none }
+  legs.map(leg => Leg { ..leg, escort: none })
+}
+
+fn Transfer.can_use(self, walker: Walker, leg: Leg) -> Bool {
+  is_on_map = match leg.activity {
+    :meeting => false
+    :waiting => true
+    :walking => walker.has_walkway(leg.from, leg.to, leg.end - leg.start)
+  }
+
+  is_on_map
+    and leg.limit == walker.site.limit_between(leg.from, leg.to)
+    and @areas.has_place(walker.site, leg.to)
+}
+
 // Walks to `stop` at once, waits there for as long as there's time, and then walks on.
 fn Transfer.by_way_of(self, edit walker: Walker, stop: PlaceId) -> List<Leg>? {
   onward = try walker.path(@areas, stop, @to)

@@ -53,6 +53,11 @@ pub fn Walker.minutes_let_through(edit self, areas: Areas, from: PlaceId, to: Pl
   @minutes(areas, from, to) else @shortest_minutes(from, to)
 }
 
+pub fn Walker.has_walkway(self, from: PlaceId, to: PlaceId, minutes: Int) -> Bool {
+  step = @network.successors(from).find_where(place => place == to) else return false
+  @site.walkways[@network.out_edges(from)[step]].minutes == minutes
+}
+
 // The walkways to take, in order, each turned to face the way that it's walked.
 pub fn Walker.path(edit self, areas: Areas, from: PlaceId, to: PlaceId) -> List<Walkway>? {
   found = try @paths_from(areas, from).path(to)
