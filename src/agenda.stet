@@ -29,6 +29,7 @@ pub type Agenda {
   pub readonly is_volunteer: Bool,
   pub readonly areas: Areas,
   commitments: List<Commitment>,
+  withdrawals: List<Span>,
 
   // Where they'd set out from for a new duty, and when.
   origin: PlaceId,
@@ -42,7 +43,14 @@ pub fn Agenda.new(walker: Walker, name: Str, employee: Employee, calendar: Calen
   })
 
   areas = Areas.of(walker.site, area => area.limit is none or employee.areas.has(area.name))
-  Agenda { name, is_volunteer: employee.is_volunteer, areas, commitments, origin: employee.desk }
+  Agenda {
+    name,
+    is_volunteer: employee.is_volunteer,
+    areas,
+    commitments,
+    withdrawals: calendar.withdrawals,
+    origin: employee.desk,
+  }
 }
 
 pub fn Agenda.add_duty(edit self, leg: Leg, visitors: Size) {
@@ -101,7 +109,8 @@ pub fn Agenda.longest_stint(self, edit walker: Walker, legs: [Leg], visitors: Si
 pub fn Agenda.free_times(self, edit walker: Walker, leg: Leg, visitors: Size) -> List<Span> {
   if not @may_lead(edit walker, leg, visitors) { return [] }
 
-  var blocked = List<(Int, Int)>(), joined = List<Commitment>()
+  var blocked = @withdrawals.map(span => (Int(span.start), Int(span.end)))
+  var joined = List<Commitment>()
   blocked.push((0, @free_from + @walk(edit walker, leg.from, @origin)))
   for commitment in @commitments {
     if commitment.is_joined_by(leg) {

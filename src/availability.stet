@@ -47,6 +47,7 @@ fn can_do(edit walker: Walker, person: Person, take legs: List<Leg>, now: Minute
       return false
     }
 
+    if person.calendar.withdrawals.any(span => span.overlaps(leg.start, leg.end)) { return false }
     if not keeps_appointments(edit walker, areas, person, leg) { return false }
 
     // Legs that overlap are in one place, which workload.stet checks.

@@ -1,7 +1,9 @@
+import ./clock { Span }
 import ./employee { Appointment, Calendar }
 import ./samples { bench, elm, hall, oak, sample_employee, sample_site, stay, visit_to, walk }
 
-// Judges a plan with a visit for each leg. Vic has an appointment in elm from minute 100 to 110.
+// Judges a plan with a visit for each leg. Vic has an appointment in elm from minute 100 to 110,
+// and has withdrawn from 200 to 210.
 fn passes(legs: [Leg], now: Minute = 0) -> Bool {
   visits = legs.map(leg => {
     var visit = visit_to([])
@@ -9,7 +11,11 @@ fn passes(legs: [Leg], now: Minute = 0) -> Bool {
     visit
   })
 
-  calendar = Calendar { appointments: [Appointment { start: 100, end: 110, place: elm }] }
+  calendar = Calendar {
+    appointments: [Appointment { start: 100, end: 110, place: elm }],
+    withdrawals: [Span { start: 200, end: 210 }],
+  }
+
   var walker = Walker(sample_site())
   is_respected(
     edit walker,
@@ -45,4 +51,9 @@ test "a leg has the walkway and the limit that the map gives" {
 test "the past isn't judged, and nor is a walk that has begun" {
   expect passes([stay(oak, 10, 20, "zed"), walk(hall, elm, 19, 22, "yan")], now: 20)
   expect not passes([stay(oak, 10, 21, "zed")], now: 20)
+}
+
+test "an escort has no duty while they're withdrawn" {
+  expect passes([stay(oak, 190, 200, "vic"), stay(oak, 210, 220, "vic")])
+  expect not passes([each(stay(oak, 190, 201, "vic"), stay(oak, 209, 220, "vic"))])
 }

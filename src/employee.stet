@@ -1,5 +1,5 @@
 // Someone who works at the site. Their name is the key of their row.
-import ./clock { Minute }
+import ./clock { Minute, Span }
 import ./names { Name }
 import ./site { PlaceId }
 
@@ -18,7 +18,10 @@ pub data Employee {
 pub data Appointment { start: Minute, end: Minute, place: PlaceId? }
 
 // What keeps an employee from escorting on one day.
-pub data Calendar { appointments: List<Appointment> = [] }
+pub data Calendar {
+  appointments: List<Appointment> = [],
+  withdrawals: List<Span> = [],  // Times when they won't escort. These have no place to walk to.
+}
 
 // An employee, with their calendar for the day that's being planned.
 pub data Person { name: Text, employee: Employee, calendar: Calendar = Calendar {} }

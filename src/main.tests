@@ -1,5 +1,5 @@
 // These tests run the real server on a simulated network, disk and clock.
-import server/scenarios { anonymous, as_user, kill, start }
+import server/scenarios { anonymous, as_user, kill, start, wait }
 import ./samples { sample_map }
 import ./scenes {
   admin_settings, book, hire, log_in, receptionist_profile, sample_booking, set_up_office,
@@ -175,5 +175,51 @@ test "a host lists their own visits, and an escort sees just their own duties" w
     expect duties.json_at("duties.0.guests") == `["Gil","Hana"]`
     expect office.vic.get(visit).status() == 404
     expect office.vic.get("/days/2027-03-01/employees/ann/duties").status() == 403
+  })
+}
+
+test "when an escort withdraws, someone walks over, and the minutes until then are reported"
+    with scenarios {
+  with_server(() => {
+    office = set_up_office()
+    _ = book(office.ann)
+    planned = office.list()
+    wait(160m)
+
+    path = "/days/2027-03-01/employees/ann/withdrawals"
+    expect office.vic.post(path, `{}`).status() == 403
+    expect office.ann.post(path, `{}`).body == `{"start":"11:40","end":"24:00"}`
+    expect office.rex.get(path).int_at("withdrawals.size") == 1
+    expect office.list()
+      == planned[..3]
+        + ["11:40 elm ann>", "11:43 elm >vic", "12:05 lobby vic>", "uncovered 11:40-11:43"]
+
+    expect office.rex.delete(path).status() == 204
+    expect office.ann.get(path).int_at("withdrawals.size") == 0
+    expect not office.list().any(line => line.starts_with("uncovered"))
+  })
+}
+
+test "with some notice, a withdrawal or a new appointment leaves no gap" with scenarios {
+  with_server(() => {
+    office = set_up_office()
+    _ = book(office.ann)
+    _ = office.ann.post(
+      "/days/2027-03-01/employees/ann/withdrawals",
+      `{"start":"10:15","end":"10:30"}`,
+    )
+    _ = office.ann.put(
+      "/days/2027-03-01/employees/ann/calendar",
+      `{"busy":[{"start":"11:50","end":"13:00"}]}`,
+    )
+    expect office.list() == [
+      "09:57 lobby >ann",
+      "10:15 oak ann>vic",
+      "10:30 oak vic>ann",
+      "11:02 cafe ann>",
+      "11:26 cafe >ann",
+      "11:47 elm ann>vic",
+      "12:05 lobby vic>",
+    ]
   })
 }

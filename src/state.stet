@@ -34,7 +34,7 @@ pub type State {
   // It has one row. A plain field would be copied by every change.
   sites: store.Table<Text, Site> = store.Table(),
   pub employees: store.Table<Text, Employee, store.InMemory, EmployeeIndexes> = store.Table(),
-  pub calendars: store.Table<(time.Date, Text), Calendar> = store.Table(),
+  calendars: store.Table<(time.Date, Text), Calendar> = store.Table(),
 
   // Ids are in order of booking. It's private, so that every write is followed by a repair.
   visits: store.Table<Text, Visit, store.InMemory, VisitIndexes> = store.Table(),
@@ -70,6 +70,20 @@ pub fn State.employee_with_account(self, member_id: Str) -> (Text, Employee)? {
 
 pub fn State.calendar(self, date: time.Date, name: Str) -> Calendar {
   @calendars.get((date, name)) else Calendar {}
+}
+
+// Changes an employee's calendar, and repairs that day.
+pub fn State.edit_calendar<E>(
+  edit self,
+  date: time.Date,
+  name: Str,
+  now: Now,
+  change: fn(edit Calendar) fails E,
+) {
+  var calendar = @calendar(date, name)
+  change(edit calendar)
+  @calendars.put((date, name), calendar)
+  @repair(date, now)
 }
 
 pub fn State.visit(self, id: Str) -> Visit? { @visits.get(id) }
@@ -113,6 +127,14 @@ fn State.is_change_for(self, tx: Tx, owner: Str) -> Bool {
   name == owner or employee.is_receptionist
 }
 
+// Whether a visit's past is the same after a change as before it.
+fn State.keeps_past(self, moment: Moment, was: Visit?, changed: Visit?) -> Bool {
+  date = was?.date else changed?.date else return true
+  known = @site() else return false
+  now = Now.at(moment, known.time_zone).first_open_minute(date) else return false
+  (was?.history(now) else []) == (changed?.history(now) else [])
+}
+
 pub State is saved_state.Stored {
   keeps_members = true
 
@@ -140,6 +162,10 @@ pub State is saved_state.Stored {
     })
 
     tx.guard_rule("only its host or reception changes what was booked", own_bookings)
+
+    keeps_history =
+      visits.all_changes(before.visits, (_, was, now) => after.keeps_past(tx.now, was, now))
+    tx.guard_rule("what has already happened isn't rewritten", keeps_history)
 
     tx.guard_rule(
       "the employees and volunteers are within their quotas",

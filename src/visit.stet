@@ -29,3 +29,10 @@ pub fn Visit.guests(self) -> List<Text> { @parties.flat_map(party => party.guest
 
 // The visit as its host asked for it, without what the planner decides.
 pub fn Visit.booked(self) -> Visit { Visit { ..self, parties: [Party { guests: @guests() }] } }
+
+// Each party that has arrived by `now`, with what it has done.
+pub fn Visit.history(self, now: Minute) -> List<Party> {
+  @parties
+    .map(party => Party { guests: party.guests, itinerary: party.itinerary.before(now) })
+    .filter(party => not party.itinerary.legs.is_empty())
+}
