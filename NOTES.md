@@ -19,5 +19,6 @@
 3. No escort leads more visitors than the area allows, even when groups are merged.
 4. Nobody is asked to escort where they may not go, while they're busy or withdrawn, or sooner than
    they can walk there.
-5. A repair never rewrites what has already happened.
+5. A repair never rewrites what has already happened. The one exception is a meeting that's reported
+   to be running long after its end, whose guests are put back in the room.
 6. Only its host and reception can see or change a whole visit.

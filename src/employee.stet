@@ -23,5 +23,10 @@ pub data Calendar {
   withdrawals: List<Span> = [],  // Times when they won't escort. These have no place to walk to.
 }
 
+pub fn Calendar.is_clear(self, span: Span) -> Bool {
+  not @appointments.any(it => span.overlaps(it.start, it.end))
+    and not @withdrawals.any(it => span.overlaps(it.start, it.end))
+}
+
 // An employee, with their calendar for the day that's being planned.
 pub data Person { name: Text, employee: Employee, calendar: Calendar = Calendar {} }

@@ -223,3 +223,28 @@ test "with some notice, a withdrawal or a new appointment leaves no gap" with sc
     ]
   })
 }
+
+test "a meeting that runs long is repaired, even if it's reported after its end" with scenarios {
+  with_server(() => {
+    office = set_up_office()
+    visit = book(office.ann)
+    wait(130m)
+
+    report = `{"end":"11:40"}`
+    expect office.vic.post("{visit}/meetings/0/overrun", report).status() == 404
+    expect office.rex.post("{visit}/meetings/2/overrun", report).status() == 404
+    expect office.rex.post("{visit}/meetings/1/overrun", report).text_at("field") == "end"
+    expect office.rex.post("{visit}/meetings/0/overrun", report).text_at("parties.0.legs.3.end")
+      == "11:40"
+    expect office.list() == ["09:57 lobby >ann", "12:05 lobby ann>"]
+
+    longer = office.ann.post("{visit}/meetings/0/overrun", `{"end":"11:56"}`)
+    expect longer.json_at("meetings.0.is_missed") == "false"
+      and longer.json_at("meetings.1.is_missed") == "true"
+    expect office.list() == ["09:57 lobby >ann", "11:59 lobby ann>"]
+
+    wait(2h)
+    expect office.ann.post("{visit}/meetings/0/overrun", `{"end":"14:00"}`).text_at("error")
+      == "too_late"
+  })
+}

@@ -119,7 +119,13 @@ fn Planner.add_past(edit self) {
 // Keeps each attendee in their meeting, so that they aren't sent to escort someone else. If two
 // meetings want them, they're in the one that has been going longer, or else was booked first.
 fn Planner.seat_attendees(edit self) {
-  var sittings = @visits.flat_map(visit => sittings_in(visit, visit.parties[0].itinerary.legs))
+  var sittings = List<(Meeting, Leg)>()
+  for visit in @visits {
+    for meeting in visit.meetings {
+      for leg in meeting.parts_of(visit.parties[0].itinerary.legs) { sittings.push((meeting, leg)) }
+    }
+  }
+
   for task in @tasks {
     if task.party == 0 and task.purpose is :meeting(meeting) {
       sittings.push((meeting, task.legs[0]))
@@ -130,14 +136,6 @@ fn Planner.seat_attendees(edit self) {
   for (meeting, leg) in sittings {
     for id in @agendas_of(meeting.attendees) { @agendas[id].attend(edit @walker, leg) }
   }
-}
-
-// Each of the visit's meetings, with the part of each leg that's spent in it.
-fn sittings_in(visit: Visit, legs: [Leg]) -> List<(Meeting, Leg)> {
-  visit.meetings.flat_map(meeting => legs.filter_map(leg => {
-    if leg.activity != :meeting or leg.from != meeting.room { return none }
-    (meeting, try leg.within(Span { start: meeting.start, end: meeting.end }))
-  }))
 }
 
 // Gives escorts back as much of their duties in this task as they can still do.

@@ -5,6 +5,7 @@ import server/saved_state { Tx }
 import server/store
 import ./clock { Now }
 import ./employee { Calendar, Employee, Person }
+import ./overrun
 import ./plan
 import ./site { Site }
 import ./visit { Visit }
@@ -132,7 +133,13 @@ fn State.keeps_past(self, moment: Moment, was: Visit?, changed: Visit?) -> Bool 
   date = was?.date else changed?.date else return true
   known = @site() else return false
   now = Now.at(moment, known.time_zone).first_open_minute(date) else return false
-  (was?.history(now) else []) == (changed?.history(now) else [])
+  settled = if was is some(a) and changed is some(b) {
+    overrun.settled_until(a, b, now)
+  } else {
+    now
+  }
+
+  (was?.history(settled) else []) == (changed?.history(settled) else [])
 }
 
 pub State is saved_state.Stored {

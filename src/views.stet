@@ -16,7 +16,8 @@ pub data VisitView {
   uncovered: List<GapView>,
 }
 
-pub data MeetingView { room: Text, start: Text, end: Text, attendees: List<Text> }
+// A meeting is missed if the ones before it ran so long that no guest gets there.
+pub data MeetingView { room: Text, start: Text, end: Text, attendees: List<Text>, is_missed: Bool }
 pub data PartyView { guests: List<Text>, legs: List<LegView> }
 
 pub data LegView {
@@ -41,7 +42,7 @@ pub fn VisitView.of(known: Site, id: Str, visit: Visit) -> VisitView {
     date: visit.date,
     host: visit.host,
     arrives: show(visit.arrives),
-    meetings: visit.meetings.map(meeting => MeetingView.of(known, meeting)),
+    meetings: visit.meetings.map(meeting => MeetingView.of(known, meeting, visit.parties)),
     parties: visit.parties.map(party => PartyView {
       guests: party.guests,
       legs: party.itinerary.legs.map(leg => LegView.of(known, leg)),
@@ -50,9 +51,14 @@ pub fn VisitView.of(known: Site, id: Str, visit: Visit) -> VisitView {
   }
 }
 
-fn MeetingView.of(known: Site, meeting: Meeting) -> MeetingView {
-  Meeting { room, start, end, attendees } = meeting
-  MeetingView { room: known.places[room].name, start: show(start), end: show(end), attendees }
+fn MeetingView.of(known: Site, meeting: Meeting, parties: [Party]) -> MeetingView {
+  MeetingView {
+    room: known.places[meeting.room].name,
+    start: show(meeting.start),
+    end: show(meeting.end),
+    attendees: meeting.attendees,
+    is_missed: parties.all(party => meeting.parts_of(party.itinerary.legs).is_empty()),
+  }
 }
 
 pub fn LegView.of(known: Site, leg: Leg) -> LegView {

@@ -1,10 +1,18 @@
 // A host's day of meetings, and the plan for its guests.
 import time
-import ./clock { Minute }
-import ./itinerary { Itinerary }
+import ./clock { Minute, Span }
+import ./itinerary { Itinerary, Leg }
 import ./site { PlaceId }
 
 pub data Meeting { room: PlaceId, start: Minute, end: Minute, attendees: List<Text> = [] }
+
+// The parts of these legs that are spent in the meeting.
+pub fn Meeting.parts_of(self, legs: [Leg]) -> List<Leg> {
+  legs.filter_map(leg => {
+    if leg.activity != :meeting or leg.from != @room { return none }
+    leg.within(Span { start: @start, end: @end })
+  })
+}
 
 // Guests who stay together all day.
 pub data Party { guests: List<Text>, itinerary: Itinerary = Itinerary() }

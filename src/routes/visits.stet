@@ -1,14 +1,20 @@
-// Booking a visit, and reading its plan.
+// Booking a visit, reading its plan, and changing it as the day goes.
+import error
+import json { Json }
 import server/http { Created, Reply, Request, Response, SignedIn }
 import server/verbs { Verbs }
 import /src/access
 import /src/booking { Booking }
+import /src/clock { ClockTime }
+import /src/overrun
+import /src/requests { invalid }
 import /src/state { database }
 import /src/views { VisitView }
 
 pub fn add_routes(edit router: http.Router<Text>) {
   router.write("POST /visits", book)
   router.read("GET /visits/:id", show)
+  router.write("POST /visits/:id/meetings/:number/overrun", run_long)
 }
 
 fn book(caller: SignedIn<Text>, request: Request, booking: Booking) -> Response {
@@ -26,4 +32,42 @@ fn show(caller: SignedIn<Text>, request: Request, id: Str) -> VisitView {
     visit = access.viewer_for(state, caller).visit(state, id)
     VisitView.of(state.required_site(), id, visit)
   })
+}
+
+data Overrun is Json { end: ClockTime }
+
+fn run_long(
+  caller: SignedIn<Text>,
+  request: Request,
+  id: Str,
+  number: Size,
+  report: Overrun,
+) -> Response {
+  database.write(request, caller, (state, tx) => {
+    visit = access.viewer_for(state, caller).visit(state, id)
+    if number >= visit.meetings.size { fail error.not_found() }
+    now = state.now(tx.now)
+    minute = requests.open_day(now, visit.date)
+
+    others = state.day(visit.date)
+      .filter_map(((other_id, other)) => if other_id == id { none } else { some(other) })
+    longer = overrun.extended(visit, number, report.end.minute, minute, others, name => {
+      state.employee(name).map(_ => state.calendar(visit.date, name))
+    }) catch refusal {
+      fail overrun_error(refusal)
+    }
+
+    planned = state.put_visit(id, longer, now)
+    http.json_of(200, VisitView.of(state.required_site(), id, planned))
+  })
+}
+
+fn overrun_error(refusal: overrun.Refusal) -> error.Error {
+  match refusal {
+    :not_later => invalid("end", "must be later than the meeting's end")
+    :already_over => invalid("end", "has passed")
+    :reported_too_late =>
+      error.conflict("it ended over {overrun.max_report_delay} minutes ago", code: "too_late")
+    :guests_not_there => error.conflict("the guests missed that meeting", code: "missed")
+  }
 }

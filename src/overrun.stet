@@ -1,0 +1,78 @@
+// A meeting that runs long. It's often reported only after the plan had its guests leaving, and
+// that's the one case in which the past is corrected.
+import ./clock { Minute, Span }
+import ./employee { Calendar }
+import ./itinerary { Leg }
+import ./visit { Meeting, Party, Visit }
+
+// How long after a meeting's end it can still be said to be running.
+pub const max_report_delay = 30
+
+pub type Refusal = not_later | already_over | reported_too_late | guests_not_there
+
+// Moves the end of a meeting. The rest of the visit then needs a repair. `others` are the day's
+// other visits, and `calendar_of` returns none for someone who has left.
+pub fn extended(
+  take visit: Visit,
+  number: Size,
+  end: Minute,
+  now: Minute,
+  others: [Visit],
+  calendar_of: fn(Str) -> Calendar?,
+) -> Visit {
+  require number < visit.meetings.size
+
+  meeting = visit.meetings[number]
+  if end <= meeting.end { fail Refusal.not_later }
+  if end < now { fail Refusal.already_over }
+  if now > meeting.end + max_report_delay { fail Refusal.reported_too_late }
+  visit.meetings[number].end = end
+  if now <= meeting.end { return visit }
+
+  elsewhere = visit.parties.filter(party => last_leg_in(meeting, party) is none)
+  if elsewhere.size == visit.parties.size { fail Refusal.guests_not_there }
+
+  unplanned = Span { start: meeting.end, end: now }
+  busy = escorts_during(unplanned, elsewhere + others.flat_map(other => other.parties))
+  for edit party in visit.parties {
+    last = last_leg_in(meeting, party) else continue
+
+    // Whoever was in the room is taken to have stayed, unless they were due somewhere else.
+    has_stayed = last.escort is some(name)
+      and not busy.has(name)
+      and calendar_of(name) is some(calendar)
+      and calendar.is_clear(unplanned)
+    party.itinerary = party.itinerary.before(meeting.end)
+    party.itinerary.add(Leg {
+      ..last,
+      start: meeting.end,
+      end: now,
+      escort: if has_stayed { last.escort } else { none },
+    })
+  }
+
+  visit
+}
+
+// The minute before which a change from `was` to `changed` has to leave the visit as it is.
+pub fn settled_until(was: Visit, changed: Visit, now: Minute) -> Minute {
+  var settled = now
+  for number, meeting in was.meetings {
+    is_extended = changed.meetings.get(number) is some(later) and later.end > meeting.end
+    if is_extended and now <= meeting.end + max_report_delay { settled = min(settled, meeting.end) }
+  }
+
+  settled
+}
+
+// The party's leg for the meeting's last minute, or none if it wasn't there.
+fn last_leg_in(meeting: Meeting, party: Party) -> Leg? {
+  leg = try party.itinerary.legs.first_where(leg => leg.covers(meeting.end - 1))
+  if leg.activity == :meeting and leg.from == meeting.room { leg } else { none }
+}
+
+fn escorts_during(span: Span, parties: [Party]) -> Set<Text> {
+  Set.of(
+    parties.flat_map(party => party.itinerary.legs.filter_map(leg => try leg.within(span)?.escort))
+  )
+}
