@@ -248,3 +248,29 @@ test "a meeting that runs long is repaired, even if it's reported after its end"
       == "too_late"
   })
 }
+
+test "canceling a visit frees its escort for another" with scenarios {
+  with_server(() => {
+    office = set_up_office()
+    _ = office.rex.post("/days/2027-03-01/employees/ann/withdrawals", `{}`)
+    first = book(office.ann)
+    second = book(office.ann, sample_booking.replace("oak", "elm"))
+    expect office.ann.get(second).int_at("uncovered.size") > 0
+
+    expect office.vic.delete(first).status() == 404
+    expect office.ann.post("{first}/end", "").text_at("error") == "not_begun"
+    expect office.ann.delete(first).status() == 204 and office.ann.get(first).status() == 404
+    expect office.ann.get(second).int_at("uncovered.size") == 0
+  })
+}
+
+test "a visit that has begun can't be canceled, but its guests can be walked out" with scenarios {
+  with_server(() => {
+    office = set_up_office()
+    visit = book(office.ann)
+    wait(90m)
+    expect office.ann.delete(visit).text_at("error") == "has_begun"
+    expect office.rex.post("{visit}/end", "").int_at("meetings.size") == 1
+    expect office.list() == ["09:57 lobby >ann", "10:33 lobby ann>"]
+  })
+}

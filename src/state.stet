@@ -102,6 +102,12 @@ pub fn State.put_visit(edit self, id: Str, take visit: Visit, now: Now) -> Visit
   @visits.get(id) else panic("a repair removes no visit")
 }
 
+pub fn State.remove_visit(edit self, id: Str, now: Now) {
+  date = @visits.get(id)?.date else return
+  @visits.remove(id)
+  @repair(date, now)
+}
+
 // Plans what's left of a day again.
 fn State.repair(edit self, date: time.Date, now: Now) {
   from = now.first_open_minute(date) else return

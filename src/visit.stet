@@ -44,3 +44,9 @@ pub fn Visit.history(self, now: Minute) -> List<Party> {
     .map(party => Party { guests: party.guests, itinerary: party.itinerary.before(now) })
     .filter(party => not party.itinerary.legs.is_empty())
 }
+
+// Drops what's left of the meetings at `now`, so that a repair walks the guests out.
+pub fn Visit.cut_short(edit self, now: Minute) {
+  @meetings.retain(meeting => meeting.start < now)
+  for edit meeting in @meetings { meeting.end = min(meeting.end, now) }
+}

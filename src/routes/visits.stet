@@ -15,6 +15,8 @@ pub fn add_routes(edit router: http.Router<Text>) {
   router.write("POST /visits", book)
   router.read("GET /visits/:id", show)
   router.write("POST /visits/:id/meetings/:number/overrun", run_long)
+  router.write("POST /visits/:id/end", end_early)
+  router.write("DELETE /visits/:id", cancel)
 }
 
 fn book(caller: SignedIn<Text>, request: Request, booking: Booking) -> Response {
@@ -70,4 +72,31 @@ fn overrun_error(refusal: overrun.Refusal) -> error.Error {
       error.conflict("it ended over {overrun.max_report_delay} minutes ago", code: "too_late")
     :guests_not_there => error.conflict("the guests missed that meeting", code: "missed")
   }
+}
+
+fn end_early(caller: SignedIn<Text>, request: Request, id: Str) -> Response {
+  database.write(request, caller, (state, tx) => {
+    var visit = access.viewer_for(state, caller).visit(state, id)
+    now = state.now(tx.now)
+    minute = requests.open_day(now, visit.date)
+    if minute <= visit.arrives { fail error.conflict("cancel it instead", code: "not_begun") }
+
+    visit.cut_short(minute)
+    planned = state.put_visit(id, visit, now)
+    http.json_of(200, VisitView.of(state.required_site(), id, planned))
+  })
+}
+
+// Once the guests may be in the building, removing their visit would leave them with nobody.
+fn cancel(caller: SignedIn<Text>, request: Request, id: Str) -> Response {
+  database.write(request, caller, (state, tx) => {
+    visit = access.viewer_for(state, caller).visit(state, id)
+    now = state.now(tx.now)
+    if requests.open_day(now, visit.date) > visit.arrives {
+      fail error.conflict("end it instead, so that its guests are walked out", code: "has_begun")
+    }
+
+    state.remove_visit(id, now)
+    http.empty(204)
+  })
 }
