@@ -4,9 +4,11 @@
 import cores
 import settings
 import system
+import time
 import server/auth
 import server/config
 import server/http
+import server/jobs
 import server/members
 import server/saved_state
 import ./routes/accounts
@@ -15,7 +17,7 @@ import ./routes/days
 import ./routes/employees
 import ./routes/map
 import ./routes/visits
-import ./state { admin_role, database }
+import ./state { admin_role, database, State }
 
 fn add_routes(edit router: http.Router<Text>) {
   accounts.add_routes(edit router)
@@ -25,6 +27,13 @@ fn add_routes(edit router: http.Router<Text>) {
   visits.add_routes(edit router)
   days.add_routes(edit router)
   router.health("/healthz", () => true)
+  router.background(
+    () => jobs.when_due(database, state => state.stale_days.times(it => it.due), repair_stale_day)
+  )
+}
+
+fn repair_stale_day(edit state: State, edit tx: saved_state.Tx, date: time.Date) {
+  state.repair(date, state.now(tx.now))
 }
 
 fn sign_in(request: http.SignInRequest) -> auth.SignIn<Text> {

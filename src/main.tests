@@ -274,3 +274,36 @@ test "a visit that has begun can't be canceled, but its guests can be walked out
     expect office.list() == ["09:57 lobby >ann", "10:33 lobby ann>"]
   })
 }
+
+test "losing an area, or leaving, takes someone off today's plan and later ones" with scenarios {
+  with_server(() => {
+    office = set_up_office()
+    dates = ["2027-03-01", "2027-03-02", "2028-01-01"]
+    for date in dates {
+      _ = book(office.ann, sample_booking.replace("2027-03-01", date))
+    }
+
+    _ = office.admin.put("/employees/ann", `{"desk": "hall", "areas": []}`)
+    for date in dates { expect office.list(date)[0] == "09:57 lobby >vic" }
+
+    _ = office.admin.delete("/employees/vic")
+    kill()
+    start([])
+    wait(3 * 24h)
+    for date in dates {
+      expect office.list(date) == ["uncovered 09:57-11:02", "uncovered 11:26-12:05"]
+    }
+  })
+}
+
+test "a new map changes the walks that are still to come" with scenarios {
+  with_server(() => {
+    office = set_up_office()
+    _ = book(office.ann)
+    wait(90m)
+    expect office.admin.put("/site", sample_map.replace(`"minutes": 2`, `"minutes": 9`)).status()
+      == 204
+    expect office.list()
+      == ["09:57 lobby >ann", "11:02 cafe ann>", "11:26 cafe >ann", "12:12 lobby ann>"]
+  })
+}

@@ -3,7 +3,7 @@ import error
 import time
 import server/saved_state { Tx }
 import server/store
-import ./clock { Now }
+import ./clock { Minute, Now }
 import ./employee { Calendar, Employee, Person }
 import ./overrun
 import ./plan
@@ -31,14 +31,26 @@ pub VisitIndexes is store.Indexes<Text, Visit> {
   fn add_keys(edit self, _id: Text, visit: Visit) { @date.add(visit.date) }
 }
 
+pub data StaleDayIndexes { due: store.Due }
+
+pub StaleDayIndexes is store.Indexes<time.Date, Moment> {
+  fn add_keys(edit self, _date: time.Date, since: Moment) { @due.add(since) }
+}
+
 pub type State {
   // It has one row. A plain field would be copied by every change.
   sites: store.Table<Text, Site> = store.Table(),
-  pub employees: store.Table<Text, Employee, store.InMemory, EmployeeIndexes> = store.Table(),
+  pub readonly employees: store.Table<Text, Employee, store.InMemory, EmployeeIndexes> =
+    store.Table(),
   calendars: store.Table<(time.Date, Text), Calendar> = store.Table(),
 
   // Ids are in order of booking. It's private, so that every write is followed by a repair.
   visits: store.Table<Text, Visit, store.InMemory, VisitIndexes> = store.Table(),
+
+  // Later days that haven't been repaired since the map or an employee changed, and when that was.
+  // There may be too many for one change, so a job repairs them one at a time.
+  pub readonly stale_days: store.Table<time.Date, Moment, store.InMemory, StaleDayIndexes> =
+    store.Table(),
 }
 
 pub State is store.Tables
@@ -54,7 +66,10 @@ pub fn State.required_site(self) -> Site {
   @site() else fail error.conflict("an admin has to send the map first", code: "no_map")
 }
 
-pub fn State.set_site(edit self, take site: Site) { @sites.put(site_key, site) }
+pub fn State.set_site(edit self, take site: Site, moment: Moment) {
+  @sites.put(site_key, site)
+  @repair_every_day(moment)
+}
 
 pub fn State.now(self, moment: Moment) -> Now { Now.at(moment, @required_site().time_zone) }
 
@@ -67,6 +82,12 @@ pub fn State.employee(self, name: Str) -> Employee? {
 pub fn State.employee_with_account(self, member_id: Str) -> (Text, Employee)? {
   (name, _) = try @employees.find(it => it.member_id, member_id)
   (name, try @employee(name))
+}
+
+pub fn State.put_employee(edit self, name: Str, take employee: Employee, moment: Moment) {
+  may_change_plans = employee.is_volunteer or @employees.has(name)
+  @employees.put(name, employee)
+  if may_change_plans { @repair_every_day(moment) }
 }
 
 pub fn State.calendar(self, date: time.Date, name: Str) -> Calendar {
@@ -87,10 +108,17 @@ pub fn State.edit_calendar<E>(
   @repair(date, now)
 }
 
+// Its plan may be stale, so use `day` for one that's to be shown.
 pub fn State.visit(self, id: Str) -> Visit? { @visits.get(id) }
 
-// A day's visits and their ids, in order of booking.
+// A day's visits and their ids, in order of booking. If the job hasn't got to this day yet, they're
+// as it will leave them.
 pub fn State.day(self, date: time.Date) -> List<(Text, Visit)> {
+  rows = @saved_day(date)
+  if @stale_days.has(date) { @repaired(date, rows, 0) } else { rows }
+}
+
+fn State.saved_day(self, date: time.Date) -> List<(Text, Visit)> {
   @visits.all_with_key(it => it.date, date).to_list()
 }
 
@@ -109,13 +137,41 @@ pub fn State.remove_visit(edit self, id: Str, now: Now) {
 }
 
 // Plans what's left of a day again.
-fn State.repair(edit self, date: time.Date, now: Now) {
+pub fn State.repair(edit self, date: time.Date, now: Now) {
+  @stale_days.remove(date)
   from = now.first_open_minute(date) else return
-  rows = @day(date)
-  visits = rows.map(((_, visit)) => visit)
-  for at, visit in plan.repaired(@required_site(), @people_for(date, visits), visits, from) {
-    if visit != rows[at].1 { @visits.put(rows[at].0, visit) }
+  rows = @saved_day(date)
+  for at, (id, visit) in @repaired(date, rows, from) {
+    if visit != rows[at].1 { @visits.put(id, visit) }
   }
+}
+
+fn State.repair_every_day(edit self, moment: Moment) {
+  now = @now(moment)
+  @repair(now.date, now)
+
+  var date = now.date
+  while @visits.all_by(it => it.date).after(date).limit(1).values() is [next] {
+    date = next.date
+    @stale_days.put(date, moment)
+  }
+}
+
+fn State.repaired(
+  self,
+  date: time.Date,
+  rows: [(Text, Visit)],
+  from: Minute,
+) -> List<(Text, Visit)> {
+  if rows.is_empty() { return [] }
+  visits = rows.map(((_, visit)) => visit)
+  planned = plan.repaired(
+    @site() else panic("a visit needs a map"),
+    @people_for(date, visits),
+    visits,
+    from,
+  )
+  List.filled_by(rows.size, at => (rows[at].0, planned[at]))
 }
 
 // Everyone who may be asked to escort one of these visits.
@@ -154,7 +210,7 @@ pub State is saved_state.Stored {
   // This runs after every change, whichever route made it. If a rule is broken, nothing is saved.
   fn rules(before: State, after: State, edit tx: Tx) {
     // A new table won't compile until it's listed here.
-    State { sites, employees, calendars, visits } = after
+    State { sites, employees, calendars, visits, stale_days: _ } = after
 
     by_admin = tx.role >= admin_role
     map_by_admin = sites.all_changes(before.sites, (_, _, _) => by_admin)

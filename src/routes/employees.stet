@@ -79,17 +79,17 @@ fn add(admin: Staff<Text>, request: Request, new: NewEmployee) -> Response {
     known = state.required_site()
     member = members.add_account(edit tx, new.name, password, database)
     employee = new.profile.value.to_employee(member.id, known)
-    state.employees.insert(new.name, employee)
+    state.put_employee(new.name, employee, tx.now)
     Created(view(new.name, employee, known)).respond()
   })
 }
 
 fn update(admin: Staff<Text>, request: Request, name: Name, profile: Profile) -> Response {
-  database.write(request, admin, (state, _) => {
+  database.write(request, admin, (state, tx) => {
     member_id = error.found(state.employee(name)).member_id
     known = state.required_site()
     employee = profile.to_employee(member_id, known)
-    state.employees.put(name, employee)
+    state.put_employee(name, employee, tx.now)
     http.json_of(200, view(name, employee, known))
   })
 }
@@ -98,7 +98,7 @@ fn remove(admin: Staff<Text>, request: Request, name: Name) -> Response {
   database.write(request, admin, (state, tx) => {
     employee = error.found(state.employee(name))
     members.disable(edit tx, employee.member_id, members.as_staff(admin), database)
-    state.employees.put(name, Employee { ..employee, has_left: true })
+    state.put_employee(name, Employee { ..employee, has_left: true }, tx.now)
     http.empty(204)
   })
 }

@@ -15,8 +15,8 @@ fn show(_: SignedIn<Text>, request: Request) -> SiteMap {
 }
 
 fn set(admin: Staff<Text>, request: Request, map: SiteMap) -> Response {
-  database.write(request, admin, (state, _) => {
-    state.set_site(map.to_site(state.site()))
+  database.write(request, admin, (state, tx) => {
+    state.set_site(map.to_site(state.site()), tx.now)
     http.empty(204)
   })
 }

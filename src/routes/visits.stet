@@ -31,7 +31,10 @@ fn book(caller: SignedIn<Text>, request: Request, booking: Booking) -> Response 
 
 fn show(caller: SignedIn<Text>, request: Request, id: Str) -> VisitView {
   database.read(request, state => {
-    visit = access.viewer_for(state, caller).visit(state, id)
+    viewer = access.viewer_for(state, caller)
+    date = viewer.visit(state, id).date
+    (_, visit) = viewer.visits(state, date).first_where(row => row.0 == id)
+      else panic("a visit is among its day's")
     VisitView.of(state.required_site(), id, visit)
   })
 }
