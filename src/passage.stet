@@ -2,7 +2,8 @@
 // around them, and gives each a route.
 import ./clock { Minute }
 import ./itinerary { Leg }
-import ./site { PlaceId, Site }
+import ./parties { areas_that_allow }
+import ./site { PlaceId }
 import ./transfer { Transfer, stay }
 import ./visit { Meeting, Party, Visit }
 import ./walking { Areas, Walker, every_area }
@@ -51,11 +52,6 @@ pub fn remaining(edit walker: Walker, visit: Visit, party: Party, now: Minute) -
   })
 
   passages
-}
-
-// The areas where one escort may lead this many visitors.
-fn areas_that_allow(known: Site, visitors: Int) -> Areas {
-  Areas.of(known, area => area.limit is none or (area.limit is some(limit) and visitors <= limit))
 }
 
 // The areas to walk through, and the minutes that it takes. If there's no way through the `roomy`

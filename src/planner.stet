@@ -4,6 +4,7 @@ import ./agenda { Agenda }
 import ./clock { Minute, Span }
 import ./employee { Person }
 import ./itinerary { Itinerary, Leg }
+import ./parties
 import ./passage { Passage, Purpose }
 import ./visit { Meeting, Visit }
 import ./walking { Walker }
@@ -40,6 +41,10 @@ pub fn propose(
   take visits: List<Visit>,
   now: Minute,
 ) -> List<Visit> {
+  for edit visit in visits {
+    if now <= visit.arrives { visit.parties = parties.needed(edit walker, visit) }
+  }
+
   var planner = Planner { walker, visits, now }
   for person in people { planner.add_person(person) }
   planner.helpers = planner.visits.map(visit => planner.agendas_of(visit.helpers()))

@@ -117,3 +117,10 @@ test "a new visit goes to the volunteer who has least to do" {
     planned(people, planned(people, [visit_to([(oak, 10, 20)])]) + [visit_to([(oak, 50, 60)])])
   expect story(visits[0]).contains("oak vic") and not story(visits[1]).contains("vic")
 }
+
+test "each party of a large group has its own escort, or is reported" {
+  people = [colleague("ann"), volunteer("vic")]
+  visit = planned(people, [visit_to([(oak, 10, 20)], guests: 9)])[0]
+  expect visit.parties.map(party => party.itinerary.legs[3].escort) == ["ann", "vic", none]
+  expect gaps(visit) == [(7, 23)]
+}
