@@ -13,6 +13,8 @@ data Commitment {
   to: PlaceId,
   activity: Activity? = none,  // It's none for an appointment, which visitors can't join.
   visitors: Size = 0,
+  // The planner's task, if this is a duty that it may still give to someone else.
+  task: Size? = none,
 }
 
 // Whether a party on `leg` would be with the employee during this commitment. Groups are merged in
@@ -53,10 +55,12 @@ pub fn Agenda.new(walker: Walker, name: Str, employee: Employee, calendar: Calen
   }
 }
 
-pub fn Agenda.add_duty(edit self, leg: Leg, visitors: Size) {
+pub fn Agenda.add_duty(edit self, leg: Leg, visitors: Size, task: Size? = none) {
   Leg { start, end, from, to, activity, .. } = leg
-  @commitments.push(Commitment { start, end, from, to, activity, visitors })
+  @commitments.push(Commitment { start, end, from, to, activity, visitors, task })
 }
+
+pub fn Agenda.drop_duties(edit self, task: Size) { @commitments.retain(it => it.task != task) }
 
 // Merged groups count once each.
 pub fn Agenda.minutes_on_duty(self) -> Int {

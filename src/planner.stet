@@ -1,11 +1,14 @@
 // Chooses who escorts each party. It's a quick search and not an exhaustive one, and what it
 // proposes is checked before it's used (plan.stet).
+part planner_rework
+
 import ./agenda { Agenda }
 import ./clock { Minute, Span }
 import ./employee { Person }
 import ./itinerary { Itinerary, Leg }
 import ./parties
 import ./passage { Passage, Purpose }
+import ./transfer { Transfer }
 import ./visit { Meeting, Visit }
 import ./walking { Walker }
 
@@ -60,6 +63,7 @@ pub fn propose(
   for id in 0..planner.tasks.size { planner.keep_escorts(id) }
   planner.volunteers.sort_by_int(id => planner.agendas[id].minutes_on_duty())
   for id in 0..planner.tasks.size { planner.cover(id, planner.candidates(id)) }
+  planner.rework()
   planner.finish()
 }
 
@@ -247,7 +251,7 @@ fn Planner.assign(edit self, id: TaskId, escort: AgendaId, stint: Span) {
     }
 
     duty = Leg { ..part, escort: @agendas[escort].name }
-    @agendas[escort].add_duty(duty, task.visitors)
+    @agendas[escort].add_duty(duty, task.visitors, id)
     if leg.start < duty.start { task.legs.push(Leg { ..leg, end: duty.start }) }
     task.legs.push(duty)
     if duty.end < leg.end { task.legs.push(Leg { ..leg, start: duty.end }) }

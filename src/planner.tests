@@ -1,5 +1,6 @@
 import ./employee { Appointment, Calendar }
 import ./samples { bench, describe, elm, oak, sample_employee, sample_site, visit_to }
+import ./site { PlaceId, Walkway }
 import ./names
 
 fn volunteer(name: Str, busy: List<Appointment> = []) -> Person {
@@ -10,8 +11,8 @@ fn colleague(name: Str, areas: List<names.Name> = ["offices"]) -> Person {
   Person { name, employee: sample_employee(areas, is_volunteer: false) }
 }
 
-fn busy(start: Minute, end: Minute) -> List<Appointment> {
-  [Appointment { start, end, place: none }]
+fn busy(start: Minute, end: Minute, place: PlaceId? = none) -> List<Appointment> {
+  [Appointment { start, end, place }]
 }
 
 fn attended_by(name: Str, take visit: Visit) -> Visit {
@@ -123,4 +124,26 @@ test "each party of a large group has its own escort, or is reported" {
   visit = planned(people, [visit_to([(oak, 10, 20)], guests: 9)])[0]
   expect visit.parties.map(party => party.itinerary.legs[3].escort) == ["ann", "vic", none]
   expect gaps(visit) == [(7, 23)]
+}
+
+test "a group is sent in early, and kept back a little, to share another group's escort" {
+  // Cy can only be in oak, from 20 to 40.
+  cy = Person {
+    ..colleague("cy"),
+    calendar: Calendar { appointments: busy(0, 20, oak) + busy(40, 60, oak) },
+  }
+
+  first = attended_by("vic", visit_to([(oak, 20, 40)], host: "bo"))
+  second = attended_by("cy", visit_to([(oak, 22, 38)], host: "bo"))
+  visits = planned([volunteer("vic"), cy], [first, second])
+  expect story(visits[1])
+    == "0 waiting lobby, 17 lobby>hall vic, 19 hall>oak vic, 20 waiting oak cy, "
+      + "22 meeting oak cy, 38 waiting oak cy, 40 oak>hall vic, 41 hall>lobby vic, until 43"
+}
+
+test "guests go the long way if nobody may lead them through the shortcut" {
+  var known = sample_site()
+  known.walkways.push(Walkway { from: oak, to: bench, minutes: 1 })
+  visits = propose(Walker(known), [colleague("ann")], [visit_to([(oak, 10, 20), (elm, 24, 30)])], 0)
+  expect gaps(visits[0]) == [] and story(visits[0]).contains("20 oak>hall ann, 21 hall>elm ann, 24")
 }

@@ -1,5 +1,5 @@
 // The ways for a party to fill the time between two meetings, by walking and waiting.
-import ./clock { Minute }
+import ./clock { Minute, Span }
 import ./itinerary { Activity, Leg }
 import ./site { PlaceId, Site, Walkway }
 import ./walking { Areas, Walker }
@@ -7,6 +7,10 @@ import ./walking { Areas, Walker }
 // A shorter stay in a lounge isn't worth the detour.
 const min_lounge_minutes = 5
 const max_lounges_tried = 2
+
+// How long guests who are done may be kept, so as to walk out with another group.
+const max_wait_to_leave = 15
+const max_merges_tried = 6
 
 pub data Transfer {
   from: PlaceId,
@@ -19,15 +23,63 @@ pub data Transfer {
 // The usual ways to make the transfer, starting with the one that needs the least escorting. It's
 // empty if there isn't time to walk there.
 pub fn Transfer.usual_ways(self, edit walker: Walker) -> List<List<Leg>> {
-  var stops: List<PlaceId> = [@to]
-  if @end is not none {
-    stops.push_unique(@from)
-    for lounge in @nearest_lounges(edit walker) { stops.push_unique(lounge) }
+  var ways = List<List<Leg>>()
+  for stop in @usual_stops(edit walker) {
+    ways.push_unique(@by_way_of(edit walker, stop) else continue)
   }
 
-  var ways = stops.filter_map(stop => @by_way_of(edit walker, stop))
   ways.sort_by(legs => legs.sum(leg => if leg.limit is none { 0 } else { leg.end - leg.start }))
   ways
+}
+
+// Where the party might wait.
+fn Transfer.usual_stops(self, edit walker: Walker) -> List<PlaceId> {
+  var stops: List<PlaceId> = [@to]
+  stops.push_unique(@from)
+  for lounge in @nearest_lounges(edit walker) { stops.push_unique(lounge) }
+  stops
+}
+
+// The minutes in which the party could join another group.
+pub fn Transfer.window(self) -> Span {
+  Span { start: @start, end: @end else (@start + max_wait_to_leave + 1) }
+}
+
+// Ways that keep step with one of these other groups' walks, or share one of their waits.
+pub fn Transfer.ways_joining(self, edit walker: Walker, others: [Leg]) -> List<List<Leg>> {
+  var tries = Set<(PlaceId, Int?)>()  // Each is a stop, and when to leave it.
+  for stop in @usual_stops(edit walker) {
+    var walked = 0
+    for step in walker.path(@areas, stop, @to) else [] {
+      for other in others {
+        if (other.from, other.to) == (step.from, step.to) {
+          tries.add((stop, other.start - walked))
+        }
+      }
+
+      walked += step.minutes
+    }
+  }
+
+  for other in others {
+    if other.activity == :waiting and @end is not none { tries.add((other.from, none)) }
+  }
+
+  var ways = List<List<Leg>>()
+  for (stop, leaves) in tries {
+    ways.push(@by_way_of(edit walker, stop, leaves) else continue)
+    if ways.size == max_merges_tried { break }
+  }
+
+  ways
+}
+
+// The same transfer, through only `areas` and those at its two ends.
+pub fn Transfer.keeping_to(self, known: Site, areas: Areas) -> Transfer {
+  Transfer {
+    ..self,
+    areas: @areas.shared_with(areas.with_place(known, @from).with_place(known, @to)),
+  }
 }
 
 // The way that an earlier plan makes this transfer, without its escorts, if that still works.
@@ -52,20 +104,20 @@ fn Transfer.can_use(self, walker: Walker, leg: Leg) -> Bool {
     and @areas.has_place(walker.site, leg.to)
 }
 
-// Walks to `stop` at once, waits there for as long as there's time, and then walks on.
-fn Transfer.by_way_of(self, edit walker: Walker, stop: PlaceId) -> List<Leg>? {
+// Walks to `stop` at once, and walks on at minute `leaves`. By default that's as late as there's
+// time for, or at once on the way out.
+fn Transfer.by_way_of(self, edit walker: Walker, stop: PlaceId, leaves: Int? = none) -> List<Leg>? {
+  there = try walker.path(@areas, @from, stop)
   onward = try walker.path(@areas, stop, @to)
   var legs = List<Leg>()
-  there = try walker.path(@areas, @from, stop)
-  var minute = add_walk(edit legs, walker.site, there, @start)
+  reached = add_walk(edit legs, walker.site, there, @start)
+  latest = @end.map(end => end - onward.sum(walkway => Int(walkway.minutes)))
+  resume = leaves else latest else reached
+  if not reached <= resume <= (latest else resume) { return none }
 
-  if @end is some(end) {
-    resume = end - onward.sum(walkway => Int(walkway.minutes))
-    if resume < minute { return none }
-    minute = add_wait(edit legs, walker.site, stop, minute, resume)
-  }
-
-  _ = add_walk(edit legs, walker.site, onward, minute)
+  add_wait(edit legs, walker.site, stop, reached, resume)
+  arrived = add_walk(edit legs, walker.site, onward, resume)
+  add_wait(edit legs, walker.site, @to, arrived, @end else arrived)
   legs
 }
 
@@ -86,7 +138,7 @@ pub fn stay(known: Site, activity: Activity, place: PlaceId, start: Minute, end:
   Leg { start, end, from: place, to: place, activity, limit: known.limit_at(place) }
 }
 
-// Like `add_wait`, this returns the minute at which it ends.
+// Returns the minute at which the walk ends.
 fn add_walk(edit legs: List<Leg>, known: Site, path: [Walkway], start: Minute) -> Minute {
   var minute = start
   for Walkway { from, to, minutes } in path {
@@ -98,13 +150,6 @@ fn add_walk(edit legs: List<Leg>, known: Site, path: [Walkway], start: Minute) -
   minute
 }
 
-fn add_wait(
-  edit legs: List<Leg>,
-  known: Site,
-  place: PlaceId,
-  start: Minute,
-  end: Minute,
-) -> Minute {
+fn add_wait(edit legs: List<Leg>, known: Site, place: PlaceId, start: Minute, end: Minute) {
   if start < end { legs.push(stay(known, :waiting, place, start, end)) }
-  end
 }

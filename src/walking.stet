@@ -20,6 +20,12 @@ pub fn Areas.has_place(self, known: Site, place: PlaceId) -> Bool {
   ((@bits >> known.places[place].area) & 1) == 1
 }
 
+pub fn Areas.with_place(self, known: Site, place: PlaceId) -> Areas {
+  Areas { bits: @bits | (u64(1) << known.places[place].area) }
+}
+
+pub fn Areas.shared_with(self, other: Areas) -> Areas { Areas { bits: @bits & other.bits } }
+
 // The cost of a walkway that may not be used. It's more than any real path's.
 const closed: u32 = 1 << 24
 
