@@ -120,15 +120,35 @@ pub fn Agenda.free_times(self, edit walker: Walker, leg: Leg, visitors: Size) ->
     if commitment.is_joined_by(leg) {
       joined.push(commitment)
     } else {
-      leaves = commitment.start - @walk(edit walker, leg.to, commitment.from)
-      returns = commitment.end + @walk(edit walker, leg.from, commitment.to)
-      blocked.push((leaves, returns))
+      blocked.push(@time_taken(edit walker, commitment, leg))
     }
   }
 
   if leg.limit is some(limit) { blocked.append(times_over(joined, limit - visitors)) }
   free = unblocked(blocked, leg.span())
   if leg.activity != :walking or free == [leg.span()] { free } else { [] }
+}
+
+// The tasks whose duties keep the employee from some of `legs`.
+pub fn Agenda.tasks_in_way(self, edit walker: Walker, legs: [Leg], visitors: Size) -> List<Size> {
+  var tasks = List<Size>()
+  for leg in legs {
+    if not @may_lead(edit walker, leg, visitors) { continue }
+    for commitment in @commitments {
+      task = commitment.task else continue
+      (from, until) = @time_taken(edit walker, commitment, leg)
+      if leg.span().overlaps(from, until) { tasks.push_unique(task) }
+    }
+  }
+
+  tasks
+}
+
+// The minutes that `commitment` would take from `leg`, with the walks there and back.
+fn Agenda.time_taken(self, edit walker: Walker, commitment: Commitment, leg: Leg) -> (Int, Int) {
+  leaves = commitment.start - @walk(edit walker, leg.to, commitment.from)
+  returns = commitment.end + @walk(edit walker, leg.from, commitment.to)
+  (leaves, returns)
 }
 
 // Whether the employee could lead the party on `leg` if they had nothing else to do.

@@ -147,3 +147,21 @@ test "guests go the long way if nobody may lead them through the shortcut" {
   visits = propose(Walker(known), [colleague("ann")], [visit_to([(oak, 10, 20), (elm, 24, 30)])], 0)
   expect gaps(visits[0]) == [] and story(visits[0]).contains("20 oak>hall ann, 21 hall>elm ann, 24")
 }
+
+test "the only escort who may enter the lab is freed for it, if someone can take over" {
+  lea = Person { name: "lea", employee: sample_employee(["offices", "lab"]) }
+  booked = planned([lea], [visit_to([(oak, 20, 40)])]) + [visit_to([(bench, 20, 40)])]
+  expect planned([lea, volunteer("vic")], booked).map(visit => gaps(visit)) == [[], []]
+
+  // With nobody to take over, the visit that has her keeps her.
+  expect planned([lea], booked)[0] == booked[0]
+}
+
+test "an escort stays in a meeting that runs long, and their next duty goes to someone else" {
+  var visits =
+    planned([volunteer("vic")], [visit_to([(elm, 10, 20)]), visit_to([(oak, 30, 40)], host: "bo")])
+  visits[0].meetings[0].end = 35
+  repaired = planned([volunteer("vic"), colleague("bo")], visits, now: 19)
+  expect story(repaired[0]).contains("10 meeting elm vic, 35 elm>hall vic")
+  expect repaired.map(visit => gaps(visit)) == [[], []]
+}

@@ -4,9 +4,13 @@ part of planner
 
 const max_clearances_tried = 4
 
+// How many tasks may have their escorts changed for the sake of one other.
+const max_lenders = 6
+
 fn Planner.rework(edit self) {
   for id in 0..@tasks.size {
     if uncovered_minutes(@tasks[id].legs) > 0 { @reroute(id) }
+    if uncovered_minutes(@tasks[id].legs) > 0 { @borrow_escorts(id) }
   }
 
   // An escort who was let go along the way may now be free for something else.
@@ -64,6 +68,48 @@ fn Planner.escorted_near(self, id: TaskId, window: Span) -> List<Leg> {
   }
 
   found
+}
+
+// Looks for escorts who could cover this task if others took over their duties, as when the only
+// person who may enter the lab has been given a walk that anyone could do.
+fn Planner.borrow_escorts(edit self, id: TaskId) {
+  for escort in @candidates(id) {
+    wanted = @tasks[id].legs.filter(leg => leg.is_uncovered())
+    if wanted.is_empty() { return }
+    lenders = @agendas[escort].tasks_in_way(edit @walker, wanted, @tasks[id].visitors)
+      .filter(other => other != id)
+    if 1 <= lenders.size <= max_lenders { @try_borrowing(id, escort, lenders) }
+  }
+}
+
+fn Planner.try_borrowing(edit self, id: TaskId, escort: AgendaId, lenders: [TaskId]) {
+  saved = Map.of([id] + lenders, task => (task, @tasks[task].legs))
+  name = @agendas[escort].name
+  for lender in lenders { @unassign(lender, leg => leg.escort == name) }
+
+  // The task's own escorts are let go too, so that they can swap with the one who is borrowed.
+  @unassign(id, _ => true)
+  @cover(id, [escort])
+  has_helped = lenders.all(lender => @cover_again(lender) <= uncovered_minutes(saved[lender]))
+    and @cover_again(id) < uncovered_minutes(saved[id])
+
+  if not has_helped {
+    for task, legs in saved { @set_legs(task, legs) }
+  }
+}
+
+// Returns the minutes that are still uncovered.
+fn Planner.cover_again(edit self, id: TaskId) -> Int {
+  @cover(id, @candidates(id))
+  uncovered_minutes(@tasks[id].legs)
+}
+
+fn Planner.unassign(edit self, id: TaskId, is_affected: fn(Leg) -> Bool) {
+  @set_legs(id, @tasks[id].legs.map(leg => if is_affected(leg) {
+    Leg { ..leg, escort: none }
+  } else {
+    leg
+  }))
 }
 
 // Replaces a task's legs, and its duties in the agendas.
