@@ -3,7 +3,12 @@ import ./clock { Minute, Span }
 import ./employee { Calendar, Employee }
 import ./itinerary { Activity, Leg }
 import ./site { PlaceId }
-import ./walking { Areas, Walker }
+import ./walking { Areas, Range, Walker }
+
+// In units of `Walker.effort`, the cost of asking about a leg, and of each commitment that's near
+// it.
+const effort_per_question = 100
+const effort_per_commitment = 25
 
 // A time when the employee has to be somewhere.
 data Commitment {
@@ -26,11 +31,27 @@ fn Commitment.is_joined_by(self, leg: Leg) -> Bool {
     and (leg.activity != :walking or (@start == leg.start and @end == leg.end))
 }
 
+fn Commitment.is_near(self, leg: Leg, minutes: Int) -> Bool {
+  leg.span().overlaps(@start - minutes, @end + minutes)
+}
+
+// Whether it leaves no part of `leg` free, even by the shortest walks, which need no search.
+fn Commitment.rules_out(self, edit walker: Walker, leg: Leg) -> Bool {
+  from = @start - walker.shortest_minutes(@from, leg.to)
+  until = @end + walker.shortest_minutes(@to, leg.from)
+  if leg.activity == :walking {
+    leg.span().overlaps(from, until)
+  } else {
+    from <= leg.start and leg.end <= until
+  }
+}
+
 pub type Agenda {
   pub readonly name: Text,
   pub readonly is_volunteer: Bool,
   pub readonly areas: Areas,
-  commitments: List<Commitment>,
+  fixed: List<Commitment>,        // Appointments, meetings that they attend, and past duties.
+  duties: List<Commitment> = [],  // Those of the planner's tasks. They all fit together.
   withdrawals: List<Span>,
 
   // Where they'd set out from for a new duty, and when.
@@ -39,7 +60,7 @@ pub type Agenda {
 }
 
 pub fn Agenda.new(walker: Walker, name: Str, employee: Employee, calendar: Calendar) -> Agenda {
-  commitments = calendar.appointments.map(appointment => {
+  fixed = calendar.appointments.map(appointment => {
     place = appointment.place else employee.desk
     Commitment { start: appointment.start, end: appointment.end, from: place, to: place }
   })
@@ -49,7 +70,7 @@ pub fn Agenda.new(walker: Walker, name: Str, employee: Employee, calendar: Calen
     name,
     is_volunteer: employee.is_volunteer,
     areas,
-    commitments,
+    fixed,
     withdrawals: calendar.withdrawals,
     origin: employee.desk,
   }
@@ -57,14 +78,15 @@ pub fn Agenda.new(walker: Walker, name: Str, employee: Employee, calendar: Calen
 
 pub fn Agenda.add_duty(edit self, leg: Leg, visitors: Size, task: Size? = none) {
   Leg { start, end, from, to, activity, .. } = leg
-  @commitments.push(Commitment { start, end, from, to, activity, visitors, task })
+  edit commitments = if task is none { @fixed } else { @duties }
+  commitments.push(Commitment { start, end, from, to, activity, visitors, task })
 }
 
-pub fn Agenda.drop_duties(edit self, task: Size) { @commitments.retain(it => it.task != task) }
+pub fn Agenda.drop_duties(edit self, task: Size) { @duties.retain(it => it.task != task) }
 
 // Merged groups count once each.
 pub fn Agenda.minutes_on_duty(self) -> Int {
-  @commitments.sum(it => if it.visitors > 0 { it.end - it.start } else { 0 })
+  (@fixed + @duties).sum(it => if it.visitors > 0 { it.end - it.start } else { 0 })
 }
 
 // Works out where the employee is at `now`, since nobody can set out before they've been asked.
@@ -72,7 +94,7 @@ pub fn Agenda.minutes_on_duty(self) -> Int {
 // the agenda. Until then, `origin` is their desk.
 pub fn Agenda.locate(edit self, edit walker: Walker, now: Minute, next: Leg?) {
   @free_from = now
-  last = @commitments.filter(it => it.start < now).max_by(it => it.end)
+  last = @fixed.filter(it => it.start < now).max_by(it => it.end)
   if last is some(done) and done.end + @walk(edit walker, done.to, @origin) > now {
     @origin = done.to  // They haven't had time to get back to their desk.
   }
@@ -111,33 +133,57 @@ pub fn Agenda.longest_stint(self, edit walker: Walker, legs: [Leg], visitors: Si
 // The runs of minutes in `leg` for which the employee could lead this many more visitors. For
 // a walk, that's all of it or nothing.
 pub fn Agenda.free_times(self, edit walker: Walker, leg: Leg, visitors: Size) -> List<Span> {
-  if not @may_lead(edit walker, leg, visitors) { return [] }
+  walker.effort += effort_per_question + @fixed.size + @duties.size
+  range = walker.range(@areas)
+  if not may_lead(range, leg, visitors) { return [] }
+
+  (joined, others) = @bearing_on(leg, range.longest_walk)
+  walker.effort += effort_per_commitment * (joined.size + others.size)
+  if others.any(it => it.rules_out(edit walker, leg)) { return [] }
 
   var blocked = @withdrawals.map(span => (Int(span.start), Int(span.end)))
-  var joined = List<Commitment>()
-  blocked.push((0, @free_from + @walk(edit walker, leg.from, @origin)))
-  for commitment in @commitments {
-    if commitment.is_joined_by(leg) {
-      joined.push(commitment)
-    } else {
-      blocked.push(@time_taken(edit walker, commitment, leg))
-    }
+  if leg.start < @free_from + range.longest_walk {
+    blocked.push((0, @free_from + @walk(edit walker, leg.from, @origin)))
   }
 
+  for commitment in others { blocked.push(@time_taken(edit walker, commitment, leg)) }
   if leg.limit is some(limit) { blocked.append(times_over(joined, limit - visitors)) }
   free = unblocked(blocked, leg.span())
   if leg.activity != :walking or free == [leg.span()] { free } else { [] }
 }
 
+// The commitments that a party on `leg` would join, and the others that could be in its way. Of
+// the duties before and after it, only the nearest can be, as they fit with the rest.
+fn Agenda.bearing_on(self, leg: Leg, longest_walk: Int) -> (List<Commitment>, List<Commitment>) {
+  var near = @fixed.filter(it => it.is_near(leg, longest_walk))
+  var previous: Commitment? = none, next: Commitment? = none
+  for duty in @duties {
+    if not duty.is_near(leg, longest_walk) { continue }
+    if duty.end <= leg.start {
+      if duty.end > (previous?.end else 0) { previous = duty }
+    } else if duty.start >= leg.end {
+      if duty.start <= (next?.start else duty.start) { next = duty }
+    } else {
+      near.push(duty)
+    }
+  }
+
+  near.extend([previous, next].filter_map(it => it))
+  (near.filter(it => it.is_joined_by(leg)), near.filter(it => not it.is_joined_by(leg)))
+}
+
 // The tasks whose duties keep the employee from some of `legs`.
 pub fn Agenda.tasks_in_way(self, edit walker: Walker, legs: [Leg], visitors: Size) -> List<Size> {
+  range = walker.range(@areas)
   var tasks = List<Size>()
   for leg in legs {
-    if not @may_lead(edit walker, leg, visitors) { continue }
-    for commitment in @commitments {
+    walker.effort += effort_per_question + @duties.size
+    if not may_lead(range, leg, visitors) { continue }
+    for commitment in @duties {
       task = commitment.task else continue
+      if tasks.has(task) or not commitment.is_near(leg, range.longest_walk) { continue }
       (from, until) = @time_taken(edit walker, commitment, leg)
-      if leg.span().overlaps(from, until) { tasks.push_unique(task) }
+      if leg.span().overlaps(from, until) { tasks.push(task) }
     }
   }
 
@@ -151,17 +197,15 @@ fn Agenda.time_taken(self, edit walker: Walker, commitment: Commitment, leg: Leg
   (leaves, returns)
 }
 
-// Whether the employee could lead the party on `leg` if they had nothing else to do.
-fn Agenda.may_lead(self, edit walker: Walker, leg: Leg, visitors: Size) -> Bool {
+// Whether someone could lead the party on `leg` if they had nothing else to do.
+fn may_lead(range: Range, leg: Leg, visitors: Size) -> Bool {
   if leg.limit is some(limit) and visitors > limit { return false }
-  lobby = walker.site.lobby
-  walker.minutes(@areas, lobby, leg.from) is not none
-    and walker.minutes(@areas, lobby, leg.to) is not none
+  range.has_place[leg.from] and range.has_place[leg.to]
 }
 
-// A walk takes as long in either direction. Putting the leg's end first saves the walker searches.
-fn Agenda.walk(self, edit walker: Walker, leg_end: PlaceId, other: PlaceId) -> Int {
-  walker.minutes_let_through(@areas, leg_end, other)
+// A walk takes as long in either direction.
+fn Agenda.walk(self, edit walker: Walker, from: PlaceId, to: PlaceId) -> Int {
+  walker.minutes_let_through(@areas, from, to)
 }
 
 // The times when these duties have more than `most` visitors between them.

@@ -40,15 +40,13 @@ fn is_on_map(walker: Walker, leg: Leg) -> Bool {
 
 fn can_do(edit walker: Walker, person: Person, take legs: List<Leg>, now: Minute) -> Bool {
   areas = Areas.of(walker.site, area => area.limit is none or person.employee.areas.has(area.name))
+  range = walker.range(areas)
   legs.sort_by_int(leg => leg.start)
   for at, whole in legs {
     leg = to_come(whole, now) else continue
-    if not (areas.has_place(walker.site, leg.from) and areas.has_place(walker.site, leg.to)) {
-      return false
-    }
-
+    if not (range.has_place[leg.from] and range.has_place[leg.to]) { return false }
     if person.calendar.withdrawals.any(span => span.overlaps(leg.start, leg.end)) { return false }
-    if not keeps_appointments(edit walker, areas, person, leg) { return false }
+    if not keeps_appointments(edit walker, areas, person, leg, range.longest_walk) { return false }
 
     // Legs that overlap are in one place, which workload.stet checks.
     if at > 0 and legs[at - 1].end <= leg.start {
@@ -60,8 +58,18 @@ fn can_do(edit walker: Walker, person: Person, take legs: List<Leg>, now: Minute
   true
 }
 
-fn keeps_appointments(edit walker: Walker, areas: Areas, person: Person, leg: Leg) -> Bool {
+fn keeps_appointments(
+  edit walker: Walker,
+  areas: Areas,
+  person: Person,
+  leg: Leg,
+  longest_walk: Int,
+) -> Bool {
   for appointment in person.calendar.appointments {
+    if not leg.span().overlaps(appointment.start - longest_walk, appointment.end + longest_walk) {
+      continue
+    }
+
     place = appointment.place else person.employee.desk
     if appointment.end <= leg.start {
       if appointment.end + walker.minutes_let_through(areas, leg.from, place) > leg.start {

@@ -19,13 +19,19 @@ import ./routes/map
 import ./routes/visits
 import ./state { admin_role, database, State }
 
+// Far more than the hardest day takes to repair, since the planner limits its own effort.
+const planning_time = 30s
+
 fn add_routes(edit router: http.Router<Text>) {
   accounts.add_routes(edit router)
-  map.add_routes(edit router)
-  employees.add_routes(edit router)
-  calendars.add_routes(edit router)
-  visits.add_routes(edit router)
-  days.add_routes(edit router)
+  router.with(http.Options { cpu: planning_time }, group => {
+    map.add_routes(edit group)
+    employees.add_routes(edit group)
+    calendars.add_routes(edit group)
+    visits.add_routes(edit group)
+    days.add_routes(edit group)
+  })
+
   router.health("/healthz", () => true)
   router.background(
     () => jobs.when_due(database, state => state.stale_days.times(it => it.due), repair_stale_day)
@@ -44,7 +50,11 @@ fn main() {
   system.private_file_modes()  // so that this machine's other users can't read what it saves
   host = settings.host("HOST") else "127.0.0.1"
   port = settings.port("PORT") else 8080
-  http_config = http.Config { max_body: 65_536, staff_role: admin_role }
+  http_config = http.Config {
+    max_body: 65_536,
+    staff_role: admin_role,
+    max_background_slice: planning_time,
+  }
 
   // Check the settings first, since opening the data may upgrade it, and that can't be undone.
   http_config.validate(host)

@@ -307,3 +307,13 @@ test "a new map changes the walks that are still to come" with scenarios {
       == ["09:57 lobby >ann", "11:02 cafe ann>", "11:26 cafe >ann", "12:12 lobby ann>"]
   })
 }
+
+test "a day holds a thousand guests" with scenarios {
+  with_server(() => {
+    ann = hire(set_up_site(), "ann")
+    crowd = sample_booking.replace(`"Gil", "Hana"`, List.filled(50, `"Gil"`).join(","))
+    for _ in 0..20 { _ = book(ann, crowd) }
+    expect ann.post("/visits", sample_booking).text_at("error") == "day_is_full"
+    expect ann.get("/days/2027-03-01/visits").int_at("visits.size") == 20
+  })
+}

@@ -15,6 +15,10 @@ import ./walking { Walker }
 type AgendaId = Size  // A position in `Planner.agendas`.
 type TaskId = Size    // A position in `Planner.tasks`.
 
+// A withdrawal mustn't run out of CPU time because its day is hard to plan. So the search stops
+// after this much `Walker.effort`, which takes a few seconds, and leaves the rest uncovered.
+const usual_max_effort = 1_500_000_000
+
 // A passage that needs escorts. A party's tasks are next to each other, in order of time.
 data Task {
   visit: Size,
@@ -23,12 +27,14 @@ data Task {
   purpose: Purpose,
   legs: List<Leg>,
   earlier: List<Leg>,  // The escorted legs that the last plan had at this time.
+  was_uncovered: Int,  // And how many of these minutes it left uncovered.
 }
 
 type Planner {
   walker: Walker,
   visits: List<Visit>,  // Their itineraries stop at `now`, until `finish` adds the tasks' legs.
   now: Minute,
+  max_effort: Int,
   agendas: List<Agenda> = [],
   agenda_ids: Map<Text, AgendaId> = Map(),
   volunteers: List<AgendaId> = [],
@@ -43,12 +49,13 @@ pub fn propose(
   people: [Person],
   take visits: List<Visit>,
   now: Minute,
+  max_effort: Int = usual_max_effort,
 ) -> List<Visit> {
   for edit visit in visits {
     if now <= visit.arrives { visit.parties = parties.needed(edit walker, visit) }
   }
 
-  var planner = Planner { walker, visits, now }
+  var planner = Planner { walker, visits, now, max_effort }
   for person in people { planner.add_person(person) }
   planner.helpers = planner.visits.map(visit => planner.agendas_of(visit.helpers()))
 
@@ -62,10 +69,12 @@ pub fn propose(
 
   for id in 0..planner.tasks.size { planner.keep_escorts(id) }
   planner.volunteers.sort_by_int(id => planner.agendas[id].minutes_on_duty())
-  for id in 0..planner.tasks.size { planner.cover(id, planner.candidates(id)) }
+  planner.cover_open_tasks()
   planner.rework()
   planner.finish()
 }
+
+fn Planner.is_spent(self) -> Bool { @walker.effort >= @max_effort }
 
 fn Planner.add_person(edit self, person: Person) {
   id = @agendas.size
@@ -96,7 +105,7 @@ fn Planner.add_tasks(edit self) {
   for visit in 0..@visits.size {
     for party in 0..@visits[visit].parties.size {
       planned = @visits[visit].parties[party]
-      duties = planned.itinerary.since(@now).filter(leg => leg.escort is not none)
+      to_come = planned.itinerary.since(@now)
       for Passage { purpose, legs } in passage.remaining(
         edit @walker,
         @visits[visit],
@@ -104,8 +113,16 @@ fn Planner.add_tasks(edit self) {
         @now,
       ) {
         span = Span { start: legs[0].start, end: legs[legs.size - 1].end }
-        earlier = duties.filter(leg => span.overlaps(leg.start, leg.end))
-        @tasks.push(Task { visit, party, visitors: planned.guests.size, purpose, legs, earlier })
+        before = to_come.filter(leg => span.overlaps(leg.start, leg.end))
+        @tasks.push(Task {
+          visit,
+          party,
+          visitors: planned.guests.size,
+          purpose,
+          legs,
+          earlier: before.filter(leg => leg.escort is not none),
+          was_uncovered: uncovered_minutes(before),
+        })
       }
 
       @visits[visit].parties[party].itinerary = planned.itinerary.before(@now)
@@ -143,6 +160,7 @@ fn Planner.seat_attendees(edit self) {
 
   sittings.sort_by_int(((meeting, _)) => min(meeting.start, @now))
   for (meeting, leg) in sittings {
+    if @is_spent() { return }
     for id in @agendas_of(meeting.attendees) { @agendas[id].attend(edit @walker, leg) }
   }
 }
@@ -150,6 +168,7 @@ fn Planner.seat_attendees(edit self) {
 // Gives escorts back as much of their duties in this task as they can still do.
 fn Planner.keep_escorts(edit self, id: TaskId) {
   for duty in copy @tasks[id].earlier {
+    if @is_spent() { return }
     escort = @asked(duty.escort, id) else continue
     for leg in @tasks[id].legs.filter(leg => leg.is_uncovered() and is_same_step(leg, duty)) {
       part = leg.within(duty.span()) else continue
@@ -187,8 +206,8 @@ fn Planner.candidates(self, id: TaskId) -> List<AgendaId> {
 
   if @asked(@escort_before(id), id) is some(escort) { ids.add(escort) }
   ids.extend(@helpers[task.visit])
-  ids.extend(@volunteers)
-  ids.keys()
+  favorites = ids.keys()
+  favorites + @volunteers.filter(escort => not favorites.has(escort))
 }
 
 // Who is with the party as this task begins.
@@ -201,11 +220,34 @@ fn Planner.escort_before(self, id: TaskId) -> Text? {
   try @visits[visit].parties[party].itinerary.legs.last()?.escort
 }
 
+// The tasks with uncovered minutes. Those that are new or have lost an escort come first, since
+// the others have been tried before.
+fn Planner.open_tasks(self) -> List<TaskId> {
+  var fresh = List<TaskId>(), tried = List<TaskId>()
+  for id, task in @tasks {
+    minutes = uncovered_minutes(task.legs)
+    if minutes > task.was_uncovered { fresh.push(id) } else if minutes > 0 { tried.push(id) }
+  }
+
+  fresh + tried
+}
+
+fn uncovered_minutes(legs: [Leg]) -> Int {
+  legs.sum(leg => if leg.is_uncovered() { leg.end - leg.start } else { 0 })
+}
+
+fn Planner.cover_open_tasks(edit self) {
+  for id in @open_tasks() {
+    if @is_spent() { return }
+    @cover(id, @candidates(id))
+  }
+}
+
 // Finds escorts for as much as it can of a task's uncovered legs. It always takes whoever can start
 // soonest and then stay longest, which keeps handovers few.
 fn Planner.cover(edit self, id: TaskId, candidates: [AgendaId]) {
   var at = 0
-  while at < @tasks[id].legs.size {
+  while at < @tasks[id].legs.size and not @is_spent() {
     (escort, stint) = @best_stint(id, at, candidates) else {
       at += 1
       continue

@@ -165,3 +165,9 @@ test "an escort stays in a meeting that runs long, and their next duty goes to s
   expect story(repaired[0]).contains("10 meeting elm vic, 35 elm>hall vic")
   expect repaired.map(visit => gaps(visit)) == [[], []]
 }
+
+test "a search that's out of effort leaves the rest uncovered" {
+  visit = visit_to([(oak, 10, 20)])
+  expect gaps(propose(Walker(sample_site()), [colleague("ann")], [visit], 0, max_effort: 0)[0])
+    == [(7, 23)]
+}

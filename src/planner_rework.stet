@@ -2,23 +2,28 @@
 // unless it helps, and none takes cover from another task.
 part of planner
 
+// On a day that's short of escorts, every repair uses all of this, while other writers wait.
+const rework_effort = 30_000_000
+
 const max_clearances_tried = 4
 
 // How many tasks may have their escorts changed for the sake of one other.
 const max_lenders = 6
 
 fn Planner.rework(edit self) {
-  for id in 0..@tasks.size {
-    if uncovered_minutes(@tasks[id].legs) > 0 { @reroute(id) }
-    if uncovered_minutes(@tasks[id].legs) > 0 { @borrow_escorts(id) }
+  full_effort = replace(edit @max_effort, min(@max_effort, @walker.effort + rework_effort))
+  var has_helped = false
+  for id in @open_tasks() {
+    if @is_spent() { break }
+    before = uncovered_minutes(@tasks[id].legs)
+    @reroute(id)
+    @borrow_escorts(id)
+    if uncovered_minutes(@tasks[id].legs) < before { has_helped = true }
   }
 
   // An escort who was let go along the way may now be free for something else.
-  for id in 0..@tasks.size { @cover(id, @candidates(id)) }
-}
-
-fn uncovered_minutes(legs: [Leg]) -> Int {
-  legs.sum(leg => if leg.is_uncovered() { leg.end - leg.start } else { 0 })
+  @max_effort = full_effort
+  if has_helped { @cover_open_tasks() }
 }
 
 // Tries other ways to make a transfer, and keeps the one that leaves least uncovered.
@@ -27,6 +32,7 @@ fn Planner.reroute(edit self, id: TaskId) {
   candidates = @candidates(id)
   var best = copy @tasks[id].legs
   for way in @other_ways(id, wanted, candidates) {
+    if @is_spent() { break }
     @set_legs(id, way)
     @cover(id, candidates)
     if uncovered_minutes(@tasks[id].legs) < uncovered_minutes(best) { best = @tasks[id].legs }
@@ -58,10 +64,11 @@ fn Planner.other_ways(
 }
 
 // The escorted walks and waits of other tasks, during `window`.
-fn Planner.escorted_near(self, id: TaskId, window: Span) -> List<Leg> {
+fn Planner.escorted_near(edit self, id: TaskId, window: Span) -> List<Leg> {
   var found = List<Leg>()
   for other, task in @tasks {
     if other == id or task.purpose is :meeting(_) { continue }
+    @walker.effort += 4 * task.legs.size
     for leg in task.legs {
       if leg.escort is not none and window.overlaps(leg.start, leg.end) { found.push(leg) }
     }
@@ -75,7 +82,7 @@ fn Planner.escorted_near(self, id: TaskId, window: Span) -> List<Leg> {
 fn Planner.borrow_escorts(edit self, id: TaskId) {
   for escort in @candidates(id) {
     wanted = @tasks[id].legs.filter(leg => leg.is_uncovered())
-    if wanted.is_empty() { return }
+    if wanted.is_empty() or @is_spent() { return }
     lenders = @agendas[escort].tasks_in_way(edit @walker, wanted, @tasks[id].visitors)
       .filter(other => other != id)
     if 1 <= lenders.size <= max_lenders { @try_borrowing(id, escort, lenders) }

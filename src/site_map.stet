@@ -103,5 +103,6 @@ fn in_order_of(before: Site, places: [Place]) -> List<Place> {
 }
 
 fn is_connected(built: Site) -> Bool {
+  // allow(slow-guard): it checks a list of one start.
   built.network().graph.reached([built.lobby]).all(is_reached => is_reached)
 }

@@ -10,6 +10,7 @@ import /src/overrun
 import /src/requests { invalid }
 import /src/state { database }
 import /src/views { VisitView }
+import /src/visit { Visit }
 
 pub fn add_routes(edit router: http.Router<Text>) {
   router.write("POST /visits", book)
@@ -25,8 +26,21 @@ fn book(caller: SignedIn<Text>, request: Request, booking: Booking) -> Response 
     id = tx.new_id()
     now = state.now(tx.now)
     planned = state.put_visit(id, booking.to_visit(state, host, now), now)
+    check_room_in_day(state.day(booking.date).map(((_, visit)) => visit))
     Created(VisitView.of(state.required_site(), id, planned)).respond()
   })
+}
+
+const max_guests_per_day = 1_000
+const max_legs_per_day = 100_000
+
+// These quotas bound the work of a repair. Only a booking is refused for them, and never a repair.
+fn check_room_in_day(visits: [Visit]) {
+  guests = visits.sum(visit => visit.parties.sum(party => party.guests.size))
+  legs = visits.sum(visit => visit.parties.sum(party => party.itinerary.legs.size))
+  if guests > max_guests_per_day or legs > max_legs_per_day {
+    fail error.conflict("that day has no room for this visit", code: "day_is_full")
+  }
 }
 
 fn show(caller: SignedIn<Text>, request: Request, id: Str) -> VisitView {
