@@ -1,9 +1,13 @@
 // These tests run the real server on a simulated network, disk and clock.
+import tasks
+import server/access_test { Customer }
+import server/request_search
 import server/scenarios { anonymous, as_user, kill, start, wait }
+import ./clock
 import ./samples { sample_map }
 import ./scenes {
-  admin_settings, book, hire, log_in, receptionist_profile, sample_booking, set_up_office,
-  set_up_site, volunteer_profile,
+  admin_settings, book, hire, log_in, plain_profile, receptionist_profile, sample_booking,
+  set_up_office, set_up_site, volunteer_profile,
 }
 
 fn with_server(scene: fn()) { scenarios.run(main, settings: admin_settings, scene) }
@@ -316,4 +320,116 @@ test "a day holds a thousand guests" with scenarios {
     expect ann.post("/visits", sample_booking).text_at("error") == "day_is_full"
     expect ann.get("/days/2027-03-01/visits").int_at("visits.size") == 20
   })
+}
+
+test "hosts who book at the same moment don't share out more than the one escort can do"
+    with scenarios {
+  with_server(() => {
+    office = set_up_office()
+    hosts = ["bo", "cy", "di"].map(name => hire(office.admin, name, `"desk": "lobby", "areas": []`))
+    booking = sample_booking.replace(`["ann"]`, "[]")
+    gaps = simulate(
+      only: [],
+      () => tasks.map(hosts, host => host.post("/visits", booking).int_at("uncovered.size")),
+    )
+
+    // Vic can lead two of the three pairs.
+    expect gaps.sorted() == [0, 0, 2]
+  })
+}
+
+test "a withdrawal, a booking and an overrun at the same moment leave one sound plan"
+    with scenarios {
+  with_server(() => {
+    office = set_up_office()
+    visit = book(office.ann)
+    calls = [
+      office.ann.new_request("POST", "/days/2027-03-01/employees/ann/withdrawals", `{}`),
+      office.ann.new_request("POST", "/visits", sample_booking.replace("2027-03-01", "2027-03-02")),
+      office.rex.new_request("POST", "{visit}/meetings/1/overrun", `{"end":"12:30"}`),
+    ]
+
+    expect simulate(only: [], () => tasks.map(calls, call => call.send().status()))
+      == [201, 201, 200]
+    expect office.list()
+      == ["09:57 lobby >vic", "11:02 cafe vic>", "11:26 cafe >vic", "12:35 lobby vic>"]
+  })
+}
+
+// This runs many times, each with a crash, a power loss or a disk fault at a different point.
+test "whatever fails, a withdrawal is saved with its repair, and a retried booking is made once"
+    with scenarios {
+  set_time_limit(5m)
+  with_server(() => {
+    office = set_up_office()
+    withdrawals = "/days/2027-03-01/employees/ann/withdrawals"
+    booking =
+      office.ann.with_header("idempotency-key", "k").new_request("POST", "/visits", sample_booking)
+    (booked, withdrew) = simulate(() => (booking.send(), office.ann.post(withdrawals, `{}`)))
+
+    id = booking.send().text_at("id")
+    if booked.end is :status(201) { expect booked.text_at("id") == id }
+    expect office.rex.get("/days/2027-03-01/visits").int_at("visits.size") == 1
+
+    has_withdrawn = office.ann.get(withdrawals).int_at("withdrawals.size") == 1
+    if withdrew.end is :status(201) { expect has_withdrawn }
+    expect office.list()[0] == if has_withdrawn { "09:57 lobby >vic" } else { "09:57 lobby >ann" }
+  })
+}
+
+fn with_site(scene: fn()) {
+  with_server(() => {
+    _ = hire(set_up_site(), "rex", receptionist_profile)
+    scene()
+  })
+}
+
+// To the next two tests, each host is a customer, and admins and reception are the staff.
+fn set_up_host(name: Str) -> Customer {
+  (admin, rex) = (log_in("admin"), log_in("rex"))
+  (host, leaver) = (hire(admin, name), hire(admin, "{name}.leaver"))
+  _ = admin.put("/employees/{name}", "\{{plain_profile}}")
+  _ = host.put(
+    "/days/2027-03-01/employees/{name}/calendar",
+    `{"busy":[{"start":"13:00","end":"14:00"}]}`,
+  )
+  _ = host.post("/days/2027-03-01/employees/{name}/withdrawals", `{"start":"15:00"}`)
+
+  booking = sample_booking.replace("Gil", "guest of {name}").replace(`"ann"`, "")
+  _ = host.post("{book(host, booking)}/meetings/0/overrun", `{"end":"11:10"}`)
+  _ = host.delete(book(host, booking))
+
+  soon = clock.show(clock.Now.at(Clock.now(), "UTC").minute + 1)
+  begun = book(host, booking.replace("09:45", soon))
+  wait(2m)
+  _ = host.post("{begun}/end", "")
+
+  Customer {
+    people: [host],
+    staff: [admin, rex],
+    staff_only: [
+      "PUT /site",
+      "POST /employees",
+      "PUT DELETE /employees/:name",
+      "/days/:date/handovers",
+    ],
+    leavers: [(leaver, admin.new_request("DELETE", "/employees/{name}.leaver", ""))],
+  }
+}
+
+test "each route keeps hosts apart" with scenarios {
+  set_time_limit(5m)
+  access_test.run(with_site, set_up_host, [
+    :shared("GET /site"),
+    :shared("GET /employees"),
+    :shared_input("POST /visits", ""),  // An attendee, who may be any colleague.
+    :shared_reply("GET /days/:date/employees/:name/duties"),  // An escort sees whom they lead.
+  ])
+}
+
+// This sends thousands of generated requests, and fails if one breaks a rule in state.stet, causes
+// a panic or gets a 500.
+test "no sequence of requests breaks a rule" (seed: request_search.Seed) with scenarios {
+  set_time_limit(5m)
+  request_search.run(with_site, seed, set_up_host)
 }
