@@ -1,0 +1,181 @@
+// Runs the built server with the largest map, the most volunteers and the fullest calendars, and
+// checks that a day's plan survives a kill. PROGRAM is the server's path, and URL is its address.
+import exec
+import json { Json }
+import random { Rng }
+import settings
+import tasks
+import time
+import web
+
+const columns = 20
+const place_count = 500
+const area_count = 64
+const volunteer_count = 500
+const password = "a long password"
+
+data Area { name: Text, is_public: Bool, visitors_per_escort: Int? }
+data Place { name: Text, area: Text, is_lounge: Bool }
+data Walkway { from: Text, to: Text, minutes: Int = 1 }
+
+data SiteMap is Json {
+  time_zone: Text,
+  lobby: Text,
+  areas: List<Area>,
+  places: List<Place>,
+  walkways: List<Walkway>,
+}
+
+data Login is Json { name: Text, password: Text }
+data Session is Json { token: Text }
+
+data Employee is Json {
+  name: Text,
+  password: Text,
+  desk: Text,
+  areas: List<Text>,
+  is_volunteer: Bool,
+}
+
+data Entry { start: Text, end: Text, place: Text }
+data Calendar is Json { busy: List<Entry> }
+data Meeting { room: Text, start: Text, end: Text, attendees: List<Text> }
+data Booking is Json { date: time.Date, arrives: Text, guests: List<Text>, meetings: List<Meeting> }
+data Booked is Json { id: Text }
+data Handover { time: Text, place: Text, from: Text?, to: Text? }
+data Gap { start: Text, end: Text }
+data HandoverList is Json { handovers: List<Handover>, uncovered: List<Gap> }
+
+// Each visit is the largest that can be booked.
+pub fn run(visit_count: Size) {
+  url = settings.url("URL") else panic("URL isn't set")
+  date = time.date(Clock.now() + 48h)
+  var server = start(), rng = random.new(1)
+
+  admin = log_in(url, "admin")
+  send(admin, "PUT", "/site", json.encode(grid(limit: 5)))
+  employees = List.filled_by(volunteer_count, number => volunteer(edit rng, number))
+  _ = tasks.map(employees, 4, employee => send(admin, "POST", "/employees", json.encode(employee)))
+  for employee in employees {
+    send(
+      admin,
+      "PUT",
+      "/days/{date}/employees/{employee.name}/calendar",
+      json.encode(calendar(edit rng)),
+    )
+  }
+
+  host = log_in(url, "e0")
+  ids = List.filled_by(
+    visit_count,
+    _ => host.post_json<Booked>("/visits", json.encode(booking(edit rng, date))).id,
+  )
+  booked = handovers(admin, date)
+  if booked.uncovered.size * 10 > booked.handovers.size { panic("too much is left uncovered") }
+
+  leaver = booked.handovers[0].to else panic("a day's first handover is to someone")
+  send(admin, "POST", "/days/{date}/employees/{leaver}/withdrawals", `{}`)
+  send(host, "POST", "/visits/{ids[0]}/meetings/0/overrun", `{"end":"04:00"}`)
+  send(admin, "PUT", "/site", json.encode(grid(limit: 4)))
+  repaired = handovers(admin, date)
+  if repaired.handovers.any(it => it.to == leaver) { panic("someone who withdrew still escorts") }
+
+  _ = exec.stop(server, :kill, 0s)
+  server = start()
+  if handovers(admin, date) != repaired { panic("the plan is lost") }
+
+  send(host, "DELETE", "/visits/{ids[1]}", "")
+  if exec.stop(server, :term, 60s) is not :exited(0) { panic("the server didn't stop cleanly") }
+}
+
+// Starts the server, and waits until it says that it's ready.
+fn start() -> exec.Child {
+  program = settings.program("PROGRAM") else panic("PROGRAM isn't set")
+  options = exec.Start {
+    output: :pipe,
+    error: :inherit,
+    env: [
+      exec.Variable { name: "ADMIN_NAME", value: "admin" },
+      exec.Variable { name: "ADMIN_PASSWORD", value: password },
+    ],
+    overrides: exec.any_environment(),
+  }
+
+  :started(server) = exec.start(program, options) else panic("the server didn't start")
+  if Exec.stream(server, :output)?.next() is none { panic("the server didn't start") }
+  server
+}
+
+fn log_in(url: Url, name: Str) -> web.Client {
+  var api = web.Client { site: web.site(url), timeout: 60s }
+  token = api.post_json<Session>("/login", json.encode(Login { name, password })).token
+  api.auth = web.bearer_from_secret(copy token, url)
+  api
+}
+
+fn handovers(api: web.Client, date: time.Date) -> HandoverList {
+  reply = api.request("/days/{date}/handovers", web.Request { max_body: 128 << 20 })
+  json.decode<HandoverList>(reply.body)
+}
+
+// Fails unless the server accepts it.
+fn send(api: web.Client, method: Str, path: Url, body: Str) {
+  _ = api.request(path, web.Request { method, body: :bytes("application/json", body) })
+}
+
+// Each place joins those around it, and every fiftieth is a lounge.
+fn grid(limit: Int) -> SiteMap {
+  areas = List.filled_by(area_count, id => {
+    Area {
+      name: "a{id}",
+      is_public: id == 0,
+      visitors_per_escort: if id == 0 { none } else { limit },
+    }
+  })
+
+  var places = List<Place>(), walkways = List<Walkway>()
+  for id in 0..place_count {
+    is_lounge = id % 50 == 0
+    area = if is_lounge { 0 } else { 1 + id * (area_count - 1) / place_count }
+    places.push(Place { name: "p{id}", area: "a{area}", is_lounge })
+    for to in [id + 1, id + columns - 1, id + columns, id + columns + 1] {
+      if to < place_count and (to % columns - id % columns).abs() <= 1 {
+        walkways.push(Walkway { from: "p{id}", to: "p{to}" })
+      }
+    }
+  }
+
+  SiteMap { time_zone: "UTC", lobby: "p250", areas, places, walkways }
+}
+
+// Almost every volunteer has a different set of areas.
+fn volunteer(edit rng: Rng, number: Int) -> Employee {
+  areas = List.filled_by(area_count, id => "a{id}").filter(_ => rng.below(10) > 0)
+  Employee { name: "e{number}", password, desk: any_place(edit rng), areas, is_volunteer: true }
+}
+
+fn calendar(edit rng: Rng) -> Calendar {
+  Calendar {
+    busy: List.filled_by(50, _ => {
+      minute = rng.below(1_400)
+      Entry { start: clock(minute), end: clock(minute + 5), place: any_place(edit rng) }
+    }),
+  }
+}
+
+fn booking(edit rng: Rng, date: time.Date) -> Booking {
+  arrives = rng.below(60)
+  meetings = List.filled_by(20, number => Meeting {
+    room: any_place(edit rng),
+    start: clock(arrives + 60 * number + 30),
+    end: clock(arrives + 60 * number + 60),
+    attendees: List.filled_by(10, _ => "e{rng.below(volunteer_count)}"),
+  })
+
+  guests = List.filled_by(50, number => "guest {number}".pad_end(200, '.'))
+  Booking { date, arrives: clock(arrives), guests, meetings }
+}
+
+fn any_place(edit rng: Rng) -> Text { "p{rng.below(place_count)}" }
+
+fn clock(minute: Int) -> Text { "{(minute / 60).zero_pad(2)}:{(minute % 60).zero_pad(2)}" }
