@@ -47,21 +47,19 @@ pub fn Viewer.visits(self, state: State, date: time.Date) -> List<(Text, Visit)>
   state.day(date).filter(((_, visit)) => @may_act_for(visit.host))
 }
 
-// All that an escort learns of someone else's visit.
-pub data Duty { visit: Text, guests: List<Text>, leg: Leg }
+// An unbroken stint with one party. It's all that an escort learns of someone else's visit.
+pub data Duty { visit: Text, guests: List<Text>, legs: List<Leg> }
 
 pub fn Viewer.duties(self, state: State, date: time.Date, escort: Text) -> List<Duty> {
   claim if succeeds {
-    @is_reception or result.all(duty => duty.leg.escort == @name)
+    @is_reception or result.all(duty => duty.legs.all(leg => leg.escort == @name))
   }
 
   @permit_for(escort)
   var duties = List<Duty>()
   for (id, visit) in state.day(date) {
     for Party { guests, itinerary } in visit.parties {
-      for leg in itinerary.legs {
-        if leg.escort == escort { duties.push(Duty { visit: id, guests, leg }) }
-      }
+      for legs in itinerary.stints_of(escort) { duties.push(Duty { visit: id, guests, legs }) }
     }
   }
 

@@ -75,6 +75,20 @@ pub fn Itinerary.since(self, now: Minute) -> List<Leg> {
   })
 }
 
+// The runs of legs that `escort` leads without a break.
+pub fn Itinerary.stints_of(self, escort: Text) -> List<List<Leg>> {
+  claim result.all(stint => stint.all(leg => leg.escort == escort))
+
+  var stints = List<List<Leg>>()
+  for at, leg in @legs {
+    if leg.escort != escort { continue }
+    if at == 0 or @legs[at - 1].escort != escort { stints.push([]) }
+    stints[stints.size - 1].push(leg)
+  }
+
+  stints
+}
+
 // Rule 1: each minute of a visit is in exactly one leg, and so has one escort at most.
 pub proof fn one_leg_each_minute(itinerary: Itinerary, minute: Int) {
   claim itinerary.legs.count(leg => leg.covers(minute))

@@ -47,3 +47,7 @@ test "the past ends with the whole of a walk, but just the start of a stay" {
     expect itinerary_of(morning().before(now).legs + morning().since(now)) == morning()
   }
 }
+
+test "an escort's legs are grouped into stints" {
+  expect morning().stints_of("vic") == [morning().legs[1..3], morning().legs[6..]]
+}

@@ -175,7 +175,8 @@ test "a host lists their own visits, and an escort sees just their own duties" w
     expect counts == [1, 0, 1]
 
     duties = office.vic.get("/days/2027-03-01/employees/vic/duties")
-    expect duties.int_at("duties.size") == 2 and duties.text_at("duties.1.leg.to") == "oak"
+    expect duties.int_at("duties.size") == 1 and duties.int_at("duties.0.legs.size") == 2
+    expect duties.text_at("duties.0.legs.1.to") == "oak"
     expect duties.json_at("duties.0.guests") == `["Gil","Hana"]`
     expect office.vic.get(visit).status() == 404
     expect office.vic.get("/days/2027-03-01/employees/ann/duties").status() == 403

@@ -75,7 +75,7 @@ fn list_visits(caller: SignedIn<Text>, request: Request, date: time.Date) -> Vis
   })
 }
 
-data DutyView { visit: Text, guests: List<Text>, leg: LegView }
+data DutyView { visit: Text, guests: List<Text>, legs: List<LegView> }
 data DutyList is Json { duties: List<DutyView> }
 
 fn list_duties(caller: SignedIn<Text>, request: Request, date: time.Date, name: Name) -> DutyList {
@@ -84,12 +84,12 @@ fn list_duties(caller: SignedIn<Text>, request: Request, date: time.Date, name: 
     if not state.employees.has(name) { fail error.not_found() }
     known = state.required_site()
 
-    duties.sort_by_int(duty => duty.leg.start)
+    duties.sort_by_int(duty => duty.legs[0].start)
     DutyList {
       duties: duties.map(duty => DutyView {
         visit: duty.visit,
         guests: duty.guests,
-        leg: LegView.of(known, duty.leg),
+        legs: duty.legs.map(leg => LegView.of(known, leg)),
       }),
     }
   })
