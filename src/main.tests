@@ -323,6 +323,17 @@ test "a day holds a thousand guests" with scenarios {
   })
 }
 
+test "someone who leaves reception can't see a visit again by repeating a request" with scenarios {
+  with_server(() => {
+    office = set_up_office()
+    overrun = office.rex.with_header("idempotency-key", "k")
+      .new_request("POST", "{book(office.ann)}/meetings/0/overrun", `{"end":"11:10"}`)
+    expect overrun.send().contains("Gil")
+    _ = office.admin.put("/employees/rex", `{"desk": "lobby", "areas": []}`)
+    expect not overrun.send().contains("Gil")
+  })
+}
+
 test "hosts who book at the same moment don't share out more than the one escort can do"
     with scenarios {
   with_server(() => {

@@ -86,9 +86,15 @@ fn add(admin: Staff<Text>, request: Request, new: NewEmployee) -> Response {
 
 fn update(admin: Staff<Text>, request: Request, name: Name, profile: Profile) -> Response {
   database.write(request, admin, (state, tx) => {
-    member_id = error.found(state.employee(name)).member_id
+    before = error.found(state.employee(name))
     known = state.required_site()
-    employee = profile.to_employee(member_id, known)
+    employee = profile.to_employee(before.member_id, known)
+
+    // Otherwise a repeated request could still show them someone else's visit.
+    if before.is_receptionist and not employee.is_receptionist {
+      tx.withhold_stored_responses(before.member_id)
+    }
+
     state.put_employee(name, employee, tx.now)
     http.json_of(200, view(name, employee, known))
   })
