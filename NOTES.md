@@ -21,4 +21,57 @@
    they can walk there.
 5. A repair never rewrites what has already happened. The one exception is a meeting that's reported
    to be running long after its end, whose guests are put back in the room.
-6. Only its host and reception can see or change a whole visit.
+6. Only its host, reception and admins can see or change a whole visit.
+
+## Other rules
+
+**The map**
+- A walkway is in the areas at both of its ends, and has the lower of their limits. Visitors have
+  no escort on one that's wholly public.
+- Every place has to be joined to the lobby. A new map can change anything, but can't drop a place.
+- Times are wall-clock minutes, so a visit during a night's clock change is planned as if there
+  were none. A visit is within one day, and a day that's over can't be changed.
+
+**Routes for guests**
+- A booking is refused if the guests can't walk to each meeting in time, or be out by 24:00.
+- Guests wait in the lobby until it's time to go. They spend a break in a lounge if they'd have five
+  minutes there and that takes less escorting, and otherwise in one of the two rooms.
+- If that leaves minutes uncovered, they may go the long way, or move at another time to share a
+  group's escort. For that they may be kept up to 15 minutes after their last meeting.
+- Groups share an escort only in the same wait, the same walk, or meetings in the same room.
+- Parties are as few and as even as the areas allow, and are fixed once the guests have arrived.
+- Rooms aren't reserved, so two visits can book the same one.
+
+**Escorts**
+- A meeting goes first to its attendees and then the host, and a walk to whoever is already with
+  the guests. Volunteers come last, the least busy first. Someone who can stay longer is preferred.
+- An attendee is kept in their meeting for as much of it as they're free, and is taken to be there
+  once it has begun. Of two meetings, they stay in one that has begun, or else the first booked.
+- A calendar entry means that someone can't escort, so it shouldn't list the visit's own meetings.
+  One with no place is at their desk.
+- Escorts walk only through their own areas, except to or from a desk or an appointment that they
+  couldn't reach that way.
+- Someone who's called at short notice sets out now, from their desk, or from their last
+  engagement if they haven't had time to get back. The minutes until they arrive are uncovered.
+- An escort who withdraws halfway along a walkway finishes it.
+- An escort sees the names of the guests whom they lead, and their own legs of that visit.
+
+**Repairs**
+- Every change repairs the days that it affects. Routes and escorts that still work are kept, unless
+  a swap covers more minutes without leaving another meeting or transfer with fewer.
+- The search isn't exhaustive, and stops at a fixed effort. So a minute may be reported as uncovered
+  when some other plan would cover it.
+- After a long meeting, guests are late for the next one, or miss it. Later meetings don't move.
+- A long meeting can be reported up to 30 minutes after its end. Its escort is taken to have stayed,
+  unless they were due elsewhere meanwhile, and then those minutes are uncovered.
+- Ending a visit early drops the meetings that haven't begun from its record.
+
+**People and quotas**
+- Nobody signs up. An admin isn't an employee, so can't host or escort.
+- Someone who is removed loses their duties, and their name is never reused. Their visits stay
+  booked, for reception to cancel.
+- Past visits, with their guests' names, are kept for good.
+- A map has up to 64 areas, 500 places and 2,000 walkways of 1 to 60 minutes. There can be 50,000
+  employees and 500 volunteers, each with 50 appointments and 50 withdrawals a day.
+- A visit has up to 50 guests and 20 meetings of 10 attendees, and is at most two years ahead. A
+  day takes 1,000 guests, and 100,000 legs.
