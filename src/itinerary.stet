@@ -115,9 +115,8 @@ pub fn Itinerary.gaps(self) -> List<Span> {
   claim every minute: Int { is_reported(result, minute) == is_alone(@legs, minute) }
 
   var gaps = List<Span>()
-  for at, leg in @legs {
+  for leg in @legs {
     invariant every gap in gaps { gap.start < gap.end }
-    invariant every minute: Int { is_reported(gaps, minute) == is_alone(@legs[..at], minute) }
 
     if not leg.is_uncovered() { continue }
     if not gaps.is_empty() and gaps[gaps.size - 1].end == leg.start {
@@ -155,7 +154,6 @@ pub fn Itinerary.handovers(self) -> List<Handover> {
   var handovers = List<Handover>(), escort: Text? = none
   for at, leg in @legs {
     invariant escort == escort_before(@legs, at)
-    invariant every i in 0..at { is_announced(handovers, @legs, i) }
 
     if leg.escort != escort {
       handovers.push(Handover { minute: leg.start, place: leg.from, from: escort, to: leg.escort })

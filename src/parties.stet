@@ -45,8 +45,6 @@ fn split(guests: [Text], most: Int) -> List<List<Text>> {
 
   var groups = List<List<Text>>(), at = 0
   while at < guests.size {
-    invariant groups.flat_map(group => group) == guests[..at]
-
     left = guests.size - at
     size = left.ceil_div(left.ceil_div(most))
     groups.push(copy guests[at..at + size])

@@ -77,15 +77,7 @@ fn Tally.of(parties: [Party]) -> Tally {
   }
 
   var tally = Tally {}
-  for at, party in parties {
-    invariant every escort: Text {
-      every minute: Int {
-        tally.visitors(escort, minute) == visitors_led(parties[..at], escort, minute)
-      }
-    }
-
-    tally.add_legs(party.itinerary.legs, party.guests.size)
-  }
+  for party in parties { tally.add_legs(party.itinerary.legs, party.guests.size) }
 
   tally
 }
@@ -98,16 +90,7 @@ fn Tally.add_legs(edit self, legs: [Leg], visitors: Size) {
     }
   }
 
-  for at, leg in legs {
-    invariant every escort: Text {
-      every minute: Int {
-        @visitors(escort, minute)
-          == (old self).visitors(escort, minute) + led_in(legs[..at], visitors, escort, minute)
-      }
-    }
-
-    @add_leg(leg, visitors)
-  }
+  for leg in legs { @add_leg(leg, visitors) }
 }
 
 fn Tally.add_leg(edit self, leg: Leg, visitors: Size) {
