@@ -1,5 +1,5 @@
 // Checks that a day's itineraries, taken together, ask nothing impossible of an escort. It shares
-// no code with the planner, and is proved to accept only what rules 2 and 3 allow.
+// no code with the planner, and is proved to accept exactly what rules 2 and 3 allow.
 import ./itinerary { Activity, Leg }
 import ./site { PlaceId }
 import ./visit { Party }
@@ -57,6 +57,9 @@ pub fn is_possible(parties: [Party]) -> Bool {
   claim if result { nobody_is_in_two_places(parties) }
   claim if result { nobody_leads_too_many(parties) }
 
+  // A refusal fails somebody's request, so a plan that keeps both rules is never refused.
+  claim if nobody_is_in_two_places(parties) and nobody_leads_too_many(parties) { result }
+
   tally = Tally.of(parties)
   parties.all(party => party.itinerary.legs.all(leg => tally.allows(leg)))
 }
@@ -69,10 +72,36 @@ spec fn Tally.visitors(self, escort: Text, minute: Int) -> Int {
   @minutes.get((escort, minute))?.visitors else 0
 }
 
+spec fn Tally.position(self, escort: Text, minute: Int) -> Position? {
+  @minutes.get((escort, minute))?.position
+}
+
+// Whether `found` is the position of one of the escort's legs at that minute, or none if they have
+// no such leg.
+spec fn is_among(found: Position?, legs: [Leg], escort: Text, minute: Int) -> Bool {
+  if found is none {
+    every leg in legs { not leads(escort, leg, minute) }
+  } else {
+    any leg in legs { leads(escort, leg, minute) and found == position(leg) }
+  }
+}
+
 fn Tally.of(parties: [Party]) -> Tally {
   claim every escort: Text {
     every minute: Int {
       result.visitors(escort, minute) == visitors_led(parties, escort, minute)
+    }
+  }
+
+  claim every escort: Text {
+    every minute: Int {
+      if result.position(escort, minute) is none {
+        every party in parties { is_among(none, party.itinerary.legs, escort, minute) }
+      } else {
+        any party in parties {
+          is_among(result.position(escort, minute), party.itinerary.legs, escort, minute)
+        }
+      }
     }
   }
 
@@ -90,6 +119,16 @@ fn Tally.add_legs(edit self, legs: [Leg], visitors: Size) {
     }
   }
 
+  claim every escort: Text {
+    every minute: Int {
+      if (old self).position(escort, minute) is none {
+        is_among(@position(escort, minute), legs, escort, minute)
+      } else {
+        @position(escort, minute) == (old self).position(escort, minute)
+      }
+    }
+  }
+
   for leg in legs { @add_leg(leg, visitors) }
 }
 
@@ -102,6 +141,17 @@ fn Tally.add_leg(edit self, leg: Leg, visitors: Size) {
     }
   }
 
+  claim every escort: Text {
+    every minute: Int {
+      @position(escort, minute)
+        == if leads(escort, leg, minute) and (old self).position(escort, minute) is none {
+          some(position(leg))
+        } else {
+          (old self).position(escort, minute)
+        }
+    }
+  }
+
   name = leg.escort else return
   for at in leg.start..leg.end {
     invariant every escort: Text {
@@ -109,6 +159,19 @@ fn Tally.add_leg(edit self, leg: Leg, visitors: Size) {
         @visitors(escort, minute)
           == (old self).visitors(escort, minute)
             + if leads(escort, leg, minute) and minute < at { visitors } else { 0 }
+      }
+    }
+
+    invariant every escort: Text {
+      every minute: Int {
+        @position(escort, minute)
+          == if leads(escort, leg, minute)
+              and minute < at
+              and (old self).position(escort, minute) is none {
+                some(position(leg))
+              } else {
+                (old self).position(escort, minute)
+              }
       }
     }
 
