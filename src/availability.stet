@@ -1,4 +1,4 @@
-// Checks a plan against the map and the employees' calendars (rule 4). It works from the finished
+// Checks a plan against the employees' calendars (rule 4). It works from the finished
 // itineraries, and not from the planner's agendas.
 import ./clock { Minute }
 import ./employee { Person }
@@ -12,7 +12,6 @@ pub fn is_respected(edit walker: Walker, people: [Person], visits: [Visit], now:
   for visit in visits {
     for party in visit.parties {
       for leg in party.itinerary.legs {
-        if to_come(leg, now) is not none and not is_on_map(walker, leg) { return false }
         if leg.escort is some(name) { duties.get_or_insert(name, []).push(leg) }
       }
     }
@@ -31,11 +30,6 @@ pub fn is_respected(edit walker: Walker, people: [Person], visits: [Visit], now:
 fn to_come(leg: Leg, now: Minute) -> Leg? {
   if leg.end <= now or (leg.activity == :walking and leg.start < now) { return none }
   Leg { ..leg, start: max(leg.start, now) }
-}
-
-fn is_on_map(walker: Walker, leg: Leg) -> Bool {
-  leg.limit == walker.site.limit_between(leg.from, leg.to)
-    and (leg.activity != :walking or walker.has_walkway(leg.from, leg.to, leg.end - leg.start))
 }
 
 fn can_do(edit walker: Walker, person: Person, take legs: List<Leg>, now: Minute) -> Bool {

@@ -42,12 +42,6 @@ test "an escort has to work here, and keep to their areas" {
   expect not passes([Leg { ..stay(bench, 10, 20, "vic"), limit: 2 }])
 }
 
-test "a leg has the walkway and the limit that the map gives" {
-  expect passes([walk(hall, elm, 10, 13)])
-  expect not passes([each(walk(hall, elm, 10, 12), walk(oak, elm, 10, 14))])
-  expect not passes([Leg { ..walk(hall, elm, 10, 13), limit: each(none, 5) }])
-}
-
 test "the past isn't judged, and nor is a walk that has begun" {
   expect passes([stay(oak, 10, 20, "zed"), walk(hall, elm, 19, 22, "yan")], now: 20)
   expect not passes([stay(oak, 10, 21, "zed")], now: 20)

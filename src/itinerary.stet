@@ -29,6 +29,12 @@ pub fn Leg.within(self, span: Span) -> Leg? {
 
 pub fn Leg.is_uncovered(self) -> Bool { @limit is not none and @escort is none }
 
+// Whether a repair at `now` could still change it. Other legs were planned with the facts of their
+// time, so they aren't judged by today's map or calendars.
+pub fn Leg.is_to_come(self, now: Minute) -> Bool {
+  if @activity == :walking { now <= @start } else { now < @end }
+}
+
 // Each leg begins when and where the one before it ends.
 pub type Itinerary { pub readonly legs: List<Leg> = [] }
   claim every i in 1..@legs.size { joins(@legs[i - 1], @legs[i]) }
@@ -129,7 +135,7 @@ pub fn Itinerary.gaps(self) -> List<Span> {
   gaps
 }
 
-spec fn is_reported(gaps: [Span], minute: Int) -> Bool {
+pub spec fn is_reported(gaps: [Span], minute: Int) -> Bool {
   gaps.any(gap => gap.start <= minute < gap.end)
 }
 

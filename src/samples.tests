@@ -8,7 +8,7 @@ import json
 import time
 import ./clock { Minute }
 import ./employee { Employee }
-import ./itinerary { Leg }
+import ./itinerary { Itinerary, Leg }
 import ./names { Name }
 import ./site { PlaceId, Site }
 import ./site_map { SiteMap }
@@ -49,6 +49,12 @@ pub fn stay(place: PlaceId, start: Minute, end: Minute, escort: Text? = none) ->
 // A walk in the offices.
 pub fn walk(from: PlaceId, to: PlaceId, start: Minute, end: Minute, escort: Text? = none) -> Leg {
   Leg { start, end, from, to, activity: :walking, limit: 4, escort }
+}
+
+pub fn party_on(legs: [Leg], guests: Size = 1) -> Party {
+  var itinerary = Itinerary()
+  for leg in legs { itinerary.add(leg) }
+  Party { guests: List.filled_by(guests, number => "guest {number}"), itinerary }
 }
 
 // Legs on the sample site, each with its start, as in "5 oak>hall vic, 6 waiting hall, until 9".

@@ -45,7 +45,7 @@ pub spec fn nobody_leads_too_many(parties: [Party]) -> Bool {
   }
 }
 
-spec fn visitors_led(parties: [Party], escort: Text, minute: Int) -> Int {
+pub spec fn visitors_led(parties: [Party], escort: Text, minute: Int) -> Int {
   parties.sum(party => led_in(party.itinerary.legs, party.guests.size, escort, minute))
 }
 
