@@ -1,78 +1,223 @@
-// Checks a plan against the employees' calendars (rule 4). It works from the finished
+// Checks that each escort can do what a plan asks of them (rule 4). It works from the finished
 // itineraries, and not from the planner's agendas.
 import ./clock { Minute }
-import ./employee { Person }
+import ./distances { Distances, Region }
+import ./employee { Appointment, Person }
 import ./itinerary { Leg }
+import ./map_check
+import ./site { PlaceId, Site }
 import ./visit { Visit }
-import ./walking { Areas, Walker }
 
-// Legs that began before `now` were planned with the facts of their time, so they aren't judged.
-pub fn is_respected(edit walker: Walker, people: [Person], visits: [Visit], now: Minute) -> Bool {
-  var duties = Map<Text, List<Leg>>()
-  for visit in visits {
-    for party in visit.parties {
-      for leg in party.itinerary.legs {
-        if leg.escort is some(name) { duties.get_or_insert(name, []).push(leg) }
+// Every duty to come belongs to one of these people, who may be asked to escort that visit.
+pub spec fn only_willing_escorts(people: [Person], visits: [Visit], now: Minute) -> Bool {
+  every visit in visits {
+    every party in visit.parties {
+      every leg in party.itinerary.legs {
+        if leg.is_to_come(now) and leg.escort is some(name) {
+          any person in people { person.name == name and may_be_asked(person, visit) }
+        }
       }
     }
   }
+}
 
-  for person in people {
-    legs = duties.swap_remove(person.name) else continue
-    if not can_do(edit walker, person, legs, now) { return false }
+// Each of their duties to come is where they may go and when they're free, and they have time for
+// the walks before and after it.
+pub spec fn everyone_is_able(
+  ways: Distances,
+  people: [Person],
+  visits: [Visit],
+  now: Minute,
+) -> Bool {
+  every person in people { is_able(ways, person, duties_of(person.name, visits), now) }
+}
+
+pub spec fn duties_of(name: Text, visits: [Visit]) -> [Leg] {
+  legs_of(visits).filter(leg => leg.escort == name)
+}
+
+spec fn is_able(ways: Distances, person: Person, duties: [Leg], now: Minute) -> Bool {
+  range = ways.range_of(person.employee)
+  to_come = duties.filter(leg => leg.is_to_come(now))
+  does_duties = every leg in to_come {
+    may_lead(ways, range, person, leg)
+      and is_free(person, max(leg.start, now), leg.end)
+      and arrives(ways, range, duties.map(it => end_of(it)), start_of(leg, now))
   }
 
-  // Anyone else has left the company, or was never asked.
-  duties.all((_, legs) => legs.all(leg => to_come(leg, now) is none))
+  keeps_appointments = every appointment in person.calendar.appointments {
+    arrives(
+      ways,
+      range,
+      to_come.map(it => end_of(it)),
+      spot_in(appointment, person, appointment.start),
+    )
+      and goes_on(
+        ways,
+        range,
+        spot_in(appointment, person, appointment.end),
+        to_come.map(it => start_of(it, now)),
+      )
+  }
+
+  does_duties and keeps_appointments
 }
 
-// The part of a leg that a repair at `now` could still change.
-fn to_come(leg: Leg, now: Minute) -> Leg? {
-  if leg.end <= now or (leg.activity == :walking and leg.start < now) { return none }
-  Leg { ..leg, start: max(leg.start, now) }
-}
-
-fn can_do(edit walker: Walker, person: Person, take legs: List<Leg>, now: Minute) -> Bool {
-  areas = Areas.of(walker.site, area => area.limit is none or person.employee.areas.has(area.name))
-  range = walker.range(areas)
-  legs.sort_by_int(leg => leg.start)
-  for at, whole in legs {
-    leg = to_come(whole, now) else continue
-    if not (range.has_place[leg.from] and range.has_place[leg.to]) { return false }
-    if person.calendar.withdrawals.any(span => span.overlaps(leg.start, leg.end)) { return false }
-    if not keeps_appointments(edit walker, areas, person, leg, range.longest_walk) { return false }
-
-    // Legs that overlap are in one place, which workload.stet checks.
-    if at > 0 and legs[at - 1].end <= leg.start {
-      walk = walker.minutes_let_through(areas, leg.from, legs[at - 1].to)
-      if legs[at - 1].end + walk > leg.start { return false }
+// Whether there's time to walk to `to`, from the last of these that are no later than it.
+pub spec fn arrives(ways: Distances, range: Region, from: [Spot], to: Spot) -> Bool {
+  every spot in from {
+    if spot.minute <= to.minute
+        and not any other in from { spot.minute < other.minute <= to.minute } {
+      can_walk(ways, range, spot, to)
     }
   }
-
-  true
 }
 
-fn keeps_appointments(
-  edit walker: Walker,
-  areas: Areas,
-  person: Person,
-  leg: Leg,
-  longest_walk: Int,
-) -> Bool {
-  for appointment in person.calendar.appointments {
-    if not leg.span().overlaps(appointment.start - longest_walk, appointment.end + longest_walk) {
+// Whether there's time to walk from `from`, to the first of these that are no earlier than it.
+spec fn goes_on(ways: Distances, range: Region, from: Spot, to: [Spot]) -> Bool {
+  every spot in to {
+    if from.minute <= spot.minute
+        and not any other in to { from.minute <= other.minute < spot.minute } {
+      can_walk(ways, range, from, spot)
+    }
+  }
+}
+
+pub fn is_respected(ways: Distances, people: [Person], visits: [Visit], now: Minute) -> Bool {
+  claim result
+    == (only_willing_escorts(people, visits, now) and everyone_is_able(ways, people, visits, now))
+
+  if not are_willing(people, visits, now) { return false }
+
+  duties = legs_of(visits).group_by(leg => leg.escort)
+  for at, person in people {
+    invariant everyone_is_able(ways, people[..at], visits, now)
+
+    legs = duties.get(person.name) else {
+      prove duties_of(person.name, visits).size == 0
+      prove is_able(ways, person, duties_of(person.name, visits), now)
       continue
     }
 
-    place = appointment.place else person.employee.desk
-    if appointment.end <= leg.start {
-      if appointment.end + walker.minutes_let_through(areas, leg.from, place) > leg.start {
-        return false
-      }
-    } else if leg.end + walker.minutes_let_through(areas, leg.to, place) > appointment.start {
-      return false
-    }
+    prove legs == duties_of(person.name, visits)
+    if not can_do(ways, person, legs, now) { return false }
   }
 
   true
+}
+
+fn are_willing(people: [Person], visits: [Visit], now: Minute) -> Bool {
+  claim result == only_willing_escorts(people, visits, now)
+
+  named = people.group_by(person => person.name)
+  visits.all(visit => visit.parties.all(party => party.itinerary.legs.all(leg => {
+    if not leg.is_to_come(now) { return true }
+    name = leg.escort else return true
+    named.get(name) is some(found) and found.any(person => may_be_asked(person, visit))
+  })))
+}
+
+fn can_do(ways: Distances, person: Person, duties: [Leg], now: Minute) -> Bool {
+  claim result == is_able(ways, person, duties, now)
+
+  range = ways.range_of(person.employee)
+  to_come = duties.filter(leg => leg.is_to_come(now))
+  ends = Spots.of(duties.map(leg => end_of(leg)))
+  ends_to_come = Spots.of(to_come.map(leg => end_of(leg)))
+  starts_to_come = Spots.of(to_come.map(leg => start_of(leg, now)))
+
+  does_duties = to_come.all(leg => {
+    may_lead(ways, range, person, leg)
+      and is_free(person, max(leg.start, now), leg.end)
+      and can_arrive(ways, range, ends, start_of(leg, now))
+  })
+
+  keeps_appointments = person.calendar.appointments.all(it => {
+    can_arrive(ways, range, ends_to_come, spot_in(it, person, it.start))
+      and can_go_on(ways, range, spot_in(it, person, it.end), starts_to_come)
+  })
+
+  does_duties and keeps_appointments
+}
+
+// Merged groups repeat each other's legs, so dropping the repeats keeps the searches below short.
+type Spots { distinct: List<Spot>, given: ProofOnly<List<Spot>> }
+  claim every spot in @given { @distinct.has(spot) }
+  claim every spot in @distinct { @given.has(spot) }
+
+fn Spots.of(spots: [Spot]) -> Spots {
+  claim result.given == spots
+
+  Spots { distinct: Set.of(spots).keys(), given: proof_only(spots) }
+}
+
+fn can_arrive(ways: Distances, range: Region, from: Spots, to: Spot) -> Bool {
+  claim result == arrives(ways, range, from.given, to)
+
+  var last = -1
+  for at, spot in from.distinct {
+    invariant every other in from.distinct[..at] { not last < other.minute <= to.minute }
+    invariant last == -1
+      or (last <= to.minute and any other in from.distinct { other.minute == last })
+
+    if last < spot.minute <= to.minute { last = spot.minute }
+  }
+
+  from.distinct.all(spot => spot.minute != last or can_walk(ways, range, spot, to))
+}
+
+fn can_go_on(ways: Distances, range: Region, from: Spot, to: Spots) -> Bool {
+  claim result == goes_on(ways, range, from, to.given)
+
+  var first = Int.max_value()
+  for at, spot in to.distinct {
+    invariant every other in to.distinct[..at] { not from.minute <= other.minute < first }
+    invariant first == Int.max_value()
+      or (from.minute <= first and any other in to.distinct { other.minute == first })
+
+    if from.minute <= spot.minute < first { first = spot.minute }
+  }
+
+  to.distinct.all(spot => spot.minute != first or can_walk(ways, range, from, spot))
+}
+
+// Where someone is at one minute.
+pub data Spot { place: PlaceId, minute: Minute }
+
+fn start_of(leg: Leg, now: Minute) -> Spot { Spot { place: leg.from, minute: max(leg.start, now) } }
+fn end_of(leg: Leg) -> Spot { Spot { place: leg.to, minute: leg.end } }
+
+fn spot_in(appointment: Appointment, person: Person, minute: Minute) -> Spot {
+  Spot { place: appointment.place else person.employee.desk, minute }
+}
+
+fn can_walk(ways: Distances, range: Region, from: Spot, to: Spot) -> Bool {
+  from.minute <= to.minute and ways.minutes(range, from.place, to.place) <= to.minute - from.minute
+}
+
+fn may_be_asked(person: Person, visit: Visit) -> Bool {
+  person.employee.is_volunteer
+    or person.name == visit.host
+    or visit.meetings.any(meeting => meeting.attendees.has(person.name))
+}
+
+fn may_lead(ways: Distances, range: Region, person: Person, leg: Leg) -> Bool {
+  may_enter(ways.site, person, leg.from)
+    and may_enter(ways.site, person, leg.to)
+    and range.has(leg.from)
+    and range.has(leg.to)
+}
+
+fn may_enter(known: Site, person: Person, place: PlaceId) -> Bool {
+  area = map_check.area_of(known, place) else return false
+  area.limit is none or person.employee.areas.has(area.name)
+}
+
+fn is_free(person: Person, start: Minute, end: Minute) -> Bool {
+  person.calendar.appointments.all(it => it.end <= start or end <= it.start)
+    and person.calendar.withdrawals.all(it => it.end <= start or end <= it.start)
+}
+
+fn legs_of(visits: [Visit]) -> List<Leg> {
+  visits.flat_map(visit => visit.parties.flat_map(party => party.itinerary.legs))
 }

@@ -1,6 +1,8 @@
 import ./clock { Span }
 import ./employee { Appointment, Calendar }
-import ./samples { bench, elm, hall, oak, sample_employee, sample_site, stay, visit_to, walk }
+import ./samples {
+  bench, elm, hall, oak, party_on, sample_employee, sample_site, stay, visit_to, walk,
+}
 
 // Judges a plan with a visit for each leg. Vic has an appointment in elm from minute 100 to 110,
 // and has withdrawn from 200 to 210.
@@ -16,9 +18,8 @@ fn passes(legs: [Leg], now: Minute = 0) -> Bool {
     withdrawals: [Span { start: 200, end: 210 }],
   }
 
-  var walker = Walker(sample_site())
   is_respected(
-    edit walker,
+    Distances(sample_site()),
     [Person { name: "vic", employee: sample_employee(), calendar }],
     visits,
     now,
@@ -28,6 +29,25 @@ fn passes(legs: [Leg], now: Minute = 0) -> Bool {
 test "an escort needs time to walk between duties" {
   expect passes([stay(elm, 24, 30, "vic"), stay(oak, 10, 20, "vic")])
   expect not passes([stay(elm, 23, 30, "vic"), stay(oak, 10, 20, "vic")])
+}
+
+test "the walk starts when the last of their merged groups is done" {
+  merged = [stay(oak, 10, 40, "vic"), stay(oak, 20, 30, "vic")]
+  expect passes(merged + [stay(elm, 44, 50, "vic")])
+  expect not passes(merged + [stay(elm, 43, 50, "vic")])
+}
+
+test "someone who hasn't volunteered only escorts a visit that they host or attend" {
+  bo = Person { name: "bo", employee: sample_employee(is_volunteer: false) }
+  (host, attendee) = (each("ann", "bo"), each("cy", "bo"))
+  var visit = Visit {
+    ..visit_to([(elm, 30, 40)], host),
+    parties: [party_on([stay(oak, 10, 20, "bo")])],
+  }
+
+  visit.meetings[0].attendees.push(attendee)
+  expect is_respected(Distances(sample_site()), [bo], [visit], 0)
+    == (host == "bo" or attendee == "bo")
 }
 
 test "an escort needs time to walk to an appointment, and back" {

@@ -6,7 +6,7 @@ import ./site { Area, PlaceId, Site }
 import ./visit { Party }
 
 // Returns none for a place that isn't on the map.
-fn area_of(known: Site, place: PlaceId) -> Area? {
+pub fn area_of(known: Site, place: PlaceId) -> Area? {
   known.areas.get(try known.places.get(place)?.area)
 }
 

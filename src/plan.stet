@@ -1,6 +1,7 @@
 // Plans a day, and checks the plan before anyone can save or show it.
 import ./availability
 import ./clock { Minute }
+import ./distances { Distances }
 import ./employee { Person }
 import ./itinerary { is_reported }
 import ./map_check
@@ -22,6 +23,8 @@ pub fn repaired(
   claim map_check.keeps_to_map(known, parties_of(result), now)
   claim nobody_is_alone_unreported(known, parties_of(result), now)
   claim no_area_is_over_its_limit(known, parties_of(result), now)
+  claim availability.only_willing_escorts(people, result, now)
+  claim availability.everyone_is_able(distances_for(known, result), people, result, now)
 
   proposed = planner.propose(Walker(known), people, visits, now)
   if not workload.is_possible(parties_of(proposed)) { panic("the plan overloads an escort") }
@@ -29,8 +32,7 @@ pub fn repaired(
     panic("the plan doesn't follow the map")
   }
 
-  var walker = Walker(known)
-  if not availability.is_respected(edit walker, people, proposed, now) {
+  if not availability.is_respected(distances_for(known, proposed), people, proposed, now) {
     panic("the plan uses an escort who isn't available")
   }
 
@@ -62,6 +64,10 @@ spec fn no_area_is_over_its_limit(known: Site, parties: [Party], now: Minute) ->
       }
     }
   }
+}
+
+fn distances_for(known: Site, visits: [Visit]) -> Distances {
+  Distances(known, parties_of(visits).flat_map(party => party.itinerary.legs.map(leg => leg.to)))
 }
 
 fn parties_of(visits: [Visit]) -> List<Party> { visits.flat_map(visit => visit.parties) }

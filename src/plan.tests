@@ -3,11 +3,10 @@
 import random { Rng }
 import ./itinerary { Leg }
 import ./overrun
+import ./plain_walks { all_pairs, unreachable }
 import ./random_days {
   place_count, random_people, random_person, random_site, random_span, random_visit,
 }
-
-const unreachable = 1_000
 
 data Day { known: Site, people: List<Person>, visits: List<Visit> = [], now: Minute = 0 }
 
@@ -208,29 +207,8 @@ fn Day.walking_times(self, person: Person) -> Times {
     area.limit is none or person.employee.areas.has(area.name)
   })
 
-  Times { allowed: @all_pairs(may_enter), shortest: @all_pairs(List.filled(place_count, true)) }
-}
-
-fn Day.all_pairs(self, may_enter: [Bool]) -> List<List<Int>> {
-  var minutes = List.filled_by(place_count, a => List.filled_by(place_count, b => if a == b {
-    0
-  } else {
-    unreachable
-  }))
-
-  for way in @known.walkways {
-    if not (may_enter[way.from] and may_enter[way.to]) { continue }
-    minutes[way.from][way.to] = way.minutes
-    minutes[way.to][way.from] = way.minutes
+  Times {
+    allowed: all_pairs(@known, may_enter),
+    shortest: all_pairs(@known, List.filled(place_count, true)),
   }
-
-  for via in 0..place_count {
-    for a in 0..place_count {
-      for b in 0..place_count {
-        minutes[a][b] = min(minutes[a][b], minutes[a][via] + minutes[via][b])
-      }
-    }
-  }
-
-  minutes
 }
