@@ -36,6 +36,11 @@ pub spec fn duties_of(name: Text, visits: [Visit]) -> [Leg] {
   legs_of(visits).filter(leg => leg.escort == name)
 }
 
+pub proof fn is_a_duty(name: Text, visits: [Visit], leg: Leg) {
+  require legs_of(visits).has(leg), leg.escort == name
+  claim duties_of(name, visits).has(leg)
+}
+
 spec fn is_able(ways: Distances, person: Person, duties: [Leg], now: Minute) -> Bool {
   range = ways.range_of(person.employee)
   to_come = duties.filter(leg => leg.is_to_come(now))
@@ -184,14 +189,17 @@ fn can_go_on(ways: Distances, range: Region, from: Spot, to: Spots) -> Bool {
 // Where someone is at one minute.
 pub data Spot { place: PlaceId, minute: Minute }
 
-fn start_of(leg: Leg, now: Minute) -> Spot { Spot { place: leg.from, minute: max(leg.start, now) } }
-fn end_of(leg: Leg) -> Spot { Spot { place: leg.to, minute: leg.end } }
+pub fn start_of(leg: Leg, now: Minute) -> Spot {
+  Spot { place: leg.from, minute: max(leg.start, now) }
+}
+
+pub fn end_of(leg: Leg) -> Spot { Spot { place: leg.to, minute: leg.end } }
 
 fn spot_in(appointment: Appointment, person: Person, minute: Minute) -> Spot {
   Spot { place: appointment.place else person.employee.desk, minute }
 }
 
-fn can_walk(ways: Distances, range: Region, from: Spot, to: Spot) -> Bool {
+pub fn can_walk(ways: Distances, range: Region, from: Spot, to: Spot) -> Bool {
   from.minute <= to.minute and ways.minutes(range, from.place, to.place) <= to.minute - from.minute
 }
 
@@ -218,6 +226,6 @@ fn is_free(person: Person, start: Minute, end: Minute) -> Bool {
     and person.calendar.withdrawals.all(it => it.end <= start or end <= it.start)
 }
 
-fn legs_of(visits: [Visit]) -> List<Leg> {
+pub fn legs_of(visits: [Visit]) -> List<Leg> {
   visits.flat_map(visit => visit.parties.flat_map(party => party.itinerary.legs))
 }

@@ -1,51 +1,69 @@
 // Plans a day, and checks the plan before anyone can save or show it.
-import ./availability
+import ./availability { Spot }
 import ./clock { Minute }
-import ./distances { Distances }
+import ./distances { Distances, Region }
 import ./employee { Person }
-import ./itinerary { is_reported }
+import ./itinerary { Handover, is_reported }
 import ./map_check
+import ./notice
 import ./planner
 import ./site { Site }
 import ./visit { Party, Visit }
 import ./walking { Walker }
 import ./workload
 
+// A day's visits from `now` on, and the facts that their plan is judged by. `earlier` is the plan
+// that this one replaces.
+pub data Plan { known: Site, people: [Person], earlier: [Visit], visits: [Visit], now: Minute }
+
+pub type Fault = overloads_an_escort | strays_from_the_map | escort_unavailable | notice_too_short
+
 // Returns the visits with new itineraries from `now` on.
-pub fn repaired(
-  known: Site,
-  people: [Person],
-  take visits: List<Visit>,
-  now: Minute,
-) -> List<Visit> {
-  claim workload.nobody_is_in_two_places(parties_of(result))
-  claim workload.nobody_leads_too_many(parties_of(result))
-  claim map_check.keeps_to_map(known, parties_of(result), now)
-  claim nobody_is_alone_unreported(known, parties_of(result), now)
-  claim no_area_is_over_its_limit(known, parties_of(result), now)
-  claim availability.only_willing_escorts(people, result, now)
-  claim availability.everyone_is_able(distances_for(known, result), people, result, now)
+pub fn repaired(known: Site, people: [Person], earlier: [Visit], now: Minute) -> List<Visit> {
+  claim is_sound(Plan { known, people, earlier, visits: result, now })
 
-  proposed = planner.propose(Walker(known), people, visits, now)
-  if not workload.is_possible(parties_of(proposed)) { panic("the plan overloads an escort") }
-  if not map_check.is_followed(known, parties_of(proposed), now) {
-    panic("the plan doesn't follow the map")
+  visits = planner.propose(Walker(known), people, copy earlier, now)
+  if Plan { known, people, earlier, visits, now }.fault() is some(fault) {
+    panic("the planner made a bad plan: {fault}")
   }
 
-  if not availability.is_respected(distances_for(known, proposed), people, proposed, now) {
-    panic("the plan uses an escort who isn't available")
-  }
+  visits
+}
 
-  proposed
+// Rules 1 to 4.
+pub spec fn is_sound(plan: Plan) -> Bool {
+  Plan { known, people, earlier, visits, now } = plan
+  workload.nobody_is_in_two_places(parties_of(visits))
+    and workload.nobody_leads_too_many(parties_of(visits))
+    and map_check.keeps_to_map(known, parties_of(visits), now)
+    and availability.only_willing_escorts(people, visits, now)
+    and availability.everyone_is_able(plan.distances(), people, visits, now)
+    and notice.everyone_has_notice(plan.distances(), people, earlier, visits, now)
+}
+
+pub fn Plan.fault(self) -> Fault? {
+  // Every bad plan is refused, and no sound one is.
+  claim (result is none) == is_sound(self)
+
+  parties = parties_of(@visits)
+  if not workload.is_possible(parties) { return :overloads_an_escort }
+  if not map_check.is_followed(@known, parties, @now) { return :strays_from_the_map }
+
+  ways = @distances()
+  if not availability.is_respected(ways, @people, @visits, @now) { return :escort_unavailable }
+  if not notice.is_given(ways, @people, @earlier, @visits, @now) { return :notice_too_short }
+  none
 }
 
 // Rule 1 by the map's own areas, whatever the legs say of themselves.
-spec fn nobody_is_alone_unreported(known: Site, parties: [Party], now: Minute) -> Bool {
-  every party in parties {
+pub proof fn nobody_is_alone_unreported(plan: Plan) {
+  require is_sound(plan)
+  claim every party in parties_of(plan.visits) {
     every leg in party.itinerary.legs {
-      if leg.is_to_come(now)
+      if leg.is_to_come(plan.now)
           and leg.escort is none
-          and not (map_check.is_public(known, leg.from) and map_check.is_public(known, leg.to)) {
+          and not (map_check.is_public(plan.known, leg.from)
+            and map_check.is_public(plan.known, leg.to)) {
         every minute in leg.start..leg.end { is_reported(party.itinerary.gaps(), minute) }
       }
     }
@@ -53,21 +71,66 @@ spec fn nobody_is_alone_unreported(known: Site, parties: [Party], now: Minute) -
 }
 
 // And rule 3.
-spec fn no_area_is_over_its_limit(known: Site, parties: [Party], now: Minute) -> Bool {
-  every party in parties {
+pub proof fn no_area_is_over_its_limit(plan: Plan) {
+  require is_sound(plan)
+  claim every party in parties_of(plan.visits) {
     every leg in party.itinerary.legs {
-      if leg.is_to_come(now) and leg.escort is some(escort) {
+      if leg.is_to_come(plan.now) and leg.escort is some(escort) {
         every minute in leg.start..leg.end {
-          map_check.allows(known, leg.from, workload.visitors_led(parties, escort, minute))
-            and map_check.allows(known, leg.to, workload.visitors_led(parties, escort, minute))
+          map_check.allows(
+            plan.known,
+            leg.from,
+            workload.visitors_led(parties_of(plan.visits), escort, minute),
+          )
+            and map_check.allows(
+              plan.known,
+              leg.to,
+              workload.visitors_led(parties_of(plan.visits), escort, minute),
+            )
         }
       }
     }
   }
 }
 
-fn distances_for(known: Site, visits: [Visit]) -> Distances {
-  Distances(known, parties_of(visits).flat_map(party => party.itinerary.legs.map(leg => leg.to)))
+// Rule 2: whoever takes a party on has time to get there from the duty before. If it's their next
+// duty, they also have time to get there after being called.
+pub proof fn incoming_escort_can_be_there(
+  plan: Plan,
+  party: Party,
+  handover: Handover,
+  person: Person,
+) {
+  require is_sound(plan),
+    plan.visits.any(visit => visit.parties.has(party)),
+    plan.people.has(person)
+  require party.itinerary.handovers().has(handover)
+  require handover.minute >= plan.now, handover.to == person.name
+  claim if plan.distances() returns ways and ways.range_of(person.employee) returns range {
+    can_be_at(plan, ways, range, person, Spot { place: handover.place, minute: handover.minute })
+  }
+
+  if party.itinerary.legs.first_where(
+    leg => leg.escort == person.name and leg.start == handover.minute and leg.from == handover.place
+  ) is some(leg) {
+    prove leg.is_to_come(plan.now)
+    prove availability.legs_of(plan.visits).has(leg)
+    availability.is_a_duty(person.name, plan.visits, leg)
+    prove availability.start_of(leg, plan.now)
+      == Spot { place: handover.place, minute: handover.minute }
+  }
+}
+
+spec fn can_be_at(plan: Plan, ways: Distances, range: Region, person: Person, spot: Spot) -> Bool {
+  duties = availability.duties_of(person.name, plan.visits)
+  told = availability.duties_of(person.name, plan.earlier)
+  availability.arrives(ways, range, duties.map(leg => availability.end_of(leg)), spot)
+    and (not notice.is_first(duties, spot.minute, plan.now)
+      or notice.can_be_called(ways, person, told, duties, plan.visits, spot, plan.now))
+}
+
+fn Plan.distances(self) -> Distances {
+  Distances(@known, availability.legs_of(@visits).map(leg => leg.to))
 }
 
 fn parties_of(visits: [Visit]) -> List<Party> { visits.flat_map(visit => visit.parties) }

@@ -1,0 +1,162 @@
+// Checks that each escort has had enough notice of their next duty, since nobody can set out before
+// they've been asked (rule 4). Their later duties follow on from it, which availability.stet
+// checks.
+import ./availability { Spot, can_walk, duties_of, end_of, legs_of, start_of }
+import ./clock { Minute }
+import ./distances { Distances, Region }
+import ./employee { Person }
+import ./itinerary { Leg }
+import ./site { PlaceId }
+import ./visit { Visit }
+
+// `earlier` is the plan that people knew of until `now`.
+pub spec fn everyone_has_notice(
+  ways: Distances,
+  people: [Person],
+  earlier: [Visit],
+  visits: [Visit],
+  now: Minute,
+) -> Bool {
+  every person in people {
+    has_notice(
+      ways,
+      person,
+      duties_of(person.name, earlier),
+      duties_of(person.name, visits),
+      visits,
+      now,
+    )
+  }
+}
+
+spec fn has_notice(
+  ways: Distances,
+  person: Person,
+  told: [Leg],
+  duties: [Leg],
+  visits: [Visit],
+  now: Minute,
+) -> Bool {
+  every leg in duties {
+    if leg.is_to_come(now) and is_first(duties, start_of(leg, now).minute, now) {
+      can_be_called(ways, person, told, duties, visits, start_of(leg, now), now)
+    }
+  }
+}
+
+// Whether no duty to come starts before `minute`.
+pub spec fn is_first(duties: [Leg], minute: Int, now: Minute) -> Bool {
+  every leg in duties {
+    not leg.is_to_come(now) or minute <= start_of(leg, now).minute
+  }
+}
+
+pub fn is_given(
+  ways: Distances,
+  people: [Person],
+  earlier: [Visit],
+  visits: [Visit],
+  now: Minute,
+) -> Bool {
+  claim result == everyone_has_notice(ways, people, earlier, visits, now)
+
+  told = legs_of(earlier).group_by(leg => leg.escort)
+  duties = legs_of(visits).group_by(leg => leg.escort)
+  for at, person in people {
+    invariant everyone_has_notice(ways, people[..at], earlier, visits, now)
+
+    legs = duties.get(person.name) else {
+      prove duties_of(person.name, visits).size == 0
+      continue
+    }
+
+    known = told.get(person.name) else []
+    prove legs == duties_of(person.name, visits)
+    prove known == duties_of(person.name, earlier)
+    if not can_start(ways, person, known, legs, visits, now) { return false }
+  }
+
+  true
+}
+
+fn can_start(
+  ways: Distances,
+  person: Person,
+  told: [Leg],
+  duties: [Leg],
+  visits: [Visit],
+  now: Minute,
+) -> Bool {
+  claim result == has_notice(ways, person, told, duties, visits, now)
+
+  var first = Int.max_value()
+  for at, leg in duties {
+    invariant is_first(duties[..at], first, now)
+    invariant first == Int.max_value()
+      or any it in duties { it.is_to_come(now) and start_of(it, now).minute == first }
+
+    if leg.is_to_come(now) { first = min(first, start_of(leg, now).minute) }
+  }
+
+  duties.all(leg => {
+    not leg.is_to_come(now)
+      or start_of(leg, now).minute != first
+      or can_be_called(ways, person, told, duties, visits, start_of(leg, now), now)
+  })
+}
+
+// Whether they can get to `spot` from a duty that they'd been `told` of, or by setting out now from
+// where their last engagement or a meeting that they attend has left them.
+pub fn can_be_called(
+  ways: Distances,
+  person: Person,
+  told: [Leg],
+  duties: [Leg],
+  visits: [Visit],
+  spot: Spot,
+  now: Minute,
+) -> Bool {
+  range = ways.range_of(person.employee)
+  if told.any(leg => leg.is_to_come(now) and can_walk(ways, range, start_of(leg, now), spot)) {
+    return true
+  }
+
+  desk = person.employee.desk
+  if last_engagements(person, duties, now).any(last => {
+    place = if is_away(ways, range, last, desk, now) { last.place } else { desk }
+    can_walk(ways, range, Spot { place, minute: now }, spot)
+  }) {
+    return true
+  }
+
+  visits.any(visit => visit.meetings.any(meeting => {
+    meeting.start < now
+      and meeting.attendees.has(person.name)
+      and is_away(ways, range, Spot { place: meeting.room, minute: meeting.end }, desk, now)
+      and can_walk(ways, range, Spot { place: meeting.room, minute: now }, spot)
+  }))
+}
+
+// Of the duties and appointments that have begun, where and when the last to finish does so. There
+// may be a tie. Everyone starts the day at their desk.
+fn last_engagements(person: Person, duties: [Leg], now: Minute) -> List<Spot> {
+  desk = person.employee.desk
+  var ends: List<Spot> = [Spot { place: desk, minute: 0 }]
+  for leg in duties {
+    if leg.start < now { ends.push(end_of(leg)) }
+  }
+
+  for it in person.calendar.appointments {
+    if it.start < now {
+      ends.push(Spot { place: it.place else desk, minute: it.end })
+    }
+  }
+
+  last = ends.map(end => end.minute).max()
+  ends.filter(end => end.minute == last)
+}
+
+// Whether they haven't had time to get back to their desk from `last`.
+fn is_away(ways: Distances, range: Region, last: Spot, desk: PlaceId, now: Minute) -> Bool {
+  not can_walk(ways, range, last, Spot { place: desk, minute: now })
+}
