@@ -1,7 +1,7 @@
 // Checks that each escort can do what a plan asks of them (rule 4). It works from the finished
 // itineraries, and not from the planner's agendas.
 import ./clock { Minute }
-import ./distances { Distances, Region }
+import ./distances { Distances, Region, Spot }
 import ./employee { Appointment, Person }
 import ./itinerary { Leg }
 import ./map_check
@@ -73,7 +73,7 @@ pub spec fn arrives(ways: Distances, range: Region, from: [Spot], to: Spot) -> B
   every spot in from {
     if spot.minute <= to.minute
         and not any other in from { spot.minute < other.minute <= to.minute } {
-      can_walk(ways, range, spot, to)
+      ways.can_walk(range, spot, to)
     }
   }
 }
@@ -83,7 +83,7 @@ spec fn goes_on(ways: Distances, range: Region, from: Spot, to: [Spot]) -> Bool 
   every spot in to {
     if from.minute <= spot.minute
         and not any other in to { from.minute <= other.minute < spot.minute } {
-      can_walk(ways, range, from, spot)
+      ways.can_walk(range, from, spot)
     }
   }
 }
@@ -168,7 +168,7 @@ fn can_arrive(ways: Distances, range: Region, from: Spots, to: Spot) -> Bool {
     if last < spot.minute <= to.minute { last = spot.minute }
   }
 
-  from.distinct.all(spot => spot.minute != last or can_walk(ways, range, spot, to))
+  from.distinct.all(spot => spot.minute != last or ways.can_walk(range, spot, to))
 }
 
 fn can_go_on(ways: Distances, range: Region, from: Spot, to: Spots) -> Bool {
@@ -183,11 +183,8 @@ fn can_go_on(ways: Distances, range: Region, from: Spot, to: Spots) -> Bool {
     if from.minute <= spot.minute < first { first = spot.minute }
   }
 
-  to.distinct.all(spot => spot.minute != first or can_walk(ways, range, from, spot))
+  to.distinct.all(spot => spot.minute != first or ways.can_walk(range, from, spot))
 }
-
-// Where someone is at one minute.
-pub data Spot { place: PlaceId, minute: Minute }
 
 pub fn start_of(leg: Leg, now: Minute) -> Spot {
   Spot { place: leg.from, minute: max(leg.start, now) }
@@ -197,10 +194,6 @@ pub fn end_of(leg: Leg) -> Spot { Spot { place: leg.to, minute: leg.end } }
 
 fn spot_in(appointment: Appointment, person: Person, minute: Minute) -> Spot {
   Spot { place: appointment.place else person.employee.desk, minute }
-}
-
-pub fn can_walk(ways: Distances, range: Region, from: Spot, to: Spot) -> Bool {
-  from.minute <= to.minute and ways.minutes(range, from.place, to.place) <= to.minute - from.minute
 }
 
 fn may_be_asked(person: Person, visit: Visit) -> Bool {

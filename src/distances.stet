@@ -1,6 +1,7 @@
 // Walking times for the checks of a plan. The planner has its own (walking.stet), which are cached.
 // These change nothing as they're read, so claims can name them. They're only tested.
 import graph
+import ./clock { Minute }
 import ./employee { Employee }
 import ./site { Area, PlaceId, Site }
 
@@ -12,6 +13,9 @@ pub type Distances {
   // The times to some places through every area, which guide a search (A*). Other rows are empty.
   shortest: List<List<u32>>,
 }
+
+// Where someone is at one minute.
+pub data Spot { place: PlaceId, minute: Minute }
 
 // The places that someone may be in.
 pub type Region { has_place: List<Bool> }
@@ -41,8 +45,17 @@ pub fn Distances.range_of(self, employee: Employee) -> Region {
   Region { has_place: @network.graph.reached_along([@site.lobby], (_, to) => open.has_place[to]) }
 }
 
+// Where one escort may lead this many visitors.
+pub fn Distances.room_for(self, visitors: Size) -> Region {
+  @region(area => visitors <= (area.limit else visitors))
+}
+
+pub fn Distances.can_walk(self, region: Region, from: Spot, to: Spot) -> Bool {
+  from.minute <= to.minute and @minutes(region, from.place, to.place) <= to.minute - from.minute
+}
+
 // The minutes through `region`, or by the shortest way if there's none through it.
-pub fn Distances.minutes(self, region: Region, from: PlaceId, to: PlaceId) -> Int {
+fn Distances.minutes(self, region: Region, from: PlaceId, to: PlaceId) -> Int {
   if from == to { return 0 }
   if region.has(from)
       and region.has(to)

@@ -1,9 +1,9 @@
 // Checks that each escort has had enough notice of their next duty, since nobody can set out before
 // they've been asked (rule 4). Their later duties follow on from it, which availability.stet
 // checks.
-import ./availability { Spot, can_walk, duties_of, end_of, legs_of, start_of }
+import ./availability { duties_of, end_of, legs_of, start_of }
 import ./clock { Minute }
-import ./distances { Distances, Region }
+import ./distances { Distances, Region, Spot }
 import ./employee { Person }
 import ./itinerary { Leg }
 import ./site { PlaceId }
@@ -117,14 +117,14 @@ pub fn can_be_called(
   now: Minute,
 ) -> Bool {
   range = ways.range_of(person.employee)
-  if told.any(leg => leg.is_to_come(now) and can_walk(ways, range, start_of(leg, now), spot)) {
+  if told.any(leg => leg.is_to_come(now) and ways.can_walk(range, start_of(leg, now), spot)) {
     return true
   }
 
   desk = person.employee.desk
   if last_engagements(person, duties, now).any(last => {
     place = if is_away(ways, range, last, desk, now) { last.place } else { desk }
-    can_walk(ways, range, Spot { place, minute: now }, spot)
+    ways.can_walk(range, Spot { place, minute: now }, spot)
   }) {
     return true
   }
@@ -133,7 +133,7 @@ pub fn can_be_called(
     meeting.start < now
       and meeting.attendees.has(person.name)
       and is_away(ways, range, Spot { place: meeting.room, minute: meeting.end }, desk, now)
-      and can_walk(ways, range, Spot { place: meeting.room, minute: now }, spot)
+      and ways.can_walk(range, Spot { place: meeting.room, minute: now }, spot)
   }))
 }
 
@@ -158,5 +158,5 @@ fn last_engagements(person: Person, duties: [Leg], now: Minute) -> List<Spot> {
 
 // Whether they haven't had time to get back to their desk from `last`.
 fn is_away(ways: Distances, range: Region, last: Spot, desk: PlaceId, now: Minute) -> Bool {
-  not can_walk(ways, range, last, Spot { place: desk, minute: now })
+  not ways.can_walk(range, last, Spot { place: desk, minute: now })
 }

@@ -5,9 +5,13 @@ import ./walking { Areas, Walker }
 
 // The visit's own parties, if they're already the ones that it needs.
 pub fn needed(edit walker: Walker, visit: Visit) -> List<Party> {
+  claim result.flat_map(party => party.guests) == visit.parties.flat_map(party => party.guests)
+
   groups = split(visit.guests(), largest_party(edit walker, visit))
   if groups == visit.parties.map(party => party.guests) { return visit.parties }
-  groups.map(guests => Party { guests })
+  made = groups.map(guests => Party { guests })
+  proof flat_map_same(made, party => party.guests, groups, group => group)
+  made
 }
 
 // The areas where one escort may lead this many visitors.

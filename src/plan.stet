@@ -1,14 +1,15 @@
 // Plans a day, and checks the plan before anyone can save or show it.
-import ./availability { Spot }
+import ./attendance
+import ./availability
 import ./clock { Minute }
-import ./distances { Distances, Region }
+import ./distances { Distances, Region, Spot }
 import ./employee { Person }
 import ./itinerary { Handover, is_reported }
 import ./map_check
 import ./notice
 import ./planner
 import ./site { Site }
-import ./visit { Party, Visit }
+import ./visit { Party, Visit, same_bookings }
 import ./walking { Walker }
 import ./workload
 
@@ -16,11 +17,17 @@ import ./workload
 // that this one replaces.
 pub data Plan { known: Site, people: [Person], earlier: [Visit], visits: [Visit], now: Minute }
 
-pub type Fault = overloads_an_escort | strays_from_the_map | escort_unavailable | notice_too_short
+pub type Fault =
+  | overloads_an_escort
+  | strays_from_the_map
+  | escort_unavailable
+  | notice_too_short
+  | visit_cut_short
 
 // Returns the visits with new itineraries from `now` on.
 pub fn repaired(known: Site, people: [Person], earlier: [Visit], now: Minute) -> List<Visit> {
   claim is_sound(Plan { known, people, earlier, visits: result, now })
+  claim same_bookings(result, earlier)
 
   visits = planner.propose(Walker(known), people, copy earlier, now)
   if Plan { known, people, earlier, visits, now }.fault() is some(fault) {
@@ -39,6 +46,7 @@ pub spec fn is_sound(plan: Plan) -> Bool {
     and availability.only_willing_escorts(people, visits, now)
     and availability.everyone_is_able(plan.distances(), people, visits, now)
     and notice.everyone_has_notice(plan.distances(), people, earlier, visits, now)
+    and attendance.every_visit_is_whole(plan.distances(), earlier, visits, now)
 }
 
 pub fn Plan.fault(self) -> Fault? {
@@ -52,6 +60,7 @@ pub fn Plan.fault(self) -> Fault? {
   ways = @distances()
   if not availability.is_respected(ways, @people, @visits, @now) { return :escort_unavailable }
   if not notice.is_given(ways, @people, @earlier, @visits, @now) { return :notice_too_short }
+  if not attendance.is_kept(ways, @earlier, @visits, @now) { return :visit_cut_short }
   none
 }
 

@@ -9,7 +9,7 @@ import ./itinerary { Itinerary, Leg }
 import ./parties
 import ./passage { Passage, Purpose }
 import ./transfer { Transfer }
-import ./visit { Meeting, Visit }
+import ./visit { Meeting, Visit, same_bookings }
 import ./walking { Walker }
 
 type AgendaId = Size  // A position in `Planner.agendas`.
@@ -51,6 +51,8 @@ pub fn propose(
   now: Minute,
   max_effort: Int = usual_max_effort,
 ) -> List<Visit> {
+  claim same_bookings(result, old visits)
+
   for edit visit in visits {
     if now <= visit.arrives { visit.parties = parties.needed(edit walker, visit) }
   }
@@ -102,6 +104,8 @@ fn Planner.next_duties(self) -> Map<Text, Leg> {
 }
 
 fn Planner.add_tasks(edit self) {
+  claim same_bookings(@visits, old @visits)
+
   for visit in 0..@visits.size {
     for party in 0..@visits[visit].parties.size {
       planned = @visits[visit].parties[party]
@@ -301,6 +305,8 @@ fn Planner.assign(edit self, id: TaskId, escort: AgendaId, stint: Span) {
 }
 
 fn Planner.finish(take self) -> List<Visit> {
+  claim same_bookings(result, old @visits)
+
   for task in @tasks {
     for leg in task.legs { @visits[task.visit].parties[task.party].itinerary.add(leg) }
   }

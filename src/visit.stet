@@ -38,6 +38,19 @@ pub fn Visit.guests(self) -> List<Text> { @parties.flat_map(party => party.guest
 // The visit as its host asked for it, without what the planner decides.
 pub fn Visit.booked(self) -> Visit { Visit { ..self, parties: [Party { guests: @guests() }] } }
 
+// Whether these are the same visits, each with the same meetings and all of its guests.
+pub spec fn same_bookings(visits: [Visit], others: [Visit]) -> Bool {
+  visits.size == others.size and every i in 0..visits.size { is_same_booking(visits[i], others[i]) }
+}
+
+spec fn is_same_booking(a: Visit, b: Visit) -> Bool {
+  a.date == b.date
+    and a.host == b.host
+    and a.arrives == b.arrives
+    and a.meetings == b.meetings
+    and a.parties.flat_map(party => party.guests) == b.parties.flat_map(party => party.guests)
+}
+
 // Each party that has arrived by `now`, with what it has done.
 pub fn Visit.history(self, now: Minute) -> List<Party> {
   @parties
