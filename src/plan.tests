@@ -1,9 +1,10 @@
 // Plays random days, and judges each plan by a slow model that's written from the rules in
 // NOTES.md. It goes minute by minute, and calls none of the program's checks or searches.
 import random { Rng }
-import ./itinerary { Leg }
+import ./itinerary { Itinerary, Leg }
 import ./overrun
 import ./plain_walks { all_pairs, unreachable }
+import ./site { Area }
 import ./random_days {
   place_count, random_people, random_person, random_site, random_span, random_visit,
 }
@@ -23,9 +24,41 @@ test "every plan keeps the rules, whatever happens during the day" (seed: u64) {
   }
 }
 
+// The checks are proved to match their own statement of the rules. This tests that statement.
+test "the checks refuse a change of escort exactly if the model does" (seed: u64) {
+  var rng = random.new(seed)
+  (known, people) = (random_site(edit rng), random_people(edit rng))
+  planned = repaired(known, people, List.filled_by(3, _ => random_visit(edit rng, 0)), 0)
+  for _ in 0..10 {
+    var day = Day { known, people, visits: planned, now: rng.below(60) }
+    day.reassign(edit rng)
+
+    // The model knows nothing of notice, so everyone is taken to have known of this plan.
+    fault = Plan { known, people, earlier: day.visits, visits: day.visits, now: day.now }.fault()
+    expect (fault is none) == people.all(person => day.can_do_all(person))
+  }
+}
+
+// Gives a few legs in a row to anyone at all.
+fn Day.reassign(edit self, edit rng: Rng) {
+  name = @people[rng.below(@people.size)].name
+  edit visit = @visits[rng.below(@visits.size)]
+  edit party = visit.parties[rng.below(visit.parties.size)]
+  first = rng.below(party.itinerary.legs.size + 1)
+  last = first + rng.below(3)
+
+  var changed = Itinerary()
+  for at, leg in party.itinerary.legs {
+    is_given = first <= at <= last and leg.start >= @now and leg.limit is not none
+    changed.add(if is_given { Leg { ..leg, escort: name } } else { leg })
+  }
+
+  party.itinerary = changed
+}
+
 fn Day.disturb(edit self, edit rng: Rng) {
   (person, visit) = (rng.below(@people.size), rng.below(@visits.size))
-  match rng.below(10) {
+  match rng.below(14) {
     0 | 1 => @visits.push(random_visit(edit rng, @now))
     2 | 3 => @people[person].calendar.withdrawals.push(random_span(edit rng))
     4 => @people[person] = random_person(edit rng, @people[person].name)
@@ -35,6 +68,10 @@ fn Day.disturb(edit self, edit rng: Rng) {
       _ = @people.remove(person)
     }
     6 => if @now > @visits[visit].arrives { @visits[visit].cut_short(@now) }
+    7 => @people[person].calendar = random_person(edit rng, "").calendar
+    8 => @known.walkways[rng.below(@known.walkways.size)].minutes = 1 + rng.below(4)
+    9 => @known.areas[1 + rng.below(3)].limit = 1 + rng.below(5)
+    10 => if @now <= @visits[visit].arrives and @visits.size > 1 { _ = @visits.remove(visit) }
     else => @run_long(edit rng, visit)
   }
 }
@@ -57,20 +94,50 @@ fn Day.judge(self, before: [Visit]) {
   for at, visit in @visits {
     expect visit.guests() == before[at].guests()
     expect visit.history(@now) == before[at].history(@now)
-    for party in visit.parties { @judge_party(visit, party) }
+    for party in visit.parties {
+      @judge_route(visit, party, before[at])
+      @judge_cover(visit, party)
+    }
   }
 
   for person in @people { @judge_escort(person, before) }
 }
 
-fn Day.judge_party(self, visit: Visit, party: Party) {
+// The party is in each meeting as soon as it can be, and at no other time. It ends up in the lobby.
+fn Day.judge_route(self, visit: Visit, party: Party, before: Visit) {
   legs = party.itinerary.legs
-  if legs.is_empty() { return }  // It missed all of its meetings, and never left the lobby.
-  (first, last) = (legs[0], legs[legs.size - 1])
-  expect first.start == visit.arrives and first.from == @known.lobby and last.to == @known.lobby
+  var place = @known.lobby, free_from = visit.arrives
+  if @now > visit.arrives {
+    [leg] = legs.filter(it => it.start < @now <= it.end) else {
+      expect before.parties.has(party)  // Its visit is over.
+      return
+    }
 
+    (place, free_from) = (leg.to, if leg.activity == :walking { leg.end } else { @now })
+  } else {
+    expect (legs.first()?.from else place) == place
+  }
+
+  expect (legs.first()?.start else visit.arrives) == visit.arrives
+  expect (legs.last()?.to else place) == @known.lobby
+
+  minutes = @times_through(area => party.guests.size <= (area.limit else party.guests.size))
+  var due = List<(Int, Int)>()
+  for meeting in visit.meetings {
+    start = max(meeting.start, free_from + minutes.between(place, meeting.room))
+    for minute in start..meeting.end { due.push((minute, meeting.room)) }
+    if start < meeting.end { (place, free_from) = (meeting.room, meeting.end) }
+  }
+
+  attended =
+    legs.flat_map(leg => pieces(leg)).filter(it => it.activity == :meeting and it.start >= @now)
+  expect attended.map(piece => (Int(piece.start), Int(piece.from))) == due
+}
+
+fn Day.judge_cover(self, visit: Visit, party: Party) {
+  legs = party.itinerary.legs
   gaps = party.itinerary.gaps()
-  for minute in max(first.start, @now)..last.end {
+  for minute in max(visit.arrives, @now)..(legs.last()?.end else 0) {
     [leg] = legs.filter(it => it.start <= minute < it.end) else panic("one leg at a time")
     if not @is_open(leg) { continue }
     is_reported = gaps.any(gap => gap.start <= minute < gap.end)
@@ -80,23 +147,28 @@ fn Day.judge_party(self, visit: Visit, party: Party) {
       expect (leg.escort is none) == is_reported
     }
 
-    if leg.escort is some(name) {
-      expect @people.any(person => person.name == name and may_be_asked(person, visit))
-    }
-
-    if leg.activity == :meeting {
-      expect visit.meetings.any(it => it.room == leg.from and it.start <= minute < it.end)
-    }
+    if leg.escort is some(name) { expect @people.any(person => person.name == name) }
   }
 }
 
-fn Day.judge_escort(self, person: Person, before: [Visit]) {
+fn Day.can_do_all(self, person: Person) -> Bool {
   minutes = @walking_times(person)
   duties = duties_of(person.name, @visits)
   for at, (piece, visitors) in duties {
     if not @is_open(piece) { continue }
-    expect @can_take(person, minutes, duties[..at] + duties[at + 1..], piece, visitors)
+    if not @can_take(person, minutes, duties[..at] + duties[at + 1..], piece, visitors) {
+      return false
+    }
   }
+
+  closed_to_them = @visits.filter(visit => not may_be_asked(person, visit))
+  not duties_of(person.name, closed_to_them).any(((piece, _)) => @is_open(piece))
+}
+
+fn Day.judge_escort(self, person: Person, before: [Visit]) {
+  expect @can_do_all(person)
+  minutes = @walking_times(person)
+  duties = duties_of(person.name, @visits)
 
   // Someone who had nothing to do today is at their desk when they're called.
   is_attendee = @visits.any(visit => visit.meetings.any(it => it.attendees.has(person.name)))
@@ -202,11 +274,11 @@ fn Times.fits(self, piece: Leg, start: Int, end: Int, from: Size, to: Size) -> B
 }
 
 fn Day.walking_times(self, person: Person) -> Times {
-  may_enter = @known.places.map(place => {
-    area = @known.areas[place.area]
-    area.limit is none or person.employee.areas.has(area.name)
-  })
+  @times_through(area => area.limit is none or person.employee.areas.has(area.name))
+}
 
+fn Day.times_through(self, is_open: fn(Area) -> Bool) -> Times {
+  may_enter = @known.places.map(place => is_open(@known.areas[place.area]))
   Times {
     allowed: all_pairs(@known, may_enter),
     shortest: all_pairs(@known, List.filled(place_count, true)),

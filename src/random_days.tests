@@ -29,7 +29,8 @@ pub fn random_site(edit rng: Rng) -> Site {
     }
   }
 
-  Site { time_zone: "UTC", areas, places, walkways, lobby: 0 }
+  public = List.filled_by(place_count, id => id).filter(id => places[id].area == 0)
+  Site { time_zone: "UTC", areas, places, walkways, lobby: public[rng.below(public.size)] }
 }
 
 pub fn random_span(edit rng: Rng) -> Span {
@@ -71,7 +72,8 @@ pub fn random_visit(edit rng: Rng, now: Minute) -> Visit {
     meetings.push(Meeting { room: rng.below(place_count), start, end: minute, attendees })
   }
 
-  guests = List.filled_by(1 + rng.below(4), number => "guest {number}")
+  guests =
+    List.filled_by(1 + rng.below(if rng.below(4) == 0 { 9 } else { 4 }), number => "guest {number}")
   Visit {
     date: sample_date,
     host: staff[rng.below(staff.size)],
