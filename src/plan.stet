@@ -15,7 +15,7 @@ import ./workload
 
 // A day's visits from `now` on, and the facts that their plan is judged by. `earlier` is the plan
 // that this one replaces.
-pub data Plan { known: Site, people: [Person], earlier: [Visit], visits: [Visit], now: Minute }
+pub data Plan { known: read Site, people: [Person], earlier: [Visit], visits: [Visit], now: Minute }
 
 pub type Fault =
   | overloads_an_escort

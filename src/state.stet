@@ -6,7 +6,7 @@ import server/store
 import ./clock { Minute, Now }
 import ./employee { Calendar, Employee, Person }
 import ./overrun
-import ./plan
+import ./plan { Plan }
 import ./site { Site }
 import ./visit { Visit }
 
@@ -119,6 +119,12 @@ pub fn State.day(self, date: time.Date) -> List<(Text, Visit)> {
 }
 
 fn State.saved_day(self, date: time.Date) -> List<(Text, Visit)> {
+  claim every id: Text {
+    if @visits.row(id) is some(visit) and visit.date == date { result.has((id, visit)) }
+  }
+
+  claim every row in result { @visits.row(row.0) == row.1 and row.1.date == date }
+
   @visits.all_with_key(it => it.date, date).to_list()
 }
 
@@ -176,6 +182,13 @@ fn State.repaired(
 
 // Everyone who may be asked to escort one of these visits.
 fn State.people_for(self, date: time.Date, visits: [Visit]) -> List<Person> {
+  // The planner and the checks both get their facts from here.
+  claim every person in result {
+    @employees.row(person.name) == person.employee
+      and not person.employee.has_left
+      and person.calendar == (@calendars.row((date, person.name)) else Calendar {})
+  }
+
   var names = Set.of(@employees.all_with_key(it => it.is_volunteer, true).keys())
   for visit in visits { names.extend(visit.helpers()) }
   names.keys().filter_map(name => {
@@ -202,6 +215,53 @@ fn State.keeps_past(self, moment: Moment, was: Visit?, changed: Visit?) -> Bool 
   }
 
   (was?.history(settled) else []) == (changed?.history(settled) else [])
+}
+
+// The days whose plans depend on something that differs from `before`.
+fn State.days_affected(self, before: State, today: time.Date) -> Set<time.Date> {
+  var dates = Set<time.Date>()
+  _ = @visits.all_changes(before.visits, (_, was, now) => {
+    dates.extend([was?.date, now?.date].filter_map(date => date))
+    true
+  })
+
+  _ = @calendars.all_changes(before.calendars, ((date, _), _, _) => {
+    dates.add(date)
+    true
+  })
+
+  _ = @stale_days.all_changes(before.stale_days, (date, _, _) => {
+    dates.add(date)
+    true
+  })
+
+  // Someone new has no duties yet, so only a change to the others matters.
+  has_same_map = @sites.all_changes(before.sites, (_, _, _) => false)
+  has_same_staff = @employees.all_old_rows(before.employees, _ => false)
+  if has_same_map and has_same_staff { return dates }
+
+  [last] = @visits.all_by(it => it.date).reversed().limit(1).values() else return dates
+  for number in today.day_number()..=last.date.day_number() {
+    dates.add(time.Date.from_day_number(number))
+  }
+
+  dates
+}
+
+// Whether the plans that a change affects are sound. A later day may be left for the job to repair,
+// since `day` shows it as repaired until then.
+fn State.keeps_plans_sound(self, before: State, moment: Moment) -> Bool {
+  known = @site() else return @visits.size() == 0
+  today = Now.at(moment, known.time_zone)
+  @days_affected(before, today.date).all(date => {
+    now = today.first_open_minute(date) else return true
+    if date > today.date and @stale_days.has(date) { return true }
+
+    visits = @saved_day(date).map(((_, visit)) => visit)
+    if visits.is_empty() { return true }
+    earlier = before.saved_day(date).map(((_, visit)) => visit)
+    Plan { known, people: @people_for(date, visits), earlier, visits, now }.fault() is none
+  })
 }
 
 pub State is saved_state.Stored {
@@ -235,6 +295,7 @@ pub State is saved_state.Stored {
     keeps_history =
       visits.all_changes(before.visits, (_, was, now) => after.keeps_past(tx.now, was, now))
     tx.guard_rule("what has already happened isn't rewritten", keeps_history)
+    tx.guard_rule("each day's plan is sound", after.keeps_plans_sound(before, tx.now))
 
     tx.guard_rule(
       "the employees and volunteers are within their quotas",

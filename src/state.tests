@@ -1,6 +1,8 @@
 // Most of these break a rule in `State.rules` on purpose. The routes never do, so nothing else
 // would notice if a rule were weakened.
-import ./samples { oak, sample_date, sample_employee, sample_site, visit_to }
+import ./clock { Span }
+import ./employee { Appointment }
+import ./samples { elm, oak, sample_date, sample_employee, sample_site, visit_to }
 
 fn at_minute(minute: Int) -> Moment { sample_date.start_of_day() + 1m * minute }
 
@@ -17,12 +19,18 @@ fn office() -> State {
   state
 }
 
-fn is_allowed(user_id: Str, minute: Int, make_edit: fn(edit State)) -> Bool {
+// The name of the first rule that an edit breaks.
+fn broken_rule(user_id: Str, minute: Int, make_edit: fn(edit State)) -> Text? {
   before = office()
-  var after = copy before, tx = saved_state.fake_tx(user_id, at_minute(minute))
+  role = if user_id == "admin" { admin_role } else { 0 }
+  var after = copy before, tx = saved_state.fake_tx(user_id, at_minute(minute), role)
   make_edit(edit after)
   saved_state.run_rules(before, after, edit tx)
-  tx.broken_rule is none
+  tx.broken_rule.map(rule => "{rule.text()}")
+}
+
+fn is_allowed(user_id: Str, minute: Int, make_edit: fn(edit State)) -> Bool {
+  broken_rule(user_id, minute, make_edit) is none
 }
 
 test "only an admin changes the map or an employee" {
@@ -51,15 +59,78 @@ fn rewind(edit state: State, minute: Minute, meeting_end: Minute = 20) {
   })
 }
 
-test "the past is only corrected from the end of a meeting that has just run long" {
-  expect is_allowed("ann", 15, state => rewind(edit state, 15))
-  expect not is_allowed("ann", 15, state => rewind(edit state, 14))
-  expect not is_allowed("ann", 1, state => state.visits.remove("v"))
-  expect not is_allowed("ann", 1_440, state => rewind(edit state, 21))
+fn keeps_history(minute: Int, make_edit: fn(edit State)) -> Bool {
+  broken_rule("ann", minute, make_edit) != "what has already happened isn't rewritten"
+}
 
-  expect is_allowed("ann", 50, state => rewind(edit state, 20, meeting_end: 60))
-  expect not is_allowed("ann", 50, state => rewind(edit state, 19, meeting_end: 60))
-  expect not is_allowed("ann", 51, state => rewind(edit state, 20, meeting_end: 60))
+test "the past is only corrected from the end of a meeting that has just run long" {
+  expect keeps_history(15, state => rewind(edit state, 15))
+  expect not keeps_history(15, state => rewind(edit state, 14))
+  expect not keeps_history(1, state => state.visits.remove("v"))
+  expect not keeps_history(1_440, state => rewind(edit state, 21))
+
+  expect keeps_history(50, state => rewind(edit state, 20, meeting_end: 60))
+  expect not keeps_history(50, state => rewind(edit state, 19, meeting_end: 60))
+  expect not keeps_history(51, state => rewind(edit state, 20, meeting_end: 60))
+}
+
+// Each of these spoils the plan, in which Ann escorts all of visit "v".
+type Slip =
+  | withdrawal
+  | appointment
+  | lost_area
+  | departure
+  | longer_walk
+  | second_visit
+  | longer_meeting
+
+fn Slip.make(self, edit state: State) {
+  match self {
+    :withdrawal => state.calendars.put((sample_date, "ann"), Calendar {
+      withdrawals: [Span { start: 15, end: 16 }],
+    })
+    :appointment => state.calendars.put((sample_date, "ann"), Calendar {
+      appointments: [Appointment { start: 27, end: 30, place: elm }],
+    })
+    :lost_area => _ = state.employees.update("ann", ann => ann.areas.clear())
+    :departure => _ = state.employees.update("ann", ann => ann.has_left = true)
+    :longer_walk => _ = state.sites.update(site_key, known => known.walkways[0].minutes += 1)
+    :second_visit => state.visits.put("w", visit_to([(elm, 10, 20)]))
+    :longer_meeting => _ = state.visits.update("v", visit => visit.meetings[0].end += 1)
+  }
+}
+
+const sound_plans = "each day's plan is sound"
+
+test "a change that spoils a plan is only saved with a repair" {
+  (slip, minute) = (each(Slip.all), each(0, -1, -500 * 1_440))
+  expect broken_rule("admin", minute, state => slip.make(edit state)) == sound_plans
+  expect is_allowed("admin", minute, state => {
+    slip.make(edit state)
+    state.repair(sample_date, state.now(at_minute(minute)))
+  })
+}
+
+test "only a later day can be left for the job to repair" {
+  minute = each(0, -1)
+  expect is_allowed("admin", minute, state => {
+    Slip.lost_area.make(edit state)
+    state.stale_days.put(sample_date, at_minute(minute))
+  }) == (minute < 0)
+}
+
+test "the job can't take a day off its list without repairing it" {
+  var before = office(), tx = saved_state.fake_tx("", at_minute(-1))
+  before.put_employee("ann", Employee { ..sample_employee([]), member_id: "ann" }, at_minute(-1))
+  var after = copy before
+  after.stale_days.remove(sample_date)
+  saved_state.run_rules(before, after, edit tx)
+  expect tx.broken_rule is not none
+}
+
+test "an itinerary can't be left to end inside the building" {
+  expect broken_rule("ann", 15, state => rewind(edit state, 15)) == sound_plans
+  expect broken_rule("ann", 50, state => rewind(edit state, 20, meeting_end: 60)) == sound_plans
 }
 
 test "a day that's waiting for its repair is shown as it will be" {
