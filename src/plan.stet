@@ -17,21 +17,30 @@ import ./workload
 // that this one replaces.
 pub data Plan { known: read Site, people: [Person], earlier: [Visit], visits: [Visit], now: Minute }
 
-pub type Fault =
-  | overloads_an_escort
-  | strays_from_the_map
-  | escort_unavailable
-  | notice_too_short
-  | visit_cut_short
+pub table Fault       | rule: Literal {
+  overloads_an_escort | "no escort is in two places, or leads too many"
+  strays_from_the_map | "each leg follows the map"
+  escort_unavailable  | "each escort is able to do their duties"
+  notice_too_short    | "each escort has enough notice"
+  visit_cut_short     | "each visit is whole"
+}
 
-// Returns the visits with new itineraries from `now` on.
+// Returns the visits with new itineraries from `now` on. They aren't checked, so only use this for
+// a plan that's to be saved, which `State.rules` checks.
+pub fn proposed(known: Site, people: [Person], earlier: [Visit], now: Minute) -> List<Visit> {
+  claim same_bookings(result, earlier)
+
+  planner.propose(Walker(known), people, copy earlier, now)
+}
+
+// The same plan, checked.
 pub fn repaired(known: Site, people: [Person], earlier: [Visit], now: Minute) -> List<Visit> {
   claim is_sound(Plan { known, people, earlier, visits: result, now })
   claim same_bookings(result, earlier)
 
-  visits = planner.propose(Walker(known), people, copy earlier, now)
+  visits = proposed(known, people, earlier, now)
   if Plan { known, people, earlier, visits, now }.fault() is some(fault) {
-    panic("the planner made a bad plan: {fault}")
+    panic("the planner made a bad plan: {fault.name}")
   }
 
   visits

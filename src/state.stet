@@ -6,7 +6,7 @@ import server/store
 import ./clock { Minute, Now }
 import ./employee { Calendar, Employee, Person }
 import ./overrun
-import ./plan { Plan }
+import ./plan { Fault, Plan }
 import ./site { Site }
 import ./visit { Visit }
 
@@ -115,7 +115,7 @@ pub fn State.visit(self, id: Str) -> Visit? { @visits.get(id) }
 // as it will leave them.
 pub fn State.day(self, date: time.Date) -> List<(Text, Visit)> {
   rows = @saved_day(date)
-  if @stale_days.has(date) { @repaired(date, rows, 0) } else { rows }
+  if @stale_days.has(date) { @replanned(date, rows, 0, plan.repaired) } else { rows }
 }
 
 fn State.saved_day(self, date: time.Date) -> List<(Text, Visit)> {
@@ -147,7 +147,7 @@ pub fn State.repair(edit self, date: time.Date, now: Now) {
   @stale_days.remove(date)
   from = now.first_open_minute(date) else return
   rows = @saved_day(date)
-  for at, (id, visit) in @repaired(date, rows, from) {
+  for at, (id, visit) in @replanned(date, rows, from, plan.proposed) {
     if visit != rows[at].1 { @visits.put(id, visit) }
   }
 }
@@ -163,20 +163,17 @@ fn State.repair_every_day(edit self, moment: Moment) {
   }
 }
 
-fn State.repaired(
+fn State.replanned(
   self,
   date: time.Date,
   rows: [(Text, Visit)],
   from: Minute,
+  make_plan: fn(Site, [Person], [Visit], Minute) -> List<Visit>,
 ) -> List<(Text, Visit)> {
   if rows.is_empty() { return [] }
   visits = rows.map(((_, visit)) => visit)
-  planned = plan.repaired(
-    @site() else panic("a visit needs a map"),
-    @people_for(date, visits),
-    visits,
-    from,
-  )
+  known = @site() else panic("a visit needs a map")
+  planned = make_plan(known, @people_for(date, visits), visits, from)
   List.filled_by(rows.size, at => (rows[at].0, planned[at]))
 }
 
@@ -248,20 +245,27 @@ fn State.days_affected(self, before: State, today: time.Date) -> Set<time.Date> 
   dates
 }
 
-// Whether the plans that a change affects are sound. A later day may be left for the job to repair,
-// since `day` shows it as repaired until then.
-fn State.keeps_plans_sound(self, before: State, moment: Moment) -> Bool {
-  known = @site() else return @visits.size() == 0
+// What's wrong with the plans that a change affects, if anything.
+fn State.fault_in_plans(self, before: State, moment: Moment) -> Fault? {
+  known = @site() else return if @visits.size() == 0 { none } else { :strays_from_the_map }
   today = Now.at(moment, known.time_zone)
-  @days_affected(before, today.date).all(date => {
-    now = today.first_open_minute(date) else return true
-    if date > today.date and @stale_days.has(date) { return true }
+  for date in @days_affected(before, today.date) {
+    now = today.first_open_minute(date) else continue
 
-    visits = @saved_day(date).map(((_, visit)) => visit)
-    if visits.is_empty() { return true }
-    earlier = before.saved_day(date).map(((_, visit)) => visit)
-    Plan { known, people: @people_for(date, visits), earlier, visits, now }.fault() is none
-  })
+    // A later day may be left for the job, since `day` shows it as repaired until then.
+    if date > today.date and @stale_days.has(date) { continue }
+
+    visits = @saved_visits(date)
+    if visits.is_empty() { continue }
+    (people, earlier) = (@people_for(date, visits), before.saved_visits(date))
+    if Plan { known, people, earlier, visits, now }.fault() is some(fault) { return fault }
+  }
+
+  none
+}
+
+fn State.saved_visits(self, date: time.Date) -> List<Visit> {
+  @saved_day(date).map(((_, visit)) => visit)
 }
 
 pub State is saved_state.Stored {
@@ -295,7 +299,8 @@ pub State is saved_state.Stored {
     keeps_history =
       visits.all_changes(before.visits, (_, was, now) => after.keeps_past(tx.now, was, now))
     tx.guard_rule("what has already happened isn't rewritten", keeps_history)
-    tx.guard_rule("each day's plan is sound", after.keeps_plans_sound(before, tx.now))
+
+    if after.fault_in_plans(before, tx.now) is some(fault) { tx.guard_rule(fault.rule, false) }
 
     tx.guard_rule(
       "the employees and volunteers are within their quotas",

@@ -75,14 +75,16 @@ test "the past is only corrected from the end of a meeting that has just run lon
 }
 
 // Each of these spoils the plan, in which Ann escorts all of visit "v".
-type Slip =
-  | withdrawal
-  | appointment
-  | lost_area
-  | departure
-  | longer_walk
-  | second_visit
-  | longer_meeting
+table Slip       | fault: Fault {
+  withdrawal     | :escort_unavailable
+  appointment    | :escort_unavailable
+  lost_area      | :escort_unavailable
+  departure      | :escort_unavailable
+  longer_walk    | :strays_from_the_map
+  second_visit   | :visit_cut_short
+  double_booking | :overloads_an_escort
+  longer_meeting | :visit_cut_short
+}
 
 fn Slip.make(self, edit state: State) {
   match self {
@@ -96,15 +98,23 @@ fn Slip.make(self, edit state: State) {
     :departure => _ = state.employees.update("ann", ann => ann.has_left = true)
     :longer_walk => _ = state.sites.update(site_key, known => known.walkways[0].minutes += 1)
     :second_visit => state.visits.put("w", visit_to([(elm, 10, 20)]))
+    :double_booking => {
+      // It's planned with the same volunteers, as if the day were empty.
+      others = plan.repaired(
+        sample_site(),
+        state.people_for(sample_date, []),
+        [visit_to([(elm, 10, 20)])],
+        0,
+      )
+      state.visits.put("w", others[0])
+    }
     :longer_meeting => _ = state.visits.update("v", visit => visit.meetings[0].end += 1)
   }
 }
 
-const sound_plans = "each day's plan is sound"
-
 test "a change that spoils a plan is only saved with a repair" {
   (slip, minute) = (each(Slip.all), each(0, -1, -500 * 1_440))
-  expect broken_rule("admin", minute, state => slip.make(edit state)) == sound_plans
+  expect broken_rule("admin", minute, state => slip.make(edit state)) == slip.fault.rule
   expect is_allowed("admin", minute, state => {
     slip.make(edit state)
     state.repair(sample_date, state.now(at_minute(minute)))
@@ -129,8 +139,9 @@ test "the job can't take a day off its list without repairing it" {
 }
 
 test "an itinerary can't be left to end inside the building" {
-  expect broken_rule("ann", 15, state => rewind(edit state, 15)) == sound_plans
-  expect broken_rule("ann", 50, state => rewind(edit state, 20, meeting_end: 60)) == sound_plans
+  expect broken_rule("ann", 15, state => rewind(edit state, 15)) == Fault.visit_cut_short.rule
+  expect broken_rule("ann", 50, state => rewind(edit state, 20, meeting_end: 60))
+    == Fault.visit_cut_short.rule
 }
 
 test "a day that's waiting for its repair is shown as it will be" {
