@@ -7,7 +7,7 @@ import ./state { admin_role, State }
 import ./visit { Party, Visit }
 
 // Who is asking. An admin isn't an employee, so has no name, but may do all that reception may.
-pub check Viewer { name: Text?, is_reception: Bool }
+pub check Viewer { name: Text?, pub readonly is_reception: Bool }
 
 pub fn viewer_for(state: State, caller: http.SignedIn<Text>) -> Viewer {
   if caller.role >= admin_role { return Viewer { name: none, is_reception: true } }

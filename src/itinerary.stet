@@ -139,7 +139,7 @@ pub spec fn is_reported(gaps: [Span], minute: Int) -> Bool {
   gaps.any(gap => gap.start <= minute < gap.end)
 }
 
-spec fn is_alone(legs: [Leg], minute: Int) -> Bool {
+pub spec fn is_alone(legs: [Leg], minute: Int) -> Bool {
   legs.any(leg => leg.start <= minute < leg.end and leg.limit is not none and leg.escort is none)
 }
 
@@ -150,6 +150,7 @@ pub fn Itinerary.handovers(self) -> List<Handover> {
   // Rule 2: at a handover, one escort has just brought the party to the place, and the other takes
   // it on from there.
   claim every handover in result { is_in_person(handover, @legs) }
+  claim every handover in result { handover.from != handover.to }
 
   // Nobody takes a party on or gives it up without a handover.
   claim every i in 0..@legs.size { is_announced(result, @legs, i) }

@@ -161,6 +161,32 @@ test "reception gets the day's handovers and gaps, in order of time" with scenar
   })
 }
 
+test "reception's list has every party of every visit, each line with its own guests"
+    with scenarios {
+  with_server(() => {
+    office = set_up_office()
+    later = book(office.ann, sample_booking.replace("10:00", "10:30").replace("elm", "bench"))
+    sooner = book(office.vic, """
+      \{"date": "2027-03-01", "arrives": "09:00", "guests": ["Ida", "Jo", "Kit"],
+       "meetings": [\{"room": "bench", "start": "09:30", "end": "09:40"}]}
+      """)
+    list = office.rex.get("/days/2027-03-01/handovers")
+    lines = List.filled_by(list.int_at("uncovered.size"), at => {
+      visit = "/visits/{list.text_at("uncovered.{at}.visit")}"
+      (visit, list.text_at("uncovered.{at}.start"), list.json_at("uncovered.{at}.guests"))
+    })
+
+    expect lines == [
+      (sooner, "09:28", `["Ida","Jo"]`),
+      (sooner, "09:28", `["Kit"]`),
+      (later, "11:28", `["Gil","Hana"]`),
+    ]
+
+    expect "/visits/{list.text_at("handovers.1.visit")}" == sooner
+    expect list.json_at("handovers.1.guests") == `["Kit"]`
+  })
+}
+
 test "a host lists their own visits, and an escort sees just their own duties" with scenarios {
   with_server(() => {
     office = set_up_office()

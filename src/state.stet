@@ -114,6 +114,10 @@ pub fn State.visit(self, id: Str) -> Visit? { @visits.get(id) }
 // A day's visits and their ids, in order of booking. If the job hasn't got to this day yet, they're
 // as it will leave them.
 pub fn State.day(self, date: time.Date) -> List<(Text, Visit)> {
+  claim every id: Text {
+    if @visits.row(id)?.date == date { result.any(row => row.0 == id) }
+  }
+
   rows = @saved_day(date)
   if @stale_days.has(date) { @replanned(date, rows, 0, plan.repaired) } else { rows }
 }

@@ -2,7 +2,8 @@
 import json { Json }
 import time
 import ./clock { show }
-import ./itinerary { Activity, Leg }
+import ./itinerary { Activity, Handover, Leg }
+import ./reception { ListedGap, ListedHandover }
 import ./site { Site }
 import ./visit { Meeting, Party, Visit }
 
@@ -47,7 +48,9 @@ pub fn VisitView.of(known: Site, id: Str, visit: Visit) -> VisitView {
       guests: party.guests,
       legs: party.itinerary.legs.map(leg => LegView.of(known, leg)),
     }),
-    uncovered: gaps_of(known, id, visit),
+    uncovered: visit.parties
+      .flat_map(party => reception.gaps_of(id, party))
+      .map(gap => GapView.of(known, gap)),
   }
 }
 
@@ -73,10 +76,67 @@ pub fn LegView.of(known: Site, leg: Leg) -> LegView {
   }
 }
 
-pub fn gaps_of(known: Site, id: Str, visit: Visit) -> List<GapView> {
-  visit.parties.flat_map(Party { guests, itinerary } => itinerary.gaps().map(gap => {
-    first = itinerary.legs[itinerary.legs.partition_point(leg => leg.start < gap.start)]
-    place = known.places[first.from].name
-    GapView { start: show(gap.start), end: show(gap.end), place, visit: id, guests }
-  }))
+fn GapView.of(known: Site, gap: ListedGap) -> GapView {
+  GapView {
+    start: show(gap.span.start),
+    end: show(gap.span.end),
+    place: known.places[gap.place].name,
+    visit: gap.visit,
+    guests: gap.guests,
+  }
+}
+
+pub data HandoverView {
+  time: Text,
+  place: Text,
+  from: Text?,
+  to: Text?,
+  visit: Text,
+  guests: List<Text>,
+}
+
+pub data HandoverList { handovers: List<HandoverView>, uncovered: List<GapView> }
+
+pub HandoverView is Json { writes_null = true }
+pub HandoverList is Json
+
+pub fn HandoverList.of(known: Site, day: [(Text, Visit)]) -> HandoverList {
+  // The reply has reception's two lists, line for line.
+  claim result.handovers.size == reception.handovers(day).size
+  claim every i, line in result.handovers {
+    shows_handover(known, line, reception.handovers(day)[i])
+  }
+
+  claim result.uncovered.size == reception.gaps(day).size
+  claim every i, line in result.uncovered { shows_gap(known, line, reception.gaps(day)[i]) }
+
+  HandoverList {
+    handovers: reception.handovers(day).map(listed => HandoverView.of(known, listed)),
+    uncovered: reception.gaps(day).map(gap => GapView.of(known, gap)),
+  }
+}
+
+fn HandoverView.of(known: Site, listed: ListedHandover) -> HandoverView {
+  Handover { minute, place, from, to } = listed.handover
+  HandoverView {
+    time: show(minute),
+    place: known.places[place].name,
+    from,
+    to,
+    visit: listed.visit,
+    guests: listed.guests,
+  }
+}
+
+spec fn shows_handover(known: Site, line: HandoverView, listed: ListedHandover) -> Bool {
+  (line.visit, line.guests) == (listed.visit, listed.guests)
+    and (line.from, line.to) == (listed.handover.from, listed.handover.to)
+    and line.time == show(listed.handover.minute)
+    and known.places.get(listed.handover.place)?.name == line.place
+}
+
+spec fn shows_gap(known: Site, line: GapView, gap: ListedGap) -> Bool {
+  (line.visit, line.guests) == (gap.visit, gap.guests)
+    and (line.start, line.end) == (show(gap.span.start), show(gap.span.end))
+    and known.places.get(gap.place)?.name == line.place
 }

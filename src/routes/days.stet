@@ -4,11 +4,11 @@ import json { Json }
 import time
 import server/http { Request, SignedIn }
 import server/verbs { Verbs }
-import /src/access
+import /src/access { Viewer }
 import /src/clock { show }
 import /src/names { Name }
-import /src/state { database }
-import /src/views { GapView, LegView }
+import /src/state { database, State }
+import /src/views { HandoverList, LegView }
 
 pub fn add_routes(edit router: http.Router<Text>) {
   router.read("GET /days/:date/handovers", list_handovers)
@@ -16,45 +16,19 @@ pub fn add_routes(edit router: http.Router<Text>) {
   router.read("GET /days/:date/employees/:name/duties", list_duties)
 }
 
-data HandoverView {
-  time: Text,
-  place: Text,
-  from: Text?,
-  to: Text?,
-  visit: Text,
-  guests: List<Text>,
+fn list_handovers(caller: SignedIn<Text>, request: Request, date: time.Date) -> HandoverList {
+  database.read(request, state => handover_list(state, access.viewer_for(state, caller), date))
 }
 
-HandoverView is Json { writes_null = true }
-data HandoverList is Json { handovers: List<HandoverView> = [], uncovered: List<GapView> = [] }
+fn handover_list(state: State, viewer: Viewer, date: time.Date) -> HandoverList {
+  // Reception, and nobody else, gets the list for the whole day.
+  claim succeeds == (viewer.is_reception and state.site() is not none)
+  claim if succeeds {
+    state.site() is some(known) and result == HandoverList.of(known, state.day(date))
+  }
 
-fn list_handovers(caller: SignedIn<Text>, request: Request, date: time.Date) -> HandoverList {
-  database.read(request, state => {
-    viewer = access.viewer_for(state, caller)
-    viewer.permit_reception()
-    known = state.required_site()
-
-    var list = HandoverList {}
-    for (id, visit) in viewer.visits(state, date) {
-      list.uncovered.append(views.gaps_of(known, id, visit))
-      for party in visit.parties {
-        for handover in party.itinerary.handovers() {
-          list.handovers.push(HandoverView {
-            time: show(handover.minute),
-            place: known.places[handover.place].name,
-            from: handover.from,
-            to: handover.to,
-            visit: id,
-            guests: party.guests,
-          })
-        }
-      }
-    }
-
-    list.handovers.sort_by(handover => handover.time[..])
-    list.uncovered.sort_by(gap => gap.start[..])
-    list
-  })
+  viewer.permit_reception()
+  HandoverList.of(state.required_site(), state.day(date))
 }
 
 data VisitSummary { id: Text, host: Text, arrives: Text, guests: List<Text>, is_covered: Bool }
