@@ -280,6 +280,65 @@ test "a meeting that runs long is repaired, even if it's reported after its end"
   })
 }
 
+type Escort = ann | vic
+type Minutes = Int where 1 <= it <= 40
+
+type Event =
+  | passes(Minutes)
+  | withdraws(Escort, Minutes)
+  | runs_long(Bool, Minutes)
+  | books
+  | map_changes
+
+type Events = List<Event> where it.size <= 10
+
+test "a withdrawal or a long meeting is accepted, whatever came before" (events: Events)
+    with scenarios {
+  set_time_limit(2m)
+  with_server(() => {
+    office = set_up_office()
+    visit = book(office.ann)
+    var now = 600, ends = [660, 720]
+    wait(1h)
+    for event in events {
+      match event {
+        :passes(minutes) => {
+          wait(1m * minutes)
+          now += minutes
+        }
+        :withdraws(escort, minutes) => {
+          path = "/days/2027-03-01/employees/{escort.name}"
+          until = clock.show(now + minutes)
+          expect office.rex.post("{path}/withdrawals", "\{\"end\": \"{until}\"}").status() == 201
+          starts =
+            office.list().filter(line => line.ends_with(">{escort.name}")).map(line => line[..5])
+          expect not starts.any(time => clock.show(now) <= time < until)
+        }
+        :runs_long(is_second, minutes) => {
+          number = if is_second { 1 } else { 0 }
+          end = max(now, ends[number]) + minutes
+          is_missed = office.ann.get(visit).json_at("meetings.{number}.is_missed") == "true"
+          may_report = now <= ends[number] or (now <= ends[number] + 30 and not is_missed)
+          reply = office.ann.post(
+            "{visit}/meetings/{number}/overrun",
+            "\{\"end\": \"{clock.show(end)}\"}",
+          )
+          expect reply.status() == if may_report { 200 } else { 409 }
+          if may_report { ends[number] = end }
+        }
+        :books => _ = book(office.vic, """
+          \{"date": "2027-03-01", "arrives": "{clock.show(now)}", "guests": ["Ida", "Jo"], "meetings":
+           [\{"room": "oak", "start": "{clock.show(now + 12)}", "end": "{clock.show(now + 40)}"}]}
+          """)
+        :map_changes => {
+          map = sample_map.replace(`"minutes": 2`, "\"minutes\": {1 + now % 9}")
+          expect office.admin.put("/site", map).status() == 204
+        }
+      }
+    }
+  })
+}
+
 test "canceling a visit frees its escort for another" with scenarios {
   with_server(() => {
     office = set_up_office()

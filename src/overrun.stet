@@ -22,6 +22,12 @@ pub fn extended(
 ) -> Visit {
   require number < visit.meetings.size
 
+  // A report is refused only if it can't be true, or is too old.
+  claim succeeds == is_believable(old visit, number, end, now)
+  claim if succeeds {
+    result.meetings.size == (old visit).meetings.size and result.meetings[number].end == end
+  }
+
   meeting = visit.meetings[number]
   if end <= meeting.end { fail Refusal.not_later }
   if end < now { fail Refusal.already_over }
@@ -52,6 +58,19 @@ pub fn extended(
   }
 
   visit
+}
+
+spec fn is_believable(visit: Visit, number: Size, end: Minute, now: Minute) -> Bool {
+  meeting = visit.meetings.get(number) else return false
+  was_attended = any party in visit.parties {
+    party.itinerary.legs.first_where(leg => leg.start < meeting.end <= leg.end) is some(leg)
+      and leg.activity == :meeting
+      and leg.from == meeting.room
+  }
+
+  meeting.end < end
+    and now <= end
+    and (now <= meeting.end or (now <= meeting.end + 30 and was_attended))
 }
 
 // The minute before which a change from `was` to `changed` has to leave the visit as it is.

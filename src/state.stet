@@ -140,6 +140,19 @@ pub fn State.put_visit(edit self, id: Str, take visit: Visit, now: Now) -> Visit
   @visits.get(id) else panic("a repair removes no visit")
 }
 
+// Moves the end of a meeting, and returns its visit as it's been planned.
+pub fn State.run_long(edit self, id: Str, number: Size, end: Minute, now: Now) -> Visit {
+  visit = @visits.get(id) else panic("the caller has found the visit")
+  minute = now.first_open_minute(visit.date) else panic("the caller has found the day open")
+  others = @saved_day(visit.date)
+    .filter_map(((other_id, other)) => if other_id == id { none } else { some(other) })
+  longer = overrun.extended(visit, number, end, minute, others, name => {
+    @employee(name).map(_ => @calendar(visit.date, name))
+  })
+
+  @put_visit(id, longer, now)
+}
+
 pub fn State.remove_visit(edit self, id: Str, now: Now) {
   date = @visits.get(id)?.date else return
   @visits.remove(id)

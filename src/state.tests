@@ -1,7 +1,9 @@
 // Most of these break a rule in `State.rules` on purpose. The routes never do, so nothing else
 // would notice if a rule were weakened.
+import random { Rng }
 import ./clock { Span }
 import ./employee { Appointment }
+import ./random_days { random_people, random_person, random_site, random_span, random_visit }
 import ./samples { elm, oak, sample_date, sample_employee, sample_site, visit_to }
 
 fn at_minute(minute: Int) -> Moment { sample_date.start_of_day() + 1m * minute }
@@ -153,4 +155,59 @@ test "a day that's waiting for its repair is shown as it will be" {
 
   state.repair(sample_date, state.now(yesterday))
   expect shown == state.saved_day(sample_date) and state.stale_days.size() == 0
+}
+
+// A rule that refused a fair change would leave a plan in place that's known to be wrong.
+test "every withdrawal, long meeting and other fair change is accepted" (seed: u64) {
+  var rng = random.new(seed), state = State {}, minute = -2
+  state.set_site(random_site(edit rng), at_minute(minute))
+  for person in random_people(edit rng) {
+    state.put_employee(person.name, person.employee, at_minute(minute))
+  }
+
+  // The first few changes are made on the day before, and leave work for the job.
+  for step in 0..16 {
+    if step >= 5 { minute += rng.below(20) }
+    var after = copy state, tx = saved_state.fake_tx("admin", at_minute(minute), admin_role)
+    after.change_at_random(edit rng, "v{step.zero_pad(2)}", tx.now)
+    saved_state.run_rules(state, after, edit tx)
+    expect tx.broken_rule.map(rule => "{rule.text()}") == none
+    state = after
+  }
+}
+
+fn State.change_at_random(edit self, edit rng: Rng, new_id: Str, moment: Moment) {
+  now = @now(moment)
+  minute = now.first_open_minute(sample_date) else panic("the day isn't over")
+  name = rng.choice(@employees.all().keys()) else panic("there are employees")
+  day = @saved_day(sample_date)
+  (id, visit) = rng.choice(day) else {
+    _ = @put_visit(new_id, random_visit(edit rng, minute), now)
+    return
+  }
+
+  match rng.below(14) {
+    0..=2 => _ = @put_visit(new_id, random_visit(edit rng, minute), now)
+    3..=5 =>
+      @edit_calendar(sample_date, name, now, it => it.withdrawals.push(random_span(edit rng)))
+    6 => @edit_calendar(sample_date, name, now, it => it = random_person(edit rng, name).calendar)
+    7 => {
+      employee = random_person(edit rng, name).employee
+      @put_employee(name, Employee { ..employee, has_left: rng.below(3) == 0 }, moment)
+    }
+    8 => @set_site(random_site(edit rng), moment)
+    9 => @repair(sample_date, now)
+    10 => if minute <= visit.arrives {
+      @remove_visit(id, now)
+    } else {
+      var ended = copy visit
+      ended.cut_short(minute)
+      _ = @put_visit(id, ended, now)
+    }
+    else => if not visit.meetings.is_empty() {
+      number = rng.below(visit.meetings.size)
+      end = max(visit.meetings[number].end, minute) + rng.below(20)
+      _ = @run_long(id, number, end, now) catch _ { return }
+    }
+  }
 }

@@ -66,17 +66,12 @@ fn run_long(
     visit = access.viewer_for(state, caller).visit(state, id)
     if number >= visit.meetings.size { fail error.not_found() }
     now = state.now(tx.now)
-    minute = requests.open_day(now, visit.date)
+    _ = requests.open_day(now, visit.date)
 
-    others = state.day(visit.date)
-      .filter_map(((other_id, other)) => if other_id == id { none } else { some(other) })
-    longer = overrun.extended(visit, number, report.end.minute, minute, others, name => {
-      state.employee(name).map(_ => state.calendar(visit.date, name))
-    }) catch refusal {
+    planned = state.run_long(id, number, report.end.minute, now) catch refusal {
       fail overrun_error(refusal)
     }
 
-    planned = state.put_visit(id, longer, now)
     http.json_of(200, VisitView.of(state.required_site(), id, planned))
   })
 }
