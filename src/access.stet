@@ -41,23 +41,29 @@ pub fn Viewer.visit(self, state: State, id: Str) -> Visit {
   visit
 }
 
-pub fn Viewer.visits(self, state: State, date: time.Date) -> List<(Text, Visit)> {
+pub fn Viewer.visits(self, state: State, date: time.Date, moment: Moment) -> List<(Text, Visit)> {
   claim @is_reception or result.all(row => @name == row.1.host)
 
-  state.day(date).filter(((_, visit)) => @may_act_for(visit.host))
+  state.day(date, moment).filter(((_, visit)) => @may_act_for(visit.host))
 }
 
 // An unbroken stint with one party. It's all that an escort learns of someone else's visit.
 pub data Duty { visit: Text, guests: List<Text>, legs: List<Leg> }
 
-pub fn Viewer.duties(self, state: State, date: time.Date, escort: Text) -> List<Duty> {
+pub fn Viewer.duties(
+  self,
+  state: State,
+  date: time.Date,
+  escort: Text,
+  moment: Moment,
+) -> List<Duty> {
   claim if succeeds {
     @is_reception or result.all(duty => duty.legs.all(leg => leg.escort == @name))
   }
 
   @permit_for(escort)
   var duties = List<Duty>()
-  for (id, visit) in state.day(date) {
+  for (id, visit) in state.day(date, moment) {
     for Party { guests, itinerary } in visit.parties {
       for legs in itinerary.stints_of(escort) { duties.push(Duty { visit: id, guests, legs }) }
     }

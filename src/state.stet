@@ -112,14 +112,18 @@ pub fn State.edit_calendar<E>(
 pub fn State.visit(self, id: Str) -> Visit? { @visits.get(id) }
 
 // A day's visits and their ids, in order of booking. If the job hasn't got to this day yet, they're
-// as it will leave them.
-pub fn State.day(self, date: time.Date) -> List<(Text, Visit)> {
+// as it would leave them at `moment`.
+pub fn State.day(self, date: time.Date, moment: Moment) -> List<(Text, Visit)> {
   claim every id: Text {
     if @visits.row(id)?.date == date { result.any(row => row.0 == id) }
   }
 
   rows = @saved_day(date)
-  if @stale_days.has(date) { @replanned(date, rows, 0, plan.repaired) } else { rows }
+  if not @stale_days.has(date) { return rows }
+
+  known = @site() else panic("a visit needs a map")
+  from = Now.at(moment, known.time_zone).first_open_minute(date) else return rows
+  @replanned(date, rows, from, plan.repaired)
 }
 
 fn State.saved_day(self, date: time.Date) -> List<(Text, Visit)> {

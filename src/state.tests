@@ -146,14 +146,15 @@ test "an itinerary can't be left to end inside the building" {
     == Fault.visit_cut_short.rule
 }
 
-test "a day that's waiting for its repair is shown as it will be" {
+// The job may be late, as when the server is down overnight.
+test "a day that's waiting for its repair is shown as it will be, even once it has begun" {
   var state = office()
-  yesterday = at_minute(-1)
-  state.put_employee("ann", Employee { ..sample_employee([]), member_id: "ann" }, yesterday)
-  shown = state.day(sample_date)
-  expect shown != state.saved_day(sample_date)
+  state.put_employee("ann", Employee { ..sample_employee([]), member_id: "ann" }, at_minute(-1))
+  minute = each(-1, 15, 1_440)
+  shown = state.day(sample_date, at_minute(minute))
+  expect (shown != state.saved_day(sample_date)) == (minute < 1_440)
 
-  state.repair(sample_date, state.now(yesterday))
+  state.repair(sample_date, state.now(at_minute(minute)))
   expect shown == state.saved_day(sample_date) and state.stale_days.size() == 0
 }
 

@@ -17,26 +17,31 @@ pub fn add_routes(edit router: http.Router<Text>) {
 }
 
 fn list_handovers(caller: SignedIn<Text>, request: Request, date: time.Date) -> HandoverList {
-  database.read(request, state => handover_list(state, access.viewer_for(state, caller), date))
+  moment = Clock.now()
+  database.read(
+    request,
+    state => handover_list(state, access.viewer_for(state, caller), date, moment),
+  )
 }
 
-fn handover_list(state: State, viewer: Viewer, date: time.Date) -> HandoverList {
+fn handover_list(state: State, viewer: Viewer, date: time.Date, moment: Moment) -> HandoverList {
   // Reception, and nobody else, gets the list for the whole day.
   claim succeeds == (viewer.is_reception and state.site() is not none)
   claim if succeeds {
-    state.site() is some(known) and result == HandoverList.of(known, state.day(date))
+    state.site() is some(known) and result == HandoverList.of(known, state.day(date, moment))
   }
 
   viewer.permit_reception()
-  HandoverList.of(state.required_site(), state.day(date))
+  HandoverList.of(state.required_site(), state.day(date, moment))
 }
 
 data VisitSummary { id: Text, host: Text, arrives: Text, guests: List<Text>, is_covered: Bool }
 data VisitList is Json { visits: List<VisitSummary> }
 
 fn list_visits(caller: SignedIn<Text>, request: Request, date: time.Date) -> VisitList {
+  moment = Clock.now()
   database.read(request, state => {
-    visits = access.viewer_for(state, caller).visits(state, date)
+    visits = access.viewer_for(state, caller).visits(state, date, moment)
     VisitList {
       visits: visits.map(((id, visit)) => VisitSummary {
         id,
@@ -53,8 +58,9 @@ data DutyView { visit: Text, guests: List<Text>, legs: List<LegView> }
 data DutyList is Json { duties: List<DutyView> }
 
 fn list_duties(caller: SignedIn<Text>, request: Request, date: time.Date, name: Name) -> DutyList {
+  moment = Clock.now()
   database.read(request, state => {
-    var duties = access.viewer_for(state, caller).duties(state, date, name)
+    var duties = access.viewer_for(state, caller).duties(state, date, name, moment)
     if not state.employees.has(name) { fail error.not_found() }
     known = state.required_site()
 

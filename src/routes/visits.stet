@@ -26,7 +26,7 @@ fn book(caller: SignedIn<Text>, request: Request, booking: Booking) -> Response 
     id = tx.new_id()
     now = state.now(tx.now)
     planned = state.put_visit(id, booking.to_visit(state, host, now), now)
-    check_room_in_day(state.day(booking.date).map(((_, visit)) => visit))
+    check_room_in_day(state.day(booking.date, tx.now).map(((_, visit)) => visit))
     Created(VisitView.of(state.required_site(), id, planned)).respond()
   })
 }
@@ -44,10 +44,11 @@ fn check_room_in_day(visits: [Visit]) {
 }
 
 fn show(caller: SignedIn<Text>, request: Request, id: Str) -> VisitView {
+  moment = Clock.now()
   database.read(request, state => {
     viewer = access.viewer_for(state, caller)
     date = viewer.visit(state, id).date
-    (_, visit) = viewer.visits(state, date).first_where(row => row.0 == id)
+    (_, visit) = viewer.visits(state, date, moment).first_where(row => row.0 == id)
       else panic("a visit is among its day's")
     VisitView.of(state.required_site(), id, visit)
   })
