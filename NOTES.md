@@ -28,9 +28,11 @@
 **The map**
 - A walkway is in the areas at both of its ends, and has the lower of their limits. Visitors have
   no escort on one that's wholly public.
-- Every place has to be joined to the lobby. A new map can change anything, but can't drop a place.
+- Every place has to be joined to the lobby. A new map can change anything, but can't drop a place,
+  or have a time zone that turns the clock back over any part of a visit.
 - Times are wall-clock minutes, so a visit during a night's clock change is planned as if there
-  were none. A visit is within one day, and a day that's over can't be changed.
+  were none. When the clocks go back, the site's time stands still until they've caught up.
+- A visit is within one day, and a day that's over can't be changed.
 
 **Routes for guests**
 - A booking is refused if the guests can't walk to each meeting in time, or be out by 24:00.

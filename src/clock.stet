@@ -40,7 +40,14 @@ pub data Now { date: time.Date, minute: Minute }
 
 pub fn Now.at(moment: Moment, time_zone: Str) -> Now {
   site_zone = tzdata.load(time_zone) else panic("a map's time zone is checked as it comes in")
-  local = site_zone.to_local(moment)
+  var local = site_zone.to_local(moment)
+
+  // An hour that's repeated has already happened, so it mustn't be planned again (rule 5).
+  if site_zone.previous_change(moment + 1ms) is some(change) {
+    last = site_zone.to_local(change - 1ms)
+    if (local.date, local.time) < (last.date, last.time) { local = last }
+  }
+
   Now { date: local.date, minute: local.time.hour * 60 + local.time.minute }
 }
 

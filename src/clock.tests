@@ -18,3 +18,11 @@ test "the date and time are the site's own, in winter and in summer" {
   expect summer.first_open_minute(winter.date) is none
   expect winter.first_open_minute(summer.date) == 0
 }
+
+test "when the clocks go back, the site's time waits for them to catch up" {
+  times = ["05:58", "05:59", "06:00", "06:59", "07:00"].map(utc => {
+    show(Now.at(time.parse("2027-11-07T{utc}:00Z") else panic("a time"), "America/New_York").minute)
+  })
+
+  expect times == ["01:58", "01:59", "01:59", "01:59", "02:00"]
+}

@@ -398,6 +398,20 @@ test "a new map changes the walks that are still to come" with scenarios {
   })
 }
 
+test "a new time zone can't turn the clock back over a visit" with scenarios {
+  with_server(() => {
+    office = set_up_office()
+    visit = book(office.ann)
+    wait(4h)
+    time_zone = each("America/Noronha", "Pacific/Honolulu")
+    expect office.admin.put("/site", sample_map.replace("UTC", time_zone)).status() == 409
+    expect office.ann.delete(visit).text_at("error") == "has_begun"
+
+    wait(24h)
+    expect office.admin.put("/site", sample_map.replace("UTC", "Pacific/Honolulu")).status() == 204
+  })
+}
+
 test "a day holds a thousand guests" with scenarios {
   with_server(() => {
     ann = hire(set_up_site(), "ann")

@@ -3,7 +3,7 @@ import error
 import time
 import server/saved_state { Tx }
 import server/store
-import ./clock { Minute, Now }
+import ./clock { Minute, Now, minutes_per_day }
 import ./employee { Calendar, Employee, Person }
 import ./overrun
 import ./plan { Fault, Plan }
@@ -235,6 +235,23 @@ fn State.keeps_past(self, moment: Moment, was: Visit?, changed: Visit?) -> Bool 
   (was?.history(settled) else []) == (changed?.history(settled) else [])
 }
 
+// Whether the site's clock in `time_zone` would make part of a visit's past its future again.
+fn State.reopens_past(self, time_zone: Str, moment: Moment) -> Bool {
+  known = @site() else return false
+  (was, now) = (Now.at(moment, known.time_zone), Now.at(moment, time_zone))
+  for number in now.date.day_number()..=was.date.day_number() {
+    date = time.Date.from_day_number(number)
+    from = now.first_open_minute(date) else continue
+    until = was.first_open_minute(date) else minutes_per_day
+    if from < until
+        and @saved_visits(date).any(visit => visit.history(from) != visit.history(until)) {
+      return true
+    }
+  }
+
+  false
+}
+
 // The days whose plans depend on something that differs from `before`.
 fn State.days_affected(self, before: State, today: time.Date) -> Set<time.Date> {
   var dates = Set<time.Date>()
@@ -320,6 +337,16 @@ pub State is saved_state.Stored {
     keeps_history =
       visits.all_changes(before.visits, (_, was, now) => after.keeps_past(tx.now, was, now))
     tx.guard_rule("what has already happened isn't rewritten", keeps_history)
+
+    tx.guard_rule(
+      "a new time zone doesn't reopen the past",
+      sites.all_new_values(
+        before.sites,
+        known => known.time_zone,
+        zone => not before.reopens_past(zone, tx.now),
+      ),
+      message: "That time zone would turn the clock back over a visit. Change it at a quieter time.",
+    )
 
     if after.fault_in_plans(before, tx.now) is some(fault) { tx.guard_rule(fault.rule, false) }
 

@@ -76,6 +76,19 @@ test "the past is only corrected from the end of a meeting that has just run lon
   expect not keeps_history(51, state => rewind(edit state, 20, meeting_end: 60))
 }
 
+test "the clock can't be turned back into a visit, even across midnight" {
+  for (minute, time_zone, may) in [
+    (0, "Etc/GMT+1", true),
+    (1, "Etc/GMT+1", false),
+    (81, "Etc/GMT+1", false),  // The last walk begins at minute 21.
+    (82, "Etc/GMT+1", true),
+    (15, "Etc/GMT-1", true),
+  ] {
+    known = Site { ..sample_site(), time_zone }
+    expect is_allowed("admin", minute, state => state.set_site(known, at_minute(minute))) == may
+  }
+}
+
 // Each of these spoils the plan, in which Ann escorts all of visit "v".
 table Slip       | fault: Fault {
   withdrawal     | :escort_unavailable
