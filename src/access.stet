@@ -10,6 +10,14 @@ import ./visit { Party, Visit }
 pub check Viewer { name: Text?, pub readonly is_reception: Bool }
 
 pub fn viewer_for(state: State, caller: http.SignedIn<Text>) -> Viewer {
+  claim if succeeds and caller.role < admin_role {
+    result.name is some(name)
+      and state.employees.row(name) is some(employee)
+      and employee.member_id == caller.id
+      and not employee.has_left
+      and result.is_reception == employee.is_receptionist
+  }
+
   if caller.role >= admin_role { return Viewer { name: none, is_reception: true } }
 
   (name, employee) = state.employee_with_account(caller.id) else fail not_allowed()
@@ -21,7 +29,9 @@ fn Viewer.may_act_for(self, owner: Str) -> Bool {
   @is_reception or (@name is some(name) and name == owner)
 }
 
-pub fn Viewer.permit_for(self, owner: Str) {
+pub fn Viewer.permit_for(self, owner: Text) {
+  claim succeeds == (@is_reception or @name == owner)
+
   if not @may_act_for(owner) { fail not_allowed() }
 }
 
@@ -35,6 +45,11 @@ pub fn Viewer.as_host(self) -> Text { @name else fail not_allowed() }
 // Someone else's visit gets 404, as if it didn't exist.
 pub fn Viewer.visit(self, state: State, id: Str) -> Visit {
   claim if succeeds { @is_reception or @name == result.host }
+  claim if state.visit(id) is some(found) and (@is_reception or @name == found.host) {
+    succeeds and result == found
+  }
+
+  claim if fails error.Error(refusal) { identical(refusal, error.not_found()) }
 
   visit = error.found(state.visit(id))
   if not @may_act_for(visit.host) { fail error.not_found() }
@@ -43,6 +58,9 @@ pub fn Viewer.visit(self, state: State, id: Str) -> Visit {
 
 pub fn Viewer.visits(self, state: State, date: time.Date, moment: Moment) -> List<(Text, Visit)> {
   claim @is_reception or result.all(row => @name == row.1.host)
+  claim every row in state.day(date, moment) {
+    if @is_reception or @name == row.1.host { result.has(row) }
+  }
 
   state.day(date, moment).filter(((_, visit)) => @may_act_for(visit.host))
 }
@@ -61,15 +79,32 @@ pub fn Viewer.duties(
     @is_reception or result.all(duty => duty.legs.all(leg => leg.escort == @name))
   }
 
-  @permit_for(escort)
-  var duties = List<Duty>()
-  for (id, visit) in state.day(date, moment) {
-    for Party { guests, itinerary } in visit.parties {
-      for legs in itinerary.stints_of(escort) { duties.push(Duty { visit: id, guests, legs }) }
+  // Nobody is counted on for a leg that they aren't shown.
+  claim if @is_reception or @name == escort {
+    succeeds and every row in state.day(date, moment) {
+      every party in row.1.parties {
+        every leg in party.itinerary.legs {
+          leg.escort != escort or result.any(duty => duty.visit == row.0 and duty.legs.has(leg))
+        }
+      }
     }
   }
 
-  duties
+  @permit_for(escort)
+  state.day(date, moment).flat_map(((id, visit)) => duties_in(id, visit, escort))
+}
+
+fn duties_in(id: Text, visit: Visit, escort: Text) -> List<Duty> {
+  claim result.all(duty => duty.legs.all(leg => leg.escort == escort))
+  claim every party in visit.parties {
+    every leg in party.itinerary.legs {
+      leg.escort != escort or result.any(duty => duty.visit == id and duty.legs.has(leg))
+    }
+  }
+
+  visit.parties.flat_map(Party { guests, itinerary } => {
+    itinerary.stints_of(escort).map(legs => Duty { visit: id, guests, legs })
+  })
 }
 
 fn not_allowed() -> error.Error { error.forbidden(code: "not_allowed") }

@@ -50,6 +50,11 @@ fn joins(earlier: Leg, later: Leg) -> Bool {
 pub fn Itinerary.add(edit self, take leg: Leg) {
   require @legs.is_empty() or joins(@legs[@legs.size - 1], leg)
 
+  // Merging two stays changes nothing about any minute.
+  claim every step: Step {
+    takes(@legs, step) == (takes(old @legs, step) or is_step_of(old leg, step))
+  }
+
   if not @legs.is_empty() and is_same_stay(@legs[@legs.size - 1], leg) {
     @legs[@legs.size - 1] = Leg { ..leg, start: @legs[@legs.size - 1].start }
   } else {
@@ -64,13 +69,44 @@ fn is_same_stay(a: Leg, b: Leg) -> Bool {
 // What has happened by `now`. A walk that has begun is in it whole, since nobody can stop, or hand
 // over, halfway along a walkway.
 pub fn Itinerary.before(self, now: Minute) -> Itinerary {
+  // A repair keeps this, and rule 5 compares it, so it has to have all of the past and no more.
+  claim every step: Step { takes(result.legs, step) == has_taken(@legs, step, now) }
+
   var past = Itinerary()
-  for leg in @legs {
+  for at, leg in @legs {
+    invariant every step: Step { takes(past.legs, step) == has_taken(@legs[..at], step, now) }
+
     if leg.start >= now { break }
     past.add(if leg.activity == :walking { leg } else { Leg { ..leg, end: min(leg.end, now) } })
   }
 
   past
+}
+
+// What a party does in one minute, and who with.
+data Step {
+  minute: Int,
+  from: PlaceId,
+  to: PlaceId,
+  activity: Activity,
+  limit: Limit?,
+  escort: Text?,
+}
+
+spec fn is_step_of(leg: Leg, step: Step) -> Bool {
+  leg.start <= step.minute < leg.end
+    and (leg.from, leg.to, leg.activity) == (step.from, step.to, step.activity)
+    and (leg.limit, leg.escort) == (step.limit, step.escort)
+}
+
+spec fn takes(legs: [Leg], step: Step) -> Bool {
+  any leg in legs { is_step_of(leg, step) }
+}
+
+spec fn has_taken(legs: [Leg], step: Step, now: Minute) -> Bool {
+  any leg in legs {
+    is_step_of(leg, step) and (step.minute < now or (leg.activity == :walking and leg.start < now))
+  }
 }
 
 // What `before` leaves out.
@@ -84,6 +120,7 @@ pub fn Itinerary.since(self, now: Minute) -> List<Leg> {
 // The runs of legs that `escort` leads without a break.
 pub fn Itinerary.stints_of(self, escort: Text) -> List<List<Leg>> {
   claim result.all(stint => stint.all(leg => leg.escort == escort))
+  claim every leg in @legs { leg.escort != escort or result.any(stint => stint.has(leg)) }
 
   var stints = List<List<Leg>>()
   for at, leg in @legs {

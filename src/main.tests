@@ -3,6 +3,7 @@ import tasks
 import server/access_test { Customer }
 import server/request_search
 import server/scenarios { anonymous, as_user, kill, start, wait }
+import server/two_worlds
 import ./clock
 import ./samples { sample_map }
 import ./scenes {
@@ -536,6 +537,40 @@ test "each route keeps hosts apart" with scenarios {
     :shared_input("POST /visits", ""),  // An attendee, who may be any colleague.
     :shared_reply("GET /days/:date/employees/:name/duties"),  // An escort sees whom they lead.
   ])
+}
+
+// That a visit exists may show in who is free to escort, but who its guests are may not.
+test "nobody but its host, its escorts and reception can tell who a visit's guests are"
+    with scenarios {
+  set_time_limit(5m)
+  two_worlds.run(with_server, worlds => {
+    office = set_up_office()
+    bo = hire(office.admin, "bo")
+    _ = book(bo, sample_booking.replace(`["ann"]`, "[]"))
+    secret = worlds.secretly_either(
+      owner: office.ann,
+      outsiders: [bo, office.vic, anonymous()],
+      () => office.ann.post("/visits", sample_booking.replace("Gil", "Ida")),
+      () => office.ann.post("/visits", sample_booking.replace("Gil", "Jonathan")),
+    )
+
+    wait(50m)
+    for outsider in [bo, office.vic] {
+      _ = outsider.delete("/visits/{secret.text_at("id")}")
+      _ = outsider.post("/visits/{secret.text_at("id")}/end", "")
+      _ = outsider.post(
+        "/password",
+        `{"password": "a wrong guess", "new_password": "Jonathan Ida"}`,
+      )
+    }
+
+    worlds.also_get(
+      [
+        "visits", "handovers", "employees/ann/duties", "employees/bo/duties",
+        "employees/vic/duties",
+      ].map(page => "/days/2027-03-01/{page}")
+    )
+  })
 }
 
 // This sends thousands of generated requests, and fails if one breaks a rule in state.stet, causes
