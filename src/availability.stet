@@ -42,6 +42,8 @@ pub proof fn is_a_duty(name: Text, visits: [Visit], leg: Leg) {
 }
 
 spec fn is_able(ways: Distances, person: Person, duties: [Leg], now: Minute) -> Bool {
+  if duties.size == 0 { return true }
+
   range = ways.range_of(person.employee)
   to_come = duties.filter(leg => leg.is_to_come(now))
   does_duties = every leg in to_come {

@@ -316,10 +316,12 @@ pub State is saved_state.Stored {
 
     by_admin = tx.role >= admin_role
     map_by_admin = sites.all_changes(before.sites, (_, _, _) => by_admin)
-    tx.guard_rule("only an admin changes the map", map_by_admin)
+    kept_map_by_admin = tx.keeps_rule("only an admin changes the map", map_by_admin)
+    proved require kept_map_by_admin
 
     staff_by_admin = employees.all_changes(before.employees, (_, _, _) => by_admin)
-    tx.guard_rule("only an admin changes an employee", staff_by_admin)
+    kept_staff_by_admin = tx.keeps_rule("only an admin changes an employee", staff_by_admin)
+    proved require kept_staff_by_admin
 
     own_calendars =
       calendars.all_changes(before.calendars, ((_, name), _, _) => before.is_change_for(tx, name))
