@@ -61,6 +61,18 @@ pub fn is_possible(parties: [Party]) -> Bool {
   claim if nobody_is_in_two_places(parties) and nobody_leads_too_many(parties) { result }
 
   tally = Tally.of(parties)
+
+  // The tally's totals are the ones that rule 3 speaks of.
+  prove every party in parties {
+    every leg in party.itinerary.legs {
+      if tally.allows(leg) and leg.escort is some(escort) and leg.limit is some(limit) {
+        every minute in leg.start..leg.end {
+          tally.visitors(escort, minute) <= limit and visitors_led(parties, escort, minute) <= limit
+        }
+      }
+    }
+  }
+
   parties.all(party => party.itinerary.legs.all(leg => tally.allows(leg)))
 }
 
