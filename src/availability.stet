@@ -102,7 +102,6 @@ pub fn is_respected(ways: Distances, people: [Person], visits: [Visit], now: Min
 
     legs = duties.get(person.name) else {
       prove duties_of(person.name, visits).size == 0
-      prove is_able(ways, person, duties_of(person.name, visits), now)
       continue
     }
 

@@ -73,9 +73,7 @@ pub fn Itinerary.before(self, now: Minute) -> Itinerary {
   claim every step: Step { takes(result.legs, step) == has_taken(@legs, step, now) }
 
   var past = Itinerary()
-  for at, leg in @legs {
-    invariant every step: Step { takes(past.legs, step) == has_taken(@legs[..at], step, now) }
-
+  for leg in @legs {
     if leg.start >= now { break }
     past.add(if leg.activity == :walking { leg } else { Leg { ..leg, end: min(leg.end, now) } })
   }

@@ -65,13 +65,9 @@ pub fn is_given(
   for at, person in people {
     invariant everyone_has_notice(ways, people[..at], earlier, visits, now)
 
-    legs = duties.get(person.name) else {
-      prove duties_of(person.name, visits).size == 0
-      continue
-    }
+    legs = duties.get(person.name) else continue
 
     known = told.get(person.name) else []
-    prove legs == duties_of(person.name, visits)
     prove known == duties_of(person.name, earlier)
     if not can_start(ways, person, known, legs, visits, now) { return false }
   }

@@ -131,7 +131,6 @@ pub proof fn incoming_escort_can_be_there(
   if party.itinerary.legs.first_where(
     leg => leg.escort == person.name and leg.start == handover.minute and leg.from == handover.place
   ) is some(leg) {
-    prove leg.is_to_come(plan.now)
     prove availability.legs_of(plan.visits).has(leg)
     availability.is_a_duty(person.name, plan.visits, leg)
     prove availability.start_of(leg, plan.now)
