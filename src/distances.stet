@@ -24,6 +24,8 @@ pub fn Region.has(self, place: PlaceId) -> Bool { @has_place.get(place) == true 
 
 // Searches for the places in `goals` are quicker, but any place may be asked about.
 pub fn Distances.new(take site: Site, goals: [PlaceId] = []) -> Distances {
+  claim result.site == old site
+
   (network, count) = (site.network(), site.places.size)
   everywhere = Region { has_place: List.filled(count, true) }
   var distances = Distances { site, network, everywhere, shortest: List.filled(count, []) }

@@ -4,7 +4,7 @@ import ./availability
 import ./clock { Minute }
 import ./distances { Distances, Region, Spot }
 import ./employee { Person }
-import ./itinerary { Handover, is_reported }
+import ./itinerary { Handover, Leg, is_reported }
 import ./map_check
 import ./notice
 import ./planner
@@ -108,6 +108,36 @@ pub proof fn no_area_is_over_its_limit(plan: Plan) {
         }
       }
     }
+  }
+}
+
+// Rule 4, in terms that share no helper with its check.
+pub proof fn nobody_is_asked_in_vain(plan: Plan, person: Person, leg: Leg, minute: Int) {
+  require plan.distances() returns _, is_sound(plan), plan.people.has(person)
+  require availability.duties_of(person.name, plan.visits).has(leg)
+  require plan.now <= minute < leg.end,
+    leg.start <= minute,
+    leg.activity != :walking or plan.now <= leg.start
+
+  claim every busy in person.calendar.appointments { not busy.start <= minute < busy.end }
+  claim every away in person.calendar.withdrawals { not away.start <= minute < away.end }
+  claim every id in [leg.from, leg.to] {
+    plan.known.places.get(id) is some(place)
+      and plan.known.areas.get(place.area) is some(area)
+      and (area.limit is none or person.employee.areas.has(area.name))
+  }
+}
+
+// Guests who are yet to arrive, or are still on their visit, aren't left anywhere but the lobby.
+pub proof fn everyone_is_walked_out(plan: Plan, visit: Visit, party: Party) {
+  require plan.distances() returns _, is_sound(plan)
+  require plan.visits.has(visit), visit.parties.has(party)
+  require plan.now <= visit.arrives
+    or party.itinerary.legs.any(leg => leg.start < plan.now <= leg.end)
+
+  claim if party.itinerary.legs.last() is some(last) { last.to == plan.known.lobby }
+  claim if party.itinerary.legs.first() is some(first) {
+    first.start == visit.arrives and (visit.arrives < plan.now or first.from == plan.known.lobby)
   }
 }
 
