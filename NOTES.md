@@ -9,6 +9,8 @@
 - **What if a group is larger than an area allows one escort to lead?** It's split into parties,
   each with an escort of its own.
 - **Is there more than one site?** No. A server has one map and one time zone.
+- **What if a corrected time zone puts a visit that has begun back in the future?** That map is
+  refused with 409, to keep rule 5. An admin can send it once no visit is in those hours.
 
 ## What must always hold
 
@@ -22,6 +24,9 @@
 5. A repair never rewrites what has already happened. The one exception is a meeting that's reported
    to be running long after its end, whose guests are put back in the room.
 6. Only its host, reception and admins can see or change a whole visit.
+7. A plan has every visit and guest. It takes them from the lobby, through each meeting that they
+   can reach, and back.
+8. A withdrawal or a long meeting is never refused for what it does to the plan.
 
 ## Other rules
 
