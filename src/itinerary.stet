@@ -185,7 +185,7 @@ pub fn Itinerary.handovers(self) -> List<Handover> {
   // Rule 2: at a handover, one escort has just brought the party to the place, and the other takes
   // it on from there.
   claim every handover in result { is_in_person(handover, @legs) }
-  claim every handover in result { handover.from != handover.to }
+  claim every handover in result { is_a_change(handover, @legs) }
 
   // Nobody takes a party on or gives it up without a handover.
   claim every i in 0..@legs.size { is_announced(result, @legs, i) }
@@ -220,6 +220,17 @@ spec fn is_in_person(handover: Handover, legs: [Leg]) -> Bool {
 
 spec fn escort_before(legs: [Leg], i: Int) -> Text? {
   if 0 < i <= legs.size { legs[i - 1].escort } else { none }
+}
+
+spec fn is_a_change(handover: Handover, legs: [Leg]) -> Bool {
+  Handover { minute, from, to, .. } = handover
+  is_at_start = any i in 0..legs.size {
+    legs[i].start == minute and escort_before(legs, i) == from and legs[i].escort == to
+  }
+
+  is_at_end =
+    legs.last() is some(last) and last.end == minute and last.escort == from and to is none
+  from != to and (is_at_start or is_at_end)
 }
 
 spec fn is_announced(handovers: [Handover], legs: [Leg], i: Int) -> Bool {

@@ -118,6 +118,8 @@ pub fn State.day(self, date: time.Date, moment: Moment) -> List<(Text, Visit)> {
     if @visits.row(id)?.date == date { result.any(row => row.0 == id) }
   }
 
+  claim if @stale_days.row(date) is none { result == @saved_day(date) }
+
   rows = @saved_day(date)
   if not @stale_days.has(date) { return rows }
 
