@@ -166,6 +166,15 @@ test "an escort stays in a meeting that runs long, and their next duty goes to s
   expect repaired.map(visit => gaps(visit)) == [[], []]
 }
 
+// The next day is planned by itself, with everyone at their desk at 00:00.
+test "an escort is back at their desk by midnight, and what's left is reported" {
+  visits = [visit_to([(elm, 1_400, 1_440)])]
+  withdrawn = Calendar { withdrawals: [Span { start: 1_420, end: 1_440 }] }
+  expect gaps(planned([Person { ..volunteer("vic"), calendar: withdrawn }], visits)[0])
+    == [(1_420, 1_445)]
+  expect gaps(planned([volunteer("vic")], visits)[0]) == [(1_437, 1_445)]
+}
+
 test "a search that's out of effort leaves the rest uncovered" {
   visit = visit_to([(oak, 10, 20)])
   expect gaps(propose(Walker(sample_site()), [colleague("ann")], [visit], 0, max_effort: 0)[0])
