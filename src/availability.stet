@@ -1,6 +1,6 @@
 // Checks that each escort can do what a plan asks of them (rule 4). It works from the finished
 // itineraries, and not from the planner's agendas.
-import ./clock { Minute }
+import ./clock { Minute, minutes_per_day }
 import ./distances { Distances, Region, Spot }
 import ./employee { Appointment, Person }
 import ./itinerary { Leg }
@@ -22,7 +22,7 @@ pub spec fn only_willing_escorts(people: [Person], visits: [Visit], now: Minute)
 }
 
 // Each of their duties to come is where they may go and when they're free, and they have time for
-// the walks before and after it.
+// the walks before and after it. They're back at their desk for the start of the next day.
 pub spec fn everyone_is_able(
   ways: Distances,
   people: [Person],
@@ -67,7 +67,10 @@ spec fn is_able(ways: Distances, person: Person, duties: [Leg], now: Minute) -> 
       )
   }
 
-  does_duties and keeps_appointments
+  is_back_in_time = to_come.all(leg => leg.end <= minutes_per_day)
+    and arrives(ways, range, to_come.map(it => end_of(it)), end_of_day(person))
+
+  does_duties and keeps_appointments and is_back_in_time
 }
 
 // Whether there's time to walk to `to`, from the last of these that are no later than it.
@@ -143,7 +146,10 @@ fn can_do(ways: Distances, person: Person, duties: [Leg], now: Minute) -> Bool {
       and can_go_on(ways, range, spot_in(it, person, it.end), starts_to_come)
   })
 
-  does_duties and keeps_appointments
+  is_back_in_time = to_come.all(leg => leg.end <= minutes_per_day)
+    and can_arrive(ways, range, ends_to_come, end_of_day(person))
+
+  does_duties and keeps_appointments and is_back_in_time
 }
 
 // Merged groups repeat each other's legs, so dropping the repeats keeps the searches below short.
@@ -195,6 +201,10 @@ pub fn end_of(leg: Leg) -> Spot { Spot { place: leg.to, minute: leg.end } }
 
 fn spot_in(appointment: Appointment, person: Person, minute: Minute) -> Spot {
   Spot { place: appointment.place else person.employee.desk, minute }
+}
+
+fn end_of_day(person: Person) -> Spot {
+  Spot { place: person.employee.desk, minute: minutes_per_day }
 }
 
 fn may_be_asked(person: Person, visit: Visit) -> Bool {

@@ -71,3 +71,8 @@ test "an escort has no duty while they're withdrawn" {
   expect passes([stay(oak, 190, 200, "vic"), stay(oak, 210, 220, "vic")])
   expect not passes([each(stay(oak, 190, 201, "vic"), stay(oak, 209, 220, "vic"))])
 }
+
+test "an escort has time to get back to their desk by midnight" {
+  expect passes([stay(elm, 1_400, 1_437, "vic")]) and passes([stay(hall, 1_400, 1_440, "vic")])
+  expect not passes([each(stay(elm, 1_400, 1_438, "vic"), stay(hall, 1_440, 1_441, "vic"))])
+}

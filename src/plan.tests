@@ -24,6 +24,21 @@ test "every plan keeps the rules, whatever happens during the day" (seed: u64) {
   }
 }
 
+test "whoever escorts late at night can still do their duties on the next day" (seed: u64) {
+  var rng = random.new(seed)
+  (known, people) = (random_site(edit rng), random_people(edit rng))
+  night = repaired(known, people, List.filled_by(3, _ => random_visit(edit rng, 1_380)), 0)
+  morning = repaired(known, people, List.filled_by(3, _ => random_visit(edit rng, 0)), 0)
+  minutes = all_pairs(known, List.filled(place_count, true))
+  for person in people {
+    for (late, _) in duties_of(person.name, night) {
+      for (early, _) in duties_of(person.name, morning) {
+        expect late.end + minutes[late.to][early.from] <= 1_440 + early.start
+      }
+    }
+  }
+}
+
 // The checks are proved to match their own statement of the rules. This tests that statement.
 test "the checks refuse a change of escort exactly if the model does" (seed: u64) {
   var rng = random.new(seed)
