@@ -1,6 +1,6 @@
 // One employee's day as the planner sees it, and the minutes of a leg that they could take on.
-import ./clock { Minute, Span }
-import ./employee { Calendar, Employee }
+import ./clock { Minute, Span, last_minute, minutes_per_day }
+import ./employee { Appointment, Calendar, Employee }
 import ./itinerary { Activity, Leg }
 import ./site { PlaceId }
 import ./walking { Areas, Range, Walker }
@@ -60,7 +60,9 @@ pub type Agenda {
 }
 
 pub fn Agenda.new(walker: Walker, name: Str, employee: Employee, calendar: Calendar) -> Agenda {
-  fixed = calendar.appointments.map(appointment => {
+  // The next day is planned by itself, with everyone starting at their desk.
+  next_day = Appointment { start: minutes_per_day, end: last_minute, place: none }
+  fixed = (calendar.appointments + [next_day]).map(appointment => {
     place = appointment.place else employee.desk
     Commitment { start: appointment.start, end: appointment.end, from: place, to: place }
   })

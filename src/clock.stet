@@ -4,8 +4,10 @@ import tzdata
 
 pub const minutes_per_day = 1_440
 
-// It can be past the day's end, if a new map makes the last walk longer.
+// It can be past the day's end, if a long meeting or a new map delays the walk out.
 pub type Minute = Int where 0 <= it <= 1_000_000
+
+pub const last_minute: Minute = 1_000_000
 
 // The minutes from `start` up to, but not including, `end`.
 pub data Span { start: Minute, end: Minute }
