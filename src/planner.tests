@@ -180,3 +180,10 @@ test "a search that's out of effort leaves the rest uncovered" {
   expect gaps(propose(Walker(sample_site()), [colleague("ann")], [visit], 0, max_effort: 0)[0])
     == [(7, 23)]
 }
+
+test "a crowd of later bookings doesn't cost an earlier one its escort" {
+  people = [colleague("ann"), colleague("bo")]
+  first = planned(people, [visit_to([(elm, 10, 20)])])
+  crowd = List.filled(100, attended_by("bo", visit_to([(oak, 10, 20)], host: "bo")))
+  expect propose(Walker(sample_site()), people, first + crowd, 0, max_effort: 50_000)[0] == first[0]
+}
