@@ -1,4 +1,6 @@
+import random
 import ./employee { Appointment, Calendar }
+import ./random_days { random_people, random_site, random_visit }
 import ./samples { bench, describe, elm, oak, sample_employee, sample_site, visit_to }
 import ./site { PlaceId, Walkway }
 import ./names
@@ -187,3 +189,18 @@ test "a crowd of later bookings doesn't cost an earlier one its escort" {
   crowd = List.filled(100, attended_by("bo", visit_to([(oak, 10, 20)], host: "bo")))
   expect propose(Walker(sample_site()), people, first + crowd, 0, max_effort: 50_000)[0] == first[0]
 }
+
+test "a visit keeps its cover, however much work other people's later bookings make" (seed: u64) {
+  var rng = random.new(seed)
+  known = random_site(edit rng)
+  people = random_people(edit rng) + [colleague("zed", ["offices", "lab", "vault"])]
+  var own = Visit { ..random_visit(edit rng, 60), host: "zed" }
+  for edit meeting in own.meetings { meeting.attendees.clear() }
+  first = propose(Walker(known), people.last_items(1), [own], 0)
+
+  crowd = List.filled_by(rng.below(150), _ => random_visit(edit rng, 60))
+  repaired = propose(Walker(known), people, first + crowd, 0, max_effort: 50_000)
+  expect minutes_uncovered(repaired[0]) <= minutes_uncovered(first[0])
+}
+
+fn minutes_uncovered(visit: Visit) -> Int { gaps(visit).sum(((start, end)) => end - start) }
