@@ -34,7 +34,7 @@ type Planner {
   walker: Walker,
   visits: List<Visit>,  // Their itineraries stop at `now`, until `finish` adds the tasks' legs.
   now: Minute,
-  max_effort: Int,
+  max_effort: Int = 0,  // The `Walker.effort` at which the current stage stops.
   agendas: List<Agenda> = [],
   agenda_ids: Map<Text, AgendaId> = Map(),
   volunteers: List<AgendaId> = [],
@@ -57,24 +57,29 @@ pub fn propose(
     if now <= visit.arrives { visit.parties = parties.needed(edit walker, visit) }
   }
 
-  var planner = Planner { walker, visits, now, max_effort }
+  var planner = Planner { walker, visits, now }
   for person in people { planner.add_person(person) }
   planner.helpers = planner.visits.map(visit => planner.agendas_of(visit.helpers()))
 
   next_duties = planner.next_duties()
   planner.add_tasks()
   planner.add_past()
+  planner.allow_effort(max_effort / 2)
   planner.seat_attendees()
   for edit agenda in planner.agendas {
     agenda.locate(edit planner.walker, now, next_duties.get(agenda.name))
   }
 
+  // The work so far depends on every visit, so it mustn't use up what the first ones need.
+  planner.allow_effort(max_effort)
   for id in 0..planner.tasks.size { planner.keep_escorts(id) }
   planner.volunteers.sort_by_int(id => planner.agendas[id].minutes_on_duty())
   planner.cover_open_tasks()
   planner.rework()
   planner.finish()
 }
+
+fn Planner.allow_effort(edit self, effort: Int) { @max_effort = @walker.effort + effort }
 
 fn Planner.is_spent(self) -> Bool { @walker.effort >= @max_effort }
 
