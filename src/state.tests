@@ -171,6 +171,21 @@ test "a day that's waiting for its repair is shown as it will be, even once it h
   expect shown == state.saved_day(sample_date) and state.stale_days.size() == 0
 }
 
+test "a late report follows what has changed since the meeting's planned end" {
+  var state = State {}, known = sample_site(), ann = sample_employee()
+  change = each("room closed to the public", "limit lowered", "area lost")
+  if change == "room closed to the public" { known.areas[1].limit = none }
+  state.set_site(known, at_minute(0))
+  state.put_employee("ann", ann, at_minute(0))
+  _ = state.put_visit("v", visit_to([(oak, 10, 20)], guests: 3), state.now(at_minute(0)))
+
+  if change == "area lost" { ann.areas.clear() } else { known.areas[1].limit = 2 }
+  state.set_site(known, at_minute(20))
+  state.put_employee("ann", ann, at_minute(20))
+  visit = state.run_long("v", 0, 40, state.now(at_minute(30)))
+  expect visit.parties[0].itinerary.gaps() == [Span { start: 20, end: 43 }]
+}
+
 // A rule that refused a fair change would leave a plan in place that's known to be wrong.
 test "every withdrawal, long meeting and other fair change is accepted" (seed: u64) {
   var rng = random.new(seed), state = State {}, minute = -2
