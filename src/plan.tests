@@ -24,6 +24,20 @@ test "every plan keeps the rules, whatever happens during the day" (seed: u64) {
   }
 }
 
+test "a late report keeps the rules, whatever has happened since the meeting's end" (seed: u64) {
+  var rng = random.new(seed)
+  var day = Day { known: random_site(edit rng), people: random_people(edit rng) }
+  day.visits = repaired(day.known, day.people, List.filled_by(3, _ => random_visit(edit rng, 0)), 0)
+  day.now = day.visits[0].meetings[0].end
+  if rng.below(2) == 0 { day.known = random_site(edit rng) }
+  if rng.below(2) == 0 { day.people = random_people(edit rng) }
+  day.visits = repaired(day.known, day.people, day.visits, day.now)
+
+  day.now += rng.below(30)
+  day.run_long(edit rng, 0)
+  _ = repaired(day.known, day.people, day.visits, day.now)
+}
+
 test "whoever escorts late at night can still do their duties on the next day" (seed: u64) {
   var rng = random.new(seed)
   (known, people) = (random_site(edit rng), random_people(edit rng))
@@ -102,7 +116,32 @@ fn Day.run_long(edit self, edit rng: Rng, at: Size) {
     return
   }
 
-  @visits[at] = longer
+  planned_end = @visits[at].meetings[number].end
+  before = replace(edit @visits[at], longer)
+  for party_at, party in @visits[at].parties {
+    if party == before.parties[party_at] { continue }
+    for piece in party.itinerary.legs.flat_map(leg => pieces(leg)) {
+      if piece.start >= planned_end { @judge_correction(piece) }
+    }
+  }
+}
+
+// A late report writes minutes that are already past, so no check of a plan will see them.
+fn Day.judge_correction(self, piece: Leg) {
+  limit = @limit(piece)
+  if limit is not none { expect piece.limit is not none }
+
+  name = piece.escort else return
+  [person] = @people.filter(it => it.name == name) else panic("an escort works here")
+  area = @known.areas[@known.places[piece.from].area]
+  expect area.limit is none or person.employee.areas.has(area.name)
+  expect not person.calendar.withdrawals.any(it => it.start <= piece.start < it.end)
+  expect not person.calendar.appointments.any(it => it.start <= piece.start < it.end)
+
+  at_once = duties_of(name, @visits).filter(((duty, _)) => duty.start <= piece.start < duty.end)
+  expect at_once.all(((duty, _)) => duty.activity == :meeting and duty.from == piece.from)
+  led = at_once.sum(((_, visitors)) => visitors)
+  expect led <= (limit else led)
 }
 
 fn Day.judge(self, before: [Visit]) {
