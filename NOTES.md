@@ -72,7 +72,8 @@
   when some other plan would cover it.
 - After a long meeting, guests are late for the next one, or miss it. Later meetings don't move.
 - A long meeting can be reported up to 30 minutes after its end. Its escort is taken to have stayed,
-  unless they were due elsewhere meanwhile, and then those minutes are uncovered.
+  unless they were due elsewhere meanwhile or may no longer lead that group there, and then those
+  minutes are uncovered.
 - Ending a visit early drops the meetings that haven't begun from its record.
 
 **People and quotas**

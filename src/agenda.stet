@@ -67,7 +67,7 @@ pub fn Agenda.new(walker: Walker, name: Str, employee: Employee, calendar: Calen
     Commitment { start: appointment.start, end: appointment.end, from: place, to: place }
   })
 
-  areas = Areas.of(walker.site, area => area.limit is none or employee.areas.has(area.name))
+  areas = Areas.of(walker.site, area => employee.may_enter(area))
   Agenda {
     name,
     is_volunteer: employee.is_volunteer,

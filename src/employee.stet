@@ -1,7 +1,7 @@
 // Someone who works at the site. Their name is the key of their row.
 import ./clock { Minute, Span }
 import ./names { Name }
-import ./site { PlaceId }
+import ./site { Area, PlaceId }
 
 pub data Employee {
   member_id: Text,  // Their account in server/members.
@@ -13,6 +13,8 @@ pub data Employee {
   // The row is kept, so that nobody else gets their name, and with it their visits.
   has_left: Bool = false,
 }
+
+pub fn Employee.may_enter(self, area: Area) -> Bool { area.limit is none or @areas.has(area.name) }
 
 // A time when an employee is busy, and can't escort anyone. With no place, they're at their desk.
 pub data Appointment { start: Minute, end: Minute, place: PlaceId? }

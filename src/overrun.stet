@@ -1,8 +1,9 @@
 // A meeting that runs long. It's often reported only after the plan had its guests leaving, and
 // that's the one case in which the past is corrected.
 import ./clock { Minute, Span }
-import ./employee { Calendar }
+import ./employee { Person }
 import ./itinerary { Leg }
+import ./site { Site }
 import ./visit { Meeting, Party, Visit }
 
 // How long after a meeting's end it can still be said to be running.
@@ -11,14 +12,15 @@ pub const max_report_delay = 30
 pub type Refusal = not_later | already_over | reported_too_late | guests_not_there
 
 // Moves the end of a meeting. The rest of the visit then needs a repair. `others` are the day's
-// other visits, and `calendar_of` returns none for someone who has left.
+// other visits, and `person_named` returns none for someone who has left.
 pub fn extended(
   take visit: Visit,
   number: Size,
   end: Minute,
   now: Minute,
+  known: Site,
   others: [Visit],
-  calendar_of: fn(Str) -> Calendar?,
+  person_named: fn(Str) -> Person?,
 ) -> Visit {
   require number < visit.meetings.size
 
@@ -40,19 +42,27 @@ pub fn extended(
 
   unplanned = Span { start: meeting.end, end: now }
   busy = escorts_during(unplanned, elsewhere + others.flat_map(other => other.parties))
+  visitors_led = visitors_by_escort(meeting, visit.parties)
+  area = known.areas[known.places[meeting.room].area]
   for edit party in visit.parties {
     last = last_leg_in(meeting, party) else continue
 
-    // Whoever was in the room is taken to have stayed, unless they were due somewhere else.
+    // The map may have changed since the planned end, so the stricter of its limits applies.
+    limit = [last.limit, area.limit].filter_map(it => it).min()
+
+    // Whoever was in the room is taken to have stayed, if they could and weren't due elsewhere.
     has_stayed = last.escort is some(name)
       and not busy.has(name)
-      and calendar_of(name) is some(calendar)
-      and calendar.is_clear(unplanned)
+      and person_named(name) is some(person)
+      and person.calendar.is_clear(unplanned)
+      and person.employee.may_enter(area)
+      and visitors_led[name] <= (limit else visitors_led[name])
     party.itinerary = party.itinerary.before(meeting.end)
     party.itinerary.add(Leg {
       ..last,
       start: meeting.end,
       end: now,
+      limit,
       escort: if has_stayed { last.escort } else { none },
     })
   }
@@ -88,6 +98,16 @@ pub fn settled_until(was: Visit, changed: Visit, now: Minute) -> Minute {
 fn last_leg_in(meeting: Meeting, party: Party) -> Leg? {
   leg = try party.itinerary.legs.first_where(leg => leg.covers(meeting.end - 1))
   if leg.activity == :meeting and leg.from == meeting.room { leg } else { none }
+}
+
+// How many visitors each escort had in the meeting's last minute.
+fn visitors_by_escort(meeting: Meeting, parties: [Party]) -> Map<Text, Int> {
+  var led = Map<Text, Int>()
+  for party in parties {
+    led.get_or_insert(last_leg_in(meeting, party)?.escort else continue, 0) += party.guests.size
+  }
+
+  led
 }
 
 fn escorts_during(span: Span, parties: [Party]) -> Set<Text> {

@@ -1,4 +1,4 @@
-import ./employee { Person }
+import ./employee { Calendar }
 import ./plan
 import ./samples { describe, elm, oak, sample_employee, sample_site, visit_to }
 
@@ -11,7 +11,7 @@ fn story(
 ) -> Text {
   people = [Person { name: "vic", employee: sample_employee(), calendar }]
   var day = plan.repaired(sample_site(), people, visits, 0)
-  day[0] = extended(day[0], 0, end, now, day[1..], _ => calendar)
+  day[0] = extended(day[0], 0, end, now, sample_site(), day[1..], _ => people[0])
   describe(plan.repaired(sample_site(), people, day, now)[0].parties[0].itinerary.since(10))
 }
 

@@ -110,8 +110,8 @@ fn Day.run_long(edit self, edit rng: Rng, at: Size) {
   number = rng.below(@visits[at].meetings.size)
   end = max(@visits[at].meetings[number].end, @now) + rng.below(20)
   others = @visits[..at] + @visits[at + 1..]
-  longer = overrun.extended(@visits[at], number, end, @now, others, name => {
-    @people.first_where(person => person.name == name)?.calendar
+  longer = overrun.extended(@visits[at], number, end, @now, @known, others, name => {
+    @people.first_where(person => person.name == name)
   }) catch _ {
     return
   }

@@ -152,9 +152,9 @@ pub fn State.run_long(edit self, id: Str, number: Size, end: Minute, now: Now) -
   minute = now.first_open_minute(visit.date) else panic("the caller has found the day open")
   others = @saved_day(visit.date)
     .filter_map(((other_id, other)) => if other_id == id { none } else { some(other) })
-  longer = overrun.extended(visit, number, end, minute, others, name => {
-    @employee(name).map(_ => @calendar(visit.date, name))
-  })
+  known = @site() else panic("a visit needs a map")
+  longer =
+    overrun.extended(visit, number, end, minute, known, others, name => @person(visit.date, name))
 
   @put_visit(id, longer, now)
 }
@@ -211,9 +211,11 @@ fn State.people_for(self, date: time.Date, visits: [Visit]) -> List<Person> {
 
   var names = Set.of(@employees.all_with_key(it => it.is_volunteer, true).keys())
   for visit in visits { names.extend(visit.helpers()) }
-  names.keys().filter_map(name => {
-    Person { name, employee: try @employee(name), calendar: @calendar(date, name) }
-  })
+  names.keys().filter_map(name => @person(date, name))
+}
+
+fn State.person(self, date: time.Date, name: Str) -> Person? {
+  Person { name, employee: try @employee(name), calendar: @calendar(date, name) }
 }
 
 // Whether `tx` is made by the employee `owner`, by reception or by an admin.
