@@ -4,7 +4,7 @@ import random { Rng }
 import ./clock { Span }
 import ./employee { Appointment }
 import ./random_days { random_people, random_person, random_site, random_span, random_visit }
-import ./samples { elm, oak, sample_date, sample_employee, sample_site, visit_to }
+import ./samples { describe, elm, oak, sample_date, sample_employee, sample_site, visit_to }
 
 fn at_minute(minute: Int) -> Moment { sample_date.start_of_day() + 1m * minute }
 
@@ -184,6 +184,20 @@ test "a late report follows what has changed since the meeting's planned end" {
   state.put_employee("ann", ann, at_minute(20))
   visit = state.run_long("v", 0, 40, state.now(at_minute(30)))
   expect visit.parties[0].itinerary.gaps() == [Span { start: 20, end: 43 }]
+}
+
+test "a long meeting leaves a later one with its escort, even if it's reported late" {
+  var state = office()
+  morning = state.now(at_minute(0))
+  _ = state.put_visit("v", visit_to([(oak, 10, 20), (elm, 200, 260)]), morning)
+
+  // Bo takes over the second meeting, and has no reason to give it back.
+  away = Span { start: 190, end: 270 }
+  state.edit_calendar(sample_date, "ann", morning, it => it.withdrawals.push(away))
+  state.edit_calendar(sample_date, "ann", morning, it => it.withdrawals.clear())
+
+  visit = state.run_long("v", 0, 30, state.now(at_minute(each(20, 21))))
+  expect describe(visit.parties[0].itinerary.legs).contains("200 meeting elm bo, 260")
 }
 
 // A rule that refused a fair change would leave a plan in place that's known to be wrong.
