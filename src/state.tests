@@ -3,8 +3,13 @@
 import random { Rng }
 import ./clock { Span }
 import ./employee { Appointment }
-import ./random_days { random_people, random_person, random_site, random_span, random_visit }
+import ./itinerary { Leg }
+import ./names { Name }
+import ./random_days {
+  place_count, random_people, random_person, random_site, random_span, random_visit,
+}
 import ./samples { describe, elm, oak, sample_date, sample_employee, sample_site, visit_to }
+import ./visit { Meeting, Party }
 
 fn at_minute(minute: Int) -> Moment { sample_date.start_of_day() + 1m * minute }
 
@@ -198,6 +203,75 @@ test "a long meeting leaves a later one with its escort, even if it's reported l
 
   visit = state.run_long("v", 0, 30, state.now(at_minute(each(20, 21))))
   expect describe(visit.parties[0].itinerary.legs).contains("200 meeting elm bo, 260")
+}
+
+test "with escorts to spare, nothing in the morning changes who has an evening meeting" (
+  seed: u64,
+) {
+  var rng = random.new(seed), state = staffed_site(edit rng)
+  evening = Meeting { room: rng.below(place_count), start: 1_000, end: 1_060 }
+  var visit = small_visit(edit rng, 0)
+  visit.meetings.push(evening)
+  var now = state.now(at_minute(0))
+  _ = state.put_visit("v", visit, now)
+
+  // This gives it to someone whom a new plan might not choose.
+  away = Span { start: 1_000, end: 1_060 }
+  names = state.employees.all().keys().filter(_ => rng.below(3) == 0).first_items(3)
+  for name in names {
+    state.edit_calendar(sample_date, name, now, it => it.withdrawals.push(away))
+  }
+
+  for name in names {
+    state.edit_calendar(sample_date, name, now, it => it.withdrawals.clear())
+  }
+
+  planned = state.legs_in("v", evening)
+  for _ in 0..8 {
+    now = state.now(at_minute(now.minute + rng.below(15)))
+    state.disturb_morning(edit rng, now)
+    expect state.legs_in("v", evening) == planned
+  }
+}
+
+// Everyone volunteers, may go anywhere and has an empty calendar.
+fn staffed_site(edit rng: Rng) -> State {
+  var state = State {}
+  state.set_site(random_site(edit rng), at_minute(0))
+  for person in random_people(edit rng) {
+    areas: List<Name> = ["offices", "lab", "vault"]
+    employee = Employee { ..person.employee, areas, is_volunteer: true }
+    state.put_employee(person.name, employee, at_minute(0))
+  }
+
+  state
+}
+
+// It has one guest, and no attendees.
+fn small_visit(edit rng: Rng, now: Minute) -> Visit {
+  var visit = Visit { ..random_visit(edit rng, now), parties: [Party { guests: ["Gil"] }] }
+  for edit meeting in visit.meetings { meeting.attendees.clear() }
+  visit
+}
+
+fn State.legs_in(self, id: Str, meeting: Meeting) -> List<Leg> {
+  visit = @visit(id) else panic("it's booked")
+  meeting.parts_of(visit.parties[0].itinerary.legs)
+}
+
+fn State.disturb_morning(edit self, edit rng: Rng, now: Now) {
+  name = rng.choice(@employees.all().keys()) else panic("there are employees")
+  match rng.below(4) {
+    0 => @edit_calendar(sample_date, name, now, it => it.withdrawals.push(random_span(edit rng)))
+    1 => match @visit("w") {
+      some(other) => if now.minute <= other.arrives { @remove_visit("w", now) }
+      none => _ = @put_visit("w", small_visit(edit rng, now.minute), now)
+    }
+    else => {
+      first = @visit("v")?.meetings.first() else panic("it's booked")
+      _ = @run_long("v", 0, max(first.end, now.minute) + rng.below(20), now) catch _ { return }
+    }
+  }
 }
 
 // A rule that refused a fair change would leave a plan in place that's known to be wrong.
