@@ -14,14 +14,19 @@ pub type Purpose = meeting(Meeting) | transfer(Transfer)
 pub data Passage { purpose: Purpose, legs: List<Leg> }
 
 // The passages from `now` on. A party that can't reach a meeting by its start is late for it, and
-// one that can't reach it by its end misses it.
-pub fn remaining(edit walker: Walker, visit: Visit, party: Party, now: Minute) -> List<Passage> {
+// one that can't reach it by its end misses it. `earlier` has its legs to come by the last plan.
+pub fn remaining(
+  edit walker: Walker,
+  visit: Visit,
+  party: Party,
+  earlier: [Leg],
+  now: Minute,
+) -> List<Passage> {
   var place = walker.site.lobby, minute = visit.arrives
   if party.itinerary.before(now).legs.last() is some(last) { (place, minute) = (last.to, last.end) }
   if minute < now { return [] }  // The visit is over.
 
   roomy = areas_that_allow(walker.site, party.guests.size)
-  earlier = party.itinerary.since(now)
   var passages = List<Passage>()
   for meeting in visit.meetings {
     (areas, walk) = way_between(edit walker, roomy, place, meeting.room)

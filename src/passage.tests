@@ -2,13 +2,15 @@ import ./samples { describe, elm, oak, sample_site, visit_to }
 
 fn route(visit: Visit, now: Minute = 0) -> List<Text> {
   var walker = Walker(sample_site())
-  remaining(edit walker, visit, visit.parties[0], now).map(passage => describe(passage.legs))
+  party = visit.parties[0]
+  earlier = party.itinerary.since(now)
+  remaining(edit walker, visit, party, earlier, now).map(passage => describe(passage.legs))
 }
 
 // The visit, with the route that it's first given.
 fn routed(take visit: Visit) -> Visit {
   var walker = Walker(sample_site())
-  for passage in remaining(edit walker, visit, visit.parties[0], 0) {
+  for passage in remaining(edit walker, visit, visit.parties[0], [], 0) {
     for leg in passage.legs { visit.parties[0].itinerary.add(leg) }
   }
 

@@ -7,7 +7,7 @@ import ./employee { Person }
 import ./itinerary { Handover, Leg, is_reported }
 import ./map_check
 import ./notice
-import ./planner
+import ./planner { Uncut }
 import ./site { Site }
 import ./visit { Party, Visit, same_bookings }
 import ./walking { Walker }
@@ -27,10 +27,16 @@ pub table Fault       | rule: Literal {
 
 // Returns the visits with new itineraries from `now` on. They aren't checked, so only use this for
 // a plan that's to be saved, which `State.rules` checks.
-pub fn proposed(known: Site, people: [Person], earlier: [Visit], now: Minute) -> List<Visit> {
+pub fn proposed(
+  known: Site,
+  people: [Person],
+  earlier: [Visit],
+  now: Minute,
+  uncut: Uncut? = none,
+) -> List<Visit> {
   claim same_bookings(result, earlier)
 
-  planner.propose(Walker(known), people, copy earlier, now)
+  planner.propose(Walker(known), people, copy earlier, now, uncut)
 }
 
 // The same plan, checked.

@@ -9,7 +9,7 @@ import ./itinerary { Itinerary, Leg }
 import ./parties
 import ./passage { Passage, Purpose }
 import ./transfer { Transfer }
-import ./visit { Meeting, Visit, same_bookings }
+import ./visit { Meeting, Party, Visit, same_bookings }
 import ./walking { Walker }
 
 type AgendaId = Size  // A position in `Planner.agendas`.
@@ -30,10 +30,15 @@ data Task {
   was_uncovered: Int,  // And how many of these minutes it left uncovered.
 }
 
+// A late report cuts a visit's itineraries off at `now`, so this has its parties as they were.
+// `visit` is its position in the day.
+pub data Uncut { visit: Size, parties: List<Party> }
+
 type Planner {
   walker: Walker,
   visits: List<Visit>,  // Their itineraries stop at `now`, until `finish` adds the tasks' legs.
   now: Minute,
+  uncut: Uncut?,
   max_effort: Int = 0,  // The `Walker.effort` at which the current stage stops.
   agendas: List<Agenda> = [],
   agenda_ids: Map<Text, AgendaId> = Map(),
@@ -49,6 +54,7 @@ pub fn propose(
   people: [Person],
   take visits: List<Visit>,
   now: Minute,
+  uncut: Uncut? = none,
   max_effort: Int = usual_max_effort,
 ) -> List<Visit> {
   claim same_bookings(result, old visits)
@@ -57,7 +63,7 @@ pub fn propose(
     if now <= visit.arrives { visit.parties = parties.needed(edit walker, visit) }
   }
 
-  var planner = Planner { walker, visits, now }
+  var planner = Planner { walker, visits, now, uncut }
   for person in people { planner.add_person(person) }
   planner.helpers = planner.visits.map(visit => planner.agendas_of(visit.helpers()))
 
@@ -95,6 +101,15 @@ fn Planner.agendas_of(self, names: [Text]) -> List<AgendaId> {
   names.filter_map(name => @agenda_ids.get(name))
 }
 
+// A party's legs from now on, by the last plan.
+fn Planner.legs_to_come(self, visit: Size, party: Size) -> List<Leg> {
+  if @uncut is some(uncut) and uncut.visit == visit {
+    return uncut.parties[party].itinerary.since(@now)
+  }
+
+  @visits[visit].parties[party].itinerary.since(@now)
+}
+
 // Each escort's first duty from now on, by the last plan.
 fn Planner.next_duties(self) -> Map<Text, Leg> {
   var first = Map<Text, Leg>()
@@ -114,11 +129,12 @@ fn Planner.add_tasks(edit self) {
   for visit in 0..@visits.size {
     for party in 0..@visits[visit].parties.size {
       planned = @visits[visit].parties[party]
-      to_come = planned.itinerary.since(@now)
+      to_come = @legs_to_come(visit, party)
       for Passage { purpose, legs } in passage.remaining(
         edit @walker,
         @visits[visit],
         planned,
+        to_come,
         @now,
       ) {
         span = Span { start: legs[0].start, end: legs[legs.size - 1].end }

@@ -7,6 +7,7 @@ import ./clock { Minute, Now, minutes_per_day }
 import ./employee { Calendar, Employee, Person }
 import ./overrun
 import ./plan { Fault, Plan }
+import ./planner { Uncut }
 import ./site { Site }
 import ./visit { Visit }
 
@@ -125,7 +126,7 @@ pub fn State.day(self, date: time.Date, moment: Moment) -> List<(Text, Visit)> {
 
   known = @site() else panic("a visit needs a map")
   from = Now.at(moment, known.time_zone).first_open_minute(date) else return rows
-  @replanned(date, rows, from, plan.repaired)
+  @replanned(date, rows, (_, people, visits) => plan.repaired(known, people, visits, from))
 }
 
 fn State.saved_day(self, date: time.Date) -> List<(Text, Visit)> {
@@ -150,13 +151,18 @@ pub fn State.put_visit(edit self, id: Str, take visit: Visit, now: Now) -> Visit
 pub fn State.run_long(edit self, id: Str, number: Size, end: Minute, now: Now) -> Visit {
   visit = @visits.get(id) else panic("the caller has found the visit")
   minute = now.first_open_minute(visit.date) else panic("the caller has found the day open")
-  others = @saved_day(visit.date)
-    .filter_map(((other_id, other)) => if other_id == id { none } else { some(other) })
   known = @site() else panic("a visit needs a map")
-  longer =
-    overrun.extended(visit, number, end, minute, known, others, name => @person(visit.date, name))
+  day = @saved_day(visit.date)
+  at = day.find_where(row => row.0 == id) else panic("a visit is among its day's")
+  others = (day[..at] + day[at + 1..]).map(((_, other)) => other)
+  longer = overrun.extended(visit, number, end, minute, known, others, name => {
+    @person(visit.date, name)
+  })
 
-  @put_visit(id, longer, now)
+  is_late = minute > visit.meetings[number].end
+  @visits.put(id, longer)
+  @repair(visit.date, now, if is_late { Uncut { visit: at, parties: visit.parties } } else { none })
+  @visits.get(id) else panic("a repair removes no visit")
 }
 
 pub fn State.remove_visit(edit self, id: Str, now: Now) {
@@ -166,11 +172,15 @@ pub fn State.remove_visit(edit self, id: Str, now: Now) {
 }
 
 // Plans what's left of a day again.
-pub fn State.repair(edit self, date: time.Date, now: Now) {
+pub fn State.repair(edit self, date: time.Date, now: Now, uncut: Uncut? = none) {
   @stale_days.remove(date)
   from = now.first_open_minute(date) else return
   rows = @saved_day(date)
-  for at, (id, visit) in @replanned(date, rows, from, plan.proposed) {
+  planned = @replanned(date, rows, (known, people, visits) => {
+    plan.proposed(known, people, visits, from, uncut)
+  })
+
+  for at, (id, visit) in planned {
     if visit != rows[at].1 { @visits.put(id, visit) }
   }
 }
@@ -190,13 +200,12 @@ fn State.replanned(
   self,
   date: time.Date,
   rows: [(Text, Visit)],
-  from: Minute,
-  make_plan: fn(Site, [Person], [Visit], Minute) -> List<Visit>,
+  make_plan: fn(Site, [Person], [Visit]) -> List<Visit>,
 ) -> List<(Text, Visit)> {
   if rows.is_empty() { return [] }
   visits = rows.map(((_, visit)) => visit)
   known = @site() else panic("a visit needs a map")
-  planned = make_plan(known, @people_for(date, visits), visits, from)
+  planned = make_plan(known, @people_for(date, visits), visits)
   List.filled_by(rows.size, at => (rows[at].0, planned[at]))
 }
 
