@@ -109,6 +109,13 @@ test "a plan that still works is left alone, even while an escort is on the way"
   for now in 0..110 { expect planned(people, visits, now) == visits }
 }
 
+test "an escort stays with their guests when the way that they came by gets longer" {
+  visits = planned([colleague("ann")], [visit_to([(elm, 10, 60)])])
+  var known = sample_site()
+  known.walkways[2].minutes = 20
+  expect gaps(propose(Walker(known), [colleague("ann")], visits, each(8, 15))[0]) == []
+}
+
 test "someone who stops volunteering loses their duties" {
   visits = planned([volunteer("vic")], [visit_to([(oak, 10, 20)])])
   expect gaps(planned([colleague("vic")], visits)[0]) == [(7, 23)]
