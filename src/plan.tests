@@ -38,6 +38,25 @@ test "a late report keeps the rules, whatever has happened since the meeting's e
   _ = repaired(day.known, day.people, day.visits, day.now)
 }
 
+test "no change of walking times leaves guests alone in their meeting" (seed: u64) {
+  var rng = random.new(seed), known = random_site(edit rng), visit = random_visit(edit rng, 20)
+  for edit meeting in visit.meetings { meeting.attendees.clear() }
+  visit.parties[0].guests.truncate(1)
+  now = visit.meetings[visit.meetings.size - 1].start + 1 + rng.below(4)
+
+  // Nobody has an appointment to leave for.
+  var people = random_people(edit rng)
+  for edit person in people { person.calendar.appointments.retain(it => it.end <= now) }
+  before = repaired(known, people, [visit], 0)
+  for edit way in known.walkways { way.minutes += rng.below(30) }
+  after = repaired(known, people, before, now)
+
+  [leg] = before[0].parties[0].itinerary.legs.filter(it => it.start < now < it.end) else return
+  if leg.activity == :meeting and leg.escort is not none {
+    expect after[0].parties[0].itinerary.since(now)[0].escort is not none
+  }
+}
+
 test "whoever escorts late at night can still do their duties on the next day" (seed: u64) {
   var rng = random.new(seed)
   (known, people) = (random_site(edit rng), random_people(edit rng))
