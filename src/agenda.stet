@@ -57,6 +57,10 @@ pub type Agenda {
   // Where they'd set out from for a new duty, and when.
   origin: PlaceId,
   free_from: Minute = 0,
+
+  // The end of their last past duty. However long a walk takes today, they did get to that one, so
+  // nothing that was over sooner can hold them up.
+  last_seen: Minute = 0,
 }
 
 pub fn Agenda.new(walker: Walker, name: Str, employee: Employee, calendar: Calendar) -> Agenda {
@@ -96,6 +100,7 @@ pub fn Agenda.minutes_on_duty(self) -> Int {
 // the agenda. Until then, `origin` is their desk.
 pub fn Agenda.locate(edit self, edit walker: Walker, now: Minute, next: Leg?) {
   @free_from = now
+  @last_seen = @fixed.filter(it => it.visitors > 0).map(it => it.end).max() else 0
   last = @fixed.filter(it => it.start < now).max_by(it => it.end)
   if last is some(done) and done.end + @walk(edit walker, done.to, @origin) > now {
     @origin = done.to  // They haven't had time to get back to their desk.
@@ -157,7 +162,7 @@ pub fn Agenda.free_times(self, edit walker: Walker, leg: Leg, visitors: Size) ->
 // The commitments that a party on `leg` would join, and the others that could be in its way. Of
 // the duties before and after it, only the nearest can be, as they fit with the rest.
 fn Agenda.bearing_on(self, leg: Leg, longest_walk: Int) -> (List<Commitment>, List<Commitment>) {
-  var near = @fixed.filter(it => it.is_near(leg, longest_walk))
+  var near = @fixed.filter(it => it.end >= @last_seen and it.is_near(leg, longest_walk))
   var previous: Commitment? = none, next: Commitment? = none
   for duty in @duties {
     if not duty.is_near(leg, longest_walk) { continue }

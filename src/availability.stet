@@ -49,7 +49,7 @@ spec fn is_able(ways: Distances, person: Person, duties: [Leg], now: Minute) -> 
   does_duties = every leg in to_come {
     may_lead(ways, range, person, leg)
       and is_free(person, max(leg.start, now), leg.end)
-      and arrives(ways, range, duties.map(it => end_of(it)), start_of(leg, now))
+      and arrives(ways, range, ends_of(duties, now), start_of(leg, now))
   }
 
   keeps_appointments = every appointment in person.calendar.appointments {
@@ -59,12 +59,13 @@ spec fn is_able(ways: Distances, person: Person, duties: [Leg], now: Minute) -> 
       to_come.map(it => end_of(it)),
       spot_in(appointment, person, appointment.start),
     )
-      and goes_on(
-        ways,
-        range,
-        spot_in(appointment, person, appointment.end),
-        to_come.map(it => start_of(it, now)),
-      )
+      and (appointment.end < last_seen(duties, now)
+        or goes_on(
+          ways,
+          range,
+          spot_in(appointment, person, appointment.end),
+          to_come.map(it => start_of(it, now)),
+        ))
   }
 
   is_back_in_time = to_come.all(leg => leg.end <= minutes_per_day)
@@ -131,9 +132,10 @@ fn can_do(ways: Distances, person: Person, duties: [Leg], now: Minute) -> Bool {
 
   range = ways.range_of(person.employee)
   to_come = duties.filter(leg => leg.is_to_come(now))
-  ends = Spots.of(duties.map(leg => end_of(leg)))
+  ends = Spots.of(ends_of(duties, now))
   ends_to_come = Spots.of(to_come.map(leg => end_of(leg)))
   starts_to_come = Spots.of(to_come.map(leg => start_of(leg, now)))
+  seen = last_seen(duties, now)
 
   does_duties = to_come.all(leg => {
     may_lead(ways, range, person, leg)
@@ -143,7 +145,7 @@ fn can_do(ways: Distances, person: Person, duties: [Leg], now: Minute) -> Bool {
 
   keeps_appointments = person.calendar.appointments.all(it => {
     can_arrive(ways, range, ends_to_come, spot_in(it, person, it.start))
-      and can_go_on(ways, range, spot_in(it, person, it.end), starts_to_come)
+      and (it.end < seen or can_go_on(ways, range, spot_in(it, person, it.end), starts_to_come))
   })
 
   is_back_in_time = to_come.all(leg => leg.end <= minutes_per_day)
@@ -198,6 +200,26 @@ pub fn start_of(leg: Leg, now: Minute) -> Spot {
 }
 
 pub fn end_of(leg: Leg) -> Spot { Spot { place: leg.to, minute: leg.end } }
+
+// Where and when each duty ends. A stay that has begun also shows where they are now.
+pub fn ends_of(duties: [Leg], now: Minute) -> List<Spot> {
+  duties.map(leg => end_of(leg)) + seen_at(duties, now)
+}
+
+// The minute until which they've been on duty. They needn't walk again from anything before it.
+fn last_seen(duties: [Leg], now: Minute) -> Minute {
+  seen_at(duties, now).map(spot => spot.minute).max() else 0
+}
+
+// Where the past of each duty that has begun leaves them.
+fn seen_at(duties: [Leg], now: Minute) -> List<Spot> {
+  duties.filter(leg => leg.start < now).map(leg => {
+    Spot {
+      place: leg.to,
+      minute: if leg.activity == :walking { leg.end } else { min(leg.end, now) },
+    }
+  })
+}
 
 fn spot_in(appointment: Appointment, person: Person, minute: Minute) -> Spot {
   Spot { place: appointment.place else person.employee.desk, minute }

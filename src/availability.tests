@@ -67,6 +67,16 @@ test "the past isn't judged, and nor is a walk that has begun" {
   expect not passes([stay(oak, 10, 21, "zed")], now: 20)
 }
 
+test "someone who is on duty has got there, however long the way is by today's map" {
+  after_duty = [stay(oak, 0, 10, "vic"), stay(elm, 11, 30, "vic")]
+  expect passes(after_duty, now: 12) and not passes(after_duty, now: 11)
+
+  after_appointment = [stay(oak, 111, 130, "vic")]
+  expect passes(after_appointment, now: 112) and not passes(after_appointment, now: 111)
+
+  expect not passes([stay(elm, 11, 13, "vic"), stay(oak, 16, 30, "vic")], now: 12)
+}
+
 test "an escort has no duty while they're withdrawn" {
   expect passes([stay(oak, 190, 200, "vic"), stay(oak, 210, 220, "vic")])
   expect not passes([each(stay(oak, 190, 201, "vic"), stay(oak, 209, 220, "vic"))])

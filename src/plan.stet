@@ -177,7 +177,7 @@ pub proof fn incoming_escort_can_be_there(
 spec fn can_be_at(plan: Plan, ways: Distances, range: Region, person: Person, spot: Spot) -> Bool {
   duties = availability.duties_of(person.name, plan.visits)
   told = availability.duties_of(person.name, plan.earlier)
-  availability.arrives(ways, range, duties.map(leg => availability.end_of(leg)), spot)
+  availability.arrives(ways, range, availability.ends_of(duties, plan.now), spot)
     and (not notice.is_first(duties, spot.minute, plan.now)
       or notice.can_be_called(ways, person, told, duties, plan.visits, spot, plan.now))
 }

@@ -282,13 +282,15 @@ fn Day.can_take(
     return false
   }
 
-  for it in person.calendar.appointments {
+  // They did get to their last past duty, so whatever was over before it no longer matters.
+  seen = other.filter(((duty, _)) => duty.start < @now).map(((duty, _)) => duty.end).max() else 0
+  for it in person.calendar.appointments.filter(it => it.end >= seen) {
     place = it.place else person.employee.desk
     if not minutes.fits(piece, it.start, it.end, place, place) { return false }
   }
 
   var led = visitors
-  for (duty, count) in other {
+  for (duty, count) in other.filter(((duty, _)) => duty.end >= seen) {
     if (Leg { ..duty, escort: piece.escort, limit: piece.limit }) == piece {
       led += count
     } else if not minutes.fits(piece, duty.start, duty.end, duty.from, duty.to) {
