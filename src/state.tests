@@ -8,7 +8,8 @@ import ./names { Name }
 import ./random_days {
   place_count, random_people, random_person, random_site, random_span, random_visit,
 }
-import ./samples { describe, elm, oak, sample_date, sample_employee, sample_site, visit_to }
+import ./samples { describe, elm, lobby, oak, sample_date, sample_employee, sample_site, visit_to }
+import ./site { PlaceId }
 import ./visit { Meeting, Party }
 
 fn at_minute(minute: Int) -> Moment { sample_date.start_of_day() + 1m * minute }
@@ -272,6 +273,59 @@ fn State.disturb_morning(edit self, edit rng: Rng, now: Now) {
       _ = @run_long("v", 0, max(first.end, now.minute) + rng.below(20), now) catch _ { return }
     }
   }
+}
+
+// Ann, whose desk is in the lobby, hosts visit "v" in `room` from 40 to 60. Vic is the only
+// volunteer. His desk is in the hall, which is ten minutes from the lobby and from elm.
+fn long_corridors(room: PlaceId) -> State {
+  var state = State {}, known = sample_site()
+  known.walkways[0].minutes = 10
+  known.walkways[2].minutes = 10
+  state.set_site(known, at_minute(0))
+  ann = Employee { ..sample_employee(is_volunteer: false), member_id: "ann", desk: lobby }
+  state.put_employee("ann", ann, at_minute(0))
+  state.put_employee("vic", sample_employee(), at_minute(0))
+  _ = state.put_visit("v", visit_to([(room, 40, 60)]), state.now(at_minute(0)))
+  state
+}
+
+fn State.withdraw(edit self, name: Str, start: Minute, minute: Minute) {
+  span = Span { start, end: minutes_per_day }
+  @edit_calendar(sample_date, name, @now(at_minute(minute)), it => it.withdrawals.push(span))
+}
+
+fn State.gaps_in(self, id: Str) -> List<(Int, Int)> {
+  visit = @visit(id) else panic("it's booked")
+  visit.parties[0].itinerary.gaps().map(gap => (Int(gap.start), Int(gap.end)))
+}
+
+test "an escort whose duty is canceled on their way to it isn't at their desk" {
+  var state = long_corridors(oak)
+  later = Visit { ..visit_to([(oak, 56, 70)], host: "zed"), arrives: 45 }
+  _ = state.put_visit("w", later, state.now(at_minute(0)))
+
+  // Vic is a minute from the lobby, where he was to meet the guests at 45.
+  state.remove_visit("w", state.now(at_minute(44)))
+  state.withdraw("ann", 44, minute: 44)
+  expect state.gaps_in("v") == [(44, 56)]
+}
+
+test "an escort can't have set out early for a walk that has only just got longer" {
+  var state = long_corridors(elm)
+  state.withdraw("ann", 50, minute: 0)
+
+  // Vic was to leave his desk at 40.
+  var known = state.required_site()
+  known.walkways[2].minutes = 20
+  state.set_site(known, at_minute(35))
+  expect state.gaps_in("v") == [(50, 55)]
+}
+
+test "an escort who came for guests whose meeting runs long is still at the room" {
+  var state = long_corridors(elm)
+  state.withdraw("ann", 60, minute: 0)
+  _ = state.run_long("v", 0, 90, state.now(at_minute(65)))
+  expect state.gaps_in("v") == [(60, 65)]
 }
 
 // A rule that refused a fair change would leave a plan in place that's known to be wrong.
