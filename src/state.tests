@@ -1,10 +1,12 @@
 // Most of these break a rule in `State.rules` on purpose. The routes never do, so nothing else
 // would notice if a rule were weakened.
 import random { Rng }
+import ./availability { legs_of }
 import ./clock { Span }
 import ./employee { Appointment }
 import ./itinerary { Leg }
 import ./names { Name }
+import ./plain_walks { all_pairs }
 import ./random_days {
   place_count, random_people, random_person, random_site, random_span, random_visit,
 }
@@ -326,6 +328,62 @@ test "an escort who came for guests whose meeting runs long is still at the room
   state.withdraw("ann", 60, minute: 0)
   _ = state.run_long("v", 0, 90, state.now(at_minute(65)))
   expect state.gaps_in("v") == [(60, 65)]
+}
+
+// This follows each escort until their first duty, by the plan and the map as they knew them.
+test "nobody's first duty is sooner than they can walk there from where they are" (seed: u64) {
+  var rng = random.new(seed), state = staffed_site(edit rng), minute = 0
+  var at_desk = Set.of(state.employees.all().keys()), bound_for = Map<Text, (PlaceId, Int)>()
+  for step in 0..30 {
+    minute += rng.below(4)
+    for name in at_desk.keys() {
+      duty = state.first_duty(name) else continue
+      if minute + state.walk(state.desk(name), duty.from) <= duty.start { continue }
+      bound_for[name] = (duty.from, duty.start)
+      _ = at_desk.swap_remove(name)
+    }
+
+    state.change_at_short_notice(edit rng, "v{step.zero_pad(2)}", minute)
+    for name in at_desk {
+      duty = state.first_duty(name) else continue
+      expect minute + state.walk(state.desk(name), duty.from) <= duty.start
+    }
+
+    for name, (place, arrives) in bound_for {
+      duty = state.first_duty(name) else continue
+      if minute <= arrives { expect arrives + state.walk(place, duty.from) <= duty.start }
+    }
+  }
+}
+
+fn State.first_duty(self, name: Str) -> Leg? {
+  legs_of(@saved_visits(sample_date)).filter(leg => leg.escort == name).min_by(leg => leg.start)
+}
+
+fn State.desk(self, name: Str) -> PlaceId { @employee(name)?.desk else panic("they work here") }
+
+fn State.walk(self, from: PlaceId, to: PlaceId) -> Int {
+  all_pairs(@required_site(), List.filled(place_count, true))[from][to]
+}
+
+fn State.change_at_short_notice(edit self, edit rng: Rng, new_id: Str, minute: Minute) {
+  now = @now(at_minute(minute))
+  match rng.below(4) {
+    0 => _ = @put_visit(new_id, small_visit(edit rng, minute), now)
+    1 => if rng.choice(@saved_day(sample_date)) is some((id, visit)) and minute <= visit.arrives {
+      @remove_visit(id, now)
+    }
+    2 => {
+      name = rng.choice(@employees.all().keys()) else panic("there are employees")
+      span = Span { start: minute, end: minute + 1 + rng.below(20) }
+      @edit_calendar(sample_date, name, now, it => it.withdrawals.push(span))
+    }
+    else => {
+      var known = @required_site()
+      known.walkways[rng.below(known.walkways.size)].minutes = 1 + rng.below(9)
+      @set_site(known, at_minute(minute))
+    }
+  }
 }
 
 // A rule that refused a fair change would leave a plan in place that's known to be wrong.
