@@ -60,6 +60,8 @@
   couldn't reach that way.
 - Someone who's called at short notice sets out now, from their desk, or from their last
   engagement if they haven't had time to get back. The minutes until they arrive are uncovered.
+- An escort sets out for a duty as late as they can. Once they have, they're taken to go all the way
+  and then walk back, even if the duty is canceled or undone by a late report.
 - Everyone starts the day at their desk, and has time to be back there by 24:00. So a walk out that's
   delayed past midnight is uncovered, and is on its own day's list, with times such as 24:05.
 - An escort who withdraws halfway along a walkway finishes it.

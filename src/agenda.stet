@@ -1,6 +1,6 @@
 // One employee's day as the planner sees it, and the minutes of a leg that they could take on.
 import ./clock { Minute, Span, last_minute, minutes_per_day }
-import ./employee { Appointment, Calendar, Employee }
+import ./employee { Appointment, Person }
 import ./itinerary { Activity, Leg }
 import ./site { PlaceId }
 import ./walking { Areas, Range, Walker }
@@ -50,7 +50,7 @@ pub type Agenda {
   pub readonly name: Text,
   pub readonly is_volunteer: Bool,
   pub readonly areas: Areas,
-  fixed: List<Commitment>,        // Appointments, meetings that they attend, and past duties.
+  fixed: List<Commitment>,  // Appointments, a trip, meetings that they attend, and past duties.
   duties: List<Commitment> = [],  // Those of the planner's tasks. They all fit together.
   withdrawals: List<Span>,
 
@@ -63,10 +63,17 @@ pub type Agenda {
   last_seen: Minute = 0,
 }
 
-pub fn Agenda.new(walker: Walker, name: Str, employee: Employee, calendar: Calendar) -> Agenda {
+pub fn Agenda.new(walker: Walker, person: Person) -> Agenda {
+  Person { name, employee, calendar, trip } = person
+
   // The next day is planned by itself, with everyone starting at their desk.
   next_day = Appointment { start: minutes_per_day, end: last_minute, place: none }
-  fixed = (calendar.appointments + [next_day]).map(appointment => {
+  var appointments = calendar.appointments + [next_day]
+  if trip is some(it) {
+    appointments.push(Appointment { start: 0, end: it.minute, place: it.place })
+  }
+
+  fixed = appointments.map(appointment => {
     place = appointment.place else employee.desk
     Commitment { start: appointment.start, end: appointment.end, from: place, to: place }
   })
@@ -96,24 +103,24 @@ pub fn Agenda.minutes_on_duty(self) -> Int {
 }
 
 // Works out where the employee is at `now`, since nobody can set out before they've been asked.
-// `next` is the first duty that the last plan still had for them. Call this once the past is in
-// the agenda. Until then, `origin` is their desk.
-pub fn Agenda.locate(edit self, edit walker: Walker, now: Minute, next: Leg?) {
+// Call this once the past is in the agenda. Until then, `origin` is their desk.
+pub fn Agenda.locate(edit self, edit walker: Walker, now: Minute) {
   @free_from = now
   @last_seen = @fixed.filter(it => it.visitors > 0).map(it => it.end).max() else 0
-  last = @fixed.filter(it => it.start < now).max_by(it => it.end)
-  if last is some(done) and done.end + @walk(edit walker, done.to, @origin) > now {
+  if @last_engagement(now) is some(done) and done.end + @walk(edit walker, done.to, @origin) > now {
     @origin = done.to  // They haven't had time to get back to their desk.
   }
+}
 
-  // If they had to leave by now for their next duty, and could, they're on their way to it.
-  duty = next else return
-  if now + @walk(edit walker, duty.from, @origin) <= duty.start { return }
-  if last is some(done) and done.end + @walk(edit walker, duty.from, done.to) > duty.start {
-    return
-  }
+// Whether they had to leave by `now` for their next duty, and could. Call this after `locate`.
+pub fn Agenda.has_set_out(self, edit walker: Walker, now: Minute, duty: Leg) -> Bool {
+  if now + @walk(edit walker, duty.from, @origin) <= duty.start { return false }
+  done = @last_engagement(now) else return true
+  done.end + @walk(edit walker, duty.from, done.to) <= duty.start
+}
 
-  (@origin, @free_from) = (duty.from, duty.start)
+fn Agenda.last_engagement(self, now: Minute) -> Commitment? {
+  @fixed.filter(it => it.start < now).max_by(it => it.end)
 }
 
 // Keeps the employee in `meeting` for as much of it as they're free.

@@ -1,9 +1,13 @@
-import ./employee { Appointment }
+import ./employee { Calendar }
 import ./samples { bench, elm, hall, oak, sample_employee, sample_site, stay, walk }
 
 // Vic's desk is in the hall, and he may enter the offices.
 fn vic(appointments: List<Appointment> = []) -> Agenda {
-  Agenda(Walker(sample_site()), "vic", sample_employee(), Calendar { appointments })
+  Agenda(Walker(sample_site()), Person {
+    name: "vic",
+    employee: sample_employee(),
+    calendar: Calendar { appointments },
+  })
 }
 
 fn free(agenda: Agenda, leg: Leg, visitors: Size = 1) -> (Int, Int)? {

@@ -30,5 +30,14 @@ pub fn Calendar.is_clear(self, span: Span) -> Bool {
     and not @withdrawals.any(it => span.overlaps(it.start, it.end))
 }
 
-// An employee, with their calendar for the day that's being planned.
-pub data Person { name: Text, employee: Employee, calendar: Calendar = Calendar {} }
+// Where an escort has gone for a duty, and the minute until which that takes them. Nobody can turn
+// back halfway, so it stands even if the duty doesn't.
+pub data Trip { place: PlaceId, minute: Minute }
+
+// An employee, with their calendar and their latest trip on the day that's being planned.
+pub data Person {
+  name: Text,
+  employee: Employee,
+  calendar: Calendar = Calendar {},
+  trip: Trip? = none,
+}

@@ -4,42 +4,32 @@
 import ./availability { duties_of, end_of, legs_of, start_of }
 import ./clock { Minute }
 import ./distances { Distances, Region, Spot }
-import ./employee { Person }
+import ./employee { Person, Trip }
 import ./itinerary { Leg }
 import ./site { PlaceId }
 import ./visit { Visit }
 
-// `earlier` is the plan that people knew of until `now`.
 pub spec fn everyone_has_notice(
   ways: Distances,
   people: [Person],
-  earlier: [Visit],
   visits: [Visit],
   now: Minute,
 ) -> Bool {
   every person in people {
-    has_notice(
-      ways,
-      person,
-      duties_of(person.name, earlier),
-      duties_of(person.name, visits),
-      visits,
-      now,
-    )
+    has_notice(ways, person, duties_of(person.name, visits), visits, now)
   }
 }
 
 spec fn has_notice(
   ways: Distances,
   person: Person,
-  told: [Leg],
   duties: [Leg],
   visits: [Visit],
   now: Minute,
 ) -> Bool {
   every leg in duties {
     if leg.is_to_come(now) and is_first(duties, start_of(leg, now).minute, now) {
-      can_be_called(ways, person, told, duties, visits, start_of(leg, now), now)
+      can_be_called(ways, person, duties, visits, start_of(leg, now), now)
     }
   }
 }
@@ -51,39 +41,22 @@ pub spec fn is_first(duties: [Leg], minute: Int, now: Minute) -> Bool {
   }
 }
 
-pub fn is_given(
-  ways: Distances,
-  people: [Person],
-  earlier: [Visit],
-  visits: [Visit],
-  now: Minute,
-) -> Bool {
-  claim result == everyone_has_notice(ways, people, earlier, visits, now)
+pub fn is_given(ways: Distances, people: [Person], visits: [Visit], now: Minute) -> Bool {
+  claim result == everyone_has_notice(ways, people, visits, now)
 
-  told = legs_of(earlier).group_by(leg => leg.escort)
   duties = legs_of(visits).group_by(leg => leg.escort)
   for at, person in people {
-    invariant everyone_has_notice(ways, people[..at], earlier, visits, now)
+    invariant everyone_has_notice(ways, people[..at], visits, now)
 
     legs = duties.get(person.name) else continue
-
-    known = told.get(person.name) else []
-    prove known == duties_of(person.name, earlier)
-    if not can_start(ways, person, known, legs, visits, now) { return false }
+    if not can_start(ways, person, legs, visits, now) { return false }
   }
 
   true
 }
 
-fn can_start(
-  ways: Distances,
-  person: Person,
-  told: [Leg],
-  duties: [Leg],
-  visits: [Visit],
-  now: Minute,
-) -> Bool {
-  claim result == has_notice(ways, person, told, duties, visits, now)
+fn can_start(ways: Distances, person: Person, duties: [Leg], visits: [Visit], now: Minute) -> Bool {
+  claim result == has_notice(ways, person, duties, visits, now)
 
   var first = Int.max_value()
   for at, leg in duties {
@@ -97,28 +70,28 @@ fn can_start(
   duties.all(leg => {
     not leg.is_to_come(now)
       or start_of(leg, now).minute != first
-      or can_be_called(ways, person, told, duties, visits, start_of(leg, now), now)
+      or can_be_called(ways, person, duties, visits, start_of(leg, now), now)
   })
 }
 
-// Whether they can get to `spot` from a duty that they'd been `told` of, or by setting out now from
-// where their last engagement or a meeting that they attend has left them.
+// Whether they can get to `spot` from the end of a trip that they're on, or else by setting out now
+// from where their last engagement or a meeting that they attend has left them.
 pub fn can_be_called(
   ways: Distances,
   person: Person,
-  told: [Leg],
   duties: [Leg],
   visits: [Visit],
   spot: Spot,
   now: Minute,
 ) -> Bool {
   range = ways.range_of(person.employee)
-  if told.any(leg => leg.is_to_come(now) and ways.can_walk(range, start_of(leg, now), spot)) {
-    return true
+  engagements = last_engagements(person, duties, now)
+  if trip_end(person) is some(end) and now <= end.minute and engagements.has(end) {
+    return ways.can_walk(range, end, spot)
   }
 
   desk = person.employee.desk
-  if last_engagements(person, duties, now).any(last => {
+  if engagements.any(last => {
     place = if is_away(ways, range, last, desk, now) { last.place } else { desk }
     ways.can_walk(range, Spot { place, minute: now }, spot)
   }) {
@@ -133,11 +106,12 @@ pub fn can_be_called(
   }))
 }
 
-// Of the duties and appointments that have begun, where and when the last to finish does so. There
-// may be a tie. Everyone starts the day at their desk.
+// Of the duties, appointments and trip that have begun, where and when the last to finish does so.
+// There may be a tie. Everyone starts the day at their desk.
 fn last_engagements(person: Person, duties: [Leg], now: Minute) -> List<Spot> {
   desk = person.employee.desk
   var ends: List<Spot> = [Spot { place: desk, minute: 0 }]
+  if trip_end(person) is some(end) { ends.push(end) }
   for leg in duties {
     if leg.start < now { ends.push(end_of(leg)) }
   }
@@ -150,6 +124,10 @@ fn last_engagements(person: Person, duties: [Leg], now: Minute) -> List<Spot> {
 
   last = ends.map(end => end.minute).max()
   ends.filter(end => end.minute == last)
+}
+
+fn trip_end(person: Person) -> Spot? {
+  person.trip.map(Trip { place, minute } => Spot { place, minute })
 }
 
 // Whether they haven't had time to get back to their desk from `last`.

@@ -13,13 +13,19 @@ fn soonest(
   place: PlaceId,
   now: Minute,
   rest: [Visit] = [],
-  told: [Leg] = [],
+  trip: Trip? = none,
   appointments: List<Appointment> = [],
 ) -> Int? {
-  vic = Person { name: "vic", employee: sample_employee(), calendar: Calendar { appointments } }
+  vic = Person {
+    name: "vic",
+    employee: sample_employee(),
+    calendar: Calendar { appointments },
+    trip,
+  }
+
   for start in now..now + 20 {
     visits = rest + plan_of([stay(place, start, 100, "vic")])
-    if is_given(Distances(sample_site()), [vic], plan_of(told), visits, now) { return start }
+    if is_given(Distances(sample_site()), [vic], visits, now) { return start }
   }
 
   none
@@ -39,9 +45,10 @@ test "they set out from their last duty or appointment, until they've had time t
   expect soonest(oak, 23, appointments: appointments) == 24
 }
 
-test "they may be on their way to a duty that they'd been told of, but not to someone else's" {
-  expect soonest(elm, 20, told: [stay(elm, 21, 30, "vic")]) == 21
-  expect soonest(elm, 20, told: [stay(elm, 21, 30, "ann"), stay(elm, 0, 9, "vic")]) == 23
+test "someone who's on their way to a duty gets there first, and then has to walk back" {
+  trip = Trip { place: elm, minute: 21 }
+  expect soonest(elm, 20, trip: trip) == 21 and soonest(hall, 20, trip: trip) == 24
+  expect soonest(hall, 23, trip: trip) == 26 and soonest(hall, 24, trip: trip) == 24
 }
 
 test "an attendee is in their meeting from its start, until they've had time to get back" {

@@ -1,7 +1,7 @@
 // A meeting that runs long. It's often reported only after the plan had its guests leaving, and
 // that's the one case in which the past is corrected.
 import ./clock { Minute, Span }
-import ./employee { Person }
+import ./employee { Person, Trip }
 import ./itinerary { Leg }
 import ./site { Site }
 import ./visit { Meeting, Party, Visit }
@@ -68,6 +68,27 @@ pub fn extended(
   }
 
   visit
+}
+
+// Where the escorts went whose duties a late report has undone, given a visit as it `was` and as
+// `extended` left it. Each came for the first of those duties. They're still there if they stayed
+// with the guests, or if the plan had them on duty until `now`.
+pub fn trips(was: Visit, longer: Visit, number: Size, now: Minute) -> Map<Text, Trip> {
+  meeting = was.meetings[number]
+  var trips = Map<Text, Trip>(), undone = List<Leg>(), put_back = List<Leg>()
+  for at, party in was.parties {
+    if last_leg_in(meeting, party) is none { continue }
+    undone.append(party.itinerary.before(now).since(meeting.end))
+    put_back.append(longer.parties[at].itinerary.since(meeting.end))
+  }
+
+  for leg in put_back + undone.sorted_by(leg => leg.start) {
+    edit trip =
+      trips.get_or_insert(leg.escort else continue, Trip { place: leg.from, minute: leg.start })
+    if leg.end >= now { trip.minute = now }
+  }
+
+  trips
 }
 
 spec fn is_believable(visit: Visit, number: Size, end: Minute, now: Minute) -> Bool {

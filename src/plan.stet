@@ -60,7 +60,7 @@ pub spec fn is_sound(plan: Plan) -> Bool {
     and map_check.keeps_to_map(known, parties_of(visits), now)
     and availability.only_willing_escorts(people, visits, now)
     and availability.everyone_is_able(plan.distances(), people, visits, now)
-    and notice.everyone_has_notice(plan.distances(), people, earlier, visits, now)
+    and notice.everyone_has_notice(plan.distances(), people, visits, now)
     and attendance.every_visit_is_whole(plan.distances(), earlier, visits, now)
 }
 
@@ -74,7 +74,7 @@ pub fn Plan.fault(self) -> Fault? {
 
   ways = @distances()
   if not availability.is_respected(ways, @people, @visits, @now) { return :escort_unavailable }
-  if not notice.is_given(ways, @people, @earlier, @visits, @now) { return :notice_too_short }
+  if not notice.is_given(ways, @people, @visits, @now) { return :notice_too_short }
   if not attendance.is_kept(ways, @earlier, @visits, @now) { return :visit_cut_short }
   none
 }
@@ -176,10 +176,9 @@ pub proof fn incoming_escort_can_be_there(
 
 spec fn can_be_at(plan: Plan, ways: Distances, range: Region, person: Person, spot: Spot) -> Bool {
   duties = availability.duties_of(person.name, plan.visits)
-  told = availability.duties_of(person.name, plan.earlier)
   availability.arrives(ways, range, availability.ends_of(duties, plan.now), spot)
     and (not notice.is_first(duties, spot.minute, plan.now)
-      or notice.can_be_called(ways, person, told, duties, plan.visits, spot, plan.now))
+      or notice.can_be_called(ways, person, duties, plan.visits, spot, plan.now))
 }
 
 fn Plan.distances(self) -> Distances {

@@ -1,6 +1,7 @@
 // Plays random days, and judges each plan by a slow model that's written from the rules in
 // NOTES.md. It goes minute by minute, and calls none of the program's checks or searches.
 import random { Rng }
+import ./employee { Trip }
 import ./itinerary { Itinerary, Leg }
 import ./overrun
 import ./plain_walks { all_pairs, unreachable }
@@ -16,6 +17,7 @@ test "every plan keeps the rules, whatever happens during the day" (seed: u64) {
   var day = Day { known: random_site(edit rng), people: random_people(edit rng) }
   for step in 0..12 {
     if step >= 4 { day.now += rng.below(20) }
+    day.people = planner.with_trips(Walker(day.known), day.people, day.visits, day.now)
     if step < 3 { day.visits.push(random_visit(edit rng, day.now)) } else { day.disturb(edit rng) }
 
     before = copy day.visits
@@ -81,8 +83,22 @@ test "the checks refuse a change of escort exactly if the model does" (seed: u64
     var day = Day { known, people, visits: planned, now: rng.below(60) }
     day.reassign(edit rng)
 
-    // The model knows nothing of notice, so everyone is taken to have known of this plan.
-    fault = Plan { known, people, earlier: day.visits, visits: day.visits, now: day.now }.fault()
+    // The model knows nothing of notice, so everyone is taken to be on their way to their next
+    // duty.
+    for edit person in day.people {
+      to_come = duties_of(person.name, day.visits).filter(((piece, _)) => piece.start >= day.now)
+      (next, _) = to_come.min_by(((piece, _)) => piece.start) else continue
+      person.trip = Trip { place: next.from, minute: next.start }
+    }
+
+    fault = Plan {
+      known,
+      people: day.people,
+      earlier: day.visits,
+      visits: day.visits,
+      now: day.now,
+    }.fault()
+
     expect (fault is none) == people.all(person => day.can_do_all(person))
   }
 }
@@ -246,6 +262,7 @@ fn Day.judge_escort(self, person: Person, before: [Visit]) {
   // Someone who had nothing to do today is at their desk when they're called.
   is_attendee = @visits.any(visit => visit.meetings.any(it => it.attendees.has(person.name)))
   if not is_attendee
+      and person.trip is none
       and person.calendar.appointments.is_empty()
       and duties_of(person.name, before).is_empty() {
     for (piece, _) in duties {

@@ -4,7 +4,7 @@ part planner_rework
 
 import ./agenda { Agenda }
 import ./clock { Minute, Span }
-import ./employee { Person }
+import ./employee { Person, Trip }
 import ./itinerary { Itinerary, Leg }
 import ./parties
 import ./passage { Passage, Purpose }
@@ -38,7 +38,7 @@ type Planner {
   walker: Walker,
   visits: List<Visit>,  // Their itineraries stop at `now`, until `finish` adds the tasks' legs.
   now: Minute,
-  uncut: Uncut?,
+  uncut: Uncut? = none,
   max_effort: Int = 0,  // The `Walker.effort` at which the current stage stops.
   agendas: List<Agenda> = [],
   agenda_ids: Map<Text, AgendaId> = Map(),
@@ -67,14 +67,8 @@ pub fn propose(
   for person in people { planner.add_person(person) }
   planner.helpers = planner.visits.map(visit => planner.agendas_of(visit.helpers()))
 
-  next_duties = planner.next_duties()
   planner.add_tasks()
-  planner.add_past()
-  planner.allow_effort(max_effort / 2)
-  planner.seat_attendees()
-  for edit agenda in planner.agendas {
-    agenda.locate(edit planner.walker, now, next_duties.get(agenda.name))
-  }
+  planner.locate_people(max_effort / 2)
 
   // The work so far depends on every visit, so it mustn't use up what the first ones need.
   planner.allow_effort(max_effort)
@@ -85,13 +79,37 @@ pub fn propose(
   planner.finish()
 }
 
+// The people, with a new trip for each one who is on their way to a duty at `now`. Ask this before
+// a change, since they went by the plan and the map as they were.
+pub fn with_trips(
+  take walker: Walker,
+  take people: List<Person>,
+  visits: [Visit],
+  now: Minute,
+) -> List<Person> {
+  past =
+    visits.map(visit => Visit { ..visit, parties: visit.parties.map(party => party.before(now)) })
+  var planner = Planner { walker, visits: past, now }
+  for person in people { planner.add_person(person) }
+  planner.locate_people(usual_max_effort / 2)
+
+  next = next_duties(visits, now)
+  for id, agenda in planner.agendas {
+    if next.get(agenda.name) is some(duty) and agenda.has_set_out(edit planner.walker, now, duty) {
+      people[id].trip = Trip { place: duty.from, minute: duty.start }
+    }
+  }
+
+  people
+}
+
 fn Planner.allow_effort(edit self, effort: Int) { @max_effort = @walker.effort + effort }
 
 fn Planner.is_spent(self) -> Bool { @walker.effort >= @max_effort }
 
 fn Planner.add_person(edit self, person: Person) {
   id = @agendas.size
-  @agendas.push(Agenda(@walker, person.name, person.employee, person.calendar))
+  @agendas.push(Agenda(@walker, person))
   @agenda_ids[person.name] = id
   if person.employee.is_volunteer { @volunteers.push(id) }
 }
@@ -110,11 +128,11 @@ fn Planner.legs_to_come(self, visit: Size, party: Size) -> List<Leg> {
   @visits[visit].parties[party].itinerary.since(@now)
 }
 
-// Each escort's first duty from now on, by the last plan.
-fn Planner.next_duties(self) -> Map<Text, Leg> {
+// Each escort's first duty from `now` on.
+fn next_duties(visits: [Visit], now: Minute) -> Map<Text, Leg> {
   var first = Map<Text, Leg>()
-  for visit in @visits {
-    for leg in visit.parties.flat_map(party => party.itinerary.since(@now)) {
+  for visit in visits {
+    for leg in visit.parties.flat_map(party => party.itinerary.since(now)) {
       edit next = first.get_or_insert(leg.escort else continue, leg)
       if leg.start < next.start { next = leg }
     }
@@ -153,6 +171,13 @@ fn Planner.add_tasks(edit self) {
       @visits[visit].parties[party].itinerary = planned.itinerary.before(@now)
     }
   }
+}
+
+fn Planner.locate_people(edit self, effort: Int) {
+  @add_past()
+  @allow_effort(effort)
+  @seat_attendees()
+  for edit agenda in @agendas { agenda.locate(edit @walker, @now) }
 }
 
 // Puts what people have already done in their agendas.

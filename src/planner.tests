@@ -106,7 +106,9 @@ test "a repair changes only the minutes that it has to" {
 test "a plan that still works is left alone, even while an escort is on the way" {
   people = [volunteer("vic", busy(0, 20)), volunteer("wes", busy(25, 70))]
   visits = planned(people, [visit_to([(elm, 10, 60), (oak, 90, 100)])])
-  for now in 0..110 { expect planned(people, visits, now) == visits }
+  for now in 0..110 {
+    expect planned(with_trips(Walker(sample_site()), people, visits, now), visits, now) == visits
+  }
 }
 
 test "an escort stays with their guests when the way that they came by gets longer" {

@@ -3,13 +3,15 @@ import error
 import time
 import server/saved_state { Tx }
 import server/store
+import ./availability { legs_of }
 import ./clock { Minute, Now, minutes_per_day }
-import ./employee { Calendar, Employee, Person }
+import ./employee { Calendar, Employee, Person, Trip }
 import ./overrun
 import ./plan { Fault, Plan }
 import ./planner { Uncut }
 import ./site { Site }
 import ./visit { Visit }
+import ./walking { Walker }
 
 // The role that server/members gives an admin.
 pub const admin_role = 1
@@ -45,6 +47,9 @@ pub type State {
     store.Table(),
   calendars: store.Table<(time.Date, Text), Calendar> = store.Table(),
 
+  // Each escort's latest trip of the day. Every change to today's plan starts by noting these.
+  trips: store.Table<(time.Date, Text), Trip> = store.Table(),
+
   // Ids are in order of booking. It's private, so that every write is followed by a repair.
   visits: store.Table<Text, Visit, store.InMemory, VisitIndexes> = store.Table(),
 
@@ -68,6 +73,7 @@ pub fn State.required_site(self) -> Site {
 }
 
 pub fn State.set_site(edit self, take site: Site, moment: Moment) {
+  if @site() is not none { @note_trips(@now(moment)) }
   @sites.put(site_key, site)
   @repair_every_day(moment)
 }
@@ -87,6 +93,7 @@ pub fn State.employee_with_account(self, member_id: Str) -> (Text, Employee)? {
 
 pub fn State.put_employee(edit self, name: Str, take employee: Employee, moment: Moment) {
   may_change_plans = employee.is_volunteer or @employees.has(name)
+  if may_change_plans { @note_trips(@now(moment)) }
   @employees.put(name, employee)
   if may_change_plans { @repair_every_day(moment) }
 }
@@ -105,8 +112,9 @@ pub fn State.edit_calendar<E>(
 ) {
   var calendar = @calendar(date, name)
   change(edit calendar)
+  if date == now.date { @note_trips(now) }
   @calendars.put((date, name), calendar)
-  @repair(date, now)
+  @replan(date, now)
 }
 
 // Its plan may be stale, so use `day` for one that's to be shown.
@@ -142,8 +150,9 @@ fn State.saved_day(self, date: time.Date) -> List<(Text, Visit)> {
 // Saves a new or changed visit, and returns it as it's been planned.
 pub fn State.put_visit(edit self, id: Str, take visit: Visit, now: Now) -> Visit {
   date = visit.date
+  if date == now.date { @note_trips(now) }
   @visits.put(id, visit)
-  @repair(date, now)
+  @replan(date, now)
   @visits.get(id) else panic("a repair removes no visit")
 }
 
@@ -159,20 +168,54 @@ pub fn State.run_long(edit self, id: Str, number: Size, end: Minute, now: Now) -
     @person(visit.date, name)
   })
 
-  is_late = minute > visit.meetings[number].end
+  if visit.date == now.date { @note_trips(now) }
+  var uncut: Uncut? = none
+  if minute > visit.meetings[number].end {
+    uncut = Uncut { visit: at, parties: visit.parties }
+    @note_undone_duties(visit.date, minute, overrun.trips(visit, longer, number, minute))
+  }
+
   @visits.put(id, longer)
-  @repair(visit.date, now, if is_late { Uncut { visit: at, parties: visit.parties } } else { none })
+  @replan(visit.date, now, uncut)
   @visits.get(id) else panic("a repair removes no visit")
 }
 
 pub fn State.remove_visit(edit self, id: Str, now: Now) {
   date = @visits.get(id)?.date else return
+  if date == now.date { @note_trips(now) }
   @visits.remove(id)
-  @repair(date, now)
+  @replan(date, now)
 }
 
 // Plans what's left of a day again.
-pub fn State.repair(edit self, date: time.Date, now: Now, uncut: Uncut? = none) {
+pub fn State.repair(edit self, date: time.Date, now: Now) {
+  if date == now.date { @note_trips(now) }
+  @replan(date, now)
+}
+
+// Records who is on their way to a duty, so that it's still known once a change has moved the duty.
+// A stale day's plan is never shown, so nobody has set out by it.
+fn State.note_trips(edit self, now: Now) {
+  visits = @saved_visits(now.date)
+  if visits.is_empty() or @stale_days.has(now.date) { return }
+
+  known = @site() else panic("a visit needs a map")
+  people = @people_for(now.date, visits)
+  for person in planner.with_trips(Walker(known), people, visits, now.minute) {
+    key = (now.date, person.name)
+    if person.trip is some(trip) and @trips.get(key) != trip { @trips.put(key, trip) }
+  }
+}
+
+fn State.note_undone_duties(edit self, date: time.Date, now: Minute, trips: Map<Text, Trip>) {
+  for name, trip in trips {
+    // Someone who hasn't waited until now may have set out for another duty since.
+    has_moved_on = trip.minute < now and (@trips.get((date, name))?.minute else 0) > trip.minute
+    if not has_moved_on { @trips.put((date, name), trip) }
+  }
+}
+
+fn State.replan(edit self, date: time.Date, now: Now, uncut: Uncut? = none) {
   @stale_days.remove(date)
   from = now.first_open_minute(date) else return
   rows = @saved_day(date)
@@ -187,7 +230,7 @@ pub fn State.repair(edit self, date: time.Date, now: Now, uncut: Uncut? = none) 
 
 fn State.repair_every_day(edit self, moment: Moment) {
   now = @now(moment)
-  @repair(now.date, now)
+  @replan(now.date, now)
 
   var date = now.date
   while @visits.all_by(it => it.date).after(date).limit(1).values() is [next] {
@@ -216,6 +259,7 @@ fn State.people_for(self, date: time.Date, visits: [Visit]) -> List<Person> {
     @employees.row(person.name) == person.employee
       and not person.employee.has_left
       and person.calendar == (@calendars.row((date, person.name)) else Calendar {})
+      and person.trip == @trips.row((date, person.name))
   }
 
   var names = Set.of(@employees.all_with_key(it => it.is_volunteer, true).keys())
@@ -224,7 +268,12 @@ fn State.people_for(self, date: time.Date, visits: [Visit]) -> List<Person> {
 }
 
 fn State.person(self, date: time.Date, name: Str) -> Person? {
-  Person { name, employee: try @employee(name), calendar: @calendar(date, name) }
+  Person {
+    name,
+    employee: try @employee(name),
+    calendar: @calendar(date, name),
+    trip: @trips.get((date, name)),
+  }
 }
 
 // Whether `tx` is made by the employee `owner`, by reception or by an admin.
@@ -265,6 +314,24 @@ fn State.reopens_past(self, time_zone: Str, moment: Moment) -> Bool {
   false
 }
 
+// Whether each new trip is to one of today's duties in the plan `before`, which is to come or which
+// a late report could still undo.
+fn State.trips_were_planned(self, before: State, moment: Moment) -> Bool {
+  if @trips.all_changes(before.trips, (_, _, _) => false) { return true }
+
+  known = before.site() else return false
+  now = Now.at(moment, known.time_zone)
+  duties = legs_of(before.saved_visits(now.date)).group_by(leg => leg.escort)
+  @trips.all_changes(before.trips, ((date, name), _, changed) => {
+    trip = changed else return false
+    date == now.date and duties.get(name) is some(legs) and legs.any(leg => {
+      leg.from == trip.place
+        and leg.start <= trip.minute
+        and now.minute <= leg.end + overrun.max_report_delay
+    })
+  })
+}
+
 // The days whose plans depend on something that differs from `before`.
 fn State.days_affected(self, before: State, today: time.Date) -> Set<time.Date> {
   var dates = Set<time.Date>()
@@ -274,6 +341,11 @@ fn State.days_affected(self, before: State, today: time.Date) -> Set<time.Date> 
   })
 
   _ = @calendars.all_changes(before.calendars, ((date, _), _, _) => {
+    dates.add(date)
+    true
+  })
+
+  _ = @trips.all_changes(before.trips, ((date, _), _, _) => {
     dates.add(date)
     true
   })
@@ -325,7 +397,7 @@ pub State is saved_state.Stored {
   // This runs after every change, whichever route made it. If a rule is broken, nothing is saved.
   fn rules(before: State, after: State, edit tx: Tx) {
     // A new table won't compile until it's listed here.
-    State { sites, employees, calendars, visits, stale_days: _ } = after
+    State { sites, employees, calendars, trips: _, visits, stale_days: _ } = after
 
     by_admin = tx.role >= admin_role
     map_by_admin = sites.all_changes(before.sites, (_, _, _) => by_admin)
@@ -361,6 +433,11 @@ pub State is saved_state.Stored {
         zone => not before.reopens_past(zone, tx.now),
       ),
       message: "That time zone would turn the clock back over a visit. Change it at a quieter time.",
+    )
+
+    tx.guard_rule(
+      "an escort only goes where a plan has sent them",
+      after.trips_were_planned(before, tx.now),
     )
 
     if after.fault_in_plans(before, tx.now) is some(fault) { tx.guard_rule(fault.rule, false) }

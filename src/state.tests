@@ -1,7 +1,6 @@
 // Most of these break a rule in `State.rules` on purpose. The routes never do, so nothing else
 // would notice if a rule were weakened.
 import random { Rng }
-import ./availability { legs_of }
 import ./clock { Span }
 import ./employee { Appointment }
 import ./itinerary { Leg }
@@ -82,6 +81,18 @@ test "the past is only corrected from the end of a meeting that has just run lon
   expect keeps_history(50, state => rewind(edit state, 20, meeting_end: 60))
   expect not keeps_history(50, state => rewind(edit state, 19, meeting_end: 60))
   expect not keeps_history(51, state => rewind(edit state, 20, meeting_end: 60))
+}
+
+test "an escort is only taken to have gone where a plan has sent them" {
+  for (name, trip, minute, may) in [
+    ("ann", Trip { place: lobby, minute: 7 }, 6, true),
+    ("ann", Trip { place: lobby, minute: 6 }, 6, false),
+    ("ann", Trip { place: elm, minute: 7 }, 6, false),
+    ("bo", Trip { place: lobby, minute: 7 }, 6, false),
+    ("ann", Trip { place: lobby, minute: 40 }, 40, false),
+  ] {
+    expect is_allowed("ann", minute, state => state.trips.put((sample_date, name), trip)) == may
+  }
 }
 
 test "the clock can't be turned back into a visit, even across midnight" {
@@ -310,6 +321,26 @@ test "an escort whose duty is canceled on their way to it isn't at their desk" {
   state.remove_visit("w", state.now(at_minute(44)))
   state.withdraw("ann", 44, minute: 44)
   expect state.gaps_in("v") == [(44, 56)]
+}
+
+test "an escort who's on their way keeps their duty, whatever else changes" {
+  var state = long_corridors(elm)
+  state.withdraw("ann", 50, minute: 0)
+  later = Visit { ..visit_to([(oak, 300, 310)]), arrives: 280 }
+  _ = state.put_visit("w", later, state.now(at_minute(0)))
+
+  (moment, now) = (at_minute(45), state.now(at_minute(45)))
+  match each(0..7) {
+    0 => state.set_site(state.required_site(), moment)
+    1 => state.put_employee("bo", sample_employee([]), moment)
+    2 => state.withdraw("ann", 200, minute: 45)
+    3 => _ = state.put_visit("x", later, now)
+    4 => _ = state.run_long("v", 0, 70, now)
+    5 => state.remove_visit("w", now)
+    else => state.repair(sample_date, now)
+  }
+
+  expect state.gaps_in("v") == []
 }
 
 test "an escort can't have set out early for a walk that has only just got longer" {

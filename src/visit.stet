@@ -17,6 +17,10 @@ pub fn Meeting.parts_of(self, legs: [Leg]) -> List<Leg> {
 // Guests who stay together all day.
 pub data Party { guests: List<Text>, itinerary: Itinerary = Itinerary() }
 
+pub fn Party.before(self, now: Minute) -> Party {
+  Party { guests: @guests, itinerary: @itinerary.before(now) }
+}
+
 pub data Visit {
   date: time.Date,
   host: Text,
@@ -53,9 +57,7 @@ spec fn is_same_booking(a: Visit, b: Visit) -> Bool {
 
 // Each party that has arrived by `now`, with what it has done.
 pub fn Visit.history(self, now: Minute) -> List<Party> {
-  @parties
-    .map(party => Party { guests: party.guests, itinerary: party.itinerary.before(now) })
-    .filter(party => not party.itinerary.legs.is_empty())
+  @parties.map(party => party.before(now)).filter(party => not party.itinerary.legs.is_empty())
 }
 
 // Drops what's left of the meetings at `now`, so that a repair walks the guests out.
