@@ -1,5 +1,5 @@
-// Runs the built server with the largest map, the most volunteers and the fullest calendars, and
-// checks that a day's plan survives a kill. PROGRAM is the server's path, and URL is its address.
+// Runs the built server on the largest days that it accepts. PROGRAM is the server's path, and URL
+// is its address.
 import exec
 import json { Json }
 import random { Rng }
@@ -46,7 +46,8 @@ data Handover { time: Text, place: Text, from: Text?, to: Text? }
 data Gap { start: Text, end: Text }
 data HandoverList is Json { handovers: List<Handover>, uncovered: List<Gap> }
 
-// Each visit is the largest that can be booked.
+// Checks that a plan survives a kill, with the largest map, the most volunteers and the fullest
+// calendars. Each visit is the largest that can be booked.
 pub fn run(visit_count: Size) {
   url = settings.url("URL") else panic("URL isn't set")
   date = time.date(Clock.now() + 48h)
@@ -85,6 +86,69 @@ pub fn run(visit_count: Size) {
   if handovers(admin, date) != repaired { panic("the plan is lost") }
 
   send(host, "DELETE", "/visits/{ids[1]}", "")
+  stop(server)
+}
+
+// A day's quota of legs only refuses bookings, and a lower limit gives each guest legs of their
+// own.
+pub fn withdraw_from_most_legs() {
+  url = settings.url("URL") else panic("URL isn't set")
+  date = time.date(Clock.now() + 48h)
+  server = start()
+  (admin, host) = set_up_corridor(url, limit: 50)
+
+  // The guests spend almost all day walking.
+  meetings = List.filled_by(20, number => Meeting {
+    room: if number % 2 == 0 { "p70" } else { "p1" },
+    start: clock(71 * number + 70),
+    end: clock(71 * number + 71),
+    attendees: [],
+  })
+
+  booked = Booking { date, arrives: "00:00", guests: List.filled(50, "Gil"), meetings }
+  for _ in 0..20 { send(host, "POST", "/visits", json.encode(booked)) }
+  send(admin, "PUT", "/site", json.encode(corridor(limit: 1)))
+  send(host, "POST", "/days/{date}/employees/host/withdrawals", `{}`)
+  if not handovers(admin, date).handovers.is_empty() { panic("someone who withdrew still escorts") }
+  stop(server)
+}
+
+// Each line of reception's list has its guests' names, and a host can make both long and many.
+pub fn read_longest_list() {
+  url = settings.url("URL") else panic("URL isn't set")
+  date = time.date(Clock.now() + 48h)
+  server = start()
+  (admin, host) = set_up_corridor(url, limit: 1_000)
+
+  path: Url = "/days/{date}/employees/host"
+  breaks = List.filled_by(50, number => 100 + 4 * number)
+  busy = breaks.map(minute => Entry { start: clock(minute), end: clock(minute + 1), place: "p1" })
+  send(host, "PUT", "{path}/calendar", json.encode(Calendar { busy }))
+  for minute in breaks {
+    away = json.object().put("start", clock(minute + 2)).put("end", clock(minute + 3)).finish()
+    send(host, "POST", "{path}/withdrawals", away)
+  }
+
+  // JSON takes six bytes for each of these characters.
+  guests = List.filled(50, "\u{1}".repeat(200))
+  meeting = Meeting { room: "p1", start: "01:00", end: "12:00", attendees: [] }
+  booked = Booking { date, arrives: "00:00", guests, meetings: [meeting] }
+  for _ in 0..20 { send(host, "POST", "/visits", json.encode(booked)) }
+  list = admin.request("/days/{date}/handovers", web.Request { max_body: 512 << 20 })
+  if list.body.size < 20 * 300 * 50 * 1_200 { panic("the list is missing some lines") }
+  stop(server)
+}
+
+// Returns the admin, and a host who may go anywhere.
+fn set_up_corridor(url: Url, limit: Int) -> (web.Client, web.Client) {
+  admin = log_in(url, "admin")
+  send(admin, "PUT", "/site", json.encode(corridor(limit)))
+  host = Employee { name: "host", password, desk: "p1", areas: ["offices"], is_volunteer: false }
+  send(admin, "POST", "/employees", json.encode(host))
+  (admin, log_in(url, "host"))
+}
+
+fn stop(server: exec.Child) {
   if exec.stop(server, :term, 60s) is not :exited(0) { panic("the server didn't stop cleanly") }
 }
 
@@ -146,6 +210,22 @@ fn grid(limit: Int) -> SiteMap {
   }
 
   SiteMap { time_zone: "UTC", lobby: "p250", areas, places, walkways }
+}
+
+// The places are in a row, with the lobby at one end.
+fn corridor(limit: Int) -> SiteMap {
+  SiteMap {
+    time_zone: "UTC",
+    lobby: "p0",
+    areas: [
+      Area { name: "front", is_public: true, visitors_per_escort: none },
+      Area { name: "offices", is_public: false, visitors_per_escort: limit },
+    ],
+    places: List.filled_by(place_count, id => {
+      Place { name: "p{id}", area: if id == 0 { "front" } else { "offices" }, is_lounge: false }
+    }),
+    walkways: List.filled_by(place_count - 1, id => Walkway { from: "p{id}", to: "p{id + 1}" }),
+  }
 }
 
 // Almost every volunteer has a different set of areas.
