@@ -19,12 +19,15 @@ import ./routes/map
 import ./routes/visits
 import ./state { admin_role, database, State }
 
-// Far more than the hardest day takes to repair, since the planner limits its own effort.
+// More than the hardest day takes to repair, since the planner limits its own effort.
 const planning_time = 30s
+
+// Enough to repair a full day on which every guest is a party of their own, and walks all day.
+const planning_memory = 2 << 30
 
 fn add_routes(edit router: http.Router<Text>) {
   accounts.add_routes(edit router)
-  router.with(http.Options { cpu: planning_time }, group => {
+  router.with(http.Options { cpu: planning_time, memory: planning_memory }, group => {
     map.add_routes(edit group)
     employees.add_routes(edit group)
     calendars.add_routes(edit group)

@@ -34,7 +34,8 @@ fn book(caller: SignedIn<Text>, request: Request, booking: Booking) -> Response 
 const max_guests_per_day = 1_000
 const max_legs_per_day = 100_000
 
-// These quotas bound the work of a repair. Only a booking is refused for them, and never a repair.
+// These quotas bound the work of a repair. Only a booking is refused for them, and never a repair,
+// so a new map can take a day up to a leg for each guest and minute.
 fn check_room_in_day(visits: [Visit]) {
   guests = visits.sum(visit => visit.parties.sum(party => party.guests.size))
   legs = visits.sum(visit => visit.parties.sum(party => party.itinerary.legs.size))
