@@ -343,6 +343,16 @@ test "an escort who's on their way keeps their duty, whatever else changes" {
   expect state.gaps_in("v") == []
 }
 
+test "an escort who's nearly back at their desk can't take over where they've come from" {
+  var state = long_corridors(elm)
+  busy = Appointment { start: 30, end: 45, place: elm }
+  state.edit_calendar(sample_date, "vic", state.now(at_minute(0)), it => it.appointments.push(busy))
+  state.withdraw("ann", 54, minute: 54)
+
+  // He's nine minutes from elm, so he meets the guests as they reach the hall.
+  expect state.gaps_in("v") == [(54, 70)]
+}
+
 test "an escort can't have set out early for a walk that has only just got longer" {
   var state = long_corridors(elm)
   state.withdraw("ann", 50, minute: 0)
