@@ -1,4 +1,7 @@
-import ./employee { Appointment, Calendar }
+import random
+import ./employee { Appointment, Calendar, Employee }
+import ./plain_walks { all_pairs }
+import ./random_days { place_count, random_site, random_span }
 import ./samples {
   elm, hall, lobby, oak, party_on, sample_employee, sample_site, stay, visit_to, walk,
 }
@@ -59,4 +62,49 @@ test "an attendee is in their meeting from its start, until they've had time to 
     is_there = attendee == "vic" and 10 < now < 23
     expect soonest(elm, now, visits) == if is_there { now } else { now + 3 }
   }
+}
+
+// Wherever someone is, they're at most a minute from there a minute later.
+test "nobody is counted on in two places that they can't both be near" (seed: u64) {
+  var rng = random.new(seed)
+  known = random_site(edit rng)
+  ways = Distances(known)
+  minutes = all_pairs(known, List.filled(place_count, true))
+
+  desk = PlaceId(rng.below(place_count))
+  var vic = Person {
+    name: "vic",
+    employee: Employee { ..sample_employee(["offices", "lab", "vault"]), desk },
+  }
+
+  (last, span) = (PlaceId(rng.below(place_count)), random_span(edit rng))
+  var duties = List<Leg>()
+  match rng.below(3) {
+    0 => duties.push(stay(last, span.start, span.end, "vic"))
+    1 => vic.calendar.appointments.push(Appointment {
+      start: span.start,
+      end: span.end,
+      place: last,
+    })
+    else => vic.trip = Trip { place: last, minute: span.end }
+  }
+
+  (a, b) = (PlaceId(rng.below(place_count)), PlaceId(rng.below(place_count)))
+  for now in span.end..span.end + 25 {
+    apart =
+      minutes_away(ways, vic, duties, a, now) + 1 + minutes_away(ways, vic, duties, b, now + 1)
+    expect minutes[a][b] <= apart
+  }
+}
+
+fn minutes_away(
+  ways: Distances,
+  person: Person,
+  duties: [Leg],
+  place: PlaceId,
+  now: Minute,
+) -> Int {
+  var minute = now
+  while not can_be_called(ways, person, duties, [], Spot { place, minute }, now) { minute += 1 }
+  minute - now
 }
