@@ -58,8 +58,8 @@
   One with no place is at their desk.
 - Escorts walk only through their own areas, except to or from a desk or an appointment that they
   couldn't reach that way.
-- Someone who's called at short notice sets out now, from their desk, or from their last
-  engagement if they haven't had time to get back. The minutes until they arrive are uncovered.
+- After an engagement, people walk straight back to their desk. Someone who's called at short notice
+  sets out now, from there or from as far as they've got. The minutes until they arrive are uncovered.
 - An escort sets out for a duty as late as they can. Once they have, they're taken to go all the way
   and then walk back, even if the duty is canceled or undone by a late report.
 - Everyone starts the day at their desk, and has time to be back there by 24:00. So a walk out that's

@@ -54,9 +54,12 @@ pub type Agenda {
   duties: List<Commitment> = [],  // Those of the planner's tasks. They all fit together.
   withdrawals: List<Span>,
 
-  // Where they'd set out from for a new duty, and when.
-  origin: PlaceId,
-  free_from: Minute = 0,
+  desk: PlaceId,
+
+  // When they could be at their desk, and back where their last engagement was if they're still on
+  // their way from it. They'd set out for a new duty from either.
+  at_desk: Minute = 0,
+  turning_back: (PlaceId, Minute)? = none,
 
   // The end of their last past duty. However long a walk takes today, they did get to that one, so
   // nothing that was over sooner can hold them up.
@@ -85,7 +88,7 @@ pub fn Agenda.new(walker: Walker, person: Person) -> Agenda {
     areas,
     fixed,
     withdrawals: calendar.withdrawals,
-    origin: employee.desk,
+    desk: employee.desk,
   }
 }
 
@@ -103,18 +106,28 @@ pub fn Agenda.minutes_on_duty(self) -> Int {
 }
 
 // Works out where the employee is at `now`, since nobody can set out before they've been asked.
-// Call this once the past is in the agenda. Until then, `origin` is their desk.
+// Call this once the past is in the agenda.
 pub fn Agenda.locate(edit self, edit walker: Walker, now: Minute) {
-  @free_from = now
+  @at_desk = now
   @last_seen = @fixed.filter(it => it.visitors > 0).map(it => it.end).max() else 0
-  if @last_engagement(now) is some(done) and done.end + @walk(edit walker, done.to, @origin) > now {
-    @origin = done.to  // They haven't had time to get back to their desk.
-  }
+  done = @last_engagement(now) else return
+  back = done.end + @walk(edit walker, done.to, @desk)
+  if back <= now { return }
+
+  @at_desk = back
+  @turning_back = (done.to, max(done.end, 2 * now - done.end))
+}
+
+// The first minute at which they could be in `place`, if they had nothing else to do.
+fn Agenda.soonest_at(self, edit walker: Walker, place: PlaceId) -> Int {
+  by_desk = @at_desk + @walk(edit walker, place, @desk)
+  (last, minute) = @turning_back else return by_desk
+  min(by_desk, minute + @walk(edit walker, place, last))
 }
 
 // Whether they had to leave by `now` for their next duty, and could. Call this after `locate`.
 pub fn Agenda.has_set_out(self, edit walker: Walker, now: Minute, duty: Leg) -> Bool {
-  if now + @walk(edit walker, duty.from, @origin) <= duty.start { return false }
+  if @soonest_at(edit walker, duty.from) <= duty.start { return false }
   done = @last_engagement(now) else return true
   done.end + @walk(edit walker, duty.from, done.to) <= duty.start
 }
@@ -156,8 +169,8 @@ pub fn Agenda.free_times(self, edit walker: Walker, leg: Leg, visitors: Size) ->
   if others.any(it => it.rules_out(edit walker, leg)) { return [] }
 
   var blocked = @withdrawals.map(span => (Int(span.start), Int(span.end)))
-  if leg.start < @free_from + range.longest_walk {
-    blocked.push((0, @free_from + @walk(edit walker, leg.from, @origin)))
+  if leg.start < @at_desk + range.longest_walk {
+    blocked.push((0, @soonest_at(edit walker, leg.from)))
   }
 
   for commitment in others { blocked.push(@time_taken(edit walker, commitment, leg)) }

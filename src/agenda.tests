@@ -35,6 +35,12 @@ test "an appointment blocks its own time, and the walks there and back" {
   expect free(busy, walk(hall, elm, 28, 31)) is none
 }
 
+test "someone who's on their way back to their desk can turn round" {
+  var agenda = vic([Appointment { start: 10, end: 20, place: elm }]), walker = Walker(sample_site())
+  agenda.locate(edit walker, 21)
+  expect free(agenda, stay(elm, 21, 60)) == (22, 60) and free(agenda, stay(oak, 21, 60)) == (24, 60)
+}
+
 test "a party can join a duty while the limit leaves room" {
   var agenda = vic()
   agenda.add_duty(stay(oak, 10, 30), 2)

@@ -57,7 +57,7 @@ pub fn Distances.can_walk(self, region: Region, from: Spot, to: Spot) -> Bool {
 }
 
 // The minutes through `region`, or by the shortest way if there's none through it.
-fn Distances.minutes(self, region: Region, from: PlaceId, to: PlaceId) -> Int {
+pub fn Distances.minutes(self, region: Region, from: PlaceId, to: PlaceId) -> Int {
   if from == to { return 0 }
   if region.has(from)
       and region.has(to)

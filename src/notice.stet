@@ -91,19 +91,34 @@ pub fn can_be_called(
   }
 
   desk = person.employee.desk
-  if engagements.any(last => {
-    place = if is_away(ways, range, last, desk, now) { last.place } else { desk }
-    ways.can_walk(range, Spot { place, minute: now }, spot)
-  }) {
-    return true
-  }
+  if engagements.any(last => can_come_from(ways, range, last, desk, spot, now)) { return true }
 
   visits.any(visit => visit.meetings.any(meeting => {
+    last = Spot { place: meeting.room, minute: meeting.end }
     meeting.start < now
       and meeting.attendees.has(person.name)
-      and is_away(ways, range, Spot { place: meeting.room, minute: meeting.end }, desk, now)
-      and ways.can_walk(range, Spot { place: meeting.room, minute: now }, spot)
+      and is_away(ways, range, last, desk, now)
+      and can_come_from(ways, range, last, desk, spot, now)
   }))
+}
+
+// After an engagement they head for their desk. They can go on from there, or turn back at `now`.
+fn can_come_from(
+  ways: Distances,
+  range: Region,
+  last: Spot,
+  desk: PlaceId,
+  spot: Spot,
+  now: Minute,
+) -> Bool {
+  if now <= last.minute {
+    return ways.can_walk(range, Spot { ..last, minute: now }, spot)
+  }
+
+  at_desk = max(now, last.minute + ways.minutes(range, last.place, desk))
+  ways.can_walk(range, Spot { place: desk, minute: at_desk }, spot)
+    or (now < at_desk
+      and ways.can_walk(range, Spot { ..last, minute: 2 * now - last.minute }, spot))
 }
 
 // Of the duties, appointments and trip that have begun, where and when the last to finish does so.

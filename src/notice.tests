@@ -38,29 +38,30 @@ test "someone who's called at short notice sets out now, from their desk" {
   expect soonest(elm, 20) == 23 and soonest(hall, 20) == 20
 }
 
-test "they set out from their last duty or appointment, until they've had time to get back" {
+test "on their way back from a duty or an appointment, they turn round or go on by their desk" {
   done = plan_of([stay(oak, 0, 5, "vic"), stay(elm, 10, 20, "vic")])
-  expect soonest(oak, 22, done) == 26 and soonest(elm, 22, done) == 22
+  expect soonest(oak, 20, done) == 24 and soonest(elm, 20, done) == 20
+  expect soonest(oak, 22, done) == 24 and soonest(elm, 22, done) == 24
   expect soonest(oak, 23, done) == 24 and soonest(elm, 23, done) == 26
 
   appointments: List<Appointment> = [Appointment { start: 10, end: 20, place: elm }]
-  expect soonest(oak, 22, appointments: appointments) == 26
+  expect soonest(oak, 21, appointments: appointments) == 24
+  expect soonest(elm, 21, appointments: appointments) == 22
   expect soonest(oak, 23, appointments: appointments) == 24
 }
 
 test "someone who's on their way to a duty gets there first, and then has to walk back" {
   trip = Trip { place: elm, minute: 21 }
   expect soonest(elm, 20, trip: trip) == 21 and soonest(hall, 20, trip: trip) == 24
-  expect soonest(hall, 23, trip: trip) == 26 and soonest(hall, 24, trip: trip) == 24
+  expect soonest(elm, 23, trip: trip) == 25 and soonest(hall, 24, trip: trip) == 24
 }
 
-test "an attendee is in their meeting from its start, until they've had time to get back" {
+test "an attendee is in their meeting from its start, and walks back after it" {
   attendee = each("vic", "ann")
   meeting = Meeting { room: elm, start: 10, end: 20, attendees: [attendee] }
   visits = [Visit { ..visit_to([]), meetings: [meeting] }]
-  for now in [10, 11, 22, 23] {
-    is_there = attendee == "vic" and 10 < now < 23
-    expect soonest(elm, now, visits) == if is_there { now } else { now + 3 }
+  for (now, away) in [(10, 3), (11, 0), (20, 0), (22, 2), (23, 3)] {
+    expect soonest(elm, now, visits) == now + if attendee == "vic" { away } else { 3 }
   }
 }
 

@@ -272,10 +272,11 @@ fn Day.judge_escort(self, person: Person, before: [Visit]) {
 
   // Nothing is left uncovered that they could have taken, given time to get there.
   if is_attendee { return }
+  soonest = max(@now, person.trip?.minute else 0) + 48
   for visit in @visits.filter(visit => may_be_asked(person, visit)) {
     for party in visit.parties {
       for piece in party.itinerary.legs.flat_map(leg => pieces(leg)) {
-        if piece.escort is not none or @limit(piece) is none or piece.start < @now + 48 { continue }
+        if piece.escort is not none or @limit(piece) is none or piece.start < soonest { continue }
         expect not @can_take(person, minutes, duties, piece, party.guests.size)
       }
     }

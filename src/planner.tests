@@ -85,13 +85,13 @@ test "an attendee who is already in the room takes over at once" {
     .contains("10 meeting elm ann, 20 meeting elm bo")
 }
 
-test "an escort is called from where they just finished, until they've had time to get back" {
+test "an escort is called from as far as they've got since they finished" {
   // Vic leaves the first party in the lobby at minute 23, two minutes from his desk.
   visits = planned(
     [colleague("ann"), volunteer("vic")],
     [visit_to([(oak, 10, 20)], host: "vic"), visit_to([(oak, 15, 60)])],
   )
-  expect gaps(planned([volunteer("vic")], visits, now: 24)[1]) == [(24, 27)]
+  expect gaps(planned([volunteer("vic")], visits, now: 24)[1]) == [(24, 26)]
   expect gaps(planned([volunteer("vic")], visits, now: 25)[1]) == [(25, 26)]
 }
 
