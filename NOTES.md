@@ -11,6 +11,21 @@
 - **Is there more than one site?** No. A server has one map and one time zone.
 - **What if a corrected time zone puts a visit that has begun back in the future?** That map is
   refused with 409, to keep rule 5. An admin can send it once no visit is in those hours.
+- **Where are escorts between duties?** The service can't see them, so it takes them to walk
+  straight back to their desk, and to leave it as late as they can. If they don't, a handover at
+  short notice can be late. They could confirm each one instead.
+- **Can a visit that was ended early be reported to be running long?** Yes, for 30 minutes, and the
+  record then has its guests back in the room. That undoes a mistaken end, but a stray report also
+  overrules reception. An end could be final instead.
+- **Does clearing a withdrawal or an appointment erase its past?** Yes. So a late report can then
+  record that person as having stayed with the guests. The minutes that have passed could be kept.
+- **After a late report, who had the guests if they were due to change escorts in that room?** The
+  outgoing escort, or else nobody. The incoming one could be credited instead.
+- **Does someone keep an area that's dropped from the map?** Yes, by its name, so they may enter a
+  later area that's given the same name. Dropping it could take it from everyone instead.
+- **How much may one employee use?** As much as anyone. One host can fill a day with 20 bookings,
+  and each change to a hard day holds up all other writes for seconds. Each could have a quota or a
+  rate.
 
 ## What must always hold
 
@@ -59,11 +74,12 @@
 - Escorts walk only through their own areas, except to or from a desk or an appointment that they
   couldn't reach that way.
 - After an engagement, people walk straight back to their desk. Someone who's called at short notice
-  sets out now, from there or from as far as they've got. The minutes until they arrive are uncovered.
+  sets out now, from there or from as far as they've got. The minutes until they arrive are
+  uncovered.
 - An escort sets out for a duty as late as they can. Once they have, they're taken to go all the way
   and then walk back, even if the duty is canceled or undone by a late report.
-- Everyone starts the day at their desk, and has time to be back there by 24:00. So a walk out that's
-  delayed past midnight is uncovered, and is on its own day's list, with times such as 24:05.
+- Everyone starts the day at their desk, and has time to be back there by 24:00. So a walk out
+  that's delayed past midnight is uncovered, and is on its own day's list, with times such as 24:05.
 - An escort who withdraws halfway along a walkway finishes it.
 - An escort sees the names of the guests whom they lead, and their own legs of that visit.
 
@@ -71,7 +87,7 @@
 - Every change repairs the days that it affects. Routes and escorts that still work are kept, unless
   a swap covers more minutes without leaving another meeting or transfer with fewer.
 - The search isn't exhaustive, and stops at a fixed effort. So a minute may be reported as uncovered
-  when some other plan would cover it.
+  when some other plan would cover it. If it stops early, the latest bookings lose their escorts.
 - After a long meeting, guests are late for the next one, or miss it. Later meetings don't move.
 - A long meeting can be reported up to 30 minutes after its end. Its escort is taken to have stayed,
   unless they were due elsewhere meanwhile or may no longer lead that group there, and then those
