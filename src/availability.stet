@@ -41,6 +41,18 @@ pub proof fn is_a_duty(name: Text, visits: [Visit], leg: Leg) {
   claim duties_of(name, visits).has(leg)
 }
 
+pub proof fn duty_is_allowed(
+  ways: Distances,
+  person: Person,
+  duties: [Leg],
+  leg: Leg,
+  now: Minute,
+) {
+  require is_able(ways, person, duties, now), duties.has(leg), leg.is_to_come(now)
+  claim may_enter(ways.site, person, leg.from) and may_enter(ways.site, person, leg.to)
+  claim is_free(person, max(leg.start, now), leg.end)
+}
+
 spec fn is_able(ways: Distances, person: Person, duties: [Leg], now: Minute) -> Bool {
   if duties.size == 0 { return true }
 

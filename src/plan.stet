@@ -132,6 +132,16 @@ pub proof fn nobody_is_asked_in_vain(plan: Plan, person: Person, leg: Leg, minut
       and plan.known.areas.get(place.area) is some(area)
       and (area.limit is none or person.employee.areas.has(area.name))
   }
+
+  if plan.distances() returns ways {
+    availability.duty_is_allowed(
+      ways,
+      person,
+      availability.duties_of(person.name, plan.visits),
+      leg,
+      plan.now,
+    )
+  }
 }
 
 // Guests who are yet to arrive, or are still on their visit, aren't left anywhere but the lobby.
