@@ -2,30 +2,11 @@
 
 ## Open questions about the spec
 
-- **Is a visit refused if nobody can escort part of it?** It's booked, and those minutes are
-  reported as uncovered, so that reception can find someone.
-- **Who may be asked to escort?** The visit's host, the attendees of its meetings, and employees
-  who have volunteered. Nobody else is.
-- **What if a group is larger than an area allows one escort to lead?** It's split into parties,
-  each with an escort of its own.
-- **Is there more than one site?** No. A server has one map and one time zone.
-- **What if a corrected time zone puts a visit that has begun back in the future?** That map is
-  refused with 409, to keep rule 5. An admin can send it once no visit is in those hours.
-- **Where are escorts between duties?** The service can't see them, so it takes them to walk
-  straight back to their desk, and to leave it as late as they can. If they don't, a handover at
-  short notice can be late. They could confirm each one instead.
 - **Can a visit that was ended early be reported to be running long?** Yes, for 30 minutes, and the
   record then has its guests back in the room. That undoes a mistaken end, but a stray report also
   overrules reception. An end could be final instead.
 - **Does clearing a withdrawal or an appointment erase its past?** Yes. So a late report can then
   record that person as having stayed with the guests. The minutes that have passed could be kept.
-- **After a late report, who had the guests if they were due to change escorts in that room?** The
-  outgoing escort, or else nobody. The incoming one could be credited instead.
-- **Does someone keep an area that's dropped from the map?** Yes, by its name, so they may enter a
-  later area that's given the same name. Dropping it could take it from everyone instead.
-- **How much may one employee use?** As much as anyone. One host can fill a day with 20 bookings,
-  and each change to a hard day holds up all other writes for seconds. Each could have a quota or a
-  rate.
 
 ## What must always hold
 
@@ -46,25 +27,33 @@
 ## Other rules
 
 **The map**
+- A server has one site, with one map and one time zone.
 - A walkway is in the areas at both of its ends, and has the lower of their limits. Visitors have
   no escort on one that's wholly public.
-- Every place has to be joined to the lobby. A new map can change anything, but can't drop a place,
-  or have a time zone that turns the clock back over any part of a visit.
+- Every place has to be joined to the lobby. A new map can change anything, but can't drop a place.
+- A map whose time zone turns the clock back over any part of a visit gets 409, to keep rule 5. An
+  admin can send it once no visit is in those hours.
+- Someone keeps an area that's dropped from the map, by its name, so they may enter a later area
+  that's given the same name.
 - Times are wall-clock minutes, so a visit during a night's clock change is planned as if there
   were none. When the clocks go back, the site's time stands still until they've caught up.
 - A visit is within one day, and a day that's over can't be changed.
 
 **Routes for guests**
 - A booking is refused if the guests can't walk to each meeting in time, or be out by 24:00.
+- A visit is booked even if nobody can escort part of it. Those minutes are reported as uncovered,
+  so that reception can find someone.
 - Guests wait in the lobby until it's time to go. They spend a break in a lounge if they'd have five
   minutes there and that takes less escorting, and otherwise in one of the two rooms.
 - If that leaves minutes uncovered, they may go the long way, or move at another time to share a
   group's escort. For that they may be kept up to 15 minutes after their last meeting.
 - Groups share an escort only in the same wait, the same walk, or meetings in the same room.
-- Parties are as few and as even as the areas allow, and are fixed once the guests have arrived.
+- A group that's larger than one escort may lead is split into parties, each with its own escort.
+  Parties are as few and as even as the areas allow, and are fixed once the guests have arrived.
 - Rooms aren't reserved, so two visits can book the same one.
 
 **Escorts**
+- Only a visit's host, the attendees of its meetings and volunteers are asked to escort it.
 - A meeting goes first to its attendees and then the host, and a walk to whoever is already with
   the guests. Volunteers come last, the least busy first. Someone who can stay longer is preferred.
 - An attendee is kept in their meeting for as much of it as they're free, and is taken to be there
@@ -73,9 +62,9 @@
   One with no place is at their desk.
 - Escorts walk only through their own areas, except to or from a desk or an appointment that they
   couldn't reach that way.
-- After an engagement, people walk straight back to their desk. Someone who's called at short notice
-  sets out now, from there or from as far as they've got. The minutes until they arrive are
-  uncovered.
+- The service can't see escorts between duties, so after an engagement it takes them to walk
+  straight back to their desk. Someone who's called at short notice sets out now, from there or from
+  as far as they've got. The minutes until they arrive are uncovered.
 - An escort sets out for a duty as late as they can. Once they have, they're taken to go all the way
   and then walk back, even if the duty is canceled or undone by a late report.
 - Everyone starts the day at their desk, and has time to be back there by 24:00. So a walk out
@@ -91,7 +80,8 @@
 - After a long meeting, guests are late for the next one, or miss it. Later meetings don't move.
 - A long meeting can be reported up to 30 minutes after its end. Its escort is taken to have stayed,
   unless they were due elsewhere meanwhile or may no longer lead that group there, and then those
-  minutes are uncovered.
+  minutes are uncovered. If the guests were due to change escorts in that room, it's the outgoing
+  escort or nobody, and never the incoming one.
 - Ending a visit early drops the meetings that haven't begun from its record.
 
 **People and quotas**
@@ -103,3 +93,5 @@
   employees and 500 volunteers, each with 50 appointments and 50 withdrawals a day.
 - A visit has up to 50 guests and 20 meetings of 10 attendees, and is at most two years ahead. A
   day takes 1,000 guests, and 100,000 legs.
+- No employee has a quota or a rate of their own. One host can fill a day with 20 bookings, and each
+  change to a hard day holds up all other writes for seconds.
