@@ -7,8 +7,8 @@ import server/two_worlds
 import ./clock
 import ./samples { sample_map }
 import ./scenes {
-  admin_settings, book, hire, log_in, plain_profile, receptionist_profile, sample_booking,
-  set_up_office, set_up_site, volunteer_profile,
+  admin_settings, book, hire, log_in, one_meeting, plain_profile, receptionist_profile,
+  sample_booking, set_up_office, set_up_site, set_up_small_office, volunteer_profile, wait_until,
 }
 
 fn with_server(scene: fn()) { scenarios.run(main, settings: admin_settings, scene) }
@@ -278,6 +278,85 @@ test "a meeting that runs long is repaired, even if it's reported after its end"
     wait(2h)
     expect office.ann.post("{visit}/meetings/0/overrun", `{"end":"14:00"}`).text_at("error")
       == "too_late"
+  })
+}
+
+test "coming back from a withdrawal doesn't hide the time that guests spent alone" with scenarios {
+  with_server(() => {
+    office = set_up_small_office()
+    visit = book(office.ann, one_meeting)
+    path = "/days/2027-03-01/employees/ann/withdrawals"
+    _ = office.ann.post(path, `{"start":"11:00"}`)
+    wait_until("11:30")
+
+    expect office.ann.delete(path).status() == 204
+    expect office.ann.post("{visit}/meetings/0/overrun", `{"end":"11:50"}`)
+        .text_at("uncovered.0.place")
+      == "oak"
+    expect office.list() == [
+      "09:57 lobby >ann",
+      "11:00 oak ann>",
+      "11:30 oak >ann",
+      "11:53 lobby ann>",
+      "uncovered 11:00-11:30",
+    ]
+
+    expect office.withdrawals(path) == ["11:00-11:30"]
+  })
+}
+
+test "clearing withdrawals takes away only the minutes from now on" with scenarios {
+  with_server(() => {
+    office = set_up_small_office()
+    wait_until("07:00")
+    today = "/days/2027-03-02/employees/vic/withdrawals"
+    tomorrow = "/days/2027-03-03/employees/vic/withdrawals"
+    for (path, span) in [
+      (today, `{"start":"08:00","end":"09:00"}`),
+      (today, `{"start":"10:00","end":"12:00"}`),
+      (today, `{"start":"10:30","end":"11:00"}`),
+      (today, `{"start":"14:00","end":"15:00"}`),
+      (tomorrow, `{"start":"08:00","end":"09:00"}`),
+    ] {
+      expect office.vic.post(path, span).status() == 201
+    }
+
+    for time in ["10:30", "13:00"] {
+      wait_until(time)
+      expect office.vic.delete(today).status() == 204
+        and office.vic.delete(tomorrow).status() == 204
+      expect office.withdrawals(today) == ["08:00-09:00", "10:00-10:30"]
+      expect office.withdrawals(tomorrow) == []
+    }
+  })
+}
+
+test "the withdrawals that stay count toward the day's fifty" with scenarios {
+  with_server(() => {
+    office = set_up_small_office()
+    path = "/days/2027-03-01/employees/vic/withdrawals"
+    for minute in 600..650 {
+      _ = office.vic.post(path, "\{\"start\": \"{clock.show(minute)}\"}")
+    }
+
+    wait_until("10:49")
+    _ = office.vic.delete(path)
+    expect office.vic.post(path, `{"start":"12:00"}`).status() == 201
+    expect office.vic.post(path, `{"start":"13:00"}`).text_at("error") == "too_many"
+  })
+}
+
+test "a new calendar replaces even the appointments that have begun" with scenarios {
+  with_server(() => {
+    office = set_up_small_office()
+    visit = book(office.ann, one_meeting)
+    path = "/days/2027-03-01/employees/ann/calendar"
+    _ = office.ann.put(path, `{"busy":[{"start":"11:00","end":"11:30"}]}`)
+    wait_until("11:10")
+
+    _ = office.ann.put(path, `{"busy":[]}`)
+    _ = office.ann.post("{visit}/meetings/0/overrun", `{"end":"11:40"}`)
+    expect office.list() == ["09:57 lobby >ann", "11:43 lobby ann>"]
   })
 }
 
