@@ -1,10 +1,12 @@
 // These tests run the real server on a simulated network, disk and clock.
+import json { Json }
+import random
 import tasks
 import server/access_test { Customer }
 import server/request_search
 import server/scenarios { anonymous, as_user, kill, start, wait }
 import server/two_worlds
-import ./clock
+import ./clock { ClockTime, Minute }
 import ./samples { sample_map }
 import ./scenes {
   admin_settings, book, hire, log_in, one_meeting, plain_profile, receptionist_profile,
@@ -359,6 +361,61 @@ test "a new calendar replaces even the appointments that have begun" with scenar
     expect office.list() == ["09:57 lobby >ann", "11:43 lobby ann>"]
   })
 }
+
+data ShownLeg { start: ClockTime, end: ClockTime, activity: Text, escort: Text? }
+data ShownParty { legs: List<ShownLeg> }
+data ShownVisit is Json { parties: List<ShownParty> }
+
+fn legs_in(visit: Str) -> List<ShownLeg> {
+  json.decode<ShownVisit>(visit).parties.flat_map(party => party.legs)
+}
+
+test "whatever follows a withdrawal, its past is listed and isn't counted as escorting" (seed: u64)
+    with scenarios {
+  set_time_limit(2m)
+  with_server(() => {
+    office = set_up_small_office()
+    visit = book(office.ann, one_meeting)
+    path = "/days/2027-03-01/employees/ann"
+    var rng = random.new(seed), now = 655, away = Set<Int>()
+    wait_until(clock.show(now))
+    for _ in 0..12 {
+      match rng.below(7) {
+        0 | 1 => {
+          (start, minutes) = (now + rng.below(5), 1 + rng.below(20))
+          span =
+            json.object().put("start", clock.show(start)).put("end", clock.show(start + minutes))
+          expect office.ann.post("{path}/withdrawals", span.finish()).status() == 201
+          for minute in start..start + minutes { away.add(minute) }
+        }
+        2 | 3 => {
+          expect office.ann.delete("{path}/withdrawals").status() == 204
+          away.retain(minute => minute < now)
+        }
+        4 => expect office.ann.put("{path}/calendar", `{"busy":[]}`).status() == 204
+        else => _ = office.ann.post("{visit}/meetings/0/overrun", ending_at(now + rng.below(9)))
+      }
+
+      listed = office.withdrawals("{path}/withdrawals")
+      legs = legs_in(office.ann.get(visit).body)
+      for minute in 655..780 {
+        time = clock.show(minute)
+        expect listed.any(span => span[..5] <= time < span[6..]) == away.has(minute)
+      }
+
+      // She does finish a walk that she has begun.
+      for leg in legs.filter(it => it.escort == "ann") {
+        end = if leg.activity == "walking" { leg.start.minute + 1 } else { leg.end.minute }
+        expect not away.any(minute => leg.start.minute <= minute < end)
+      }
+
+      now += rng.below(8)
+      wait_until(clock.show(now))
+    }
+  })
+}
+
+fn ending_at(minute: Minute) -> Text { json.object().put("end", clock.show(minute)).finish() }
 
 type Escort = ann | vic
 type Minutes = Int where 1 <= it <= 40

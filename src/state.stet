@@ -297,6 +297,22 @@ fn State.keeps_past(self, moment: Moment, was: Visit?, changed: Visit?) -> Bool 
   (was?.history(settled) else []) == (changed?.history(settled) else [])
 }
 
+// Whether every withdrawal on `date` still has the minutes that have passed.
+fn State.keeps_past_withdrawals(
+  self,
+  moment: Moment,
+  date: time.Date,
+  was: Calendar?,
+  changed: Calendar?,
+) -> Bool {
+  known = @site() else return false
+  now = Now.at(moment, known.time_zone).first_open_minute(date) else minutes_per_day
+  kept = changed?.withdrawals else []
+  (was?.withdrawals else []).all(span => {
+    now <= span.start or kept.any(it => it.start <= span.start and min(span.end, now) <= it.end)
+  })
+}
+
 // Whether the site's clock in `time_zone` would make part of a visit's past its future again.
 fn State.reopens_past(self, time_zone: Str, moment: Moment) -> Bool {
   known = @site() else return false
@@ -424,6 +440,12 @@ pub State is saved_state.Stored {
     keeps_history =
       visits.all_changes(before.visits, (_, was, now) => after.keeps_past(tx.now, was, now))
     tx.guard_rule("what has already happened isn't rewritten", keeps_history)
+
+    keeps_withdrawals = calendars.all_changes(before.calendars, ((date, _), was, now) => {
+      after.keeps_past_withdrawals(tx.now, date, was, now)
+    })
+
+    tx.guard_rule("a withdrawal's past stays on record", keeps_withdrawals)
 
     tx.guard_rule(
       "a new time zone doesn't reopen the past",

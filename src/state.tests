@@ -30,7 +30,10 @@ fn office() -> State {
 
 // The name of the first rule that an edit breaks.
 fn broken_rule(user_id: Str, minute: Int, make_edit: fn(edit State)) -> Text? {
-  before = office()
+  rule_broken_in(office(), user_id, minute, make_edit)
+}
+
+fn rule_broken_in(before: State, user_id: Str, minute: Int, make_edit: fn(edit State)) -> Text? {
   role = if user_id == "admin" { admin_role } else { 0 }
   var after = copy before, tx = saved_state.fake_tx(user_id, at_minute(minute), role)
   make_edit(edit after)
@@ -81,6 +84,27 @@ test "the past is only corrected from the end of a meeting that has just run lon
   expect keeps_history(50, state => rewind(edit state, 20, meeting_end: 60))
   expect not keeps_history(50, state => rewind(edit state, 19, meeting_end: 60))
   expect not keeps_history(51, state => rewind(edit state, 20, meeting_end: 60))
+}
+
+test "no change takes away a minute of a withdrawal that has passed" {
+  var before = office()
+  before.withdraw("bo", 100, minute: 0)
+  key = (sample_date, "bo")
+  rule = "a withdrawal's past stays on record"
+  for (start, end, minute, may) in [
+    (100, 110, 110, true),
+    (100, 109, 110, false),
+    (101, 110, 110, false),
+    (200, 210, 100, true),
+    (200, 210, -1, true),
+    (100, 1_439, 1_440, false),
+  ] {
+    calendar = Calendar { withdrawals: [Span { start, end }] }
+    broken = rule_broken_in(before, "bo", minute, state => state.calendars.put(key, calendar))
+    expect broken == if may { none } else { rule }
+  }
+
+  expect rule_broken_in(before, "bo", 101, state => state.calendars.remove(key)) == rule
 }
 
 test "an escort is only taken to have gone where a plan has sent them" {
@@ -460,7 +484,10 @@ fn State.change_at_random(edit self, edit rng: Rng, new_id: Str, moment: Moment)
     0..=2 => _ = @put_visit(new_id, random_visit(edit rng, minute), now)
     3..=5 =>
       @edit_calendar(sample_date, name, now, it => it.withdrawals.push(random_span(edit rng)))
-    6 => @edit_calendar(sample_date, name, now, it => it = random_person(edit rng, name).calendar)
+    6 => @edit_calendar(sample_date, name, now, it => {
+      it.appointments = random_person(edit rng, name).calendar.appointments
+      it.withdrawals.clear()
+    })
     7 => {
       employee = random_person(edit rng, name).employee
       @put_employee(name, Employee { ..employee, has_left: rng.below(3) == 0 }, moment)
