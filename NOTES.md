@@ -5,8 +5,6 @@
 - **Can a visit that was ended early be reported to be running long?** Yes, for 30 minutes, and the
   record then has its guests back in the room. That undoes a mistaken end, but a stray report also
   overrules reception. An end could be final instead.
-- **Does clearing a withdrawal or an appointment erase its past?** Yes. So a late report can then
-  record that person as having stayed with the guests. The minutes that have passed could be kept.
 
 ## What must always hold
 
@@ -23,6 +21,8 @@
 7. A plan has every visit and guest. It takes them from the lobby, through each meeting that they
    can reach, and back.
 8. A withdrawal or a long meeting is never refused for what it does to the plan.
+9. A minute of a withdrawal that has passed stays on record, and no later report credits that person
+   with guests for it.
 
 ## Other rules
 
@@ -70,6 +70,9 @@
 - Everyone starts the day at their desk, and has time to be back there by 24:00. So a walk out
   that's delayed past midnight is uncovered, and is on its own day's list, with times such as 24:05.
 - An escort who withdraws halfway along a walkway finishes it.
+- Clearing withdrawals keeps those that are over, ends those under way now, and drops the rest. Each
+  one that stays is listed and counts toward the day's 50, even if two now have the same times.
+- A new calendar replaces all of the old one, its past included, since people do skip appointments.
 - An escort sees the names of the guests whom they lead, and their own legs of that visit.
 
 **Repairs**

@@ -30,6 +30,18 @@ pub fn Calendar.is_clear(self, span: Span) -> Bool {
     and not @withdrawals.any(it => span.overlaps(it.start, it.end))
 }
 
+// Takes away the withdrawals' minutes from `now` on. A late report needs those that have passed.
+pub fn Calendar.clear_withdrawals(edit self, now: Minute) {
+  claim every minute: Int {
+    is_in(@withdrawals, minute) == (minute < now and is_in(old @withdrawals, minute))
+  }
+
+  @withdrawals.retain(span => span.start < now)
+  for edit span in @withdrawals { span.end = min(span.end, now) }
+}
+
+spec fn is_in(spans: [Span], minute: Int) -> Bool { spans.any(it => it.start <= minute < it.end) }
+
 // Where an escort has gone for a duty, and the minute until which that takes them. Nobody can turn
 // back halfway, so it stands even if the duty doesn't.
 pub data Trip { place: PlaceId, minute: Minute }

@@ -486,7 +486,7 @@ fn State.change_at_random(edit self, edit rng: Rng, new_id: Str, moment: Moment)
       @edit_calendar(sample_date, name, now, it => it.withdrawals.push(random_span(edit rng)))
     6 => @edit_calendar(sample_date, name, now, it => {
       it.appointments = random_person(edit rng, name).calendar.appointments
-      it.withdrawals.clear()
+      it.clear_withdrawals(minute)
     })
     7 => {
       employee = random_person(edit rng, name).employee

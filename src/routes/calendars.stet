@@ -132,8 +132,8 @@ fn clear_withdrawals(
   database.write(request, caller, (state, tx) => {
     permit(state, caller, name)
     now = state.now(tx.now)
-    _ = requests.open_day(now, date)
-    state.edit_calendar(date, name, now, calendar => calendar.withdrawals.clear())
+    first_open = requests.open_day(now, date)
+    state.edit_calendar(date, name, now, calendar => calendar.clear_withdrawals(first_open))
     http.empty(204)
   })
 }
