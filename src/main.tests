@@ -10,7 +10,8 @@ import ./clock { ClockTime, Minute }
 import ./samples { sample_map }
 import ./scenes {
   admin_settings, book, hire, log_in, one_meeting, plain_profile, receptionist_profile,
-  sample_booking, set_up_office, set_up_site, set_up_small_office, volunteer_profile, wait_until,
+  sample_booking, set_up_office, set_up_site, set_up_small_office, small_map, two_meetings,
+  volunteer_profile, wait_until,
 }
 
 fn with_server(scene: fn()) { scenarios.run(main, settings: admin_settings, scene) }
@@ -499,6 +500,86 @@ test "a visit that has begun can't be canceled, but its guests can be walked out
     expect office.ann.delete(visit).text_at("error") == "has_begun"
     expect office.rex.post("{visit}/end", "").int_at("meetings.size") == 1
     expect office.list() == ["09:57 lobby >ann", "10:33 lobby ann>"]
+  })
+}
+
+test "a visit that was ended isn't brought back by a report, even after a restart" with scenarios {
+  with_server(() => {
+    office = set_up_small_office()
+    visit = book(office.ann, one_meeting)
+    wait_until("10:30")
+    ended = office.rex.post("{visit}/end", "")
+    expect ended.text_at("meetings.0.end") == "10:30"
+
+    (path, report) = ("{visit}/meetings/0/overrun", `{"end":"11:10"}`)
+    refused = office.rex.post(path, report)
+    expect refused.status() == 409 and refused.text_at("error") == "ended"
+
+    wait_until("10:45")
+    expect office.ann.post(path, report).text_at("error") == "ended"
+    kill()
+    start([])
+    expect office.ann.post(path, report).text_at("error") == "ended"
+    expect office.vic.post(path, report).status() == 404
+
+    expect office.ann.get(visit).body == ended.body
+    expect office.list() == ["09:57 lobby >ann", "10:33 lobby ann>"]
+    expect office.ann.post("{visit}/end", "").body == ended.body
+  })
+}
+
+test "an end is final even if it cut no meeting short" with scenarios {
+  with_server(() => {
+    office = set_up_small_office()
+    visit = book(office.ann, each(one_meeting, two_meetings))
+    wait_until("11:10")
+    is_ended = each(true, false)
+    if is_ended { expect office.ann.post("{visit}/end", "").status() == 200 }
+
+    wait_until("11:15")
+    reply = office.ann.post("{visit}/meetings/0/overrun", `{"end":"11:30"}`)
+    expect reply.status() == if is_ended { 409 } else { 200 }
+    if is_ended { expect reply.text_at("error") == "ended" }
+  })
+}
+
+test "a report that's wrong in another way gets that answer, even once the visit is ended"
+    with scenarios {
+  with_server(() => {
+    office = set_up_small_office()
+    visit = book(office.ann, two_meetings)
+    wait_until("10:30")
+    _ = office.rex.post("{visit}/end", "")
+
+    wait_until("10:45")
+    path = "{visit}/meetings/0/overrun"
+    expect office.ann.post(path, each(`{"end":"10:30"}`, `{"end":"10:40"}`)).text_at("field")
+      == "end"
+    expect office.ann.post("{visit}/meetings/1/overrun", `{"end":"14:30"}`).status() == 404
+    wait_until("11:01")
+    expect office.ann.post(path, `{"end":"11:10"}`).text_at("error") == "too_late"
+  })
+}
+
+// The meeting in oak is missed, since oak has just become an hour's walk away.
+test "a meeting that was missed stays missed once the visit is ended" with scenarios {
+  with_server(() => {
+    office = set_up_small_office()
+    visit = book(office.ann, one_meeting.replace("11:00", "10:30"))
+    wait_until("09:50")
+    far = small_map.replace(`"minutes": 3`, `"minutes": 60`)
+    expect office.admin.put("/site", far).status() == 204
+    wait_until("10:20")
+    ended = office.rex.post("{visit}/end", "")
+
+    wait_until("10:25")
+    expect office.ann.post("{visit}/meetings/0/overrun", `{"end":"11:10"}`).text_at("error")
+      == "missed"
+
+    // This would make it 09:50 again, with time to get there.
+    wait_until("10:50")
+    expect office.admin.put("/site", small_map.replace("UTC", "Etc/GMT+1")).status() == 409
+    expect office.ann.get(visit).body == ended.body
   })
 }
 

@@ -65,6 +65,12 @@ pub const one_meeting = """
    "meetings": [\{"room": "oak", "start": "10:00", "end": "11:00", "attendees": ["ann"]}]}
   """
 
+pub const two_meetings = """
+  \{"date": "2027-03-01", "arrives": "09:45", "guests": ["Gil", "Hana", "Ida"],
+   "meetings": [\{"room": "oak", "start": "10:00", "end": "11:00", "attendees": ["ann"]},
+                \{"room": "oak", "start": "13:00", "end": "14:00", "attendees": ["ann"]}]}
+  """
+
 // On the small map, Ann's desk is in oak, and Vic hasn't volunteered.
 pub fn set_up_small_office() -> Office {
   admin = log_in("admin")
