@@ -6,6 +6,7 @@ import server/store
 import ./availability { legs_of }
 import ./clock { Minute, Now, minutes_per_day }
 import ./employee { Calendar, Employee, Person, Trip }
+import ./itinerary { Leg }
 import ./overrun
 import ./plan { Fault, Plan }
 import ./planner { Uncut }
@@ -313,6 +314,17 @@ fn State.keeps_past_withdrawals(
   })
 }
 
+// Whether a visit that was ended still is, with the same meetings and the same time spent in them.
+fn stays_ended(was: Visit?, changed: Visit?) -> Bool {
+  before = was else return true
+  if not before.is_ended { return true }
+
+  after = changed else return false
+  after.is_ended and after.meetings == before.meetings and meeting_legs(after) == meeting_legs(before)
+}
+
+fn meeting_legs(visit: Visit) -> List<Leg> { legs_of([visit]).filter(leg => leg.activity == :meeting) }
+
 // Whether the site's clock in `time_zone` would make part of a visit's past its future again.
 fn State.reopens_past(self, time_zone: Str, moment: Moment) -> Bool {
   known = @site() else return false
@@ -446,6 +458,9 @@ pub State is saved_state.Stored {
     })
 
     tx.guard_rule("a withdrawal's past stays on record", keeps_withdrawals)
+
+    keeps_ends = visits.all_changes(before.visits, (_, was, now) => stays_ended(was, now))
+    tx.guard_rule("a visit that was ended stays ended", keeps_ends)
 
     tx.guard_rule(
       "a new time zone doesn't reopen the past",

@@ -3,7 +3,6 @@
 import random { Rng }
 import ./clock { Span }
 import ./employee { Appointment }
-import ./itinerary { Leg }
 import ./names { Name }
 import ./plain_walks { all_pairs }
 import ./random_days {
@@ -105,6 +104,28 @@ test "no change takes away a minute of a withdrawal that has passed" {
   }
 
   expect rule_broken_in(before, "bo", 101, state => state.calendars.remove(key)) == rule
+}
+
+test "no change reopens a visit that was ended" {
+  var before = office()
+  planned = before.visit("v") else panic("it's booked")
+  before.end_visit("v", 15)
+  slip = each("end forgotten", "meeting extended", "old itinerary")
+  broken = rule_broken_in(before, "ann", 15, state => _ = state.visits.update("v", visit => {
+    match slip {
+      "end forgotten" => visit.is_ended = false
+      "meeting extended" => visit.meetings[0].end += 1
+      else => visit.parties = planned.parties
+    }
+  }))
+
+  expect broken == "a visit that was ended stays ended"
+}
+
+fn State.end_visit(edit self, id: Str, minute: Minute) {
+  var visit = @visit(id) else panic("it's booked")
+  visit.cut_short(minute)
+  _ = @put_visit(id, visit, @now(at_minute(minute)))
 }
 
 test "an escort is only taken to have gone where a plan has sent them" {
@@ -470,6 +491,22 @@ test "every withdrawal, long meeting and other fair change is accepted" (seed: u
   }
 }
 
+test "whatever follows the end of a visit, its guests are in no more meetings" (seed: u64) {
+  var rng = random.new(seed), state = staffed_site(edit rng)
+  booked = state.put_visit("v", random_visit(edit rng, 0), state.now(at_minute(0)))
+  var minute = booked.arrives + 1 + rng.below(60)
+  attended = booked.history(minute).flat_map(party => party.itinerary.legs)
+    .filter(leg => leg.activity == :meeting)
+  state.end_visit("v", minute)
+
+  for step in 0..16 {
+    minute += rng.below(5)
+    state.change_at_random(edit rng, "w{step.zero_pad(2)}", at_minute(minute))
+    visit = state.visit("v") else panic("it has begun, so it can't be canceled")
+    expect legs_of([visit]).filter(leg => leg.activity == :meeting) == attended
+  }
+}
+
 fn State.change_at_random(edit self, edit rng: Rng, new_id: Str, moment: Moment) {
   now = @now(moment)
   minute = now.first_open_minute(sample_date) else panic("the day isn't over")
@@ -497,9 +534,7 @@ fn State.change_at_random(edit self, edit rng: Rng, new_id: Str, moment: Moment)
     10 => if minute <= visit.arrives {
       @remove_visit(id, now)
     } else {
-      var ended = copy visit
-      ended.cut_short(minute)
-      _ = @put_visit(id, ended, now)
+      @end_visit(id, minute)
     }
     else => if not visit.meetings.is_empty() {
       number = rng.below(visit.meetings.size)

@@ -27,6 +27,7 @@ pub data Visit {
   arrives: Minute,          // When the guests are in the lobby.
   meetings: List<Meeting>,  // In order of their starts.
   parties: List<Party>,
+  is_ended: Bool = false,  // By its host or reception, and not just by running its course.
 }
 
 // The host and the attendees, who may be asked to escort this visit even if they haven't
@@ -52,6 +53,7 @@ spec fn is_same_booking(a: Visit, b: Visit) -> Bool {
     and a.host == b.host
     and a.arrives == b.arrives
     and a.meetings == b.meetings
+    and a.is_ended == b.is_ended
     and a.parties.flat_map(party => party.guests) == b.parties.flat_map(party => party.guests)
 }
 
@@ -60,8 +62,10 @@ pub fn Visit.history(self, now: Minute) -> List<Party> {
   @parties.map(party => party.before(now)).filter(party => not party.itinerary.legs.is_empty())
 }
 
-// Drops what's left of the meetings at `now`, so that a repair walks the guests out.
+// Ends the visit for good. It drops what's left of the meetings at `now`, so that a repair walks the
+// guests out.
 pub fn Visit.cut_short(edit self, now: Minute) {
+  @is_ended = true
   @meetings.retain(meeting => meeting.start < now)
   for edit meeting in @meetings { meeting.end = min(meeting.end, now) }
 }
