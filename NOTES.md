@@ -2,9 +2,7 @@
 
 ## Open questions about the spec
 
-- **Can a visit that was ended early be reported to be running long?** Yes, for 30 minutes, and the
-  record then has its guests back in the room. That undoes a mistaken end, but a stray report also
-  overrules reception. An end could be final instead.
+None.
 
 ## What must always hold
 
@@ -23,6 +21,7 @@
 8. A withdrawal or a long meeting is never refused for what it does to the plan.
 9. A minute of a withdrawal that has passed stays on record, and no later report credits that person
    with guests for it.
+10. Once a visit has been ended, nothing puts its guests back in a meeting.
 
 ## Other rules
 
@@ -31,8 +30,9 @@
 - A walkway is in the areas at both of its ends, and has the lower of their limits. Visitors have
   no escort on one that's wholly public.
 - Every place has to be joined to the lobby. A new map can change anything, but can't drop a place.
-- A map whose time zone turns the clock back over any part of a visit gets 409, to keep rule 5. An
-  admin can send it once no visit is in those hours.
+- A map whose time zone turns the clock back over any part of a visit gets 409, to keep rule 5. For
+  rule 10, that includes a meeting that an ended visit missed. An admin can send the map once no
+  visit is in those hours.
 - Someone keeps an area that's dropped from the map, by its name, so they may enter a later area
   that's given the same name.
 - Times are wall-clock minutes, so a visit during a night's clock change is planned as if there
@@ -86,6 +86,9 @@
   minutes are uncovered. If the guests were due to change escorts in that room, it's the outgoing
   escort or nobody, and never the incoming one.
 - Ending a visit early drops the meetings that haven't begun from its record.
+- An end is final, whoever made it, and even if it cut no meeting short. A report of a long meeting
+  then gets 409 `ended`, unless it's refused for another reason. Ending it again gives 200.
+- A visit that was ended by a build from before ends were saved counts as not ended.
 
 **People and quotas**
 - Nobody signs up. An admin isn't an employee, so can't host or escort.

@@ -9,7 +9,7 @@ import ./visit { Meeting, Party, Visit }
 // How long after a meeting's end it can still be said to be running.
 pub const max_report_delay = 30
 
-pub type Refusal = not_later | already_over | reported_too_late | guests_not_there
+pub type Refusal = not_later | already_over | reported_too_late | guests_not_there | visit_ended
 
 // Moves the end of a meeting. The rest of the visit then needs a repair. `others` are the day's
 // other visits, and `person_named` returns none for someone who has left.
@@ -24,8 +24,10 @@ pub fn extended(
 ) -> Visit {
   require number < visit.meetings.size
 
-  // A report is refused only if it can't be true, or is too old.
-  claim succeeds == is_believable(old visit, number, end, now)
+  // A report is refused only if it can't be true, is too old, or is for a visit that was ended. That
+  // reason is only given if there's no other.
+  claim succeeds == (is_believable(old visit, number, end, now) and not (old visit).is_ended)
+  claim (fails :visit_ended) == (is_believable(old visit, number, end, now) and (old visit).is_ended)
   claim if succeeds {
     result.meetings.size == (old visit).meetings.size and result.meetings[number].end == end
   }
@@ -34,11 +36,12 @@ pub fn extended(
   if end <= meeting.end { fail Refusal.not_later }
   if end < now { fail Refusal.already_over }
   if now > meeting.end + max_report_delay { fail Refusal.reported_too_late }
+  elsewhere = visit.parties.filter(party => last_leg_in(meeting, party) is none)
+  if now > meeting.end and elsewhere.size == visit.parties.size { fail Refusal.guests_not_there }
+  if visit.is_ended { fail Refusal.visit_ended }
+
   visit.meetings[number].end = end
   if now <= meeting.end { return visit }
-
-  elsewhere = visit.parties.filter(party => last_leg_in(meeting, party) is none)
-  if elsewhere.size == visit.parties.size { fail Refusal.guests_not_there }
 
   unplanned = Span { start: meeting.end, end: now }
   busy = escorts_during(unplanned, elsewhere + others.flat_map(other => other.parties))

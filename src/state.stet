@@ -333,13 +333,18 @@ fn State.reopens_past(self, time_zone: Str, moment: Moment) -> Bool {
     date = time.Date.from_day_number(number)
     from = now.first_open_minute(date) else continue
     until = was.first_open_minute(date) else minutes_per_day
-    if from < until
-        and @saved_visits(date).any(visit => visit.history(from) != visit.history(until)) {
+    if from < until and @saved_visits(date).any(visit => is_reopened(visit, from, until)) {
       return true
     }
   }
 
   false
+}
+
+// A meeting that was missed isn't in the history, but the guests could be sent to it again.
+fn is_reopened(visit: Visit, from: Minute, until: Minute) -> Bool {
+  visit.history(from) != visit.history(until)
+    or (visit.is_ended and visit.meetings.any(meeting => from < meeting.end))
 }
 
 // Whether each new trip is to one of today's duties in the plan `before`, which is to come or which
@@ -459,9 +464,6 @@ pub State is saved_state.Stored {
 
     tx.guard_rule("a withdrawal's past stays on record", keeps_withdrawals)
 
-    keeps_ends = visits.all_changes(before.visits, (_, was, now) => stays_ended(was, now))
-    tx.guard_rule("a visit that was ended stays ended", keeps_ends)
-
     tx.guard_rule(
       "a new time zone doesn't reopen the past",
       sites.all_new_values(
@@ -471,6 +473,10 @@ pub State is saved_state.Stored {
       ),
       message: "That time zone would turn the clock back over a visit. Change it at a quieter time.",
     )
+
+    // The first rule that's broken gives the reply, so this comes after the time zone's 409.
+    keeps_ends = visits.all_changes(before.visits, (_, was, now) => stays_ended(was, now))
+    tx.guard_rule("a visit that was ended stays ended", keeps_ends)
 
     tx.guard_rule(
       "an escort only goes where a plan has sent them",

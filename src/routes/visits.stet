@@ -85,6 +85,7 @@ fn overrun_error(refusal: overrun.Refusal) -> error.Error {
     :reported_too_late =>
       error.conflict("it ended over {overrun.max_report_delay} minutes ago", code: "too_late")
     :guests_not_there => error.conflict("the guests missed that meeting", code: "missed")
+    :visit_ended => error.conflict("that visit has been ended", code: "ended")
   }
 }
 
