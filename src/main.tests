@@ -616,6 +616,21 @@ test "a new map changes the walks that are still to come" with scenarios {
   })
 }
 
+test "a party that's over a new limit still spends its break in the lounge" with scenarios {
+  with_server(() => {
+    office = set_up_small_office()
+    visit = book(office.ann, two_meetings)
+    wait_until("10:30")
+    lower = small_map.replace(`"visitors_per_escort": 4`, `"visitors_per_escort": 2`)
+    expect office.admin.put("/site", lower).status() == 204
+
+    expect office.list()
+      == ["09:57 lobby >ann", "10:30 oak ann>", "uncovered 10:30-11:01", "uncovered 12:59-14:03"]
+    expect office.ann.get(visit).json_at("parties.0.legs.5")
+      == `{"start":"11:01","end":"12:59","activity":"waiting","from":"cafe","to":"cafe","is_public":true,"escort":null}`
+  })
+}
+
 test "a new time zone can't turn the clock back over a visit" with scenarios {
   with_server(() => {
     office = set_up_office()
