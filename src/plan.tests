@@ -1,11 +1,13 @@
 // Plays random days, and judges each plan by a slow model that's written from the rules in
 // NOTES.md. It goes minute by minute, and calls none of the program's checks or searches.
 import random { Rng }
+import ./clock { Span }
 import ./employee { Trip }
 import ./itinerary { Itinerary, Leg }
 import ./overrun
 import ./plain_walks { all_pairs, unreachable }
 import ./site { Area }
+import ./visit { Meeting }
 import ./random_days {
   place_count, random_people, random_person, random_site, random_span, random_visit,
 }
@@ -38,6 +40,30 @@ test "a late report keeps the rules, whatever has happened since the meeting's e
   day.now += rng.below(30)
   day.run_long(edit rng, 0)
   _ = repaired(day.known, day.people, day.visits, day.now)
+}
+
+test "no change of limits leaves guests alone for a break that they could spend in a lounge" (
+  seed: u64,
+) {
+  var rng = random.new(seed), visit = random_visit(edit rng, 0)
+  var day = Day { known: random_site(edit rng), people: random_people(edit rng) }
+
+  // The guests go back to one of two rooms, with breaks of any length.
+  rooms = [rng.below(place_count), rng.below(place_count)]
+  visit.meetings = List.filled_by(4, number => {
+    start = 40 * (number + 1)
+    Meeting { room: rooms[rng.below(2)], start, end: start + 1 + rng.below(40) }
+  })
+
+  day.visits = repaired(day.known, day.people, [visit], 0)
+  for _ in 0..4 {
+    day.now += rng.below(40)
+    day.people = planner.with_trips(Walker(day.known), day.people, day.visits, day.now)
+    day.known.areas[1 + rng.below(3)].limit = 1 + rng.below(3)
+    before = copy day.visits
+    day.visits = repaired(day.known, day.people, day.visits, day.now)
+    day.judge(before)
+  }
 }
 
 test "no change of walking times leaves guests alone in their meeting" (seed: u64) {
@@ -215,12 +241,31 @@ fn Day.judge_route(self, visit: Visit, party: Party, before: Visit) {
   for meeting in visit.meetings {
     start = max(meeting.start, free_from + minutes.between(place, meeting.room))
     for minute in start..meeting.end { due.push((minute, meeting.room)) }
-    if start < meeting.end { (place, free_from) = (meeting.room, meeting.end) }
+    if start >= meeting.end { continue }
+    @judge_break(party, minutes, place, meeting.room, Span { start: free_from, end: start })
+    (place, free_from) = (meeting.room, meeting.end)
   }
 
   attended =
     legs.flat_map(leg => pieces(leg)).filter(it => it.activity == :meeting and it.start >= @now)
   expect attended.map(piece => (Int(piece.start), Int(piece.from))) == due
+}
+
+// With time for five minutes in a lounge, a party is alone for no longer than the walks there and
+// back. One that can be led all the way between its rooms keeps to where it can be led.
+fn Day.judge_break(self, party: Party, minutes: Times, from: Size, to: Size, span: Span) {
+  limit = @known.areas[@known.places[from].area].limit
+  can_be_led =
+    party.guests.size <= (limit else party.guests.size) and minutes.allowed[from][to] < unreachable
+  walks = if can_be_led { minutes.allowed } else { minutes.shortest }
+  alone =
+    party.itinerary.gaps().sum(gap => max(0, min(gap.end, span.end) - max(gap.start, span.start)))
+  for id, place in @known.places {
+    walking = walks[from][id] + walks[id][to]
+    if (place.is_lounge or id == @known.lobby) and span.start + walking + 5 <= span.end {
+      expect alone <= walking
+    }
+  }
 }
 
 fn Day.judge_cover(self, visit: Visit, party: Party) {
