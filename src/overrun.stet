@@ -24,10 +24,11 @@ pub fn extended(
 ) -> Visit {
   require number < visit.meetings.size
 
-  // A report is refused only if it can't be true, is too old, or is for a visit that was ended. That
-  // reason is only given if there's no other.
+  // A report is refused only if it can't be true, is too old, or is for a visit that was ended.
+  // That reason is only given if there's no other.
   claim succeeds == (is_believable(old visit, number, end, now) and not (old visit).is_ended)
-  claim (fails :visit_ended) == (is_believable(old visit, number, end, now) and (old visit).is_ended)
+  claim (fails :visit_ended)
+    == (is_believable(old visit, number, end, now) and (old visit).is_ended)
   claim if succeeds {
     result.meetings.size == (old visit).meetings.size and result.meetings[number].end == end
   }

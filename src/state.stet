@@ -320,10 +320,14 @@ fn stays_ended(was: Visit?, changed: Visit?) -> Bool {
   if not before.is_ended { return true }
 
   after = changed else return false
-  after.is_ended and after.meetings == before.meetings and meeting_legs(after) == meeting_legs(before)
+  after.is_ended
+    and after.meetings == before.meetings
+    and meeting_legs(after) == meeting_legs(before)
 }
 
-fn meeting_legs(visit: Visit) -> List<Leg> { legs_of([visit]).filter(leg => leg.activity == :meeting) }
+fn meeting_legs(visit: Visit) -> List<Leg> {
+  legs_of([visit]).filter(leg => leg.activity == :meeting)
+}
 
 // Whether the site's clock in `time_zone` would make part of a visit's past its future again.
 fn State.reopens_past(self, time_zone: Str, moment: Moment) -> Bool {

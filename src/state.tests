@@ -495,7 +495,8 @@ test "whatever follows the end of a visit, its guests are in no more meetings" (
   var rng = random.new(seed), state = staffed_site(edit rng)
   booked = state.put_visit("v", random_visit(edit rng, 0), state.now(at_minute(0)))
   var minute = booked.arrives + 1 + rng.below(60)
-  attended = booked.history(minute).flat_map(party => party.itinerary.legs)
+  attended = booked.history(minute)
+    .flat_map(party => party.itinerary.legs)
     .filter(leg => leg.activity == :meeting)
   state.end_visit("v", minute)
 
@@ -531,11 +532,7 @@ fn State.change_at_random(edit self, edit rng: Rng, new_id: Str, moment: Moment)
     }
     8 => @set_site(random_site(edit rng), moment)
     9 => @repair(sample_date, now)
-    10 => if minute <= visit.arrives {
-      @remove_visit(id, now)
-    } else {
-      @end_visit(id, minute)
-    }
+    10 => if minute <= visit.arrives { @remove_visit(id, now) } else { @end_visit(id, minute) }
     else => if not visit.meetings.is_empty() {
       number = rng.below(visit.meetings.size)
       end = max(visit.meetings[number].end, minute) + rng.below(20)

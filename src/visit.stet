@@ -62,8 +62,8 @@ pub fn Visit.history(self, now: Minute) -> List<Party> {
   @parties.map(party => party.before(now)).filter(party => not party.itinerary.legs.is_empty())
 }
 
-// Ends the visit for good. It drops what's left of the meetings at `now`, so that a repair walks the
-// guests out.
+// Ends the visit for good. It drops what's left of the meetings at `now`, so that a repair walks
+// the guests out.
 pub fn Visit.cut_short(edit self, now: Minute) {
   @is_ended = true
   @meetings.retain(meeting => meeting.start < now)
