@@ -44,7 +44,10 @@ None.
 - A visit is booked even if nobody can escort part of it. Those minutes are reported as uncovered,
   so that reception can find someone.
 - Guests wait in the lobby until it's time to go. They spend a break in a lounge if they'd have five
-  minutes there and that takes less escorting, and otherwise in one of the two rooms.
+  minutes there and that takes less escorting, and otherwise in one of the two rooms. That goes for
+  a party that's over a limit too, which nobody may lead.
+- A party that can be led from one room to the next keeps to the areas where it can be, even if its
+  only way to a lounge is through another.
 - If that leaves minutes uncovered, they may go the long way, or move at another time to share a
   group's escort. For that they may be kept up to 15 minutes after their last meeting.
 - Groups share an escort only in the same wait, the same walk, or meetings in the same room.

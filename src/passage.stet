@@ -62,7 +62,11 @@ pub fn remaining(
 // The areas to walk through, and the minutes that it takes. If there's no way through the `roomy`
 // ones, the party takes the shortest, and is reported as uncovered where it's too large.
 fn way_between(edit walker: Walker, roomy: Areas, from: PlaceId, to: PlaceId) -> (Areas, Int) {
-  if walker.minutes(roomy, from, to) is some(minutes) { return (roomy, minutes) }
+  // Staying in one room takes no walk, but a party that's too large for it couldn't then leave.
+  if roomy.has_place(walker.site, from) and walker.minutes(roomy, from, to) is some(minutes) {
+    return (roomy, minutes)
+  }
+
   (every_area, walker.shortest_minutes(from, to))
 }
 
