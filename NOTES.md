@@ -33,6 +33,8 @@ None.
 - A map whose time zone turns the clock back over any part of a visit gets 409, to keep rule 5. For
   rule 10, that includes a meeting that an ended visit missed. An admin can send the map once no
   visit is in those hours.
+- If a new time zone does turn the clock back, those minutes are to come again, so a withdrawal can
+  be cleared from them.
 - Someone keeps an area that's dropped from the map, by its name, so they may enter a later area
   that's given the same name.
 - Times are wall-clock minutes, so a visit during a night's clock change is planned as if there
