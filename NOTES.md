@@ -2,7 +2,9 @@
 
 ## Open questions about the spec
 
-None.
+- Should guests who never left the lobby, because they can reach none of their meetings, be able to
+  have them moved? For now their visit is over once they've arrived, so a change gets 409 `over`.
+  Their record stops there, and filling in the minutes since would break rule 5.
 
 ## What must always hold
 
@@ -13,8 +15,9 @@ None.
 3. No escort leads more visitors than the area allows, even when groups are merged.
 4. Nobody is asked to escort where they may not go, while they're busy or withdrawn, or sooner than
    they can walk there.
-5. A repair never rewrites what has already happened. The one exception is a meeting that's reported
-   to be running long after its end, whose guests are put back in the room.
+5. A repair or a change never rewrites what has already happened. There are two exceptions. If a
+   meeting is reported to be running long after its end, its guests are put back in the room. And
+   until the guests set out, a new arrival or guest list corrects their wait in the lobby.
 6. Only its host, reception and admins can see or change a whole visit.
 7. A plan has every visit and guest. It takes them from the lobby, through each meeting that they
    can reach, and back.
@@ -22,6 +25,10 @@ None.
 9. A minute of a withdrawal that has passed stays on record, and no later report credits that person
    with guests for it.
 10. Once a visit has been ended, nothing puts its guests back in a meeting.
+11. After an accepted change to a visit, its guests are on time for every meeting that it added or
+    moved, and no later than before for any other.
+12. A refused change leaves everything as it was. An accepted one leaves the visit on exactly one
+    day, and never alters a minute that guests have spent since they set out.
 
 ## Other rules
 
@@ -55,7 +62,30 @@ None.
 - Groups share an escort only in the same wait, the same walk, or meetings in the same room.
 - A group that's larger than one escort may lead is split into parties, each with its own escort.
   Parties are as few and as even as the areas allow, and are fixed once the guests have arrived.
+  A change to the visit still forms them afresh until they set out, for the time that's left.
 - Rooms aren't reserved, so two visits can book the same one.
+
+**Changing a visit**
+- A visit keeps its id, its host and its place in the order of booking, even on another day.
+- A day that's over is refused first, then `ended`, `over` and `has_begun`, and then any 400 for a
+  name or a time. A new date in the past gets `day_is_over` if the guests haven't set out.
+- Guests have set out once a party has spent a minute walking or in a meeting. So have those who
+  have waited in a private place, as they can if a new map closes the lobby that they were in.
+- A meeting is known by its date, room and start, so one that differs in any of them is new.
+  Meetings are sent in order of their starts, including those that were missed.
+- Guests or attendees who are sent in another order count as changed.
+- An end has passed from the minute after it, so at 11:00 an end of 11:00 can be moved or given.
+- Where a long meeting overlaps the next one in the same room, those minutes are the long one's.
+  A missed meeting's end can't be moved past minutes that guests have since spent in its room.
+- Lateness is measured against the plan as it's shown. Guests can't be made later for a meeting that
+  they were to miss, and one that they're late for may be shortened until they miss it. A party
+  that's new, or has a new size, may be no later than any of the old ones.
+- A walk out that already ends after 24:00 is no reason to refuse, unless it would end later still.
+- A former employee whom any of the visit's meetings lists may be listed in any that can change.
+- A visit that's sent as it stands isn't repaired, and isn't refused for a quota. Any other change
+  is refused if it leaves its day over one, even if a new map had already put the day there.
+- An escort keeps a walk that's still at the same time, and the minutes of a wait or a meeting that
+  are still in the same place. Nobody keeps a duty on another day, or in a meeting that's gone.
 
 **Escorts**
 - Only a visit's host, the attendees of its meetings and volunteers are asked to escort it.
