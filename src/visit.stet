@@ -62,6 +62,43 @@ pub fn Visit.history(self, now: Minute) -> List<Party> {
   @parties.map(party => party.before(now)).filter(party => not party.itinerary.legs.is_empty())
 }
 
+// Whether any guest has done more than wait in the lobby by `now`. A wait is only in private if a
+// new map has moved the lobby. It then has an escort or a gap, which has to stay on record.
+pub fn Visit.has_set_out(self, now: Minute) -> Bool {
+  @parties.any(party => party.itinerary.legs.any(leg => {
+    leg.start < now and (leg.activity != :waiting or leg.limit is not none)
+  }))
+}
+
+// Whether one of the parties is back in the lobby for good.
+pub fn Visit.is_over(self, now: Minute) -> Bool {
+  @parties.any(party => {
+    last = party.itinerary.legs.last() else return @arrives < now
+    last.end <= now
+  })
+}
+
+// The first minute from `from` on that the party spends in a meeting. A long meeting may overlap
+// the next ones in its room, and those minutes are its own.
+pub fn Visit.first_minute_in(self, number: Size, party: Party, from: Minute) -> Minute? {
+  require number < @meetings.size
+
+  meeting = @meetings[number]
+  var start = max(meeting.start, from)
+  for earlier in @meetings[..number] {
+    if earlier.room == meeting.room { start = max(start, earlier.end) }
+  }
+
+  try Meeting { ..meeting, start }.parts_of(party.itinerary.legs).first()?.start
+}
+
+// Whether any guest has spent a minute in a meeting by `now`.
+pub fn Visit.has_attended(self, number: Size, now: Minute) -> Bool {
+  require number < @meetings.size
+
+  @parties.any(party => @first_minute_in(number, party, 0) is some(minute) and minute < now)
+}
+
 // Ends the visit for good. It drops what's left of the meetings at `now`, so that a repair walks
 // the guests out.
 pub fn Visit.cut_short(edit self, now: Minute) {
