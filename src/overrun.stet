@@ -112,8 +112,15 @@ spec fn is_believable(visit: Visit, number: Size, end: Minute, now: Minute) -> B
 pub fn settled_until(was: Visit, changed: Visit, now: Minute) -> Minute {
   var settled = now
   for number, meeting in was.meetings {
-    is_extended = changed.meetings.get(number) is some(later) and later.end > meeting.end
-    if is_extended and now <= meeting.end + max_report_delay { settled = min(settled, meeting.end) }
+    // A change to the visit may put another meeting at this number, or extend one that was missed.
+    later = changed.meetings.get(number) else continue
+    is_same = (later.room, later.start) == (meeting.room, meeting.start)
+    if is_same
+        and later.end > meeting.end
+        and now <= meeting.end + max_report_delay
+        and was.parties.any(party => last_leg_in(meeting, party) is not none) {
+      settled = min(settled, meeting.end)
+    }
   }
 
   settled

@@ -284,18 +284,29 @@ fn State.is_change_for(self, tx: Tx, owner: Str) -> Bool {
   name == owner or employee.is_receptionist
 }
 
-// Whether a visit's past is the same after a change as before it.
+// Whether a visit's past is the same after a change as before it, but for rule 5's exceptions.
 fn State.keeps_past(self, moment: Moment, was: Visit?, changed: Visit?) -> Bool {
   date = was?.date else changed?.date else return true
   known = @site() else return false
-  now = Now.at(moment, known.time_zone).first_open_minute(date) else return false
-  settled = if was is some(a) and changed is some(b) {
-    overrun.settled_until(a, b, now)
-  } else {
-    now
+  today = Now.at(moment, known.time_zone)
+  now = today.first_open_minute(date) else return false
+  (some(before), some(after)) = (was, changed) else return (was else changed)?.history(now) == []
+
+  if (after.date, after.arrives) != (before.date, before.arrives) {
+    from = today.first_open_minute(after.date) else return false
+    return not before.has_set_out(now) and from <= after.arrives and after.history(from) == []
   }
 
-  (was?.history(settled) else []) == (changed?.history(settled) else [])
+  settled = overrun.settled_until(before, after, now)
+  before.history(settled) == after.history(settled) or only_regroups(before, after, now)
+}
+
+// Whether a new booking has only changed who has been waiting in the lobby, or in which parties.
+fn only_regroups(was: Visit, changed: Visit, now: Minute) -> Bool {
+  if was.has_set_out(now) or was.booked() == changed.booked() { return false }
+
+  waits = (was.parties + changed.parties).map(party => party.itinerary.before(now))
+  waits.all(wait => wait == waits[0])
 }
 
 // Whether every withdrawal on `date` still has the minutes that have passed.

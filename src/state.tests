@@ -70,8 +70,10 @@ fn rewind(edit state: State, minute: Minute, meeting_end: Minute = 20) {
   })
 }
 
+const history_rule = "what has already happened isn't rewritten"
+
 fn keeps_history(minute: Int, make_edit: fn(edit State)) -> Bool {
-  broken_rule("ann", minute, make_edit) != "what has already happened isn't rewritten"
+  broken_rule("ann", minute, make_edit) != history_rule
 }
 
 test "the past is only corrected from the end of a meeting that has just run long" {
@@ -83,6 +85,63 @@ test "the past is only corrected from the end of a meeting that has just run lon
   expect keeps_history(50, state => rewind(edit state, 20, meeting_end: 60))
   expect not keeps_history(50, state => rewind(edit state, 19, meeting_end: 60))
   expect not keeps_history(51, state => rewind(edit state, 20, meeting_end: 60))
+}
+
+test "a later end doesn't reopen the past if it's another meeting's, or a missed one's" {
+  expect not keeps_history(30, state => {
+    rewind(edit state, 20, meeting_end: 60)
+    _ = state.visits.update("v", visit => visit.meetings[0].start = 40)
+  })
+
+  var before = office()
+  _ = before.put_visit("v", visit_to([(elm, 1, 4), (oak, 10, 20)]), before.now(at_minute(0)))
+  expect rule_broken_in(before, "ann", 15, state => rewind(edit state, 4)) == history_rule
+}
+
+// Whether a correction to visit "v" passes for one. Its guests set out at minute 7.
+fn may_correct(minute: Int, correct: fn(edit Visit)) -> Bool {
+  keeps_history(minute, state => _ = state.visits.update("v", visit => correct(edit visit)))
+}
+
+test "a new arrival only erases a wait in the lobby, and can't be in the past" {
+  for (minute, days_later, arrives, may) in [
+    (7, 0, 7, true),
+    (7, 0, 6, false),
+    (8, 0, 8, false),
+    (7, 1, 0, true),
+    (8, 1, 0, false),
+    (7, -1, 9, false),
+  ] {
+    date = time.Date.from_day_number(sample_date.day_number() + days_later)
+    parties: List<Party> = [Party { guests: ["Gil"] }]
+    expect may_correct(minute, visit => visit = Visit { ..visit, date, arrives, parties }) == may
+  }
+
+  expect not may_correct(5, visit => visit.arrives = 6)
+}
+
+test "new guests have the wait that was recorded, and only until they set out" {
+  minute = each(7, 8)
+  expect may_correct(minute, visit => visit.parties[0].guests.push("Jo")) == (minute == 7)
+  expect may_correct(minute, visit => visit.parties.push(visit.parties[0])) == (minute == 7)
+  expect not may_correct(minute, visit => visit.parties.push(visit.parties[0].before(3)))
+  expect not may_correct(minute, visit => visit.parties = [Party { guests: ["Jo"] }])
+
+  // A party with no legs isn't in the history, so it's the check of the plan that refuses it.
+  expect not is_allowed("ann", minute, state => {
+    _ = state.visits.update("v", visit => visit.parties.push(Party { guests: ["Jo"] }))
+  })
+}
+
+test "a repair can't split a party that has arrived" {
+  var before = office()
+  _ = before.put_visit("v", visit_to([(oak, 10, 20)], guests: 2), before.now(at_minute(0)))
+  broken = rule_broken_in(before, "ann", 5, state => _ = state.visits.update("v", visit => {
+    party = visit.parties[0]
+    visit.parties = party.guests.map(guest => Party { ..party, guests: [guest] })
+  }))
+
+  expect broken == history_rule
 }
 
 test "no change takes away a minute of a withdrawal that has passed" {
