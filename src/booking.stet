@@ -22,31 +22,38 @@ pub Booking is Json
 pub fn Booking.to_visit(self, state: State, host: Str, now: Now) -> Visit {
   if @arrives.minute < requests.open_day(now, @date) { fail invalid("arrives", "has passed") }
 
-  known = state.required_site()
-  var meetings = List<Meeting>()
-  for at, meeting in @meetings {
-    meetings.push(meeting.to_meeting(state, known, "meetings[{at}]"))
-  }
-
-  guests = @guests.map(name => Text(name))
-  visit = Visit {
-    date: @date,
-    host,
-    arrives: @arrives.minute,
-    meetings,
-    parties: [Party { guests }],
-  }
-
-  check_walks(known, visit)
+  visit = @as_written(state, host)
+  check_walks(state.required_site(), visit)
   visit
 }
 
-fn BookedMeeting.to_meeting(self, state: State, known: Site, field: Str) -> Meeting {
+// This doesn't check that the times fit. Attendees who are already `listed` may have left.
+pub fn Booking.as_written(self, state: State, host: Str, listed: [Text] = []) -> Visit {
+  known = state.required_site()
+  var meetings = List<Meeting>()
+  for at, meeting in @meetings {
+    meetings.push(meeting.to_meeting(state, known, listed, "meetings[{at}]"))
+  }
+
+  guests = @guests.map(name => Text(name))
+  Visit { date: @date, host, arrives: @arrives.minute, meetings, parties: [Party { guests }] }
+}
+
+fn BookedMeeting.to_meeting(
+  self,
+  state: State,
+  known: Site,
+  listed: [Text],
+  field: Str,
+) -> Meeting {
   room = requests.named_place(known, @room, "{field}.room")
   span = requests.span(@start, @end, "{field}.end")
   var attendees = List<Text>()
   for at, name in @attendees {
-    if state.employee(name) is none { fail invalid("{field}.attendees[{at}]", "isn't an employee") }
+    if state.employee(name) is none and not listed.has(name) {
+      fail invalid("{field}.attendees[{at}]", "isn't an employee")
+    }
+
     attendees.push_unique(name)
   }
 

@@ -9,9 +9,9 @@ import server/two_worlds
 import ./clock { ClockTime, Minute }
 import ./samples { sample_map }
 import ./scenes {
-  admin_settings, book, hire, log_in, one_meeting, plain_profile, receptionist_profile,
-  sample_booking, set_up_office, set_up_site, set_up_small_office, small_map, two_meetings,
-  volunteer_profile, wait_until,
+  admin_settings, afternoon, book, booking_of, hire, lab_map, morning, set_up_lab_office, log_in,
+  one_meeting, plain_profile, receptionist_profile, sample_booking, set_up_office, set_up_site,
+  set_up_small_office, small_map, two_meetings, volunteer_profile, wait_until,
 }
 
 fn with_server(scene: fn()) { scenarios.run(main, settings: admin_settings, scene) }
@@ -583,6 +583,163 @@ test "a meeting that was missed stays missed once the visit is ended" with scena
   })
 }
 
+test "a visit moves to another day, for its host and not for a colleague" with scenarios {
+  with_server(() => {
+    office = set_up_lab_office()
+    visit = book(office.ann, booking_of(date: "2027-03-02"))
+    later = booking_of(guests: "Gil Hana Ivo Jo", date: "2027-03-03")
+    expect office.vic.put(visit, later).status() == 404
+    expect office.vic.put(visit, `{}`).status() == 404
+
+    moved = office.ann.put(visit, later)
+    expect moved.status() == 200 and "/visits/{moved.text_at("id")}" == visit
+    expect moved.int_at("parties.size") == 1 and moved.int_at("parties.0.guests.size") == 4
+    expect moved.int_at("uncovered.size") == 0
+    for _ in 0..2 {
+      expect office.visits("2027-03-02") == [] and office.list("2027-03-02") == []
+      expect ["ann", "vic"].all(name => office.duty_count(name, "2027-03-02") == 0)
+      expect office.visits("2027-03-03") == [visit] and office.ann.get(visit).body == moved.body
+      kill()
+      start([])
+    }
+  })
+}
+
+test "a visit that moves frees its escort, and keeps its place in the order of booking"
+    with scenarios {
+  with_server(() => {
+    office = set_up_lab_office()
+    (first, second) =
+      (book(office.ann, booking_of([morning])), book(office.ann, booking_of([morning])))
+    third = book(office.ann, booking_of([morning], date: "2027-03-02"))
+    expect office.ann.get(second).int_at("uncovered.size") == 1
+
+    // Ann can't lead both groups, so she stays with the one that she had on that day.
+    expect office.admin.put(first, booking_of([morning], date: "2027-03-02")).status() == 200
+    expect office.visits("2027-03-02") == [first, third]
+    expect [first, second, third].map(it => office.ann.get(it).int_at("uncovered.size"))
+      == [1, 0, 0]
+  })
+}
+
+test "guests can be put back as late until the plan has them set out" with scenarios {
+  with_server(() => {
+    office = set_up_lab_office()
+    visit = book(office.ann, booking_of())
+    late = booking_of(["oak 10:30 11:00 ann", afternoon], arrives: "10:20", guests: "Gil Hana")
+    time = each("09:50", "09:57", "09:58")
+    wait_until(time)
+    if time == "09:58" {
+      expect office.refusal(visit, late) == "has_begun"
+      return
+    }
+
+    expect office.refusal(visit, booking_of(arrives: "10:20", guests: "Gil Hana"))
+      == "meetings[0].start"
+    changed = office.rex.put(visit, late)
+    expect changed.text_at("host") == "ann"
+    expect changed.json_at("parties.0.guests") == `["Gil","Hana"]`
+    expect office.legs(visit)[..2] == ["10:20-10:27 waiting lobby", "10:27-10:30 walking oak ann"]
+  })
+}
+
+test "guests who are waiting in the lobby keep that wait, in parties that are formed afresh"
+    with scenarios {
+  with_server(() => {
+    office = set_up_lab_office()
+    visit = book(office.ann, booking_of())
+    wait_until("09:50")
+    changed = office.ann.put(visit, booking_of([morning, "lab 13:00 14:00 ann"]))
+    expect [0, 1].map(at => changed.json_at("parties.{at}.guests")) == [`["Gil","Hana"]`, `["Ivo"]`]
+    expect [0, 1].all(at => changed.text_at("parties.{at}.legs.0.start") == "09:45")
+
+    expect office.ann.put(visit, booking_of(guests: "Jo")).int_at("parties.size") == 1
+    expect office.legs(visit)[0] == "09:45-09:57 waiting lobby"
+  })
+}
+
+test "a change that can't happen is refused, with the field at fault" with scenarios {
+  with_server(() => {
+    office = set_up_lab_office()
+    (visit, tomorrow) =
+      (book(office.ann, booking_of()), book(office.ann, booking_of(date: "2027-03-02")))
+    wait_until("09:50")
+    expect office.refusal(tomorrow, booking_of()) == "arrives"
+    for (booking, reason) in [
+      (booking_of(arrives: "09:49"), "arrives"),
+      (booking_of(["lobby 09:49 09:55", morning]), "meetings[0].start"),
+      (booking_of(["oak 09:52 11:00"]), "meetings[0].start"),
+      (booking_of([morning, "lab 11:01 12:00"]), "meetings[1].start"),
+      (booking_of(["oak 10:00 13:01", afternoon]), "meetings[1].start"),
+      (booking_of([afternoon, morning]), "meetings[1].start"),
+      (booking_of([morning, morning]), "meetings[1].start"),
+      (booking_of(["oak 10:00 10:00"]), "meetings[0].end"),
+      (booking_of([morning, "oak 13:00 23:58"]), "meetings[1].end"),
+      (booking_of(["ash 10:00 11:00"]), "meetings[0].room"),
+      (booking_of(["oak 10:00 11:00 zed"]), "meetings[0].attendees[0]"),
+      (booking_of(guests: ""), "guests"),
+      (booking_of(date: "2027-02-28"), "day_is_over"),
+      (booking_of(date: "2030-03-01"), "too_far_ahead"),
+    ] {
+      expect office.refusal(visit, booking) == reason
+    }
+
+    expect office.ann.put(visit, booking_of(["oak 09:53 23:57"])).status() == 200
+    wait(24h)
+    expect office.refusal(visit, booking_of(date: "2027-03-03")) == "day_is_over"
+  })
+}
+
+test "a former employee may stay in a visit that lists them, but can't join another"
+    with scenarios {
+  with_server(() => {
+    office = set_up_lab_office()
+    (listing, other) = (book(office.ann, booking_of()), book(office.ann, booking_of([morning])))
+    expect office.admin.delete("/employees/vic").status() == 204
+    expect office.ann.put(listing, booking_of([morning, "oak 15:00 16:00 vic"])).status() == 200
+    expect office.refusal(other, booking_of()) == "meetings[1].attendees[0]"
+  })
+}
+
+test "a visit that was ended can't be changed" with scenarios {
+  with_server(() => {
+    office = set_up_lab_office()
+    visit = book(office.ann, booking_of())
+    wait_until("10:30")
+    _ = office.rex.post("{visit}/end", "")
+    for time in ["10:31", "10:45"] {
+      wait_until(time)
+      expect office.refusal(visit, booking_of()) == "ended"
+    }
+
+    expect office.legs(visit).last() == "10:30-10:33 walking lobby ann"
+  })
+}
+
+test "a changed visit counts once toward its day's thousand guests" with scenarios {
+  with_server(() => {
+    office = set_up_lab_office()
+    dates = ["2027-03-02", "2027-03-03"]
+    visit = book(office.ann, booking_of(date: dates[0]))
+    for (date, rest) in [(dates[0], 47), (dates[1], 48)] {
+      for size in List.filled(19, 50) + [rest] {
+        _ = book(
+          office.vic,
+          booking_of(["lobby 10:00 11:00"], guests: "Kit ".repeat(size), date: date),
+        )
+      }
+    }
+
+    meetings = [morning, "oak 15:00 16:00 vic"]
+    expect office.ann.put(visit, booking_of(meetings, date: dates[0])).status() == 200
+    before = dates.map(date => (office.visits(date), office.list(date)))
+    expect office.refusal(visit, booking_of(meetings, guests: "Gil Hana Ivo Jo", date: dates[0]))
+      == "day_is_full"
+    expect office.refusal(visit, booking_of(meetings, date: dates[1])) == "day_is_full"
+    expect dates.map(date => (office.visits(date), office.list(date))) == before
+  })
+}
+
 test "losing an area, or leaving, takes someone off today's plan and later ones" with scenarios {
   with_server(() => {
     office = set_up_office()
@@ -741,6 +898,7 @@ fn set_up_host(name: Str) -> Customer {
 
   booking = sample_booking.replace("Gil", "guest of {name}").replace(`"ann"`, "")
   _ = host.post("{book(host, booking)}/meetings/0/overrun", `{"end":"11:10"}`)
+  _ = host.put(book(host, booking), booking.replace("12:00", "12:10"))
   _ = host.delete(book(host, booking))
 
   soon = clock.show(clock.Now.at(Clock.now(), "UTC").minute + 1)
@@ -767,6 +925,7 @@ test "each route keeps hosts apart" with scenarios {
     :shared("GET /site"),
     :shared("GET /employees"),
     :shared_input("POST /visits", ""),  // An attendee, who may be any colleague.
+    :shared_input("PUT /visits/:id", ""),  // The same.
     :shared_reply("GET /days/:date/employees/:name/duties"),  // An escort sees whom they lead.
   ])
 }
@@ -788,6 +947,7 @@ test "nobody but its host, its escorts and reception can tell who a visit's gues
 
     wait(50m)
     for outsider in [bo, office.vic] {
+      _ = outsider.put("/visits/{secret.text_at("id")}", sample_booking.replace("Gil", "Ida"))
       _ = outsider.delete("/visits/{secret.text_at("id")}")
       _ = outsider.post("/visits/{secret.text_at("id")}/end", "")
       _ = outsider.post(

@@ -114,8 +114,7 @@ pub fn settled_until(was: Visit, changed: Visit, now: Minute) -> Minute {
   for number, meeting in was.meetings {
     // A change to the visit may put another meeting at this number, or extend one that was missed.
     later = changed.meetings.get(number) else continue
-    is_same = (later.room, later.start) == (meeting.room, meeting.start)
-    if is_same
+    if later.is_same_as(meeting)
         and later.end > meeting.end
         and now <= meeting.end + max_report_delay
         and was.parties.any(party => last_leg_in(meeting, party) is not none) {

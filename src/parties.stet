@@ -1,13 +1,15 @@
 // Splits a visit's guests into parties that one escort may lead.
+import ./itinerary { Leg }
 import ./site { Site }
 import ./visit { Party, Visit }
 import ./walking { Areas, Walker }
 
-// The visit's own parties, if they're already the ones that it needs.
-pub fn needed(edit walker: Walker, visit: Visit) -> List<Party> {
+// The visit's own parties, if they're already the ones that it needs. Guests who have arrived
+// set out from the end of their `wait`.
+pub fn needed(edit walker: Walker, visit: Visit, wait: Leg? = none) -> List<Party> {
   claim result.flat_map(party => party.guests) == visit.parties.flat_map(party => party.guests)
 
-  groups = split(visit.guests(), largest_party(edit walker, visit))
+  groups = split(visit.guests(), largest_party(edit walker, visit, wait))
   if groups == visit.parties.map(party => party.guests) { return visit.parties }
   made = groups.map(guests => Party { guests })
   proof flat_map_same(made, party => party.guests, groups, group => group)
@@ -20,16 +22,16 @@ pub fn areas_that_allow(known: Site, visitors: Int) -> Areas {
 }
 
 // The most guests that can be led to every meeting together, without that making them late.
-fn largest_party(edit walker: Walker, visit: Visit) -> Int {
+fn largest_party(edit walker: Walker, visit: Visit, wait: Leg?) -> Int {
   for size in reverse 2..=visit.guests().size {
-    if can_keep_to(edit walker, visit, areas_that_allow(walker.site, size)) { return size }
+    if can_keep_to(edit walker, visit, wait, areas_that_allow(walker.site, size)) { return size }
   }
 
   1
 }
 
-fn can_keep_to(edit walker: Walker, visit: Visit, areas: Areas) -> Bool {
-  var place = walker.site.lobby, minute = visit.arrives
+fn can_keep_to(edit walker: Walker, visit: Visit, wait: Leg?, areas: Areas) -> Bool {
+  var place = wait?.to else walker.site.lobby, minute = wait?.end else visit.arrives
   for meeting in visit.meetings {
     walk = walker.minutes(areas, place, meeting.room) else return false
     if walk > max(meeting.start - minute, walker.shortest_minutes(place, meeting.room)) {

@@ -84,6 +84,88 @@ pub fn set_up_small_office() -> Office {
   }
 }
 
+// The small map, with a lab that's 2 minutes beyond oak and allows 2 visitors for each escort.
+pub const lab_map = """
+  \{"time_zone": "UTC", "lobby": "lobby",
+   "areas": [\{"name": "front", "is_public": true}, \{"name": "offices", "visitors_per_escort": 4},
+             \{"name": "labs", "visitors_per_escort": 2}],
+   "places": [\{"name": "lobby", "area": "front"}, \{"name": "oak", "area": "offices"},
+              \{"name": "cafe", "area": "front", "is_lounge": true}, \{"name": "lab", "area": "labs"}],
+   "walkways": [\{"from": "lobby", "to": "oak", "minutes": 3},
+                \{"from": "oak", "to": "cafe", "minutes": 1},
+                \{"from": "oak", "to": "lab", "minutes": 2}]}
+  """
+
+// Ann may enter the lab, and Vic may not. Their desks are in oak, and neither has volunteered.
+pub fn set_up_lab_office() -> Office {
+  admin = log_in("admin")
+  expect admin.put("/site", lab_map).status() == 204
+  Office {
+    admin,
+    ann: hire(admin, "ann", `"desk": "oak", "areas": ["offices", "labs"]`),
+    vic: hire(admin, "vic", `"desk": "oak", "areas": ["offices"]`),
+    rex: hire(admin, "rex", receptionist_profile),
+  }
+}
+
+data SentMeeting is Json { room: Text, start: Text, end: Text, attendees: List<Text> }
+
+pub const morning = "oak 10:00 11:00 ann"
+pub const afternoon = "oak 13:00 14:00 vic"
+
+// The body of a booking. Each meeting is its room, start, end and attendees.
+pub fn booking_of(
+  meetings: [Str] = [morning, afternoon],
+  arrives: Str = "09:45",
+  guests: Str = "Gil Hana Ivo",
+  date: Str = "2027-03-01",
+) -> Text {
+  sent = meetings.map(meeting => {
+    words = meeting.words().map(word => Text(word))
+    SentMeeting { room: words[0], start: words[1], end: words[2], attendees: words[3..] }
+  })
+
+  json.object()
+    .put("date", date)
+    .put("arrives", arrives)
+    .put("guests", guests.words().map(word => Text(word)))
+    .put("meetings", sent)
+    .finish()
+}
+
+data PlannedLeg { start: Text, end: Text, activity: Text, to: Text, escort: Text? }
+data PlannedParty { legs: List<PlannedLeg> }
+data PlannedVisit is Json { parties: List<PlannedParty> }
+
+// The legs of a visit's first party, as in "09:57-10:00 walking oak ann".
+pub fn Office.legs(self, visit: Str) -> List<Text> {
+  json.decode<PlannedVisit>(@rex.get(visit).body).parties[0].legs.map(leg => {
+    "{leg.start}-{leg.end} {leg.activity} {leg.to}" + (leg.escort.map(name => " {name}") else "")
+  })
+}
+
+pub fn Office.duty_count(self, name: Str, date: Str = "2027-03-01") -> Int {
+  @rex.get("/days/{date}/employees/{name}/duties").int_at("duties.size")
+}
+
+// The paths of a day's visits.
+pub fn Office.visits(self, date: Str = "2027-03-01") -> List<Text> {
+  day = @rex.get("/days/{date}/visits")
+  List.filled_by(day.int_at("visits.size"), at => "/visits/{day.text_at("visits.{at}.id")}")
+}
+
+// Sends a change that has to be refused and to leave the plan as it was. Returns the field at fault
+// for a 400, and the code for a 409.
+pub fn Office.refusal(self, visit: Str, booking: Str) -> Text {
+  before = @rex.get(visit).body
+  reply = @ann.put(visit, booking)
+  expect @rex.get(visit).body == before
+  if reply.status() == 400 { return reply.text_at("field") }
+
+  expect reply.status() == 409
+  reply.text_at("error")
+}
+
 // Waits until the clock next shows `time`.
 pub fn wait_until(time: Str) {
   wanted = ClockTime.read(time) else panic("it's a time")

@@ -157,6 +157,17 @@ pub fn State.put_visit(edit self, id: Str, take visit: Visit, now: Now) -> Visit
   @visits.get(id) else panic("a repair removes no visit")
 }
 
+// Replaces a visit's booking, and returns the visit as it's been planned.
+pub fn State.change_visit(edit self, id: Str, take changed: Visit, now: Now) -> Visit {
+  was = @visits.get(id) else panic("the caller has found the visit")
+  date = changed.date
+  if was.date == now.date or date == now.date { @note_trips(now) }
+  @visits.put(id, changed)
+  if was.date != date { @replan(was.date, now) }
+  @replan(date, now)
+  @visits.get(id) else panic("a repair removes no visit")
+}
+
 // Moves the end of a meeting, and returns its visit as it's been planned.
 pub fn State.run_long(edit self, id: Str, number: Size, end: Minute, now: Now) -> Visit {
   visit = @visits.get(id) else panic("the caller has found the visit")

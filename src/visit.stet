@@ -6,6 +6,11 @@ import ./site { PlaceId }
 
 pub data Meeting { room: PlaceId, start: Minute, end: Minute, attendees: List<Text> = [] }
 
+// Meetings have no ids, so this is how one is known from one booking of a day to the next.
+pub fn Meeting.is_same_as(self, other: Meeting) -> Bool {
+  @room == other.room and @start == other.start
+}
+
 // The parts of these legs that are spent in the meeting.
 pub fn Meeting.parts_of(self, legs: [Leg]) -> List<Leg> {
   legs.filter_map(leg => {

@@ -3,18 +3,20 @@ import error
 import json { Json }
 import server/http { Created, Reply, Request, Response, SignedIn }
 import server/verbs { Verbs }
-import /src/access
+import /src/access { Viewer }
 import /src/booking { Booking }
 import /src/clock { ClockTime }
 import /src/overrun
 import /src/requests { invalid }
-import /src/state { database }
+import /src/state { database, State }
 import /src/views { VisitView }
 import /src/visit { Visit }
+import /src/visit_change
 
 pub fn add_routes(edit router: http.Router<Text>) {
   router.write("POST /visits", book)
   router.read("GET /visits/:id", show)
+  router.write("PUT /visits/:id", change)
   router.write("POST /visits/:id/meetings/:number/overrun", run_long)
   router.write("POST /visits/:id/end", end_early)
   router.write("DELETE /visits/:id", cancel)
@@ -34,8 +36,8 @@ fn book(caller: SignedIn<Text>, request: Request, booking: Booking) -> Response 
 const max_guests_per_day = 1_000
 const max_legs_per_day = 100_000
 
-// These quotas bound the work of a repair. Only a booking is refused for them, and never a repair,
-// so a new map can take a day up to a leg for each guest and minute.
+// These quotas bound the work of a repair. Only a booking, new or changed, is refused for them, and
+// never a repair, so a new map can take a day up to a leg for each guest and minute.
 fn check_room_in_day(visits: [Visit]) {
   guests = visits.sum(visit => visit.parties.sum(party => party.guests.size))
   legs = visits.sum(visit => visit.parties.sum(party => party.itinerary.legs.size))
@@ -47,11 +49,34 @@ fn check_room_in_day(visits: [Visit]) {
 fn show(caller: SignedIn<Text>, request: Request, id: Str) -> VisitView {
   moment = Clock.now()
   database.read(request, state => {
-    viewer = access.viewer_for(state, caller)
-    date = viewer.visit(state, id).date
-    (_, visit) = viewer.visits(state, date, moment).first_where(row => row.0 == id)
-      else panic("a visit is among its day's")
+    visit = as_shown(state, access.viewer_for(state, caller), id, moment)
     VisitView.of(state.required_site(), id, visit)
+  })
+}
+
+// The visit with its plan up to date, even if its day is waiting for a repair.
+fn as_shown(state: State, viewer: Viewer, id: Str, moment: Moment) -> Visit {
+  date = viewer.visit(state, id).date
+  (_, visit) = viewer.visits(state, date, moment).first_where(row => row.0 == id)
+    else panic("a visit is among its day's")
+  visit
+}
+
+fn change(
+  caller: SignedIn<Text>,
+  request: Request,
+  id: Str,
+  body: http.Later<Booking>,
+) -> Response {
+  database.write(request, caller, (state, tx) => {
+    var visit = as_shown(state, access.viewer_for(state, caller), id, tx.now)
+    now = state.now(tx.now)
+    if visit_change.applied(state, visit, body.read(), now) is some(changed) {
+      visit = state.change_visit(id, changed, now)
+      check_room_in_day(state.day(visit.date, tx.now).map(((_, other)) => other))
+    }
+
+    http.json_of(200, VisitView.of(state.required_site(), id, visit))
   })
 }
 
