@@ -690,6 +690,178 @@ test "a change that can't happen is refused, with the field at fault" with scena
   })
 }
 
+test "once the guests have set out, a meeting that's still to come can be moved" with scenarios {
+  with_server(() => {
+    office = set_up_lab_office()
+    visit = book(office.ann, booking_of())
+    wait_until("10:30")
+    sooner = "oak 11:30 12:00 ann"
+    expect office.ann.put(visit, booking_of([morning, sooner])).int_at("uncovered.size") == 0
+    expect office.duty_count("vic") == 0
+    expect office.legs(visit) == [
+      "09:45-09:57 waiting lobby",
+      "09:57-10:00 walking oak ann",
+      "10:00-11:00 meeting oak ann",
+      "11:00-11:01 walking cafe ann",
+      "11:01-11:29 waiting cafe",
+      "11:29-11:30 walking oak ann",
+      "11:30-12:00 meeting oak ann",
+      "12:00-12:03 walking lobby ann",
+    ]
+  })
+}
+
+test "once the guests have set out, they and the meetings that they've been in are fixed"
+    with scenarios {
+  with_server(() => {
+    office = set_up_lab_office()
+    visit = book(office.ann, booking_of())
+    wait_until("10:30")
+    for booking in [
+      booking_of(guests: "Gil Hana Ivo Jo"),
+      booking_of(arrives: "09:40"),
+      booking_of(date: "2027-03-02"),
+      booking_of([afternoon]),
+      booking_of(["lab 10:00 11:00 ann", afternoon]),
+      booking_of(["oak 11:30 11:00 ann", afternoon]),
+      booking_of(["oak 10:00 11:00 ann vic", afternoon]),
+    ] {
+      expect office.refusal(visit, booking) == "has_begun"
+    }
+
+    wait_until("11:00")
+    expect office.ann.put(visit, booking_of(["oak 10:00 11:05 ann ann", afternoon])).status() == 200
+    wait_until("11:06")
+    expect office.refusal(visit, booking_of(["oak 10:00 11:30 ann", afternoon])) == "has_begun"
+  })
+}
+
+test "guests who are walking out can be given another meeting, until they reach the lobby"
+    with scenarios {
+  with_server(() => {
+    office = set_up_lab_office()
+    visit = book(office.ann, booking_of())
+    wait_until("10:30")
+    expect office.refusal(visit, booking_of(["oak 10:00 10:29 ann", afternoon]))
+      == "meetings[0].end"
+    shorter = "oak 10:00 10:40 ann"
+    expect office.ann.put(visit, booking_of([shorter])).status() == 200
+    expect office.legs(visit).last() == "10:40-10:43 walking lobby ann"
+
+    time = each("10:41", "10:43")
+    wait_until(time)
+    another = booking_of([shorter, "oak 10:46 11:00 ann"])
+    if time == "10:43" {
+      expect office.refusal(visit, another) == "over"
+      expect office.refusal(visit, booking_of([shorter])) == "over"
+      expect office.refusal(visit, booking_of(guests: "Jo")) == "over"
+      return
+    }
+
+    expect office.refusal(visit, booking_of([shorter, "oak 10:45 11:00 ann"]))
+      == "meetings[1].start"
+    expect office.ann.put(visit, another).int_at("uncovered.size") == 0
+    expect office.legs(visit)[3..6] == [
+      "10:40-10:43 walking lobby ann",
+      "10:43-10:46 walking oak ann",
+      "10:46-11:00 meeting oak ann",
+    ]
+  })
+}
+
+test "a meeting that the guests are late for may stay, or move to when they're free"
+    with scenarios {
+  with_server(() => {
+    office = set_up_lab_office()
+    visit = book(office.ann, booking_of())
+    wait_until("10:50")
+    reported = office.ann.post("{visit}/meetings/0/overrun", `{"end":"13:20"}`)
+    wait_until("13:10")
+    long = "oak 10:00 13:20 ann"
+    same = office.ann.put(visit, booking_of([long, afternoon]))
+    expect same.status() == 200 and same.body == reported.body
+
+    expect office.ann.put(visit, booking_of([long, "oak 13:00 13:50 vic ann"])).status() == 200
+    for meetings in [["oak 10:00 13:21 ann", afternoon], [long, "oak 13:15 14:15 vic"]] {
+      expect office.refusal(visit, booking_of(meetings)) == "meetings[1].start"
+    }
+
+    expect office.ann.put(visit, booking_of([long, "oak 13:20 14:20 vic"])).status() == 200
+    expect office.legs(visit).last_items(2)
+      == ["13:20-14:20 meeting oak vic", "14:20-14:23 walking lobby vic"]
+  })
+}
+
+test "a meeting that was missed can be dropped or moved, but can't claim another's minutes"
+    with scenarios {
+  with_server(() => {
+    office = set_up_lab_office()
+    (long, missed, next, last) =
+      ("oak 10:00 12:00 ann", "oak 11:10 11:20", "oak 12:00 12:10", "oak 15:00 16:00")
+    visit = book(office.ann, booking_of([morning, missed, next, last]))
+    _ = office.ann.post("{visit}/meetings/0/overrun", `{"end":"12:00"}`)
+    wait_until("12:30")
+    expect office.refusal(visit, booking_of([long, "oak 11:10 13:00", next, last]))
+      == "meetings[1].end"
+    expect office.refusal(visit, booking_of([long, missed, last])) == "has_begun"
+
+    booking =
+      each(booking_of([long, next, last]), booking_of([long, next, "lab 12:40 12:50", last]))
+    expect office.ann.put(visit, booking).status() == 200
+  })
+}
+
+test "a party that has set out isn't split for a smaller room" with scenarios {
+  with_server(() => {
+    office = set_up_lab_office()
+    visit = book(office.ann, booking_of())
+    wait_until("10:30")
+    changed = office.ann.put(visit, booking_of([morning, "lab 13:00 14:00 ann"]))
+    expect changed.int_at("parties.size") == 1
+    expect office.list().filter(line => line.starts_with("uncovered")) == ["uncovered 12:58-14:02"]
+  })
+}
+
+test "a party that has set out has to have time for the way that it must take" with scenarios {
+  with_server(() => {
+    office = set_up_lab_office()
+
+    // The lab is a shortcut to the lobby, which a party of three can't take.
+    shortcut = `"minutes": 1}, {"from": "lab", "to": "lobby", "minutes": 1}`
+    map = lab_map.replace(`"minutes": 3`, `"minutes": 9`).replace(`"minutes": 1}`, shortcut)
+    expect office.admin.put("/site", map).status() == 204
+    visit = book(office.ann, booking_of())
+    wait_until("10:30")
+    expect office.refusal(visit, booking_of([morning, "lobby 11:08 12:00"])) == "meetings[1].start"
+    expect office.refusal(visit, booking_of(["oak 10:00 23:52 ann"])) == "meetings[0].end"
+    expect office.ann.put(visit, booking_of([morning, "lobby 11:09 12:00"])).status() == 200
+  })
+}
+
+test "guests who are already kept past midnight may be kept no longer" with scenarios {
+  with_server(() => {
+    office = set_up_lab_office()
+    visit = book(office.ann, booking_of())
+    _ = office.ann.post("{visit}/meetings/1/overrun", `{"end":"23:59"}`)
+    expect office.ann.put(visit, booking_of(["oak 13:00 23:59 vic"])).status() == 200
+    expect office.refusal(visit, booking_of(["oak 13:00 24:00 vic"])) == "meetings[0].end"
+  })
+}
+
+test "a visit that's sent as it stands keeps even the parties that a new map has outgrown"
+    with scenarios {
+  with_server(() => {
+    office = set_up_lab_office()
+    visit = book(office.ann, booking_of())
+    wait_until("09:50")
+    lower = lab_map.replace(`"visitors_per_escort": 4`, `"visitors_per_escort": 2`)
+    expect office.admin.put("/site", lower).status() == 204
+    before = office.ann.get(visit)
+    expect before.int_at("parties.size") == 1
+    expect office.ann.put(visit, booking_of()).body == before.body
+  })
+}
+
 test "a former employee may stay in a visit that lists them, but can't join another"
     with scenarios {
   with_server(() => {

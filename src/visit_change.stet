@@ -1,11 +1,12 @@
 // A new booking for a visit that's already booked, and whether it may take the old one's place.
 import error
-import ./booking { Booking }
+import ./booking { BookedMeeting, Booking }
 import ./clock { Minute, Now, minutes_per_day }
 import ./itinerary { Itinerary }
 import ./parties
 import ./passage { Passage }
 import ./requests { invalid }
+import ./site { Site }
 import ./state { State }
 import ./visit { Meeting, Party, Visit }
 import ./walking { Walker }
@@ -22,8 +23,10 @@ pub fn applied(state: State, was: Visit, sent: Booking, now: Now) -> Visit? {
     fail error.conflict("its guests are back in the lobby", code: "over")
   }
 
-  if was.has_set_out(minute) {
-    fail error.conflict("its guests have set out", code: "has_begun")
+  known = state.required_site()
+  has_set_out = was.has_set_out(minute)
+  if has_set_out and not keeps_what_is_fixed(known, was, sent, minute) {
+    fail error.conflict("that can't change, since the guests have set out", code: "has_begun")
   }
 
   from = requests.open_day(now, sent.date)
@@ -33,16 +36,39 @@ pub fn applied(state: State, was: Visit, sent: Booking, now: Now) -> Visit? {
   var changed = sent.as_written(state, was.host, listed: was.meetings.flat_map(it => it.attendees))
   if changed == was.booked() { return none }
 
-  var walker = Walker(state.required_site())
-  wait = if keeps_arrival { was.parties[0].itinerary.before(from) } else { Itinerary() }
-  changed.parties = parties.needed(edit walker, changed, wait.legs.last())
-  for edit party in changed.parties { party.itinerary = copy wait }
+  var walker = Walker(known)
+  if has_set_out {
+    changed.parties = was.parties.map(party => party.before(from))
+  } else {
+    // So far, every party has had the same wait in the lobby.
+    wait = if keeps_arrival { was.parties[0].itinerary.before(from) } else { Itinerary() }
+    changed.parties = parties.needed(edit walker, changed, wait.legs.last())
+    for edit party in changed.parties { party.itinerary = copy wait }
+  }
 
   // On another day, every meeting is new.
   former = if sent.date == was.date { was } else { Visit { ..was, meetings: [], parties: [] } }
   check_times(former, changed, from)
   check_fit(former, routed(edit walker, changed, from), from)
   changed
+}
+
+// Whether `sent` has the same arrival and guests, and each meeting that they've been in.
+fn keeps_what_is_fixed(known: Site, was: Visit, sent: Booking, now: Minute) -> Bool {
+  (sent.date, sent.arrives.minute) == (was.date, was.arrives)
+    and sent.guests.map(name => Text(name)) == was.guests()
+    and every number, meeting in was.meetings {
+      not was.has_attended(number, now)
+        or sent.meetings.any(it => restates(known, it, meeting, now))
+    }
+}
+
+// Whether `sent` is the meeting as it stands, but for an end that hasn't passed.
+fn restates(known: Site, sent: BookedMeeting, meeting: Meeting, now: Minute) -> Bool {
+  sent.room == known.places[meeting.room].name
+    and sent.start.minute == meeting.start
+    and (sent.end.minute == meeting.end or now <= meeting.end)
+    and Set.of(sent.attendees.map(name => Text(name))).keys() == meeting.attendees
 }
 
 fn check_times(was: Visit, changed: Visit, now: Minute) {
@@ -52,10 +78,18 @@ fn check_times(was: Visit, changed: Visit, now: Minute) {
       fail invalid("{field}.start", "must be after the meetings before it")
     }
 
-    former = was.meetings.first_where(it => it.is_same_as(meeting))
-    if former is none and meeting.start < now { fail invalid("{field}.start", "has passed") }
-    if former?.end != meeting.end and meeting.end < now {
+    former = was.meetings.find_where(it => it.is_same_as(meeting)) else {
+      if meeting.start < now { fail invalid("{field}.start", "has passed") }
+      continue
+    }
+
+    if meeting.end != was.meetings[former].end and meeting.end < now {
       fail invalid("{field}.end", "has passed")
+    }
+
+    // A meeting that was missed mustn't take the minutes of a later one in its room.
+    if changed.has_attended(number, now) and not was.has_attended(former, now) {
+      fail invalid("{field}.end", "is after the guests began another meeting there")
     }
   }
 }
