@@ -9,9 +9,9 @@ import server/two_worlds
 import ./clock { ClockTime, Minute }
 import ./samples { sample_map }
 import ./scenes {
-  admin_settings, afternoon, book, booking_of, hire, lab_map, morning, set_up_lab_office, log_in,
-  one_meeting, plain_profile, receptionist_profile, sample_booking, set_up_office, set_up_site,
-  set_up_small_office, small_map, two_meetings, volunteer_profile, wait_until,
+  Office, admin_settings, afternoon, book, booking_of, hire, lab_map, morning, set_up_lab_office,
+  log_in, one_meeting, plain_profile, receptionist_profile, sample_booking, set_up_office,
+  set_up_site, set_up_small_office, small_map, two_meetings, volunteer_profile, wait_until,
 }
 
 fn with_server(scene: fn()) { scenarios.run(main, settings: admin_settings, scene) }
@@ -787,8 +787,13 @@ test "a meeting that the guests are late for may stay, or move to when they're f
     }
 
     expect office.ann.put(visit, booking_of([long, "oak 13:20 14:20 vic"])).status() == 200
-    expect office.legs(visit).last_items(2)
-      == ["13:20-14:20 meeting oak vic", "14:20-14:23 walking lobby vic"]
+
+    // The report left Vic with his minutes from 13:00, and he keeps them.
+    expect office.legs(visit)[2..] == [
+      "10:00-13:00 meeting oak ann",
+      "13:00-14:20 meeting oak vic",
+      "14:20-14:23 walking lobby vic",
+    ]
   })
 }
 
@@ -859,6 +864,86 @@ test "a visit that's sent as it stands keeps even the parties that a new map has
     before = office.ann.get(visit)
     expect before.int_at("parties.size") == 1
     expect office.ann.put(visit, booking_of()).body == before.body
+  })
+}
+
+// Wes has the afternoon's meeting, though a new plan would give it to Ann.
+fn book_with_volunteer(office: Office) -> Text {
+  _ = hire(office.admin, "wes", `"desk": "oak", "areas": ["offices", "labs"], "is_volunteer": true`)
+  away = "/days/2027-03-01/employees/ann/withdrawals"
+  _ = office.ann.post(away, `{"start":"12:00"}`)
+  visit = book(office.ann, booking_of([morning, "oak 13:00 14:00"]))
+  _ = office.ann.delete(away)
+  expect office.legs(visit).has("13:00-14:00 meeting oak wes")
+  visit
+}
+
+test "an escort keeps a duty through a new arrival, new guests or a new meeting" with scenarios {
+  with_server(() => {
+    office = set_up_lab_office()
+    visit = book_with_volunteer(office)
+    kept = "oak 13:00 14:00"
+    (time, booking) = each(
+      ("09:30", booking_of([morning, kept], guests: "Jo Gil")),
+      ("09:50", booking_of([morning, kept], arrives: "09:55")),
+      ("09:50", booking_of([morning, "lab 11:10 11:20", kept])),
+      ("10:30", booking_of([morning, "oak 11:10 11:20", kept])),
+    )
+
+    wait_until(time)
+    expect office.ann.put(visit, booking).status() == 200
+    expect office.legs(visit).last_items(3) == [
+      "12:59-13:00 walking oak wes",
+      "13:00-14:00 meeting oak wes",
+      "14:00-14:03 walking lobby wes",
+    ]
+  })
+}
+
+test "a party that's formed afresh keeps the escort of the guests who are in it" with scenarios {
+  with_server(() => {
+    office = set_up_lab_office()
+    meetings = ["oak 10:00 11:00"]
+    _ = hire(office.admin, "wes", `"desk": "oak", "areas": ["offices"], "is_volunteer": true`)
+    visit = book(office.ann, booking_of(meetings, guests: "Gil Hana Ivo Jo Kit Lee"))
+    expect office.ann.put(visit, booking_of(meetings, guests: "Jo Kit")).status() == 200
+    expect office.list() == ["09:57 lobby >wes", "11:03 lobby wes>"]
+  })
+}
+
+test "nobody keeps a duty for a meeting that's gone, even if another takes its time"
+    with scenarios {
+  with_server(() => {
+    office = set_up_lab_office()
+    visit = book_with_volunteer(office)
+    wait_until("10:30")
+    booking = each(
+      booking_of([morning]),
+      booking_of([morning, "lab 13:30 14:30 ann"]),
+      booking_of(["oak 10:00 13:30 ann"]),
+    )
+
+    expect office.ann.put(visit, booking).status() == 200
+    expect office.duty_count("wes") == 0
+  })
+}
+
+test "someone who's needed for a meeting at short notice still has to walk there" with scenarios {
+  with_server(() => {
+    office = set_up_lab_office()
+    visit = book(office.ann, booking_of())
+    _ = office.ann.post("/days/2027-03-01/employees/ann/withdrawals", `{"start":"10:30"}`)
+    wait_until("10:30")
+    expect office.ann.put(visit, booking_of(["oak 10:00 10:30 ann", "oak 10:30 11:00 rex"]))
+        .status()
+      == 200
+    expect office.list() == ["09:57 lobby >ann", "10:30 oak ann>", "uncovered 10:30-11:03"]
+
+    _ = hire(office.admin, "wes", `"desk": "lobby", "areas": ["offices"]`)
+    expect office.ann.put(visit, booking_of(["oak 10:00 10:30 ann", "oak 10:30 11:00 wes"]))
+        .status()
+      == 200
+    expect office.list().last() == "uncovered 10:30-10:33"
   })
 }
 

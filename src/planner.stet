@@ -30,9 +30,25 @@ data Task {
   was_uncovered: Int,  // And how many of these minutes it left uncovered.
 }
 
-// A late report cuts a visit's itineraries off at `now`, so this has its parties as they were.
-// `visit` is its position in the day.
-pub data Uncut { visit: Size, parties: List<Party> }
+// A late report or a change cuts a visit's itineraries off at `now`, so this has its parties as
+// they were. `visit` is its position in the day. For a change, it also has the meetings as they
+// were.
+pub data Uncut { visit: Size, parties: List<Party>, replaced: List<Meeting>? = none }
+
+// Parties may have been formed afresh, so each follows the old one that had most of its guests.
+// Guests may share a name, so a tie goes to the one in the same position.
+pub fn Uncut.of_change(visit: Size, was: Visit, changed: Visit) -> Uncut {
+  var followed = List<Party>()
+  for at, party in changed.parties {
+    closest = was.parties.max_by(other => {
+      (party.guests.count(guest => other.guests.has(guest)), was.parties.get(at) == other)
+    })
+
+    followed.push(closest else panic("a visit has guests"))
+  }
+
+  Uncut { visit, parties: followed, replaced: was.meetings }
+}
 
 type Planner {
   walker: Walker,
@@ -128,6 +144,21 @@ fn Planner.legs_to_come(self, visit: Size, party: Size) -> List<Leg> {
   @visits[visit].parties[party].itinerary.since(@now)
 }
 
+// Whether a change to the visit has done away with `leg`, whose time now goes to these `legs`. Its
+// escort then has no claim to them, and mustn't come before a new meeting's attendees.
+fn Planner.is_gone(self, visit: Size, leg: Leg, purpose: Purpose, legs: [Leg]) -> Bool {
+  if @uncut?.visit != visit { return false }
+  replaced = @uncut?.replaced else return false
+
+  // A meeting may have been extended over the next one in its room.
+  if purpose is :meeting(meeting)
+      and replaced.any(it => it.is_same_as(meeting) and it.end <= leg.start) {
+    return true
+  }
+
+  not legs.any(it => is_same_step(it, leg) and it.span().overlaps(leg.start, leg.end))
+}
+
 // Each escort's first duty from `now` on.
 fn next_duties(visits: [Visit], now: Minute) -> Map<Text, Leg> {
   var first = Map<Text, Leg>()
@@ -156,7 +187,10 @@ fn Planner.add_tasks(edit self) {
         @now,
       ) {
         span = Span { start: legs[0].start, end: legs[legs.size - 1].end }
-        before = to_come.filter(leg => span.overlaps(leg.start, leg.end))
+        before = to_come.filter(leg => {
+          span.overlaps(leg.start, leg.end) and not @is_gone(visit, leg, purpose, legs)
+        })
+
         @tasks.push(Task {
           visit,
           party,

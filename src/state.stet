@@ -162,9 +162,13 @@ pub fn State.change_visit(edit self, id: Str, take changed: Visit, now: Now) -> 
   was = @visits.get(id) else panic("the caller has found the visit")
   date = changed.date
   if was.date == now.date or date == now.date { @note_trips(now) }
+
+  // It's only among the day's visits if it stays on its day, and only then has duties to keep.
+  uncut =
+    @saved_day(date).find_where(row => row.0 == id).map(at => Uncut.of_change(at, was, changed))
   @visits.put(id, changed)
   if was.date != date { @replan(was.date, now) }
-  @replan(date, now)
+  @replan(date, now, uncut)
   @visits.get(id) else panic("a repair removes no visit")
 }
 

@@ -427,6 +427,17 @@ test "an escort whose duty is canceled on their way to it isn't at their desk" {
   expect state.gaps_in("v") == [(44, 56)]
 }
 
+test "an escort whose guests move to another day on their way to them isn't at their desk" {
+  var state = long_corridors(oak)
+  later = Visit { ..visit_to([(oak, 56, 70)], host: "zed"), arrives: 45 }
+  _ = state.put_visit("w", later, state.now(at_minute(0)))
+
+  tomorrow = time.Date.from_day_number(sample_date.day_number() + 1)
+  _ = state.change_visit("w", Visit { ..later, date: tomorrow }, state.now(at_minute(44)))
+  state.withdraw("ann", 44, minute: 44)
+  expect state.gaps_in("v") == [(44, 56)]
+}
+
 test "an escort who's on their way keeps their duty, whatever else changes" {
   var state = long_corridors(elm)
   state.withdraw("ann", 50, minute: 0)
