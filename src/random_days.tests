@@ -1,6 +1,8 @@
 // Makes up small, crowded days, in which escorts are scarce and groups cross paths.
 import random { Rng }
-import ./clock { Minute, Span }
+import time
+import ./booking { BookedMeeting, Booking }
+import ./clock { ClockTime, Minute, Span }
 import ./employee { Appointment, Employee, Person }
 import ./names { Name }
 import ./samples { sample_date }
@@ -80,5 +82,46 @@ pub fn random_visit(edit rng: Rng, now: Minute) -> Visit {
     arrives,
     meetings,
     parties: [Party { guests }],
+  }
+}
+
+// The visit with up to two things changed, which often can't be done. Its meetings stay in order.
+pub fn random_change(edit rng: Rng, visit: Visit, now: Minute) -> Visit {
+  var changed = visit.booked()
+  for _ in 0..rng.below(3) {
+    at = rng.below(max(changed.meetings.size, 1))
+    shift = rng.below(25) - 12
+    match if changed.meetings.is_empty() { 0 } else { rng.below(12) } {
+      0 | 1 => changed.meetings.push(random_visit(edit rng, now + rng.below(40)).meetings[0])
+      2 => changed.arrives = max(0, changed.arrives + shift)
+      3 => changed.parties = random_visit(edit rng, now).parties
+      4 => changed.date = time.Date.from_day_number(changed.date.day_number() + 1)
+      5 => _ = changed.meetings.remove(at)
+      6 => changed.meetings[at].room = rng.below(place_count)
+      7 => changed.meetings[at].attendees = staff.filter(_ => rng.below(4) == 0)
+      8 | 9 => changed.meetings[at].start = max(0, changed.meetings[at].start + shift)
+      else => changed.meetings[at].end = max(0, changed.meetings[at].end + 2 * shift)
+    }
+  }
+
+  changed.meetings.sort_by_int(meeting => meeting.start)
+  changed
+}
+
+// Returns none if no request could say it.
+pub fn as_booking(visit: Visit) -> Booking? {
+  times = [visit.arrives] + visit.meetings.flat_map(meeting => [meeting.start, meeting.end])
+  if visit.meetings.is_empty() or times.any(minute => minute > 1_440) { return none }
+
+  Booking {
+    date: visit.date,
+    arrives: ClockTime { minute: visit.arrives },
+    guests: visit.guests().map(name => booking.GuestName(name)),
+    meetings: visit.meetings.map(meeting => BookedMeeting {
+      room: "place-{meeting.room}",
+      start: ClockTime { minute: meeting.start },
+      end: ClockTime { minute: meeting.end },
+      attendees: meeting.attendees.map(name => Name(name)),
+    }),
   }
 }

@@ -1,16 +1,21 @@
 // Most of these break a rule in `State.rules` on purpose. The routes never do, so nothing else
 // would notice if a rule were weakened.
 import random { Rng }
+import ./booking
+import ./change_model { Change }
 import ./clock { Span }
 import ./employee { Appointment }
 import ./names { Name }
+import ./parties
 import ./plain_walks { all_pairs }
 import ./random_days {
-  place_count, random_people, random_person, random_site, random_span, random_visit,
+  as_booking, place_count, random_change, random_people, random_person, random_site, random_span,
+  random_visit,
 }
 import ./samples { describe, elm, lobby, oak, sample_date, sample_employee, sample_site, visit_to }
 import ./site { PlaceId }
 import ./visit { Meeting, Party }
+import ./visit_change
 
 fn at_minute(minute: Int) -> Moment { sample_date.start_of_day() + 1m * minute }
 
@@ -578,6 +583,81 @@ test "whatever follows the end of a visit, its guests are in no more meetings" (
   }
 }
 
+test "a change is answered as the model says, and leaves the guests no later" (seed: u64) {
+  var rng = random.new(seed), state = State {}
+
+  // Some days start the evening before, and some run into midnight.
+  var minute = rng.choice([-10, 0, 0, 1_300]) else panic("there are choices")
+  state.set_site(random_site(edit rng), at_minute(minute))
+  for person in random_people(edit rng) {
+    state.put_employee(person.name, person.employee, at_minute(minute))
+  }
+
+  for id in ["a", "b"] {
+    _ = state.put_visit(id, random_visit(edit rng, max(minute, 0)), state.now(at_minute(minute)))
+  }
+
+  for step in 0..20 {
+    minute += rng.below(7)
+    if rng.below(2) == 0 {
+      state.change_at_random(edit rng, "v{step.zero_pad(2)}", at_minute(minute))
+    }
+
+    for (id, _) in state.saved_day(sample_date).first_items(2) {
+      state.try_change(edit rng, id, minute)
+    }
+  }
+}
+
+fn State.try_change(edit self, edit rng: Rng, id: Str, minute: Int) {
+  (known, moment) = (@required_site(), at_minute(minute))
+  was = @as_shown(id, moment)
+  var sent = random_change(edit rng, was, max(minute, 0))
+  booking = as_booking(sent) else return
+
+  // The model takes the program's word for how guests who haven't set out are split.
+  var walker = Walker(known)
+  is_waiting = (sent.date, sent.arrives) == (was.date, was.arrives) and minute > 0
+  wait = if is_waiting { was.parties[0].itinerary.before(minute).legs } else { [] }
+  if not change_model.has_set_out(was, minute) {
+    sent.parties = parties.needed(edit walker, sent, wait.last())
+  } else if sent.guests() == was.guests() {
+    sent.parties = was.parties
+  }
+
+  change = Change { known, was, sent, now: minute }
+  var expected = change.answer()
+  listed = was.meetings.flat_map(meeting => meeting.attendees)
+  names_leaver = sent.meetings.any(
+    meeting => meeting.attendees.any(name => @employee(name) is none and not listed.has(name))
+  )
+
+  if expected == "ok" and names_leaver { expected = "400" }
+
+  before = copy self
+  expect @send_change(id, was, booking, @now(moment)) == expected
+  var tx = saved_state.fake_tx("admin", moment, admin_role)
+  saved_state.run_rules(before, self, edit tx)
+  expect tx.broken_rule.map(rule => "{rule.text()}") == none
+  if expected == "ok" { change.judge(@as_shown(id, moment)) }
+}
+
+fn State.as_shown(self, id: Str, moment: Moment) -> Visit {
+  date = @visit(id)?.date else panic("it's booked")
+  (_, visit) = @day(date, moment).first_where(row => row.0 == id) else panic("it's on its day")
+  visit
+}
+
+// Does what the route does, and returns "ok", "400", or the code of a 409.
+fn State.send_change(edit self, id: Str, was: Visit, sent: booking.Booking, now: Now) -> Text {
+  changed = visit_change.applied(self, was, sent, now) catch refusal {
+    return if refusal.status == 400 { "400" } else { Text(refusal.client_code()) }
+  }
+
+  if changed is some(visit) { _ = @change_visit(id, visit, now) }
+  "ok"
+}
+
 fn State.change_at_random(edit self, edit rng: Rng, new_id: Str, moment: Moment) {
   now = @now(moment)
   minute = now.first_open_minute(sample_date) else panic("the day isn't over")
@@ -588,7 +668,7 @@ fn State.change_at_random(edit self, edit rng: Rng, new_id: Str, moment: Moment)
     return
   }
 
-  match rng.below(14) {
+  match rng.below(18) {
     0..=2 => _ = @put_visit(new_id, random_visit(edit rng, minute), now)
     3..=5 =>
       @edit_calendar(sample_date, name, now, it => it.withdrawals.push(random_span(edit rng)))
@@ -603,6 +683,15 @@ fn State.change_at_random(edit self, edit rng: Rng, new_id: Str, moment: Moment)
     8 => @set_site(random_site(edit rng), moment)
     9 => @repair(sample_date, now)
     10 => if minute <= visit.arrives { @remove_visit(id, now) } else { @end_visit(id, minute) }
+    11..=14 => {
+      shown = @as_shown(id, moment)
+      _ = @send_change(
+        id,
+        shown,
+        as_booking(random_change(edit rng, shown, minute)) else return,
+        now,
+      )
+    }
     else => if not visit.meetings.is_empty() {
       number = rng.below(visit.meetings.size)
       end = max(visit.meetings[number].end, minute) + rng.below(20)
