@@ -1114,6 +1114,46 @@ test "a withdrawal, a booking and an overrun at the same moment leave one sound 
   })
 }
 
+test "changes at the same moment leave a visit on one day, and don't overfill it" with scenarios {
+  with_server(() => {
+    office = set_up_lab_office()
+    (first, second) = (book(office.ann, booking_of()), book(office.ann, booking_of()))
+    for size in List.filled(19, 50) + [46] {
+      crowd = booking_of(["lobby 10:00 11:00"], guests: "Kit ".repeat(size), date: "2027-03-02")
+      _ = book(office.vic, crowd)
+    }
+
+    calls = [
+      office.ann.new_request("PUT", first, booking_of(date: "2027-03-02")),
+      office.rex.new_request("PUT", first, booking_of(date: "2027-03-03")),
+      office.rex.new_request("PUT", second, booking_of(date: "2027-03-02")),
+    ]
+
+    statuses = simulate(only: [], () => tasks.map(calls, call => call.send().status()))
+    expect [[200, 200, 200], [200, 200, 409], [409, 200, 200]].any(it => it[..] == statuses[..])
+    days = ["2027-03-01", "2027-03-02", "2027-03-03"].map(date => office.visits(date))
+    expect [first, second].all(visit => days.sum(day => day.count(it => it == visit)) == 1)
+    expect days[1].size <= 21 and days[1].has(second) == (statuses[2] == 200)
+  })
+}
+
+test "whatever fails, a visit that's moved is on one day, with its plan" with scenarios {
+  set_time_limit(5m)
+  with_server(() => {
+    office = set_up_lab_office()
+    visit = book(office.ann, booking_of())
+    planned = office.list()
+    reply = simulate(() => office.ann.put(visit, booking_of(date: "2027-03-02")))
+
+    date = office.ann.get(visit).text_at("date")
+    if reply.end is :status(200) { expect date == "2027-03-02" }
+    for day in ["2027-03-01", "2027-03-02"] {
+      expect office.visits(day) == if day == date { [visit] } else { [] }
+      expect office.list(day) == if day == date { planned } else { [] }
+    }
+  })
+}
+
 // This runs many times, each with a crash, a power loss or a disk fault at a different point.
 test "whatever fails, a withdrawal is saved with its repair, and a retried booking is made once"
     with scenarios {

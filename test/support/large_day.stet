@@ -78,6 +78,13 @@ pub fn run(visit_count: Size) {
   send(admin, "POST", "/days/{date}/employees/{leaver}/withdrawals", `{}`)
   send(host, "POST", "/visits/{ids[0]}/meetings/0/overrun", `{"end":"04:00"}`)
   send(admin, "PUT", "/site", json.encode(grid(limit: 4)))
+  send(host, "PUT", "/visits/{ids[2]}", json.encode(booking(edit rng, date)))
+  send(
+    host,
+    "PUT",
+    "/visits/{ids[3]}",
+    json.encode(booking(edit rng, time.date(Clock.now() + 96h))),
+  )
   repaired = handovers(admin, date)
   if repaired.handovers.any(it => it.to == leaver) { panic("someone who withdrew still escorts") }
 
@@ -106,10 +113,15 @@ pub fn withdraw_from_most_legs() {
   })
 
   booked = Booking { date, arrives: "00:00", guests: List.filled(50, "Gil"), meetings }
-  for _ in 0..20 { send(host, "POST", "/visits", json.encode(booked)) }
+  ids = List.filled_by(20, _ => host.post_json<Booked>("/visits", json.encode(booked)).id)
   send(admin, "PUT", "/site", json.encode(corridor(limit: 1)))
   send(host, "POST", "/days/{date}/employees/host/withdrawals", `{}`)
   if not handovers(admin, date).handovers.is_empty() { panic("someone who withdrew still escorts") }
+
+  // The day is over its quota of legs, but a visit may stay as it is, or leave.
+  send(host, "PUT", "/visits/{ids[0]}", json.encode(booked))
+  moved = Booking { ..booked, date: time.date(Clock.now() + 96h) }
+  send(host, "PUT", "/visits/{ids[0]}", json.encode(moved))
   stop(server)
 }
 
