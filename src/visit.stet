@@ -83,23 +83,41 @@ pub fn Visit.is_over(self, now: Minute) -> Bool {
   })
 }
 
-// The first minute from `from` on that the party spends in a meeting. A long meeting may overlap
-// the next ones in its room, and those minutes are its own.
+// Whether the party spends this minute in a meeting. A long meeting may overlap the next ones in
+// its room, and those minutes are its own.
+pub spec fn Visit.is_in(self, number: Int, party: Party, minute: Int) -> Bool {
+  meeting = @meetings.get(number) else return false
+  meeting.start <= minute < meeting.end
+    and (every earlier in @meetings[..number] {
+      earlier.room != meeting.room or earlier.end <= minute
+    })
+    and any leg in party.itinerary.legs {
+      leg.activity == :meeting and leg.from == meeting.room and leg.start <= minute < leg.end
+    }
+}
+
+// The first minute from `from` on that the party spends in a meeting.
 pub fn Visit.first_minute_in(self, number: Size, party: Party, from: Minute) -> Minute? {
   require number < @meetings.size
-
-  meeting = @meetings[number]
-  var start = max(meeting.start, from)
-  for earlier in @meetings[..number] {
-    if earlier.room == meeting.room { start = max(start, earlier.end) }
+  claim if result is some(first) { from <= first and @is_in(number, party, first) }
+  claim every minute: Int {
+    if from <= minute and @is_in(number, party, minute) {
+      result is some(first) and first <= minute
+    }
   }
 
-  try Meeting { ..meeting, start }.parts_of(party.itinerary.legs).first()?.start
+  meeting = @meetings[number]
+  ends = @meetings[..number].filter(it => it.room == meeting.room).map(it => it.end)
+  start = max(max(meeting.start, from), ends.max() else from)
+  Meeting { ..meeting, start }.parts_of(party.itinerary.legs).map(leg => leg.start).min()
 }
 
 // Whether any guest has spent a minute in a meeting by `now`.
 pub fn Visit.has_attended(self, number: Size, now: Minute) -> Bool {
   require number < @meetings.size
+  claim result == any party in @parties {
+    any minute in 0..now { @is_in(number, party, minute) }
+  }
 
   @parties.any(party => @first_minute_in(number, party, 0) is some(minute) and minute < now)
 }

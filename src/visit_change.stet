@@ -109,6 +109,12 @@ fn routed(edit walker: Walker, visit: Visit, now: Minute) -> Visit {
 
 // Rule 11, and the walk out by 24:00.
 fn check_fit(was: Visit, changed: Visit, now: Minute) {
+  claim if succeeds {
+    every number in 0..changed.meetings.size {
+      every at in 0..changed.parties.size { is_punctual(was, changed, at, number, now) }
+    }
+  }
+
   for number in 0..changed.meetings.size {
     if any at in 0..changed.parties.size { is_late(was, changed, at, number, now) } {
       fail invalid("meetings[{number}].start", "is before the guests can get there")
@@ -125,15 +131,33 @@ fn check_fit(was: Visit, changed: Visit, now: Minute) {
   }
 }
 
-// Whether a party is late for a meeting that's new, or later than it was to be for one that isn't.
+// A party is in a new meeting from its start. It's in an old one by each minute of it that the
+// party was to have.
+spec fn is_punctual(was: Visit, changed: Visit, at: Size, number: Size, now: Minute) -> Bool {
+  party = changed.parties.get(at) else return true
+  meeting = changed.meetings.get(number) else return true
+  former = was.meetings.find_where(it => it.room == meeting.room and it.start == meeting.start)
+    else return meeting.end <= meeting.start
+      or (now <= meeting.start and changed.is_in(number, party, meeting.start))
+
+  every before in counterparts(was, party, at) {
+    every minute in now..meeting.end {
+      if was.is_in(former, before, minute) {
+        any sooner in now..=minute { changed.is_in(number, party, sooner) }
+      }
+    }
+  }
+}
+
 fn is_late(was: Visit, changed: Visit, at: Size, number: Size, now: Minute) -> Bool {
+  require at < changed.parties.size, number < changed.meetings.size
+  claim result == not is_punctual(was, changed, at, number, now)
+
   (party, meeting) = (changed.parties[at], changed.meetings[number])
-  due = match was.meetings.find_where(it => it.is_same_as(meeting)) {
-    none => meeting.start
-    some(former) => counterparts(was, party, at)
-        .filter_map(it => was.first_minute_in(former, it, now))
-        .min()
-      else return false
+  var due = meeting.start
+  if was.meetings.find_where(it => it.is_same_as(meeting)) is some(former) {
+    entries = counterparts(was, party, at).filter_map(it => was.first_minute_in(former, it, now))
+    due = entries.min() else return false
   }
 
   due < meeting.end and (changed.first_minute_in(number, party, now) else meeting.end) > due
