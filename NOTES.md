@@ -67,8 +67,8 @@
 
 **Changing a visit**
 - A visit keeps its id, its host and its place in the order of booking, even on another day.
-- A day that's over is refused first, then `ended`, `over` and `has_begun`, and then any 400 for a
-  name or a time. A new date in the past gets `day_is_over` if the guests haven't set out.
+- A change is refused in this order: 404, a body that isn't a booking, and then as README.md lists.
+  A new date in the past gets `day_is_over` if the guests haven't set out.
 - Guests have set out once a party has spent a minute walking or in a meeting. So have those who
   have waited in a private place, as they can if a new map closes the lobby that they were in.
 - A meeting is known by its date, room and start, so one that differs in any of them is new.
@@ -81,6 +81,7 @@
   they were to miss, and one that they're late for may be shortened until they miss it. A party
   that's new, or has a new size, may be no later than any of the old ones.
 - A walk out that already ends after 24:00 is no reason to refuse, unless it would end later still.
+  It's timed as if they left at once, though they may then be kept for an escort, as any guests may.
 - A former employee whom any of the visit's meetings lists may be listed in any that can change.
 - A visit that's sent as it stands isn't repaired, and isn't refused for a quota. Any other change
   is refused if it leaves its day over one, even if a new map had already put the day there.
