@@ -2,9 +2,7 @@
 
 ## Open questions about the spec
 
-- Should guests who never left the lobby, because they can reach none of their meetings, be able to
-  have them moved? For now their visit is over once they've arrived, so a change gets 409 `over`.
-  Their record stops there, and filling in the minutes since would break rule 5.
+There are none.
 
 ## What must always hold
 
@@ -29,6 +27,10 @@
     moved, and no later than before for any other.
 12. A refused change leaves everything as it was. An accepted one leaves the visit on exactly one
     day, and never alters a minute that guests have spent since they set out.
+13. An escort's report of a long meeting does to the day exactly what the host's would have done at
+    that minute.
+14. Being an escort only lets someone lengthen a meeting in which they're leading guests, or were at
+    its end.
 
 ## Other rules
 
@@ -109,7 +111,14 @@
 - Clearing withdrawals keeps those that are over, ends those under way now, and drops the rest. Each
   one that stays is listed and counts toward the day's 50, even if two now have the same times.
 - A new calendar replaces all of the old one, its past included, since people do skip appointments.
-- An escort sees the names of the guests whom they lead, and their own legs of that visit.
+- An escort sees the names of the guests whom they lead, their own legs of that visit, and the
+  number and end of each meeting that those legs are in.
+- The reply to an escort's report has all of their duties for that visit, including those that are
+  over. An escort who is also its host or a receptionist gets the whole visit.
+- Nobody is leading guests on a day that's still to come, so its escorts' reports get 404. Once the
+  day is over, whoever led a meeting's last minute gets `day_is_over`, as the host does.
+- After a report, it's the new end that counts. So an escort whose turn has stopped can't report
+  that meeting again, even if the first report was theirs.
 
 **Repairs**
 - Every change repairs the days that it affects. Routes and escorts that still work are kept, unless
