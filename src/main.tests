@@ -769,6 +769,20 @@ test "guests who are walking out can be given another meeting, until they reach 
   })
 }
 
+test "guests who can reach none of their meetings have to be booked again" with scenarios {
+  with_server(() => {
+    office = set_up_small_office()
+    visit = book(office.ann, booking_of(["oak 10:00 10:30 ann"]))
+    far = small_map.replace(`"minutes": 3`, `"minutes": 60`)
+    expect office.admin.put("/site", far).status() == 204
+
+    wait_until("09:50")
+    later = booking_of(["oak 11:00 11:30 ann"], arrives: "09:50")
+    expect office.refusal(visit, later) == "over"
+    expect office.ann.post("/visits", later).status() == 201
+  })
+}
+
 test "a meeting that the guests are late for may stay, or move to when they're free"
     with scenarios {
   with_server(() => {
