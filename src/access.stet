@@ -2,6 +2,7 @@
 import error
 import time
 import server/http
+import ./clock { Minute }
 import ./itinerary { Leg }
 import ./state { admin_role, State }
 import ./visit { Party, Visit }
@@ -66,7 +67,10 @@ pub fn Viewer.visits(self, state: State, date: time.Date, moment: Moment) -> Lis
 }
 
 // An unbroken stint with one party. It's all that an escort learns of someone else's visit.
-pub data Duty { visit: Text, guests: List<Text>, legs: List<Leg> }
+pub data Duty { visit: Text, guests: List<Text>, legs: List<Leg>, meetings: List<LedMeeting> }
+
+// `end` is the meeting's, even if the duty stops sooner.
+pub data LedMeeting { number: Size, end: Minute }
 
 pub fn Viewer.duties(
   self,
@@ -103,7 +107,13 @@ fn duties_in(id: Text, visit: Visit, escort: Text) -> List<Duty> {
   }
 
   visit.parties.flat_map(Party { guests, itinerary } => {
-    itinerary.stints_of(escort).map(legs => Duty { visit: id, guests, legs })
+    itinerary.stints_of(escort).map(legs => Duty {
+      visit: id,
+      guests,
+      legs,
+      meetings: visit.meetings_in(legs)
+        .map(number => LedMeeting { number, end: visit.meetings[number].end }),
+    })
   })
 }
 

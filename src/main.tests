@@ -9,9 +9,10 @@ import server/two_worlds
 import ./clock { ClockTime, Minute }
 import ./samples { sample_map }
 import ./scenes {
-  Office, admin_settings, afternoon, book, booking_of, hire, lab_map, morning, set_up_lab_office,
-  log_in, one_meeting, plain_profile, receptionist_profile, sample_booking, set_up_office,
-  set_up_site, set_up_small_office, small_map, two_meetings, volunteer_profile, wait_until,
+  GilsVisit, Office, admin_settings, afternoon, book, book_gil, book_gil_with_handover, booking_of,
+  hire, lab_map, morning, set_up_lab_office, log_in, one_meeting, plain_profile,
+  receptionist_profile, sample_booking, set_up_office, set_up_site, set_up_small_office, small_map,
+  two_meetings, volunteer_profile, wait_until,
 }
 
 fn with_server(scene: fn()) { scenarios.run(main, settings: admin_settings, scene) }
@@ -580,6 +581,36 @@ test "a meeting that was missed stays missed once the visit is ended" with scena
     wait_until("10:50")
     expect office.admin.put("/site", small_map.replace("UTC", "Etc/GMT+1")).status() == 409
     expect office.ann.get(visit).body == ended.body
+  })
+}
+
+test "a duty has its meeting's end, even if the escort's turn stops sooner" with scenarios {
+  with_server(() => {
+    office = book_gil_with_handover().office
+    for name in ["bob", "cat"] {
+      expect office.meetings_led(name) == [`[{"number":0,"end":"11:00"}]`]
+    }
+  })
+}
+
+test "a duty lists its meetings in order, without one that a long meeting has taken over"
+    with scenarios {
+  with_server(() => {
+    GilsVisit { office, path, .. } = book_gil(["oak 10:00 11:00 bob", "oak 11:00 12:00 bob"])
+    expect office.meetings_led("bob") == [`[{"number":0,"end":"11:00"},{"number":1,"end":"12:00"}]`]
+    expect office.meetings_led("ann") == ["[]"]
+
+    wait_until("10:30")
+    expect office.ann.post("{path}/meetings/0/overrun", `{"end":"12:10"}`).status() == 200
+    expect office.meetings_led("bob") == [`[{"number":0,"end":"12:10"}]`]
+  })
+}
+
+test "each of an escort's duties has only its own meetings" with scenarios {
+  with_server(() => {
+    office = book_gil(["oak 10:00 11:00 bob", "oak 13:00 14:00 bob"]).office
+    expect office.meetings_led("bob")
+      == [`[{"number":0,"end":"11:00"}]`, `[{"number":1,"end":"14:00"}]`]
   })
 }
 

@@ -7,6 +7,7 @@ import ./samples { sample_map }
 
 pub const admin_settings: List<Text> = ["ADMIN_NAME=admin", "ADMIN_PASSWORD=admin password"]
 
+pub const oak_profile = `"desk": "oak", "areas": ["offices"]`
 pub const plain_profile = `"desk": "hall", "areas": ["offices"]`
 pub const receptionist_profile = `"desk": "lobby", "areas": [], "is_receptionist": true`
 pub const volunteer_profile = `"desk": "hall", "areas": ["offices"], "is_volunteer": true`
@@ -75,11 +76,10 @@ pub const two_meetings = """
 pub fn set_up_small_office() -> Office {
   admin = log_in("admin")
   expect admin.put("/site", small_map).status() == 204
-  in_oak = `"desk": "oak", "areas": ["offices"]`
   Office {
     admin,
-    ann: hire(admin, "ann", in_oak),
-    vic: hire(admin, "vic", in_oak),
+    ann: hire(admin, "ann", oak_profile),
+    vic: hire(admin, "vic", oak_profile),
     rex: hire(admin, "rex", receptionist_profile),
   }
 }
@@ -148,6 +148,12 @@ pub fn Office.duty_count(self, name: Str, date: Str = "2027-03-01") -> Int {
   @rex.get("/days/{date}/employees/{name}/duties").int_at("duties.size")
 }
 
+// The `meetings` of each of someone's duties today, as JSON.
+pub fn Office.meetings_led(self, name: Str) -> List<Text> {
+  list = @rex.get("/days/2027-03-01/employees/{name}/duties")
+  List.filled_by(list.int_at("duties.size"), at => list.json_at("duties.{at}.meetings"))
+}
+
 // The paths of a day's visits.
 pub fn Office.visits(self, date: Str = "2027-03-01") -> List<Text> {
   day = @rex.get("/days/{date}/visits")
@@ -175,6 +181,28 @@ pub fn wait_until(time: Str) {
 // Returns the new visit's path.
 pub fn book(host: TestClient, booking: Str = sample_booking) -> Text {
   "/visits/{host.post("/visits", booking).text_at("id")}"
+}
+
+// Ann hosts Gil in the small office. Bob and Cat have desks in oak, and haven't volunteered.
+pub data GilsVisit { office: Office, bob: TestClient, cat: TestClient, path: Text }
+
+pub fn book_gil(meetings: [Str] = ["oak 10:00 11:00 bob"]) -> GilsVisit {
+  office = set_up_small_office()
+  (bob, cat) = (hire(office.admin, "bob", oak_profile), hire(office.admin, "cat", oak_profile))
+  path = book(office.ann, booking_of(meetings, guests: "Gil"))
+  GilsVisit { office, bob, cat, path }
+}
+
+// Bob and Cat both attend, and he hands Gil over to her at 10:30.
+pub fn book_gil_with_handover() -> GilsVisit {
+  gil = book_gil(["oak 10:00 11:00 bob cat"])
+  _ = gil.cat.put(
+    "/days/2027-03-01/employees/cat/calendar",
+    `{"busy":[{"start":"09:00","end":"10:30"}]}`,
+  )
+  _ = gil.bob.post("/days/2027-03-01/employees/bob/withdrawals", `{"start":"10:30"}`)
+  expect gil.office.list().has("10:30 oak bob>cat")
+  gil
 }
 
 data Handover { time: Text, place: Text, from: Text?, to: Text? }

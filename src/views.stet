@@ -1,6 +1,7 @@
 // Visits as clients see them, with names for places and clock times for minutes.
 import json { Json }
 import time
+import ./access { Duty }
 import ./clock { show }
 import ./itinerary { Activity, Handover, Leg }
 import ./reception { ListedGap, ListedHandover }
@@ -64,7 +65,7 @@ fn MeetingView.of(known: Site, meeting: Meeting, parties: [Party]) -> MeetingVie
   }
 }
 
-pub fn LegView.of(known: Site, leg: Leg) -> LegView {
+fn LegView.of(known: Site, leg: Leg) -> LegView {
   LegView {
     start: show(leg.start),
     end: show(leg.end),
@@ -83,6 +84,30 @@ fn GapView.of(known: Site, gap: ListedGap) -> GapView {
     place: known.places[gap.place].name,
     visit: gap.visit,
     guests: gap.guests,
+  }
+}
+
+pub data DutyView {
+  visit: Text,
+  guests: List<Text>,
+  legs: List<LegView>,
+  meetings: List<LedMeetingView>,
+}
+
+pub data LedMeetingView { number: Size, end: Text }
+pub data DutyList { duties: List<DutyView> }
+
+pub DutyList is Json
+
+pub fn DutyList.of(known: Site, take duties: List<Duty>) -> DutyList {
+  duties.sort_by_int(duty => duty.legs[0].start)
+  DutyList {
+    duties: duties.map(duty => DutyView {
+      visit: duty.visit,
+      guests: duty.guests,
+      legs: duty.legs.map(leg => LegView.of(known, leg)),
+      meetings: duty.meetings.map(it => LedMeetingView { number: it.number, end: show(it.end) }),
+    }),
   }
 }
 

@@ -83,17 +83,42 @@ pub fn Visit.is_over(self, now: Minute) -> Bool {
   })
 }
 
-// Whether the party spends this minute in a meeting. A long meeting may overlap the next ones in
-// its room, and those minutes are its own.
-pub spec fn Visit.is_in(self, number: Int, party: Party, minute: Int) -> Bool {
+// Whether the leg spends this minute in a meeting. A long meeting may overlap the next ones in its
+// room, and those minutes are its own.
+pub spec fn Visit.is_spent_in(self, number: Int, leg: Leg, minute: Int) -> Bool {
   meeting = @meetings.get(number) else return false
   meeting.start <= minute < meeting.end
     and (every earlier in @meetings[..number] {
       earlier.room != meeting.room or earlier.end <= minute
     })
-    and any leg in party.itinerary.legs {
-      leg.activity == :meeting and leg.from == meeting.room and leg.start <= minute < leg.end
-    }
+    and leg.activity == :meeting
+    and leg.from == meeting.room
+    and leg.start <= minute < leg.end
+}
+
+// Whether the party spends this minute in a meeting.
+pub spec fn Visit.is_in(self, number: Int, party: Party, minute: Int) -> Bool {
+  any leg in party.itinerary.legs { @is_spent_in(number, leg, minute) }
+}
+
+// The parts of these legs that are spent in a meeting, from `from` on.
+fn Visit.parts_in(self, number: Size, legs: [Leg], from: Minute = 0) -> List<Leg> {
+  require number < @meetings.size
+
+  meeting = @meetings[number]
+  ends = @meetings[..number].filter(it => it.room == meeting.room).map(it => it.end)
+  start = max(max(meeting.start, from), ends.max() else from)
+  Meeting { ..meeting, start }.parts_of(legs)
+}
+
+// The numbers of the meetings in which these legs spend a minute, in order.
+pub fn Visit.meetings_in(self, legs: [Leg]) -> List<Size> {
+  var numbers = List<Size>()
+  for number in 0..@meetings.size {
+    if not @parts_in(number, legs).is_empty() { numbers.push(number) }
+  }
+
+  numbers
 }
 
 // The first minute from `from` on that the party spends in a meeting.
@@ -106,10 +131,7 @@ pub fn Visit.first_minute_in(self, number: Size, party: Party, from: Minute) -> 
     }
   }
 
-  meeting = @meetings[number]
-  ends = @meetings[..number].filter(it => it.room == meeting.room).map(it => it.end)
-  start = max(max(meeting.start, from), ends.max() else from)
-  Meeting { ..meeting, start }.parts_of(party.itinerary.legs).map(leg => leg.start).min()
+  @parts_in(number, party.itinerary.legs, from).map(leg => leg.start).min()
 }
 
 // Whether any guest has spent a minute in a meeting by `now`.

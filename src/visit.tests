@@ -31,4 +31,6 @@ test "where two meetings overlap in one room, the guests are in the first" {
   expect [0, 1, 2, 3].map(number => visit.first_minute_in(number, visit.parties[0], 15))
     == [15, none, 40, 54]
   expect not visit.has_attended(2, 40) and visit.has_attended(2, 41)
+  expect visit.meetings_in(visit.parties[0].itinerary.legs) == [0, 2, 3]
+  expect visit.meetings_in([stay(oak, 20, 40)]) == [0]
 }

@@ -8,7 +8,7 @@ import /src/access { Viewer }
 import /src/clock { show }
 import /src/names { Name }
 import /src/state { database, State }
-import /src/views { HandoverList, LegView }
+import /src/views { DutyList, HandoverList }
 
 pub fn add_routes(edit router: http.Router<Text>) {
   router.read("GET /days/:date/handovers", list_handovers)
@@ -54,23 +54,11 @@ fn list_visits(caller: SignedIn<Text>, request: Request, date: time.Date) -> Vis
   })
 }
 
-data DutyView { visit: Text, guests: List<Text>, legs: List<LegView> }
-data DutyList is Json { duties: List<DutyView> }
-
 fn list_duties(caller: SignedIn<Text>, request: Request, date: time.Date, name: Name) -> DutyList {
   moment = Clock.now()
   database.read(request, state => {
-    var duties = access.viewer_for(state, caller).duties(state, date, name, moment)
+    duties = access.viewer_for(state, caller).duties(state, date, name, moment)
     if not state.employees.has(name) { fail error.not_found() }
-    known = state.required_site()
-
-    duties.sort_by_int(duty => duty.legs[0].start)
-    DutyList {
-      duties: duties.map(duty => DutyView {
-        visit: duty.visit,
-        guests: duty.guests,
-        legs: duty.legs.map(leg => LegView.of(known, leg)),
-      }),
-    }
+    DutyList.of(state.required_site(), duties)
   })
 }
