@@ -125,6 +125,19 @@ pub fn settled_until(was: Visit, changed: Visit, now: Minute) -> Minute {
   settled
 }
 
+// The number of the meeting that ends later, if that's the only change to what was booked.
+pub fn lengthened(was: Visit, changed: Visit) -> Size? {
+  var booked = was.booked()
+  for number, meeting in changed.meetings {
+    if booked.meetings.get(number) is some(former) and former.end < meeting.end {
+      booked.meetings[number].end = meeting.end
+      return if booked == changed.booked() { number } else { none }
+    }
+  }
+
+  none
+}
+
 // The party's leg for the meeting's last minute, or none if it wasn't there.
 fn last_leg_in(meeting: Meeting, party: Party) -> Leg? {
   leg = try party.itinerary.legs.first_where(leg => leg.covers(meeting.end - 1))

@@ -4,7 +4,7 @@ import time
 import server/saved_state { Tx }
 import server/store
 import ./availability { legs_of }
-import ./clock { Minute, Now, minutes_per_day }
+import ./clock { Minute, Now, last_minute, minutes_per_day }
 import ./employee { Calendar, Employee, Person, Trip }
 import ./itinerary { Leg }
 import ./overrun
@@ -146,6 +146,18 @@ fn State.saved_day(self, date: time.Date) -> List<(Text, Visit)> {
   claim every row in result { @visits.row(row.0) == row.1 and row.1.date == date }
 
   @visits.all_with_key(it => it.date, date).to_list()
+}
+
+// Whether the plan, as it's shown at `moment`, has `name` leading guests in one of a visit's
+// meetings. From the meeting's end on, it's whoever led them in its last minute.
+pub fn State.is_escort_in(self, id: Text, number: Size, name: Text, moment: Moment) -> Bool {
+  date = @visits.get(id)?.date else return false
+  known = @site() else panic("a visit needs a map")
+  now = Now.at(moment, known.time_zone)
+  if now.date < date { return false }
+
+  minute = if now.date == date { now.minute } else { last_minute }
+  @day(date, moment).any(row => row.0 == id and row.1.is_escort_in(number, name, minute))
 }
 
 // Saves a new or changed visit, and returns it as it's been planned.
@@ -297,6 +309,14 @@ fn State.is_change_for(self, tx: Tx, owner: Str) -> Bool {
   if tx.role >= admin_role { return true }
   (name, employee) = @employee_with_account(tx.user_id) else return false
   name == owner or employee.is_receptionist
+}
+
+// Whether `tx` only lengthens one meeting of a booking, and is made by an escort in that meeting.
+fn State.is_escorts_report(self, tx: Tx, id: Text, was: Visit?, changed: Visit?) -> Bool {
+  (some(before), some(after)) = (was, changed) else return false
+  (name, _) = @employee_with_account(tx.user_id) else return false
+  number = overrun.lengthened(before, after) else return false
+  @is_escort_in(id, number, name, tx.now)
 }
 
 // Whether a visit's past is the same after a change as before it, but for rule 5's exceptions.
@@ -475,14 +495,18 @@ pub State is saved_state.Stored {
       calendars.all_changes(before.calendars, ((_, name), _, _) => before.is_change_for(tx, name))
     tx.guard_rule("only its owner or reception changes a calendar", own_calendars)
 
-    own_bookings = visits.all_changes(before.visits, (_, was, now) => {
+    own_bookings = visits.all_changes(before.visits, (id, was, now) => {
       was?.booked() == now?.booked()
         or [was, now].all(
           row => row is none or (row is some(visit) and before.is_change_for(tx, visit.host))
         )
+        or before.is_escorts_report(tx, id, was, now)
     })
 
-    tx.guard_rule("only its host or reception changes what was booked", own_bookings)
+    tx.guard_rule(
+      "only its host or reception changes a booking, but for an escort's report",
+      own_bookings,
+    )
 
     keeps_history =
       visits.all_changes(before.visits, (_, was, now) => after.keeps_past(tx.now, was, now))

@@ -67,6 +67,77 @@ test "only its owner or reception changes a calendar or a booking" {
     == may
 }
 
+const booking_rule = "only its host or reception changes a booking, but for an escort's report"
+
+// Bo escorts the first of visit "v"'s meetings, from 10 to 20, and Ann has the second.
+fn escorted_by_bo() -> State {
+  var state = office(), visit = visit_to([(oak, 10, 20), (elm, 100, 110)])
+  visit.meetings[0].attendees = ["bo"]
+  _ = state.put_visit("v", visit, state.now(at_minute(0)))
+  state
+}
+
+test "an escort lengthens a meeting only while leading its guests, or after doing so at its end" {
+  (user, minute) = (each("bo", "cy", ""), each(-1, 9, 10, 19, 20, 50))
+  var before = escorted_by_bo()
+  before.put_employee("cy", Employee { ..sample_employee(), member_id: "cy" }, at_minute(0))
+  broken = rule_broken_in(before, user, minute, state => {
+    _ = state.run_long("v", 0, 60, state.now(at_minute(minute)))
+  })
+
+  expect broken == if user == "bo" and minute >= 10 { none } else { booking_rule }
+}
+
+test "an escort changes nothing else that was booked, even along with a report" {
+  (slip, end) = (each(0..9), each(20, 30))
+  broken = rule_broken_in(escorted_by_bo(), "bo", 15, state => {
+    _ = state.visits.update("v", visit => {
+      visit.meetings[0].end = end
+      match slip {
+        0 => visit.meetings[0].end = 19
+        1 => visit.meetings[1].end += 1
+        2 => visit.meetings[0].attendees.clear()
+        3 => _ = visit.meetings.pop()
+        4 => visit.parties[0].guests.push("Jo")
+        5 => visit.host = "bo"
+        6 => visit.is_ended = true
+        else => {}
+      }
+    })
+
+    if slip == 7 { state.visits.remove("v") }
+    if slip == 8 { state.visits.put("w", visit_to([(oak, 10, 30)])) }
+  })
+
+  expect broken == booking_rule
+}
+
+test "an escort of one visit can't lengthen another's meeting in the same room" {
+  var before = escorted_by_bo()
+  _ = before.put_visit("w", visit_to([(oak, 10, 20)], guests: 4), before.now(at_minute(0)))
+  broken = rule_broken_in(before, "bo", 15, state => {
+    _ = state.run_long("w", 0, 30, state.now(at_minute(15)))
+  })
+
+  expect broken == booking_rule
+}
+
+test "on a day that's waiting for its repair, a meeting's escort is the one who's shown" {
+  var state = escorted_by_bo()
+  state.put_employee("bo", Employee { ..sample_employee([]), member_id: "bo" }, at_minute(-1))
+
+  // Ann's desk is in the room, so she can take over at once.
+  ann = Employee { ..sample_employee(), member_id: "ann", desk: oak }
+  state.put_employee("ann", ann, at_minute(-1))
+  expect state.stale_days.has(sample_date)
+  expect state.is_escort_in("v", 0, "ann", at_minute(15))
+  expect not state.is_escort_in("v", 0, "bo", at_minute(15))
+}
+
+test "nobody is a meeting's escort on the day before, even at the same time" {
+  expect not escorted_by_bo().is_escort_in("v", 0, "bo", at_minute(each(15, 25) - 1_440))
+}
+
 // Erases the visit's itinerary from `minute` on, and moves its meeting's end.
 fn rewind(edit state: State, minute: Minute, meeting_end: Minute = 20) {
   _ = state.visits.update("v", visit => {

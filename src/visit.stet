@@ -144,6 +144,15 @@ pub fn Visit.has_attended(self, number: Size, now: Minute) -> Bool {
   @parties.any(party => @first_minute_in(number, party, 0) is some(minute) and minute < now)
 }
 
+// Whether `name` leads any guests in a meeting at `now`, or did in its last minute if it's over.
+pub fn Visit.is_escort_in(self, number: Size, name: Text, now: Minute) -> Bool {
+  meeting = @meetings.get(number) else return false
+  minute = min(now, meeting.end - 1)
+  @parties.any(party => {
+    @parts_in(number, party.itinerary.legs).any(leg => leg.escort == name and leg.covers(minute))
+  })
+}
+
 // Ends the visit for good. It drops what's left of the meetings at `now`, so that a repair walks
 // the guests out.
 pub fn Visit.cut_short(edit self, now: Minute) {

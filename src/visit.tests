@@ -1,5 +1,5 @@
 import ./plan
-import ./samples { elm, lobby, oak, party_on, sample_site, stay, visit_to }
+import ./samples { elm, hall, lobby, oak, party_on, sample_site, stay, visit_to, walk }
 
 fn planned(take visit: Visit) -> Visit { plan.repaired(sample_site(), [], [visit], 0)[0] }
 
@@ -33,4 +33,29 @@ test "where two meetings overlap in one room, the guests are in the first" {
   expect not visit.has_attended(2, 40) and visit.has_attended(2, 41)
   expect visit.meetings_in(visit.parties[0].itinerary.legs) == [0, 2, 3]
   expect visit.meetings_in([stay(oak, 20, 40)]) == [0]
+}
+
+test "a meeting's escort is whoever leads a party in it, and then whoever did at its end" {
+  parties: List<Party> = [
+    party_on([stay(oak, 5, 15, "ann"), stay(oak, 15, 20, "bo"), stay(oak, 20, 30, "cy")]),
+    party_on([walk(hall, oak, 10, 12, "di"), stay(oak, 12, 18, "ed"), stay(oak, 18, 30)]),
+  ]
+
+  visit = Visit { ..visit_to([(oak, 10, 20), (oak, 12, 18), (oak, 15, 30)]), parties }
+  for (number, now, escorts) in [
+    (0, 9, ""),
+    (0, 10, "ann"),
+    (0, 14, "ann ed"),
+    (0, 15, "bo ed"),
+    (0, 20, "bo"),
+    (0, 500, "bo"),
+    (1, 15, ""),
+    (1, 18, ""),
+    (2, 19, ""),
+    (2, 20, "cy"),
+    (3, 20, ""),
+  ] {
+    names: List<Text> = ["ann", "bo", "cy", "di", "ed"]
+    expect names.filter(name => visit.is_escort_in(number, name, now)).join(" ") == escorts
+  }
 }
