@@ -66,6 +66,32 @@ pub fn Viewer.visits(self, state: State, date: time.Date, moment: Moment) -> Lis
   state.day(date, moment).filter(((_, visit)) => @may_act_for(visit.host))
 }
 
+// Lets the viewer report that a meeting is running long, and returns its date. An escort gets no
+// more of the visit than that, and anyone else gets 404.
+pub fn Viewer.permit_report(
+  self,
+  state: State,
+  id: Text,
+  number: Size,
+  moment: Moment,
+) -> time.Date {
+  visit = error.found(state.visit(id))
+  if number >= visit.meetings.size { fail error.not_found() }
+  may_report = @may_act_for(visit.host)
+    or (@name is some(name) and state.is_escort_in(id, number, name, moment))
+  if not may_report { fail error.not_found() }
+  visit.date
+}
+
+// What someone may see of a visit.
+pub type Extract = whole(Visit) | duties(List<Duty>)
+
+pub fn Viewer.extract(self, id: Text, take visit: Visit) -> Extract {
+  if @may_act_for(visit.host) { return :whole(visit) }
+
+  :duties(duties_in(id, visit, @name else panic("only an admin has no name")))
+}
+
 // An unbroken stint with one party. It's all that an escort learns of someone else's visit.
 pub data Duty { visit: Text, guests: List<Text>, legs: List<Leg>, meetings: List<LedMeeting> }
 

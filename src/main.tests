@@ -9,8 +9,8 @@ import server/two_worlds
 import ./clock { ClockTime, Minute }
 import ./samples { sample_map }
 import ./scenes {
-  GilsVisit, Office, admin_settings, afternoon, book, book_gil, book_gil_with_handover, booking_of,
-  hire, lab_map, morning, set_up_lab_office, log_in, one_meeting, plain_profile,
+  Office, admin_settings, afternoon, book, book_gil, book_gil_with_handover, booking_of, hire,
+  lab_map, morning, set_up_lab_office, log_in, oak_profile, one_meeting, plain_profile,
   receptionist_profile, sample_booking, set_up_office, set_up_site, set_up_small_office, small_map,
   two_meetings, volunteer_profile, wait_until,
 }
@@ -596,13 +596,18 @@ test "a duty has its meeting's end, even if the escort's turn stops sooner" with
 test "a duty lists its meetings in order, without one that a long meeting has taken over"
     with scenarios {
   with_server(() => {
-    GilsVisit { office, path, .. } = book_gil(["oak 10:00 11:00 bob", "oak 11:00 12:00 bob"])
+    gil = book_gil(["oak 10:00 11:00 bob", "oak 11:00 12:00 bob"])
+    office = gil.office
     expect office.meetings_led("bob") == [`[{"number":0,"end":"11:00"},{"number":1,"end":"12:00"}]`]
     expect office.meetings_led("ann") == ["[]"]
 
     wait_until("10:30")
-    expect office.ann.post("{path}/meetings/0/overrun", `{"end":"12:10"}`).status() == 200
+    expect gil.report(gil.bob, "12:30", number: 1) == "404"
+    expect gil.report(office.ann, "12:10") == "ok"
     expect office.meetings_led("bob") == [`[{"number":0,"end":"12:10"}]`]
+
+    wait_until(each("11:30", "12:05"))
+    expect gil.report(gil.bob, "12:30", number: 1) == "404"
   })
 }
 
@@ -611,6 +616,127 @@ test "each of an escort's duties has only its own meetings" with scenarios {
     office = book_gil(["oak 10:00 11:00 bob", "oak 13:00 14:00 bob"]).office
     expect office.meetings_led("bob")
       == [`[{"number":0,"end":"11:00"}]`, `[{"number":1,"end":"14:00"}]`]
+  })
+}
+
+test "the escort in the room reports a long meeting, and it outlasts a restart" with scenarios {
+  with_server(() => {
+    gil = book_gil()
+    wait_until("10:50")
+    expect gil.report(gil.bob, "11:00") == "end"
+    expect gil.report(gil.bob, "11:20") == "ok"
+    for _ in 0..2 {
+      shown = gil.office.rex.get(gil.path)
+      expect shown.text_at("meetings.0.end") == "11:20" and shown.int_at("uncovered.size") == 0
+      expect gil.office.legs(gil.path)[1..] == [
+        "09:57-10:00 walking oak ann",
+        "10:00-11:20 meeting oak bob",
+        "11:20-11:23 walking lobby bob",
+      ]
+
+      kill()
+      start([])
+    }
+  })
+}
+
+test "an escort may report only a meeting in which they're leading guests" with scenarios {
+  with_server(() => {
+    gil = book_gil()
+    wait_until("09:59")
+    expect gil.report(gil.bob, "11:20") == "404"
+    if each(true, false) {
+      wait_until("10:00")
+      expect gil.report(gil.bob, "11:20") == "ok"
+      return
+    }
+
+    wait_until("10:50")
+    expect gil.report(gil.cat, "11:20") == "404"
+    expect gil.report(gil.bob, "11:20", number: 1) == "404"
+  })
+}
+
+test "an escort's late report has the same 30 minutes as the host's" with scenarios {
+  with_server(() => {
+    gil = book_gil()
+    wait_until("11:10")
+    expect gil.report(gil.bob, "11:05") == "end"
+
+    time = each("11:10", "11:30", "11:31")
+    wait_until(time)
+    if time == "11:31" {
+      expect gil.report(gil.bob, "11:40") == "too_late"
+      wait(24h)
+      expect gil.report(gil.bob, "11:40") == "day_is_over"
+      expect gil.report(gil.cat, "11:40") == "404"
+      return
+    }
+
+    expect gil.report(gil.bob, "11:40") == "ok"
+    expect gil.office.legs(gil.path).has("10:00-11:40 meeting oak bob")
+    expect gil.office.rex.get(gil.path).int_at("uncovered.size") == 0
+  })
+}
+
+test "the right to report a meeting is handed over with its guests" with scenarios {
+  with_server(() => {
+    gil = book_gil_with_handover()
+    time = each("10:29", "10:30", "11:10")
+    wait_until(time)
+    (escort, other) = if time == "10:29" { (gil.bob, gil.cat) } else { (gil.cat, gil.bob) }
+    expect gil.report(other, "11:40") == "404"
+    expect gil.report(escort, "11:40") == "ok"
+  })
+}
+
+test "an escort's report doesn't bring back a visit that was ended" with scenarios {
+  with_server(() => {
+    gil = book_gil()
+    wait_until("10:30")
+    _ = gil.office.rex.post("{gil.path}/end", "")
+    wait_until("10:31")
+    expect gil.report(gil.bob, "11:20") == "ended"
+    expect gil.office.legs(gil.path).last() == "10:30-10:33 walking lobby bob"
+  })
+}
+
+test "an escort's reply has their duties for that visit, and they get no more of it"
+    with scenarios {
+  with_server(() => {
+    gil = book_gil(["oak 10:00 11:00 bob", "oak 13:00 14:00 cat", "oak 15:00 16:00 bob"])
+    _ = book(gil.cat, booking_of(["oak 17:00 18:00 bob"], guests: "Hana"))
+    wait_until("10:50")
+    path = "{gil.path}/meetings/0/overrun"
+    reply = gil.bob.post(path, `{"end":"11:20"}`)
+    expect reply.json_at("duties.0.meetings") == `[{"number":0,"end":"11:20"}]`
+
+    // He has Gil for two meetings and for the walk to Cat's, and then he has Hana.
+    day = gil.bob.get("/days/2027-03-01/employees/bob/duties")
+    expect day.json_at("duties.3.guests") == `["Hana"]`
+    with_gil = List.filled_by(3, at => day.json_at("duties.{at}"))
+    expect reply.body == "\{\"duties\":[{with_gil.join(",")}]}"
+
+    expect gil.bob.get(gil.path).status() == 404 and gil.bob.delete(gil.path).status() == 404
+    expect gil.bob.put(gil.path, booking_of()).status() == 404
+    expect gil.bob.post("{gil.path}/end", "").status() == 404
+
+    // Reception gets the whole visit, even while escorting.
+    promotion = "\{{oak_profile}, \"is_receptionist\": true}"
+    expect gil.office.admin.put("/employees/bob", promotion).status() == 200
+    expect gil.bob.post(path, `{"end":"11:30"}`).body == gil.office.ann.get(gil.path).body
+  })
+}
+
+test "the escort of any party may report, and sees only that party's guests" with scenarios {
+  with_server(() => {
+    office = set_up_small_office()
+    visit = book(office.ann, booking_of([morning], guests: "Gil Hana Ivo Jo Kit"))
+    _ = office.admin.put("/employees/vic", "\{{oak_profile}, \"is_volunteer\": true}")
+    wait_until("10:50")
+    reply = office.vic.post("{visit}/meetings/0/overrun", `{"end":"11:20"}`)
+    expect reply.json_at("duties.0.guests") == `["Jo","Kit"]` and not reply.contains("Gil")
+    expect office.legs(visit).has("10:00-11:20 meeting oak ann")
   })
 }
 

@@ -205,6 +205,21 @@ pub fn book_gil_with_handover() -> GilsVisit {
   gil
 }
 
+// Reports that one of Gil's meetings will run until `end`. Returns "ok", "404", the field at fault
+// for a 400, or the code of a 409. A refusal has to leave the plan as it was.
+pub fn GilsVisit.report(self, sender: TestClient, end: Str, number: Size = 0) -> Text {
+  before = @office.rex.get(@path).body
+  reply = sender.post("{@path}/meetings/{number}/overrun", json.object().put("end", end).finish())
+  if reply.status() == 200 { return "ok" }
+
+  expect @office.rex.get(@path).body == before
+  if reply.status() == 404 { return "404" }
+  if reply.status() == 400 { return reply.text_at("field") }
+
+  expect reply.status() == 409
+  reply.text_at("error")
+}
+
 data Handover { time: Text, place: Text, from: Text?, to: Text? }
 data Period { start: Text, end: Text }
 data HandoverList is Json { handovers: List<Handover>, uncovered: List<Period> }

@@ -9,7 +9,7 @@ import /src/clock { ClockTime }
 import /src/overrun
 import /src/requests { invalid }
 import /src/state { database, State }
-import /src/views { VisitView }
+import /src/views { DutyList, VisitView }
 import /src/visit { Visit }
 import /src/visit_change
 
@@ -90,16 +90,20 @@ fn run_long(
   report: Overrun,
 ) -> Response {
   database.write(request, caller, (state, tx) => {
-    visit = access.viewer_for(state, caller).visit(state, id)
-    if number >= visit.meetings.size { fail error.not_found() }
+    viewer = access.viewer_for(state, caller)
+    date = viewer.permit_report(state, id, number, tx.now)
     now = state.now(tx.now)
-    _ = requests.open_day(now, visit.date)
+    _ = requests.open_day(now, date)
 
     planned = state.run_long(id, number, report.end.minute, now) catch refusal {
       fail overrun_error(refusal)
     }
 
-    http.json_of(200, VisitView.of(state.required_site(), id, planned))
+    known = state.required_site()
+    match viewer.extract(id, planned) {
+      :whole(visit) => http.json_of(200, VisitView.of(known, id, visit))
+      :duties(duties) => http.json_of(200, DutyList.of(known, duties))
+    }
   })
 }
 
