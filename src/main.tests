@@ -419,6 +419,51 @@ test "whatever follows a withdrawal, its past is listed and isn't counted as esc
 
 fn ending_at(minute: Minute) -> Text { json.object().put("end", clock.show(minute)).finish() }
 
+// Plays out a random morning, and returns each report's answer and the plans after it. The first
+// meeting is reported by its escort, or by the host at the same times.
+fn reported_morning(office: Office, date: Str, seed: u64, is_by_escort: Bool) -> List<Text> {
+  var rng = random.new(seed), now = 610, end = 660, story = List<Text>()
+  wait_until("09:00")
+  visit = book(
+    office.ann,
+    booking_of(["oak 10:00 11:00 bo cy", "oak 11:10 11:40 cy", "elm 12:00 12:30"], date: date),
+  )
+  other = book(office.vic, booking_of(["elm 11:05 11:50 bo"], date: date))
+  for _ in 0..6 {
+    now += 1 + rng.below(25)
+    wait_until(clock.show(now))
+    if rng.below(2) == 0 {
+      name = rng.choice(["bo", "cy", "vic"]) else panic("there are choices")
+      path = "/days/{date}/employees/{name}/withdrawals"
+      expect office.rex.post(path, ending_at(now + 1 + rng.below(20))).status() == 201
+    }
+
+    minute = min(now, end - 1)
+    legs = legs_in(office.rex.get(visit).body)
+    escort =
+      legs.first_where(leg => leg.start.minute <= minute < leg.end.minute)?.escort else continue
+    later = end + rng.below(20)
+    sender = if is_by_escort { log_in(escort) } else { office.ann }
+    reply = sender.post("{visit}/meetings/0/overrun", ending_at(later))
+    if reply.status() == 200 { end = later }
+    story.push(if reply.status() == 200 { "ok" } else { reply.text_at("error") })
+    story.append(office.legs(visit) + office.legs(other) + office.list(date))
+  }
+
+  story
+}
+
+test "an escort's report does to the day what the host's would have done" (seed: u64)
+    with scenarios {
+  set_time_limit(2m)
+  with_server(() => {
+    office = set_up_office()
+    for name in ["bo", "cy"] { _ = hire(office.admin, name) }
+    by_host = reported_morning(office, "2027-03-01", seed, is_by_escort: false)
+    expect reported_morning(office, "2027-03-02", seed, is_by_escort: true) == by_host
+  })
+}
+
 type Escort = ann | vic
 type Minutes = Int where 1 <= it <= 40
 
@@ -1282,6 +1327,25 @@ test "a withdrawal, a booking and an overrun at the same moment leave one sound 
       == [201, 201, 200]
     expect office.list()
       == ["09:57 lobby >vic", "11:02 cafe vic>", "11:26 cafe >vic", "12:35 lobby vic>"]
+  })
+}
+
+test "an escort's report, their withdrawal and the host's report leave one plan" with scenarios {
+  with_server(() => {
+    gil = book_gil(["oak 10:00 11:00 bob cat"])
+    wait_until("10:50")
+    path = "{gil.path}/meetings/0/overrun"
+    calls = [
+      gil.bob.new_request("POST", path, `{"end":"11:40"}`),
+      gil.office.rex.new_request("POST", "/days/2027-03-01/employees/bob/withdrawals", `{}`),
+      gil.office.ann.new_request("POST", path, `{"end":"11:20"}`),
+    ]
+
+    statuses = simulate(only: [], () => tasks.map(calls, call => call.send().status()))
+    expect [[200, 201, 200], [200, 201, 400], [404, 201, 200]].any(it => it[..] == statuses[..])
+    end = if statuses[0] == 200 { "11:40" } else { "11:20" }
+    expect gil.office.legs(gil.path)[2..4]
+      == ["10:00-10:50 meeting oak bob", "10:50-{end} meeting oak cat"]
   })
 }
 

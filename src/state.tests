@@ -5,6 +5,7 @@ import ./booking
 import ./change_model { Change }
 import ./clock { Span }
 import ./employee { Appointment }
+import ./escort_model
 import ./names { Name }
 import ./parties
 import ./plain_walks { all_pairs }
@@ -651,6 +652,37 @@ test "whatever follows the end of a visit, its guests are in no more meetings" (
     state.change_at_random(edit rng, "w{step.zero_pad(2)}", at_minute(minute))
     visit = state.visit("v") else panic("it has begun, so it can't be canceled")
     expect legs_of([visit]).filter(leg => leg.activity == :meeting) == attended
+  }
+}
+
+test "a duty's meetings, and who may report one, are as the model says" (seed: u64) {
+  var rng = random.new(seed), state = staffed_site(edit rng), minute = -2
+  for step in 0..24 {
+    if step >= 4 { minute += rng.below(8) }
+    state.change_at_random(edit rng, "v{step.zero_pad(2)}", at_minute(minute))
+    for (id, visit) in state.day(sample_date, at_minute(minute)) {
+      for name in state.employees.all().keys() { state.judge_escort(name, id, visit, minute) }
+    }
+  }
+}
+
+fn State.judge_escort(self, name: Text, id: Text, shown: Visit, minute: Int) {
+  for legs in shown.parties.flat_map(party => party.itinerary.stints_of(name)) {
+    expect shown.meetings_in(legs) == escort_model.meetings_led(shown, legs)
+  }
+
+  for number in 0..=shown.meetings.size {
+    may_report = escort_model.reporters(shown, number, minute).has(name)
+    expect @is_escort_in(id, number, name, at_minute(minute)) == may_report
+    if not may_report or @employee(name) is none { continue }
+
+    // The store's rules have to accept any report that gets as far as them.
+    end = max(shown.meetings[number].end, minute) + 10
+    broken = rule_broken_in(self, name, minute, state => {
+      _ = state.run_long(id, number, end, state.now(at_minute(minute))) catch _ { return }
+    })
+
+    expect broken == none
   }
 }
 
