@@ -42,6 +42,12 @@ data Calendar is Json { busy: List<Entry> }
 data Meeting { room: Text, start: Text, end: Text, attendees: List<Text> }
 data Booking is Json { date: time.Date, arrives: Text, guests: List<Text>, meetings: List<Meeting> }
 data Booked is Json { id: Text }
+data Leg { start: Text, escort: Text? }
+data Party { legs: List<Leg> }
+data Planned is Json { id: Text, parties: List<Party> }
+data LedMeeting { number: Int, end: Text }
+data Duty { visit: Text, meetings: List<LedMeeting> }
+data DutyList is Json { duties: List<Duty> }
 data Handover { time: Text, place: Text, from: Text?, to: Text? }
 data Gap { start: Text, end: Text }
 data HandoverList is Json { handovers: List<Handover>, uncovered: List<Gap> }
@@ -55,16 +61,7 @@ pub fn run(visit_count: Size) {
 
   admin = log_in(url, "admin")
   send(admin, "PUT", "/site", json.encode(grid(limit: 5)))
-  employees = List.filled_by(volunteer_count, number => volunteer(edit rng, number))
-  _ = tasks.map(employees, 4, employee => send(admin, "POST", "/employees", json.encode(employee)))
-  for employee in employees {
-    send(
-      admin,
-      "PUT",
-      "/days/{date}/employees/{employee.name}/calendar",
-      json.encode(calendar(edit rng)),
-    )
-  }
+  hire_volunteers(admin, date, edit rng)
 
   host = log_in(url, "e0")
   ids = List.filled_by(
@@ -95,6 +92,57 @@ pub fn run(visit_count: Size) {
   send(host, "DELETE", "/visits/{ids[1]}", "")
   stop(server)
 }
+
+// An escort can only report a meeting that has begun, so this fills today, in a time zone where
+// it's just past midnight, and then waits for one.
+pub fn report_as_escort() {
+  url = settings.url("URL") else panic("URL isn't set")
+  server = start()
+  var rng = random.new(1)
+
+  hour = minute_of_day(Clock.now()) / 60
+  (time_zone, offset) = if hour <= 12 {
+    ("Etc/GMT+{hour}", 1h * -hour)
+  } else {
+    ("Etc/GMT-{24 - hour}", 1h * (24 - hour))
+  }
+
+  date = time.date(Clock.now() + offset)
+  admin = log_in(url, "admin")
+  send(admin, "PUT", "/site", json.encode(SiteMap { ..grid(limit: 5), time_zone }))
+  hire_volunteers(admin, date, edit rng)
+  host = log_in(url, "e0")
+  for _ in 0..19 {
+    send(host, "POST", "/visits", json.encode(booking(edit rng, date, earliest: 120)))
+  }
+
+  begins = minute_of_day(Clock.now() + offset) + 2
+  var soon = Booking { ..booking(edit rng, date, earliest: 120), arrives: clock(begins - 1) }
+  soon.meetings[0] = Meeting { room: "p251", start: clock(begins), end: "02:00", attendees: [] }
+  visit = host.post_json<Planned>("/visits", json.encode(soon))
+  escort = visit.parties
+      .flat_map(party => party.legs)
+      .first_where(
+        leg => leg.start == clock(begins) and leg.escort is not none and leg.escort != "e0"
+      )?.escort
+    else panic("nobody has the guests as their meeting begins")
+  while minute_of_day(Clock.now() + offset) < begins {
+    if tasks.sleep(1s) is not :woke { panic("the wait was cut short") }
+  }
+
+  api = log_in(url, escort)
+  reply = api.post_json<DutyList>("/visits/{visit.id}/meetings/0/overrun", `{"end":"04:00"}`)
+  day = api.get_json<DutyList>("/days/{date}/employees/{escort}/duties")
+  if reply.duties != day.duties.filter(duty => duty.visit == visit.id) {
+    panic("the reply isn't their duties")
+  }
+
+  longer = LedMeeting { number: 0, end: "04:00" }
+  if not reply.duties.any(duty => duty.meetings.has(longer)) { panic("the report is lost") }
+  stop(server)
+}
+
+fn minute_of_day(moment: Moment) -> Int { (moment.seconds() / 60) % 1_440 }
 
 // A day's quota of legs only refuses bookings, and a lower limit gives each guest legs of their
 // own.
@@ -149,6 +197,19 @@ pub fn read_longest_list() {
   list = admin.request("/days/{date}/handovers", web.Request { max_body: 512 << 20 })
   if list.body.size < 20 * 300 * 50 * 1_200 { panic("the list is missing some lines") }
   stop(server)
+}
+
+fn hire_volunteers(admin: web.Client, date: time.Date, edit rng: Rng) {
+  employees = List.filled_by(volunteer_count, number => volunteer(edit rng, number))
+  _ = tasks.map(employees, 4, employee => send(admin, "POST", "/employees", json.encode(employee)))
+  for employee in employees {
+    send(
+      admin,
+      "PUT",
+      "/days/{date}/employees/{employee.name}/calendar",
+      json.encode(calendar(edit rng)),
+    )
+  }
 }
 
 // Returns the admin, and a host who may go anywhere.
@@ -255,8 +316,8 @@ fn calendar(edit rng: Rng) -> Calendar {
   }
 }
 
-fn booking(edit rng: Rng, date: time.Date) -> Booking {
-  arrives = rng.below(60)
+fn booking(edit rng: Rng, date: time.Date, earliest: Int = 0) -> Booking {
+  arrives = earliest + rng.below(60)
   meetings = List.filled_by(20, number => Meeting {
     room: any_place(edit rng),
     start: clock(arrives + 60 * number + 30),
