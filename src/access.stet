@@ -75,6 +75,15 @@ pub fn Viewer.permit_report(
   number: Size,
   moment: Moment,
 ) -> time.Date {
+  claim succeeds
+    == (state.visit(id) is some(found)
+      and number < found.meetings.size
+      and (@is_reception
+        or @name == found.host
+        or (@name is some(name) and state.is_escort_in(id, number, name, moment))))
+  claim if succeeds { state.visit(id)?.date == result }
+  claim if fails error.Error(refusal) { identical(refusal, error.not_found()) }
+
   visit = error.found(state.visit(id))
   if number >= visit.meetings.size { fail error.not_found() }
   may_report = @may_act_for(visit.host)
@@ -87,6 +96,16 @@ pub fn Viewer.permit_report(
 pub type Extract = whole(Visit) | duties(List<Duty>)
 
 pub fn Viewer.extract(self, id: Text, take visit: Visit) -> Extract {
+  claim (result is :whole(_)) == (@is_reception or @name == (old visit).host)
+  claim if result is :duties(duties) {
+    duties.all(duty => duty.visit == id and duty.legs.all(leg => leg.escort == @name))
+      and every party in (old visit).parties {
+        every leg in party.itinerary.legs {
+          leg.escort != @name or duties.any(duty => duty.legs.has(leg))
+        }
+      }
+  }
+
   if @may_act_for(visit.host) { return :whole(visit) }
 
   :duties(duties_in(id, visit, @name else panic("only an admin has no name")))
@@ -125,7 +144,8 @@ pub fn Viewer.duties(
 }
 
 fn duties_in(id: Text, visit: Visit, escort: Text) -> List<Duty> {
-  claim result.all(duty => duty.legs.all(leg => leg.escort == escort))
+  claim result.all(duty => duty.visit == id and duty.legs.all(leg => leg.escort == escort))
+  claim result.all(duty => has_its_meetings(duty, visit))
   claim every party in visit.parties {
     every leg in party.itinerary.legs {
       leg.escort != escort or result.any(duty => duty.visit == id and duty.legs.has(leg))
@@ -141,6 +161,16 @@ fn duties_in(id: Text, visit: Visit, escort: Text) -> List<Duty> {
         .map(number => LedMeeting { number, end: visit.meetings[number].end }),
     })
   })
+}
+
+spec fn has_its_meetings(duty: Duty, visit: Visit) -> Bool {
+  (every i in 1..duty.meetings.size { duty.meetings[i - 1].number < duty.meetings[i].number })
+    and (every led in duty.meetings {
+      visit.comes_to(led.number, duty.legs) and visit.meetings.get(led.number)?.end == led.end
+    })
+    and every number in 0..visit.meetings.size {
+      not visit.comes_to(number, duty.legs) or duty.meetings.any(led => led.number == number)
+    }
 }
 
 fn not_allowed() -> error.Error { error.forbidden(code: "not_allowed") }

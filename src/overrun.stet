@@ -127,6 +127,8 @@ pub fn settled_until(was: Visit, changed: Visit, now: Minute) -> Minute {
 
 // The number of the meeting that ends later, if that's the only change to what was booked.
 pub fn lengthened(was: Visit, changed: Visit) -> Size? {
+  claim if result is some(number) { only_lengthens(was, changed, number) }
+
   var booked = was.booked()
   for number, meeting in changed.meetings {
     if booked.meetings.get(number) is some(former) and former.end < meeting.end {
@@ -136,6 +138,21 @@ pub fn lengthened(was: Visit, changed: Visit) -> Size? {
   }
 
   none
+}
+
+spec fn only_lengthens(was: Visit, changed: Visit, number: Size) -> Bool {
+  (some(former), some(later)) =
+    (was.meetings.get(number), changed.meetings.get(number)) else return false
+  former.end < later.end
+    and later == Meeting { ..former, end: later.end }
+    and (changed.date, changed.host, changed.arrives) == (was.date, was.host, was.arrives)
+    and changed.is_ended == was.is_ended
+    and changed.parties.flat_map(party => party.guests)
+      == was.parties.flat_map(party => party.guests)
+    and changed.meetings.size == was.meetings.size
+    and every other in 0..was.meetings.size {
+      other == number or changed.meetings[other] == was.meetings[other]
+    }
 }
 
 // The party's leg for the meeting's last minute, or none if it wasn't there.

@@ -151,6 +151,14 @@ fn State.saved_day(self, date: time.Date) -> List<(Text, Visit)> {
 // Whether the plan, as it's shown at `moment`, has `name` leading guests in one of a visit's
 // meetings. From the meeting's end on, it's whoever led them in its last minute.
 pub fn State.is_escort_in(self, id: Text, number: Size, name: Text, moment: Moment) -> Bool {
+  claim if @visits.row(id) is some(visit) and @site() is some(known) {
+    result == any row in @day(visit.date, moment) {
+      row.0 == id and is_led_at(row.1, visit.date, number, name, Now.at(moment, known.time_zone))
+    }
+  } else {
+    not result
+  }
+
   date = @visits.get(id)?.date else return false
   known = @site() else panic("a visit needs a map")
   now = Now.at(moment, known.time_zone)
@@ -158,6 +166,12 @@ pub fn State.is_escort_in(self, id: Text, number: Size, name: Text, moment: Mome
 
   minute = if now.date == date { now.minute } else { last_minute }
   @day(date, moment).any(row => row.0 == id and row.1.is_escort_in(number, name, minute))
+}
+
+spec fn is_led_at(visit: Visit, date: time.Date, number: Size, name: Text, now: Now) -> Bool {
+  end = visit.meetings.get(number)?.end else return false
+  (date == now.date and visit.is_led_by(number, name, now.minute))
+    or (date < now.date and visit.is_led_by(number, name, end))
 }
 
 // Saves a new or changed visit, and returns it as it's been planned.

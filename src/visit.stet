@@ -113,12 +113,30 @@ fn Visit.parts_in(self, number: Size, legs: [Leg], from: Minute = 0) -> List<Leg
 
 // The numbers of the meetings in which these legs spend a minute, in order.
 pub fn Visit.meetings_in(self, legs: [Leg]) -> List<Size> {
+  claim every i in 1..result.size { result[i - 1] < result[i] }
+  claim every number: Size { result.has(number) == @comes_to(number, legs) }
+
   var numbers = List<Size>()
   for number in 0..@meetings.size {
-    if not @parts_in(number, legs).is_empty() { numbers.push(number) }
+    if @has_part_in(number, legs) { numbers.push(number) }
   }
 
   numbers
+}
+
+pub spec fn Visit.comes_to(self, number: Int, legs: [Leg]) -> Bool {
+  any leg in legs {
+    any minute in leg.start..leg.end { @is_spent_in(number, leg, minute) }
+  }
+}
+
+fn Visit.has_part_in(self, number: Size, legs: [Leg]) -> Bool {
+  require number < @meetings.size
+  claim result == @comes_to(number, legs)
+
+  part = @parts_in(number, legs).first() else return false
+  prove any leg in legs { @is_spent_in(number, leg, part.start) }
+  true
 }
 
 // The first minute from `from` on that the party spends in a meeting.
@@ -145,7 +163,17 @@ pub fn Visit.has_attended(self, number: Size, now: Minute) -> Bool {
 }
 
 // Whether `name` leads any guests in a meeting at `now`, or did in its last minute if it's over.
+pub spec fn Visit.is_led_by(self, number: Int, name: Text, now: Int) -> Bool {
+  meeting = @meetings.get(number) else return false
+  minute = if now < meeting.end { now } else { meeting.end - 1 }
+  any party in @parties {
+    any leg in party.itinerary.legs { leg.escort == name and @is_spent_in(number, leg, minute) }
+  }
+}
+
 pub fn Visit.is_escort_in(self, number: Size, name: Text, now: Minute) -> Bool {
+  claim result == @is_led_by(number, name, now)
+
   meeting = @meetings.get(number) else return false
   minute = min(now, meeting.end - 1)
   @parties.any(party => {
