@@ -9,8 +9,8 @@ import server/two_worlds
 import ./clock { ClockTime, Minute }
 import ./samples { sample_map }
 import ./scenes {
-  Office, admin_settings, afternoon, book, book_gil, book_gil_with_handover, booking_of, hire,
-  lab_map, morning, set_up_lab_office, log_in, oak_profile, one_meeting, plain_profile,
+  Office, admin_settings, afternoon, annex_map, book, book_gil, book_gil_with_handover, booking_of,
+  hire, lab_map, morning, set_up_lab_office, log_in, oak_profile, one_meeting, plain_profile,
   receptionist_profile, sample_booking, set_up_office, set_up_site, set_up_small_office, small_map,
   two_meetings, volunteer_profile, wait_until,
 }
@@ -782,6 +782,47 @@ test "the escort of any party may report, and sees only that party's guests" wit
     reply = office.vic.post("{visit}/meetings/0/overrun", `{"end":"11:20"}`)
     expect reply.json_at("duties.0.guests") == `["Jo","Kit"]` and not reply.contains("Gil")
     expect office.legs(visit).has("10:00-11:20 meeting oak ann")
+  })
+}
+
+test "a gap stays until the attendee who is to end it can get there" with scenarios {
+  with_server(() => {
+    gil = book_gil(["oak 10:00 11:00 ann cat"], annex_map)
+    office = gil.office
+    office.move_to_annex("cat")
+    office.withdraw("cat", "09:00")
+    office.withdraw("ann", "10:20")
+    wait_until("10:25")
+    _ = gil.cat.delete("/days/2027-03-01/employees/cat/withdrawals")
+    list = office.list()
+    expect list[1..]
+      == ["10:20 oak ann>", "10:45 oak >cat", "11:03 lobby cat>", "uncovered 10:20-10:45"]
+
+    for time in ["10:26", "10:40", "10:45"] {
+      wait_until(time)
+      office.save_calendar("vic")
+      expect office.list() == list
+    }
+  })
+}
+
+test "an attendee who was added at short notice is still on her way, even after a restart"
+    with scenarios {
+  with_server(() => {
+    gil = book_gil(["oak 10:00 11:00 ann"], annex_map)
+    office = gil.office
+    office.move_to_annex("cat")
+    wait_until("09:55")
+    _ = office.ann.put(gil.path, booking_of(["oak 10:00 11:00 ann cat"], guests: "Gil"))
+    wait_until("10:02")
+    if each(false, true) { office.save_calendar("vic") }
+    kill()
+    start([])
+
+    (time, last_line) = each(("10:14", "uncovered 10:14-10:15"), ("10:15", "11:03 lobby cat>"))
+    wait_until(time)
+    office.withdraw("ann", time)
+    expect office.list().last() == last_line
   })
 }
 

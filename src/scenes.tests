@@ -73,9 +73,9 @@ pub const two_meetings = """
   """
 
 // On the small map, Ann's desk is in oak, and Vic hasn't volunteered.
-pub fn set_up_small_office() -> Office {
+pub fn set_up_small_office(map: Str = small_map) -> Office {
   admin = log_in("admin")
-  expect admin.put("/site", small_map).status() == 204
+  expect admin.put("/site", map).status() == 204
   Office {
     admin,
     ann: hire(admin, "ann", oak_profile),
@@ -183,14 +183,42 @@ pub fn book(host: TestClient, booking: Str = sample_booking) -> Text {
   "/visits/{host.post("/visits", booking).text_at("id")}"
 }
 
+// The small map, with an annex in the offices that's 20 minutes beyond oak.
+pub const annex_map = """
+  \{"time_zone": "UTC", "lobby": "lobby",
+   "areas": [\{"name": "front", "is_public": true}, \{"name": "offices", "visitors_per_escort": 4}],
+   "places": [\{"name": "lobby", "area": "front"}, \{"name": "oak", "area": "offices"},
+              \{"name": "cafe", "area": "front", "is_lounge": true},
+              \{"name": "annex", "area": "offices"}],
+   "walkways": [\{"from": "lobby", "to": "oak", "minutes": 3},
+                \{"from": "oak", "to": "cafe", "minutes": 1},
+                \{"from": "oak", "to": "annex", "minutes": 20}]}
+  """
+
 // Ann hosts Gil in the small office. Bob and Cat have desks in oak, and haven't volunteered.
 pub data GilsVisit { office: Office, bob: TestClient, cat: TestClient, path: Text }
 
-pub fn book_gil(meetings: [Str] = ["oak 10:00 11:00 bob"]) -> GilsVisit {
-  office = set_up_small_office()
+pub fn book_gil(meetings: [Str] = ["oak 10:00 11:00 bob"], map: Str = small_map) -> GilsVisit {
+  office = set_up_small_office(map)
   (bob, cat) = (hire(office.admin, "bob", oak_profile), hire(office.admin, "cat", oak_profile))
   path = book(office.ann, booking_of(meetings, guests: "Gil"))
   GilsVisit { office, bob, cat, path }
+}
+
+pub fn Office.move_to_annex(self, name: Str) {
+  expect @admin.put("/employees/{name}", `{"desk": "annex", "areas": ["offices"]}`).status() == 200
+}
+
+// Withdraws someone for the rest of today.
+pub fn Office.withdraw(self, name: Str, start: Str) {
+  body = json.object().put("start", start).finish()
+  expect @rex.post("/days/2027-03-01/employees/{name}/withdrawals", body).status() == 201
+}
+
+// `busy` has today's entries, as JSON.
+pub fn Office.save_calendar(self, name: Str, busy: Str = "") {
+  expect @rex.put("/days/2027-03-01/employees/{name}/calendar", "\{\"busy\": [{busy}]}").status()
+    == 204
 }
 
 // Bob and Cat both attend, and he hands Gil over to her at 10:30.
