@@ -619,6 +619,111 @@ fn State.change_at_short_notice(edit self, edit rng: Rng, new_id: Str, minute: M
   }
 }
 
+// Nobody volunteers, and everyone may go anywhere. Ann's desk is in the lobby, which is the only
+// public place.
+fn closed_site(edit rng: Rng) -> State {
+  var state = State {}, known = Site { ..random_site(edit rng), lobby: 0 }
+  for edit place in known.places[1..] { (place.area, place.is_lounge) = (1, false) }
+  state.set_site(known, at_minute(0))
+  for person in random_people(edit rng) {
+    desk = if person.name == "ann" { known.lobby } else { person.employee.desk }
+    employee = Employee { ..person.employee, desk, areas: ["offices"], is_volunteer: false }
+    state.put_employee(person.name, employee, at_minute(0))
+  }
+
+  state
+}
+
+fn private_room(edit rng: Rng) -> PlaceId { 1 + rng.below(place_count - 1) }
+
+// A visit of one meeting, whose guest arrives just in time for it.
+fn State.visit_for(self, host: Str, meeting: Meeting) -> Visit {
+  Visit {
+    ..visit_to([], host),
+    arrives: meeting.start - @walk(0, meeting.room),
+    meetings: [meeting],
+  }
+}
+
+fn State.save_nothing(edit self, minute: Minute) {
+  @edit_calendar(sample_date, "flo", @now(at_minute(minute)), _ => {})
+}
+
+// Does so up to twice, from `from` to `until`.
+fn State.save_at_random(edit self, edit rng: Rng, from: Minute, until: Minute) {
+  for minute in List.filled_by(rng.below(3), _ => from + rng.below(until - from + 1)).sorted() {
+    @save_nothing(minute)
+  }
+}
+
+// How an attendee comes to be due at a meeting.
+type News = booked | added | withdrawal_cleared | calendar_cleared
+
+test "an attendee takes over once they could have walked to the meeting, and no sooner" (
+  seed: u64,
+  news: News,
+) {
+  var rng = random.new(seed), state = closed_site(edit rng)
+  meeting = Meeting { room: private_room(edit rng), start: 60, end: 200, attendees: ["ann", "bo"] }
+  visit = state.visit_for("ann", meeting)
+  told = if news is :booked | :added { visit.arrives - rng.below(5) } else { 50 + rng.below(20) }
+  (morning, now) = (state.now(at_minute(0)), state.now(at_minute(told)))
+  match news {
+    :booked => _ = state.put_visit("v", visit, now)
+    :added => {
+      _ = state.put_visit(
+        "v",
+        state.visit_for("ann", Meeting { ..meeting, attendees: [] }),
+        morning,
+      )
+      _ = state.change_visit("v", visit, now)
+    }
+    :withdrawal_cleared => {
+      state.withdraw("bo", 0, minute: 0)
+      _ = state.put_visit("v", visit, morning)
+      state.edit_calendar(sample_date, "bo", now, it => it.clear_withdrawals(told))
+    }
+    :calendar_cleared => {
+      busy = Appointment { start: 0, end: 300, place: none }
+      state.edit_calendar(sample_date, "bo", morning, it => it.appointments.push(busy))
+      _ = state.put_visit("v", visit, morning)
+      state.edit_calendar(sample_date, "bo", now, it => it.appointments.clear())
+    }
+  }
+
+  leaves = max(told, 60) + rng.below(8)
+  state.save_at_random(edit rng, told, leaves)
+  state.withdraw("ann", leaves, minute: leaves)
+  state.save_at_random(edit rng, leaves, leaves + 8)
+
+  // Until the meeting has begun, he's called from his desk, as anyone would be.
+  sets_out = if leaves == meeting.start { leaves } else { told }
+  arrives = sets_out + state.walk(state.desk("bo"), meeting.room)
+  expect state.first_duty("bo")?.start == max(leaves, arrives)
+}
+
+test "an attendee who has gone to one meeting has to walk from it to another" (seed: u64) {
+  var rng = random.new(seed), state = closed_site(edit rng)
+
+  // Bo goes to Ann's meeting, which was booked first, whenever Cy's begins.
+  first = Meeting { room: private_room(edit rng), start: 60, end: 200, attendees: ["ann", "bo"] }
+  second = Meeting {
+    room: private_room(edit rng),
+    start: 50 + rng.below(20),
+    end: 300,
+    attendees: ["cy", "bo"],
+  }
+
+  _ = state.put_visit("v", state.visit_for("ann", first), state.now(at_minute(0)))
+  _ = state.put_visit("w", state.visit_for("cy", second), state.now(at_minute(0)))
+
+  minute = 61 + rng.below(20)
+  state.withdraw("cy", minute, minute)
+  state.save_at_random(edit rng, minute, minute + 8)
+  duty = state.first_duty("bo") else panic("he's free before Cy's meeting ends")
+  expect minute + state.walk(first.room, duty.from) <= duty.start
+}
+
 // A rule that refused a fair change would leave a plan in place that's known to be wrong.
 test "every withdrawal, long meeting and other fair change is accepted" (seed: u64) {
   var rng = random.new(seed), state = State {}, minute = -2
