@@ -31,6 +31,7 @@ There are none.
     that minute.
 14. Being an escort only lets someone lengthen a meeting in which they're leading guests, or were at
     its end.
+15. A meeting's having begun never puts an attendee in its room sooner than they could walk there.
 
 ## Other rules
 
@@ -94,8 +95,10 @@ There are none.
 - Only a visit's host, the attendees of its meetings and volunteers are asked to escort it.
 - A meeting goes first to its attendees and then the host, and a walk to whoever is already with
   the guests. Volunteers come last, the least busy first. Someone who can stay longer is preferred.
-- An attendee is kept in their meeting for as much of it as they're free, and is taken to be there
-  once it has begun. Of two meetings, they stay in one that has begun, or else the first booked.
+- An attendee is kept in their meeting for as much of it as they're free and it has guests, from
+  when they could have walked there. Until it has begun, they're called to a duty as anyone is.
+- Of two meetings, an attendee goes on to one that they've set out for. Otherwise each repair gives
+  them to the one that has been going longer, or else was booked first, and they have to walk there.
 - A calendar entry means that someone can't escort, so it shouldn't list the visit's own meetings.
   One with no place is at their desk.
 - Escorts walk only through their own areas, except to or from a desk or an appointment that they

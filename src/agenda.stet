@@ -1,8 +1,9 @@
 // One employee's day as the planner sees it, and the minutes of a leg that they could take on.
 import ./clock { Minute, Span, last_minute, minutes_per_day }
-import ./employee { Appointment, Person }
+import ./employee { Appointment, Person, Seat }
 import ./itinerary { Activity, Leg }
 import ./site { PlaceId }
+import ./transfer
 import ./walking { Areas, Range, Walker }
 
 // In units of `Walker.effort`, the cost of asking about a leg, and of each commitment that's near
@@ -53,6 +54,7 @@ pub type Agenda {
   fixed: List<Commitment>,  // Appointments, a trip, meetings that they attend, and past duties.
   duties: List<Commitment> = [],  // Those of the planner's tasks. They all fit together.
   withdrawals: List<Span>,
+  earlier_seats: List<Seat>,  // By the last plan.
 
   desk: PlaceId,
 
@@ -61,13 +63,16 @@ pub type Agenda {
   at_desk: Minute = 0,
   turning_back: (PlaceId, Minute)? = none,
 
+  // When they'll reach a meeting that has begun without them.
+  arriving: (PlaceId, Minute)? = none,
+
   // The end of their last past duty. However long a walk takes today, they did get to that one, so
   // nothing that was over sooner can hold them up.
   last_seen: Minute = 0,
 }
 
 pub fn Agenda.new(walker: Walker, person: Person) -> Agenda {
-  Person { name, employee, calendar, trip } = person
+  Person { name, employee, calendar, trip, seats } = person
 
   // The next day is planned by itself, with everyone starting at their desk.
   next_day = Appointment { start: minutes_per_day, end: last_minute, place: none }
@@ -88,6 +93,7 @@ pub fn Agenda.new(walker: Walker, person: Person) -> Agenda {
     areas,
     fixed,
     withdrawals: calendar.withdrawals,
+    earlier_seats: seats,
     desk: employee.desk,
   }
 }
@@ -120,9 +126,12 @@ pub fn Agenda.locate(edit self, edit walker: Walker, now: Minute) {
 
 // The first minute at which they could be in `place`, if they had nothing else to do.
 fn Agenda.soonest_at(self, edit walker: Walker, place: PlaceId) -> Int {
-  by_desk = @at_desk + @walk(edit walker, place, @desk)
-  (last, minute) = @turning_back else return by_desk
-  min(by_desk, minute + @walk(edit walker, place, last))
+  var soonest = @at_desk + @walk(edit walker, place, @desk)
+  if @turning_back is some((last, minute)) {
+    soonest = min(soonest, minute + @walk(edit walker, place, last))
+  }
+
+  if @arriving is some((room, minute)) and room == place { min(soonest, minute) } else { soonest }
 }
 
 // Whether they had to leave by `now` for their next duty, and could. Call this after `locate`.
@@ -132,15 +141,76 @@ pub fn Agenda.has_set_out(self, edit walker: Walker, now: Minute, duty: Leg) -> 
   done.end + @walk(edit walker, duty.from, done.to) <= duty.start
 }
 
+// The same for a seat, which they may have just reached.
+pub fn Agenda.is_heading_for(self, edit walker: Walker, now: Minute, seat: Seat) -> Bool {
+  now == seat.start or now < seat.start < @soonest_at(edit walker, seat.room)
+}
+
 fn Agenda.last_engagement(self, now: Minute) -> Commitment? {
   @fixed.filter(it => it.start < now).max_by(it => it.end)
 }
 
-// Keeps the employee in `meeting` for as much of it as they're free.
-pub fn Agenda.attend(edit self, edit walker: Walker, meeting: Leg) {
-  for Span { start, end } in @free_times(edit walker, meeting, 0) {
+// Keeps the employee in `meeting` for as much of it as they're free. If a plan left `gaps` that
+// they were free to cover, it didn't have them there yet.
+pub fn Agenda.attend(edit self, edit walker: Walker, meeting: Leg, gaps: [(Leg, Size)] = []) {
+  var arrives = meeting.start
+  for (gap, visitors) in gaps {
+    part = gap.within(meeting.span()) else continue
+    for span in @free_times(edit walker, part, visitors) { arrives = max(arrives, span.end) }
+  }
+
+  rest = meeting.within(Span { start: arrives, end: meeting.end }) else return
+  for Span { start, end } in @free_times(edit walker, rest, 0) {
     @add_duty(Leg { ..meeting, start, end }, 0)
   }
+}
+
+// Adds the meetings that they've been in, unless their calendar now says otherwise.
+pub fn Agenda.recall_seats(edit self, edit walker: Walker, now: Minute) {
+  for seat in @earlier_seats.filter(it => it.start < now) {
+    past = transfer.stay(walker.site, :meeting, seat.room, seat.start, min(seat.end, now))
+    @attend(edit walker, past)
+  }
+}
+
+// If they're on their way to a seat in `room`, they can have a duty there as soon as they arrive.
+pub fn Agenda.expect_in(edit self, room: PlaceId, now: Minute) {
+  seat =
+    @earlier_seats.first_where(it => it.is_held and it.room == room and now <= it.start) else return
+  @arriving = (room, seat.start)
+}
+
+// The parts of `meeting` for which a seat is held for them.
+pub fn Agenda.held_parts(self, meeting: Leg) -> List<Leg> {
+  @earlier_seats
+    .filter(seat => seat.is_held and seat.room == meeting.from)
+    .filter_map(seat => meeting.within(Span { start: seat.start, end: seat.end }))
+}
+
+// The seats that they've been given by a plan that's made at `now`. One that was held still is.
+pub fn Agenda.seats(self, now: Minute) -> List<Seat> {
+  parts = @fixed.filter(it => it.activity == :meeting and it.visitors == 0)
+  var seats = List<Seat>()
+  for part in parts.sorted_by(it => it.start) {
+    // A meeting that's under way is in two parts, which meet at `now`.
+    if edit seats.last() is some(last)
+        and last.room == part.to
+        and (part.start < last.end or (part.start == last.end and part.start <= now)) {
+      last.end = max(last.end, part.end)
+    } else {
+      seats.push(Seat { room: part.to, start: part.start, end: part.end })
+    }
+  }
+
+  for held in @earlier_seats.filter(it => it.is_held and now <= it.end) {
+    for edit seat in seats {
+      if seat.room == held.room and seat.start <= max(held.start, now) < seat.end {
+        seat.is_held = true
+      }
+    }
+  }
+
+  seats
 }
 
 // The first stint that the employee could take in `legs[0]`, carried on through the legs that

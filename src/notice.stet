@@ -16,20 +16,14 @@ pub spec fn everyone_has_notice(
   now: Minute,
 ) -> Bool {
   every person in people {
-    has_notice(ways, person, duties_of(person.name, visits), visits, now)
+    has_notice(ways, person, duties_of(person.name, visits), now)
   }
 }
 
-spec fn has_notice(
-  ways: Distances,
-  person: Person,
-  duties: [Leg],
-  visits: [Visit],
-  now: Minute,
-) -> Bool {
+spec fn has_notice(ways: Distances, person: Person, duties: [Leg], now: Minute) -> Bool {
   every leg in duties {
     if leg.is_to_come(now) and is_first(duties, start_of(leg, now).minute, now) {
-      can_be_called(ways, person, duties, visits, start_of(leg, now), now)
+      can_be_called(ways, person, duties, start_of(leg, now), now)
     }
   }
 }
@@ -49,14 +43,14 @@ pub fn is_given(ways: Distances, people: [Person], visits: [Visit], now: Minute)
     invariant everyone_has_notice(ways, people[..at], visits, now)
 
     legs = duties.get(person.name) else continue
-    if not can_start(ways, person, legs, visits, now) { return false }
+    if not can_start(ways, person, legs, now) { return false }
   }
 
   true
 }
 
-fn can_start(ways: Distances, person: Person, duties: [Leg], visits: [Visit], now: Minute) -> Bool {
-  claim result == has_notice(ways, person, duties, visits, now)
+fn can_start(ways: Distances, person: Person, duties: [Leg], now: Minute) -> Bool {
+  claim result == has_notice(ways, person, duties, now)
 
   var first = Int.max_value()
   for at, leg in duties {
@@ -70,17 +64,17 @@ fn can_start(ways: Distances, person: Person, duties: [Leg], visits: [Visit], no
   duties.all(leg => {
     not leg.is_to_come(now)
       or start_of(leg, now).minute != first
-      or can_be_called(ways, person, duties, visits, start_of(leg, now), now)
+      or can_be_called(ways, person, duties, start_of(leg, now), now)
   })
 }
 
 // Whether they can get to `spot` from the end of a trip that they're on, or else by setting out now
-// from where their last engagement or a meeting that they attend has left them.
+// from where their last engagement or a meeting that they've been in has left them. They may also
+// be on their way to a meeting there.
 pub fn can_be_called(
   ways: Distances,
   person: Person,
   duties: [Leg],
-  visits: [Visit],
   spot: Spot,
   now: Minute,
 ) -> Bool {
@@ -93,13 +87,14 @@ pub fn can_be_called(
   desk = person.employee.desk
   if engagements.any(last => can_come_from(ways, range, last, desk, spot, now)) { return true }
 
-  visits.any(visit => visit.meetings.any(meeting => {
-    last = Spot { place: meeting.room, minute: meeting.end }
-    meeting.start < now
-      and meeting.attendees.has(person.name)
-      and is_away(ways, range, last, desk, now)
-      and can_come_from(ways, range, last, desk, spot, now)
-  }))
+  person.seats.any(seat => {
+    if now <= seat.start {
+      return seat.is_held and seat.room == spot.place and seat.start <= spot.minute
+    }
+
+    last = Spot { place: seat.room, minute: seat.end }
+    is_away(ways, range, last, desk, now) and can_come_from(ways, range, last, desk, spot, now)
+  })
 }
 
 // After an engagement they head for their desk. They can go on from there, or turn back at `now`.

@@ -1,5 +1,5 @@
 import random
-import ./employee { Appointment, Calendar, Employee }
+import ./employee { Appointment, Calendar, Employee, Seat }
 import ./plain_walks { all_pairs }
 import ./random_days { place_count, random_site, random_span }
 import ./samples {
@@ -18,12 +18,14 @@ fn soonest(
   rest: [Visit] = [],
   trip: Trip? = none,
   appointments: List<Appointment> = [],
+  seats: List<Seat> = [],
 ) -> Int? {
   vic = Person {
     name: "vic",
     employee: sample_employee(),
     calendar: Calendar { appointments },
     trip,
+    seats,
   }
 
   for start in now..now + 20 {
@@ -56,12 +58,12 @@ test "someone who's on their way to a duty gets there first, and then has to wal
   expect soonest(elm, 23, trip: trip) == 25 and soonest(hall, 24, trip: trip) == 24
 }
 
-test "an attendee is in their meeting from its start, and walks back after it" {
-  attendee = each("vic", "ann")
-  meeting = Meeting { room: elm, start: 10, end: 20, attendees: [attendee] }
+test "an attendee is in their meeting once they've taken their seat, and walks back after it" {
+  meeting = Meeting { room: elm, start: 10, end: 20, attendees: ["vic"] }
   visits = [Visit { ..visit_to([]), meetings: [meeting] }]
   for (now, away) in [(10, 3), (11, 0), (20, 0), (22, 2), (23, 3)] {
-    expect soonest(elm, now, visits) == now + if attendee == "vic" { away } else { 3 }
+    expect soonest(elm, now, visits, seats: [Seat { room: elm, start: 10, end: 20 }]) == now + away
+    expect soonest(elm, now, visits) == now + 3
   }
 }
 
@@ -106,6 +108,6 @@ fn minutes_away(
   now: Minute,
 ) -> Int {
   var minute = now
-  while not can_be_called(ways, person, duties, [], Spot { place, minute }, now) { minute += 1 }
+  while not can_be_called(ways, person, duties, Spot { place, minute }, now) { minute += 1 }
   minute - now
 }

@@ -188,7 +188,7 @@ spec fn can_be_at(plan: Plan, ways: Distances, range: Region, person: Person, sp
   duties = availability.duties_of(person.name, plan.visits)
   availability.arrives(ways, range, availability.ends_of(duties, plan.now), spot)
     and (not notice.is_first(duties, spot.minute, plan.now)
-      or notice.can_be_called(ways, person, duties, plan.visits, spot, plan.now))
+      or notice.can_be_called(ways, person, duties, spot, plan.now))
 }
 
 fn Plan.distances(self) -> Distances {

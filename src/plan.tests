@@ -18,8 +18,7 @@ test "every plan keeps the rules, whatever happens during the day" (seed: u64) {
   var rng = random.new(seed)
   var day = Day { known: random_site(edit rng), people: random_people(edit rng) }
   for step in 0..12 {
-    if step >= 4 { day.now += rng.below(20) }
-    day.people = planner.with_trips(Walker(day.known), day.people, day.visits, day.now)
+    day.wait(if step >= 4 { rng.below(20) } else { 0 })
     if step < 3 { day.visits.push(random_visit(edit rng, day.now)) } else { day.disturb(edit rng) }
 
     before = copy day.visits
@@ -57,8 +56,7 @@ test "no change of limits leaves guests alone for a break that they could spend 
 
   day.visits = repaired(day.known, day.people, [visit], 0)
   for _ in 0..4 {
-    day.now += rng.below(40)
-    day.people = planner.with_trips(Walker(day.known), day.people, day.visits, day.now)
+    day.wait(rng.below(40))
     day.known.areas[1 + rng.below(3)].limit = 1 + rng.below(3)
     before = copy day.visits
     day.visits = repaired(day.known, day.people, day.visits, day.now)
@@ -127,6 +125,12 @@ test "the checks refuse a change of escort exactly if the model does" (seed: u64
 
     expect (fault is none) == people.all(person => day.can_do_all(person))
   }
+}
+
+// Everyone follows the plan that has just been made.
+fn Day.wait(edit self, minutes: Size) {
+  @people = planner.with_whereabouts(Walker(@known), @people, @visits, @now, @now + minutes)
+  @now += minutes
 }
 
 // Gives a few legs in a row to anyone at all.

@@ -1,6 +1,6 @@
 // Chooses who escorts each party. It's a quick search and not an exhaustive one, and what it
 // proposes is checked before it's used (plan.stet).
-part planner_rework
+part planner_rework, planner_seats
 
 import ./agenda { Agenda }
 import ./clock { Minute, Span }
@@ -8,6 +8,7 @@ import ./employee { Person, Trip }
 import ./itinerary { Itinerary, Leg }
 import ./parties
 import ./passage { Passage, Purpose }
+import ./site { PlaceId }
 import ./transfer { Transfer }
 import ./visit { Meeting, Party, Visit, same_bookings }
 import ./walking { Walker }
@@ -84,7 +85,7 @@ pub fn propose(
   planner.helpers = planner.visits.map(visit => planner.agendas_of(visit.helpers()))
 
   planner.add_tasks()
-  planner.locate_people(max_effort / 2)
+  planner.locate_people(planner.sittings(), max_effort / 2)
 
   // The work so far depends on every visit, so it mustn't use up what the first ones need.
   planner.allow_effort(max_effort)
@@ -95,28 +96,43 @@ pub fn propose(
   planner.finish()
 }
 
-// The people, with a new trip for each one who is on their way to a duty at `now`. Ask this before
-// a change, since they went by the plan and the map as they were.
-pub fn with_trips(
+// The people as they are at `now`, if they've followed the plan in `visits` since it was made at
+// `planned_at`. Each has their seats, and a new trip if they're on their way to a duty. Ask this
+// before a change, since they went by the plan and the map as they were.
+pub fn with_whereabouts(
   take walker: Walker,
   take people: List<Person>,
   visits: [Visit],
+  planned_at: Minute,
   now: Minute,
 ) -> List<Person> {
-  past =
-    visits.map(visit => Visit { ..visit, parties: visit.parties.map(party => party.before(now)) })
-  var planner = Planner { walker, visits: past, now }
-  for person in people { planner.add_person(person) }
-  planner.locate_people(usual_max_effort / 2)
+  var then = Planner.of_past(walker, people, visits, planned_at)
+  then.seat_as_in(visits, usual_max_effort / 2)
+  for id, agenda in then.agendas { people[id].seats = agenda.seats(planned_at) }
+
+  var planner = Planner.of_past(take then.walker, people, visits, now)
+  planner.locate_people([], 0)
 
   next = next_duties(visits, now)
   for id, agenda in planner.agendas {
     if next.get(agenda.name) is some(duty) and agenda.has_set_out(edit planner.walker, now, duty) {
       people[id].trip = Trip { place: duty.from, minute: duty.start }
     }
+
+    for edit seat in people[id].seats {
+      if agenda.is_heading_for(edit planner.walker, now, seat) { seat.is_held = true }
+    }
   }
 
   people
+}
+
+fn Planner.of_past(take walker: Walker, people: [Person], visits: [Visit], now: Minute) -> Planner {
+  past =
+    visits.map(visit => Visit { ..visit, parties: visit.parties.map(party => party.before(now)) })
+  var planner = Planner { walker, visits: past, now }
+  for person in people { planner.add_person(person) }
+  planner
 }
 
 fn Planner.allow_effort(edit self, effort: Int) { @max_effort = @walker.effort + effort }
@@ -207,13 +223,6 @@ fn Planner.add_tasks(edit self) {
   }
 }
 
-fn Planner.locate_people(edit self, effort: Int) {
-  @add_past()
-  @allow_effort(effort)
-  @seat_attendees()
-  for edit agenda in @agendas { agenda.locate(edit @walker, @now) }
-}
-
 // Puts what people have already done in their agendas.
 fn Planner.add_past(edit self) {
   for visit in @visits {
@@ -224,29 +233,8 @@ fn Planner.add_past(edit self) {
       }
     }
   }
-}
 
-// Keeps each attendee in their meeting, so that they aren't sent to escort someone else. If two
-// meetings want them, they're in the one that has been going longer, or else was booked first.
-fn Planner.seat_attendees(edit self) {
-  var sittings = List<(Meeting, Leg)>()
-  for visit in @visits {
-    for meeting in visit.meetings {
-      for leg in meeting.parts_of(visit.parties[0].itinerary.legs) { sittings.push((meeting, leg)) }
-    }
-  }
-
-  for task in @tasks {
-    if task.party == 0 and task.purpose is :meeting(meeting) {
-      sittings.push((meeting, task.legs[0]))
-    }
-  }
-
-  sittings.sort_by_int(((meeting, _)) => min(meeting.start, @now))
-  for (meeting, leg) in sittings {
-    if @is_spent() { return }
-    for id in @agendas_of(meeting.attendees) { @agendas[id].attend(edit @walker, leg) }
-  }
+  for edit agenda in @agendas { agenda.recall_seats(edit @walker, @now) }
 }
 
 // Gives escorts back as much of their duties in this task as they can still do.

@@ -81,7 +81,8 @@ test "someone who is called in at short notice still has to walk there" {
 test "an attendee who is already in the room takes over at once" {
   visit = attended_by("bo", attended_by("ann", visit_to([(elm, 10, 60)])))
   visits = planned([colleague("ann"), colleague("bo")], [visit])
-  expect story(planned([colleague("bo")], visits, now: 20)[0])
+  people = with_whereabouts(Walker(sample_site()), [colleague("bo")], visits, 0, 20)
+  expect story(planned(people, visits, now: 20)[0])
     .contains("10 meeting elm ann, 20 meeting elm bo")
 }
 
@@ -107,7 +108,8 @@ test "a plan that still works is left alone, even while an escort is on the way"
   people = [volunteer("vic", busy(0, 20)), volunteer("wes", busy(25, 70))]
   visits = planned(people, [visit_to([(elm, 10, 60), (oak, 90, 100)])])
   for now in 0..110 {
-    expect planned(with_trips(Walker(sample_site()), people, visits, now), visits, now) == visits
+    expect planned(with_whereabouts(Walker(sample_site()), people, visits, 0, now), visits, now)
+      == visits
   }
 }
 

@@ -5,7 +5,7 @@ import server/saved_state { Tx }
 import server/store
 import ./availability { legs_of }
 import ./clock { Minute, Now, last_minute, minutes_per_day }
-import ./employee { Calendar, Employee, Person, Trip }
+import ./employee { Calendar, Employee, Person, Seat, Trip }
 import ./itinerary { Leg }
 import ./overrun
 import ./plan { Fault, Plan }
@@ -51,6 +51,12 @@ pub type State {
   // Each escort's latest trip of the day. Every change to today's plan starts by noting these.
   trips: store.Table<(time.Date, Text), Trip> = store.Table(),
 
+  // The meetings that each attendee has been in or has set out for, which are noted with the trips.
+  seats: store.Table<(time.Date, Text), List<Seat>> = store.Table(),
+
+  // When each day's plan was made, if that was during the day. Nobody has followed it for longer.
+  planned_at: store.Table<time.Date, Minute> = store.Table(),
+
   // Ids are in order of booking. It's private, so that every write is followed by a repair.
   visits: store.Table<Text, Visit, store.InMemory, VisitIndexes> = store.Table(),
 
@@ -74,7 +80,7 @@ pub fn State.required_site(self) -> Site {
 }
 
 pub fn State.set_site(edit self, take site: Site, moment: Moment) {
-  if @site() is not none { @note_trips(@now(moment)) }
+  if @site() is not none { @note_whereabouts(@now(moment)) }
   @sites.put(site_key, site)
   @repair_every_day(moment)
 }
@@ -94,7 +100,7 @@ pub fn State.employee_with_account(self, member_id: Str) -> (Text, Employee)? {
 
 pub fn State.put_employee(edit self, name: Str, take employee: Employee, moment: Moment) {
   may_change_plans = employee.is_volunteer or @employees.has(name)
-  if may_change_plans { @note_trips(@now(moment)) }
+  if may_change_plans { @note_whereabouts(@now(moment)) }
   @employees.put(name, employee)
   if may_change_plans { @repair_every_day(moment) }
 }
@@ -113,7 +119,7 @@ pub fn State.edit_calendar<E>(
 ) {
   var calendar = @calendar(date, name)
   change(edit calendar)
-  if date == now.date { @note_trips(now) }
+  if date == now.date { @note_whereabouts(now) }
   @calendars.put((date, name), calendar)
   @replan(date, now)
 }
@@ -177,7 +183,7 @@ spec fn is_led_at(visit: Visit, date: time.Date, number: Size, name: Text, now: 
 // Saves a new or changed visit, and returns it as it's been planned.
 pub fn State.put_visit(edit self, id: Str, take visit: Visit, now: Now) -> Visit {
   date = visit.date
-  if date == now.date { @note_trips(now) }
+  if date == now.date { @note_whereabouts(now) }
   @visits.put(id, visit)
   @replan(date, now)
   @visits.get(id) else panic("a repair removes no visit")
@@ -187,7 +193,7 @@ pub fn State.put_visit(edit self, id: Str, take visit: Visit, now: Now) -> Visit
 pub fn State.change_visit(edit self, id: Str, take changed: Visit, now: Now) -> Visit {
   was = @visits.get(id) else panic("the caller has found the visit")
   date = changed.date
-  if was.date == now.date or date == now.date { @note_trips(now) }
+  if was.date == now.date or date == now.date { @note_whereabouts(now) }
 
   // It's only among the day's visits if it stays on its day, and only then has duties to keep.
   uncut =
@@ -210,7 +216,7 @@ pub fn State.run_long(edit self, id: Str, number: Size, end: Minute, now: Now) -
     @person(visit.date, name)
   })
 
-  if visit.date == now.date { @note_trips(now) }
+  if visit.date == now.date { @note_whereabouts(now) }
   var uncut: Uncut? = none
   if minute > visit.meetings[number].end {
     uncut = Uncut { visit: at, parties: visit.parties }
@@ -224,28 +230,31 @@ pub fn State.run_long(edit self, id: Str, number: Size, end: Minute, now: Now) -
 
 pub fn State.remove_visit(edit self, id: Str, now: Now) {
   date = @visits.get(id)?.date else return
-  if date == now.date { @note_trips(now) }
+  if date == now.date { @note_whereabouts(now) }
   @visits.remove(id)
   @replan(date, now)
 }
 
 // Plans what's left of a day again.
 pub fn State.repair(edit self, date: time.Date, now: Now) {
-  if date == now.date { @note_trips(now) }
+  if date == now.date { @note_whereabouts(now) }
   @replan(date, now)
 }
 
-// Records who is on their way to a duty, so that it's still known once a change has moved the duty.
-// A stale day's plan is never shown, so nobody has set out by it.
-fn State.note_trips(edit self, now: Now) {
+// Records who is on their way to a duty or a meeting, and who has been in one, so that it's still
+// known once a change has moved it. A stale day's plan is never shown, so nobody has set out by it.
+fn State.note_whereabouts(edit self, now: Now) {
   visits = @saved_visits(now.date)
   if visits.is_empty() or @stale_days.has(now.date) { return }
 
   known = @site() else panic("a visit needs a map")
-  people = @people_for(now.date, visits)
-  for person in planner.with_trips(Walker(known), people, visits, now.minute) {
+  (people, planned_at) = (@people_for(now.date, visits), @planned_at.get(now.date) else 0)
+  for person in planner.with_whereabouts(Walker(known), people, visits, planned_at, now.minute) {
     key = (now.date, person.name)
     if person.trip is some(trip) and @trips.get(key) != trip { @trips.put(key, trip) }
+
+    seats = person.seats.filter(seat => seat.start < now.minute or seat.is_held)
+    if (@seats.get(key) else []) != seats { @seats.put(key, seats) }
   }
 }
 
@@ -260,6 +269,8 @@ fn State.note_undone_duties(edit self, date: time.Date, now: Minute, trips: Map<
 fn State.replan(edit self, date: time.Date, now: Now, uncut: Uncut? = none) {
   @stale_days.remove(date)
   from = now.first_open_minute(date) else return
+  if (@planned_at.get(date) else 0) != from { @planned_at.put(date, from) }
+
   rows = @saved_day(date)
   planned = @replanned(date, rows, (known, people, visits) => {
     plan.proposed(known, people, visits, from, uncut)
@@ -302,6 +313,7 @@ fn State.people_for(self, date: time.Date, visits: [Visit]) -> List<Person> {
       and not person.employee.has_left
       and person.calendar == (@calendars.row((date, person.name)) else Calendar {})
       and person.trip == @trips.row((date, person.name))
+      and person.seats == (@seats.row((date, person.name)) else [])
   }
 
   var names = Set.of(@employees.all_with_key(it => it.is_volunteer, true).keys())
@@ -315,6 +327,7 @@ fn State.person(self, date: time.Date, name: Str) -> Person? {
     employee: try @employee(name),
     calendar: @calendar(date, name),
     trip: @trips.get((date, name)),
+    seats: @seats.get((date, name)) else [],
   }
 }
 
@@ -447,6 +460,11 @@ fn State.days_affected(self, before: State, today: time.Date) -> Set<time.Date> 
     true
   })
 
+  _ = @seats.all_changes(before.seats, ((date, _), _, _) => {
+    dates.add(date)
+    true
+  })
+
   _ = @stale_days.all_changes(before.stale_days, (date, _, _) => {
     dates.add(date)
     true
@@ -494,7 +512,16 @@ pub State is saved_state.Stored {
   // This runs after every change, whichever route made it. If a rule is broken, nothing is saved.
   fn rules(before: State, after: State, edit tx: Tx) {
     // A new table won't compile until it's listed here.
-    State { sites, employees, calendars, trips: _, visits, stale_days: _ } = after
+    State {
+      sites,
+      employees,
+      calendars,
+      trips: _,
+      seats: _,
+      planned_at: _,
+      visits,
+      stale_days: _,
+    } = after
 
     by_admin = tx.role >= admin_role
     map_by_admin = sites.all_changes(before.sites, (_, _, _) => by_admin)

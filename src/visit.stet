@@ -102,7 +102,7 @@ pub spec fn Visit.is_in(self, number: Int, party: Party, minute: Int) -> Bool {
 }
 
 // The parts of these legs that are spent in a meeting, from `from` on.
-fn Visit.parts_in(self, number: Size, legs: [Leg], from: Minute = 0) -> List<Leg> {
+pub fn Visit.parts_in(self, number: Size, legs: [Leg], from: Minute = 0) -> List<Leg> {
   require number < @meetings.size
 
   meeting = @meetings[number]
