@@ -826,6 +826,22 @@ test "an attendee who was added at short notice is still on her way, even after 
   })
 }
 
+test "an escort isn't taken from his guests for a meeting that began earlier" with scenarios {
+  with_server(() => {
+    office = book_gil(map: annex_map).office
+    office.withdraw("ann", "10:00")
+    _ = book(office.vic, booking_of(["annex 09:55 11:00 vic bob"], "09:30", "Hana"))
+    for time in each(["10:20", "10:21"], ["10:00", "10:59"]) {
+      wait_until(time)
+      office.save_calendar("cat")
+      expect office.list() == [
+        "09:32 lobby >vic", "09:57 lobby >ann", "10:00 oak ann>bob", "11:03 lobby bob>",
+        "11:23 lobby vic>",
+      ]
+    }
+  })
+}
+
 test "a visit moves to another day, for its host and not for a colleague" with scenarios {
   with_server(() => {
     office = set_up_lab_office()
