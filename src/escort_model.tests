@@ -25,6 +25,24 @@ pub fn meetings_led(visit: Visit, legs: [Leg]) -> List<Size> {
   numbers
 }
 
+// Whether each attendee who has a party in their meeting at `now`, by the plan that `was`, keeps it
+// for the rest of their turn in that meeting.
+pub fn attendees_stay(was: Visit, repaired: Visit, now: Int) -> Bool {
+  for at, party in was.parties {
+    for leg in party.itinerary.legs {
+      meeting = was.meetings[meeting_at(was, leg, now) else continue]
+      if not meeting.attendees.has(leg.escort else continue) { continue }
+
+      kept = repaired.parties[at].itinerary.legs.filter(it => it.escort == leg.escort)
+      for minute in now..min(leg.end, meeting.end) {
+        if not kept.any(it => it.start <= minute < it.end) { return false }
+      }
+    }
+  }
+
+  true
+}
+
 // Guests don't leave a meeting for a later one in the same room until it's over.
 fn meeting_at(visit: Visit, leg: Leg, minute: Int) -> Size? {
   if leg.activity != :meeting or minute < leg.start or leg.end <= minute { return none }

@@ -724,6 +724,44 @@ test "an attendee who has gone to one meeting has to walk from it to another" (s
   expect minute + state.walk(first.room, duty.from) <= duty.start
 }
 
+test "a save that changes nothing leaves each attendee with the guests whom they're leading" (
+  seed: u64,
+) {
+  var rng = random.new(seed), state = crowded_day(edit rng), minute = 30
+  for step in 0..4 {
+    minute += rng.below(12)
+    if rng.below(3) == 0 {
+      state.change_at_random(edit rng, "w{step}", at_minute(minute))
+    }
+
+    minute += rng.below(2) * rng.below(12)
+    before = state.saved_visits(sample_date)
+    state.save_nothing(minute)
+    for at, visit in state.saved_visits(sample_date) {
+      expect escort_model.attendees_stay(before[at], visit, minute)
+    }
+  }
+}
+
+// Most people are listed in several meetings at once, and some of those share a room.
+fn crowded_day(edit rng: Rng) -> State {
+  var state = staffed_site(edit rng)
+  rooms = List.filled_by(3, _ => PlaceId(rng.below(place_count)))
+  for number in 0..4 {
+    var visit = random_visit(edit rng, 0)
+    visit.meetings = [25, 70].map(earliest => Meeting {
+      room: rooms[rng.below(3)],
+      start: earliest + rng.below(15),
+      end: earliest + 25 + rng.below(21),
+      attendees: state.employees.all().keys().filter(_ => rng.below(2) == 0),
+    })
+
+    _ = state.put_visit("v{number}", visit, state.now(at_minute(0)))
+  }
+
+  state
+}
+
 // A rule that refused a fair change would leave a plan in place that's known to be wrong.
 test "every withdrawal, long meeting and other fair change is accepted" (seed: u64) {
   var rng = random.new(seed), state = State {}, minute = -2
