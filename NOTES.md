@@ -31,7 +31,8 @@ There are none.
     that minute.
 14. Being an escort only lets someone lengthen a meeting in which they're leading guests, or were at
     its end.
-15. A meeting's having begun never puts an attendee in its room sooner than they could walk there.
+15. A meeting's having begun never puts an attendee in its room sooner than they could walk there,
+    and a save that changes nothing never takes one from the guests whom they're leading in it.
 
 ## Other rules
 
@@ -97,8 +98,9 @@ There are none.
   the guests. Volunteers come last, the least busy first. Someone who can stay longer is preferred.
 - An attendee is kept in their meeting for as much of it as they're free and it has guests, from
   when they could have walked there. Until it has begun, they're called to a duty as anyone is.
-- Of two meetings, an attendee goes on to one that they've set out for. Otherwise each repair gives
-  them to the one that has been going longer, or else was booked first, and they have to walk there.
+- Of two meetings, an attendee stays in one in which they're leading guests, and goes on to one that
+  they've set out for. Otherwise each repair gives them to the one that has been going longer, or
+  else was booked first, and they have to walk there.
 - A calendar entry means that someone can't escort, so it shouldn't list the visit's own meetings.
   One with no place is at their desk.
 - Escorts walk only through their own areas, except to or from a desk or an appointment that they
@@ -125,7 +127,8 @@ There are none.
 
 **Repairs**
 - Every change repairs the days that it affects. Routes and escorts that still work are kept, unless
-  a swap covers more minutes without leaving another meeting or transfer with fewer.
+  a swap covers more minutes without leaving another meeting or transfer with fewer. No swap takes
+  an attendee from the guests whom they're leading in their meeting.
 - The search isn't exhaustive, and stops at a fixed effort. So a minute may be reported as uncovered
   when some other plan would cover it. If it stops early, the latest bookings lose their escorts.
 - After a long meeting, guests are late for the next one, or miss it. Later meetings don't move.

@@ -69,6 +69,7 @@ pub type Agenda {
   // The end of their last past duty. However long a walk takes today, they did get to that one, so
   // nothing that was over sooner can hold them up.
   last_seen: Minute = 0,
+  leading_in: PlaceId? = none,  // The room, if that duty was in a meeting and has lasted until now.
 }
 
 pub fn Agenda.new(walker: Walker, person: Person) -> Agenda {
@@ -112,10 +113,9 @@ pub fn Agenda.minutes_on_duty(self) -> Int {
 }
 
 // Works out where the employee is at `now`, since nobody can set out before they've been asked.
-// Call this once the past is in the agenda.
+// Call this after `recall`.
 pub fn Agenda.locate(edit self, edit walker: Walker, now: Minute) {
   @at_desk = now
-  @last_seen = @fixed.filter(it => it.visitors > 0).map(it => it.end).max() else 0
   done = @last_engagement(now) else return
   back = done.end + @walk(edit walker, done.to, @desk)
   if back <= now { return }
@@ -165,12 +165,23 @@ pub fn Agenda.attend(edit self, edit walker: Walker, meeting: Leg, gaps: [(Leg, 
   }
 }
 
-// Adds the meetings that they've been in, unless their calendar now says otherwise.
-pub fn Agenda.recall_seats(edit self, edit walker: Walker, now: Minute) {
+// Adds the meetings that they've been in, unless their calendar now says otherwise. Call this once
+// their past duties are in the agenda.
+pub fn Agenda.recall(edit self, edit walker: Walker, now: Minute) {
   for seat in @earlier_seats.filter(it => it.start < now) {
     past = transfer.stay(walker.site, :meeting, seat.room, seat.start, min(seat.end, now))
     @attend(edit walker, past)
   }
+
+  last = @fixed.filter(it => it.visitors > 0 and it.start < now).max_by(it => it.end) else return
+  @last_seen = last.end
+  if last.activity == :meeting and last.end == now { @leading_in = last.to }
+}
+
+// Whether they've been leading guests in a meeting in `room`, or are in a seat that's held there.
+pub fn Agenda.stays_in(self, room: PlaceId, now: Minute) -> Bool {
+  @leading_in == room
+    or @earlier_seats.any(it => it.is_held and it.room == room and it.start <= now <= it.end)
 }
 
 // If they're on their way to a seat in `room`, they can have a duty there as soon as they arrive.

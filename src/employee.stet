@@ -46,8 +46,8 @@ spec fn is_in(spans: [Span], minute: Int) -> Bool { spans.any(it => it.start <= 
 // back halfway, so it stands even if the duty doesn't.
 pub data Trip { place: PlaceId, minute: Minute }
 
-// An attendee's time in a meeting. It's held for them once they've set out for it, and otherwise
-// the next plan only keeps its past.
+// An attendee's time in a meeting. It's held for them once they've set out for it or led guests in
+// it, and otherwise the next plan only keeps its past.
 pub data Seat { room: PlaceId, start: Minute, end: Minute, is_held: Bool = false } where start < end
 
 // An employee, with their calendar, their latest trip and their seats on the day that's being

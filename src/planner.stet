@@ -115,12 +115,14 @@ pub fn with_whereabouts(
 
   next = next_duties(visits, now)
   for id, agenda in planner.agendas {
-    if next.get(agenda.name) is some(duty) and agenda.has_set_out(edit planner.walker, now, duty) {
-      people[id].trip = Trip { place: duty.from, minute: duty.start }
+    duty = next.get(agenda.name)
+    if duty is some(leg) and agenda.has_set_out(edit planner.walker, now, leg) {
+      people[id].trip = Trip { place: leg.from, minute: leg.start }
     }
 
     for edit seat in people[id].seats {
-      if agenda.is_heading_for(edit planner.walker, now, seat) { seat.is_held = true }
+      is_leading = duty?.start == now and seat.start <= now < seat.end
+      if is_leading or agenda.is_heading_for(edit planner.walker, now, seat) { seat.is_held = true }
     }
   }
 
@@ -234,7 +236,7 @@ fn Planner.add_past(edit self) {
     }
   }
 
-  for edit agenda in @agendas { agenda.recall_seats(edit @walker, @now) }
+  for edit agenda in @agendas { agenda.recall(edit @walker, @now) }
 }
 
 // Gives escorts back as much of their duties in this task as they can still do.

@@ -1,5 +1,5 @@
 import random
-import ./employee { Appointment, Calendar }
+import ./employee { Appointment, Calendar, Employee }
 import ./random_days { random_people, random_site, random_visit }
 import ./samples { bench, describe, elm, oak, sample_employee, sample_site, visit_to }
 import ./site { PlaceId, Walkway }
@@ -168,6 +168,17 @@ test "the only escort who may enter the lab is freed for it, if someone can take
 
   // With nobody to take over, the visit that has her keeps her.
   expect planned([lea], booked)[0] == booked[0]
+}
+
+test "an attendee who's leading guests isn't swapped, even for others in the same room" {
+  (first, second) = (visit_to([(oak, 10, 60)], guests: 3), visit_to([(oak, 10, 60)], "cy", 3))
+  people = ["ann", "bo", "cy"].map(name => colleague(name))
+  visits = planned(people, [attended_by("bo", first), attended_by("bo", second)])
+  expect story(visits[0]).contains("10 meeting oak bo, 60")
+
+  // Cy has gone, and Ann could take Bo's party at once.
+  ann = Person { name: "ann", employee: Employee { ..people[0].employee, desk: oak } }
+  expect story(planned([ann, people[1]], visits, now: 20)[0]).contains("10 meeting oak bo, 60")
 }
 
 test "an escort stays in a meeting that runs long, and their next duty goes to someone else" {

@@ -112,11 +112,19 @@ fn Planner.cover_again(edit self, id: TaskId) -> Int {
 }
 
 fn Planner.unassign(edit self, id: TaskId, is_affected: fn(Leg) -> Bool) {
-  @set_legs(id, @tasks[id].legs.map(leg => if is_affected(leg) {
+  @set_legs(id, @tasks[id].legs.map(leg => if is_affected(leg) and not @must_stay(id, leg) {
     Leg { ..leg, escort: none }
   } else {
     leg
   }))
+}
+
+// Whether `leg` is the turn of an attendee who is already leading the party in their meeting.
+fn Planner.must_stay(self, id: TaskId, leg: Leg) -> Bool {
+  (:meeting(meeting), some(name)) = (@tasks[id].purpose, leg.escort) else return false
+  leg.start == @now
+    and meeting.attendees.has(name)
+    and @tasks[id].earlier.any(it => it.start == @now and it.escort == name)
 }
 
 // Replaces a task's legs, and its duties in the agendas.

@@ -52,8 +52,8 @@ fn Planner.seat_as_in(edit self, planned: [Visit], effort: Int) {
 }
 
 // Works out where everyone is at `now`, and seats the attendees from when they can be there. If two
-// meetings want someone, they keep a seat that's held for them. After that, they're in the one that
-// has been going longer, or else was booked first.
+// meetings want someone, they stay with their guests, or keep a seat that's held for them. After
+// that, they're in the one that has been going longer, or else was booked first.
 fn Planner.locate_people(edit self, take sittings: List<Sitting>, effort: Int) {
   @add_past()
   @allow_effort(effort)
@@ -61,6 +61,10 @@ fn Planner.locate_people(edit self, take sittings: List<Sitting>, effort: Int) {
   sittings.sort_by(it => (min(it.meeting.start, now), it.visit, it.start))
 
   // These come before `locate`, since they need no more notice.
+  @seat(sittings, (agenda, meeting, leg) => {
+    if meeting.start < now and agenda.stays_in(meeting.room, now) { [leg] } else { [] }
+  })
+
   @seat(sittings, (agenda, meeting, leg) => {
     if meeting.start < now { agenda.expect_in(meeting.room, now) }
     agenda.held_parts(leg)
