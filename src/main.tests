@@ -842,6 +842,69 @@ test "an escort isn't taken from his guests for a meeting that began earlier" wi
   })
 }
 
+test "a late report doesn't credit an escort who has gone to another meeting" with scenarios {
+  with_server(() => {
+    gil = book_gil()
+    _ = book(gil.office.vic, booking_of(["cafe 11:01 12:00 bob"], "10:45", "Hana"))
+    wait_until("11:25")
+    expect gil.report(gil.office.ann, "11:45") == "ok"
+    expect gil.office.legs(gil.path)[2..5]
+      == ["10:00-11:00 meeting oak bob", "11:00-11:25 meeting oak", "11:25-11:45 meeting oak ann"]
+
+    wait_until("11:30")
+    gil.office.withdraw("ann", "11:30")
+    expect gil.report(gil.office.ann, "12:30") == "ok"
+    expect gil.office.legs(gil.path)[5..7]
+      == ["11:30-12:01 meeting oak", "12:01-12:30 meeting oak bob"]
+  })
+}
+
+test "a late report doesn't credit an escort who had to leave for an appointment" with scenarios {
+  with_server(() => {
+    gil = book_gil(map: annex_map)
+    begins = each("11:20", "11:39", "11:40")
+    gil.office.save_calendar(
+      "bob",
+      json.object().put("start", begins).put("end", "12:00").put("place", "annex").finish(),
+    )
+    wait_until("11:20")
+    expect gil.report(gil.office.ann, "11:45") == "ok"
+    expected: List<Text> = if begins == "11:40" {
+      ["11:20 oak bob>ann", "11:48 lobby ann>"]
+    } else {
+      ["11:00 oak bob>", "11:20 oak >ann", "11:48 lobby ann>", "uncovered 11:00-11:20"]
+    }
+
+    expect gil.office.list()[2..] == expected
+  })
+}
+
+test "a late report doesn't credit an escort who has set out to fetch other guests" with scenarios {
+  with_server(() => {
+    gil = book_gil()
+
+    // Bob has to leave his desk at 11:09.
+    other = book(gil.bob, booking_of(["oak 11:15 12:00"], guests: "Hana"))
+    (time, leg) =
+      each(("11:09", "10:00-11:45 meeting oak bob"), ("11:10", "11:00-11:10 meeting oak"))
+    wait_until(time)
+    expect gil.report(gil.office.ann, "11:45") == "ok"
+    expect gil.office.legs(gil.path).has(leg)
+    expect gil.office.legs(other).has("11:12-11:15 walking oak bob") == (time == "11:10")
+  })
+}
+
+test "a late report does credit an escort who was only due at the same guests' next meeting"
+    with scenarios {
+  with_server(() => {
+    gil = book_gil(["oak 10:00 11:00 bob", "annex 11:20 13:00 bob"], annex_map)
+    wait_until(each("11:10", "11:25"))
+    gil.office.save_calendar("cat")
+    expect gil.report(gil.office.ann, "11:45") == "ok"
+    expect gil.office.list() == ["09:57 lobby >ann", "10:00 oak ann>bob", "13:23 lobby bob>"]
+  })
+}
+
 test "a visit moves to another day, for its host and not for a colleague" with scenarios {
   with_server(() => {
     office = set_up_lab_office()
