@@ -762,6 +762,46 @@ fn crowded_day(edit rng: Rng) -> State {
   state
 }
 
+test "a late report credits an escort exactly if they didn't yet have to leave" (
+  seed: u64,
+  is_meeting: Bool,
+) {
+  var rng = random.new(seed), state = closed_site(edit rng)
+  (room, place, morning) = (private_room(edit rng), rng.below(place_count), state.now(at_minute(0)))
+  meeting = Meeting { room, start: 60, end: 80, attendees: ["bo"] }
+  _ = state.put_visit("v", state.visit_for("ann", meeting), morning)
+  state.withdraw("ann", 60, minute: 0)
+
+  (leaves, walk) = (80 + rng.below(15), state.walk(room, place))
+  (start, end) = (leaves + walk, leaves + walk + 1 + rng.below(20))
+  if is_meeting {
+    other = Meeting { room: place, start, end, attendees: ["cy", "bo"] }
+    _ = state.put_visit(
+      if rng.below(2) == 0 { "u" } else { "w" },
+      state.visit_for("cy", other),
+      morning,
+    )
+  } else {
+    state.edit_calendar(sample_date, "bo", morning, it => it.appointments.push(Appointment {
+      start,
+      end,
+      place,
+    }))
+  }
+
+  reported = 81 + rng.below(20)
+  state.save_at_random(edit rng, 70, reported)
+  _ = state.run_long("v", 0, 300, state.now(at_minute(reported)))
+  state.save_at_random(edit rng, reported, reported + 20)
+
+  if reported <= leaves or (is_meeting and place == room) {
+    expect state.gaps_in("v").all(((from, _)) => reported <= from)
+  } else {
+    [(80, back)] = state.gaps_in("v") else panic("he's away from the old end on")
+    expect max(reported, end + walk) <= back < 300
+  }
+}
+
 // A rule that refused a fair change would leave a plan in place that's known to be wrong.
 test "every withdrawal, long meeting and other fair change is accepted" (seed: u64) {
   var rng = random.new(seed), state = State {}, minute = -2
