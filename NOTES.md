@@ -33,6 +33,7 @@ There are none.
     its end.
 15. A meeting's having begun never puts an attendee in its room sooner than they could walk there,
     and a save that changes nothing never takes one from the guests whom they're leading in it.
+16. A late report credits nobody who was due elsewhere.
 
 ## Other rules
 
@@ -136,6 +137,10 @@ There are none.
   unless they were due elsewhere meanwhile or may no longer lead that group there, and then those
   minutes are uncovered. If the guests were due to change escorts in that room, it's the outgoing
   escort or nobody, and never the incoming one.
+- Being due elsewhere is an appointment, a withdrawal, another party's duty or a meeting in another
+  room. So is the walk to that appointment or meeting, begun as late as possible, and one to a duty
+  that they've set out for. The same guests' next meeting doesn't count, as they weren't there.
+- An escort who was due elsewhere is only counted on once they're free and could have walked back.
 - Ending a visit early drops the meetings that haven't begun from its record.
 - An end is final, whoever made it, and even if it cut no meeting short. A report of a long meeting
   then gets 409 `ended`, unless it's refused for another reason. Ending it again gives 200.

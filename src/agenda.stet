@@ -1,6 +1,6 @@
 // One employee's day as the planner sees it, and the minutes of a leg that they could take on.
 import ./clock { Minute, Span, last_minute, minutes_per_day }
-import ./employee { Appointment, Person, Seat }
+import ./employee { Appointment, Person, Seat, Trip }
 import ./itinerary { Activity, Leg }
 import ./site { PlaceId }
 import ./transfer
@@ -54,6 +54,7 @@ pub type Agenda {
   fixed: List<Commitment>,  // Appointments, a trip, meetings that they attend, and past duties.
   duties: List<Commitment> = [],  // Those of the planner's tasks. They all fit together.
   withdrawals: List<Span>,
+  trip: Trip?,
   earlier_seats: List<Seat>,  // By the last plan.
 
   desk: PlaceId,
@@ -77,12 +78,7 @@ pub fn Agenda.new(walker: Walker, person: Person) -> Agenda {
 
   // The next day is planned by itself, with everyone starting at their desk.
   next_day = Appointment { start: minutes_per_day, end: last_minute, place: none }
-  var appointments = calendar.appointments + [next_day]
-  if trip is some(it) {
-    appointments.push(Appointment { start: 0, end: it.minute, place: it.place })
-  }
-
-  fixed = appointments.map(appointment => {
+  fixed = (calendar.appointments + [next_day]).map(appointment => {
     place = appointment.place else employee.desk
     Commitment { start: appointment.start, end: appointment.end, from: place, to: place }
   })
@@ -94,6 +90,7 @@ pub fn Agenda.new(walker: Walker, person: Person) -> Agenda {
     areas,
     fixed,
     withdrawals: calendar.withdrawals,
+    trip,
     earlier_seats: seats,
     desk: employee.desk,
   }
@@ -115,6 +112,12 @@ pub fn Agenda.minutes_on_duty(self) -> Int {
 // Works out where the employee is at `now`, since nobody can set out before they've been asked.
 // Call this after `recall`.
 pub fn Agenda.locate(edit self, edit walker: Walker, now: Minute) {
+  // A late report can give a trip to someone who had to leave for a meeting. That mustn't undo
+  // their seat, so it's only added now.
+  if @trip is some(Trip { place, minute }) {
+    @fixed.push(Commitment { start: 0, end: minute, from: place, to: place })
+  }
+
   @at_desk = now
   done = @last_engagement(now) else return
   back = done.end + @walk(edit walker, done.to, @desk)

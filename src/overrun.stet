@@ -1,10 +1,12 @@
 // A meeting that runs long. It's often reported only after the plan had its guests leaving, and
 // that's the one case in which the past is corrected.
+import ./availability { legs_of }
 import ./clock { Minute, Span }
-import ./employee { Person, Trip }
+import ./employee { Person, Seat, Trip }
 import ./itinerary { Leg }
-import ./site { Site }
+import ./site { PlaceId, Site }
 import ./visit { Meeting, Party, Visit }
+import ./walking { Areas, Walker }
 
 // How long after a meeting's end it can still be said to be running.
 pub const max_report_delay = 30
@@ -44,8 +46,7 @@ pub fn extended(
   visit.meetings[number].end = end
   if now <= meeting.end { return visit }
 
-  unplanned = Span { start: meeting.end, end: now }
-  busy = escorts_during(unplanned, elsewhere + others.flat_map(other => other.parties))
+  var delay = Delay(known, visit, meeting, now, others)
   visitors_led = visitors_by_escort(meeting, visit.parties)
   area = known.areas[known.places[meeting.room].area]
   for edit party in visit.parties {
@@ -56,9 +57,8 @@ pub fn extended(
 
     // Whoever was in the room is taken to have stayed, if they could and weren't due elsewhere.
     has_stayed = last.escort is some(name)
-      and not busy.has(name)
       and person_named(name) is some(person)
-      and person.calendar.is_clear(unplanned)
+      and not delay.had_to_leave(person)
       and person.employee.may_enter(area)
       and visitors_led[name] <= (limit else visitors_led[name])
     party.itinerary = party.itinerary.before(meeting.end)
@@ -72,6 +72,89 @@ pub fn extended(
   }
 
   visit
+}
+
+// The minutes from a meeting's planned end to its late report.
+type Delay {
+  walker: Walker,
+  room: PlaceId,
+  span: Span,
+  // The day's visits, without the parties that the report puts back in the room.
+  rest: List<Visit>,
+  on_duty: Set<Text>,  // Who was escorting those during the delay.
+}
+
+fn Delay.new(known: Site, visit: Visit, meeting: Meeting, now: Minute, others: [Visit]) -> Delay {
+  parties = visit.parties.filter(party => last_leg_in(meeting, party) is none)
+  rest = others + [Visit { ..visit, parties }]
+  span = Span { start: meeting.end, end: now }
+  on_duty = Set.of(legs_of(rest).filter_map(leg => try leg.within(span)?.escort))
+  Delay { walker: Walker(known), room: meeting.room, span, rest, on_duty }
+}
+
+// Whether they were withdrawn, due elsewhere or on their way there, for any of the delay.
+fn Delay.had_to_leave(edit self, person: Person) -> Bool {
+  if @on_duty.has(person.name) or not person.calendar.is_clear(@span) { return true }
+
+  @is_fetching_others(person)
+    or person.seats.any(seat => @left_for(person, seat))
+    or person.calendar.appointments.any(it => {
+      @keeps_away(person, it.place else person.employee.desk, Span { start: it.start, end: it.end })
+    })
+}
+
+// Whether they've set out for a duty that the report leaves in place.
+fn Delay.is_fetching_others(self, person: Person) -> Bool {
+  trip = person.trip else return false
+  trip.place != @room and @span.end <= trip.minute and @rest.any(visit => {
+    legs_of([visit]).any(leg => leg.escort == person.name and leg.start == trip.minute)
+  })
+}
+
+// Whether they had to leave for this seat. A meeting doesn't go ahead without its guests, so one
+// with those who were still in the room doesn't count.
+fn Delay.left_for(edit self, person: Person, seat: Seat) -> Bool {
+  span = Span { start: seat.start, end: seat.end }
+  if seat.room == @room or not @keeps_away(person, seat.room, span) { return false }
+
+  var parts = List<Leg>()
+  for visit in @rest {
+    for meeting in visit.meetings {
+      if meeting.room != seat.room or not meeting.attendees.has(person.name) { continue }
+      for party in visit.parties { parts.append(meeting.parts_of(party.itinerary.legs)) }
+    }
+  }
+
+  parts.any(leg => leg.within(span) is some(part) and @keeps_away(person, seat.room, part.span()))
+}
+
+// Whether being in `place` for `span` takes any of the delay, if they leave as late as they can.
+fn Delay.keeps_away(edit self, person: Person, place: PlaceId, span: Span) -> Bool {
+  areas = Areas.of(@walker.site, area => person.employee.may_enter(area))
+  walk = @walker.minutes_let_through(areas, @room, place)
+  @span.overlaps(span.start - walk, span.end)
+}
+
+// After a late report, keeps each of the meeting's escorts in any other that they had to leave for.
+// `was` is the visit before the report.
+pub fn hold_seats(
+  edit people: List<Person>,
+  was: Visit,
+  number: Size,
+  now: Minute,
+  known: Site,
+  others: [Visit],
+) {
+  meeting = was.meetings[number]
+  escorts = visitors_by_escort(meeting, was.parties)
+  var delay = Delay(known, was, meeting, now, others)
+  for edit person in people {
+    if not escorts.has(person.name) { continue }
+    person.seats = person.seats.map(seat => Seat {
+      ..seat,
+      is_held: seat.is_held or delay.left_for(person, seat),
+    })
+  }
 }
 
 // Where the escorts went whose duties a late report has undone, given a visit as it `was` and as
@@ -169,10 +252,4 @@ fn visitors_by_escort(meeting: Meeting, parties: [Party]) -> Map<Text, Int> {
   }
 
   led
-}
-
-fn escorts_during(span: Span, parties: [Party]) -> Set<Text> {
-  Set.of(
-    parties.flat_map(party => party.itinerary.legs.filter_map(leg => try leg.within(span)?.escort))
-  )
 }

@@ -212,13 +212,19 @@ pub fn State.run_long(edit self, id: Str, number: Size, end: Minute, now: Now) -
   day = @saved_day(visit.date)
   at = day.find_where(row => row.0 == id) else panic("a visit is among its day's")
   others = (day[..at] + day[at + 1..]).map(((_, other)) => other)
+  is_late = minute > visit.meetings[number].end
+  var people = if visit.date == now.date { @whereabouts(now) } else { [] }
   longer = overrun.extended(visit, number, end, minute, known, others, name => {
-    @person(visit.date, name)
+    people.first_where(person => person.name == name)
   })
 
-  if visit.date == now.date { @note_whereabouts(now) }
+  if is_late {
+    overrun.hold_seats(edit people, visit, number, minute, known, others)
+  }
+
+  @note_people(people, now)
   var uncut: Uncut? = none
-  if minute > visit.meetings[number].end {
+  if is_late {
     uncut = Uncut { visit: at, parties: visit.parties }
     @note_undone_duties(visit.date, minute, overrun.trips(visit, longer, number, minute))
   }
@@ -242,14 +248,24 @@ pub fn State.repair(edit self, date: time.Date, now: Now) {
 }
 
 // Records who is on their way to a duty or a meeting, and who has been in one, so that it's still
-// known once a change has moved it. A stale day's plan is never shown, so nobody has set out by it.
-fn State.note_whereabouts(edit self, now: Now) {
+// known once a change has moved it.
+fn State.note_whereabouts(edit self, now: Now) { @note_people(@whereabouts(now), now) }
+
+// Everyone who may be asked to escort today, where the saved plan has them at `now`.
+fn State.whereabouts(self, now: Now) -> List<Person> {
   visits = @saved_visits(now.date)
-  if visits.is_empty() or @stale_days.has(now.date) { return }
+  if visits.is_empty() { return [] }
 
   known = @site() else panic("a visit needs a map")
   (people, planned_at) = (@people_for(now.date, visits), @planned_at.get(now.date) else 0)
-  for person in planner.with_whereabouts(Walker(known), people, visits, planned_at, now.minute) {
+  planner.with_whereabouts(Walker(known), people, visits, planned_at, now.minute)
+}
+
+// A stale day's plan is never shown, so nobody has set out by it.
+fn State.note_people(edit self, people: [Person], now: Now) {
+  if @stale_days.has(now.date) { return }
+
+  for person in people {
     key = (now.date, person.name)
     if person.trip is some(trip) and @trips.get(key) != trip { @trips.put(key, trip) }
 
