@@ -905,6 +905,24 @@ test "a late report does credit an escort who was only due at the same guests' n
   })
 }
 
+test "a meeting is missed if a long one in its room has taken all of its minutes" with scenarios {
+  with_server(() => {
+    gil = book_gil(["oak 10:00 11:00 bob", "oak 11:00 12:00 bob"])
+    office = gil.office
+    office.withdraw("bob", "12:00")
+    wait_until("10:20")
+    (end, is_missed) = each(("12:30", true), ("12:00", true), ("11:59", false))
+    expect gil.report(office.ann, end) == "ok"
+    expect office.ann.get(gil.path).json_at("meetings.1.is_missed") == "{is_missed}"
+
+    wait_until("12:20")
+    expect gil.report(office.ann, "12:45", number: 1) == if is_missed { "missed" } else { "ok" }
+    if end == "12:30" {
+      expect office.list()[2..] == ["12:00 oak bob>ann", "12:33 lobby ann>"]
+    }
+  })
+}
+
 test "a visit moves to another day, for its host and not for a colleague" with scenarios {
   with_server(() => {
     office = set_up_lab_office()
