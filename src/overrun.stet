@@ -180,12 +180,7 @@ pub fn trips(was: Visit, longer: Visit, number: Size, now: Minute) -> Map<Text, 
 
 spec fn is_believable(visit: Visit, number: Size, end: Minute, now: Minute) -> Bool {
   meeting = visit.meetings.get(number) else return false
-  was_attended = any party in visit.parties {
-    party.itinerary.legs.first_where(leg => leg.start < meeting.end <= leg.end) is some(leg)
-      and leg.activity == :meeting
-      and leg.from == meeting.room
-  }
-
+  was_attended = any party in visit.parties { visit.is_in(number, party, meeting.end - 1) }
   meeting.end < end
     and now <= end
     and (now <= meeting.end or (now <= meeting.end + 30 and was_attended))

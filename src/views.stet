@@ -39,6 +39,12 @@ pub VisitView is Json
 pub LegView is Json { writes_null = true }
 
 pub fn VisitView.of(known: Site, id: Str, visit: Visit) -> VisitView {
+  claim result.meetings.size == visit.meetings.size
+  claim every number, shown in result.meetings {
+    shown.is_missed
+      == not any party in visit.parties { visit.comes_to(number, party.itinerary.legs) }
+  }
+
   VisitView {
     id,
     date: visit.date,
