@@ -33,7 +33,7 @@ There are none.
     its end.
 15. A meeting's having begun never puts an attendee in its room sooner than they could walk there,
     and a save that changes nothing never takes one from the guests whom they're leading in it.
-16. A late report credits nobody who was due elsewhere.
+16. A late report credits nobody who was due elsewhere, and one of a missed meeting changes nothing.
 
 ## Other rules
 
@@ -133,6 +133,7 @@ There are none.
 - The search isn't exhaustive, and stops at a fixed effort. So a minute may be reported as uncovered
   when some other plan would cover it. If it stops early, the latest bookings lose their escorts.
 - After a long meeting, guests are late for the next one, or miss it. Later meetings don't move.
+  One in the same room is missed if the long one takes all of its minutes.
 - A long meeting can be reported up to 30 minutes after its end. Its escort is taken to have stayed,
   unless they were due elsewhere meanwhile or may no longer lead that group there, and then those
   minutes are uncovered. If the guests were due to change escorts in that room, it's the outgoing

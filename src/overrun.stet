@@ -39,8 +39,7 @@ pub fn extended(
   if end <= meeting.end { fail Refusal.not_later }
   if end < now { fail Refusal.already_over }
   if now > meeting.end + max_report_delay { fail Refusal.reported_too_late }
-  elsewhere = visit.parties.filter(party => last_leg_in(meeting, party) is none)
-  if now > meeting.end and elsewhere.size == visit.parties.size { fail Refusal.guests_not_there }
+  if now > meeting.end and not visit.has_guests_at_end(number) { fail Refusal.guests_not_there }
   if visit.is_ended { fail Refusal.visit_ended }
 
   visit.meetings[number].end = end
@@ -195,7 +194,7 @@ pub fn settled_until(was: Visit, changed: Visit, now: Minute) -> Minute {
     if later.is_same_as(meeting)
         and later.end > meeting.end
         and now <= meeting.end + max_report_delay
-        and was.parties.any(party => last_leg_in(meeting, party) is not none) {
+        and was.has_guests_at_end(number) {
       settled = min(settled, meeting.end)
     }
   }

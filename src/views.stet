@@ -6,7 +6,7 @@ import ./clock { show }
 import ./itinerary { Activity, Handover, Leg }
 import ./reception { ListedGap, ListedHandover }
 import ./site { Site }
-import ./visit { Meeting, Party, Visit }
+import ./visit { Visit }
 
 pub data VisitView {
   id: Text,
@@ -18,7 +18,7 @@ pub data VisitView {
   uncovered: List<GapView>,
 }
 
-// A meeting is missed if the ones before it ran so long that no guest gets there.
+// A meeting is missed if the ones before it ran so long that no guest has a minute of it.
 pub data MeetingView { room: Text, start: Text, end: Text, attendees: List<Text>, is_missed: Bool }
 pub data PartyView { guests: List<Text>, legs: List<LegView> }
 
@@ -50,7 +50,7 @@ pub fn VisitView.of(known: Site, id: Str, visit: Visit) -> VisitView {
     date: visit.date,
     host: visit.host,
     arrives: show(visit.arrives),
-    meetings: visit.meetings.map(meeting => MeetingView.of(known, meeting, visit.parties)),
+    meetings: List.filled_by(visit.meetings.size, number => MeetingView.of(known, visit, number)),
     parties: visit.parties.map(party => PartyView {
       guests: party.guests,
       legs: party.itinerary.legs.map(leg => LegView.of(known, leg)),
@@ -61,13 +61,14 @@ pub fn VisitView.of(known: Site, id: Str, visit: Visit) -> VisitView {
   }
 }
 
-fn MeetingView.of(known: Site, meeting: Meeting, parties: [Party]) -> MeetingView {
+fn MeetingView.of(known: Site, visit: Visit, number: Size) -> MeetingView {
+  meeting = visit.meetings[number]
   MeetingView {
     room: known.places[meeting.room].name,
     start: show(meeting.start),
     end: show(meeting.end),
     attendees: meeting.attendees,
-    is_missed: parties.all(party => meeting.parts_of(party.itinerary.legs).is_empty()),
+    is_missed: visit.is_missed(number),
   }
 }
 

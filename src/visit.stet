@@ -162,6 +162,23 @@ pub fn Visit.has_attended(self, number: Size, now: Minute) -> Bool {
   @parties.any(party => @first_minute_in(number, party, 0) is some(minute) and minute < now)
 }
 
+// Whether no guest spends a minute in a meeting.
+pub fn Visit.is_missed(self, number: Size) -> Bool {
+  require number < @meetings.size
+  claim result == not any party in @parties { @comes_to(number, party.itinerary.legs) }
+
+  not @parties.any(party => @has_part_in(number, party.itinerary.legs))
+}
+
+// Whether any guest spends a meeting's last minute in it.
+pub fn Visit.has_guests_at_end(self, number: Size) -> Bool {
+  require number < @meetings.size
+  claim result == any party in @parties { @is_in(number, party, @meetings[number].end - 1) }
+
+  last = @meetings[number].end - 1
+  @parties.any(party => @parts_in(number, party.itinerary.legs).any(leg => leg.covers(last)))
+}
+
 // Whether `name` leads any guests in a meeting at `now`, or did in its last minute if it's over.
 pub spec fn Visit.is_led_by(self, number: Int, name: Text, now: Int) -> Bool {
   meeting = @meetings.get(number) else return false
