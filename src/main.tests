@@ -983,6 +983,49 @@ test "guests can be put back as late until the plan has them set out" with scena
   })
 }
 
+test "guests wait in the lobby until it's time to go, even if they could wait in the cafe"
+    with scenarios {
+  with_server(() => {
+    by_cafe = small_map.replace(
+      `"walkways": [`,
+      `"walkways": [{"from": "lobby", "to": "cafe", "minutes": 4},`,
+    )
+    (map, meeting, leaves) = each(
+      (by_cafe, "oak 11:00 12:00 ann", "10:55"),
+      (Text(small_map), "cafe 11:00 12:00 ann", "10:56"),
+    )
+    gil = book_gil([meeting], map)
+    expect gil.office.legs(gil.path)[0] == "09:45-{leaves} waiting lobby"
+
+    wait_until("09:46")
+    changed = gil.office.ann.put(gil.path, booking_of([meeting], "10:30", "Gil"))
+    expect changed.int_at("uncovered.size") == 0
+    expect gil.office.legs(gil.path)[0] == "10:30-{leaves} waiting lobby"
+  })
+}
+
+test "guests go early only for as long as their escort is busy later" with scenarios {
+  with_server(() => {
+    gil = book_gil(["cafe 11:00 12:00 ann"])
+    office = gil.office
+    office.save_calendar("ann", `{"start": "10:30", "end": "11:00"}`)
+    expect office.list()
+      == ["09:45 lobby >ann", "09:49 cafe ann>", "12:00 cafe >ann", "12:04 lobby ann>"]
+
+    office.save_calendar("ann")
+    expect office.list()[..2] == ["10:56 lobby >ann", "11:00 cafe ann>"]
+  })
+}
+
+test "guests go early if that frees their escort for others" with scenarios {
+  with_server(() => {
+    office = book_gil(["cafe 11:00 12:00"]).office
+    other = book(office.ann, booking_of(["oak 10:30 11:30"], guests: "Hana"))
+    expect office.list()[0] == "09:45 lobby >ann"
+    expect office.ann.get(other).int_at("uncovered.size") == 0
+  })
+}
+
 test "guests who are waiting in the lobby keep that wait, in parties that are formed afresh"
     with scenarios {
   with_server(() => {
