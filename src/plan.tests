@@ -64,6 +64,25 @@ test "no change of limits leaves guests alone for a break that they could spend 
   }
 }
 
+test "guests only leave the lobby early if that gets them an escort" (seed: u64) {
+  var rng = random.new(seed)
+  var day = Day { known: random_site(edit rng), people: random_people(edit rng) }
+  for step in 0..8 {
+    if step < 3 {
+      var visit = random_visit(edit rng, 60)
+      for edit meeting in visit.meetings { meeting.attendees.clear() }
+      day.visits.push(visit)
+    } else {
+      day.people[rng.below(day.people.size)].calendar = random_person(edit rng, "").calendar
+    }
+
+    day.visits = repaired(day.known, day.people, day.visits, 0)
+    for visit in day.visits {
+      for party in visit.parties { day.judge_departure(visit, party) }
+    }
+  }
+}
+
 test "no change of walking times leaves guests alone in their meeting" (seed: u64) {
   var rng = random.new(seed), known = random_site(edit rng), visit = random_visit(edit rng, 20)
   for edit meeting in visit.meetings { meeting.attendees.clear() }
@@ -269,6 +288,34 @@ fn Day.judge_break(self, party: Party, minutes: Times, from: Size, to: Size, spa
     if (place.is_lounge or id == @known.lobby) and span.start + walking + 5 <= span.end {
       expect alone <= walking
     }
+  }
+}
+
+// A party that stops on its way to its first meeting is alone for less than all of its walk, and
+// nobody is free to lead it that way at the last minute.
+fn Day.judge_departure(self, visit: Visit, party: Party) {
+  legs = party.itinerary.legs
+  first = legs.find_where(leg => leg.activity == :meeting) else return
+  way_in = legs[(legs[..first].find_where(leg => leg.activity == :walking) else return)..first]
+  if way_in.all(leg => leg.activity == :walking) { return }
+
+  var late = List<Leg>(), end = legs[first].start
+  for leg in reverse way_in.filter(leg => leg.activity == :walking) {
+    start = end - (leg.end - leg.start)
+    if @limit(leg) is not none { late.push(Leg { ..leg, start, end }) }
+    end = start
+  }
+
+  alone = way_in.filter(leg => @limit(leg) is not none and leg.escort is none)
+  expect alone.sum(leg => leg.end - leg.start) < late.sum(leg => leg.end - leg.start)
+  for person in @people.filter(it => may_be_asked(it, visit)) {
+    var other = duties_of(person.name, @visits)
+    for piece in way_in.flat_map(leg => pieces(leg)) {
+      _ = other.remove(other.find((piece, party.guests.size)) else continue)
+    }
+
+    minutes = @walking_times(person)
+    expect not late.all(piece => @can_take(person, minutes, other, piece, party.guests.size))
   }
 }
 
