@@ -34,6 +34,7 @@ There are none.
 15. A meeting's having begun never puts an attendee in its room sooner than they could walk there,
     and a save that changes nothing never takes one from the guests whom they're leading in it.
 16. A late report credits nobody who was due elsewhere, and one of a missed meeting changes nothing.
+17. Guests whose escort is free stay in the lobby until it's time to go.
 
 ## Other rules
 
@@ -57,7 +58,10 @@ There are none.
 - A booking is refused if the guests can't walk to each meeting in time, or be out by 24:00.
 - A visit is booked even if nobody can escort part of it. Those minutes are reported as uncovered,
   so that reception can find someone.
-- Guests wait in the lobby until it's time to go. They spend a break in a lounge if they'd have five
+- Guests wait in the lobby until the last minute that gets them to their first meeting by their
+  route. They go sooner, often as they arrive, only if that covers more of their minutes or other
+  guests'. Until they've set out, each repair looks at that again.
+- Guests spend a break in a lounge if they'd have five
   minutes there and that takes less escorting, and otherwise in one of the two rooms. That goes for
   a party that's over a limit too, which nobody may lead.
 - A party that can be led from one room to the next keeps to the areas where it can be, even if its

@@ -26,6 +26,8 @@ pub fn remaining(
   if party.itinerary.before(now).legs.last() is some(last) { (place, minute) = (last.to, last.end) }
   if minute < now { return [] }  // The visit is over.
 
+  // A new map may have made the place where they're waiting private.
+  is_in_lobby = not party.has_set_out(now) and walker.site.limit_at(place) is none
   roomy = areas_that_allow(walker.site, party.guests.size)
   var passages = List<Passage>()
   for meeting in visit.meetings {
@@ -39,6 +41,7 @@ pub fn remaining(
       start: minute,
       end: start,
       areas,
+      is_first: is_in_lobby and passages.is_empty(),
     })
 
     legs: List<Leg> = [stay(walker.site, :meeting, meeting.room, start, meeting.end)]

@@ -1,5 +1,5 @@
-// Second tries for the tasks that the first pass leaves with uncovered minutes. Each is undone
-// unless it helps, and none takes cover from another task.
+// Second tries for the tasks that the first pass leaves with uncovered minutes, or with guests who
+// set out early. Each is undone unless it helps, and none takes cover from another task.
 part of planner
 
 // On a day that's short of escorts, every repair uses all of this, while other writers wait.
@@ -21,6 +21,9 @@ fn Planner.rework(edit self) {
     if uncovered_minutes(@tasks[id].legs) < before { has_helped = true }
   }
 
+  @max_effort = min(full_effort, @walker.effort + rework_effort)
+  while @delay_departures() { has_helped = true }
+
   // An escort who was let go along the way may now be free for something else.
   @max_effort = full_effort
   if has_helped { @cover_open_tasks() }
@@ -30,16 +33,49 @@ fn Planner.rework(edit self) {
 fn Planner.reroute(edit self, id: TaskId) {
   :transfer(wanted) = @tasks[id].purpose else return
   candidates = @candidates(id)
-  var best = copy @tasks[id].legs
-  for way in @other_ways(id, wanted, candidates) {
+  ways = @other_ways(id, wanted, candidates)
+  _ = @try_ways(id, ways, candidates, uncovered_minutes(@tasks[id].legs) - 1)
+}
+
+// Keeps guests in the lobby if going early no longer covers more. Returns whether it kept any,
+// which may have freed an escort for others.
+fn Planner.delay_departures(edit self) -> Bool {
+  var has_delayed = false
+  for id in 0..@tasks.size {
     if @is_spent() { break }
+    :transfer(wanted) = @tasks[id].purpose else continue
+    if not wanted.leaves_early(@tasks[id].legs) { continue }
+
+    var ways = wanted.usual_ways(edit @walker).filter(way => not wanted.leaves_early(way))
+    ways.push_unique(wanted.at_last_minute(@walker.site, @tasks[id].legs))
+    if @try_ways(id, ways, @candidates(id), uncovered_minutes(@tasks[id].legs)) {
+      has_delayed = true
+    }
+  }
+
+  has_delayed
+}
+
+// Gives a task the way that leaves least uncovered, unless that's over `most` minutes. Returns
+// whether it did.
+fn Planner.try_ways(
+  edit self,
+  id: TaskId,
+  ways: [List<Leg>],
+  candidates: [AgendaId],
+  most: Int,
+) -> Bool {
+  var best = copy @tasks[id].legs, to_beat = most + 1
+  for way in ways {
+    if @is_spent() or to_beat == 0 { break }
     @set_legs(id, way)
     @cover(id, candidates)
-    if uncovered_minutes(@tasks[id].legs) < uncovered_minutes(best) { best = @tasks[id].legs }
-    if uncovered_minutes(best) == 0 { break }
+    minutes = uncovered_minutes(@tasks[id].legs)
+    if minutes < to_beat { (best, to_beat) = (@tasks[id].legs, minutes) }
   }
 
   @set_legs(id, best)
+  to_beat <= most
 }
 
 fn Planner.other_ways(
@@ -108,6 +144,10 @@ fn Planner.try_borrowing(edit self, id: TaskId, escort: AgendaId, lenders: [Task
 // Returns the minutes that are still uncovered.
 fn Planner.cover_again(edit self, id: TaskId) -> Int {
   @cover(id, @candidates(id))
+
+  // Guests who were to leave the lobby at the last minute may be able to go sooner.
+  is_first = @tasks[id].purpose is :transfer(wanted) and wanted.is_first
+  if is_first and uncovered_minutes(@tasks[id].legs) > 0 { @reroute(id) }
   uncovered_minutes(@tasks[id].legs)
 }
 

@@ -18,10 +18,13 @@ pub data Transfer {
   start: Minute,
   end: Minute?,  // It's none for the walk out, which ends whenever it reaches the lobby.
   areas: Areas,  // Where the party may be led.
+
+  // Whether it's the way to the party's first meeting, and they're still in the lobby.
+  is_first: Bool = false,
 }
 
 // The usual ways to make the transfer, starting with the one that needs the least escorting. It's
-// empty if there isn't time to walk there.
+// empty if there isn't time to walk there. Ways that leave the lobby early come after the others.
 pub fn Transfer.usual_ways(self, edit walker: Walker) -> List<List<Leg>> {
   var ways = List<List<Leg>>()
   for stop in @usual_stops(edit walker) {
@@ -29,7 +32,30 @@ pub fn Transfer.usual_ways(self, edit walker: Walker) -> List<List<Leg>> {
   }
 
   ways.sort_by(legs => legs.sum(leg => if leg.limit is none { 0 } else { leg.end - leg.start }))
-  ways
+  if not @is_first { return ways }
+
+  late = ways.map(way => @at_last_minute(walker.site, way))
+  Set.of(late + ways).keys()
+}
+
+// Whether `way` takes the party out of the lobby sooner than its route needs.
+pub fn Transfer.leaves_early(self, way: [Leg]) -> Bool {
+  @is_first and any at in 1..way.size {
+    way[at - 1].activity == :walking and way[at].activity == :waiting
+  }
+}
+
+// The route of `way`, with all of its waiting done before the party sets out.
+pub fn Transfer.at_last_minute(self, known: Site, way: [Leg]) -> List<Leg> {
+  leaves = @start + way.sum(leg => if leg.activity == :waiting { leg.end - leg.start } else { 0 })
+  path = way
+    .filter(leg => leg.activity == :walking)
+    .map(leg => Walkway { from: leg.from, to: leg.to, minutes: leg.end - leg.start })
+
+  var legs = List<Leg>()
+  add_wait(edit legs, known, @from, @start, leaves)
+  _ = add_walk(edit legs, known, path, leaves)
+  legs
 }
 
 // Where the party might wait.

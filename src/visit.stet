@@ -26,6 +26,14 @@ pub fn Party.before(self, now: Minute) -> Party {
   Party { guests: @guests, itinerary: @itinerary.before(now) }
 }
 
+// Whether they've done more than wait in the lobby by `now`. A wait is only in private if a new map
+// has moved the lobby. It then has an escort or a gap, which has to stay on record.
+pub fn Party.has_set_out(self, now: Minute) -> Bool {
+  @itinerary.legs.any(
+    leg => leg.start < now and (leg.activity != :waiting or leg.limit is not none)
+  )
+}
+
 pub data Visit {
   date: time.Date,
   host: Text,
@@ -67,12 +75,8 @@ pub fn Visit.history(self, now: Minute) -> List<Party> {
   @parties.map(party => party.before(now)).filter(party => not party.itinerary.legs.is_empty())
 }
 
-// Whether any guest has done more than wait in the lobby by `now`. A wait is only in private if a
-// new map has moved the lobby. It then has an escort or a gap, which has to stay on record.
 pub fn Visit.has_set_out(self, now: Minute) -> Bool {
-  @parties.any(party => party.itinerary.legs.any(leg => {
-    leg.start < now and (leg.activity != :waiting or leg.limit is not none)
-  }))
+  @parties.any(party => party.has_set_out(now))
 }
 
 // Whether one of the parties is back in the lobby for good.
