@@ -1,5 +1,8 @@
 # Reviews
 
+Bugs 1 to 4 and 7 have been fixed, and README.md lists the others as known limits. The owner has
+decided that each of the ten questions keeps the answer that's described here.
+
 ## 2027-01-08, at 05efe62
 
 **Tried.** On the built server: strangers on each visit route, odd names, dates and time zones,
