@@ -842,6 +842,56 @@ test "an escort isn't taken from his guests for a meeting that began earlier" wi
   })
 }
 
+test "an attendee of two meetings who isn't leading guests stays in the one that has begun"
+    with scenarios {
+  with_server(() => {
+    office = book_gil([each("oak 10:15 11:30 ann bob", "oak 10:30 11:30 bob")]).office
+    office.withdraw("ann", "10:30")
+    _ = book(office.vic, booking_of(["cafe 10:00 11:00 bob"], guests: "Hana"))
+    wait_until("10:28")
+    office.save_calendar("cat")
+    expect office.list().last() == "uncovered 10:30-11:01"
+  })
+}
+
+test "a host is taken from her guests by a meeting that lists her" with scenarios {
+  with_server(() => {
+    office = book_gil(["oak 10:00 11:00"]).office
+    wait_until("10:20")
+    _ = book(office.vic, booking_of(["lobby 10:20 17:00 ann"], "10:20", "Hana"))
+    expect office.list().last() == "uncovered 10:20-11:03"
+  })
+}
+
+test "an attendee's walk doesn't count once her meeting is gone" with scenarios {
+  with_server(() => {
+    office = book_gil(["oak 10:00 11:00 ann"], annex_map).office
+    _ = hire(office.admin, "dee", oak_profile + `, "is_volunteer": true`)
+    other = book(office.vic, booking_of(["annex 10:30 11:00 vic dee"], guests: "Hana"))
+    wait_until("10:29")
+    _ = office.vic.post("{other}/end", "")
+    office.withdraw("ann", "10:29")
+    expect office.list().has("10:29 oak ann>dee")
+  })
+}
+
+test "an attendee who has withdrawn isn't taken to be in her meeting" with scenarios {
+  with_server(() => {
+    office = book_gil(["oak 10:00 12:00 ann"], annex_map).office
+    _ = hire(office.admin, "dee", oak_profile + `, "is_volunteer": true`)
+    _ = book(office.vic, booking_of(["annex 10:00 11:00 vic dee"], "09:30", "Hana"))
+    office.withdraw("ann", "11:00")
+    expect office.list().last() == "uncovered 11:00-11:20"
+
+    wait_until(each("09:10", "10:50"))
+    _ = office.rex.post(
+      "/days/2027-03-01/employees/dee/withdrawals",
+      `{"start":"10:00","end":"11:00"}`,
+    )
+    expect office.list().has("11:00 oak ann>dee")
+  })
+}
+
 test "a late report doesn't credit an escort who has gone to another meeting" with scenarios {
   with_server(() => {
     gil = book_gil()
