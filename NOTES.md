@@ -2,7 +2,9 @@
 
 ## Open questions about the spec
 
-There are none.
+- Should an attendee who is about to lead guests be kept for them, as one who is leading them is?
+  Today a save before he sets out can still give him to a meeting that has begun, even one that he
+  never went to. The gap is reported.
 
 ## What must always hold
 
