@@ -28,7 +28,7 @@ pub fn Change.answer(self) -> Text {
   "ok"
 }
 
-// Judges the plan that was saved for an accepted change, by rules 11 and 12.
+// Judges the plan that was saved for an accepted change, by rules 5 and 11.
 pub fn Change.judge(self, saved: Visit) {
   expect saved.booked() == @sent.booked()
   for at, party in saved.parties {
