@@ -9,10 +9,10 @@ import server/two_worlds
 import ./clock { ClockTime, Minute }
 import ./samples { sample_map }
 import ./scenes {
-  Office, admin_settings, afternoon, annex_map, book, book_gil, book_gil_with_handover, booking_of,
-  hire, lab_map, morning, set_up_lab_office, log_in, oak_profile, one_meeting, plain_profile,
-  receptionist_profile, sample_booking, set_up_office, set_up_site, set_up_small_office, small_map,
-  two_meetings, volunteer_profile, wait_until,
+  Office, admin_settings, afternoon, Way, book, book_gil, book_gil_with_handover, booking_of, hire,
+  morning, log_in, oak_profile, one_meeting, plain_profile, receptionist_profile, sample_booking,
+  set_up_office, set_up_site, set_up_small_office, small_map, two_meetings, volunteer_profile,
+  wait_until,
 }
 
 fn with_server(scene: fn()) { scenarios.run(main, settings: admin_settings, scene) }
@@ -613,8 +613,7 @@ test "a meeting that was missed stays missed once the visit is ended" with scena
     office = set_up_small_office()
     visit = book(office.ann, one_meeting.replace("11:00", "10:30"))
     wait_until("09:50")
-    far = small_map.replace(`"minutes": 3`, `"minutes": 60`)
-    expect office.admin.put("/site", far).status() == 204
+    expect office.admin.put("/site", small_map(to_oak: 60)).status() == 204
     wait_until("10:20")
     ended = office.rex.post("{visit}/end", "")
 
@@ -624,7 +623,7 @@ test "a meeting that was missed stays missed once the visit is ended" with scena
 
     // This would make it 09:50 again, with time to get there.
     wait_until("10:50")
-    expect office.admin.put("/site", small_map.replace("UTC", "Etc/GMT+1")).status() == 409
+    expect office.admin.put("/site", small_map(time_zone: "Etc/GMT+1")).status() == 409
     expect office.ann.get(visit).body == ended.body
   })
 }
@@ -787,7 +786,7 @@ test "the escort of any party may report, and sees only that party's guests" wit
 
 test "a gap stays until the attendee who is to end it can get there" with scenarios {
   with_server(() => {
-    gil = book_gil(["oak 10:00 11:00 ann cat"], annex_map)
+    gil = book_gil(["oak 10:00 11:00 ann cat"], small_map(:annex))
     office = gil.office
     office.move_to_annex("cat")
     office.withdraw("cat", "09:00")
@@ -809,7 +808,7 @@ test "a gap stays until the attendee who is to end it can get there" with scenar
 test "an attendee who was added at short notice is still on her way, even after a restart"
     with scenarios {
   with_server(() => {
-    gil = book_gil(["oak 10:00 11:00 ann"], annex_map)
+    gil = book_gil(["oak 10:00 11:00 ann"], small_map(:annex))
     office = gil.office
     office.move_to_annex("cat")
     wait_until("09:55")
@@ -828,7 +827,7 @@ test "an attendee who was added at short notice is still on her way, even after 
 
 test "an escort isn't taken from his guests for a meeting that began earlier" with scenarios {
   with_server(() => {
-    office = book_gil(map: annex_map).office
+    office = book_gil(map: small_map(:annex)).office
     office.withdraw("ann", "10:00")
     _ = book(office.vic, booking_of(["annex 09:55 11:00 vic bob"], "09:30", "Hana"))
     for time in each(["10:20", "10:21"], ["10:00", "10:59"]) {
@@ -865,7 +864,7 @@ test "a host is taken from her guests by a meeting that lists her" with scenario
 
 test "an attendee's walk doesn't count once her meeting is gone" with scenarios {
   with_server(() => {
-    office = book_gil(["oak 10:00 11:00 ann"], annex_map).office
+    office = book_gil(["oak 10:00 11:00 ann"], small_map(:annex)).office
     _ = hire(office.admin, "dee", oak_profile + `, "is_volunteer": true`)
     other = book(office.vic, booking_of(["annex 10:30 11:00 vic dee"], guests: "Hana"))
     wait_until("10:29")
@@ -877,7 +876,7 @@ test "an attendee's walk doesn't count once her meeting is gone" with scenarios 
 
 test "an attendee who has withdrawn isn't taken to be in her meeting" with scenarios {
   with_server(() => {
-    office = book_gil(["oak 10:00 12:00 ann"], annex_map).office
+    office = book_gil(["oak 10:00 12:00 ann"], small_map(:annex)).office
     _ = hire(office.admin, "dee", oak_profile + `, "is_volunteer": true`)
     _ = book(office.vic, booking_of(["annex 10:00 11:00 vic dee"], "09:30", "Hana"))
     office.withdraw("ann", "11:00")
@@ -911,7 +910,7 @@ test "a late report doesn't credit an escort who has gone to another meeting" wi
 
 test "a late report doesn't credit an escort who had to leave for an appointment" with scenarios {
   with_server(() => {
-    gil = book_gil(map: annex_map)
+    gil = book_gil(map: small_map(:annex))
     begins = each("11:20", "11:39", "11:40")
     gil.office.save_calendar(
       "bob",
@@ -947,7 +946,7 @@ test "a late report doesn't credit an escort who has set out to fetch other gues
 test "a late report does credit an escort who was only due at the same guests' next meeting"
     with scenarios {
   with_server(() => {
-    gil = book_gil(["oak 10:00 11:00 bob", "annex 11:20 13:00 bob"], annex_map)
+    gil = book_gil(["oak 10:00 11:00 bob", "annex 11:20 13:00 bob"], small_map(:annex))
     wait_until(each("11:10", "11:25"))
     gil.office.save_calendar("cat")
     expect gil.report(gil.office.ann, "11:45") == "ok"
@@ -975,7 +974,7 @@ test "a meeting is missed if a long one in its room has taken all of its minutes
 
 test "a visit moves to another day, for its host and not for a colleague" with scenarios {
   with_server(() => {
-    office = set_up_lab_office()
+    office = set_up_small_office(small_map(:lab))
     visit = book(office.ann, booking_of(date: "2027-03-02"))
     later = booking_of(guests: "Gil Hana Ivo Jo", date: "2027-03-03")
     expect office.vic.put(visit, later).status() == 404
@@ -998,7 +997,7 @@ test "a visit moves to another day, for its host and not for a colleague" with s
 test "a visit that moves frees its escort, and keeps its place in the order of booking"
     with scenarios {
   with_server(() => {
-    office = set_up_lab_office()
+    office = set_up_small_office(small_map(:lab))
     (first, second) =
       (book(office.ann, booking_of([morning])), book(office.ann, booking_of([morning])))
     third = book(office.ann, booking_of([morning], date: "2027-03-02"))
@@ -1014,7 +1013,7 @@ test "a visit that moves frees its escort, and keeps its place in the order of b
 
 test "guests can be put back as late until the plan has them set out" with scenarios {
   with_server(() => {
-    office = set_up_lab_office()
+    office = set_up_small_office(small_map(:lab))
     visit = book(office.ann, booking_of())
     late = booking_of(["oak 10:30 11:00 ann", afternoon], arrives: "10:20", guests: "Gil Hana")
     time = each("09:50", "09:57", "09:58")
@@ -1036,13 +1035,10 @@ test "guests can be put back as late until the plan has them set out" with scena
 test "guests wait in the lobby until it's time to go, even if they could wait in the cafe"
     with scenarios {
   with_server(() => {
-    by_cafe = small_map.replace(
-      `"walkways": [`,
-      `"walkways": [{"from": "lobby", "to": "cafe", "minutes": 4},`,
-    )
+    by_cafe = small_map(shortcuts: [Way { from: "lobby", to: "cafe", minutes: 4 }])
     (map, meeting, leaves) = each(
       (by_cafe, "oak 11:00 12:00 ann", "10:55"),
-      (Text(small_map), "cafe 11:00 12:00 ann", "10:56"),
+      (small_map(), "cafe 11:00 12:00 ann", "10:56"),
     )
     gil = book_gil([meeting], map)
     expect gil.office.legs(gil.path)[0] == "09:45-{leaves} waiting lobby"
@@ -1079,7 +1075,7 @@ test "guests go early if that frees their escort for others" with scenarios {
 test "guests who are waiting in the lobby keep that wait, in parties that are formed afresh"
     with scenarios {
   with_server(() => {
-    office = set_up_lab_office()
+    office = set_up_small_office(small_map(:lab))
     visit = book(office.ann, booking_of())
     wait_until("09:50")
     changed = office.ann.put(visit, booking_of([morning, "lab 13:00 14:00 ann"]))
@@ -1093,7 +1089,7 @@ test "guests who are waiting in the lobby keep that wait, in parties that are fo
 
 test "a change that can't happen is refused, with the field at fault" with scenarios {
   with_server(() => {
-    office = set_up_lab_office()
+    office = set_up_small_office(small_map(:lab))
     (visit, tomorrow) =
       (book(office.ann, booking_of()), book(office.ann, booking_of(date: "2027-03-02")))
     wait_until("09:50")
@@ -1125,7 +1121,7 @@ test "a change that can't happen is refused, with the field at fault" with scena
 
 test "once the guests have set out, a meeting that's still to come can be moved" with scenarios {
   with_server(() => {
-    office = set_up_lab_office()
+    office = set_up_small_office(small_map(:lab))
     visit = book(office.ann, booking_of())
     wait_until("10:30")
     sooner = "oak 11:30 12:00 ann"
@@ -1147,7 +1143,7 @@ test "once the guests have set out, a meeting that's still to come can be moved"
 test "once the guests have set out, they and the meetings that they've been in are fixed"
     with scenarios {
   with_server(() => {
-    office = set_up_lab_office()
+    office = set_up_small_office(small_map(:lab))
     visit = book(office.ann, booking_of())
     wait_until("10:30")
     for booking in [
@@ -1172,7 +1168,7 @@ test "once the guests have set out, they and the meetings that they've been in a
 test "guests who are walking out can be given another meeting, until they reach the lobby"
     with scenarios {
   with_server(() => {
-    office = set_up_lab_office()
+    office = set_up_small_office(small_map(:lab))
     visit = book(office.ann, booking_of())
     wait_until("10:30")
     expect office.refusal(visit, booking_of(["oak 10:00 10:29 ann", afternoon]))
@@ -1206,8 +1202,7 @@ test "guests who can reach none of their meetings have to be booked again" with 
   with_server(() => {
     office = set_up_small_office()
     visit = book(office.ann, booking_of(["oak 10:00 10:30 ann"]))
-    far = small_map.replace(`"minutes": 3`, `"minutes": 60`)
-    expect office.admin.put("/site", far).status() == 204
+    expect office.admin.put("/site", small_map(to_oak: 60)).status() == 204
 
     wait_until("09:50")
     later = booking_of(["oak 11:00 11:30 ann"], arrives: "09:50")
@@ -1219,7 +1214,7 @@ test "guests who can reach none of their meetings have to be booked again" with 
 test "a meeting that the guests are late for may stay, or move to when they're free"
     with scenarios {
   with_server(() => {
-    office = set_up_lab_office()
+    office = set_up_small_office(small_map(:lab))
     visit = book(office.ann, booking_of())
     wait_until("10:50")
     reported = office.ann.post("{visit}/meetings/0/overrun", `{"end":"13:20"}`)
@@ -1247,7 +1242,7 @@ test "a meeting that the guests are late for may stay, or move to when they're f
 test "a meeting that was missed can be dropped or moved, but can't claim another's minutes"
     with scenarios {
   with_server(() => {
-    office = set_up_lab_office()
+    office = set_up_small_office(small_map(:lab))
     (long, missed, next, last) =
       ("oak 10:00 12:00 ann", "oak 11:10 11:20", "oak 12:00 12:10", "oak 15:00 16:00")
     visit = book(office.ann, booking_of([morning, missed, next, last]))
@@ -1265,7 +1260,7 @@ test "a meeting that was missed can be dropped or moved, but can't claim another
 
 test "a party that has set out isn't split for a smaller room" with scenarios {
   with_server(() => {
-    office = set_up_lab_office()
+    office = set_up_small_office(small_map(:lab))
     visit = book(office.ann, booking_of())
     wait_until("10:30")
     changed = office.ann.put(visit, booking_of([morning, "lab 13:00 14:00 ann"]))
@@ -1276,11 +1271,10 @@ test "a party that has set out isn't split for a smaller room" with scenarios {
 
 test "a party that has set out has to have time for the way that it must take" with scenarios {
   with_server(() => {
-    office = set_up_lab_office()
+    office = set_up_small_office(small_map(:lab))
 
     // The lab is a shortcut to the lobby, which a party of three can't take.
-    shortcut = `"minutes": 1}, {"from": "lab", "to": "lobby", "minutes": 1}`
-    map = lab_map.replace(`"minutes": 3`, `"minutes": 9`).replace(`"minutes": 1}`, shortcut)
+    map = small_map(:lab, to_oak: 9, shortcuts: [Way { from: "lab", to: "lobby", minutes: 1 }])
     expect office.admin.put("/site", map).status() == 204
     visit = book(office.ann, booking_of())
     wait_until("10:30")
@@ -1292,7 +1286,7 @@ test "a party that has set out has to have time for the way that it must take" w
 
 test "guests who are already kept past midnight may be kept no longer" with scenarios {
   with_server(() => {
-    office = set_up_lab_office()
+    office = set_up_small_office(small_map(:lab))
     visit = book(office.ann, booking_of())
     _ = office.ann.post("{visit}/meetings/1/overrun", `{"end":"23:59"}`)
     expect office.ann.put(visit, booking_of(["oak 13:00 23:59 vic"])).status() == 200
@@ -1303,11 +1297,10 @@ test "guests who are already kept past midnight may be kept no longer" with scen
 test "a visit that's sent as it stands keeps even the parties that a new map has outgrown"
     with scenarios {
   with_server(() => {
-    office = set_up_lab_office()
+    office = set_up_small_office(small_map(:lab))
     visit = book(office.ann, booking_of())
     wait_until("09:50")
-    lower = lab_map.replace(`"visitors_per_escort": 4`, `"visitors_per_escort": 2`)
-    expect office.admin.put("/site", lower).status() == 204
+    expect office.admin.put("/site", small_map(:lab, limit: 2)).status() == 204
     before = office.ann.get(visit)
     expect before.int_at("parties.size") == 1
     expect office.ann.put(visit, booking_of()).body == before.body
@@ -1327,7 +1320,7 @@ fn book_with_volunteer(office: Office) -> Text {
 
 test "an escort keeps a duty through a new arrival, new guests or a new meeting" with scenarios {
   with_server(() => {
-    office = set_up_lab_office()
+    office = set_up_small_office(small_map(:lab))
     visit = book_with_volunteer(office)
     kept = "oak 13:00 14:00"
     (time, booking) = each(
@@ -1349,7 +1342,7 @@ test "an escort keeps a duty through a new arrival, new guests or a new meeting"
 
 test "a party that's formed afresh keeps the escort of the guests who are in it" with scenarios {
   with_server(() => {
-    office = set_up_lab_office()
+    office = set_up_small_office(small_map(:lab))
     meetings = ["oak 10:00 11:00"]
     _ = hire(office.admin, "wes", `"desk": "oak", "areas": ["offices"], "is_volunteer": true`)
     visit = book(office.ann, booking_of(meetings, guests: "Gil Hana Ivo Jo Kit Lee"))
@@ -1361,7 +1354,7 @@ test "a party that's formed afresh keeps the escort of the guests who are in it"
 test "nobody keeps a duty for a meeting that's gone, even if another takes its time"
     with scenarios {
   with_server(() => {
-    office = set_up_lab_office()
+    office = set_up_small_office(small_map(:lab))
     visit = book_with_volunteer(office)
     wait_until("10:30")
     booking = each(
@@ -1377,7 +1370,7 @@ test "nobody keeps a duty for a meeting that's gone, even if another takes its t
 
 test "someone who's needed for a meeting at short notice still has to walk there" with scenarios {
   with_server(() => {
-    office = set_up_lab_office()
+    office = set_up_small_office(small_map(:lab))
     visit = book(office.ann, booking_of())
     _ = office.ann.post("/days/2027-03-01/employees/ann/withdrawals", `{"start":"10:30"}`)
     wait_until("10:30")
@@ -1397,7 +1390,7 @@ test "someone who's needed for a meeting at short notice still has to walk there
 test "a former employee may stay in a visit that lists them, but can't join another"
     with scenarios {
   with_server(() => {
-    office = set_up_lab_office()
+    office = set_up_small_office(small_map(:lab))
     (listing, other) = (book(office.ann, booking_of()), book(office.ann, booking_of([morning])))
     expect office.admin.delete("/employees/vic").status() == 204
     expect office.ann.put(listing, booking_of([morning, "oak 15:00 16:00 vic"])).status() == 200
@@ -1407,7 +1400,7 @@ test "a former employee may stay in a visit that lists them, but can't join anot
 
 test "a visit that was ended can't be changed" with scenarios {
   with_server(() => {
-    office = set_up_lab_office()
+    office = set_up_small_office(small_map(:lab))
     visit = book(office.ann, booking_of())
     wait_until("10:30")
     _ = office.rex.post("{visit}/end", "")
@@ -1422,7 +1415,7 @@ test "a visit that was ended can't be changed" with scenarios {
 
 test "a changed visit counts once toward its day's thousand guests" with scenarios {
   with_server(() => {
-    office = set_up_lab_office()
+    office = set_up_small_office(small_map(:lab))
     dates = ["2027-03-02", "2027-03-03"]
     visit = book(office.ann, booking_of(date: dates[0]))
     for (date, rest) in [(dates[0], 47), (dates[1], 48)] {
@@ -1482,8 +1475,7 @@ test "a party that's over a new limit still spends its break in the lounge" with
     office = set_up_small_office()
     visit = book(office.ann, two_meetings)
     wait_until("10:30")
-    lower = small_map.replace(`"visitors_per_escort": 4`, `"visitors_per_escort": 2`)
-    expect office.admin.put("/site", lower).status() == 204
+    expect office.admin.put("/site", small_map(limit: 2)).status() == 204
 
     expect office.list()
       == ["09:57 lobby >ann", "10:30 oak ann>", "uncovered 10:30-11:01", "uncovered 12:59-14:03"]
@@ -1582,7 +1574,7 @@ test "an escort's report, their withdrawal and the host's report leave one plan"
 
 test "changes at the same moment leave a visit on one day, and don't overfill it" with scenarios {
   with_server(() => {
-    office = set_up_lab_office()
+    office = set_up_small_office(small_map(:lab))
     (first, second) = (book(office.ann, booking_of()), book(office.ann, booking_of()))
     for size in List.filled(19, 50) + [46] {
       crowd = booking_of(["lobby 10:00 11:00"], guests: "Kit ".repeat(size), date: "2027-03-02")
@@ -1606,7 +1598,7 @@ test "changes at the same moment leave a visit on one day, and don't overfill it
 test "whatever fails, a visit that's moved is on one day, with its plan" with scenarios {
   set_time_limit(5m)
   with_server(() => {
-    office = set_up_lab_office()
+    office = set_up_small_office(small_map(:lab))
     visit = book(office.ann, booking_of())
     planned = office.list()
     reply = simulate(() => office.ann.put(visit, booking_of(date: "2027-03-02")))

@@ -24,10 +24,10 @@ pub fn log_in(name: Str) -> TestClient {
     .with_login(anonymous().post("/login", "name={name}&password={name}+password", :form))
 }
 
-// Sends the sample map, and returns the admin.
-pub fn set_up_site() -> TestClient {
+// Sends a map, and returns the admin.
+pub fn set_up_site(map: Str = sample_map) -> TestClient {
   admin = log_in("admin")
-  expect admin.put("/site", sample_map).status() == 204
+  expect admin.put("/site", map).status() == 204
   admin
 }
 
@@ -38,28 +38,64 @@ pub fn hire(admin: TestClient, name: Str, profile: Str = plain_profile) -> TestC
   log_in(name)
 }
 
-// Ann hosts, Vic volunteers and Rex is at reception.
+// A private place that the small map may have, and how many minutes it is beyond oak.
+pub table Wing | area: Str | minutes: Int {
+  lab          | "labs"    | 2
+  annex        | "offices" | 20
+}
+
+pub data Way is Json { from: Text, to: Text, minutes: Int }
+
+// Oak is in the offices, `to_oak` minutes from the lobby and 1 from the cafe, which is a lounge.
+// `limit` is the offices', and the labs allow 2 visitors for each escort.
+pub fn small_map(
+  wing: Wing? = none,
+  to_oak: Int = 3,
+  limit: Int = 4,
+  time_zone: Str = "UTC",
+  shortcuts: List<Way> = [],
+) -> Text {
+  var ways = shortcuts + [
+    Way { from: "lobby", to: "oak", minutes: to_oak },
+    Way { from: "oak", to: "cafe", minutes: 1 },
+  ]
+  var beyond = ""
+  if wing is some(place) {
+    beyond = ", \{\"name\": \"{place.name}\", \"area\": \"{place.area}\"}"
+    ways.push(Way { from: "oak", to: place.name, minutes: place.minutes })
+  }
+
+  """
+    \{"time_zone": "{time_zone}", "lobby": "lobby",
+     "areas": [\{"name": "front", "is_public": true},
+               \{"name": "offices", "visitors_per_escort": {limit}},
+               \{"name": "labs", "visitors_per_escort": 2}],
+     "places": [\{"name": "lobby", "area": "front"}, \{"name": "oak", "area": "offices"},
+                \{"name": "cafe", "area": "front", "is_lounge": true}{beyond}],
+     "walkways": {json.encode(ways)}}
+    """
+}
+
+// Ann hosts, and Rex is at reception.
 pub data Office { admin: TestClient, ann: TestClient, vic: TestClient, rex: TestClient }
 
-pub fn set_up_office() -> Office {
-  admin = set_up_site()
+fn Office.new(map: Str, ann_profile: Str, vic_profile: Str) -> Office {
+  admin = set_up_site(map)
   Office {
     admin,
-    ann: hire(admin, "ann"),
-    vic: hire(admin, "vic", volunteer_profile),
+    ann: hire(admin, "ann", ann_profile),
+    vic: hire(admin, "vic", vic_profile),
     rex: hire(admin, "rex", receptionist_profile),
   }
 }
 
-// Oak is the only private place. It's 3 minutes from the lobby, and 1 from the cafe.
-pub const small_map = """
-  \{"time_zone": "UTC", "lobby": "lobby",
-   "areas": [\{"name": "front", "is_public": true}, \{"name": "offices", "visitors_per_escort": 4}],
-   "places": [\{"name": "lobby", "area": "front"}, \{"name": "oak", "area": "offices"},
-              \{"name": "cafe", "area": "front", "is_lounge": true}],
-   "walkways": [\{"from": "lobby", "to": "oak", "minutes": 3},
-                \{"from": "oak", "to": "cafe", "minutes": 1}]}
-  """
+// On the sample map, Ann's and Vic's desks are in the hall, and he volunteers.
+pub fn set_up_office() -> Office { Office(sample_map, plain_profile, volunteer_profile) }
+
+// On a small map, their desks are in oak, and neither volunteers. Only Ann may enter the labs.
+pub fn set_up_small_office(map: Str = small_map()) -> Office {
+  Office(map, `"desk": "oak", "areas": ["offices", "labs"]`, oak_profile)
+}
 
 pub const one_meeting = """
   \{"date": "2027-03-01", "arrives": "09:45", "guests": ["Gil", "Hana"],
@@ -71,42 +107,6 @@ pub const two_meetings = """
    "meetings": [\{"room": "oak", "start": "10:00", "end": "11:00", "attendees": ["ann"]},
                 \{"room": "oak", "start": "13:00", "end": "14:00", "attendees": ["ann"]}]}
   """
-
-// On the small map, Ann's desk is in oak, and Vic hasn't volunteered.
-pub fn set_up_small_office(map: Str = small_map) -> Office {
-  admin = log_in("admin")
-  expect admin.put("/site", map).status() == 204
-  Office {
-    admin,
-    ann: hire(admin, "ann", oak_profile),
-    vic: hire(admin, "vic", oak_profile),
-    rex: hire(admin, "rex", receptionist_profile),
-  }
-}
-
-// The small map, with a lab that's 2 minutes beyond oak and allows 2 visitors for each escort.
-pub const lab_map = """
-  \{"time_zone": "UTC", "lobby": "lobby",
-   "areas": [\{"name": "front", "is_public": true}, \{"name": "offices", "visitors_per_escort": 4},
-             \{"name": "labs", "visitors_per_escort": 2}],
-   "places": [\{"name": "lobby", "area": "front"}, \{"name": "oak", "area": "offices"},
-              \{"name": "cafe", "area": "front", "is_lounge": true}, \{"name": "lab", "area": "labs"}],
-   "walkways": [\{"from": "lobby", "to": "oak", "minutes": 3},
-                \{"from": "oak", "to": "cafe", "minutes": 1},
-                \{"from": "oak", "to": "lab", "minutes": 2}]}
-  """
-
-// Ann may enter the lab, and Vic may not. Their desks are in oak, and neither has volunteered.
-pub fn set_up_lab_office() -> Office {
-  admin = log_in("admin")
-  expect admin.put("/site", lab_map).status() == 204
-  Office {
-    admin,
-    ann: hire(admin, "ann", `"desk": "oak", "areas": ["offices", "labs"]`),
-    vic: hire(admin, "vic", `"desk": "oak", "areas": ["offices"]`),
-    rex: hire(admin, "rex", receptionist_profile),
-  }
-}
 
 data SentMeeting is Json { room: Text, start: Text, end: Text, attendees: List<Text> }
 
@@ -183,22 +183,10 @@ pub fn book(host: TestClient, booking: Str = sample_booking) -> Text {
   "/visits/{host.post("/visits", booking).text_at("id")}"
 }
 
-// The small map, with an annex in the offices that's 20 minutes beyond oak.
-pub const annex_map = """
-  \{"time_zone": "UTC", "lobby": "lobby",
-   "areas": [\{"name": "front", "is_public": true}, \{"name": "offices", "visitors_per_escort": 4}],
-   "places": [\{"name": "lobby", "area": "front"}, \{"name": "oak", "area": "offices"},
-              \{"name": "cafe", "area": "front", "is_lounge": true},
-              \{"name": "annex", "area": "offices"}],
-   "walkways": [\{"from": "lobby", "to": "oak", "minutes": 3},
-                \{"from": "oak", "to": "cafe", "minutes": 1},
-                \{"from": "oak", "to": "annex", "minutes": 20}]}
-  """
-
 // Ann hosts Gil in the small office. Bob and Cat have desks in oak, and haven't volunteered.
 pub data GilsVisit { office: Office, bob: TestClient, cat: TestClient, path: Text }
 
-pub fn book_gil(meetings: [Str] = ["oak 10:00 11:00 bob"], map: Str = small_map) -> GilsVisit {
+pub fn book_gil(meetings: [Str] = ["oak 10:00 11:00 bob"], map: Str = small_map()) -> GilsVisit {
   office = set_up_small_office(map)
   (bob, cat) = (hire(office.admin, "bob", oak_profile), hire(office.admin, "cat", oak_profile))
   path = book(office.ann, booking_of(meetings, guests: "Gil"))
