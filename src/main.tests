@@ -9,10 +9,10 @@ import server/two_worlds
 import ./clock { ClockTime, Minute }
 import ./samples { sample_map }
 import ./scenes {
-  Office, admin_settings, afternoon, Way, book, book_gil, book_gil_with_handover, booking_of, hire,
-  morning, log_in, oak_profile, one_meeting, plain_profile, receptionist_profile, sample_booking,
-  set_up_office, set_up_site, set_up_small_office, small_map, two_meetings, volunteer_profile,
-  wait_until,
+  Office, admin_settings, Way, afternoon, at_bench, in_elm, book, book_gil, book_gil_with_handover,
+  booking_of, hire, morning, log_in, oak_profile, one_meeting, plain_profile, receptionist_profile,
+  sample_booking, set_up_office, set_up_site, set_up_small_office, small_map, two_meetings,
+  volunteer_profile, wait_until,
 }
 
 fn with_server(scene: fn()) { scenarios.run(main, settings: admin_settings, scene) }
@@ -114,7 +114,7 @@ test "minutes that nobody can cover are reported, to the host and reception alon
     admin = set_up_site()
     (ann, bo, rex) =
       (hire(admin, "ann"), hire(admin, "bo"), hire(admin, "rex", receptionist_profile))
-    booked = ann.post("/visits", sample_booking.replace("elm", "bench"))
+    booked = ann.post("/visits", booking_of([morning, at_bench], guests: "Gil Hana"))
     expect booked.int_at("uncovered.size") == 1
     expect ["start", "end", "place"].map(field => booked.text_at("uncovered.0.{field}"))
       == ["11:28", "12:02", "elm"]
@@ -125,20 +125,35 @@ test "minutes that nobody can cover are reported, to the host and reception alon
   })
 }
 
+// `booking_of` always sends them.
+test "a meeting's attendees may be left out" with scenarios {
+  with_server(() => {
+    booked = hire(set_up_site(), "ann").post(
+      "/visits",
+      """
+        \{"date": "2027-03-01", "arrives": "09:45", "guests": ["Gil Ames"],
+         "meetings": [\{"room": "oak", "start": "10:00", "end": "11:00"}]}
+        """,
+    )
+    expect booked.json_at("meetings.0.attendees") == "[]"
+    expect booked.json_at("parties.0.guests") == `["Gil Ames"]`
+  })
+}
+
 test "a booking that can't happen is refused, with the field at fault" with scenarios {
   with_server(() => {
     ann = hire(set_up_site(), "ann")
-    for (from, to, field) in [
-      ("09:45", "08:59", "arrives"),
-      ("09:45", "09:58", "meetings[0].start"),
-      ("11:30", "11:03", "meetings[1].start"),
-      ("11:00", "10:00", "meetings[0].end"),
-      ("12:00", "23:56", "meetings[1].end"),
-      ("elm", "ash", "meetings[1].room"),
-      (`"ann"`, `"zed"`, "meetings[0].attendees[0]"),
-      (`"Gil", "Hana"`, "", "guests"),
+    for (booking, field) in [
+      (booking_of([morning, in_elm], arrives: "08:59"), "arrives"),
+      (booking_of([morning, in_elm], arrives: "09:58"), "meetings[0].start"),
+      (booking_of([morning, "elm 11:03 12:00"]), "meetings[1].start"),
+      (booking_of(["oak 10:00 10:00 ann", in_elm]), "meetings[0].end"),
+      (booking_of([morning, "elm 11:30 23:56"]), "meetings[1].end"),
+      (booking_of([morning, "ash 11:30 12:00"]), "meetings[1].room"),
+      (booking_of(["oak 10:00 11:00 zed", in_elm]), "meetings[0].attendees[0]"),
+      (booking_of([morning, in_elm], guests: ""), "guests"),
     ] {
-      expect ann.post("/visits", sample_booking.replace(from, to)).text_at("field") == field
+      expect ann.post("/visits", booking).text_at("field") == field
     }
   })
 }
@@ -150,7 +165,7 @@ test "reception gets the day's handovers and gaps, in order of time" with scenar
       "/days/2027-03-01/employees/ann/calendar",
       `{"busy":[{"start":"09:00","end":"09:59"}]}`,
     )
-    _ = book(office.ann, sample_booking.replace("elm", "bench"))
+    _ = book(office.ann, booking_of([morning, at_bench], guests: "Gil Hana"))
     expect office.list() == [
       "09:57 lobby >vic",
       "10:00 oak vic>ann",
@@ -170,11 +185,8 @@ test "reception's list has every party of every visit, each line with its own gu
     with scenarios {
   with_server(() => {
     office = set_up_office()
-    later = book(office.ann, sample_booking.replace("10:00", "10:30").replace("elm", "bench"))
-    sooner = book(office.vic, """
-      \{"date": "2027-03-01", "arrives": "09:00", "guests": ["Ida", "Jo", "Kit"],
-       "meetings": [\{"room": "bench", "start": "09:30", "end": "09:40"}]}
-      """)
+    later = book(office.ann, booking_of(["oak 10:30 11:00 ann", at_bench], guests: "Gil Hana"))
+    sooner = book(office.vic, booking_of(["bench 09:30 09:40"], "09:00", "Ida Jo Kit"))
     list = office.rex.get("/days/2027-03-01/handovers")
     lines = List.filled_by(list.int_at("uncovered.size"), at => {
       visit = "/visits/{list.text_at("uncovered.{at}.visit")}"
@@ -510,10 +522,10 @@ test "a withdrawal or a long meeting is accepted, whatever came before" (events:
           expect reply.status() == if may_report { 200 } else { 409 }
           if may_report { ends[number] = end }
         }
-        :books => _ = book(office.vic, """
-          \{"date": "2027-03-01", "arrives": "{clock.show(now)}", "guests": ["Ida", "Jo"], "meetings":
-           [\{"room": "oak", "start": "{clock.show(now + 12)}", "end": "{clock.show(now + 40)}"}]}
-          """)
+        :books => {
+          meeting = "oak {clock.show(now + 12)} {clock.show(now + 40)}"
+          _ = book(office.vic, booking_of([meeting], clock.show(now), "Ida Jo"))
+        }
         :map_changes => {
           map = sample_map.replace(`"minutes": 2`, "\"minutes\": {1 + now % 9}")
           expect office.admin.put("/site", map).status() == 204
@@ -528,7 +540,7 @@ test "canceling a visit frees its escort for another" with scenarios {
     office = set_up_office()
     _ = office.rex.post("/days/2027-03-01/employees/ann/withdrawals", `{}`)
     first = book(office.ann)
-    second = book(office.ann, sample_booking.replace("oak", "elm"))
+    second = book(office.ann, booking_of(["elm 10:00 11:00 ann", in_elm], guests: "Gil Hana"))
     expect office.ann.get(second).int_at("uncovered.size") > 0
 
     expect office.vic.delete(first).status() == 404
@@ -611,7 +623,7 @@ test "a report that's wrong in another way gets that answer, even once the visit
 test "a meeting that was missed stays missed once the visit is ended" with scenarios {
   with_server(() => {
     office = set_up_small_office()
-    visit = book(office.ann, one_meeting.replace("11:00", "10:30"))
+    visit = book(office.ann, booking_of(["oak 10:00 10:30 ann"], guests: "Gil Hana"))
     wait_until("09:50")
     expect office.admin.put("/site", small_map(to_oak: 60)).status() == 204
     wait_until("10:20")
@@ -1442,7 +1454,7 @@ test "losing an area, or leaving, takes someone off today's plan and later ones"
     office = set_up_office()
     dates = ["2027-03-01", "2027-03-02", "2028-01-01"]
     for date in dates {
-      _ = book(office.ann, sample_booking.replace("2027-03-01", date))
+      _ = book(office.ann, booking_of([morning, in_elm], guests: "Gil Hana", date: date))
     }
 
     _ = office.admin.put("/employees/ann", `{"desk": "hall", "areas": []}`)
@@ -1501,7 +1513,7 @@ test "a new time zone can't turn the clock back over a visit" with scenarios {
 test "a day holds a thousand guests" with scenarios {
   with_server(() => {
     ann = hire(set_up_site(), "ann")
-    crowd = sample_booking.replace(`"Gil", "Hana"`, List.filled(50, `"Gil"`).join(","))
+    crowd = booking_of([morning, in_elm], guests: "Gil ".repeat(50))
     for _ in 0..20 { _ = book(ann, crowd) }
     expect ann.post("/visits", sample_booking).text_at("error") == "day_is_full"
     expect ann.get("/days/2027-03-01/visits").int_at("visits.size") == 20
@@ -1524,7 +1536,7 @@ test "hosts who book at the same moment don't share out more than the one escort
   with_server(() => {
     office = set_up_office()
     hosts = ["bo", "cy", "di"].map(name => hire(office.admin, name, `"desk": "lobby", "areas": []`))
-    booking = sample_booking.replace(`["ann"]`, "[]")
+    booking = booking_of(["oak 10:00 11:00", in_elm], guests: "Gil Hana")
     gaps = simulate(
       only: [],
       () => tasks.map(hosts, host => host.post("/visits", booking).int_at("uncovered.size")),
@@ -1540,9 +1552,10 @@ test "a withdrawal, a booking and an overrun at the same moment leave one sound 
   with_server(() => {
     office = set_up_office()
     visit = book(office.ann)
+    tomorrow = booking_of([morning, in_elm], guests: "Gil Hana", date: "2027-03-02")
     calls = [
       office.ann.new_request("POST", "/days/2027-03-01/employees/ann/withdrawals", `{}`),
-      office.ann.new_request("POST", "/visits", sample_booking.replace("2027-03-01", "2027-03-02")),
+      office.ann.new_request("POST", "/visits", tomorrow),
       office.rex.new_request("POST", "{visit}/meetings/1/overrun", `{"end":"12:30"}`),
     ]
 
@@ -1651,13 +1664,14 @@ fn set_up_host(name: Str) -> Customer {
   )
   _ = host.post("/days/2027-03-01/employees/{name}/withdrawals", `{"start":"15:00"}`)
 
-  booking = sample_booking.replace("Gil", "guest of {name}").replace(`"ann"`, "")
+  (first, guests) = ("oak 10:00 11:00", "guest-of-{name} Hana")
+  booking = booking_of([first, in_elm], guests: guests)
   _ = host.post("{book(host, booking)}/meetings/0/overrun", `{"end":"11:10"}`)
-  _ = host.put(book(host, booking), booking.replace("12:00", "12:10"))
+  _ = host.put(book(host, booking), booking_of([first, "elm 11:30 12:10"], guests: guests))
   _ = host.delete(book(host, booking))
 
   soon = clock.show(clock.Now.at(Clock.now(), "UTC").minute + 1)
-  begun = book(host, booking.replace("09:45", soon))
+  begun = book(host, booking_of([first, in_elm], soon, guests))
   wait(2m)
   _ = host.post("{begun}/end", "")
 
@@ -1692,17 +1706,19 @@ test "nobody but its host, its escorts and reception can tell who a visit's gues
   two_worlds.run(with_server, worlds => {
     office = set_up_office()
     bo = hire(office.admin, "bo")
-    _ = book(bo, sample_booking.replace(`["ann"]`, "[]"))
+    _ = book(bo, booking_of(["oak 10:00 11:00", in_elm], guests: "Gil Hana"))
+    with_ida = booking_of([morning, in_elm], guests: "Ida Hana")
+    with_jonathan = booking_of([morning, in_elm], guests: "Jonathan Hana")
     secret = worlds.secretly_either(
       owner: office.ann,
       outsiders: [bo, office.vic, anonymous()],
-      () => office.ann.post("/visits", sample_booking.replace("Gil", "Ida")),
-      () => office.ann.post("/visits", sample_booking.replace("Gil", "Jonathan")),
+      () => office.ann.post("/visits", with_ida),
+      () => office.ann.post("/visits", with_jonathan),
     )
 
     wait(50m)
     for outsider in [bo, office.vic] {
-      _ = outsider.put("/visits/{secret.text_at("id")}", sample_booking.replace("Gil", "Ida"))
+      _ = outsider.put("/visits/{secret.text_at("id")}", with_ida)
       _ = outsider.delete("/visits/{secret.text_at("id")}")
       _ = outsider.post("/visits/{secret.text_at("id")}/end", "")
       _ = outsider.post(

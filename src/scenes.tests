@@ -12,13 +12,6 @@ pub const plain_profile = `"desk": "hall", "areas": ["offices"]`
 pub const receptionist_profile = `"desk": "lobby", "areas": [], "is_receptionist": true`
 pub const volunteer_profile = `"desk": "hall", "areas": ["offices"], "is_volunteer": true`
 
-// Two meetings today, with time for the cafe between them.
-pub const sample_booking = """
-  \{"date": "2027-03-01", "arrives": "09:45", "guests": ["Gil", "Hana"],
-   "meetings": [\{"room": "oak", "start": "10:00", "end": "11:00", "attendees": ["ann"]},
-                \{"room": "elm", "start": "11:30", "end": "12:00"}]}
-  """
-
 pub fn log_in(name: Str) -> TestClient {
   as_user(name)
     .with_login(anonymous().post("/login", "name={name}&password={name}+password", :form))
@@ -97,21 +90,14 @@ pub fn set_up_small_office(map: Str = small_map()) -> Office {
   Office(map, `"desk": "oak", "areas": ["offices", "labs"]`, oak_profile)
 }
 
-pub const one_meeting = """
-  \{"date": "2027-03-01", "arrives": "09:45", "guests": ["Gil", "Hana"],
-   "meetings": [\{"room": "oak", "start": "10:00", "end": "11:00", "attendees": ["ann"]}]}
-  """
-
-pub const two_meetings = """
-  \{"date": "2027-03-01", "arrives": "09:45", "guests": ["Gil", "Hana", "Ida"],
-   "meetings": [\{"room": "oak", "start": "10:00", "end": "11:00", "attendees": ["ann"]},
-                \{"room": "oak", "start": "13:00", "end": "14:00", "attendees": ["ann"]}]}
-  """
-
 data SentMeeting is Json { room: Text, start: Text, end: Text, attendees: List<Text> }
 
 pub const morning = "oak 10:00 11:00 ann"
 pub const afternoon = "oak 13:00 14:00 vic"
+
+// On the sample map, either of these leaves time for the cafe after `morning`.
+pub const in_elm = "elm 11:30 12:00"
+pub const at_bench = "bench 11:30 12:00"
 
 // The body of a booking. Each meeting is its room, start, end and attendees.
 pub fn booking_of(
@@ -132,6 +118,10 @@ pub fn booking_of(
     .put("meetings", sent)
     .finish()
 }
+
+pub const sample_booking = booking_of([morning, in_elm], guests: "Gil Hana")
+pub const one_meeting = booking_of([morning], guests: "Gil Hana")
+pub const two_meetings = booking_of([morning, "oak 13:00 14:00 ann"])
 
 data PlannedLeg { start: Text, end: Text, activity: Text, to: Text, escort: Text? }
 data PlannedParty { legs: List<PlannedLeg> }
