@@ -1,12 +1,12 @@
 // These tests run the real server on a simulated network, disk and clock.
-import json { Json }
+import json
 import random
 import tasks
 import server/access_test { Customer }
 import server/request_search
 import server/scenarios { anonymous, as_user, kill, start, wait }
 import server/two_worlds
-import ./clock { ClockTime, Minute }
+import ./clock { Minute }
 import ./samples { sample_map }
 import ./scenes {
   Office, admin_settings, Way, afternoon, at_bench, in_elm, book, book_gil, book_gil_with_handover,
@@ -376,14 +376,6 @@ test "a new calendar replaces even the appointments that have begun" with scenar
   })
 }
 
-data ShownLeg { start: ClockTime, end: ClockTime, activity: Text, escort: Text? }
-data ShownParty { legs: List<ShownLeg> }
-data ShownVisit is Json { parties: List<ShownParty> }
-
-fn legs_in(visit: Str) -> List<ShownLeg> {
-  json.decode<ShownVisit>(visit).parties.flat_map(party => party.legs)
-}
-
 test "whatever follows a withdrawal, its past is listed and isn't counted as escorting" (seed: u64)
     with scenarios {
   set_time_limit(2m)
@@ -411,7 +403,7 @@ test "whatever follows a withdrawal, its past is listed and isn't counted as esc
       }
 
       listed = office.withdrawals("{path}/withdrawals")
-      legs = legs_in(office.ann.get(visit).body)
+      legs = office.itinerary(visit)
       for minute in 655..780 {
         time = clock.show(minute)
         expect listed.any(span => span[..5] <= time < span[6..]) == away.has(minute)
@@ -419,8 +411,9 @@ test "whatever follows a withdrawal, its past is listed and isn't counted as esc
 
       // She does finish a walk that she has begun.
       for leg in legs.filter(it => it.escort == "ann") {
-        end = if leg.activity == "walking" { leg.start.minute + 1 } else { leg.end.minute }
-        expect not away.any(minute => leg.start.minute <= minute < end)
+        expect not away.any(minute => {
+          leg.covers(minute) and (leg.activity != "walking" or leg.start == clock.show(minute))
+        })
       }
 
       now += rng.below(8)
@@ -451,9 +444,7 @@ fn reported_morning(office: Office, date: Str, seed: u64, is_by_escort: Bool) ->
     }
 
     minute = min(now, end - 1)
-    legs = legs_in(office.rex.get(visit).body)
-    escort =
-      legs.first_where(leg => leg.start.minute <= minute < leg.end.minute)?.escort else continue
+    escort = office.itinerary(visit).first_where(leg => leg.covers(minute))?.escort else continue
     later = end + rng.below(20)
     sender = if is_by_escort { log_in(escort) } else { office.ann }
     reply = sender.post("{visit}/meetings/0/overrun", ending_at(later))
@@ -1031,11 +1022,11 @@ test "guests can be put back as late until the plan has them set out" with scena
     time = each("09:50", "09:57", "09:58")
     wait_until(time)
     if time == "09:58" {
-      expect office.refusal(visit, late) == "has_begun"
+      expect office.change(visit, late) == "has_begun"
       return
     }
 
-    expect office.refusal(visit, booking_of(arrives: "10:20", guests: "Gil Hana"))
+    expect office.change(visit, booking_of(arrives: "10:20", guests: "Gil Hana"))
       == "meetings[0].start"
     changed = office.rex.put(visit, late)
     expect changed.text_at("host") == "ann"
@@ -1105,7 +1096,7 @@ test "a change that can't happen is refused, with the field at fault" with scena
     (visit, tomorrow) =
       (book(office.ann, booking_of()), book(office.ann, booking_of(date: "2027-03-02")))
     wait_until("09:50")
-    expect office.refusal(tomorrow, booking_of()) == "arrives"
+    expect office.change(tomorrow, booking_of()) == "arrives"
     for (booking, reason) in [
       (booking_of(arrives: "09:49"), "arrives"),
       (booking_of(["lobby 09:49 09:55", morning]), "meetings[0].start"),
@@ -1122,12 +1113,12 @@ test "a change that can't happen is refused, with the field at fault" with scena
       (booking_of(date: "2027-02-28"), "day_is_over"),
       (booking_of(date: "2030-03-01"), "too_far_ahead"),
     ] {
-      expect office.refusal(visit, booking) == reason
+      expect office.change(visit, booking) == reason
     }
 
-    expect office.ann.put(visit, booking_of(["oak 09:53 23:57"])).status() == 200
+    expect office.change(visit, booking_of(["oak 09:53 23:57"])) == "ok"
     wait(24h)
-    expect office.refusal(visit, booking_of(date: "2027-03-03")) == "day_is_over"
+    expect office.change(visit, booking_of(date: "2027-03-03")) == "day_is_over"
   })
 }
 
@@ -1167,13 +1158,13 @@ test "once the guests have set out, they and the meetings that they've been in a
       booking_of(["oak 11:30 11:00 ann", afternoon]),
       booking_of(["oak 10:00 11:00 ann vic", afternoon]),
     ] {
-      expect office.refusal(visit, booking) == "has_begun"
+      expect office.change(visit, booking) == "has_begun"
     }
 
     wait_until("11:00")
-    expect office.ann.put(visit, booking_of(["oak 10:00 11:05 ann ann", afternoon])).status() == 200
+    expect office.change(visit, booking_of(["oak 10:00 11:05 ann ann", afternoon])) == "ok"
     wait_until("11:06")
-    expect office.refusal(visit, booking_of(["oak 10:00 11:30 ann", afternoon])) == "has_begun"
+    expect office.change(visit, booking_of(["oak 10:00 11:30 ann", afternoon])) == "has_begun"
   })
 }
 
@@ -1183,24 +1174,22 @@ test "guests who are walking out can be given another meeting, until they reach 
     office = set_up_small_office(small_map(:lab))
     visit = book(office.ann, booking_of())
     wait_until("10:30")
-    expect office.refusal(visit, booking_of(["oak 10:00 10:29 ann", afternoon]))
-      == "meetings[0].end"
+    expect office.change(visit, booking_of(["oak 10:00 10:29 ann", afternoon])) == "meetings[0].end"
     shorter = "oak 10:00 10:40 ann"
-    expect office.ann.put(visit, booking_of([shorter])).status() == 200
+    expect office.change(visit, booking_of([shorter])) == "ok"
     expect office.legs(visit).last() == "10:40-10:43 walking lobby ann"
 
     time = each("10:41", "10:43")
     wait_until(time)
     another = booking_of([shorter, "oak 10:46 11:00 ann"])
     if time == "10:43" {
-      expect office.refusal(visit, another) == "over"
-      expect office.refusal(visit, booking_of([shorter])) == "over"
-      expect office.refusal(visit, booking_of(guests: "Jo")) == "over"
+      expect office.change(visit, another) == "over"
+      expect office.change(visit, booking_of([shorter])) == "over"
+      expect office.change(visit, booking_of(guests: "Jo")) == "over"
       return
     }
 
-    expect office.refusal(visit, booking_of([shorter, "oak 10:45 11:00 ann"]))
-      == "meetings[1].start"
+    expect office.change(visit, booking_of([shorter, "oak 10:45 11:00 ann"])) == "meetings[1].start"
     expect office.ann.put(visit, another).int_at("uncovered.size") == 0
     expect office.legs(visit)[3..6] == [
       "10:40-10:43 walking lobby ann",
@@ -1218,7 +1207,7 @@ test "guests who can reach none of their meetings have to be booked again" with 
 
     wait_until("09:50")
     later = booking_of(["oak 11:00 11:30 ann"], arrives: "09:50")
-    expect office.refusal(visit, later) == "over"
+    expect office.change(visit, later) == "over"
     expect office.ann.post("/visits", later).status() == 201
   })
 }
@@ -1235,12 +1224,12 @@ test "a meeting that the guests are late for may stay, or move to when they're f
     same = office.ann.put(visit, booking_of([long, afternoon]))
     expect same.status() == 200 and same.body == reported.body
 
-    expect office.ann.put(visit, booking_of([long, "oak 13:00 13:50 vic ann"])).status() == 200
+    expect office.change(visit, booking_of([long, "oak 13:00 13:50 vic ann"])) == "ok"
     for meetings in [["oak 10:00 13:21 ann", afternoon], [long, "oak 13:15 14:15 vic"]] {
-      expect office.refusal(visit, booking_of(meetings)) == "meetings[1].start"
+      expect office.change(visit, booking_of(meetings)) == "meetings[1].start"
     }
 
-    expect office.ann.put(visit, booking_of([long, "oak 13:20 14:20 vic"])).status() == 200
+    expect office.change(visit, booking_of([long, "oak 13:20 14:20 vic"])) == "ok"
 
     // The report left Vic with his minutes from 13:00, and he keeps them.
     expect office.legs(visit)[2..] == [
@@ -1260,13 +1249,13 @@ test "a meeting that was missed can be dropped or moved, but can't claim another
     visit = book(office.ann, booking_of([morning, missed, next, last]))
     _ = office.ann.post("{visit}/meetings/0/overrun", `{"end":"12:00"}`)
     wait_until("12:30")
-    expect office.refusal(visit, booking_of([long, "oak 11:10 13:00", next, last]))
+    expect office.change(visit, booking_of([long, "oak 11:10 13:00", next, last]))
       == "meetings[1].end"
-    expect office.refusal(visit, booking_of([long, missed, last])) == "has_begun"
+    expect office.change(visit, booking_of([long, missed, last])) == "has_begun"
 
     booking =
       each(booking_of([long, next, last]), booking_of([long, next, "lab 12:40 12:50", last]))
-    expect office.ann.put(visit, booking).status() == 200
+    expect office.change(visit, booking) == "ok"
   })
 }
 
@@ -1290,9 +1279,9 @@ test "a party that has set out has to have time for the way that it must take" w
     expect office.admin.put("/site", map).status() == 204
     visit = book(office.ann, booking_of())
     wait_until("10:30")
-    expect office.refusal(visit, booking_of([morning, "lobby 11:08 12:00"])) == "meetings[1].start"
-    expect office.refusal(visit, booking_of(["oak 10:00 23:52 ann"])) == "meetings[0].end"
-    expect office.ann.put(visit, booking_of([morning, "lobby 11:09 12:00"])).status() == 200
+    expect office.change(visit, booking_of([morning, "lobby 11:08 12:00"])) == "meetings[1].start"
+    expect office.change(visit, booking_of(["oak 10:00 23:52 ann"])) == "meetings[0].end"
+    expect office.change(visit, booking_of([morning, "lobby 11:09 12:00"])) == "ok"
   })
 }
 
@@ -1301,8 +1290,8 @@ test "guests who are already kept past midnight may be kept no longer" with scen
     office = set_up_small_office(small_map(:lab))
     visit = book(office.ann, booking_of())
     _ = office.ann.post("{visit}/meetings/1/overrun", `{"end":"23:59"}`)
-    expect office.ann.put(visit, booking_of(["oak 13:00 23:59 vic"])).status() == 200
-    expect office.refusal(visit, booking_of(["oak 13:00 24:00 vic"])) == "meetings[0].end"
+    expect office.change(visit, booking_of(["oak 13:00 23:59 vic"])) == "ok"
+    expect office.change(visit, booking_of(["oak 13:00 24:00 vic"])) == "meetings[0].end"
   })
 }
 
@@ -1343,7 +1332,7 @@ test "an escort keeps a duty through a new arrival, new guests or a new meeting"
     )
 
     wait_until(time)
-    expect office.ann.put(visit, booking).status() == 200
+    expect office.change(visit, booking) == "ok"
     expect office.legs(visit).last_items(3) == [
       "12:59-13:00 walking oak wes",
       "13:00-14:00 meeting oak wes",
@@ -1358,7 +1347,7 @@ test "a party that's formed afresh keeps the escort of the guests who are in it"
     meetings = ["oak 10:00 11:00"]
     _ = hire(office.admin, "wes", `"desk": "oak", "areas": ["offices"], "is_volunteer": true`)
     visit = book(office.ann, booking_of(meetings, guests: "Gil Hana Ivo Jo Kit Lee"))
-    expect office.ann.put(visit, booking_of(meetings, guests: "Jo Kit")).status() == 200
+    expect office.change(visit, booking_of(meetings, guests: "Jo Kit")) == "ok"
     expect office.list() == ["09:57 lobby >wes", "11:03 lobby wes>"]
   })
 }
@@ -1375,7 +1364,7 @@ test "nobody keeps a duty for a meeting that's gone, even if another takes its t
       booking_of(["oak 10:00 13:30 ann"]),
     )
 
-    expect office.ann.put(visit, booking).status() == 200
+    expect office.change(visit, booking) == "ok"
     expect office.duty_count("wes") == 0
   })
 }
@@ -1386,15 +1375,11 @@ test "someone who's needed for a meeting at short notice still has to walk there
     visit = book(office.ann, booking_of())
     _ = office.ann.post("/days/2027-03-01/employees/ann/withdrawals", `{"start":"10:30"}`)
     wait_until("10:30")
-    expect office.ann.put(visit, booking_of(["oak 10:00 10:30 ann", "oak 10:30 11:00 rex"]))
-        .status()
-      == 200
+    expect office.change(visit, booking_of(["oak 10:00 10:30 ann", "oak 10:30 11:00 rex"])) == "ok"
     expect office.list() == ["09:57 lobby >ann", "10:30 oak ann>", "uncovered 10:30-11:03"]
 
     _ = hire(office.admin, "wes", `"desk": "lobby", "areas": ["offices"]`)
-    expect office.ann.put(visit, booking_of(["oak 10:00 10:30 ann", "oak 10:30 11:00 wes"]))
-        .status()
-      == 200
+    expect office.change(visit, booking_of(["oak 10:00 10:30 ann", "oak 10:30 11:00 wes"])) == "ok"
     expect office.list().last() == "uncovered 10:30-10:33"
   })
 }
@@ -1405,8 +1390,8 @@ test "a former employee may stay in a visit that lists them, but can't join anot
     office = set_up_small_office(small_map(:lab))
     (listing, other) = (book(office.ann, booking_of()), book(office.ann, booking_of([morning])))
     expect office.admin.delete("/employees/vic").status() == 204
-    expect office.ann.put(listing, booking_of([morning, "oak 15:00 16:00 vic"])).status() == 200
-    expect office.refusal(other, booking_of()) == "meetings[1].attendees[0]"
+    expect office.change(listing, booking_of([morning, "oak 15:00 16:00 vic"])) == "ok"
+    expect office.change(other, booking_of()) == "meetings[1].attendees[0]"
   })
 }
 
@@ -1418,7 +1403,7 @@ test "a visit that was ended can't be changed" with scenarios {
     _ = office.rex.post("{visit}/end", "")
     for time in ["10:31", "10:45"] {
       wait_until(time)
-      expect office.refusal(visit, booking_of()) == "ended"
+      expect office.change(visit, booking_of()) == "ended"
     }
 
     expect office.legs(visit).last() == "10:30-10:33 walking lobby ann"
@@ -1440,11 +1425,11 @@ test "a changed visit counts once toward its day's thousand guests" with scenari
     }
 
     meetings = [morning, "oak 15:00 16:00 vic"]
-    expect office.ann.put(visit, booking_of(meetings, date: dates[0])).status() == 200
+    expect office.change(visit, booking_of(meetings, date: dates[0])) == "ok"
     before = dates.map(date => (office.visits(date), office.list(date)))
-    expect office.refusal(visit, booking_of(meetings, guests: "Gil Hana Ivo Jo", date: dates[0]))
+    expect office.change(visit, booking_of(meetings, guests: "Gil Hana Ivo Jo", date: dates[0]))
       == "day_is_full"
-    expect office.refusal(visit, booking_of(meetings, date: dates[1])) == "day_is_full"
+    expect office.change(visit, booking_of(meetings, date: dates[1])) == "day_is_full"
     expect dates.map(date => (office.visits(date), office.list(date))) == before
   })
 }

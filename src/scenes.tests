@@ -1,8 +1,8 @@
 // Helpers for the tests that run the real server on a simulated network, disk and clock. A scene
 // starts on 2027-03-01, just after 09:00 UTC.
 import json { Json }
-import server/scenarios { TestClient, anonymous, as_user, wait }
-import ./clock { ClockTime, Now }
+import server/scenarios { Call, TestClient, anonymous, as_user, wait }
+import ./clock { ClockTime, Minute, Now }
 import ./samples { sample_map }
 
 pub const admin_settings: List<Text> = ["ADMIN_NAME=admin", "ADMIN_PASSWORD=admin password"]
@@ -123,13 +123,20 @@ pub const sample_booking = booking_of([morning, in_elm], guests: "Gil Hana")
 pub const one_meeting = booking_of([morning], guests: "Gil Hana")
 pub const two_meetings = booking_of([morning, "oak 13:00 14:00 ann"])
 
-data PlannedLeg { start: Text, end: Text, activity: Text, to: Text, escort: Text? }
-data PlannedParty { legs: List<PlannedLeg> }
-data PlannedVisit is Json { parties: List<PlannedParty> }
+pub data ShownLeg { start: Text, end: Text, activity: Text, to: Text, escort: Text? }
+data ShownParty { legs: List<ShownLeg> }
+data ShownVisit is Json { parties: List<ShownParty> }
 
-// The legs of a visit's first party, as in "09:57-10:00 walking oak ann".
+pub fn ShownLeg.covers(self, minute: Minute) -> Bool { @start <= clock.show(minute) < @end }
+
+// The legs of a visit's first party.
+pub fn Office.itinerary(self, visit: Str) -> List<ShownLeg> {
+  json.decode<ShownVisit>(@rex.get(visit).body).parties[0].legs
+}
+
+// The same, as in "09:57-10:00 walking oak ann".
 pub fn Office.legs(self, visit: Str) -> List<Text> {
-  json.decode<PlannedVisit>(@rex.get(visit).body).parties[0].legs.map(leg => {
+  @itinerary(visit).map(leg => {
     "{leg.start}-{leg.end} {leg.activity} {leg.to}" + (leg.escort.map(name => " {name}") else "")
   })
 }
@@ -150,16 +157,24 @@ pub fn Office.visits(self, date: Str = "2027-03-01") -> List<Text> {
   List.filled_by(day.int_at("visits.size"), at => "/visits/{day.text_at("visits.{at}.id")}")
 }
 
-// Sends a change that has to be refused and to leave the plan as it was. Returns the field at fault
-// for a 400, and the code for a 409.
-pub fn Office.refusal(self, visit: Str, booking: Str) -> Text {
+// Sends a request about a visit. Returns "ok", "404", the field at fault for a 400, or the code of
+// a 409. A refusal has to leave the plan as it was.
+fn Office.answer_to(self, request: Call, visit: Str) -> Text {
   before = @rex.get(visit).body
-  reply = @ann.put(visit, booking)
+  reply = request.send()
+  if reply.status() == 200 { return "ok" }
+
   expect @rex.get(visit).body == before
+  if reply.status() == 404 { return "404" }
   if reply.status() == 400 { return reply.text_at("field") }
 
   expect reply.status() == 409
   reply.text_at("error")
+}
+
+// Ann sends a new booking for her visit. It returns what `answer_to` does.
+pub fn Office.change(self, visit: Str, booking: Str) -> Text {
+  @answer_to(@ann.new_request("PUT", visit, booking), visit)
 }
 
 // Waits until the clock next shows `time`.
@@ -211,19 +226,10 @@ pub fn book_gil_with_handover() -> GilsVisit {
   gil
 }
 
-// Reports that one of Gil's meetings will run until `end`. Returns "ok", "404", the field at fault
-// for a 400, or the code of a 409. A refusal has to leave the plan as it was.
+// Reports that one of Gil's meetings will run until `end`. It returns what `answer_to` does.
 pub fn GilsVisit.report(self, sender: TestClient, end: Str, number: Size = 0) -> Text {
-  before = @office.rex.get(@path).body
-  reply = sender.post("{@path}/meetings/{number}/overrun", json.object().put("end", end).finish())
-  if reply.status() == 200 { return "ok" }
-
-  expect @office.rex.get(@path).body == before
-  if reply.status() == 404 { return "404" }
-  if reply.status() == 400 { return reply.text_at("field") }
-
-  expect reply.status() == 409
-  reply.text_at("error")
+  body = json.object().put("end", end).finish()
+  @office.answer_to(sender.new_request("POST", "{@path}/meetings/{number}/overrun", body), @path)
 }
 
 data Handover { time: Text, place: Text, from: Text?, to: Text? }
