@@ -12,7 +12,7 @@ import ./scenes {
   Office, admin_settings, Way, afternoon, at_bench, in_elm, book, book_gil, book_gil_with_handover,
   booking_of, hire, morning, log_in, oak_profile, one_meeting, plain_profile, receptionist_profile,
   sample_booking, set_up_office, set_up_site, set_up_small_office, small_map, two_meetings,
-  volunteer_profile, wait_until,
+  wait_until,
 }
 
 fn with_server(scene: fn()) { scenarios.run(main, settings: admin_settings, scene) }
@@ -92,14 +92,10 @@ test "a calendar is for its owner and for reception" with scenarios {
 
 test "a visit is escorted around its host's calendar" with scenarios {
   with_server(() => {
-    admin = set_up_site()
-    (ann, _) = (hire(admin, "ann"), hire(admin, "vic", volunteer_profile))
-    _ = ann.put(
-      "/days/2027-03-01/employees/ann/calendar",
-      `{"busy":[{"start":"09:00","end":"09:59"}]}`,
-    )
+    office = set_up_office()
+    office.save_calendar("ann", ["09:00 09:59"])
 
-    booked = ann.post("/visits", sample_booking)
+    booked = office.ann.post("/visits", sample_booking)
     expect booked.status() == 201 and booked.int_at("uncovered.size") == 0
     expect booked.json_at("parties.0.legs.1")
       == `{"start":"09:57","end":"09:59","activity":"walking","from":"lobby","to":"hall","is_public":false,"escort":"vic"}`
@@ -161,10 +157,7 @@ test "a booking that can't happen is refused, with the field at fault" with scen
 test "reception gets the day's handovers and gaps, in order of time" with scenarios {
   with_server(() => {
     office = set_up_office()
-    _ = office.ann.put(
-      "/days/2027-03-01/employees/ann/calendar",
-      `{"busy":[{"start":"09:00","end":"09:59"}]}`,
-    )
+    office.save_calendar("ann", ["09:00 09:59"])
     _ = book(office.ann, booking_of([morning, at_bench], guests: "Gil Hana"))
     expect office.list() == [
       "09:57 lobby >vic",
@@ -207,10 +200,7 @@ test "reception's list has every party of every visit, each line with its own gu
 test "a host lists their own visits, and an escort sees just their own duties" with scenarios {
   with_server(() => {
     office = set_up_office()
-    _ = office.ann.put(
-      "/days/2027-03-01/employees/ann/calendar",
-      `{"busy":[{"start":"09:00","end":"09:59"}]}`,
-    )
+    office.save_calendar("ann", ["09:00 09:59"])
     visit = book(office.ann)
     counts = [office.ann, office.vic, office.rex].map(
       it => it.get("/days/2027-03-01/visits").int_at("visits.size")
@@ -252,14 +242,8 @@ test "with some notice, a withdrawal or a new appointment leaves no gap" with sc
   with_server(() => {
     office = set_up_office()
     _ = book(office.ann)
-    _ = office.ann.post(
-      "/days/2027-03-01/employees/ann/withdrawals",
-      `{"start":"10:15","end":"10:30"}`,
-    )
-    _ = office.ann.put(
-      "/days/2027-03-01/employees/ann/calendar",
-      `{"busy":[{"start":"11:50","end":"13:00"}]}`,
-    )
+    office.withdraw("ann", "10:15", "10:30")
+    office.save_calendar("ann", ["11:50 13:00"])
     expect office.list() == [
       "09:57 lobby >ann",
       "10:15 oak ann>vic",
@@ -301,11 +285,10 @@ test "coming back from a withdrawal doesn't hide the time that guests spent alon
   with_server(() => {
     office = set_up_small_office()
     visit = book(office.ann, one_meeting)
-    path = "/days/2027-03-01/employees/ann/withdrawals"
-    _ = office.ann.post(path, `{"start":"11:00"}`)
+    office.withdraw("ann", "11:00")
     wait_until("11:30")
 
-    expect office.ann.delete(path).status() == 204
+    expect office.ann.delete("/days/2027-03-01/employees/ann/withdrawals").status() == 204
     expect office.ann.post("{visit}/meetings/0/overrun", `{"end":"11:50"}`)
         .text_at("uncovered.0.place")
       == "oak"
@@ -317,7 +300,7 @@ test "coming back from a withdrawal doesn't hide the time that guests spent alon
       "uncovered 11:00-11:30",
     ]
 
-    expect office.withdrawals(path) == ["11:00-11:30"]
+    expect office.withdrawals("ann") == ["11:00-11:30"]
   })
 }
 
@@ -325,24 +308,22 @@ test "clearing withdrawals takes away only the minutes from now on" with scenari
   with_server(() => {
     office = set_up_small_office()
     wait_until("07:00")
-    today = "/days/2027-03-02/employees/vic/withdrawals"
-    tomorrow = "/days/2027-03-03/employees/vic/withdrawals"
-    for (path, span) in [
-      (today, `{"start":"08:00","end":"09:00"}`),
-      (today, `{"start":"10:00","end":"12:00"}`),
-      (today, `{"start":"10:30","end":"11:00"}`),
-      (today, `{"start":"14:00","end":"15:00"}`),
-      (tomorrow, `{"start":"08:00","end":"09:00"}`),
+    (this_day, next_day) = ("2027-03-02", "2027-03-03")
+    for (date, start, end) in [
+      (this_day, "08:00", "09:00"),
+      (this_day, "10:00", "12:00"),
+      (this_day, "10:30", "11:00"),
+      (this_day, "14:00", "15:00"),
+      (next_day, "08:00", "09:00"),
     ] {
-      expect office.vic.post(path, span).status() == 201
+      office.withdraw("vic", start, end, date)
     }
 
     for time in ["10:30", "13:00"] {
       wait_until(time)
-      expect office.vic.delete(today).status() == 204
-        and office.vic.delete(tomorrow).status() == 204
-      expect office.withdrawals(today) == ["08:00-09:00", "10:00-10:30"]
-      expect office.withdrawals(tomorrow) == []
+      for date in [this_day, next_day] { office.clear_withdrawals("vic", date) }
+      expect office.withdrawals("vic", this_day) == ["08:00-09:00", "10:00-10:30"]
+      expect office.withdrawals("vic", next_day) == []
     }
   })
 }
@@ -350,14 +331,12 @@ test "clearing withdrawals takes away only the minutes from now on" with scenari
 test "the withdrawals that stay count toward the day's fifty" with scenarios {
   with_server(() => {
     office = set_up_small_office()
-    path = "/days/2027-03-01/employees/vic/withdrawals"
-    for minute in 600..650 {
-      _ = office.vic.post(path, "\{\"start\": \"{clock.show(minute)}\"}")
-    }
+    for minute in 600..650 { office.withdraw("vic", clock.show(minute)) }
 
     wait_until("10:49")
-    _ = office.vic.delete(path)
-    expect office.vic.post(path, `{"start":"12:00"}`).status() == 201
+    office.clear_withdrawals("vic")
+    office.withdraw("vic", "12:00")
+    path = "/days/2027-03-01/employees/vic/withdrawals"
     expect office.vic.post(path, `{"start":"13:00"}`).text_at("error") == "too_many"
   })
 }
@@ -366,11 +345,10 @@ test "a new calendar replaces even the appointments that have begun" with scenar
   with_server(() => {
     office = set_up_small_office()
     visit = book(office.ann, one_meeting)
-    path = "/days/2027-03-01/employees/ann/calendar"
-    _ = office.ann.put(path, `{"busy":[{"start":"11:00","end":"11:30"}]}`)
+    office.save_calendar("ann", ["11:00 11:30"])
     wait_until("11:10")
 
-    _ = office.ann.put(path, `{"busy":[]}`)
+    office.save_calendar("ann")
     _ = office.ann.post("{visit}/meetings/0/overrun", `{"end":"11:40"}`)
     expect office.list() == ["09:57 lobby >ann", "11:43 lobby ann>"]
   })
@@ -382,27 +360,24 @@ test "whatever follows a withdrawal, its past is listed and isn't counted as esc
   with_server(() => {
     office = set_up_small_office()
     visit = book(office.ann, one_meeting)
-    path = "/days/2027-03-01/employees/ann"
     var rng = random.new(seed), now = 655, away = Set<Int>()
     wait_until(clock.show(now))
     for _ in 0..12 {
       match rng.below(7) {
         0 | 1 => {
           (start, minutes) = (now + rng.below(5), 1 + rng.below(20))
-          span =
-            json.object().put("start", clock.show(start)).put("end", clock.show(start + minutes))
-          expect office.ann.post("{path}/withdrawals", span.finish()).status() == 201
+          office.withdraw("ann", clock.show(start), clock.show(start + minutes))
           for minute in start..start + minutes { away.add(minute) }
         }
         2 | 3 => {
-          expect office.ann.delete("{path}/withdrawals").status() == 204
+          office.clear_withdrawals("ann")
           away.retain(minute => minute < now)
         }
-        4 => expect office.ann.put("{path}/calendar", `{"busy":[]}`).status() == 204
+        4 => office.save_calendar("ann")
         else => _ = office.ann.post("{visit}/meetings/0/overrun", ending_at(now + rng.below(9)))
       }
 
-      listed = office.withdrawals("{path}/withdrawals")
+      listed = office.withdrawals("ann")
       legs = office.itinerary(visit)
       for minute in 655..780 {
         time = clock.show(minute)
@@ -439,8 +414,7 @@ fn reported_morning(office: Office, date: Str, seed: u64, is_by_escort: Bool) ->
     wait_until(clock.show(now))
     if rng.below(2) == 0 {
       name = rng.choice(["bo", "cy", "vic"]) else panic("there are choices")
-      path = "/days/{date}/employees/{name}/withdrawals"
-      expect office.rex.post(path, ending_at(now + 1 + rng.below(20))).status() == 201
+      office.withdraw(name, end: clock.show(now + 1 + rng.below(20)), date: date)
     }
 
     minute = min(now, end - 1)
@@ -494,9 +468,8 @@ test "a withdrawal or a long meeting is accepted, whatever came before" (events:
           now += minutes
         }
         :withdraws(escort, minutes) => {
-          path = "/days/2027-03-01/employees/{escort.name}"
           until = clock.show(now + minutes)
-          expect office.rex.post("{path}/withdrawals", "\{\"end\": \"{until}\"}").status() == 201
+          office.withdraw(escort.name, end: until)
           starts =
             office.list().filter(line => line.ends_with(">{escort.name}")).map(line => line[..5])
           expect not starts.any(time => clock.show(now) <= time < until)
@@ -506,10 +479,7 @@ test "a withdrawal or a long meeting is accepted, whatever came before" (events:
           end = max(now, ends[number]) + minutes
           is_missed = office.ann.get(visit).json_at("meetings.{number}.is_missed") == "true"
           may_report = now <= ends[number] or (now <= ends[number] + 30 and not is_missed)
-          reply = office.ann.post(
-            "{visit}/meetings/{number}/overrun",
-            "\{\"end\": \"{clock.show(end)}\"}",
-          )
+          reply = office.ann.post("{visit}/meetings/{number}/overrun", ending_at(end))
           expect reply.status() == if may_report { 200 } else { 409 }
           if may_report { ends[number] = end }
         }
@@ -529,7 +499,7 @@ test "a withdrawal or a long meeting is accepted, whatever came before" (events:
 test "canceling a visit frees its escort for another" with scenarios {
   with_server(() => {
     office = set_up_office()
-    _ = office.rex.post("/days/2027-03-01/employees/ann/withdrawals", `{}`)
+    office.withdraw("ann")
     first = book(office.ann)
     second = book(office.ann, booking_of(["elm 10:00 11:00 ann", in_elm], guests: "Gil Hana"))
     expect office.ann.get(second).int_at("uncovered.size") > 0
@@ -795,7 +765,7 @@ test "a gap stays until the attendee who is to end it can get there" with scenar
     office.withdraw("cat", "09:00")
     office.withdraw("ann", "10:20")
     wait_until("10:25")
-    _ = gil.cat.delete("/days/2027-03-01/employees/cat/withdrawals")
+    office.clear_withdrawals("cat")
     list = office.list()
     expect list[1..]
       == ["10:20 oak ann>", "10:45 oak >cat", "11:03 lobby cat>", "uncovered 10:20-10:45"]
@@ -886,10 +856,7 @@ test "an attendee who has withdrawn isn't taken to be in her meeting" with scena
     expect office.list().last() == "uncovered 11:00-11:20"
 
     wait_until(each("09:10", "10:50"))
-    _ = office.rex.post(
-      "/days/2027-03-01/employees/dee/withdrawals",
-      `{"start":"10:00","end":"11:00"}`,
-    )
+    office.withdraw("dee", "10:00", "11:00")
     expect office.list().has("11:00 oak ann>dee")
   })
 }
@@ -915,10 +882,7 @@ test "a late report doesn't credit an escort who had to leave for an appointment
   with_server(() => {
     gil = book_gil(map: small_map(:annex))
     begins = each("11:20", "11:39", "11:40")
-    gil.office.save_calendar(
-      "bob",
-      json.object().put("start", begins).put("end", "12:00").put("place", "annex").finish(),
-    )
+    gil.office.save_calendar("bob", ["{begins} 12:00 annex"])
     wait_until("11:20")
     expect gil.report(gil.office.ann, "11:45") == "ok"
     expected: List<Text> = if begins == "11:40" {
@@ -1057,7 +1021,7 @@ test "guests go early only for as long as their escort is busy later" with scena
   with_server(() => {
     gil = book_gil(["cafe 11:00 12:00 ann"])
     office = gil.office
-    office.save_calendar("ann", `{"start": "10:30", "end": "11:00"}`)
+    office.save_calendar("ann", ["10:30 11:00"])
     expect office.list()
       == ["09:45 lobby >ann", "09:49 cafe ann>", "12:00 cafe >ann", "12:04 lobby ann>"]
 
@@ -1311,10 +1275,9 @@ test "a visit that's sent as it stands keeps even the parties that a new map has
 // Wes has the afternoon's meeting, though a new plan would give it to Ann.
 fn book_with_volunteer(office: Office) -> Text {
   _ = hire(office.admin, "wes", `"desk": "oak", "areas": ["offices", "labs"], "is_volunteer": true`)
-  away = "/days/2027-03-01/employees/ann/withdrawals"
-  _ = office.ann.post(away, `{"start":"12:00"}`)
+  office.withdraw("ann", "12:00")
   visit = book(office.ann, booking_of([morning, "oak 13:00 14:00"]))
-  _ = office.ann.delete(away)
+  office.clear_withdrawals("ann")
   expect office.legs(visit).has("13:00-14:00 meeting oak wes")
   visit
 }
@@ -1373,7 +1336,7 @@ test "someone who's needed for a meeting at short notice still has to walk there
   with_server(() => {
     office = set_up_small_office(small_map(:lab))
     visit = book(office.ann, booking_of())
-    _ = office.ann.post("/days/2027-03-01/employees/ann/withdrawals", `{"start":"10:30"}`)
+    office.withdraw("ann", "10:30")
     wait_until("10:30")
     expect office.change(visit, booking_of(["oak 10:00 10:30 ann", "oak 10:30 11:00 rex"])) == "ok"
     expect office.list() == ["09:57 lobby >ann", "10:30 oak ann>", "uncovered 10:30-11:03"]

@@ -5,6 +5,7 @@ import server/scenarios { Call, TestClient, anonymous, as_user, wait }
 import ./clock { ClockTime, Minute, Now }
 import ./samples { sample_map }
 
+pub const today = "2027-03-01"
 pub const admin_settings: List<Text> = ["ADMIN_NAME=admin", "ADMIN_PASSWORD=admin password"]
 
 pub const oak_profile = `"desk": "oak", "areas": ["offices"]`
@@ -104,7 +105,7 @@ pub fn booking_of(
   meetings: [Str] = [morning, afternoon],
   arrives: Str = "09:45",
   guests: Str = "Gil Hana Ivo",
-  date: Str = "2027-03-01",
+  date: Str = today,
 ) -> Text {
   sent = meetings.map(meeting => {
     words = meeting.words().map(word => Text(word))
@@ -141,18 +142,18 @@ pub fn Office.legs(self, visit: Str) -> List<Text> {
   })
 }
 
-pub fn Office.duty_count(self, name: Str, date: Str = "2027-03-01") -> Int {
+pub fn Office.duty_count(self, name: Str, date: Str = today) -> Int {
   @rex.get("/days/{date}/employees/{name}/duties").int_at("duties.size")
 }
 
 // The `meetings` of each of someone's duties today, as JSON.
 pub fn Office.meetings_led(self, name: Str) -> List<Text> {
-  list = @rex.get("/days/2027-03-01/employees/{name}/duties")
+  list = @rex.get("/days/{today}/employees/{name}/duties")
   List.filled_by(list.int_at("duties.size"), at => list.json_at("duties.{at}.meetings"))
 }
 
 // The paths of a day's visits.
-pub fn Office.visits(self, date: Str = "2027-03-01") -> List<Text> {
+pub fn Office.visits(self, date: Str = today) -> List<Text> {
   day = @rex.get("/days/{date}/visits")
   List.filled_by(day.int_at("visits.size"), at => "/visits/{day.text_at("visits.{at}.id")}")
 }
@@ -202,26 +203,36 @@ pub fn Office.move_to_annex(self, name: Str) {
   expect @admin.put("/employees/{name}", `{"desk": "annex", "areas": ["offices"]}`).status() == 200
 }
 
-// Withdraws someone for the rest of today.
-pub fn Office.withdraw(self, name: Str, start: Str) {
-  body = json.object().put("start", start).finish()
-  expect @rex.post("/days/2027-03-01/employees/{name}/withdrawals", body).status() == 201
+data SentWithdrawal is Json { start: Text?, end: Text? }
+
+// Reception withdraws someone, by default from now until 24:00.
+pub fn Office.withdraw(self, name: Str, start: Text? = none, end: Text? = none, date: Str = today) {
+  body = json.encode(SentWithdrawal { start, end })
+  expect @rex.post("/days/{date}/employees/{name}/withdrawals", body).status() == 201
 }
 
-// `busy` has today's entries, as JSON.
-pub fn Office.save_calendar(self, name: Str, busy: Str = "") {
-  expect @rex.put("/days/2027-03-01/employees/{name}/calendar", "\{\"busy\": [{busy}]}").status()
-    == 204
+pub fn Office.clear_withdrawals(self, name: Str, date: Str = today) {
+  expect @rex.delete("/days/{date}/employees/{name}/withdrawals").status() == 204
+}
+
+data SentEntry is Json { start: Text, end: Text, place: Text? }
+
+// Replaces someone's calendar for today. Each entry is its start, its end and any place.
+pub fn Office.save_calendar(self, name: Str, busy: [Str] = []) {
+  entries = busy.map(entry => {
+    words = entry.words().map(word => Text(word))
+    SentEntry { start: words[0], end: words[1], place: words.get(2) }
+  })
+
+  body = json.object().put("busy", entries).finish()
+  expect @rex.put("/days/{today}/employees/{name}/calendar", body).status() == 204
 }
 
 // Bob and Cat both attend, and he hands Gil over to her at 10:30.
 pub fn book_gil_with_handover() -> GilsVisit {
   gil = book_gil(["oak 10:00 11:00 bob cat"])
-  _ = gil.cat.put(
-    "/days/2027-03-01/employees/cat/calendar",
-    `{"busy":[{"start":"09:00","end":"10:30"}]}`,
-  )
-  _ = gil.bob.post("/days/2027-03-01/employees/bob/withdrawals", `{"start":"10:30"}`)
+  gil.office.save_calendar("cat", ["09:00 10:30"])
+  gil.office.withdraw("bob", "10:30")
   expect gil.office.list().has("10:30 oak bob>cat")
   gil
 }
@@ -237,7 +248,7 @@ data Period { start: Text, end: Text }
 data HandoverList is Json { handovers: List<Handover>, uncovered: List<Period> }
 
 // Reception's list for a day, as in "10:00 oak vic>ann", and then as in "uncovered 10:30-10:35".
-pub fn Office.list(self, date: Str = "2027-03-01") -> List<Text> {
+pub fn Office.list(self, date: Str = today) -> List<Text> {
   list = json.decode<HandoverList>(@rex.get("/days/{date}/handovers").body)
   list.handovers.map(it => "{it.time} {it.place} {it.from else ""}>{it.to else ""}")
     + list.uncovered.map(gap => "uncovered {gap.start}-{gap.end}")
@@ -245,7 +256,8 @@ pub fn Office.list(self, date: Str = "2027-03-01") -> List<Text> {
 
 data Withdrawals is Json { withdrawals: List<Period> }
 
-// The withdrawals at `path`, as in "10:00-10:30".
-pub fn Office.withdrawals(self, path: Str) -> List<Text> {
-  json.decode<Withdrawals>(@rex.get(path).body).withdrawals.map(it => "{it.start}-{it.end}")
+// Someone's withdrawals, as in "10:00-10:30".
+pub fn Office.withdrawals(self, name: Str, date: Str = today) -> List<Text> {
+  json.decode<Withdrawals>(@rex.get("/days/{date}/employees/{name}/withdrawals").body).withdrawals
+    .map(it => "{it.start}-{it.end}")
 }
