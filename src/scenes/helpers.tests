@@ -2,16 +2,19 @@
 // starts on 2027-03-01, just after 09:00 UTC.
 import json { Json }
 import server/scenarios { Call, TestClient, anonymous, as_user, wait }
-import ./clock { ClockTime, Minute, Now }
-import ./samples { sample_map }
+import /src/clock { ClockTime, Minute, Now }
+import /src/main
+import /src/samples { sample_map }
 
 pub const today = "2027-03-01"
-pub const admin_settings: List<Text> = ["ADMIN_NAME=admin", "ADMIN_PASSWORD=admin password"]
+const admin_settings: List<Text> = ["ADMIN_NAME=admin", "ADMIN_PASSWORD=admin password"]
 
 pub const oak_profile = `"desk": "oak", "areas": ["offices"]`
 pub const plain_profile = `"desk": "hall", "areas": ["offices"]`
 pub const receptionist_profile = `"desk": "lobby", "areas": [], "is_receptionist": true`
 pub const volunteer_profile = `"desk": "hall", "areas": ["offices"], "is_volunteer": true`
+
+pub fn with_server(scene: fn()) { scenarios.run(main.main, settings: admin_settings, scene) }
 
 pub fn log_in(name: Str) -> TestClient {
   as_user(name)
@@ -236,6 +239,9 @@ pub fn book_gil_with_handover() -> GilsVisit {
   expect gil.office.list().has("10:30 oak bob>cat")
   gil
 }
+
+// The body of a report.
+pub fn ending_at(minute: Minute) -> Text { json.object().put("end", clock.show(minute)).finish() }
 
 // Reports that one of Gil's meetings will run until `end`. It returns what `answer_to` does.
 pub fn GilsVisit.report(self, sender: TestClient, end: Str, number: Size = 0) -> Text {
