@@ -1,9 +1,25 @@
 // Signing in, and who may change the map and the employees.
 import server/scenarios { anonymous, as_user, kill, start }
 import /src/samples { sample_map }
-import ./helpers { hire, log_in, set_up_site, with_server }
+import ./helpers { book_gil, hire, log_in, set_up_site, with_server }
 
 with scenarios
+
+test "a new server is healthy, and asks for a map before anything else" {
+  with_server(() => {
+    expect anonymous().get("/healthz").status() == 200
+
+    admin = log_in("admin")
+    ann = `{"name": "ann", "password": "ann password", "desk": "oak", "areas": ["offices"]}`
+    for reply in [
+      admin.post("/employees", ann),
+      admin.get("/employees"),
+      admin.get("/days/2027-03-01/handovers"),
+    ] {
+      expect reply.status() == 409 and reply.text_at("error") == "no_map"
+    }
+  })
+}
 
 test "the map is for those who are signed in, and survives a crash" {
   with_server(() => {
@@ -55,5 +71,33 @@ test "an employee replaces the password that the admin chose" {
     expect ann.get("/site").status() == 401
     expect as_user("ann").with_login(changed).get("/site").status() == 200
     expect anonymous().post("/login", "name=ann&password=ann+password", :form).status() == 401
+  })
+}
+
+test "logging out ends a token, and logging in again gives a new one" {
+  with_server(() => {
+    ann = hire(set_up_site(), "ann")
+    expect ann.post("/logout", "").status() == 204
+    expect ann.get("/site").status() == 401
+    expect log_in("ann").get("/site").status() == 200
+  })
+}
+
+test "the directory comes in pages, without those who have left" {
+  with_server(() => {
+    office = book_gil().office
+    expect office.admin.delete("/employees/bob").status() == 204
+
+    first = office.ann.get("/employees?limit=2")
+    second = office.ann.get("/employees?limit=2&from={first.text_at("next")}")
+    names = [first, second].map(page => {
+      List.filled_by(page.int_at("employees.size"), at => page.text_at("employees.{at}.name"))
+    })
+
+    expect names == [["ann", "cat"], ["rex", "vic"]] and second.json_at("next") == "null"
+    for limit in [0, 201] {
+      refused = office.ann.get("/employees?limit={limit}")
+      expect refused.status() == 400 and refused.text_at("field") == "limit"
+    }
   })
 }

@@ -1,8 +1,9 @@
 // Booking a visit, and the plan that it gets.
 import server/scenarios
 import ./helpers {
-  Way, at_bench, book, book_gil, booking_of, hire, in_elm, morning, receptionist_profile,
-  sample_booking, set_up_office, set_up_site, small_map, wait_until, with_server,
+  Way, at_bench, book, book_gil, booking_of, hire, in_elm, morning, one_meeting,
+  receptionist_profile, sample_booking, set_up_office, set_up_site, set_up_small_office, small_map,
+  wait_until, with_server,
 }
 
 with scenarios
@@ -71,6 +72,12 @@ test "a booking that can't happen is refused, with the field at fault" {
   })
 }
 
+test "an admin can't host a visit" {
+  with_server(() => {
+    expect set_up_small_office().admin.post("/visits", one_meeting).status() == 403
+  })
+}
+
 test "a day holds a thousand guests" {
   with_server(() => {
     ann = hire(set_up_site(), "ann")
@@ -117,5 +124,17 @@ test "guests go early if that frees their escort for others" {
     other = book(office.ann, booking_of(["oak 10:30 11:30"], guests: "Hana"))
     expect office.list()[0] == "09:45 lobby >ann"
     expect office.ann.get(other).int_at("uncovered.size") == 0
+  })
+}
+
+test "guests go the short way to a public room, even if nobody can escort them on it" {
+  with_server(() => {
+    office =
+      set_up_small_office(small_map(shortcuts: [Way { from: "lobby", to: "cafe", minutes: 5 }]))
+    office.withdraw("ann", "09:00")
+    visit = book(office.ann, booking_of(["cafe 11:00 12:00 ann"], guests: "Gil"))
+    expect office.list() == ["uncovered 10:56-11:00", "uncovered 12:00-12:04"]
+    expect office.itinerary(visit).filter(leg => leg.activity == "walking").map(leg => leg.to)
+      == ["oak", "cafe", "oak", "lobby"]
   })
 }

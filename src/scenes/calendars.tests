@@ -3,7 +3,7 @@ import random
 import server/scenarios { wait }
 import /src/clock
 import ./helpers {
-  book, ending_at, hire, one_meeting, receptionist_profile, set_up_office, set_up_site,
+  book, book_gil, ending_at, hire, one_meeting, receptionist_profile, set_up_office, set_up_site,
   set_up_small_office, wait_until, with_server,
 }
 
@@ -64,6 +64,15 @@ test "with some notice, a withdrawal or a new appointment leaves no gap" {
       "11:47 elm ann>vic",
       "12:05 lobby vic>",
     ]
+  })
+}
+
+test "a withdrawal that starts in the past leaves the past as it was" {
+  with_server(() => {
+    office = book_gil().office
+    wait_until("10:30")
+    office.withdraw("bob", "10:05")
+    expect office.list()[1..] == ["10:00 oak ann>bob", "10:30 oak bob>ann", "11:03 lobby ann>"]
   })
 }
 

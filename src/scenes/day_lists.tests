@@ -68,6 +68,32 @@ test "a host lists their own visits, and an escort sees just their own duties" {
   })
 }
 
+test "the day's visits say which of them have a gap" {
+  with_server(() => {
+    office = book_gil([morning]).office
+    expect office.ann.get("/days/2027-03-01/visits").json_at("visits.0.is_covered") == "true"
+
+    office.withdraw("ann", "10:30")
+    expect office.ann.get("/days/2027-03-01/visits").json_at("visits.0.is_covered") == "false"
+    expect office.list() == ["09:57 lobby >ann", "10:30 oak ann>", "uncovered 10:30-11:03"]
+  })
+}
+
+test "someone who has left keeps their past duties, but not their calendar" {
+  with_server(() => {
+    office = book_gil().office
+    wait_until("10:30")
+    expect office.admin.delete("/employees/bob").status() == 204
+    expect office.list()[1..] == ["10:00 oak ann>bob", "10:30 oak bob>ann", "11:03 lobby ann>"]
+
+    list = office.rex.get("/days/2027-03-01/employees/bob/duties")
+    expect list.int_at("duties.size") == 1 and list.int_at("duties.0.legs.size") == 1
+    expect ["start", "end"].map(it => list.text_at("duties.0.legs.0.{it}")) == ["10:00", "10:30"]
+    expect office.rex.get("/days/2027-03-01/employees/bob/calendar").status() == 404
+    expect office.rex.get("/days/2027-03-01/employees/zed/duties").status() == 404
+  })
+}
+
 test "a duty has its meeting's end, even if the escort's turn stops sooner" {
   with_server(() => {
     office = book_gil_with_handover().office

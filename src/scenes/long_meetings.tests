@@ -33,6 +33,15 @@ test "a meeting that runs long is repaired, even if it's reported after its end"
   })
 }
 
+test "a walk out that's delayed past midnight is a gap on its own day's list" {
+  with_server(() => {
+    gil = book_gil(["oak 23:00 23:30 ann"])
+    expect gil.report(gil.office.ann, "24:00") == "ok"
+    expect gil.office.list() == ["22:57 lobby >ann", "24:00 oak ann>", "uncovered 24:00-24:03"]
+    expect gil.office.list("2027-03-02") == []
+  })
+}
+
 test "a meeting is missed if a long one in its room has taken all of its minutes" {
   with_server(() => {
     gil = book_gil(["oak 10:00 11:00 bob", "oak 11:00 12:00 bob"])
