@@ -6,7 +6,6 @@ import ./change_model { Change }
 import ./clock { Span }
 import ./employee { Appointment }
 import ./escort_model
-import ./names { Name }
 import ./parties
 import ./plain_walks { all_pairs }
 import ./random_days {
@@ -39,9 +38,14 @@ fn broken_rule(user_id: Str, minute: Int, make_edit: fn(edit State)) -> Text? {
 }
 
 fn rule_broken_in(before: State, user_id: Str, minute: Int, make_edit: fn(edit State)) -> Text? {
-  role = if user_id == "admin" { admin_role } else { 0 }
-  var after = copy before, tx = saved_state.fake_tx(user_id, at_minute(minute), role)
+  var after = copy before
   make_edit(edit after)
+  rule_broken_between(before, after, user_id, minute)
+}
+
+fn rule_broken_between(before: State, after: State, user_id: Str, minute: Int) -> Text? {
+  role = if user_id == "admin" { admin_role } else { 0 }
+  var tx = saved_state.fake_tx(user_id, at_minute(minute), role)
   saved_state.run_rules(before, after, edit tx)
   tx.broken_rule.map(rule => "{rule.text()}")
 }
@@ -345,12 +349,9 @@ test "only a later day can be left for the job to repair" {
 }
 
 test "the job can't take a day off its list without repairing it" {
-  var before = office(), tx = saved_state.fake_tx("", at_minute(-1))
+  var before = office()
   before.put_employee("ann", Employee { ..sample_employee([]), member_id: "ann" }, at_minute(-1))
-  var after = copy before
-  after.stale_days.remove(sample_date)
-  saved_state.run_rules(before, after, edit tx)
-  expect tx.broken_rule is not none
+  expect rule_broken_in(before, "", -1, state => state.stale_days.remove(sample_date)) is not none
 }
 
 test "an itinerary can't be left to end inside the building" {
@@ -403,7 +404,7 @@ test "a long meeting leaves a later one with its escort, even if it's reported l
 test "with escorts to spare, nothing in the morning changes who has an evening meeting" (
   seed: u64,
 ) {
-  var rng = random.new(seed), state = staffed_site(edit rng)
+  var rng = random.new(seed), state = open_site(edit rng)
   evening = Meeting { room: rng.below(place_count), start: 1_000, end: 1_060 }
   var visit = small_visit(edit rng, 0)
   visit.meetings.push(evening)
@@ -429,17 +430,30 @@ test "with escorts to spare, nothing in the morning changes who has an evening m
   }
 }
 
-// Everyone volunteers, may go anywhere and has an empty calendar.
-fn staffed_site(edit rng: Rng) -> State {
+// A state with this map, and with `random_people` as `adjust` leaves them. Calendars are empty.
+fn staffed(take known: Site, edit rng: Rng, minute: Int, adjust: fn(Str, edit Employee)) -> State {
   var state = State {}
-  state.set_site(random_site(edit rng), at_minute(0))
+  state.set_site(known, at_minute(minute))
   for person in random_people(edit rng) {
-    areas: List<Name> = ["offices", "lab", "vault"]
-    employee = Employee { ..person.employee, areas, is_volunteer: true }
-    state.put_employee(person.name, employee, at_minute(0))
+    var employee = person.employee
+    adjust(person.name, edit employee)
+    state.put_employee(person.name, employee, at_minute(minute))
   }
 
   state
+}
+
+fn any_site(edit rng: Rng, minute: Int) -> State {
+  known = random_site(edit rng)
+  staffed(known, edit rng, minute, (_, _) => {})
+}
+
+// Everyone volunteers, and may go anywhere.
+fn open_site(edit rng: Rng) -> State {
+  known = random_site(edit rng)
+  staffed(known, edit rng, 0, (_, employee) => {
+    (employee.areas, employee.is_volunteer) = (["offices", "lab", "vault"], true)
+  })
 }
 
 // It has one guest, and no attendees.
@@ -565,7 +579,7 @@ test "an escort who came for guests whose meeting runs long is still at the room
 
 // This follows each escort until their first duty, by the plan and the map as they knew them.
 test "nobody's first duty is sooner than they can walk there from where they are" (seed: u64) {
-  var rng = random.new(seed), state = staffed_site(edit rng), minute = 0
+  var rng = random.new(seed), state = open_site(edit rng), minute = 0
   var at_desk = Set.of(state.employees.all().keys()), bound_for = Map<Text, (PlaceId, Int)>()
   for step in 0..30 {
     minute += rng.below(4)
@@ -622,16 +636,12 @@ fn State.change_at_short_notice(edit self, edit rng: Rng, new_id: Str, minute: M
 // Nobody volunteers, and everyone may go anywhere. Ann's desk is in the lobby, which is the only
 // public place.
 fn closed_site(edit rng: Rng) -> State {
-  var state = State {}, known = Site { ..random_site(edit rng), lobby: 0 }
+  var known = Site { ..random_site(edit rng), lobby: 0 }
   for edit place in known.places[1..] { (place.area, place.is_lounge) = (1, false) }
-  state.set_site(known, at_minute(0))
-  for person in random_people(edit rng) {
-    desk = if person.name == "ann" { known.lobby } else { person.employee.desk }
-    employee = Employee { ..person.employee, desk, areas: ["offices"], is_volunteer: false }
-    state.put_employee(person.name, employee, at_minute(0))
-  }
-
-  state
+  staffed(known, edit rng, 0, (name, employee) => {
+    (employee.areas, employee.is_volunteer) = (["offices"], false)
+    if name == "ann" { employee.desk = known.lobby }
+  })
 }
 
 fn private_room(edit rng: Rng) -> PlaceId { 1 + rng.below(place_count - 1) }
@@ -745,7 +755,7 @@ test "a save that changes nothing leaves each attendee with the guests whom they
 
 // Most people are listed in several meetings at once, and some of those share a room.
 fn crowded_day(edit rng: Rng) -> State {
-  var state = staffed_site(edit rng)
+  var state = open_site(edit rng)
   rooms = List.filled_by(3, _ => PlaceId(rng.below(place_count)))
   for number in 0..4 {
     var visit = random_visit(edit rng, 0)
@@ -804,25 +814,19 @@ test "a late report credits an escort exactly if they didn't yet have to leave" 
 
 // A rule that refused a fair change would leave a plan in place that's known to be wrong.
 test "every withdrawal, long meeting and other fair change is accepted" (seed: u64) {
-  var rng = random.new(seed), state = State {}, minute = -2
-  state.set_site(random_site(edit rng), at_minute(minute))
-  for person in random_people(edit rng) {
-    state.put_employee(person.name, person.employee, at_minute(minute))
-  }
+  var rng = random.new(seed), minute = -2, state = any_site(edit rng, minute)
 
   // The first few changes are made on the day before, and leave work for the job.
   for step in 0..16 {
     if step >= 5 { minute += rng.below(20) }
-    var after = copy state, tx = saved_state.fake_tx("admin", at_minute(minute), admin_role)
-    after.change_at_random(edit rng, "v{step.zero_pad(2)}", tx.now)
-    saved_state.run_rules(state, after, edit tx)
-    expect tx.broken_rule.map(rule => "{rule.text()}") == none
-    state = after
+    before = copy state
+    state.change_at_random(edit rng, "v{step.zero_pad(2)}", at_minute(minute))
+    expect rule_broken_between(before, state, "admin", minute) == none
   }
 }
 
 test "whatever follows the end of a visit, its guests are in no more meetings" (seed: u64) {
-  var rng = random.new(seed), state = staffed_site(edit rng)
+  var rng = random.new(seed), state = open_site(edit rng)
   booked = state.put_visit("v", random_visit(edit rng, 0), state.now(at_minute(0)))
   var minute = booked.arrives + 1 + rng.below(60)
   attended = booked.history(minute)
@@ -839,7 +843,7 @@ test "whatever follows the end of a visit, its guests are in no more meetings" (
 }
 
 test "a duty's meetings, and who may report one, are as the model says" (seed: u64) {
-  var rng = random.new(seed), state = staffed_site(edit rng), minute = -2
+  var rng = random.new(seed), state = open_site(edit rng), minute = -2
   for step in 0..24 {
     if step >= 4 { minute += rng.below(8) }
     state.change_at_random(edit rng, "v{step.zero_pad(2)}", at_minute(minute))
@@ -870,15 +874,11 @@ fn State.judge_escort(self, name: Text, id: Text, shown: Visit, minute: Int) {
 }
 
 test "a change is answered as the model says, and leaves the guests no later" (seed: u64) {
-  var rng = random.new(seed), state = State {}
+  var rng = random.new(seed)
 
   // Some days start the evening before, and some run into midnight.
   var minute = rng.choice([-10, 0, 0, 1_300]) else panic("there are choices")
-  state.set_site(random_site(edit rng), at_minute(minute))
-  for person in random_people(edit rng) {
-    state.put_employee(person.name, person.employee, at_minute(minute))
-  }
-
+  var state = any_site(edit rng, minute)
   for id in ["a", "b"] {
     _ = state.put_visit(id, random_visit(edit rng, max(minute, 0)), state.now(at_minute(minute)))
   }
@@ -922,9 +922,7 @@ fn State.try_change(edit self, edit rng: Rng, id: Str, minute: Int) {
 
   before = copy self
   expect @send_change(id, was, booking, @now(moment)) == expected
-  var tx = saved_state.fake_tx("admin", moment, admin_role)
-  saved_state.run_rules(before, self, edit tx)
-  expect tx.broken_rule.map(rule => "{rule.text()}") == none
+  expect rule_broken_between(before, self, "admin", minute) == none
   if expected == "ok" { change.judge(@as_shown(id, moment)) }
 }
 
