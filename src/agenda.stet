@@ -1,7 +1,8 @@
 // One employee's day as the planner sees it, and the minutes of a leg that they could take on.
 import ./clock { Minute, Span, last_minute, minutes_per_day }
+import ./commitment { Commitment }
 import ./employee { Appointment, Person, Seat, Trip }
-import ./itinerary { Activity, Leg }
+import ./itinerary { Leg }
 import ./site { PlaceId }
 import ./transfer
 import ./walking { Areas, Range, Walker }
@@ -11,47 +12,11 @@ import ./walking { Areas, Range, Walker }
 const effort_per_question = 100
 const effort_per_commitment = 25
 
-// A time when the employee has to be somewhere.
-data Commitment {
-  start: Minute,
-  end: Minute,
-  from: PlaceId,
-  to: PlaceId,
-  activity: Activity? = none,  // It's none for an appointment, which visitors can't join.
-  visitors: Size = 0,
-  // The planner's task, if this is a duty that it may still give to someone else.
-  task: Size? = none,
-}
-
-// Whether a party on `leg` would be with the employee during this commitment. Groups are merged in
-// one wait, one meeting or one walk, so nobody is parked in someone else's meeting.
-fn Commitment.is_joined_by(self, leg: Leg) -> Bool {
-  @activity == leg.activity
-    and @from == leg.from
-    and @to == leg.to
-    and (leg.activity != :walking or (@start == leg.start and @end == leg.end))
-}
-
-fn Commitment.is_near(self, leg: Leg, minutes: Int) -> Bool {
-  leg.span().overlaps(@start - minutes, @end + minutes)
-}
-
-// Whether it leaves no part of `leg` free, even by the shortest walks, which need no search.
-fn Commitment.rules_out(self, edit walker: Walker, leg: Leg) -> Bool {
-  from = @start - walker.shortest_minutes(@from, leg.to)
-  until = @end + walker.shortest_minutes(@to, leg.from)
-  if leg.activity == :walking {
-    leg.span().overlaps(from, until)
-  } else {
-    from <= leg.start and leg.end <= until
-  }
-}
-
 pub type Agenda {
   pub readonly name: Text,
   pub readonly is_volunteer: Bool,
   pub readonly areas: Areas,
-  fixed: List<Commitment>,  // Appointments, a trip, meetings that they attend, and past duties.
+  fixed: List<Commitment>,        // Appointments, a trip, seats and past duties.
   duties: List<Commitment> = [],  // Those of the planner's tasks. They all fit together.
   withdrawals: List<Span>,
   trip: Trip?,
@@ -80,7 +45,7 @@ pub fn Agenda.new(walker: Walker, person: Person) -> Agenda {
   next_day = Appointment { start: minutes_per_day, end: last_minute, place: none }
   fixed = (calendar.appointments + [next_day]).map(appointment => {
     place = appointment.place else employee.desk
-    Commitment { start: appointment.start, end: appointment.end, from: place, to: place }
+    Commitment.stay(:appointment, place, appointment.start, appointment.end)
   })
 
   areas = Areas.of(walker.site, area => employee.may_enter(area))
@@ -97,16 +62,15 @@ pub fn Agenda.new(walker: Walker, person: Person) -> Agenda {
 }
 
 pub fn Agenda.add_duty(edit self, leg: Leg, visitors: Size, task: Size? = none) {
-  Leg { start, end, from, to, activity, .. } = leg
   edit commitments = if task is none { @fixed } else { @duties }
-  commitments.push(Commitment { start, end, from, to, activity, visitors, task })
+  commitments.push(Commitment.duty(leg, visitors, task))
 }
 
 pub fn Agenda.drop_duties(edit self, task: Size) { @duties.retain(it => it.task != task) }
 
 // Merged groups count once each.
 pub fn Agenda.minutes_on_duty(self) -> Int {
-  (@fixed + @duties).sum(it => if it.visitors > 0 { it.end - it.start } else { 0 })
+  (@fixed + @duties).sum(it => if it.is_duty() { it.end - it.start } else { 0 })
 }
 
 // Works out where the employee is at `now`, since nobody can set out before they've been asked.
@@ -114,9 +78,7 @@ pub fn Agenda.minutes_on_duty(self) -> Int {
 pub fn Agenda.locate(edit self, edit walker: Walker, now: Minute) {
   // A late report can give a trip to someone who had to leave for a meeting. That mustn't undo
   // their seat, so it's only added now.
-  if @trip is some(Trip { place, minute }) {
-    @fixed.push(Commitment { start: 0, end: minute, from: place, to: place })
-  }
+  if @trip is some(Trip { place, minute }) { @fixed.push(Commitment.stay(:trip, place, 0, minute)) }
 
   @at_desk = now
   done = @last_engagement(now) else return
@@ -163,8 +125,8 @@ pub fn Agenda.attend(edit self, edit walker: Walker, meeting: Leg, gaps: [(Leg, 
   }
 
   rest = meeting.within(Span { start: arrives, end: meeting.end }) else return
-  for Span { start, end } in @free_times(edit walker, rest, 0) {
-    @add_duty(Leg { ..meeting, start, end }, 0)
+  for Span { start, end } in @free_times(edit walker, rest, visitors: 0) {
+    @fixed.push(Commitment.stay(:seat, meeting.from, start, end))
   }
 }
 
@@ -176,9 +138,9 @@ pub fn Agenda.recall(edit self, edit walker: Walker, now: Minute) {
     @attend(edit walker, past)
   }
 
-  last = @fixed.filter(it => it.visitors > 0 and it.start < now).max_by(it => it.end) else return
+  last = @fixed.filter(it => it.is_duty() and it.start < now).max_by(it => it.end) else return
   @last_seen = last.end
-  if last.activity == :meeting and last.end == now { @leading_in = last.to }
+  if last.reason is :duty(:meeting, _) and last.end == now { @leading_in = last.to }
 }
 
 // Whether they've been leading guests in a meeting in `room`, or are in a seat that's held there.
@@ -203,7 +165,7 @@ pub fn Agenda.held_parts(self, meeting: Leg) -> List<Leg> {
 
 // The seats that they've been given by a plan that's made at `now`. One that was held still is.
 pub fn Agenda.seats(self, now: Minute) -> List<Seat> {
-  parts = @fixed.filter(it => it.activity == :meeting and it.visitors == 0)
+  parts = @fixed.filter(it => it.reason is :seat)
   var seats = List<Seat>()
   for part in parts.sorted_by(it => it.start) {
     // A meeting that's under way is in two parts, which meet at `now`.
@@ -319,12 +281,13 @@ fn Agenda.walk(self, edit walker: Walker, from: PlaceId, to: PlaceId) -> Int {
   walker.minutes_let_through(@areas, from, to)
 }
 
-// The times when these duties have more than `most` visitors between them.
-fn times_over(duties: [Commitment], most: Int) -> List<(Int, Int)> {
+// The times when the duties among these have more than `most` visitors between them.
+fn times_over(commitments: [Commitment], most: Int) -> List<(Int, Int)> {
   var changes = List<(Int, Int)>()
-  for duty in duties {
-    changes.push((duty.start, duty.visitors))
-    changes.push((duty.end, -duty.visitors))
+  for Commitment { start, end, reason, .. } in commitments {
+    :duty(_, led) = reason else continue
+    changes.push((start, led))
+    changes.push((end, -led))
   }
 
   changes.sort()
