@@ -3,6 +3,7 @@ import ./clock { Minute, Span, last_minute, minutes_per_day }
 import ./commitment { Commitment }
 import ./employee { Appointment, Person, Seat, Trip }
 import ./itinerary { Leg }
+import ./position { Position }
 import ./site { PlaceId }
 import ./transfer
 import ./walking { Areas, Range, Walker }
@@ -21,16 +22,7 @@ pub type Agenda {
   withdrawals: List<Span>,
   trip: Trip?,
   earlier_seats: List<Seat>,  // By the last plan.
-
-  desk: PlaceId,
-
-  // When they could be at their desk, and back where their last engagement was if they're still on
-  // their way from it. They'd set out for a new duty from either.
-  at_desk: Minute = 0,
-  turning_back: (PlaceId, Minute)? = none,
-
-  // When they'll reach a meeting that has begun without them.
-  arriving: (PlaceId, Minute)? = none,
+  position: Position,
 
   // The end of their last past duty. However long a walk takes today, they did get to that one, so
   // nothing that was over sooner can hold them up.
@@ -57,7 +49,7 @@ pub fn Agenda.new(walker: Walker, person: Person) -> Agenda {
     withdrawals: calendar.withdrawals,
     trip,
     earlier_seats: seats,
-    desk: employee.desk,
+    position: Position.start_of_day(employee.desk),
   }
 }
 
@@ -80,35 +72,19 @@ pub fn Agenda.locate(edit self, edit walker: Walker, now: Minute) {
   // their seat, so it's only added now.
   if @trip is some(Trip { place, minute }) { @fixed.push(Commitment.stay(:trip, place, 0, minute)) }
 
-  @at_desk = now
-  done = @last_engagement(now) else return
-  back = done.end + @walk(edit walker, done.to, @desk)
-  if back <= now { return }
-
-  @at_desk = back
-  @turning_back = (done.to, max(done.end, 2 * now - done.end))
-}
-
-// The first minute at which they could be in `place`, if they had nothing else to do.
-fn Agenda.soonest_at(self, edit walker: Walker, place: PlaceId) -> Int {
-  var soonest = @at_desk + @walk(edit walker, place, @desk)
-  if @turning_back is some((last, minute)) {
-    soonest = min(soonest, minute + @walk(edit walker, place, last))
-  }
-
-  if @arriving is some((room, minute)) and room == place { min(soonest, minute) } else { soonest }
+  @position = @position.called_at(edit walker, @areas, now, @last_engagement(now))
 }
 
 // Whether they had to leave by `now` for their next duty, and could. Call this after `locate`.
 pub fn Agenda.has_set_out(self, edit walker: Walker, now: Minute, duty: Leg) -> Bool {
-  if @soonest_at(edit walker, duty.from) <= duty.start { return false }
+  if @position.soonest_at(edit walker, @areas, duty.from) <= duty.start { return false }
   done = @last_engagement(now) else return true
   done.end + @walk(edit walker, duty.from, done.to) <= duty.start
 }
 
 // The same for a seat, which they may have just reached.
 pub fn Agenda.is_heading_for(self, edit walker: Walker, now: Minute, seat: Seat) -> Bool {
-  now == seat.start or now < seat.start < @soonest_at(edit walker, seat.room)
+  now == seat.start or now < seat.start < @position.soonest_at(edit walker, @areas, seat.room)
 }
 
 fn Agenda.last_engagement(self, now: Minute) -> Commitment? {
@@ -153,7 +129,7 @@ pub fn Agenda.stays_in(self, room: PlaceId, now: Minute) -> Bool {
 pub fn Agenda.expect_in(edit self, room: PlaceId, now: Minute) {
   seat =
     @earlier_seats.first_where(it => it.is_held and it.room == room and now <= it.start) else return
-  @arriving = (room, seat.start)
+  @position = @position.arriving_in(room, seat.start)
 }
 
 // The parts of `meeting` for which a seat is held for them.
@@ -215,8 +191,8 @@ pub fn Agenda.free_times(self, edit walker: Walker, leg: Leg, visitors: Size) ->
   if others.any(it => it.rules_out(edit walker, leg)) { return [] }
 
   var blocked = @withdrawals.map(span => (Int(span.start), Int(span.end)))
-  if leg.start < @at_desk + range.longest_walk {
-    blocked.push((0, @soonest_at(edit walker, leg.from)))
+  if leg.start < @position.at_desk + range.longest_walk {
+    blocked.push((0, @position.soonest_at(edit walker, @areas, leg.from)))
   }
 
   for commitment in others { blocked.push(@time_taken(edit walker, commitment, leg)) }

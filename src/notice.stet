@@ -111,9 +111,11 @@ fn can_come_from(
   }
 
   at_desk = max(now, last.minute + ways.minutes(range, last.place, desk))
+
+  // The way back takes as long as they've been walking, which is since `last.minute`.
+  turned_back = now + (now - last.minute)
   ways.can_walk(range, Spot { place: desk, minute: at_desk }, spot)
-    or (now < at_desk
-      and ways.can_walk(range, Spot { ..last, minute: 2 * now - last.minute }, spot))
+    or (now < at_desk and ways.can_walk(range, Spot { ..last, minute: turned_back }, spot))
 }
 
 // Of the duties, appointments and trip that have begun, where and when the last to finish does so.
