@@ -1,9 +1,12 @@
 // One employee's day as the planner sees it, and the minutes of a leg that they could take on.
+part agenda_draft
+
 import ./clock { Minute, Span, last_minute, minutes_per_day }
 import ./commitment { Commitment }
 import ./employee { Appointment, Person, Seat, Trip }
 import ./itinerary { Leg }
 import ./position { Position }
+import ./seating { Sitting }
 import ./site { PlaceId }
 import ./transfer
 import ./walking { Areas, Range, Walker }
@@ -20,18 +23,16 @@ pub type Agenda {
   fixed: List<Commitment>,        // Appointments, a trip, seats and past duties.
   duties: List<Commitment> = [],  // Those of the planner's tasks. They all fit together.
   withdrawals: List<Span>,
-  trip: Trip?,
-  earlier_seats: List<Seat>,  // By the last plan.
   position: Position,
 
   // The end of their last past duty. However long a walk takes today, they did get to that one, so
   // nothing that was over sooner can hold them up.
   last_seen: Minute = 0,
-  leading_in: PlaceId? = none,  // The room, if that duty was in a meeting and has lasted until now.
 }
 
-pub fn Agenda.new(walker: Walker, person: Person) -> Agenda {
-  Person { name, employee, calendar, trip, seats } = person
+// It's only the start of a `Draft`, so other modules can't ask for one.
+fn Agenda.of_calendar(walker: Walker, person: Person) -> Agenda {
+  Person { name, employee, calendar, .. } = person
 
   // The next day is planned by itself, with everyone starting at their desk.
   next_day = Appointment { start: minutes_per_day, end: last_minute, place: none }
@@ -47,15 +48,12 @@ pub fn Agenda.new(walker: Walker, person: Person) -> Agenda {
     areas,
     fixed,
     withdrawals: calendar.withdrawals,
-    trip,
-    earlier_seats: seats,
     position: Position.start_of_day(employee.desk),
   }
 }
 
-pub fn Agenda.add_duty(edit self, leg: Leg, visitors: Size, task: Size? = none) {
-  edit commitments = if task is none { @fixed } else { @duties }
-  commitments.push(Commitment.duty(leg, visitors, task))
+pub fn Agenda.add_duty(edit self, leg: Leg, visitors: Size, task: Size) {
+  @duties.push(Commitment.duty(leg, visitors, task))
 }
 
 pub fn Agenda.drop_duties(edit self, task: Size) { @duties.retain(it => it.task != task) }
@@ -65,17 +63,7 @@ pub fn Agenda.minutes_on_duty(self) -> Int {
   (@fixed + @duties).sum(it => if it.is_duty() { it.end - it.start } else { 0 })
 }
 
-// Works out where the employee is at `now`, since nobody can set out before they've been asked.
-// Call this after `recall`.
-pub fn Agenda.locate(edit self, edit walker: Walker, now: Minute) {
-  // A late report can give a trip to someone who had to leave for a meeting. That mustn't undo
-  // their seat, so it's only added now.
-  if @trip is some(Trip { place, minute }) { @fixed.push(Commitment.stay(:trip, place, 0, minute)) }
-
-  @position = @position.called_at(edit walker, @areas, now, @last_engagement(now))
-}
-
-// Whether they had to leave by `now` for their next duty, and could. Call this after `locate`.
+// Whether they had to leave by `now` for their next duty, and could.
 pub fn Agenda.has_set_out(self, edit walker: Walker, now: Minute, duty: Leg) -> Bool {
   if @position.soonest_at(edit walker, @areas, duty.from) <= duty.start { return false }
   done = @last_engagement(now) else return true
@@ -91,9 +79,14 @@ fn Agenda.last_engagement(self, now: Minute) -> Commitment? {
   @fixed.filter(it => it.start < now).max_by(it => it.end)
 }
 
-// Keeps the employee in `meeting` for as much of it as they're free. If a plan left `gaps` that
-// they were free to cover, it didn't have them there yet.
-pub fn Agenda.attend(edit self, edit walker: Walker, meeting: Leg, gaps: [(Leg, Size)] = []) {
+// Keeps the employee in a meeting for as much of it as they're free.
+pub fn Agenda.attend(edit self, edit walker: Walker, sitting: Sitting) {
+  @sit(edit walker, sitting.leg(walker.site), sitting.gaps)
+}
+
+// The same for part of one. If a plan left `gaps` that they were free to cover, it didn't have them
+// there yet.
+fn Agenda.sit(edit self, edit walker: Walker, meeting: Leg, gaps: [(Leg, Size)]) {
   var arrives = meeting.start
   for (gap, visitors) in gaps {
     part = gap.within(meeting.span()) else continue
@@ -106,40 +99,7 @@ pub fn Agenda.attend(edit self, edit walker: Walker, meeting: Leg, gaps: [(Leg, 
   }
 }
 
-// Adds the meetings that they've been in, unless their calendar now says otherwise. Call this once
-// their past duties are in the agenda.
-pub fn Agenda.recall(edit self, edit walker: Walker, now: Minute) {
-  for seat in @earlier_seats.filter(it => it.start < now) {
-    past = transfer.stay(walker.site, :meeting, seat.room, seat.start, min(seat.end, now))
-    @attend(edit walker, past)
-  }
-
-  last = @fixed.filter(it => it.is_duty() and it.start < now).max_by(it => it.end) else return
-  @last_seen = last.end
-  if last.reason is :duty(:meeting, _) and last.end == now { @leading_in = last.to }
-}
-
-// Whether they've been leading guests in a meeting in `room`, or are in a seat that's held there.
-pub fn Agenda.stays_in(self, room: PlaceId, now: Minute) -> Bool {
-  @leading_in == room
-    or @earlier_seats.any(it => it.is_held and it.room == room and it.start <= now <= it.end)
-}
-
-// If they're on their way to a seat in `room`, they can have a duty there as soon as they arrive.
-pub fn Agenda.expect_in(edit self, room: PlaceId, now: Minute) {
-  seat =
-    @earlier_seats.first_where(it => it.is_held and it.room == room and now <= it.start) else return
-  @position = @position.arriving_in(room, seat.start)
-}
-
-// The parts of `meeting` for which a seat is held for them.
-pub fn Agenda.held_parts(self, meeting: Leg) -> List<Leg> {
-  @earlier_seats
-    .filter(seat => seat.is_held and seat.room == meeting.from)
-    .filter_map(seat => meeting.within(Span { start: seat.start, end: seat.end }))
-}
-
-// The seats that they've been given by a plan that's made at `now`. One that was held still is.
+// The seats that they've been given by a plan that's made at `now`.
 pub fn Agenda.seats(self, now: Minute) -> List<Seat> {
   parts = @fixed.filter(it => it.reason is :seat)
   var seats = List<Seat>()
@@ -151,14 +111,6 @@ pub fn Agenda.seats(self, now: Minute) -> List<Seat> {
       last.end = max(last.end, part.end)
     } else {
       seats.push(Seat { room: part.to, start: part.start, end: part.end })
-    }
-  }
-
-  for held in @earlier_seats.filter(it => it.is_held and now <= it.end) {
-    for edit seat in seats {
-      if seat.room == held.room and seat.start <= max(held.start, now) < seat.end {
-        seat.is_held = true
-      }
     }
   }
 

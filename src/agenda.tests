@@ -1,13 +1,11 @@
 import ./employee { Calendar }
 import ./samples { bench, elm, hall, oak, sample_employee, sample_site, stay, walk }
 
-// Vic's desk is in the hall, and he may enter the offices.
-fn vic(appointments: List<Appointment> = []) -> Agenda {
-  Agenda(Walker(sample_site()), Person {
-    name: "vic",
-    employee: sample_employee(),
-    calendar: Calendar { appointments },
-  })
+// Vic's agenda at `now`. His desk is in the hall, and he may enter the offices.
+fn vic(appointments: List<Appointment> = [], now: Minute = 0) -> Agenda {
+  var walker = Walker(sample_site())
+  person = Person { name: "vic", employee: sample_employee(), calendar: Calendar { appointments } }
+  Draft(edit walker, person, [], now).called(edit walker)
 }
 
 fn free(agenda: Agenda, leg: Leg, visitors: Size = 1) -> (Int, Int)? {
@@ -36,15 +34,14 @@ test "an appointment blocks its own time, and the walks there and back" {
 }
 
 test "someone who's on their way back to their desk can turn round" {
-  var agenda = vic([Appointment { start: 10, end: 20, place: elm }]), walker = Walker(sample_site())
-  agenda.locate(edit walker, 21)
+  agenda = vic([Appointment { start: 10, end: 20, place: elm }], now: 21)
   expect free(agenda, stay(elm, 21, 60)) == (22, 60) and free(agenda, stay(oak, 21, 60)) == (24, 60)
 }
 
 test "a party can join a duty while the limit leaves room" {
   var agenda = vic()
-  agenda.add_duty(stay(oak, 10, 30), 2)
-  agenda.add_duty(stay(oak, 20, 40), 1)
+  agenda.add_duty(stay(oak, 10, 30), 2, task: 0)
+  agenda.add_duty(stay(oak, 20, 40), 1, task: 1)
   expect free(agenda, stay(oak, 10, 60), visitors: 1) == (10, 60)
   expect free(agenda, stay(oak, 10, 60), visitors: 2) == (10, 20)
   expect free(agenda, stay(oak, 10, 60), visitors: 3) == (30, 60)
@@ -53,8 +50,8 @@ test "a party can join a duty while the limit leaves room" {
 
 test "nobody waits in another party's meeting, or joins a walk halfway" {
   var agenda = vic()
-  agenda.add_duty(stay(oak, 10, 30), 1)
-  agenda.add_duty(walk(hall, elm, 50, 53), 1)
+  agenda.add_duty(stay(oak, 10, 30), 1, task: 0)
+  agenda.add_duty(walk(hall, elm, 50, 53), 1, task: 1)
   expect free(agenda, Leg { ..stay(oak, 10, 35), activity: :waiting }) == (30, 35)
   expect free(agenda, walk(hall, elm, 50, 53)) == (50, 53)
   expect free(agenda, walk(hall, elm, 51, 54)) is none

@@ -11,6 +11,7 @@ import ./visit { Meeting }
 import ./random_days {
   place_count, random_people, random_person, random_site, random_span, random_visit,
 }
+import ./whereabouts
 
 data Day { known: Site, people: List<Person>, visits: List<Visit> = [], now: Minute = 0 }
 
@@ -148,7 +149,7 @@ test "the checks refuse a change of escort exactly if the model does" (seed: u64
 
 // Everyone follows the plan that has just been made.
 fn Day.wait(edit self, minutes: Size) {
-  @people = planner.with_whereabouts(Walker(@known), @people, @visits, @now, @now + minutes)
+  @people = whereabouts.by_plan(Walker(@known), @people, @visits, @now, @now + minutes)
   @now += minutes
 }
 

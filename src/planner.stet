@@ -1,13 +1,14 @@
 // Chooses who escorts each party. It's a quick search and not an exhaustive one, and what it
 // proposes is checked before it's used (plan.stet).
-part planner_rework, planner_seats
+part planner_rework
 
 import ./agenda { Agenda }
 import ./clock { Minute, Span }
-import ./employee { Person, Trip }
+import ./employee { Person }
 import ./itinerary { Itinerary, Leg }
 import ./parties
 import ./passage { Passage, Purpose }
+import ./seating { FixedDuties, Sitting }
 import ./site { PlaceId }
 import ./transfer { Transfer }
 import ./visit { Meeting, Party, Visit, same_bookings }
@@ -18,7 +19,7 @@ type TaskId = Size    // A position in `Planner.tasks`.
 
 // A withdrawal mustn't run out of CPU time because its day is hard to plan. So the search stops
 // after this much `Walker.effort`, which takes a few seconds, and leaves the rest uncovered.
-const usual_max_effort = 1_500_000_000
+pub const usual_max_effort = 1_500_000_000
 
 // A passage that needs escorts. A party's tasks are next to each other, in order of time.
 data Task {
@@ -81,11 +82,8 @@ pub fn propose(
   }
 
   var planner = Planner { walker, visits, now, uncut }
-  for person in people { planner.add_person(person) }
-  planner.helpers = planner.visits.map(visit => planner.agendas_of(visit.helpers()))
-
   planner.add_tasks()
-  planner.locate_people(planner.sittings(), max_effort / 2)
+  planner.add_people(people, max_effort)
 
   // The work so far depends on every visit, so it mustn't use up what the first ones need.
   planner.allow_effort(max_effort)
@@ -96,56 +94,37 @@ pub fn propose(
   planner.finish()
 }
 
-// The people as they are at `now`, if they've followed the plan in `visits` since it was made at
-// `planned_at`. Each has their seats, and a new trip if they're on their way to a duty. Ask this
-// before a change, since they went by the plan and the map as they were.
-pub fn with_whereabouts(
-  take walker: Walker,
-  take people: List<Person>,
-  visits: [Visit],
-  planned_at: Minute,
-  now: Minute,
-) -> List<Person> {
-  var then = Planner.of_past(walker, people, visits, planned_at)
-  then.seat_as_in(visits, usual_max_effort / 2)
-  for id, agenda in then.agendas { people[id].seats = agenda.seats(planned_at) }
-
-  var planner = Planner.of_past(take then.walker, people, visits, now)
-  planner.locate_people([], 0)
-
-  next = next_duties(visits, now)
-  for id, agenda in planner.agendas {
-    duty = next.get(agenda.name)
-    if duty is some(leg) and agenda.has_set_out(edit planner.walker, now, leg) {
-      people[id].trip = Trip { place: leg.from, minute: leg.start }
-    }
-
-    for edit seat in people[id].seats {
-      is_leading = duty?.start == now and seat.start <= now < seat.end
-      if is_leading or agenda.is_heading_for(edit planner.walker, now, seat) { seat.is_held = true }
-    }
-  }
-
-  people
-}
-
-fn Planner.of_past(take walker: Walker, people: [Person], visits: [Visit], now: Minute) -> Planner {
-  past =
-    visits.map(visit => Visit { ..visit, parties: visit.parties.map(party => party.before(now)) })
-  var planner = Planner { walker, visits: past, now }
-  for person in people { planner.add_person(person) }
-  planner
-}
-
 fn Planner.allow_effort(edit self, effort: Int) { @max_effort = @walker.effort + effort }
 
 fn Planner.is_spent(self) -> Bool { @walker.effort >= @max_effort }
 
-fn Planner.add_person(edit self, person: Person) {
-  id = @agendas.size
-  @agendas.push(Agenda(@walker, person))
-  @agenda_ids[person.name] = id
-  if person.employee.is_volunteer { @volunteers.push(id) }
+// Gives everyone an agenda, with their seats in the tasks' meetings.
+fn Planner.add_people(edit self, people: [Person], max_effort: Int) {
+  var past = FixedDuties()
+  past.add_past(@visits, @now)
+  sittings = @sittings()
+  @agendas = seating.agendas(edit @walker, people, past, sittings, @now, max_effort)
+  for id, person in people {
+    @agenda_ids[person.name] = id
+    if person.employee.is_volunteer { @volunteers.push(id) }
+  }
+
+  @helpers = @visits.map(visit => @agendas_of(visit.helpers()))
+}
+
+fn Planner.sittings(self) -> List<Sitting> {
+  var sittings = Map<(Size, PlaceId, Minute), Sitting>()
+  for task in @tasks {
+    :meeting(meeting) = task.purpose else continue
+    (visit, start) = (task.visit, task.legs[0].start)
+    edit sitting = sittings.get_or_insert_by((visit, meeting.room, meeting.start), () => {
+      Sitting { visit, meeting, start }
+    })
+
+    sitting.start = min(sitting.start, start)
+  }
+
+  sittings.values()
 }
 
 // Someone who has left the company has no agenda, and is left out.
@@ -175,19 +154,6 @@ fn Planner.is_gone(self, visit: Size, leg: Leg, purpose: Purpose, legs: [Leg]) -
   }
 
   not legs.any(it => is_same_step(it, leg) and it.span().overlaps(leg.start, leg.end))
-}
-
-// Each escort's first duty from `now` on.
-fn next_duties(visits: [Visit], now: Minute) -> Map<Text, Leg> {
-  var first = Map<Text, Leg>()
-  for visit in visits {
-    for leg in visit.parties.flat_map(party => party.itinerary.since(now)) {
-      edit next = first.get_or_insert(leg.escort else continue, leg)
-      if leg.start < next.start { next = leg }
-    }
-  }
-
-  first
 }
 
 fn Planner.add_tasks(edit self) {
@@ -223,20 +189,6 @@ fn Planner.add_tasks(edit self) {
       @visits[visit].parties[party].itinerary = planned.itinerary.before(@now)
     }
   }
-}
-
-// Puts what people have already done in their agendas.
-fn Planner.add_past(edit self) {
-  for visit in @visits {
-    for party in visit.parties {
-      for leg in party.itinerary.legs {
-        id = @agenda_ids.get(leg.escort else continue) else continue
-        @agendas[id].add_duty(leg, party.guests.size)
-      }
-    }
-  }
-
-  for edit agenda in @agendas { agenda.recall(edit @walker, @now) }
 }
 
 // Gives escorts back as much of their duties in this task as they can still do.

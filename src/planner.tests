@@ -4,6 +4,7 @@ import ./random_days { random_people, random_site, random_visit }
 import ./samples { bench, describe, elm, oak, sample_employee, sample_site, visit_to }
 import ./site { PlaceId, Walkway }
 import ./names
+import ./whereabouts
 
 fn volunteer(name: Str, busy: List<Appointment> = []) -> Person {
   Person { name, employee: sample_employee(), calendar: Calendar { appointments: busy } }
@@ -81,7 +82,7 @@ test "someone who is called in at short notice still has to walk there" {
 test "an attendee who is already in the room takes over at once" {
   visit = attended_by("bo", attended_by("ann", visit_to([(elm, 10, 60)])))
   visits = planned([colleague("ann"), colleague("bo")], [visit])
-  people = with_whereabouts(Walker(sample_site()), [colleague("bo")], visits, 0, 20)
+  people = whereabouts.by_plan(Walker(sample_site()), [colleague("bo")], visits, 0, 20)
   expect story(planned(people, visits, now: 20)[0])
     .contains("10 meeting elm ann, 20 meeting elm bo")
 }
@@ -108,7 +109,7 @@ test "a plan that still works is left alone, even while an escort is on the way"
   people = [volunteer("vic", busy(0, 20)), volunteer("wes", busy(25, 70))]
   visits = planned(people, [visit_to([(elm, 10, 60), (oak, 90, 100)])])
   for now in 0..110 {
-    expect planned(with_whereabouts(Walker(sample_site()), people, visits, 0, now), visits, now)
+    expect planned(whereabouts.by_plan(Walker(sample_site()), people, visits, 0, now), visits, now)
       == visits
   }
 }

@@ -13,6 +13,7 @@ import ./planner { Uncut }
 import ./site { Site }
 import ./visit { Visit }
 import ./walking { Walker }
+import ./whereabouts
 
 // The role that server/members gives an admin.
 pub const admin_role = 1
@@ -258,7 +259,7 @@ fn State.whereabouts(self, now: Now) -> List<Person> {
 
   known = @site() else panic("a visit needs a map")
   (people, planned_at) = (@people_for(now.date, visits), @planned_at.get(now.date) else 0)
-  planner.with_whereabouts(Walker(known), people, visits, planned_at, now.minute)
+  whereabouts.by_plan(Walker(known), people, visits, planned_at, now.minute)
 }
 
 // A stale day's plan is never shown, so nobody has set out by it.
