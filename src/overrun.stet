@@ -5,7 +5,7 @@ import ./clock { Minute, Span }
 import ./employee { Person, Seat, Trip }
 import ./itinerary { Leg }
 import ./site { PlaceId, Site }
-import ./visit { Meeting, Party, Visit }
+import ./visit { Meeting, Visit }
 import ./walking { Areas, Walker }
 
 // How long after a meeting's end it can still be said to be running.
@@ -42,14 +42,18 @@ pub fn extended(
   if now > meeting.end and not visit.has_guests_at_end(number) { fail Refusal.guests_not_there }
   if visit.is_ended { fail Refusal.visit_ended }
 
-  visit.meetings[number].end = end
-  if now <= meeting.end { return visit }
+  if now <= meeting.end {
+    visit.meetings[number].end = end
+    return visit
+  }
 
-  var delay = Delay(known, visit, meeting, now, others)
-  visitors_led = visitors_by_escort(meeting, visit.parties)
+  var delay = Delay(known, visit, number, now, others)
+  visitors_led = visitors_by_escort(visit, number)
+  last_parts = visit.parties.map(party => visit.last_part_in(number, party))
+  visit.meetings[number].end = end
   area = known.areas[known.places[meeting.room].area]
-  for edit party in visit.parties {
-    last = last_leg_in(meeting, party) else continue
+  for at, edit party in visit.parties {
+    last = last_parts[at] else continue
 
     // The map may have changed since the planned end, so the stricter of its limits applies.
     limit = [last.limit, area.limit].filter_map(it => it).min()
@@ -83,8 +87,9 @@ type Delay {
   on_duty: Set<Text>,  // Who was escorting those during the delay.
 }
 
-fn Delay.new(known: Site, visit: Visit, meeting: Meeting, now: Minute, others: [Visit]) -> Delay {
-  parties = visit.parties.filter(party => last_leg_in(meeting, party) is none)
+fn Delay.new(known: Site, visit: Visit, number: Size, now: Minute, others: [Visit]) -> Delay {
+  meeting = visit.meetings[number]
+  parties = visit.parties.filter(party => visit.last_part_in(number, party) is none)
   rest = others + [Visit { ..visit, parties }]
   span = Span { start: meeting.end, end: now }
   on_duty = Set.of(legs_of(rest).filter_map(leg => try leg.within(span)?.escort))
@@ -116,11 +121,12 @@ fn Delay.left_for(edit self, person: Person, seat: Seat) -> Bool {
   span = Span { start: seat.start, end: seat.end }
   if seat.room == @room or not @keeps_away(person, seat.room, span) { return false }
 
+  // They went to the room, so it's enough that guests were there, even in a long meeting.
   var parts = List<Leg>()
   for visit in @rest {
     for meeting in visit.meetings {
       if meeting.room != seat.room or not meeting.attendees.has(person.name) { continue }
-      for party in visit.parties { parts.append(meeting.parts_of(party.itinerary.legs)) }
+      for party in visit.parties { parts.append(meeting.parts_in_room(party.itinerary.legs)) }
     }
   }
 
@@ -144,9 +150,8 @@ pub fn hold_seats(
   known: Site,
   others: [Visit],
 ) {
-  meeting = was.meetings[number]
-  escorts = visitors_by_escort(meeting, was.parties)
-  var delay = Delay(known, was, meeting, now, others)
+  escorts = visitors_by_escort(was, number)
+  var delay = Delay(known, was, number, now, others)
   for edit person in people {
     if not escorts.has(person.name) { continue }
     person.seats = person.seats.map(seat => Seat {
@@ -163,7 +168,7 @@ pub fn trips(was: Visit, longer: Visit, number: Size, now: Minute) -> Map<Text, 
   meeting = was.meetings[number]
   var trips = Map<Text, Trip>(), undone = List<Leg>(), put_back = List<Leg>()
   for at, party in was.parties {
-    if last_leg_in(meeting, party) is none { continue }
+    if was.last_part_in(number, party) is none { continue }
     undone.append(party.itinerary.before(now).since(meeting.end))
     put_back.append(longer.parties[at].itinerary.since(meeting.end))
   }
@@ -232,17 +237,12 @@ spec fn only_lengthens(was: Visit, changed: Visit, number: Size) -> Bool {
     }
 }
 
-// The party's leg for the meeting's last minute, or none if it wasn't there.
-fn last_leg_in(meeting: Meeting, party: Party) -> Leg? {
-  leg = try party.itinerary.legs.first_where(leg => leg.covers(meeting.end - 1))
-  if leg.activity == :meeting and leg.from == meeting.room { leg } else { none }
-}
-
 // How many visitors each escort had in the meeting's last minute.
-fn visitors_by_escort(meeting: Meeting, parties: [Party]) -> Map<Text, Int> {
+fn visitors_by_escort(visit: Visit, number: Size) -> Map<Text, Int> {
   var led = Map<Text, Int>()
-  for party in parties {
-    led.get_or_insert(last_leg_in(meeting, party)?.escort else continue, 0) += party.guests.size
+  for party in visit.parties {
+    escort = visit.last_part_in(number, party)?.escort else continue
+    led.get_or_insert(escort, 0) += party.guests.size
   }
 
   led

@@ -465,7 +465,7 @@ fn small_visit(edit rng: Rng, now: Minute) -> Visit {
 
 fn State.legs_in(self, id: Str, meeting: Meeting) -> List<Leg> {
   visit = @visit(id) else panic("it's booked")
-  meeting.parts_of(visit.parties[0].itinerary.legs)
+  meeting.parts_in_room(visit.parties[0].itinerary.legs)
 }
 
 fn State.disturb_morning(edit self, edit rng: Rng, now: Now) {

@@ -11,8 +11,9 @@ pub fn Meeting.is_same_as(self, other: Meeting) -> Bool {
   @room == other.room and @start == other.start
 }
 
-// The parts of these legs that are spent in the meeting.
-pub fn Meeting.parts_of(self, legs: [Leg]) -> List<Leg> {
+// The parts of these legs that are spent meeting in its room during its hours, even if a long
+// meeting has taken those minutes. To ask who is in this meeting, use `Visit.parts_in`.
+pub fn Meeting.parts_in_room(self, legs: [Leg]) -> List<Leg> {
   legs.filter_map(leg => {
     if leg.activity != :meeting or leg.from != @room { return none }
     leg.within(Span { start: @start, end: @end })
@@ -105,14 +106,15 @@ pub spec fn Visit.is_in(self, number: Int, party: Party, minute: Int) -> Bool {
   any leg in party.itinerary.legs { @is_spent_in(number, leg, minute) }
 }
 
-// The parts of these legs that are spent in a meeting, from `from` on.
+// The parts of these legs that are spent in a meeting, from `from` on. They leave out the minutes
+// that an earlier meeting in its room has taken by running long.
 pub fn Visit.parts_in(self, number: Size, legs: [Leg], from: Minute = 0) -> List<Leg> {
   require number < @meetings.size
 
   meeting = @meetings[number]
   ends = @meetings[..number].filter(it => it.room == meeting.room).map(it => it.end)
   start = max(max(meeting.start, from), ends.max() else from)
-  Meeting { ..meeting, start }.parts_of(legs)
+  Meeting { ..meeting, start }.parts_in_room(legs)
 }
 
 // The numbers of the meetings in which these legs spend a minute, in order.
@@ -174,13 +176,21 @@ pub fn Visit.is_missed(self, number: Size) -> Bool {
   not @parties.any(party => @has_part_in(number, party.itinerary.legs))
 }
 
+// The party's turn in a meeting's last minute, or none if it doesn't spend that minute in it.
+pub fn Visit.last_part_in(self, number: Size, party: Party) -> Leg? {
+  require number < @meetings.size
+  claim (result is not none) == @is_in(number, party, @meetings[number].end - 1)
+
+  last = @meetings[number].end - 1
+  @parts_in(number, party.itinerary.legs).first_where(leg => leg.covers(last))
+}
+
 // Whether any guest spends a meeting's last minute in it.
 pub fn Visit.has_guests_at_end(self, number: Size) -> Bool {
   require number < @meetings.size
   claim result == any party in @parties { @is_in(number, party, @meetings[number].end - 1) }
 
-  last = @meetings[number].end - 1
-  @parties.any(party => @parts_in(number, party.itinerary.legs).any(leg => leg.covers(last)))
+  @parties.any(party => @last_part_in(number, party) is not none)
 }
 
 // Whether `name` leads any guests in a meeting at `now`, or did in its last minute if it's over.

@@ -77,6 +77,22 @@ test "a late report doesn't credit an escort who has gone to another meeting" {
   })
 }
 
+test "a late report doesn't credit an escort who went to a meeting that a long one then took over" {
+  with_server(() => {
+    gil = book_gil()
+    office = gil.office
+    other =
+      book(office.vic, booking_of(["cafe 10:30 11:01", "cafe 11:01 12:00 bob"], guests: "Hana"))
+    wait_until("11:10")
+    longer = office.vic.post("{other}/meetings/0/overrun", ending_at(720))
+    expect longer.json_at("meetings.1.is_missed") == "true"
+
+    wait_until("11:20")
+    expect gil.report(office.ann, "11:45") == "ok"
+    expect office.legs(gil.path)[2..4] == ["10:00-11:00 meeting oak bob", "11:00-11:20 meeting oak"]
+  })
+}
+
 test "a late report doesn't credit an escort who had to leave for an appointment" {
   with_server(() => {
     gil = book_gil(map: small_map(:annex))
