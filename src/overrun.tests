@@ -1,4 +1,6 @@
-import ./employee { Calendar }
+import ./clock { Span }
+import ./employee { Calendar, Person }
+import ./late_report
 import ./plan
 import ./samples { describe, elm, oak, sample_employee, sample_site, visit_to }
 
@@ -11,7 +13,12 @@ fn story(
 ) -> Text {
   people = [Person { name: "vic", employee: sample_employee(), calendar }]
   var day = plan.repaired(sample_site(), people, visits, 0)
-  day[0] = extended(day[0], 0, end, now, sample_site(), day[1..], _ => people[0])
+  var longer = extended(day[0], 0, end, now)
+  if day[0].meetings[0].end < now {
+    longer.parties = late_report.correction(day[0], 0, now, sample_site(), day[1..], people).parties
+  }
+
+  day[0] = longer
   describe(plan.repaired(sample_site(), people, day, now)[0].parties[0].itinerary.since(10))
 }
 

@@ -4,6 +4,7 @@ import random { Rng }
 import ./clock { Span }
 import ./employee { Trip }
 import ./itinerary { Itinerary, Leg }
+import ./late_report
 import ./overrun
 import ./plain_walks { all_pairs, unreachable }
 import ./site { Area }
@@ -195,13 +196,13 @@ fn Day.run_long(edit self, edit rng: Rng, at: Size) {
   number = rng.below(@visits[at].meetings.size)
   end = max(@visits[at].meetings[number].end, @now) + rng.below(20)
   others = @visits[..at] + @visits[at + 1..]
-  longer = overrun.extended(@visits[at], number, end, @now, @known, others, name => {
-    @people.first_where(person => person.name == name)
-  }) catch _ {
-    return
+  var longer = overrun.extended(@visits[at], number, end, @now) catch _ { return }
+  planned_end = @visits[at].meetings[number].end
+  if planned_end < @now {
+    longer.parties =
+      late_report.correction(@visits[at], number, @now, @known, others, @people).parties
   }
 
-  planned_end = @visits[at].meetings[number].end
   before = replace(edit @visits[at], longer)
   for party_at, party in @visits[at].parties {
     if party == before.parties[party_at] { continue }

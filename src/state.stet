@@ -7,6 +7,7 @@ import ./availability { legs_of }
 import ./clock { Minute, Now, last_minute, minutes_per_day }
 import ./employee { Calendar, Employee, Person, Seat, Trip }
 import ./itinerary { Leg }
+import ./late_report
 import ./overrun
 import ./plan { Fault, Plan }
 import ./planner { Uncut }
@@ -209,25 +210,21 @@ pub fn State.change_visit(edit self, id: Str, take changed: Visit, now: Now) -> 
 pub fn State.run_long(edit self, id: Str, number: Size, end: Minute, now: Now) -> Visit {
   visit = @visits.get(id) else panic("the caller has found the visit")
   minute = now.first_open_minute(visit.date) else panic("the caller has found the day open")
-  known = @site() else panic("a visit needs a map")
-  day = @saved_day(visit.date)
-  at = day.find_where(row => row.0 == id) else panic("a visit is among its day's")
-  others = (day[..at] + day[at + 1..]).map(((_, other)) => other)
-  is_late = minute > visit.meetings[number].end
-  var people = if visit.date == now.date { @whereabouts(now) } else { [] }
-  longer = overrun.extended(visit, number, end, minute, known, others, name => {
-    people.first_where(person => person.name == name)
-  })
-
-  if is_late {
-    overrun.hold_seats(edit people, visit, number, minute, known, others)
-  }
-
+  var longer = overrun.extended(visit, number, end, minute)
+  people = if visit.date == now.date { @whereabouts(now) } else { [] }
   @note_people(people, now)
+
   var uncut: Uncut? = none
-  if is_late {
+  if minute > visit.meetings[number].end {
+    known = @site() else panic("a visit needs a map")
+    day = @saved_day(visit.date)
+    at = day.find_where(row => row.0 == id) else panic("a visit is among its day's")
+    others = (day[..at] + day[at + 1..]).map(((_, other)) => other)
+    correction = late_report.correction(visit, number, minute, known, others, people)
+    longer.parties = correction.parties
     uncut = Uncut { visit: at, parties: visit.parties }
-    @note_undone_duties(visit.date, minute, overrun.trips(visit, longer, number, minute))
+    @note_people(correction.escorts, now)
+    @note_undone_duties(visit.date, minute, correction.trips)
   }
 
   @visits.put(id, longer)
