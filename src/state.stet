@@ -82,9 +82,7 @@ pub fn State.required_site(self) -> Site {
 }
 
 pub fn State.set_site(edit self, take site: Site, moment: Moment) {
-  if @site() is not none { @note_whereabouts(@now(moment)) }
-  @sites.put(site_key, site)
-  @repair_every_day(moment)
+  @change_every_day(moment, state => state.sites.put(site_key, site))
 }
 
 pub fn State.now(self, moment: Moment) -> Now { Now.at(moment, @required_site().time_zone) }
@@ -101,10 +99,11 @@ pub fn State.employee_with_account(self, member_id: Str) -> (Text, Employee)? {
 }
 
 pub fn State.put_employee(edit self, name: Str, take employee: Employee, moment: Moment) {
-  may_change_plans = employee.is_volunteer or @employees.has(name)
-  if may_change_plans { @note_whereabouts(@now(moment)) }
-  @employees.put(name, employee)
-  if may_change_plans { @repair_every_day(moment) }
+  if employee.is_volunteer or @employees.has(name) {
+    @change_every_day(moment, state => state.employees.put(name, employee))
+  } else {
+    @employees.put(name, employee)  // No plan can ask them yet.
+  }
 }
 
 pub fn State.calendar(self, date: time.Date, name: Str) -> Calendar {
@@ -121,9 +120,7 @@ pub fn State.edit_calendar<E>(
 ) {
   var calendar = @calendar(date, name)
   change(edit calendar)
-  if date == now.date { @note_whereabouts(now) }
-  @calendars.put((date, name), calendar)
-  @replan(date, now)
+  @change_days([date], now, (state, _) => state.calendars.put((date, name), calendar))
 }
 
 // Its plan may be stale, so use `day` for one that's to be shown.
@@ -184,70 +181,82 @@ spec fn is_led_at(visit: Visit, date: time.Date, number: Size, name: Text, now: 
 
 // Saves a new or changed visit, and returns it as it's been planned.
 pub fn State.put_visit(edit self, id: Str, take visit: Visit, now: Now) -> Visit {
-  date = visit.date
-  if date == now.date { @note_whereabouts(now) }
-  @visits.put(id, visit)
-  @replan(date, now)
+  @change_days([visit.date], now, (state, _) => state.visits.put(id, visit))
   @visits.get(id) else panic("a repair removes no visit")
 }
 
 // Replaces a visit's booking, and returns the visit as it's been planned.
 pub fn State.change_visit(edit self, id: Str, take changed: Visit, now: Now) -> Visit {
   was = @visits.get(id) else panic("the caller has found the visit")
-  date = changed.date
-  if was.date == now.date or date == now.date { @note_whereabouts(now) }
+  dates = Set.of([was.date, changed.date]).keys()
 
-  // It's only among the day's visits if it stays on its day, and only then has duties to keep.
-  uncut =
-    @saved_day(date).find_where(row => row.0 == id).map(at => Uncut.of_change(at, was, changed))
-  @visits.put(id, changed)
-  if was.date != date { @replan(was.date, now) }
-  @replan(date, now, uncut)
+  // It's only among the new day's visits if it stays on its day, and only then has duties to keep.
+  at = @saved_day(changed.date).find_where(row => row.0 == id)
+  uncut = at.map(it => Uncut.of_change(it, was, changed))
+  @change_days(dates, now, uncut, (state, _) => state.visits.put(id, changed))
   @visits.get(id) else panic("a repair removes no visit")
 }
 
 // Moves the end of a meeting, and returns its visit as it's been planned.
 pub fn State.run_long(edit self, id: Str, number: Size, end: Minute, now: Now) -> Visit {
-  visit = @visits.get(id) else panic("the caller has found the visit")
-  minute = now.first_open_minute(visit.date) else panic("the caller has found the day open")
-  var longer = overrun.extended(visit, number, end, minute)
-  people = if visit.date == now.date { @whereabouts(now) } else { [] }
-  @note_people(people, now)
+  was = @visits.get(id) else panic("the caller has found the visit")
+  minute = now.first_open_minute(was.date) else panic("the caller has found the day open")
+  longer = overrun.extended(was, number, end, minute)
+  if minute <= was.meetings[number].end { return @put_visit(id, longer, now) }
 
-  var uncut: Uncut? = none
-  if minute > visit.meetings[number].end {
-    known = @site() else panic("a visit needs a map")
-    day = @saved_day(visit.date)
-    at = day.find_where(row => row.0 == id) else panic("a visit is among its day's")
-    others = (day[..at] + day[at + 1..]).map(((_, other)) => other)
-    correction = late_report.correction(visit, number, minute, known, others, people)
-    longer.parties = correction.parties
-    uncut = Uncut { visit: at, parties: visit.parties }
-    @note_people(correction.escorts, now)
-    @note_undone_duties(visit.date, minute, correction.trips)
-  }
+  known = @site() else panic("a visit needs a map")
+  day = @saved_day(was.date)
+  at = day.find_where(row => row.0 == id) else panic("a visit is among its day's")
+  others = (day[..at] + day[at + 1..]).map(((_, other)) => other)
+  @change_days([was.date], now, Uncut { visit: at, parties: was.parties }, (state, people) => {
+    correction = late_report.correction(was, number, minute, known, others, people)
+    state.note_correction(correction, now)
+    state.visits.put(id, Visit { ..longer, parties: correction.parties })
+  })
 
-  @visits.put(id, longer)
-  @replan(visit.date, now, uncut)
   @visits.get(id) else panic("a repair removes no visit")
 }
 
 pub fn State.remove_visit(edit self, id: Str, now: Now) {
   date = @visits.get(id)?.date else return
-  if date == now.date { @note_whereabouts(now) }
-  @visits.remove(id)
-  @replan(date, now)
+  @change_days([date], now, (state, _) => state.visits.remove(id))
 }
 
 // Plans what's left of a day again.
 pub fn State.repair(edit self, date: time.Date, now: Now) {
-  if date == now.date { @note_whereabouts(now) }
-  @replan(date, now)
+  @change_days([date], now, (_, _) => {})
 }
 
-// Records who is on their way to a duty or a meeting, and who has been in one, so that it's still
-// known once a change has moved it.
-fn State.note_whereabouts(edit self, now: Now) { @note_people(@whereabouts(now), now) }
+// Notes where people have got to, makes a write that bears on these days, and repairs them. `write`
+// is given the people as they were noted, if one of the days is today.
+fn State.change_days(
+  edit self,
+  dates: [time.Date],
+  now: Now,
+  uncut: Uncut? = none,
+  write: fn(edit State, [Person]),
+) {
+  people = if dates.has(now.date) { @whereabouts(now) } else { [] }
+  @note_people(people, now)
+  write(edit self, people)
+  for date in dates { @replan(date, now, uncut) }
+}
+
+// The same for a write that bears on every day. Later days are left for the job to repair.
+fn State.change_every_day(edit self, moment: Moment, write: fn(edit State)) {
+  if @site() is not none { @note_people(@whereabouts(@now(moment)), @now(moment)) }
+  write(edit self)
+
+  // The write may have changed the time zone.
+  now = @now(moment)
+  @replan(now.date, now)
+
+  var date = now.date
+  while @visits.all_by(it => it.date).after(date).limit(1).values() is [next] {
+    date = next.date
+    @stale_days.put(date, moment)
+  }
+}
 
 // Everyone who may be asked to escort today, where the saved plan has them at `now`.
 fn State.whereabouts(self, now: Now) -> List<Person> {
@@ -259,8 +268,10 @@ fn State.whereabouts(self, now: Now) -> List<Person> {
   whereabouts.by_plan(Walker(known), people, visits, planned_at, now.minute)
 }
 
-// A stale day's plan is never shown, so nobody has set out by it.
+// Records who is on their way to a duty or a meeting, and who has been in one, so that it's still
+// known once a change has moved it.
 fn State.note_people(edit self, people: [Person], now: Now) {
+  // A stale day's plan is never shown, so nobody has set out by it.
   if @stale_days.has(now.date) { return }
 
   for person in people {
@@ -272,11 +283,14 @@ fn State.note_people(edit self, people: [Person], now: Now) {
   }
 }
 
-fn State.note_undone_duties(edit self, date: time.Date, now: Minute, trips: Map<Text, Trip>) {
-  for name, trip in trips {
+fn State.note_correction(edit self, correction: late_report.Correction, now: Now) {
+  @note_people(correction.escorts, now)
+  for name, trip in correction.trips {
+    key = (now.date, name)
+
     // Someone who hasn't waited until now may have set out for another duty since.
-    has_moved_on = trip.minute < now and (@trips.get((date, name))?.minute else 0) > trip.minute
-    if not has_moved_on { @trips.put((date, name), trip) }
+    has_moved_on = trip.minute < now.minute and (@trips.get(key)?.minute else 0) > trip.minute
+    if not has_moved_on { @trips.put(key, trip) }
   }
 }
 
@@ -292,17 +306,6 @@ fn State.replan(edit self, date: time.Date, now: Now, uncut: Uncut? = none) {
 
   for at, (id, visit) in planned {
     if visit != rows[at].1 { @visits.put(id, visit) }
-  }
-}
-
-fn State.repair_every_day(edit self, moment: Moment) {
-  now = @now(moment)
-  @replan(now.date, now)
-
-  var date = now.date
-  while @visits.all_by(it => it.date).after(date).limit(1).values() is [next] {
-    date = next.date
-    @stale_days.put(date, moment)
   }
 }
 
