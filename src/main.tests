@@ -112,8 +112,8 @@ test "nobody but its host, its escorts and reception can tell who a visit's gues
   })
 }
 
-// This sends thousands of generated requests, and fails if one breaks a rule in state.stet, causes
-// a panic or gets a 500.
+// This sends thousands of generated requests, and fails if one breaks one of the store's rules,
+// causes a panic or gets a 500.
 test "no sequence of requests breaks a rule" (seed: request_search.Seed) {
   set_time_limit(5m)
   request_search.run(with_site, seed, set_up_host)

@@ -1,6 +1,6 @@
 // A meeting that runs long, and whether a report of it is accepted.
 import ./clock { Minute }
-import ./visit { Meeting, Visit }
+import ./visit { Visit }
 
 // How long after a meeting's end it can still be said to be running.
 pub const max_report_delay = 30
@@ -38,51 +38,4 @@ spec fn is_believable(visit: Visit, number: Size, end: Minute, now: Minute) -> B
   meeting.end < end
     and now <= end
     and (now <= meeting.end or (now <= meeting.end + 30 and was_attended))
-}
-
-// The minute before which a change from `was` to `changed` has to leave the visit as it is.
-pub fn settled_until(was: Visit, changed: Visit, now: Minute) -> Minute {
-  var settled = now
-  for number, meeting in was.meetings {
-    // A change to the visit may put another meeting at this number, or extend one that was missed.
-    later = changed.meetings.get(number) else continue
-    if later.is_same_as(meeting)
-        and later.end > meeting.end
-        and now <= meeting.end + max_report_delay
-        and was.has_guests_at_end(number) {
-      settled = min(settled, meeting.end)
-    }
-  }
-
-  settled
-}
-
-// The number of the meeting that ends later, if that's the only change to what was booked.
-pub fn lengthened(was: Visit, changed: Visit) -> Size? {
-  claim if result is some(number) { only_lengthens(was, changed, number) }
-
-  var booked = was.booked()
-  for number, meeting in changed.meetings {
-    if booked.meetings.get(number) is some(former) and former.end < meeting.end {
-      booked.meetings[number].end = meeting.end
-      return if booked == changed.booked() { number } else { none }
-    }
-  }
-
-  none
-}
-
-spec fn only_lengthens(was: Visit, changed: Visit, number: Size) -> Bool {
-  (some(former), some(later)) =
-    (was.meetings.get(number), changed.meetings.get(number)) else return false
-  former.end < later.end
-    and later == Meeting { ..former, end: later.end }
-    and (changed.date, changed.host, changed.arrives) == (was.date, was.host, was.arrives)
-    and changed.is_ended == was.is_ended
-    and changed.parties.flat_map(party => party.guests)
-      == was.parties.flat_map(party => party.guests)
-    and changed.meetings.size == was.meetings.size
-    and every other in 0..was.meetings.size {
-      other == number or changed.meetings[other] == was.meetings[other]
-    }
 }
