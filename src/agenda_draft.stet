@@ -50,8 +50,8 @@ pub fn Draft.take_held_seats(edit self, edit walker: Walker, sitting: Sitting) {
     @agenda.position = @agenda.position.arriving_in(next.room, next.start)
   }
 
-  for Seat { start, end, .. } in seats {
-    part = sitting.leg(walker.site).within(Span { start, end }) else continue
+  for seat in seats {
+    part = sitting.leg(walker.site).within(seat.span()) else continue
     @agenda.sit(edit walker, part, sitting.gaps)
   }
 }

@@ -50,6 +50,8 @@ pub data Trip { place: PlaceId, minute: Minute }
 // it, and otherwise the next plan only keeps its past.
 pub data Seat { room: PlaceId, start: Minute, end: Minute, is_held: Bool = false } where start < end
 
+pub fn Seat.span(self) -> Span { Span { start: @start, end: @end } }
+
 // An employee, with their calendar, their latest trip and their seats on the day that's being
 // planned.
 pub data Person {

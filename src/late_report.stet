@@ -142,7 +142,7 @@ fn Delay.is_fetching_others(self, person: Person) -> Bool {
 // Whether they had to leave for this seat. A meeting doesn't go ahead without its guests, so one
 // with those who were still in the room doesn't count.
 fn Delay.left_for(edit self, person: Person, seat: Seat) -> Bool {
-  span = Span { start: seat.start, end: seat.end }
+  span = seat.span()
   if seat.room == @room or not @keeps_away(person, seat.room, span) { return false }
 
   // They went to the room, so it's enough that guests were there, even in a long meeting.

@@ -6,14 +6,14 @@ import time
 import server/saved_state { Tx }
 import server/store
 import ./availability { legs_of }
-import ./clock { Minute, Now, last_minute, minutes_per_day }
+import ./clock { Minute, Now, Span, last_minute, minutes_per_day }
 import ./employee { Calendar, Employee, Person, Seat, Trip }
 import ./itinerary { Leg }
 import ./late_report
 import ./overrun
 import ./plan { Fault, Plan }
 import ./planner { Uncut }
-import ./site { Site }
+import ./site { PlaceId, Site }
 import ./visit { Meeting, Visit }
 import ./walking { Walker }
 import ./whereabouts

@@ -1,7 +1,6 @@
 // Helpers that the tests of the state's parts share, and then the tests of its lookups.
 import random { Rng }
 import ./booking
-import ./clock { Span }
 import ./escort_model
 import ./random_days {
   as_booking, random_change, random_people, random_person, random_site, random_span, random_visit,

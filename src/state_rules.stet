@@ -77,6 +77,11 @@ pub State is saved_state.Stored {
       after.trips_were_planned(before, tx.now),
     )
 
+    tx.guard_rule(
+      "someone is only in a meeting that has listed them",
+      after.seats_were_listed(before, tx.now),
+    )
+
     if after.fault_in_plans(before, tx.now) is some(fault) { tx.guard_rule(fault.rule, false) }
 
     tx.guard_rule(
@@ -244,6 +249,41 @@ fn State.trips_were_planned(self, before: State, moment: Moment) -> Bool {
         and now.minute <= leg.end + overrun.max_report_delay
     })
   })
+}
+
+// Whether each minute of each new seat is in one of today's meetings that listed its holder
+// `before`, or in a seat that they already had. A seat outlasts a change to its meeting, and may
+// run through several in one room.
+fn State.seats_were_listed(self, before: State, moment: Moment) -> Bool {
+  if @seats.all_changes(before.seats, (_, _, _) => false) { return true }
+
+  known = before.site() else return false
+  today = Now.at(moment, known.time_zone).date
+  var listings = Map<(Text, PlaceId), List<Span>>()
+  for row in before.visits.all_with_key(it => it.date, today) {
+    for Meeting { room, start, end, attendees } in row.read(visit => visit.meetings) {
+      for name in attendees {
+        listings.get_or_insert((name, room), []).push(Span { start, end })
+      }
+    }
+  }
+
+  @seats.all_changes(before.seats, ((date, name), was, changed) => {
+    date == today and (changed else []).all(seat => {
+      had = (was else []).filter(it => it.room == seat.room).map(it => it.span())
+      is_covered(seat.span(), had + (listings.get((name, seat.room)) else []))
+    })
+  })
+}
+
+// Whether each minute of `wanted` is in one of these spans.
+fn is_covered(wanted: Span, spans: [Span]) -> Bool {
+  var until = wanted.start
+  for span in spans.sorted_by(it => it.start) {
+    if span.start <= until { until = max(until, span.end) }
+  }
+
+  wanted.end <= until
 }
 
 // The days whose plans depend on something that differs from `before`.

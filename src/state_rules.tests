@@ -1,6 +1,5 @@
 // These break a rule in `State.rules` on purpose. The routes never do, so nothing else would notice
 // if a rule were weakened.
-import ./clock { Span }
 import ./employee { Appointment }
 import ./samples { elm, lobby, oak, sample_date, sample_employee, sample_site, visit_to }
 import ./visit { Party }
@@ -207,6 +206,39 @@ test "an escort is only taken to have gone where a plan has sent them" {
     ("ann", Trip { place: lobby, minute: 40 }, 40, false),
   ] {
     expect is_allowed("ann", minute, state => state.trips.put((sample_date, name), trip)) == may
+  }
+}
+
+const seat_rule = "someone is only in a meeting that has listed them"
+
+test "a seat is only in meetings that list its holder" {
+  var before = office(), visit = visit_to([(oak, 10, 20), (oak, 20, 30), (oak, 40, 50)])
+  for edit meeting in visit.meetings { meeting.attendees = ["bo"] }
+  _ = before.put_visit("v", visit, before.now(at_minute(0)))
+  for (name, days_later, room, start, end, may) in [
+    ("bo", 0, oak, 10, 20, true),
+    ("bo", 0, oak, 12, 30, true),
+    ("bo", 0, oak, 9, 20, false),
+    ("bo", 0, oak, 10, 31, false),
+    ("bo", 0, oak, 20, 50, false),
+    ("bo", 0, elm, 10, 20, false),
+    ("bo", 1, oak, 10, 20, false),
+    ("rex", 0, oak, 10, 20, false),
+  ] {
+    key = (time.Date.from_day_number(sample_date.day_number() + days_later), Text(name))
+    seats: List<Seat> = [Seat { room, start, end }]
+    broken = rule_broken_in(before, "ann", 15, state => state.seats.put(key, seats))
+    expect broken == if may { none } else { seat_rule }
+  }
+}
+
+test "a seat stays once its meeting no longer lists its holder, but can't grow" {
+  var before = escorted_by_bo()
+  _ = before.put_visit("v", visit_to([(oak, 10, 20)]), before.now(at_minute(15)))
+  for (room, end, may) in [(oak, 20, true), (oak, 15, true), (oak, 21, false), (elm, 20, false)] {
+    seats: List<Seat> = [Seat { room, start: 10, end }]
+    broken = rule_broken_in(before, "ann", 16, state => state.seats.put((sample_date, "bo"), seats))
+    expect (broken == seat_rule) == not may
   }
 }
 

@@ -1,12 +1,10 @@
 // Where escorts and attendees are taken to be, as one change follows another.
 import random { Rng }
-import ./clock { Span }
 import ./employee { Appointment }
 import ./escort_model
 import ./plain_walks { all_pairs }
 import ./random_days { place_count, random_site, random_visit }
 import ./samples { elm, lobby, oak, sample_date, sample_employee, sample_site, visit_to }
-import ./site { PlaceId }
 
 // Ann, whose desk is in the lobby, hosts visit "v" in `room` from 40 to 60. Vic is the only
 // volunteer. His desk is in the hall, which is ten minutes from the lobby and from elm.

@@ -1,7 +1,6 @@
 // What the writes do to a day's plan, mostly on random days.
 import random { Rng }
 import ./change_model { Change }
-import ./clock { Span }
 import ./parties
 import ./random_days { as_booking, place_count, random_change, random_span, random_visit }
 import ./samples { describe, elm, oak, sample_date, sample_employee, sample_site, visit_to }
