@@ -1,5 +1,5 @@
-// A slow model of changing a visit, written from the ticket's words. It goes minute by minute, and
-// calls none of the program's checks or searches.
+// A slow model of changing a visit, written from "Changing a visit" in README.md and from NOTES.md.
+// It goes minute by minute, and calls none of the program's checks or searches.
 import ./itinerary { Leg }
 import ./plain_walks { all_pairs, unreachable }
 import ./random_days { place_count }

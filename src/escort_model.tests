@@ -1,5 +1,5 @@
-// A slow model of who is in which meeting, written from the ticket's words. It goes minute by
-// minute, and calls none of the program's lookups.
+// A slow model of who is in which meeting, written from "Reporting a long meeting" in README.md and
+// from rules 12 and 13. It goes minute by minute, and calls none of the program's lookups.
 import ./itinerary { Leg }
 import ./visit { Visit }
 

@@ -52,7 +52,7 @@ pub fn repaired(known: Site, people: [Person], earlier: [Visit], now: Minute) ->
   visits
 }
 
-// Rules 1 to 4.
+// Rules 1 to 4, and rule 7's way from the lobby, through the meetings and back.
 pub spec fn is_sound(plan: Plan) -> Bool {
   Plan { known, people, earlier, visits, now } = plan
   workload.nobody_is_in_two_places(parties_of(visits))

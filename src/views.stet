@@ -18,7 +18,8 @@ pub data VisitView {
   uncovered: List<GapView>,
 }
 
-// A meeting is missed if the ones before it ran so long that no guest has a minute of it.
+// A meeting is missed if no guest has a minute of it, because the ones before it ran long or a new
+// map has put it out of reach.
 pub data MeetingView { room: Text, start: Text, end: Text, attendees: List<Text>, is_missed: Bool }
 pub data PartyView { guests: List<Text>, legs: List<LegView> }
 
