@@ -6,13 +6,13 @@ import /src/clock { ClockTime, Minute, Now }
 import /src/main
 import /src/samples { sample_map }
 
-pub const today = "2027-03-01"
+const today = "2027-03-01"
 const admin_settings: List<Text> = ["ADMIN_NAME=admin", "ADMIN_PASSWORD=admin password"]
 
 pub const oak_profile = `"desk": "oak", "areas": ["offices"]`
 pub const plain_profile = `"desk": "hall", "areas": ["offices"]`
 pub const receptionist_profile = `"desk": "lobby", "areas": [], "is_receptionist": true`
-pub const volunteer_profile = `"desk": "hall", "areas": ["offices"], "is_volunteer": true`
+const volunteer_profile = `"desk": "hall", "areas": ["offices"], "is_volunteer": true`
 
 pub fn with_server(scene: fn()) { scenarios.run(main.main, settings: admin_settings, scene) }
 
